@@ -1,0 +1,64 @@
+// The values that a caller gives, which are JSON's.
+
+import json
+
+// How deep values, expressions and blocks may each nest. The code that walks them is recursive, so
+// without a limit, input could overflow the stack.
+pub const max_nesting = 100
+
+// The large cases are shared, since a value is passed around each time that a template names it.
+pub type Value =
+  | null
+  | bool(Bool)
+  | number(json.Number)
+  | text(Frozen<Text>)
+  | list(Frozen<List<Value>>)
+  | record(Frozen<Map<Text, Value>>)
+
+pub fn Value.of_text(take text: Text) -> Value { :text(Frozen.of(text)) }
+
+// Reads a JSON object, whose members are the names that are known.
+pub fn read_values(source: Str) -> Map<Text, Value> fails json.Error | TooDeep {
+  document = json.parse_with(source, json.Options { max_depth: max_nesting })
+  read_fields(document.root().entries())
+}
+
+fn read_fields(members: json.Members) -> Map<Text, Value> fails json.Error | TooDeep {
+  Map.of_pairs(members.map(member => (copy member.name, read_value(member.value))))
+}
+
+fn read_value(node: json.Node) -> Value fails json.Error | TooDeep {
+  max_depth max_nesting
+
+  match node.value() {
+    :null => :null
+    :bool(flag) => :bool(flag)
+    :number(digits) => :number(json.Number.of(digits) else panic("the parser checks numbers"))
+    :text(text) => Value.of_text(text)
+    :list(items) => :list(Frozen.of(items.map(item => read_value(item))))
+    :object(members) => :record(Frozen.of(read_fields(members)))
+    :missing | :raw => panic("each node of a document that was parsed in full has a value")
+  }
+}
+
+// Returns the text that a blank shows for this value, or none if it has no one obvious text.
+pub fn Value.shown(self) -> Text? {
+  match self {
+    :bool(flag) => "{flag}"
+    :number(number) => number.source
+    :text(text) => text.value
+    :null | :list(_) | :record(_) => none
+  }
+}
+
+// Names this kind of value in a message. Messages leave the value itself out, as it may be private.
+pub fn Value.kind(self) -> Str {
+  match self {
+    :null => "null"
+    :bool(_) => "true or false"
+    :number(_) => "a number"
+    :text(_) => "text"
+    :list(_) => "a list"
+    :record(_) => "a record"
+  }
+}
