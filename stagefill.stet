@@ -34,6 +34,8 @@ pub type Error =
   | cant_fill(Mistake)
   // `render` wasn't given these names, and needs them.
   | missing(List<Text>)
+  // With the values written into it, an expression in the remainder would nest too deep to be read.
+  | remainder_too_deep
 
 Error is Shown {
   fn text(self) -> Text {
@@ -42,6 +44,7 @@ Error is Shown {
         "line {mistake.line}, column {mistake.column}: {mistake.message}"
       :bad_values(reason) => "can't read the values: {reason}"
       :missing(names) => "no value was given for {names.join(", ")}"
+      :remainder_too_deep => "the remainder has an expression of more than {max_nesting} levels"
     }
   }
 }
@@ -50,7 +53,8 @@ Error is Shown {
 // unknown, and whatever depends on it is left for a later stage.
 pub fn fill(template: Str, values: Str) -> Remainder fails Error {
   remaining = run_stage(template, values)
-  Remainder { template: print(remaining), needs: free_names(remaining).into_list() }
+  text = print(remaining) catch TooDeep(_) { fail :remainder_too_deep }
+  Remainder { template: text, needs: free_names(remaining).into_list() }
 }
 
 // Fills in the last values, and returns the final text. It fails if `fill` would still need a name.

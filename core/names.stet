@@ -1,13 +1,18 @@
 // Finds the names that a template takes from outside.
 
-import ./tree { Node }
+import ./tree { Expr, Node }
 
 // Returns the names in the order of their first use.
 pub fn free_names(block: [Node]) -> Set<Text> {
   var names = Set<Text>()
   for node in block {
-    if node is :blank(blank) and blank.expr is :name(name) { names.add(name) }
+    if node is :blank(blank) { add_names(edit names, blank.expr) }
   }
 
   names
+}
+
+fn add_names(edit names: Set<Text>, expr: Expr) {
+  if expr is :name(name) { names.add(name) }
+  for part in expr.parts() { add_names(edit names, part) }
 }

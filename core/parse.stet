@@ -2,8 +2,9 @@
 
 import scan { Scanner }
 import ./escape { find_tag }
-import ./parse_expr { parse_expr }
+import ./parse_expr { next_offset, parse_expr }
 import ./tree { Located, Node, add_text }
+import ./value { max_nesting }
 
 pub fn parse(template: Str) -> List<Node> fails scan.ParseError {
   var input = scan.new(template), block = List<Node>()
@@ -24,7 +25,10 @@ fn eat_text(edit input: Scanner) -> Str {
 }
 
 fn parse_located(edit input: Scanner) -> Located {
-  _ = input.skip_to_token()
-  offset = input.offset()
-  Located { expr: parse_expr(edit input), offset }
+  offset = next_offset(edit input)
+  expr = parse_expr(edit input) catch TooDeep(_) {
+    fail input.error_at(offset, "this expression has more than {max_nesting} levels")
+  }
+
+  Located { expr, offset }
 }

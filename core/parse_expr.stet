@@ -2,29 +2,130 @@
 
 import json
 import scan { Scanner }
-import ./tree { Expr }
-import ./value { Value }
+import ./tree { Expr, list_of, record_of }
+import ./value { Value, max_nesting }
+import ./words { is_name, is_word, word_bytes }
 
-const name_bytes = ascii_set_where(c => c is 'a'..='z' | 'A'..='Z' | '0'..='9' | '_')
+const digits = ascii_set("0123456789")
 const string_stops = ascii_set("\"\\")
 
-pub fn parse_expr(edit input: Scanner) -> Expr {
-  if input.skip_to_token() == '"' { return :known(Value.of_text(parse_string(edit input))) }
-  :name(parse_name(edit input, "an expression"))
+pub fn parse_expr(edit input: Scanner) -> Expr fails scan.ParseError | TooDeep {
+  expr = parse_nested(edit input)
+
+  // A chain such as a.b.c makes a deep tree without any recursion here.
+  if not expr.is_within(max_nesting) { fail TooDeep {} }
+  expr
 }
 
-fn parse_name(edit input: Scanner, wanted: Str) -> Text {
+fn parse_nested(edit input: Scanner) -> Expr {
+  max_depth max_nesting
+
+  parse_lookups(edit input)
+}
+
+fn parse_lookups(edit input: Scanner) -> Expr {
+  var whole = parse_atom(edit input)
+  loop {
+    key = if input.eat_token(".") {
+      Expr.known(Value.of_text(parse_word(edit input, "a field's name", is_word)))
+    } else if input.eat_token("[") {
+      parse_until(edit input, "]")
+    } else {
+      return whole
+    }
+
+    whole = :lookup(Frozen.of(whole), Frozen.of(key))
+  }
+}
+
+fn parse_atom(edit input: Scanner) -> Expr {
+  if input.eat_token("(") { return parse_until(edit input, ")") }
+  if input.eat_token("[") { return parse_list(edit input) }
+  if input.eat_token(`{`) { return parse_record(edit input) }
+  if input.eat_keyword("null", word_bytes) { return :known(:null) }
+  if input.eat_keyword("true", word_bytes) { return :known(:bool(true)) }
+  if input.eat_keyword("false", word_bytes) { return :known(:bool(false)) }
+
+  next = input.skip_to_token()
+  if next is some('"') { return :known(Value.of_text(parse_string(edit input))) }
+  if next is some('-' | '0'..='9') { return :known(parse_number(edit input)) }
+
+  name = parse_word(edit input, "an expression", is_name)
+  if name != "fail" or not input.eat_token("(") { return :name(name) }
+  message = parse_string(edit input)
+  input.expect_token(")")
+  :failure(message)
+}
+
+fn parse_until(edit input: Scanner, closing: Str) -> Expr {
+  expr = parse_nested(edit input)
+  input.expect_token(closing)
+  expr
+}
+
+fn parse_list(edit input: Scanner) -> Expr {
+  var items = List<Expr>()
+  while not input.eat_token("]") {
+    if not items.is_empty() { input.expect_token(",") }
+    items.push(parse_nested(edit input))
+  }
+
+  list_of(items)
+}
+
+fn parse_record(edit input: Scanner) -> Expr {
+  var fields = Map<Text, Expr>()
+  while not input.eat_token(`}`) {
+    if not fields.is_empty() { input.expect_token(",") }
+    start = next_offset(edit input)
+    name = parse_string(edit input)
+    if fields.has(name) {
+      fail input.error_at(start, "the record already has this field")
+    }
+
+    input.expect_token(":")
+    fields[name] = parse_nested(edit input)
+  }
+
+  record_of(fields)
+}
+
+// Skips whitespace, and returns the offset of what follows it.
+pub fn next_offset(edit input: Scanner) -> Size {
   _ = input.skip_to_token()
-  start = input.offset()
-  word = input.eat_while(name_bytes)
-  if word.is_empty() or word[0].is_digit() { fail input.error_at(start, "expected {wanted}") }
+  input.offset()
+}
+
+fn parse_word(edit input: Scanner, wanted: Str, is_allowed: fn(Str) -> Bool) -> Text {
+  start = next_offset(edit input)
+  word = input.eat_while(word_bytes)
+  if not is_allowed(word) { fail input.error_at(start, "expected {wanted}") }
   word
+}
+
+// Reads a number, which is written as in JSON.
+fn parse_number(edit input: Scanner) -> Value {
+  start = input.offset()
+  _ = input.eat("-")
+  input.skip_while(digits)
+
+  // A dot that no digit follows begins a lookup.
+  if input.rest.get(1) is some('0'..='9') and input.eat(".") { input.skip_while(digits) }
+  if input.eat("e") or input.eat("E") {
+    _ = input.eat("+") or input.eat("-")
+    input.skip_while(digits)
+  }
+
+  :number(
+    json.Number.of(input.text_since(start))
+      else fail input.error_at(start, "this isn't a valid number")
+  )
 }
 
 // Reads a string, which is written as in JSON.
 fn parse_string(edit input: Scanner) -> Text {
-  input.expect_token("\"")
-  start = input.offset() - 1
+  start = next_offset(edit input)
+  if not input.eat("\"") { fail input.error("expected a string in double quotes") }
   loop {
     _ = input.eat_until_one_of(string_stops)
     if input.eat("\"") { break }

@@ -1,10 +1,12 @@
 // Writes a tree as a template.
 
-import json
 import ./escape { escape }
+import ./print_expr { add_expr }
 import ./tree { Expr, Node }
+import ./value { max_nesting }
 
-pub fn print(block: [Node]) -> Text {
+// Fails if the parser would refuse the result, as it may once values are inside its expressions.
+pub fn print(block: [Node]) -> Text fails TooDeep {
   var out = ""
   for node in block {
     match node {
@@ -17,11 +19,8 @@ pub fn print(block: [Node]) -> Text {
 }
 
 fn add_tag(edit out: Text, opening: Str, expr: Expr, closing: Str) {
+  if not expr.is_within(max_nesting) { fail TooDeep {} }
   out.add("{opening} ")
-  match expr {
-    :known(value) => out.add(json.quote(value.shown() else panic("a literal is text")))
-    :name(name) => out.add(name)
-  }
-
+  add_expr(edit out, expr)
   out.add(" {closing}")
 }

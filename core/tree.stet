@@ -2,7 +2,17 @@
 
 import ./value { Value }
 
-pub type Expr = known(Value) | name(Text)
+// The parts are shared, since one expression may be put in many places.
+pub type Expr =
+  | known(Value)
+  | name(Text)
+  // Filling fails with this message if the expression is ever used. It's written `fail("…")`.
+  | failure(Text)
+  // A list or a record with a part that isn't known. `list_of` and `record_of` make these.
+  | list(Frozen<List<Expr>>)
+  | record(Frozen<Map<Text, Expr>>)
+  // Both `whole[key]` and `whole.key`.
+  | lookup(Frozen<Expr>, Frozen<Expr>)
 
 // An expression, and the byte offset in the template at which a message should point.
 pub data Located { expr: Expr, offset: Size }
@@ -14,4 +24,51 @@ pub type Node = text(Text) | blank(Located)
 pub fn add_text(edit block: List<Node>, text: Str) {
   if text.is_empty() { return }
   if edit block.last() is some(:text(last)) { last.add(text) } else { block.push(:text(text)) }
+}
+
+pub fn list_of(take items: List<Expr>) -> Expr {
+  var values = List<Value>()
+  for item in items {
+    :known(value) = item else return :list(Frozen.of(items))
+    values.push(value)
+  }
+
+  :known(:list(Frozen.of(values)))
+}
+
+pub fn record_of(take fields: Map<Text, Expr>) -> Expr {
+  var values = Map<Text, Value>()
+  for name, field in fields {
+    :known(value) = field else return :record(Frozen.of(fields))
+    values[name] = value
+  }
+
+  :known(:record(Frozen.of(values)))
+}
+
+// Returns the expressions that are directly inside this one, from left to right.
+pub fn Expr.parts(self) -> List<Expr> {
+  match self {
+    :known(_) | :name(_) | :failure(_) => []
+    :list(items) => items.value
+    :record(fields) => fields.values()
+    :lookup(left, right) => [left.value, right.value]
+  }
+}
+
+// Returns the message of a failure that's certain if all of this simplified expression is used.
+pub fn Expr.first_failure(self) -> Text? {
+  if self is :failure(message) { return message }
+  if self is not :list(_) | :record(_) { return none }
+  for part in @parts() {
+    if part.first_failure() is some(message) { return message }
+  }
+
+  none
+}
+
+// Whether the expression has at most this many levels, counting those of the values in it.
+pub fn Expr.is_within(self, levels: Int) -> Bool {
+  if self is :known(value) { return value.is_within(levels) }
+  levels > 0 and @parts().all(part => part.is_within(levels - 1))
 }

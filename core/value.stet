@@ -51,7 +51,7 @@ pub fn Value.shown(self) -> Text? {
   }
 }
 
-// Names this kind of value in a message. Messages leave the value itself out, as it may be private.
+// Names this kind of value, for a message.
 pub fn Value.kind(self) -> Str {
   match self {
     :null => "null"
@@ -60,5 +60,14 @@ pub fn Value.kind(self) -> Str {
     :text(_) => "text"
     :list(_) => "a list"
     :record(_) => "a record"
+  }
+}
+
+// Whether the value has at most this many levels. One with nothing inside it has one.
+pub fn Value.is_within(self, levels: Int) -> Bool {
+  levels > 0 and match self {
+    :list(items) => items.all(item => item.is_within(levels - 1))
+    :record(fields) => fields.all((_, field) => field.is_within(levels - 1))
+    :null | :bool(_) | :number(_) | :text(_) => true
   }
 }

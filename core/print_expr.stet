@@ -1,0 +1,60 @@
+// Writes an expression so that it reads back as the same tree.
+
+import json
+import ./tree { Expr }
+import ./value { Value }
+import ./words { is_word }
+
+pub fn add_expr(edit out: Text, expr: Expr) {
+  match expr {
+    :known(value) => add_value(edit out, value)
+    :name(name) => out.add(name)
+    :failure(message) => out.add("fail({json.quote(message)})")
+    :list(items) => add_list(edit out, items, (edit to, item) => add_expr(edit to, item))
+    :record(fields) => add_record(edit out, fields, (edit to, field) => add_expr(edit to, field))
+    :lookup(whole, key) => {
+      add_expr(edit out, whole)
+      add_key(edit out, key)
+    }
+  }
+}
+
+fn add_key(edit out: Text, key: Expr) {
+  if key is :known(:text(name)) and is_word(name) { return out.add(".{name.value}") }
+  out.add("[")
+  add_expr(edit out, key)
+  out.add("]")
+}
+
+fn add_value(edit out: Text, value: Value) {
+  match value {
+    :null => out.add("null")
+    :bool(flag) => out.add("{flag}")
+    :number(number) => out.add(number.source)
+    :text(text) => json.quote_into(edit out, text)
+    :list(items) => add_list(edit out, items, (edit to, item) => add_value(edit to, item))
+    :record(fields) => add_record(edit out, fields, (edit to, field) => add_value(edit to, field))
+  }
+}
+
+fn add_list<T>(edit out: Text, items: [T], add_item: fn(edit Text, T)) {
+  out.add("[")
+  for at, item in items {
+    if at > 0 { out.add(", ") }
+    add_item(edit out, item)
+  }
+
+  out.add("]")
+}
+
+fn add_record<T: Owned>(edit out: Text, fields: Map<Text, T>, add_field: fn(edit Text, T)) {
+  var separator = ""
+  out.add(`{`)
+  for name, field in fields {
+    out.add("{separator}{json.quote(name)}: ")
+    add_field(edit out, field)
+    separator = ", "
+  }
+
+  out.add(`}`)
+}

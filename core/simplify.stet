@@ -1,0 +1,50 @@
+// Works out as much of an expression as the known values allow.
+//
+// Nothing here fails. A mistake becomes a :failure, which is passed along like a value, because
+// whether it matters may depend on a name that's still unknown.
+
+import json
+import ./tree { Expr, list_of, record_of }
+import ./value { Value }
+
+// What each name stands for. A name that isn't here is unknown.
+pub type Scope = Map<Text, Expr>
+
+pub fn simplify(expr: Expr, scope: Scope) -> Expr {
+  match expr {
+    :known(_) | :failure(_) => expr
+    :name(name) => scope.get(name) else expr
+    :list(items) => list_of(items.map(item => simplify(item, scope)))
+    :record(fields) =>
+      record_of(Map.of_pairs(fields.map((name, field) => (name, simplify(field, scope)))))
+    :lookup(whole, key) => look_up(simplify(whole, scope), simplify(key, scope))
+  }
+}
+
+// Only the part that's picked matters, so the others may be unknown, or even failures.
+fn look_up(whole: Expr, key: Expr) -> Expr {
+  if whole is :failure(_) { return whole }
+  if key.first_failure() is some(message) { return :failure(message) }
+
+  match (whole, key) {
+    (:known(:list(items)), :known(wanted)) => pick_item(items.size, wanted, at => :known(items[at]))
+    (:list(items), :known(wanted)) => pick_item(items.size, wanted, at => items[at])
+    (:known(:record(fields)), :known(wanted)) =>
+      pick_field(wanted, name => Expr.known(try fields.get(name)))
+    (:record(fields), :known(wanted)) => pick_field(wanted, name => fields.get(name))
+    (:known(:list(_) | :record(_)), _) => :lookup(Frozen.of(whole), Frozen.of(key))
+    (:known(other), _) => :failure("{other.kind()} has no fields or items")
+    else => :lookup(Frozen.of(whole), Frozen.of(key))
+  }
+}
+
+fn pick_item(count: Size, key: Value, item: fn(Int) -> Expr) -> Expr {
+  :number(number) = key else return :failure("a list's index has to be a number, not {key.kind()}")
+  if number.int() is some(at) and 0 <= at < count { return item(at) }
+  :failure("the list has no item {number.source}")
+}
+
+fn pick_field(key: Value, field: fn(Str) -> Expr?) -> Expr {
+  :text(name) = key else return :failure("a field's name has to be text, not {key.kind()}")
+  field(name) else :failure("the record has no field {json.quote(name)}")
+}
