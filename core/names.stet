@@ -6,7 +6,18 @@ import ./tree { Expr, Node }
 pub fn free_names(block: [Node]) -> Set<Text> {
   var names = Set<Text>()
   for node in block {
-    if node is :blank(blank) { add_names(edit names, blank.expr) }
+    match node {
+      :text(_) => {}
+      :blank(blank) => add_names(edit names, blank.expr)
+      :choice(choice) => {
+        for branch in choice.branches {
+          add_names(edit names, branch.condition.expr)
+          names.add_all(free_names(branch.body))
+        }
+
+        names.add_all(free_names(choice.otherwise))
+      }
+    }
   }
 
   names

@@ -2,19 +2,77 @@
 
 import scan { Scanner }
 import ./escape { find_tag }
-import ./parse_expr { next_offset, parse_expr }
-import ./tree { Located, Node, add_text }
+import ./parse_expr { next_offset, parse_expr, parse_word }
+import ./tree { Branch, Choice, Located, Node, add_text }
 import ./value { max_nesting }
 
+// What ended a block: a tag, which has been read as far as its keyword, or else the template's end.
+data Ending { keyword: Text?, offset: Size }
+
 pub fn parse(template: Str) -> List<Node> fails scan.ParseError {
-  var input = scan.new(template), block = List<Node>()
+  var input = scan.new(template)
+  (block, ending) = parse_block(edit input) catch TooDeep(_) {
+    fail input.error("blocks are nested more than {max_nesting} deep")
+  }
+
+  if ending.keyword is some(keyword) {
+    fail input.error_at(ending.offset, "this `{keyword}` has no block to belong to")
+  }
+
+  block
+}
+
+fn parse_block(edit input: Scanner) -> (List<Node>, Ending) {
+  max_depth max_nesting + 1  // The first call is for the template itself.
+
+  var block = List<Node>()
   loop {
     add_text(edit block, eat_text(edit input))
-    if input.is_at_end() { return block }
-    input.expect_token(`{{`)
-    block.push(:blank(parse_located(edit input)))
-    input.expect_token(`}}`)
+    offset = input.offset()
+    if input.is_at_end() { return (block, Ending { keyword: none, offset }) }
+
+    if input.eat(`{{`) {
+      block.push(:blank(parse_located(edit input, `}}`)))
+    } else {
+      input.expect_token(`{%`)
+      keyword = parse_word(edit input, "if, elif, else or endif", is_keyword)
+      if keyword != "if" { return (block, Ending { keyword, offset }) }
+      block.push(:choice(parse_choice(edit input, offset)))
+    }
   }
+}
+
+fn is_keyword(word: Str) -> Bool { word is "if" | "elif" | "else" | "endif" }
+
+fn parse_choice(edit input: Scanner, start: Size) -> Choice {
+  var branches = List<Branch>()
+  loop {
+    condition = parse_located(edit input, `%}`)
+    (body, ending) = parse_block(edit input)
+    branches.push(Branch { condition, body })
+    if ending.keyword == "elif" { continue }
+
+    if ending.keyword == "else" {
+      input.expect_token(`%}`)
+      return Choice { branches, otherwise: parse_last_block(edit input, start, "endif") }
+    }
+
+    close_block(edit input, start, ending, "endif")
+    return Choice { branches, otherwise: [] }
+  }
+}
+
+// Reads a block that only `closer` can end. Its opening tag is at `start`.
+fn parse_last_block(edit input: Scanner, start: Size, closer: Str) -> List<Node> {
+  (block, ending) = parse_block(edit input)
+  close_block(edit input, start, ending, closer)
+  block
+}
+
+fn close_block(edit input: Scanner, start: Size, ending: Ending, closer: Str) {
+  keyword = ending.keyword else fail input.error_at(start, "this block has no `{closer}`")
+  if keyword != closer { fail input.error_at(ending.offset, "expected `{closer}`") }
+  input.expect_token(`%}`)
 }
 
 // Consumes everything before the next tag.
@@ -24,11 +82,13 @@ fn eat_text(edit input: Scanner) -> Str {
   text
 }
 
-fn parse_located(edit input: Scanner) -> Located {
+// Reads an expression, and then the end of its tag.
+fn parse_located(edit input: Scanner, closing: Str) -> Located {
   offset = next_offset(edit input)
   expr = parse_expr(edit input) catch TooDeep(_) {
     fail input.error_at(offset, "this expression has more than {max_nesting} levels")
   }
 
+  input.expect_token(closing)
   Located { expr, offset }
 }

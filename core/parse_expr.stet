@@ -96,7 +96,7 @@ pub fn next_offset(edit input: Scanner) -> Size {
   input.offset()
 }
 
-fn parse_word(edit input: Scanner, wanted: Str, is_allowed: fn(Str) -> Bool) -> Text {
+pub fn parse_word(edit input: Scanner, wanted: Str, is_allowed: fn(Str) -> Bool) -> Text {
   start = next_offset(edit input)
   word = input.eat_while(word_bytes)
   if not is_allowed(word) { fail input.error_at(start, "expected {wanted}") }
@@ -116,10 +116,8 @@ fn parse_number(edit input: Scanner) -> Value {
     input.skip_while(digits)
   }
 
-  :number(
-    json.Number.of(input.text_since(start))
-      else fail input.error_at(start, "this isn't a valid number")
-  )
+  Value.of_digits(input.text_since(start))
+    else fail input.error_at(start, "this isn't a valid number")
 }
 
 // Reads a string, which is written as in JSON.

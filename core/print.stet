@@ -2,20 +2,35 @@
 
 import ./escape { escape }
 import ./print_expr { add_expr }
-import ./tree { Expr, Node }
+import ./tree { Choice, Expr, Node }
 import ./value { max_nesting }
 
 // Fails if the parser would refuse the result, as it may once values are inside its expressions.
 pub fn print(block: [Node]) -> Text fails TooDeep {
   var out = ""
+  add_block(edit out, block)
+  out
+}
+
+fn add_block(edit out: Text, block: [Node]) {
   for node in block {
     match node {
       :text(text) => out.add(escape(text))
       :blank(blank) => add_tag(edit out, `{{`, blank.expr, `}}`)
+      :choice(choice) => add_choice(edit out, choice)
     }
   }
+}
 
-  out
+fn add_choice(edit out: Text, choice: Choice) {
+  for at, branch in choice.branches {
+    add_tag(edit out, if at == 0 { `{% if` } else { `{% elif` }, branch.condition.expr, `%}`)
+    add_block(edit out, branch.body)
+  }
+
+  if not choice.otherwise.is_empty() { out.add(`{% else %}`) }
+  add_block(edit out, choice.otherwise)
+  out.add(`{% endif %}`)
 }
 
 fn add_tag(edit out: Text, opening: Str, expr: Expr, closing: Str) {

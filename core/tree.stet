@@ -17,7 +17,12 @@ pub type Expr =
 // An expression, and the byte offset in the template at which a message should point.
 pub data Located { expr: Expr, offset: Size }
 
-pub type Node = text(Text) | blank(Located)
+pub type Node = text(Text) | blank(Located) | choice(Choice)
+
+// An `if` and its `elif`s, of which there's at least one in all, and the body of its `else`.
+pub data Choice { branches: List<Branch>, otherwise: List<Node> }
+
+pub data Branch { condition: Located, body: List<Node> }
 
 // Adds text to the end of a block. Two texts are never left side by side, because the printer
 // escapes each one separately.
@@ -53,6 +58,16 @@ pub fn Expr.parts(self) -> List<Expr> {
     :list(items) => items.value
     :record(fields) => fields.values()
     :lookup(left, right) => [left.value, right.value]
+  }
+}
+
+// Returns whether this simplified expression counts as true, or none if it's unknown or a failure.
+pub fn Expr.truth(self) -> Bool? {
+  match self {
+    :known(value) => value.is_true()
+    // These have a part that isn't known, so they aren't empty.
+    :list(_) | :record(_) => true
+    else => none
   }
 }
 

@@ -17,6 +17,19 @@ pub type Value =
 
 pub fn Value.of_text(take text: Text) -> Value { :text(Frozen.of(text)) }
 
+// Returns none unless this is a JSON number that can be compared, which takes an exponent of at
+// most 15 digits.
+pub fn Value.of_digits(digits: Str) -> Value? {
+  number = try json.Number.of(digits)
+  _ = try number.compare(number)
+  :number(number)
+}
+
+// Returns -1, 0 or 1, by the numbers' exact values.
+pub fn compare_numbers(a: json.Number, b: json.Number) -> Int {
+  a.compare(b) else panic("Value.of_digits refuses a number that can't be compared")
+}
+
 // Reads a JSON object, whose members are the names that are known.
 pub fn read_values(source: Str) -> Map<Text, Value> fails json.Error | TooDeep {
   document = json.parse_with(source, json.Options { max_depth: max_nesting })
@@ -33,11 +46,23 @@ fn read_value(node: json.Node) -> Value fails json.Error | TooDeep {
   match node.value() {
     :null => :null
     :bool(flag) => :bool(flag)
-    :number(digits) => :number(json.Number.of(digits) else panic("the parser checks numbers"))
+    :number(digits) => Value.of_digits(digits) else fail node.error("has too large an exponent")
     :text(text) => Value.of_text(text)
     :list(items) => :list(Frozen.of(items.map(item => read_value(item))))
     :object(members) => :record(Frozen.of(read_fields(members)))
     :missing | :raw => panic("each node of a document that was parsed in full has a value")
+  }
+}
+
+// Whether a condition with this value holds.
+pub fn Value.is_true(self) -> Bool {
+  match self {
+    :null => false
+    :bool(flag) => flag
+    :number(number) => compare_numbers(number, json.Number.from_int(0)) != 0
+    :text(text) => not text.value.is_empty()
+    :list(items) => not items.value.is_empty()
+    :record(fields) => not fields.value.is_empty()
   }
 }
 
