@@ -20,7 +20,34 @@ pub fn parse_expr(edit input: Scanner) -> Expr fails scan.ParseError | TooDeep {
 fn parse_nested(edit input: Scanner) -> Expr {
   max_depth max_nesting
 
-  parse_lookups(edit input)
+  parse_or(edit input)
+}
+
+fn parse_or(edit input: Scanner) -> Expr {
+  var left = parse_and(edit input)
+  while input.eat_keyword("or", word_bytes) {
+    left = :junction(:either, Frozen.of(left), Frozen.of(parse_and(edit input)))
+  }
+
+  left
+}
+
+fn parse_and(edit input: Scanner) -> Expr {
+  var left = parse_negation(edit input)
+  while input.eat_keyword("and", word_bytes) {
+    left = :junction(:both, Frozen.of(left), Frozen.of(parse_negation(edit input)))
+  }
+
+  left
+}
+
+fn parse_negation(edit input: Scanner) -> Expr {
+  var count = 0
+  while input.eat_keyword("not", word_bytes) { count += 1 }
+
+  var expr = parse_lookups(edit input)
+  for _ in 0..count { expr = :negation(Frozen.of(expr)) }
+  expr
 }
 
 fn parse_lookups(edit input: Scanner) -> Expr {

@@ -5,6 +5,18 @@ import ./tree { Expr }
 import ./value { Value }
 import ./words { is_word }
 
+// How tightly an expression holds together, from the loosest to the tightest.
+type Level = either | both | negation | lookup
+
+fn level_of(expr: Expr) -> Level {
+  match expr {
+    :junction(:either, _, _) => :either
+    :junction(:both, _, _) => :both
+    :negation(_) => :negation
+    :known(_) | :name(_) | :failure(_) | :list(_) | :record(_) | :lookup(_, _) => :lookup
+  }
+}
+
 pub fn add_expr(edit out: Text, expr: Expr) {
   match expr {
     :known(value) => add_value(edit out, value)
@@ -13,10 +25,37 @@ pub fn add_expr(edit out: Text, expr: Expr) {
     :list(items) => add_list(edit out, items, (edit to, item) => add_expr(edit to, item))
     :record(fields) => add_record(edit out, fields, (edit to, field) => add_expr(edit to, field))
     :lookup(whole, key) => {
-      add_expr(edit out, whole)
+      add_operand(edit out, whole, :lookup)
       add_key(edit out, key)
     }
+    :negation(operand) => {
+      out.add("not ")
+      add_operand(edit out, operand, :negation)
+    }
+    :junction(:either, left, right) => add_infix(edit out, left, :either, "or", right, :both)
+    :junction(:both, left, right) => add_infix(edit out, left, :both, "and", right, :negation)
   }
+}
+
+fn add_infix(
+  edit out: Text,
+  left: Expr,
+  left_level: Level,
+  sign: Str,
+  right: Expr,
+  right_level: Level,
+) {
+  add_operand(edit out, left, left_level)
+  out.add(" {sign} ")
+  add_operand(edit out, right, right_level)
+}
+
+// Adds parentheses if the operand is looser than its place allows.
+fn add_operand(edit out: Text, operand: Expr, loosest: Level) {
+  if Int(level_of(operand)) >= Int(loosest) { return add_expr(edit out, operand) }
+  out.add("(")
+  add_expr(edit out, operand)
+  out.add(")")
 }
 
 fn add_key(edit out: Text, key: Expr) {

@@ -4,6 +4,7 @@
 // whether it matters may depend on a name that's still unknown.
 
 import json
+import ./logic { connect, negate }
 import ./tree { Expr, list_of, record_of }
 import ./value { Value }
 
@@ -18,6 +19,9 @@ pub fn simplify(expr: Expr, scope: Scope) -> Expr {
     :record(fields) =>
       record_of(Map.of_pairs(fields.map((name, field) => (name, simplify(field, scope)))))
     :lookup(whole, key) => look_up(simplify(whole, scope), simplify(key, scope))
+    :negation(operand) => negate(simplify(operand, scope))
+    :junction(connective, left, right) =>
+      connect(connective, simplify(left, scope), simplify(right, scope))
   }
 }
 

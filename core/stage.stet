@@ -1,5 +1,6 @@
 // Runs one stage: fills what's known into a tree, and returns the tree that remains.
 
+import ./logic { as_condition }
 import ./simplify { Scope, simplify }
 import ./tree { Branch, Choice, Expr, Located, Node, add_text }
 import ./value { Value }
@@ -49,7 +50,7 @@ fn fill_blank(edit out: List<Node>, blank: Located, scope: Scope) {
 fn fill_choice(edit out: List<Node>, choice: Choice, scope: Scope) {
   var undecided = List<Branch>()
   for branch in choice.branches {
-    expr = simplify(branch.condition.expr, scope)
+    expr = as_condition(simplify(branch.condition.expr, scope))
     offset = branch.condition.offset
     if expr is :failure(message) {
       return end_choice(edit out, undecided, failing_block(Fault { offset, message }), scope)

@@ -13,6 +13,14 @@ pub type Expr =
   | record(Frozen<Map<Text, Expr>>)
   // Both `whole[key]` and `whole.key`.
   | lookup(Frozen<Expr>, Frozen<Expr>)
+  | negation(Frozen<Expr>)
+  | junction(Connective, Frozen<Expr>, Frozen<Expr>)
+
+// One side with the truth `settled_by` gives the whole that truth.
+pub table Connective | settled_by: Bool {
+  both               | false
+  either             | true
+}
 
 // An expression, and the byte offset in the template at which a message should point.
 pub data Located { expr: Expr, offset: Size }
@@ -57,7 +65,8 @@ pub fn Expr.parts(self) -> List<Expr> {
     :known(_) | :name(_) | :failure(_) => []
     :list(items) => items.value
     :record(fields) => fields.values()
-    :lookup(left, right) => [left.value, right.value]
+    :negation(operand) => [operand.value]
+    :lookup(left, right) | :junction(_, left, right) => [left.value, right.value]
   }
 }
 

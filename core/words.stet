@@ -7,4 +7,6 @@ pub fn is_word(text: Str) -> Bool {
   not text.is_empty() and not text[0].is_digit() and text.bytes.all(byte => word_bytes.has(byte))
 }
 
-pub fn is_name(text: Str) -> Bool { is_word(text) and text is not "true" | "false" | "null" }
+pub fn is_name(text: Str) -> Bool {
+  is_word(text) and text is not "true" | "false" | "null" | "not" | "and" | "or"
+}

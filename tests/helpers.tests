@@ -8,3 +8,6 @@ pub fn complaint(template: Str, values: Str = `{}`) -> Text {
   _ = render(template, values) catch e { return "{e}" }
   "no failure"
 }
+
+// Returns a template that's just one blank.
+pub fn blank(expr: Str) -> Text { `{{ ` + expr + ` }}` }

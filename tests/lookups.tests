@@ -1,6 +1,6 @@
 import json
 import stagefill { fill, render }
-import ./helpers { complaint, left }
+import ./helpers { blank, complaint, left }
 
 const shop = `{"shop": {"name": "Fern", "tags": ["new", "green"], "a b": 1, "null": 2}}`
 
@@ -42,7 +42,7 @@ test "a part that isn't there is a mistake, and isn't left empty" {
   expect complaint(`{{ shop.nmae }}`, shop) == `line 1, column 4: the record has no field "nmae"`
   expect complaint(`{{ shop.tags[2] }}`, shop) == "line 1, column 4: the list has no item 2"
   expr = each("shop.tags[-1]", "shop.tags[0.5]", "shop.tags.a", "shop[0]", "1.a", "null[unknown]")
-  expect fill("\{\{ {expr} }}", shop) fails :cant_fill(_)
+  expect fill(blank(expr), shop) fails :cant_fill(_)
 }
 
 test "fail is only special before a parenthesis" {
@@ -65,18 +65,16 @@ test "a badly written expression is refused" {
     `{a: 1}`,
     `{"a": 1, "a": 2}`,
   )
-  expect fill("\{\{ {expr} }}", `{}`) fails :bad_template(_)
+  expect fill(blank(expr), `{}`) fails :bad_template(_)
 }
 
 fn nested(lists: Int, inner: Str) -> Text { "[".repeat(lists) + inner + "]".repeat(lists) }
 
 test "an expression may have 100 levels, and no more" {
-  for expr in [nested(99, "a"), "a" + ".b".repeat(99)] {
-    expect left("\{\{ {expr} }}") == "\{\{ {expr} }}"
-  }
+  for expr in [nested(99, "a"), "a" + ".b".repeat(99)] { expect left(blank(expr)) == blank(expr) }
 
   expr = each(nested(100, "a"), "a" + ".b".repeat(100), "(".repeat(9999), "a" + ".b".repeat(99_999))
-  expect complaint("\{\{ {expr} }}") == "line 1, column 4: this expression has more than 100 levels"
+  expect complaint(blank(expr)) == "line 1, column 4: this expression has more than 100 levels"
 }
 
 test "a remainder that couldn't be read back is refused" {

@@ -1,0 +1,32 @@
+// Simplifies `not`, `and` and `or`, whose operands have already been simplified.
+//
+// Either side can settle an `and` or an `or`, even if the other side fails. If the left side went
+// first, as in most languages, `customer.vip and false` would have to wait for `customer`, in case
+// it had no such field.
+
+import ./tree { Connective, Expr }
+
+pub fn negate(operand: Expr) -> Expr {
+  if operand.truth() is some(flag) { return :known(:bool(not flag)) }
+  if operand is :failure(_) { return operand }
+  :negation(Frozen.of(as_condition(operand)))
+}
+
+pub fn connect(connective: Connective, left: Expr, right: Expr) -> Expr {
+  settling = connective.settled_by
+  if left.truth() == settling or right.truth() == settling { return :known(:bool(settling)) }
+  if left.truth() is not none { return as_bool(right) }
+  if right.truth() is not none { return as_bool(left) }
+  if left is :failure(_) and right is :failure(_) { return left }
+  :junction(connective, Frozen.of(as_condition(left)), Frozen.of(as_condition(right)))
+}
+
+// Where only its truth matters, `not not x` is just x.
+pub fn as_condition(expr: Expr) -> Expr {
+  if expr is :negation(:negation(inner)) { inner } else { expr }
+}
+
+// `x and true` is true or false whatever x holds, so it can't be replaced by a plain x.
+fn as_bool(expr: Expr) -> Expr {
+  if expr is :negation(_) | :junction(_, _, _) { expr } else { negate(negate(expr)) }
+}
