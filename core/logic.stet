@@ -28,5 +28,9 @@ pub fn as_condition(expr: Expr) -> Expr {
 
 // `x and true` is true or false whatever x holds, so it can't be replaced by a plain x.
 fn as_bool(expr: Expr) -> Expr {
-  if expr is :negation(_) | :junction(_, _, _) { expr } else { negate(negate(expr)) }
+  match expr {
+    :negation(_) | :junction(_, _, _) => expr
+    :operation(operator, _, _) if operator.is_comparison => expr
+    else => negate(negate(expr))
+  }
 }

@@ -2,6 +2,7 @@
 
 import json
 import scan { Scanner }
+import ./operators { Operator }
 import ./tree { Expr, list_of, record_of }
 import ./value { Value, max_nesting }
 import ./words { is_name, is_word, word_bytes }
@@ -45,9 +46,36 @@ fn parse_negation(edit input: Scanner) -> Expr {
   var count = 0
   while input.eat_keyword("not", word_bytes) { count += 1 }
 
-  var expr = parse_lookups(edit input)
+  var expr = parse_comparison(edit input)
   for _ in 0..count { expr = :negation(Frozen.of(expr)) }
   expr
+}
+
+// Comparisons don't chain, since `a < b < c` wouldn't mean what it seems to.
+fn parse_comparison(edit input: Scanner) -> Expr {
+  left = parse_sum(edit input)
+  operator = eat_operator(edit input, is_comparison: true) else return left
+  :operation(operator, Frozen.of(left), Frozen.of(parse_sum(edit input)))
+}
+
+fn parse_sum(edit input: Scanner) -> Expr {
+  var left = parse_lookups(edit input)
+  while eat_operator(edit input, is_comparison: false) is some(operator) {
+    left = :operation(operator, Frozen.of(left), Frozen.of(parse_lookups(edit input)))
+  }
+
+  left
+}
+
+fn eat_operator(edit input: Scanner, is_comparison: Bool) -> Operator? {
+  for operator in Operator.all {
+    if operator.is_comparison != is_comparison { continue }
+    sign = operator.sign
+    found = if is_word(sign) { input.eat_keyword(sign, word_bytes) } else { input.eat_token(sign) }
+    if found { return operator }
+  }
+
+  none
 }
 
 fn parse_lookups(edit input: Scanner) -> Expr {

@@ -6,13 +6,14 @@ import ./value { Value }
 import ./words { is_word }
 
 // How tightly an expression holds together, from the loosest to the tightest.
-type Level = either | both | negation | lookup
+type Level = either | both | negation | comparison | sum | lookup
 
 fn level_of(expr: Expr) -> Level {
   match expr {
     :junction(:either, _, _) => :either
     :junction(:both, _, _) => :both
     :negation(_) => :negation
+    :operation(operator, _, _) => if operator.is_comparison { :comparison } else { :sum }
     :known(_) | :name(_) | :failure(_) | :list(_) | :record(_) | :lookup(_, _) => :lookup
   }
 }
@@ -34,6 +35,10 @@ pub fn add_expr(edit out: Text, expr: Expr) {
     }
     :junction(:either, left, right) => add_infix(edit out, left, :either, "or", right, :both)
     :junction(:both, left, right) => add_infix(edit out, left, :both, "and", right, :negation)
+    :operation(operator, left, right) if operator.is_comparison =>
+      add_infix(edit out, left, :sum, operator.sign, right, :sum)
+    :operation(operator, left, right) =>
+      add_infix(edit out, left, :sum, operator.sign, right, :lookup)
   }
 }
 

@@ -5,6 +5,7 @@
 
 import json
 import ./logic { connect, negate }
+import ./operators { Operator }
 import ./tree { Expr, list_of, record_of }
 import ./value { Value }
 
@@ -22,7 +23,16 @@ pub fn simplify(expr: Expr, scope: Scope) -> Expr {
     :negation(operand) => negate(simplify(operand, scope))
     :junction(connective, left, right) =>
       connect(connective, simplify(left, scope), simplify(right, scope))
+    :operation(operator, left, right) =>
+      operate(operator, simplify(left, scope), simplify(right, scope))
   }
+}
+
+fn operate(operator: Operator, left: Expr, right: Expr) -> Expr {
+  if (left.first_failure() else right.first_failure()) is some(message) { return :failure(message) }
+  (:known(a), :known(b)) =
+    (left, right) else return :operation(operator, Frozen.of(left), Frozen.of(right))
+  :known(operator.apply(a, b) catch misuse { return :failure(misuse.message) })
 }
 
 // Only the part that's picked matters, so the others may be unknown, or even failures.

@@ -1,5 +1,6 @@
 // A template as a tree. A stage turns one such tree into another.
 
+import ./operators { Operator }
 import ./value { Value }
 
 // The parts are shared, since one expression may be put in many places.
@@ -15,6 +16,7 @@ pub type Expr =
   | lookup(Frozen<Expr>, Frozen<Expr>)
   | negation(Frozen<Expr>)
   | junction(Connective, Frozen<Expr>, Frozen<Expr>)
+  | operation(Operator, Frozen<Expr>, Frozen<Expr>)
 
 // One side with the truth `settled_by` gives the whole that truth.
 pub table Connective | settled_by: Bool {
@@ -66,7 +68,10 @@ pub fn Expr.parts(self) -> List<Expr> {
     :list(items) => items.value
     :record(fields) => fields.values()
     :negation(operand) => [operand.value]
-    :lookup(left, right) | :junction(_, left, right) => [left.value, right.value]
+    :lookup(left, right) | :junction(_, left, right) | :operation(_, left, right) => [
+      left.value,
+      right.value,
+    ]
   }
 }
 

@@ -17,6 +17,8 @@ pub type Value =
 
 pub fn Value.of_text(take text: Text) -> Value { :text(Frozen.of(text)) }
 
+pub fn Value.of_int(number: Int) -> Value { :number(json.Number.from_int(number)) }
+
 // Returns none unless this is a JSON number that can be compared, which takes an exponent of at
 // most 15 digits.
 pub fn Value.of_digits(digits: Str) -> Value? {

@@ -8,5 +8,5 @@ pub fn is_word(text: Str) -> Bool {
 }
 
 pub fn is_name(text: Str) -> Bool {
-  is_word(text) and text is not "true" | "false" | "null" | "not" | "and" | "or"
+  is_word(text) and text is not "true" | "false" | "null" | "not" | "and" | "or" | "in"
 }

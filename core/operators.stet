@@ -1,0 +1,73 @@
+// What each operator does to known values.
+
+import ./value { Value, compare_numbers }
+
+// A sign comes before any other that it starts with, since the parser tries them in order.
+pub table Operator | sign: Str | is_comparison: Bool {
+  equal            | "=="      | true
+  not_equal        | "!="      | true
+  at_most          | "<="      | true
+  less             | "<"       | true
+  at_least         | ">="      | true
+  greater          | ">"       | true
+  is_in            | "in"      | true
+  plus             | "+"       | false
+  minus            | "-"       | false
+}
+
+// An operation was given a value that it doesn't work on.
+pub data Misuse { message: Text }
+
+pub fn Operator.apply(self, left: Value, right: Value) -> Value fails Misuse {
+  match self {
+    :equal => :bool(are_equal(left, right))
+    :not_equal => :bool(not are_equal(left, right))
+    :at_most => :bool(compare(left, right) <= 0)
+    :less => :bool(compare(left, right) < 0)
+    :at_least => :bool(compare(left, right) >= 0)
+    :greater => :bool(compare(left, right) > 0)
+    :is_in => :bool(contains(right, left))
+    :plus => fitted(whole_number(left).checked_add(whole_number(right)))
+    :minus => fitted(whole_number(left).checked_sub(whole_number(right)))
+  }
+}
+
+// Unlike `==`, this takes 1.0 to equal 1.
+fn are_equal(left: Value, right: Value) -> Bool {
+  match (left, right) {
+    (:null, :null) => true
+    (:bool(a), :bool(b)) => a == b
+    (:number(a), :number(b)) => compare_numbers(a, b) == 0
+    (:text(a), :text(b)) => a.value == b.value
+    (:list(a), :list(b)) => a.size == b.size and every at, item in a { are_equal(item, b[at]) }
+    (:record(a), :record(b)) => a.size == b.size
+      and a.all((name, field) => b.get(name) is some(other) and are_equal(field, other))
+    else => false
+  }
+}
+
+fn compare(left: Value, right: Value) -> Int {
+  match (left, right) {
+    (:number(a), :number(b)) => compare_numbers(a, b)
+    (:text(a), :text(b)) => if a.value < b.value { -1 } else if a.value == b.value { 0 } else { 1 }
+    else => fail Misuse { message: "can't compare {left.kind()} with {right.kind()}" }
+  }
+}
+
+fn contains(whole: Value, part: Value) -> Bool {
+  match (whole, part) {
+    (:list(items), _) => items.any(item => are_equal(item, part))
+    (:record(fields), :text(name)) => fields.has(name.value)
+    (:text(text), :text(piece)) => text.contains(piece.value)
+    else => fail Misuse { message: "can't look for {part.kind()} in {whole.kind()}" }
+  }
+}
+
+fn whole_number(value: Value) -> Int {
+  if value is :number(number) and number.int() is some(whole) { return whole }
+  fail Misuse { message: "+ and - only work on whole numbers that fit in 64 bits" }
+}
+
+fn fitted(answer: Int?) -> Value {
+  Value.of_int(answer else fail Misuse { message: "the result doesn't fit in 64 bits" })
+}
