@@ -2,6 +2,7 @@
 
 import json
 import scan { Scanner }
+import ./filters { Filter }
 import ./operators { Operator }
 import ./tree { Expr, list_of, record_of }
 import ./value { Value, max_nesting }
@@ -59,9 +60,9 @@ fn parse_comparison(edit input: Scanner) -> Expr {
 }
 
 fn parse_sum(edit input: Scanner) -> Expr {
-  var left = parse_lookups(edit input)
+  var left = parse_filters(edit input)
   while eat_operator(edit input, is_comparison: false) is some(operator) {
-    left = :operation(operator, Frozen.of(left), Frozen.of(parse_lookups(edit input)))
+    left = :operation(operator, Frozen.of(left), Frozen.of(parse_filters(edit input)))
   }
 
   left
@@ -76,6 +77,21 @@ fn eat_operator(edit input: Scanner, is_comparison: Bool) -> Operator? {
   }
 
   none
+}
+
+fn parse_filters(edit input: Scanner) -> Expr {
+  var expr = parse_lookups(edit input)
+  while input.eat_token("|") {
+    start = next_offset(edit input)
+    filter = Filter.from_name(input.eat_while(word_bytes)) else fail input.error_at(
+      start,
+      "expected a filter: {Filter.all.map(each => each.name).join(", ")}",
+    )
+
+    expr = :filtered(filter, Frozen.of(expr))
+  }
+
+  expr
 }
 
 fn parse_lookups(edit input: Scanner) -> Expr {

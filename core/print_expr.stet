@@ -6,7 +6,7 @@ import ./value { Value }
 import ./words { is_word }
 
 // How tightly an expression holds together, from the loosest to the tightest.
-type Level = either | both | negation | comparison | sum | lookup
+type Level = either | both | negation | comparison | sum | filter | lookup
 
 fn level_of(expr: Expr) -> Level {
   match expr {
@@ -14,6 +14,7 @@ fn level_of(expr: Expr) -> Level {
     :junction(:both, _, _) => :both
     :negation(_) => :negation
     :operation(operator, _, _) => if operator.is_comparison { :comparison } else { :sum }
+    :filtered(_, _) => :filter
     :known(_) | :name(_) | :failure(_) | :list(_) | :record(_) | :lookup(_, _) => :lookup
   }
 }
@@ -38,7 +39,11 @@ pub fn add_expr(edit out: Text, expr: Expr) {
     :operation(operator, left, right) if operator.is_comparison =>
       add_infix(edit out, left, :sum, operator.sign, right, :sum)
     :operation(operator, left, right) =>
-      add_infix(edit out, left, :sum, operator.sign, right, :lookup)
+      add_infix(edit out, left, :sum, operator.sign, right, :filter)
+    :filtered(filter, operand) => {
+      add_operand(edit out, operand, :filter)
+      out.add(" | {filter.name}")
+    }
   }
 }
 

@@ -4,6 +4,7 @@
 // whether it matters may depend on a name that's still unknown.
 
 import json
+import ./filters { Filter }
 import ./logic { connect, negate }
 import ./operators { Operator }
 import ./tree { Expr, list_of, record_of }
@@ -25,6 +26,17 @@ pub fn simplify(expr: Expr, scope: Scope) -> Expr {
       connect(connective, simplify(left, scope), simplify(right, scope))
     :operation(operator, left, right) =>
       operate(operator, simplify(left, scope), simplify(right, scope))
+    :filtered(filter, operand) => apply_filter(filter, simplify(operand, scope))
+  }
+}
+
+fn apply_filter(filter: Filter, operand: Expr) -> Expr {
+  match operand {
+    :known(value) => :known(filter.apply(value) catch misuse { return :failure(misuse.message) })
+    :list(items) if filter == :size => :known(Value.of_int(items.size))
+    :record(fields) if filter == :size => :known(Value.of_int(fields.size))
+    _ if operand.first_failure() is some(message) => :failure(message)
+    else => :filtered(filter, Frozen.of(operand))
   }
 }
 

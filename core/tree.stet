@@ -1,5 +1,6 @@
 // A template as a tree. A stage turns one such tree into another.
 
+import ./filters { Filter }
 import ./operators { Operator }
 import ./value { Value }
 
@@ -17,6 +18,7 @@ pub type Expr =
   | negation(Frozen<Expr>)
   | junction(Connective, Frozen<Expr>, Frozen<Expr>)
   | operation(Operator, Frozen<Expr>, Frozen<Expr>)
+  | filtered(Filter, Frozen<Expr>)
 
 // One side with the truth `settled_by` gives the whole that truth.
 pub table Connective | settled_by: Bool {
@@ -67,7 +69,7 @@ pub fn Expr.parts(self) -> List<Expr> {
     :known(_) | :name(_) | :failure(_) => []
     :list(items) => items.value
     :record(fields) => fields.values()
-    :negation(operand) => [operand.value]
+    :negation(operand) | :filtered(_, operand) => [operand.value]
     :lookup(left, right) | :junction(_, left, right) | :operation(_, left, right) => [
       left.value,
       right.value,
