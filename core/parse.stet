@@ -3,8 +3,9 @@
 import scan { Scanner }
 import ./escape { find_tag }
 import ./parse_expr { next_offset, parse_expr, parse_word }
-import ./tree { Branch, Choice, Located, Node, add_text }
+import ./tree { Branch, Choice, Located, Loop, Node, add_text }
 import ./value { max_nesting }
+import ./words { is_name, word_bytes }
 
 // What ended a block: a tag, which has been read as far as its keyword, or else the template's end.
 data Ending { keyword: Text?, offset: Size }
@@ -35,14 +36,17 @@ fn parse_block(edit input: Scanner) -> (List<Node>, Ending) {
       block.push(:blank(parse_located(edit input, `}}`)))
     } else {
       input.expect_token(`{%`)
-      keyword = parse_word(edit input, "if, elif, else or endif", is_keyword)
-      if keyword != "if" { return (block, Ending { keyword, offset }) }
-      block.push(:choice(parse_choice(edit input, offset)))
+      keyword = parse_word(edit input, "if, elif, else, endif, for or endfor", is_keyword)
+      match keyword {
+        "if" => block.push(:choice(parse_choice(edit input, offset)))
+        "for" => block.push(:for_each(parse_loop(edit input, offset)))
+        else => return (block, Ending { keyword, offset })
+      }
     }
   }
 }
 
-fn is_keyword(word: Str) -> Bool { word is "if" | "elif" | "else" | "endif" }
+fn is_keyword(word: Str) -> Bool { word is "if" | "elif" | "else" | "endif" | "for" | "endfor" }
 
 fn parse_choice(edit input: Scanner, start: Size) -> Choice {
   var branches = List<Branch>()
@@ -60,6 +64,18 @@ fn parse_choice(edit input: Scanner, start: Size) -> Choice {
     close_block(edit input, start, ending, "endif")
     return Choice { branches, otherwise: [] }
   }
+}
+
+fn parse_loop(edit input: Scanner, start: Size) -> Loop {
+  var key: Text? = none, item = parse_word(edit input, "a variable's name", is_name)
+  if input.eat_token(",") {
+    key = item
+    item = parse_word(edit input, "a different name", word => is_name(word) and word != key)
+  }
+
+  if not input.eat_keyword("in", word_bytes) { fail input.error("expected `in`") }
+  source = parse_located(edit input, `%}`)
+  Loop { key, item, source, body: parse_last_block(edit input, start, "endfor") }
 }
 
 // Reads a block that only `closer` can end. Its opening tag is at `start`.

@@ -2,7 +2,7 @@
 
 import ./escape { escape }
 import ./print_expr { add_expr }
-import ./tree { Choice, Expr, Node }
+import ./tree { Choice, Expr, Loop, Node }
 import ./value { max_nesting }
 
 // Fails if the parser would refuse the result, as it may once values are inside its expressions.
@@ -18,6 +18,7 @@ fn add_block(edit out: Text, block: [Node]) {
       :text(text) => out.add(escape(text))
       :blank(blank) => add_tag(edit out, `{{`, blank.expr, `}}`)
       :choice(choice) => add_choice(edit out, choice)
+      :for_each(for_each) => add_loop(edit out, for_each)
     }
   }
 }
@@ -31,6 +32,13 @@ fn add_choice(edit out: Text, choice: Choice) {
   if not choice.otherwise.is_empty() { out.add(`{% else %}`) }
   add_block(edit out, choice.otherwise)
   out.add(`{% endif %}`)
+}
+
+fn add_loop(edit out: Text, for_each: Loop) {
+  variables = if for_each.key is some(key) { "{key}, {for_each.item}" } else { for_each.item }
+  add_tag(edit out, "\{% for {variables} in", for_each.source.expr, `%}`)
+  add_block(edit out, for_each.body)
+  out.add(`{% endfor %}`)
 }
 
 fn add_tag(edit out: Text, opening: Str, expr: Expr, closing: Str) {

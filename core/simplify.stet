@@ -7,16 +7,14 @@ import json
 import ./filters { Filter }
 import ./logic { connect, negate }
 import ./operators { Operator }
+import ./scope { Scope }
 import ./tree { Expr, list_of, record_of }
 import ./value { Value }
-
-// What each name stands for. A name that isn't here is unknown.
-pub type Scope = Map<Text, Expr>
 
 pub fn simplify(expr: Expr, scope: Scope) -> Expr {
   match expr {
     :known(_) | :failure(_) => expr
-    :name(name) => scope.get(name) else expr
+    :name(name) => scope.resolve(name)
     :list(items) => list_of(items.map(item => simplify(item, scope)))
     :record(fields) =>
       record_of(Map.of_pairs(fields.map((name, field) => (name, simplify(field, scope)))))

@@ -29,12 +29,15 @@ pub table Connective | settled_by: Bool {
 // An expression, and the byte offset in the template at which a message should point.
 pub data Located { expr: Expr, offset: Size }
 
-pub type Node = text(Text) | blank(Located) | choice(Choice)
+pub type Node = text(Text) | blank(Located) | choice(Choice) | for_each(Loop)
 
 // An `if` and its `elif`s, of which there's at least one in all, and the body of its `else`.
 pub data Choice { branches: List<Branch>, otherwise: List<Node> }
 
 pub data Branch { condition: Located, body: List<Node> }
+
+// `key` is the variable for each item's index in a list, or for its name in a record.
+pub data Loop { key: Text?, item: Text, source: Located, body: List<Node> }
 
 // Adds text to the end of a block. Two texts are never left side by side, because the printer
 // escapes each one separately.
