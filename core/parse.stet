@@ -1,8 +1,8 @@
 // Reads a template's text and tags into a tree.
 
 import scan { Scanner }
-import ./escape { find_tag }
 import ./parse_expr { next_offset, parse_expr, parse_word }
+import ./tags { close_tag, eat_opening, eat_text, skip_comment }
 import ./tree { Branch, Choice, Located, Loop, Node, add_text }
 import ./value { max_nesting }
 import ./words { is_name, word_bytes }
@@ -32,16 +32,17 @@ fn parse_block(edit input: Scanner) -> (List<Node>, Ending) {
     offset = input.offset()
     if input.is_at_end() { return (block, Ending { keyword: none, offset }) }
 
-    if input.eat(`{{`) {
+    if eat_opening(edit input, `{{`) {
       block.push(:blank(parse_located(edit input, `}}`)))
-    } else {
-      input.expect_token(`{%`)
+    } else if eat_opening(edit input, `{%`) {
       keyword = parse_word(edit input, "if, elif, else, endif, for or endfor", is_keyword)
       match keyword {
         "if" => block.push(:choice(parse_choice(edit input, offset)))
         "for" => block.push(:for_each(parse_loop(edit input, offset)))
         else => return (block, Ending { keyword, offset })
       }
+    } else {
+      skip_comment(edit input)
     }
   }
 }
@@ -57,7 +58,7 @@ fn parse_choice(edit input: Scanner, start: Size) -> Choice {
     if ending.keyword == "elif" { continue }
 
     if ending.keyword == "else" {
-      input.expect_token(`%}`)
+      close_tag(edit input, `%}`)
       return Choice { branches, otherwise: parse_last_block(edit input, start, "endif") }
     }
 
@@ -88,14 +89,7 @@ fn parse_last_block(edit input: Scanner, start: Size, closer: Str) -> List<Node>
 fn close_block(edit input: Scanner, start: Size, ending: Ending, closer: Str) {
   keyword = ending.keyword else fail input.error_at(start, "this block has no `{closer}`")
   if keyword != closer { fail input.error_at(ending.offset, "expected `{closer}`") }
-  input.expect_token(`%}`)
-}
-
-// Consumes everything before the next tag.
-fn eat_text(edit input: Scanner) -> Str {
-  text = input.rest[..find_tag(input.rest)]
-  _ = input.eat(text)
-  text
+  close_tag(edit input, `%}`)
 }
 
 // Reads an expression, and then the end of its tag.
@@ -105,6 +99,6 @@ fn parse_located(edit input: Scanner, closing: Str) -> Located {
     fail input.error_at(offset, "this expression has more than {max_nesting} levels")
   }
 
-  input.expect_token(closing)
+  close_tag(edit input, closing)
   Located { expr, offset }
 }

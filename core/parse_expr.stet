@@ -4,6 +4,7 @@ import json
 import scan { Scanner }
 import ./filters { Filter }
 import ./operators { Operator }
+import ./tags { is_at_trimming_end }
 import ./tree { Expr, list_of, record_of }
 import ./value { Value, max_nesting }
 import ./words { is_name, is_word, word_bytes }
@@ -69,6 +70,7 @@ fn parse_sum(edit input: Scanner) -> Expr {
 }
 
 fn eat_operator(edit input: Scanner, is_comparison: Bool) -> Operator? {
+  if is_at_trimming_end(edit input) { return none }
   for operator in Operator.all {
     if operator.is_comparison != is_comparison { continue }
     sign = operator.sign

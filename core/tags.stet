@@ -1,0 +1,48 @@
+// Reads the edges of tags, and the text between them.
+//
+// A dash inside a tag's edge, as in `{%-` or `-%}`, trims the whitespace on that side. That's done
+// here, before any value is inserted, so it never trims a value.
+
+import scan { Scanner }
+import ./escape { find_tag }
+
+// Consumes everything before the next tag, and returns the part of it that's kept.
+pub fn eat_text(edit input: Scanner) -> Str {
+  text = input.rest[..find_tag(input.rest)]
+  _ = input.eat(text)
+  if trims_before(input.rest) { text.trim_end() } else { text }
+}
+
+// The dash in `{{-1}}` is a minus sign.
+fn trims_before(tag: Str) -> Bool { tag.get(2) == '-' and tag.get(3) is not some('0'..='9') }
+
+pub fn eat_opening(edit input: Scanner, opening: Str) -> Bool {
+  trims = trims_before(input.rest)
+  if not input.eat(opening) { return false }
+  if trims { _ = input.eat("-") }
+  true
+}
+
+pub fn close_tag(edit input: Scanner, closing: Str) {
+  if input.eat_token("-{closing}") {
+    skip_whitespace(edit input)
+  } else {
+    input.expect_token(closing)
+  }
+}
+
+// Whether the next token is a dash that belongs to the tag's end, and so isn't a minus sign.
+pub fn is_at_trimming_end(edit input: Scanner) -> Bool {
+  _ = input.skip_to_token()
+  input.rest.starts_with(`-}}`) or input.rest.starts_with(`-%}`)
+}
+
+pub fn skip_comment(edit input: Scanner) {
+  start = input.offset()
+  _ = eat_opening(edit input, `{#`)
+  comment = input.eat_until_text(`#}`)
+  if not input.eat(`#}`) { fail input.error_at(start, "this comment is never closed") }
+  if comment.ends_with("-") { skip_whitespace(edit input) }
+}
+
+fn skip_whitespace(edit input: Scanner) { _ = input.skip_to_token() }

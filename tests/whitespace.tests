@@ -1,0 +1,44 @@
+import stagefill { fill, render }
+import ./helpers { complaint, left }
+
+test "a comment is dropped, whatever is in it" {
+  expect left(`a{# {{ b }} {% if "é #}c{##}`) == "ac"
+  expect complaint(`a{# b }`) == "line 1, column 2: this comment is never closed"
+}
+
+test "whitespace is kept unless a dash asks for it to go" {
+  expect render(" {`{{ 1 }}`} \n {`{% if true %}`} \r\n{`{% endif %}`}\n", `{}`) == " 1 \n  \r\n\n"
+  expect render(`a {{- 1 }} b {{ 2 -}} c {#- #} d {# -#} e`, `{}`) == "a1 b 2c d e"
+}
+
+test "dashes work on every tag of a block" {
+  gap = " \t\r\n"
+  tags = [
+    `{%- for x in [0, 1, 2] -%}`,
+    `{%-if x == 0-%}`,
+    "a",
+    `{%- elif x - 1 -%}`,
+    "b",
+    `{%- else -%}`,
+    "c",
+    `{%- endif -%}`,
+    `{%- endfor -%}`,
+  ]
+  expect render(gap + tags.join(gap) + gap, `{}`) == "acb"
+}
+
+test "a dash before a digit is a minus sign" {
+  expect render(`a {{-1}} {{-x-}} b`, `{"x": 2}`) == "a -12b"
+}
+
+test "a dash never trims a value, whichever stage gives it" {
+  template = `{{ a }} {{- b -}} {{ c }}`
+  expect render(left(template, `{"a": "a ", "c": " c"}`), `{"b": "b"}`) == "a b c"
+  expect render(template, `{"a": "a ", "b": "b", "c": " c"}`) == "a b c"
+}
+
+test "braces that a comment or a dash brings together don't form a tag" {
+  template = each(`{{ "{" }}{# #}{ a }}`, `{ {#- -#} { a }}`)
+  expect render(left(template), `{"a": 1}`) == `{{ a }}`
+  expect fill(left(`{ {{- a }}`), `{}`).needs == ["a"]
+}
