@@ -1,0 +1,187 @@
+// A plain model of the language, which fills a template all at once. It has its own tree, and calls
+// nothing of the package's.
+
+import json
+
+// :broken is what a mistake gives. It can sit in a list or a record without spoiling the rest.
+pub type Datum =
+  | broken
+  | flag(Bool)
+  | number(Int)
+  | text(Text)
+  | list(List<Datum>)
+  | record(List<(Text, Datum)>)
+
+pub type Term =
+  | constant(Datum)
+  | name(Text)
+  | list(List<Term>)
+  | record(List<(Text, Term)>)
+  | index(Term, Term)
+  | negated(Term)
+  | infix(Term, Text, Term)
+  | piped(Term, Text)
+
+pub type Part =
+  | text(Text)
+  | blank(Term)
+  | choice(List<(Term, List<Part>)>, List<Part>)
+  | repeat(Text?, Text, Term, List<Part>)
+
+pub type Bindings = Map<Text, Datum>
+
+// Returns the final text, or none if filling fails.
+pub fn model_text(parts: [Part], bindings: Bindings) -> Text? {
+  var out = ""
+  for part in parts { out.add(try part_text(part, bindings)) }
+  out
+}
+
+fn part_text(part: Part, bindings: Bindings) -> Text? {
+  match part {
+    :text(text) => text
+    :blank(term) => shown(evaluate(term, bindings))
+    :choice(branches, otherwise) => {
+      for (condition, body) in branches {
+        if try truth(evaluate(condition, bindings)) { return model_text(body, bindings) }
+      }
+
+      model_text(otherwise, bindings)
+    }
+    :repeat(key, item, source, body) => {
+      var out = "", inner = copy bindings
+      for (label, datum) in try entries(evaluate(source, bindings)) {
+        if key is some(name) { inner[name] = label }
+        inner[item] = datum
+        out.add(try model_text(body, inner))
+      }
+
+      out
+    }
+  }
+}
+
+fn evaluate(term: Term, bindings: Bindings) -> Datum {
+  match term {
+    :constant(datum) => datum
+    :name(name) => bindings[name]
+    :list(items) => :list(items.map(item => evaluate(item, bindings)))
+    :record(fields) => :record(fields.map(((name, field)) => (name, evaluate(field, bindings))))
+    :index(whole, key) => {
+      wanted = evaluate(key, bindings)
+      all = entries(evaluate(whole, bindings)) else return :broken
+      all.first_where(entry => entry.0 == wanted)?.1 else :broken
+    }
+    :negated(operand) => :flag(not (truth(evaluate(operand, bindings)) else return :broken))
+    :infix(left, sign, right) => infix(evaluate(left, bindings), sign, evaluate(right, bindings))
+    :piped(operand, filter) => piped(evaluate(operand, bindings), filter) else :broken
+  }
+}
+
+fn infix(left: Datum, sign: Str, right: Datum) -> Datum {
+  match (truth(left), sign, truth(right)) {
+    (some(false), "and", _) | (_, "and", some(false)) => return :flag(false)
+    (some(true), "and", some(true)) => return :flag(true)
+    (some(true), "or", _) | (_, "or", some(true)) => return :flag(true)
+    (some(false), "or", some(false)) => return :flag(false)
+    else => if is_broken(left) or is_broken(right) { return :broken }
+  }
+
+  match (left, sign, right) {
+    (_, "==", _) => :flag(left == right)
+    (:number(a), "<", :number(b)) => :flag(a < b)
+    (:text(a), "<", :text(b)) => :flag(a < b)
+    (:number(a), "+", :number(b)) => :number(a + b)
+    (:number(a), "-", :number(b)) => :number(a - b)
+    (_, "in", :list(items)) => :flag(items.has(left))
+    (:text(name), "in", :record(fields)) => :flag(fields.any(field => field.0 == name))
+    (:text(piece), "in", :text(text)) => :flag(text.contains(piece))
+    else => :broken
+  }
+}
+
+fn piped(datum: Datum, filter: Str) -> Datum? {
+  if filter == "upper" { return :text((try shown(datum)).upper_ascii()) }
+  :number(if datum is :text(text) { text.char_count() } else { (try entries(datum)).size })
+}
+
+fn is_broken(datum: Datum) -> Bool {
+  datum is :broken or (entries(datum) is some(all) and all.any(entry => is_broken(entry.1)))
+}
+
+fn entries(datum: Datum) -> List<(Datum, Datum)>? {
+  match datum {
+    :list(items) => List.filled_by(items.size, at => (Datum.number(at), items[at]))
+    :record(fields) => fields.map(((name, field)) => (Datum.text(name), field))
+    else => none
+  }
+}
+
+fn truth(datum: Datum) -> Bool? {
+  if datum is :broken { return none }
+  datum is not :flag(false) | :number(0) | :text("") | :list([]) | :record([])
+}
+
+fn shown(datum: Datum) -> Text? {
+  match datum {
+    :flag(flag) => "{flag}"
+    :number(number) => "{number}"
+    :text(text) => text
+    else => none
+  }
+}
+
+// Writes the template, with parentheses around every operation.
+pub fn template_of(parts: [Part]) -> Text { parts.map(part_source).join("") }
+
+fn part_source(part: Part) -> Text {
+  match part {
+    :text(text) => text
+    :blank(term) => "\{\{ {term_source(term)} }}"
+    :choice(branches, otherwise) => {
+      tests = branches.map(((term, body)) => "if {term_source(term)} %}{template_of(body)}")
+      "\{% {tests.join(`{% el`)}\{% else %}{template_of(otherwise)}\{% endif %}"
+    }
+    :repeat(key, item, source, body) => {
+      variables = if key is some(name) { "{name}, {item}" } else { item }
+      "\{% for {variables} in {term_source(source)} %}{template_of(body)}\{% endfor %}"
+    }
+  }
+}
+
+fn term_source(term: Term) -> Text {
+  match term {
+    :constant(datum) => datum_source(datum)
+    :name(name) => name
+    :list(items) => "[{items.map(term_source).join(",")}]"
+    :record(fields) => braces(fields.map(((name, field)) => (name, term_source(field))))
+    :index(whole, key) => "{term_source(whole)}[{term_source(key)}]"
+    :negated(operand) => "(not {term_source(operand)})"
+    :infix(left, sign, right) => "({term_source(left)} {sign} {term_source(right)})"
+    :piped(operand, filter) => "({term_source(operand)}|{filter})"
+  }
+}
+
+// This is JSON too, unless something in it is broken.
+pub fn datum_source(datum: Datum) -> Text {
+  match datum {
+    :broken => `fail("on purpose")`
+    :flag(flag) => "{flag}"
+    :number(number) => "{number}"
+    :text(text) => json.quote(text)
+    :list(items) => "[{items.map(datum_source).join(",")}]"
+    :record(fields) => braces(fields.map(((name, field)) => (name, datum_source(field))))
+  }
+}
+
+fn braces(fields: [(Text, Text)]) -> Text {
+  `{` + fields.map(((name, source)) => "{json.quote(name)}:{source}").join(",") + `}`
+}
+
+test "the model fills a small template" {
+  parts: List<Part> = [
+    :repeat("i", "x", :name("xs"), [:blank(:infix(:name("i"), "+", :name("x")))]),
+  ]
+  expect template_of(parts) == `{% for i, x in xs %}{{ (i + x) }}{% endfor %}`
+  expect model_text(parts, Map.of_pairs([("xs", :list([:number(5), :number(7)]))])) == "58"
+}
