@@ -1,0 +1,170 @@
+// Makes random templates, and values for them.
+//
+// Terms are mostly of the kind that their place needs, or else nearly every template would fail.
+
+import random { Rng }
+import ./model { Bindings, Datum, Part, Term }
+
+// Loops take their variables from these too, and some are what a variable would be renamed to.
+pub const all_names: List<Text> = ["a", "b", "a_2", "b_2", "a_3"]
+
+const field_names: List<Text> = ["p", "q }}"]
+const value_texts: List<Text> = ["", " ", "p", `{`, `{ a }}`, `{{ a }}`, "%", "#", "-", `"\`, "\n"]
+const template_texts: List<Text> = ["x", " ", `{ `, `}`, "%", "#", "-", "\n"]
+
+type Kind = flag | number | text | list(Kind) | record(Kind)
+type Kinds = Map<Text, Kind>
+
+pub data Sample { parts: List<Part>, bindings: Bindings }
+
+pub fn sample(edit rng: Rng) -> Sample {
+  kinds = Map.of(all_names, name => (name, any_kind(edit rng)))
+  Sample {
+    parts: any_parts(edit rng, kinds, 3),
+    bindings: Map.of(all_names, name => (name, any_datum(edit rng, kinds[name]))),
+  }
+}
+
+fn pick<T: Copy>(edit rng: Rng, items: [T]) -> T { items[rng.below(items.size)] }
+
+fn simple_kind(edit rng: Rng) -> Kind { pick(edit rng, [Kind.flag, :number, :text]) }
+
+fn any_kind(edit rng: Rng) -> Kind {
+  match rng.below(8) {
+    0 | 1 => :list(any_kind(edit rng))
+    2 => :record(any_kind(edit rng))
+    else => simple_kind(edit rng)
+  }
+}
+
+fn any_datum(edit rng: Rng, kind: Kind) -> Datum {
+  match kind {
+    :flag => :flag(rng.chance(0.5))
+    :number => :number(rng.below(4) - 1)
+    :text => :text(pick(edit rng, value_texts))
+    :list(inner) => :list(List.filled_by(rng.below(4), _ => any_datum(edit rng, inner)))
+    :record(inner) => :record(field_names.map(name => (name, any_datum(edit rng, inner))))
+  }
+}
+
+fn any_parts(edit rng: Rng, kinds: Kinds, depth: Int) -> List<Part> {
+  List.filled_by(1 + rng.below(3), _ => any_part(edit rng, kinds, depth))
+}
+
+fn any_part(edit rng: Rng, kinds: Kinds, depth: Int) -> Part {
+  match rng.below(if depth > 0 { 7 } else { 3 }) {
+    0 => :text(pick(edit rng, template_texts))
+    1 | 2 => :blank(term_of(edit rng, simple_kind(edit rng), kinds, 2))
+    3 => {
+      branches = List.filled_by(1 + rng.below(3), _ => {
+        (any_term(edit rng, kinds, 3), any_parts(edit rng, kinds, depth - 1))
+      })
+
+      :choice(branches, if rng.chance(0.5) { any_parts(edit rng, kinds, depth - 1) } else { [] })
+    }
+    4 => alias_loop(edit rng, kinds, depth)
+    else => any_loop(edit rng, kinds, depth)
+  }
+}
+
+// Makes a loop that gives a name a second one, which is then used inside another loop. That's what
+// leads to collisions, and it seldom comes up by chance.
+fn alias_loop(edit rng: Rng, kinds: Kinds, depth: Int) -> Part {
+  (alias, name) = (pick(edit rng, all_names), pick(edit rng, all_names))
+  var inner = copy kinds
+  inner[alias] = kinds[name]
+
+  var nested = any_loop(edit rng, inner, depth)
+  if edit nested is :repeat(_, _, _, body) {
+    body.push(:blank(:infix(:name(alias), "==", :name(name))))
+  }
+
+  :repeat(none, alias, :list([:name(name)]), [nested])
+}
+
+fn any_loop(edit rng: Rng, kinds: Kinds, depth: Int) -> Part {
+  variables = rng.sample(all_names, 2)
+  (source, kind) = any_collection(edit rng, kinds)
+  :list(item_kind) | :record(item_kind) = kind else panic("a collection is a list or a record")
+  key: Text? = if rng.chance(0.4) { variables[1] } else { none }
+
+  var inner = copy kinds
+  inner[variables[0]] = item_kind
+  if key is some(name) {
+    inner[name] = if kind is :list(_) { :number } else { :text }
+  }
+
+  :repeat(key, variables[0], source, any_parts(edit rng, inner, depth - 1))
+}
+
+// Prefers a name, since a loop only stays in a remainder if its source is unknown.
+fn any_collection(edit rng: Rng, kinds: Kinds) -> (Term, Kind) {
+  names = all_names.filter(name => kinds[name] is :list(_) | :record(_))
+  if rng.choice(names) is some(name) and rng.chance(0.6) { return (:name(name), kinds[name]) }
+
+  item_kind = likely_kind(edit rng, kinds)
+  kind: Kind = if rng.chance(0.8) { :list(item_kind) } else { :record(item_kind) }
+  (term_of(edit rng, kind, kinds, 2), kind)
+}
+
+// Returns the kind of some name, or of what's in it, so that terms often use names.
+fn likely_kind(edit rng: Rng, kinds: Kinds) -> Kind {
+  kind = pick(edit rng, kinds.values())
+  if kind is :list(inner) | :record(inner) and rng.chance(0.7) { inner } else { kind }
+}
+
+fn any_term(edit rng: Rng, kinds: Kinds, depth: Int) -> Term {
+  term_of(
+    edit rng,
+    if rng.chance(0.5) { :flag } else { likely_kind(edit rng, kinds) },
+    kinds,
+    depth,
+  )
+}
+
+fn term_of(edit rng: Rng, kind: Kind, kinds: Kinds, depth: Int) -> Term {
+  if rng.chance(0.01) { return :constant(:broken) }
+  if rng.chance(0.01) { return :name(pick(edit rng, all_names)) }
+
+  names = all_names.filter(name => kinds[name] == kind)
+  if not names.is_empty() and (depth == 0 or rng.chance(0.5)) {
+    return :name(pick(edit rng, names))
+  }
+
+  if depth == 0 { return :constant(any_datum(edit rng, kind)) }
+
+  part = depth - 1
+  match rng.below(16) {
+    0 => :index(term_of(edit rng, :list(kind), kinds, part), term_of(edit rng, :number, kinds, 0))
+    1 => :index(
+      term_of(edit rng, :record(kind), kinds, part),
+      :constant(:text(pick(edit rng, field_names))),
+    )
+    else => operation_of(edit rng, kind, kinds, part)
+  }
+}
+
+fn operation_of(edit rng: Rng, kind: Kind, kinds: Kinds, depth: Int) -> Term {
+  other = likely_kind(edit rng, kinds)
+  match (kind, rng.below(7)) {
+    (:flag, 0) => :negated(any_term(edit rng, kinds, depth))
+    (:flag, 1..=3) => {
+      sign = pick(edit rng, ["and", "or"])
+      :infix(any_term(edit rng, kinds, depth), sign, any_term(edit rng, kinds, depth))
+    }
+    (:flag, 4) => infix_of(edit rng, other, "==", other, kinds, depth)
+    (:flag, 5) => infix_of(edit rng, other, "in", :list(other), kinds, depth)
+    (:flag, _) => infix_of(edit rng, :number, "<", :number, kinds, depth)
+    (:number, 0 | 1) => :piped(term_of(edit rng, :list(other), kinds, depth), "size")
+    (:number, _) => infix_of(edit rng, kind, pick(edit rng, ["+", "-"]), kind, kinds, depth)
+    (:text, _) => :piped(term_of(edit rng, simple_kind(edit rng), kinds, depth), "upper")
+    (:list(inner), _) =>
+      :list(List.filled_by(rng.below(3), _ => term_of(edit rng, inner, kinds, depth)))
+    (:record(inner), _) =>
+      :record(field_names.map(name => (name, term_of(edit rng, inner, kinds, depth))))
+  }
+}
+
+fn infix_of(edit rng: Rng, left: Kind, sign: Str, right: Kind, kinds: Kinds, depth: Int) -> Term {
+  :infix(term_of(edit rng, left, kinds, depth), sign, term_of(edit rng, right, kinds, depth))
+}

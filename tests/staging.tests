@@ -1,0 +1,103 @@
+// Tries the rules of NOTES.md on random templates.
+
+import random
+import stagefill { Remainder, fill, render }
+import ./model { Bindings, datum_source, model_text, template_of }
+import ./samples { all_names, sample }
+
+fn values_of(bindings: Bindings, names: [Text]) -> Text {
+  datum_source(:record(names.map(name => (name, bindings[name]))))
+}
+
+// These two return none for a mistake in the values, and pass on any other failure.
+fn filled(template: Str, values: Str) -> Remainder? {
+  fill(template, values) catch :cant_fill(_) { return none }
+}
+
+fn rendered(template: Str, values: Str) -> Text? {
+  render(template, values) catch :cant_fill(_) { return none }
+}
+
+// Gives each name in a stage of its own, in this order.
+fn filled_one_by_one(template: Str, bindings: Bindings, names: [Text]) -> Text? {
+  var rest: Text = template
+  for name in names {
+    rest = (try filled(rest, values_of(bindings, [name]))).template
+  }
+
+  rest
+}
+
+test "filling all at once gives the model's text" (seed: u32) {
+  var rng = random.new(seed)
+  case = sample(edit rng)
+  expect rendered(template_of(case.parts), values_of(case.bindings, all_names))
+    == model_text(case.parts, case.bindings)
+}
+
+test "every split into two stages gives the model's text" (seed: u32) {
+  var rng = random.new(seed)
+  case = sample(edit rng)
+  template = template_of(case.parts)
+  expected = model_text(case.parts, case.bindings)
+  for split in 0..(1 << all_names.size) {
+    early = all_names.filter(name => all_names.find(name) is some(at) and ((split >> at) & 1) == 1)
+    remainder = filled(template, values_of(case.bindings, early)) else {
+      expect expected is none
+      continue
+    }
+
+    // What's said to be needed is enough, and has nothing that was given already.
+    expect not remainder.needs.any(name => early.has(name))
+    expect rendered(remainder.template, values_of(case.bindings, remainder.needs)) == expected
+  }
+}
+
+test "a stage for each name gives the model's text" (seed: u32) {
+  var rng = random.new(seed)
+  case = sample(edit rng)
+  order = rng.sample(all_names, all_names.size)
+  rest = filled_one_by_one(template_of(case.parts), case.bindings, order)
+  expect (if rest is some(template) { rendered(template, `{}`) } else { none })
+    == model_text(case.parts, case.bindings)
+}
+
+test "stages don't change whether a name can be left out" (seed: u32) {
+  var rng = random.new(seed)
+  case = sample(edit rng)
+  template = template_of(case.parts)
+  given = rng.sample(all_names, all_names.size - 1)
+  at_once = filled(template, values_of(case.bindings, given))
+  rest = filled_one_by_one(template, case.bindings, given) else {
+    expect at_once is none
+    return
+  }
+
+  expect at_once?.needs == fill(rest, `{}`).needs
+}
+
+test "a remainder is valid, is as simple as it gets, and uses just what it needs" (seed: u32) {
+  var rng = random.new(seed)
+  case = sample(edit rng)
+  given = rng.sample(all_names, rng.below(all_names.size))
+  remainder = filled(template_of(case.parts), values_of(case.bindings, given)) else return
+  expect fill(remainder.template, `{}`) == remainder
+  for name in all_names {
+    has_effect = filled(remainder.template, values_of(case.bindings, [name])) != remainder
+    expect has_effect == remainder.needs.has(name)
+  }
+}
+
+test "the samples often succeed, fail, put off a mistake and rename a variable" {
+  var rng = random.new(1), succeeded = 0, put_off = 0, renamed = 0
+  for _ in 0..500 {
+    case = sample(edit rng)
+    if model_text(case.parts, case.bindings) is none { continue }
+    succeeded += 1
+    rest = fill(template_of(case.parts), `{}`).template
+    if rest.contains("fail(") { put_off += 1 }
+    if ["_2_2", "_3_2", "a_4", "b_3"].any(name => rest.contains(name)) { renamed += 1 }
+  }
+
+  expect 250 <= succeeded <= 450 and put_off >= 25 and renamed >= 10
+}
