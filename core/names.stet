@@ -39,6 +39,9 @@ pub fn add_names(edit names: Set<Text>, expr: Expr) {
 
 // Returns `wanted` unless it's taken, and otherwise a name such as `wanted_2`.
 pub fn unused_name(wanted: Str, taken: Set<Text>) -> Text {
+  claim not taken.has(result)
+  claim taken.has(wanted) or result == wanted
+
   var name: Text = wanted, number = 1
   while taken.has(name) {
     number += 1
