@@ -11,6 +11,10 @@ pub fn Scope.new(take values: Map<Text, Value>) -> Scope { Scope { values: Froze
 
 // A loop's variable hides a value with the same name. An unknown name stands for itself.
 pub fn Scope.resolve(self, name: Str) -> Expr {
+  claim if not @variables.has(name) and not @values.has(name) {
+    result is :name(same) and same == name
+  }
+
   if @variables.get(name) is some(expr) { return expr }
   if @values.get(name) is some(value) { return :known(value) }
   :name(name)

@@ -29,6 +29,8 @@ pub fn simplify(expr: Expr, scope: Scope) -> Expr {
 }
 
 fn apply_filter(filter: Filter, operand: Expr) -> Expr {
+  claim if result is :known(_) { operand is :known(_) | :list(_) | :record(_) }
+
   match operand {
     :known(value) => :known(filter.apply(value) catch misuse { return :failure(misuse.message) })
     :list(items) if filter == :size => :known(Value.of_int(items.size))
@@ -39,6 +41,9 @@ fn apply_filter(filter: Filter, operand: Expr) -> Expr {
 }
 
 fn operate(operator: Operator, left: Expr, right: Expr) -> Expr {
+  // Nothing is compared with an unknown value, or added to one, before it's known.
+  claim if result is :known(_) { left is :known(_) and right is :known(_) }
+
   if (left.first_failure() else right.first_failure()) is some(message) { return :failure(message) }
   (:known(a), :known(b)) =
     (left, right) else return :operation(operator, Frozen.of(left), Frozen.of(right))
@@ -47,6 +52,10 @@ fn operate(operator: Operator, left: Expr, right: Expr) -> Expr {
 
 // Only the part that's picked matters, so the others may be unknown, or even failures.
 fn look_up(whole: Expr, key: Expr) -> Expr {
+  claim if result is :known(_) {
+    whole is :known(_) | :list(_) | :record(_) and key is :known(_)
+  }
+
   if whole is :failure(_) { return whole }
   if key.first_failure() is some(message) { return :failure(message) }
 
