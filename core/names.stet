@@ -34,6 +34,8 @@ pub fn outer_names(for_each: Loop) -> Set<Text> {
 
 pub fn add_names(edit names: Set<Text>, expr: Expr) {
   if expr is :name(name) { names.add(name) }
+
+  // allow(may-not-terminate): each call is on a part of the expression.
   for part in expr.parts() { add_names(edit names, part) }
 }
 

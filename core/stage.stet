@@ -20,6 +20,7 @@ fn fill_block(edit out: List<Node>, block: [Node], scope: Scope) fails Fault {
     match node {
       :text(text) => add_text(edit out, text)
       :blank(blank) => fill_blank(edit out, blank, scope)
+      // allow(may-not-terminate): each call is on an inner block, and the parser limits their depth.
       :choice(choice) => fill_choice(edit out, choice, scope)
       :for_each(for_each) => fill_loop(edit out, for_each, scope)
     }

@@ -95,6 +95,7 @@ pub fn Expr.first_failure(self) -> Text? {
   if self is :failure(message) { return message }
   if self is not :list(_) | :record(_) { return none }
   for part in @parts() {
+    // allow(may-not-terminate): each call is on a part of the expression.
     if part.first_failure() is some(message) { return message }
   }
 
@@ -104,5 +105,7 @@ pub fn Expr.first_failure(self) -> Text? {
 // Whether the expression has at most this many levels, counting those of the values in it.
 pub fn Expr.is_within(self, levels: Int) -> Bool {
   if self is :known(value) { return value.is_within(levels) }
+
+  // allow(may-not-terminate): `levels` counts down to 0.
   levels > 0 and @parts().all(part => part.is_within(levels - 1))
 }
