@@ -101,3 +101,52 @@ test "the samples often succeed, fail, put off a mistake and rename a variable" 
 
   expect 250 <= succeeded <= 450 and put_off >= 25 and renamed >= 10
 }
+
+const scraps: List<Text> = [
+  `{{`,
+  `}}`,
+  `{%`,
+  `%}`,
+  `{#`,
+  `#}`,
+  `{`,
+  `}`,
+  "-",
+  " ",
+  "\"",
+  "\\",
+  "é",
+  "a",
+  "1",
+  ".",
+  "e",
+  "(",
+  ")",
+  "[",
+  "]",
+  ",",
+  ":",
+  " not ",
+  " and ",
+  " in ",
+  "|size",
+  "==",
+  "fail",
+  "null",
+]
+
+test "a damaged template is refused, or else leaves a valid remainder" (seed: u32) {
+  var rng = random.new(seed)
+  template = template_of(sample(edit rng).parts)
+  for _ in 0..20 {
+    at = rng.below(template.size + 1)
+    end = min(at + rng.below(3), template.size)
+    damaged = template[..at] + scraps[rng.below(scraps.size)] + template[end..]
+    remainder = fill(damaged, `{}`) catch e {
+      expect e is :bad_template(_) | :cant_fill(_)
+      continue
+    }
+
+    expect fill(remainder.template, `{}`) == remainder
+  }
+}
