@@ -12,3 +12,19 @@
 4. What I get back is always a valid template.
 5. The names that I'm told are needed are just those that the remainder uses. Giving them is enough to finish, and I'm never asked again for one that I gave.
 6. A loop's variable is never mixed up with another name.
+
+Rule 1 has one exception: `fill` refuses a remainder that would nest too deep to be read back, to keep rule 4, though `render` may fill the same template at once.
+
+## Other rules
+- Values that the template doesn't use are ignored.
+- A name is ASCII letters, digits and `_`, and doesn't start with a digit. `true`, `false`, `null`, `not`, `and`, `or` and `in` aren't names, but can follow a dot.
+- `render` accepts a missing name that the other values make unnecessary.
+- An undecided `if` or `for` stays, and its names are needed, even if its bodies are empty or alike, since its expression could still be a mistake.
+- A mistake inside a list or a record matters only if that part is used. Looping, indexing, testing and `size` don't use the other parts, but comparing does.
+- If a template has several mistakes, which one is reported can depend on the stages. Its line and column are in the template that the failing call was given.
+- Numbers are shown as they were written, and compared exactly, so `1.0 == 1`. An index, and an operand of `+` or `-`, has to be written without a fraction or an exponent.
+- Values of different kinds are never equal, and ordering them is a mistake. Text is ordered by code point, and its `size` counts code points.
+- A record is looped over in the order of its fields, but that order doesn't affect `==`.
+- Comparisons don't chain: `a < b < c` is refused.
+- The dash in `{{-1}}` is a minus sign, and trims nothing.
+- A remainder has no comments or trimming dashes, and its tags are spaced in one standard way.
