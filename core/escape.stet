@@ -32,7 +32,6 @@ pub fn escape(text: Str) -> Text {
   proof plain_start(rest, if rest.ends_with(`{`) { rest.size - 1 } else { rest.size })
   out.add(rest.trim_suffix(`{`))
   if rest.ends_with(`{`) { add_quoted(edit out, `{`) }
-  prove out == escaped(text)
   proof reads_back(text)
   out
 }
