@@ -6,8 +6,11 @@ import json
 // :broken is what a mistake gives. It can sit in a list or a record without spoiling the rest.
 pub type Datum =
   | broken
+  | null
   | flag(Bool)
   | number(Int)
+  // A number that's written with a fraction or an exponent: how it's written, and its tenths.
+  | fraction(Text, Int)
   | text(Text)
   | list(List<Datum>)
   | record(List<(Text, Datum)>)
@@ -88,21 +91,68 @@ fn infix(left: Datum, sign: Str, right: Datum) -> Datum {
   }
 
   match (left, sign, right) {
-    (_, "==", _) => :flag(left == right)
-    (:number(a), "<", :number(b)) => :flag(a < b)
-    (:text(a), "<", :text(b)) => :flag(a < b)
+    (_, "==", _) => :flag(are_alike(left, right))
+    (_, "!=", _) => :flag(not are_alike(left, right))
+    (_, "<", _) => :flag(is_before(left, right) else return :broken)
+    (_, ">", _) => :flag(is_before(right, left) else return :broken)
+    (_, "<=", _) => :flag(not (is_before(right, left) else return :broken))
+    (_, ">=", _) => :flag(not (is_before(left, right) else return :broken))
     (:number(a), "+", :number(b)) => :number(a + b)
     (:number(a), "-", :number(b)) => :number(a - b)
-    (_, "in", :list(items)) => :flag(items.has(left))
+    (_, "in", :list(items)) => :flag(items.any(item => are_alike(item, left)))
     (:text(name), "in", :record(fields)) => :flag(fields.any(field => field.0 == name))
     (:text(piece), "in", :text(text)) => :flag(text.contains(piece))
     else => :broken
   }
 }
 
+fn tenths(datum: Datum) -> Int? {
+  match datum {
+    :number(number) => number * 10
+    :fraction(_, count) => count
+    else => none
+  }
+}
+
+fn is_before(left: Datum, right: Datum) -> Bool? {
+  if (left, right) is (:text(a), :text(b)) { return a < b }
+  (try tenths(left)) < (try tenths(right))
+}
+
+fn are_alike(left: Datum, right: Datum) -> Bool {
+  if tenths(left) is not none { return tenths(left) == tenths(right) }
+  if (left, right) is not (:list(_), :list(_)) | (:record(_), :record(_)) { return left == right }
+
+  (these, those) = (entries(left) else [], entries(right) else [])
+  these.size == those.size
+    and these.all(this => those.any(that => this.0 == that.0 and are_alike(this.1, that.1)))
+}
+
+// The only letter outside ASCII that the samples use is é.
 fn piped(datum: Datum, filter: Str) -> Datum? {
-  if filter == "upper" { return :text((try shown(datum)).upper_ascii()) }
-  :number(if datum is :text(text) { text.char_count() } else { (try entries(datum)).size })
+  match (filter, datum) {
+    ("size", :text(text)) => :number(text.char_count())
+    ("size", _) => :number((try entries(datum)).size)
+    ("upper", _) => :text((try shown(datum)).upper_ascii().replace("é", "É"))
+    ("lower", _) => :text((try shown(datum)).lower_ascii().replace("É", "é"))
+    ("html", _) => :text((try shown(datum)).char_list().map(char => in_html(char)).join(""))
+    ("url", _) => :text((try shown(datum)).bytes.map(byte => in_url(byte)).join(""))
+    else => panic("the model has no filter named {filter}")
+  }
+}
+
+table in_html(char: Char) -> Text {
+  '&'  => "&amp;"
+  '<'  => "&lt;"
+  '>'  => "&gt;"
+  '"'  => "&quot;"
+  '\'' => "&#39;"
+  else => "{char}"
+}
+
+fn in_url(byte: u8) -> Text {
+  is_safe = byte is 'a'..='z' | 'A'..='Z' | '0'..='9' | '-' | '.' | '_' | '~'
+  if is_safe { "{Char(byte)}" } else { "%" + Int(byte).hex(2).upper_ascii() }
 }
 
 fn is_broken(datum: Datum) -> Bool {
@@ -119,14 +169,14 @@ fn entries(datum: Datum) -> List<(Datum, Datum)>? {
 
 fn truth(datum: Datum) -> Bool? {
   if datum is :broken { return none }
-  datum is not :flag(false) | :number(0) | :text("") | :list([]) | :record([])
+  tenths(datum) != 0 and datum is not :null | :flag(false) | :text("") | :list([]) | :record([])
 }
 
 fn shown(datum: Datum) -> Text? {
   match datum {
     :flag(flag) => "{flag}"
     :number(number) => "{number}"
-    :text(text) => text
+    :text(text) | :fraction(text, _) => text
     else => none
   }
 }
@@ -166,8 +216,10 @@ fn term_source(term: Term) -> Text {
 pub fn datum_source(datum: Datum) -> Text {
   match datum {
     :broken => `fail("on purpose")`
+    :null => "null"
     :flag(flag) => "{flag}"
     :number(number) => "{number}"
+    :fraction(source, _) => source
     :text(text) => json.quote(text)
     :list(items) => "[{items.map(datum_source).join(",")}]"
     :record(fields) => braces(fields.map(((name, field)) => (name, datum_source(field))))

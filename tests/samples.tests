@@ -10,9 +10,21 @@ pub const all_names: List<Text> = ["a", "b", "a_2", "b_2", "a_3"]
 
 const field_names: List<Text> = ["p", "q }}"]
 const value_texts: List<Text> = ["", " ", "p", `{`, `{ a }}`, `{{ a }}`, "%", "#", "-", `"\`, "\n"]
+
+// Each filter changes one of these, and `html` and `url` change it again if they're repeated.
+const filter_texts: List<Text> = ["a b&c", "<É>", "é's"]
 const template_texts: List<Text> = ["x", " ", `{ `, `}`, "%", "#", "-", "\n"]
 
-type Kind = flag | number | text | list(Kind) | record(Kind)
+const fractions: List<Datum> = [
+  :fraction("1.0", 10),
+  :fraction("0.50", 5),
+  :fraction("-0.0", 0),
+  :fraction("2E+0", 20),
+  :fraction("-1e-1", -1),
+]
+
+// :number is a whole number, and :amount is any number.
+type Kind = null | flag | number | amount | text | list(Kind) | record(Kind)
 type Kinds = Map<Text, Kind>
 
 pub data Sample { parts: List<Part>, bindings: Bindings }
@@ -27,25 +39,37 @@ pub fn sample(edit rng: Rng) -> Sample {
 
 fn pick<T: Copy>(edit rng: Rng, items: [T]) -> T { items[rng.below(items.size)] }
 
-fn simple_kind(edit rng: Rng) -> Kind { pick(edit rng, [Kind.flag, :number, :text]) }
+fn simple_kind(edit rng: Rng) -> Kind {
+  pick(edit rng, [Kind.flag, :number, :amount, :text, :text])
+}
 
 fn any_kind(edit rng: Rng) -> Kind {
-  match rng.below(8) {
-    0 | 1 => :list(any_kind(edit rng))
-    2 => :record(any_kind(edit rng))
+  match rng.below(16) {
+    0..=3 => :list(any_kind(edit rng))
+    4 | 5 => :record(any_kind(edit rng))
+    6 => :null
     else => simple_kind(edit rng)
   }
 }
 
 fn any_datum(edit rng: Rng, kind: Kind) -> Datum {
   match kind {
+    :null => :null
     :flag => :flag(rng.chance(0.5))
     :number => :number(rng.below(4) - 1)
-    :text => :text(pick(edit rng, value_texts))
+    :amount => if rng.chance(0.7) {
+      pick(edit rng, fractions)
+    } else {
+      any_datum(edit rng, :number)
+    }
+    :text => :text(pick(edit rng, value_texts + filter_texts))
     :list(inner) => :list(List.filled_by(rng.below(4), _ => any_datum(edit rng, inner)))
-    :record(inner) => :record(field_names.map(name => (name, any_datum(edit rng, inner))))
+    :record(inner) =>
+      :record(shuffled_fields(edit rng).map(name => (name, any_datum(edit rng, inner))))
   }
 }
+
+fn shuffled_fields(edit rng: Rng) -> List<Text> { rng.sample(field_names, field_names.size) }
 
 fn any_parts(edit rng: Rng, kinds: Kinds, depth: Int) -> List<Part> {
   List.filled_by(1 + rng.below(3), _ => any_part(edit rng, kinds, depth))
@@ -146,23 +170,35 @@ fn term_of(edit rng: Rng, kind: Kind, kinds: Kinds, depth: Int) -> Term {
 
 fn operation_of(edit rng: Rng, kind: Kind, kinds: Kinds, depth: Int) -> Term {
   other = likely_kind(edit rng, kinds)
-  match (kind, rng.below(7)) {
+  match (kind, rng.below(9)) {
     (:flag, 0) => :negated(any_term(edit rng, kinds, depth))
     (:flag, 1..=3) => {
       sign = pick(edit rng, ["and", "or"])
       :infix(any_term(edit rng, kinds, depth), sign, any_term(edit rng, kinds, depth))
     }
-    (:flag, 4) => infix_of(edit rng, other, "==", other, kinds, depth)
+    (:flag, 4) => infix_of(edit rng, other, pick(edit rng, ["==", "!="]), other, kinds, depth)
     (:flag, 5) => infix_of(edit rng, other, "in", :list(other), kinds, depth)
-    (:flag, _) => infix_of(edit rng, :number, "<", :number, kinds, depth)
-    (:number, 0 | 1) => :piped(term_of(edit rng, :list(other), kinds, depth), "size")
+    (:flag, 6) => infix_of(edit rng, :text, "in", sized_kind(edit rng, other), kinds, depth)
+    (:flag, _) => {
+      ordered = pick(edit rng, [Kind.number, :amount, :text])
+      infix_of(edit rng, ordered, pick(edit rng, ["<", "<=", ">", ">="]), ordered, kinds, depth)
+    }
+    (:null | :amount, _) => term_of(edit rng, kind, kinds, 0)
+    (:number, 0..=2) => :piped(term_of(edit rng, sized_kind(edit rng, other), kinds, depth), "size")
     (:number, _) => infix_of(edit rng, kind, pick(edit rng, ["+", "-"]), kind, kinds, depth)
-    (:text, _) => :piped(term_of(edit rng, simple_kind(edit rng), kinds, depth), "upper")
+    (:text, _) => {
+      filter = pick(edit rng, ["html", "url", "upper", "lower"])
+      :piped(term_of(edit rng, simple_kind(edit rng), kinds, depth), filter)
+    }
     (:list(inner), _) =>
       :list(List.filled_by(rng.below(3), _ => term_of(edit rng, inner, kinds, depth)))
     (:record(inner), _) =>
-      :record(field_names.map(name => (name, term_of(edit rng, inner, kinds, depth))))
+      :record(shuffled_fields(edit rng).map(name => (name, term_of(edit rng, inner, kinds, depth))))
   }
+}
+
+fn sized_kind(edit rng: Rng, item: Kind) -> Kind {
+  pick(edit rng, [Kind.text, :list(item), :record(item)])
 }
 
 fn infix_of(edit rng: Rng, left: Kind, sign: Str, right: Kind, kinds: Kinds, depth: Int) -> Term {

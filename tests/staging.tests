@@ -2,6 +2,8 @@
 
 import random
 import stagefill { Remainder, fill, render }
+import ../core/filters { Filter }
+import ../core/operators { Operator }
 import ./model { Bindings, datum_source, model_text, template_of }
 import ./samples { all_names, sample }
 
@@ -102,6 +104,21 @@ test "the samples often succeed, fail, put off a mistake and rename a variable" 
   expect 250 <= succeeded <= 450 and put_off >= 25 and renamed >= 10
 }
 
+test "the samples leave every filter and operator, null and fractions for a later stage" {
+  var rng = random.new(1), remainders = List<Text>()
+  for _ in 0..500 {
+    case = sample(edit rng)
+    if model_text(case.parts, case.bindings) is none { continue }
+    remainders.push(fill(template_of(case.parts), `{}`).template)
+  }
+
+  filters = Filter.all.map(filter => " | {filter.name}")
+  operators = Operator.all.map(operator => " {operator.sign} ")
+  for piece in filters + operators + ["null", "0.50", "2E+0"] {
+    expect remainders.count(remainder => remainder.contains(piece)) >= 5
+  }
+}
+
 const scraps: List<Text> = [
   `{{`,
   `}}`,
@@ -139,8 +156,8 @@ test "a damaged template is refused, or else leaves a valid remainder" (seed: u3
   var rng = random.new(seed)
   template = template_of(sample(edit rng).parts)
   for _ in 0..20 {
-    at = rng.below(template.size + 1)
-    end = min(at + rng.below(3), template.size)
+    at = template.first_bytes(rng.below(template.size + 1)).size
+    end = template.first_bytes(at + rng.below(3)).size
     damaged = template[..at] + scraps[rng.below(scraps.size)] + template[end..]
     remainder = fill(damaged, `{}`) catch e {
       expect e is :bad_template(_) | :cant_fill(_)
