@@ -181,21 +181,46 @@ fn shown(datum: Datum) -> Text? {
   }
 }
 
-// Writes the template, with parentheses around every operation.
-pub fn template_of(parts: [Part]) -> Text { parts.map(part_source).join("") }
+// A piece of a template as it's written. A tag holds what's between its edges.
+pub type Token = text(Text) | blank(Text) | statement(Text) | comment(Text)
 
-fn part_source(part: Part) -> Text {
+// Writes the template, with parentheses around every operation.
+pub fn tokens_of(parts: [Part]) -> List<Token> { parts.flat_map(part => part_tokens(part)) }
+
+fn part_tokens(part: Part) -> List<Token> {
+  var tokens = List<Token>()
   match part {
-    :text(text) => text
-    :blank(term) => "\{\{ {term_source(term)} }}"
+    :text(text) => tokens.push(:text(text))
+    :blank(term) => tokens.push(:blank(term_source(term)))
     :choice(branches, otherwise) => {
-      tests = branches.map(((term, body)) => "if {term_source(term)} %}{template_of(body)}")
-      "\{% {tests.join(`{% el`)}\{% else %}{template_of(otherwise)}\{% endif %}"
+      for (condition, body) in branches {
+        keyword = if tokens.is_empty() { "if" } else { "elif" }
+        tokens.push(:statement("{keyword} {term_source(condition)}"))
+        tokens.append(tokens_of(body))
+      }
+
+      tokens.push(:statement("else"))
+      tokens.append(tokens_of(otherwise))
+      tokens.push(:statement("endif"))
     }
     :repeat(key, item, source, body) => {
       variables = if key is some(name) { "{name}, {item}" } else { item }
-      "\{% for {variables} in {term_source(source)} %}{template_of(body)}\{% endfor %}"
+      tokens.push(:statement("for {variables} in {term_source(source)}"))
+      tokens.append(tokens_of(body))
+      tokens.push(:statement("endfor"))
     }
+  }
+
+  tokens
+}
+
+// A tag is written with `before` and `after` inside its edges. Each is a dash, or nothing.
+pub fn Token.source(self, before: Str = "", after: Str = "") -> Text {
+  match self {
+    :text(text) => text
+    :blank(inside) => "\{\{{before} {inside} {after}}}"
+    :statement(inside) => "\{%{before} {inside} {after}%}"
+    :comment(inside) => "\{#{before} {inside} {after}#}"
   }
 }
 
@@ -234,6 +259,7 @@ test "the model fills a small template" {
   parts: List<Part> = [
     :repeat("i", "x", :name("xs"), [:blank(:infix(:name("i"), "+", :name("x")))]),
   ]
-  expect template_of(parts) == `{% for i, x in xs %}{{ (i + x) }}{% endfor %}`
+  expect tokens_of(parts).map(token => token.source()).join("")
+    == `{% for i, x in xs %}{{ (i + x) }}{% endfor %}`
   expect model_text(parts, Map.of_pairs([("xs", :list([:number(5), :number(7)]))])) == "58"
 }

@@ -3,7 +3,7 @@
 // Terms are mostly of the kind that their place needs, or else nearly every template would fail.
 
 import random { Rng }
-import ./model { Bindings, Datum, Part, Term }
+import ./model { Bindings, Datum, Part, Term, Token, tokens_of }
 
 // Loops take their variables from these too, and some are what a variable would be renamed to.
 pub const all_names: List<Text> = ["a", "b", "a_2", "b_2", "a_3"]
@@ -14,6 +14,9 @@ const value_texts: List<Text> = ["", " ", "p", `{`, `{ a }}`, `{{ a }}`, "%", "#
 // Each filter changes one of these, and `html` and `url` change it again if they're repeated.
 const filter_texts: List<Text> = ["a b&c", "<É>", "é's"]
 const template_texts: List<Text> = ["x", " ", `{ `, `}`, "%", "#", "-", "\n"]
+
+const comment_texts: List<Text> = ["", `{{ a }}`, `{% endif %}`, `"`, `{#`, "-"]
+const gaps: List<Text> = ["", " ", "\n\t"]
 
 const fractions: List<Datum> = [
   :fraction("1.0", 10),
@@ -27,14 +30,44 @@ const fractions: List<Datum> = [
 type Kind = null | flag | number | amount | text | list(Kind) | record(Kind)
 type Kinds = Map<Text, Kind>
 
-pub data Sample { parts: List<Part>, bindings: Bindings }
+pub data Sample { parts: List<Part>, template: Text, bindings: Bindings }
 
 pub fn sample(edit rng: Rng) -> Sample {
   kinds = Map.of(all_names, name => (name, any_kind(edit rng)))
+  parts = any_parts(edit rng, kinds, 3)
   Sample {
-    parts: any_parts(edit rng, kinds, 3),
+    parts,
+    template: with_dashes(edit rng, with_comments(edit rng, tokens_of(parts))),
     bindings: Map.of(all_names, name => (name, any_datum(edit rng, kinds[name]))),
   }
+}
+
+fn with_comments(edit rng: Rng, tokens: [Token]) -> List<Token> {
+  tokens.flat_map(token => {
+    if rng.chance(0.1) { [Token.comment(pick(edit rng, comment_texts)), token] } else { [token] }
+  })
+}
+
+// Gives some tags a dash, and new whitespace for it to trim. No dash faces whitespace that the
+// template had already, so the text stays the same unless one trims a value.
+fn with_dashes(edit rng: Rng, tokens: [Token]) -> Text {
+  var out = ""
+  for at, token in tokens {
+    if token is :text(text) {
+      out.add(text)
+      continue
+    }
+
+    follows_space = tokens.get(at - 1) is some(:text(text)) and text.trim_end() != text
+    precedes_space = tokens.get(at + 1) is some(:text(text)) and text.trim_start() != text
+    before = if not follows_space and rng.chance(0.3) { "-" } else { "" }
+    after = if not precedes_space and rng.chance(0.3) { "-" } else { "" }
+    if before == "-" { out.add(pick(edit rng, gaps)) }
+    out.add(token.source(before, after))
+    if after == "-" { out.add(pick(edit rng, gaps)) }
+  }
+
+  out
 }
 
 fn pick<T: Copy>(edit rng: Rng, items: [T]) -> T { items[rng.below(items.size)] }
@@ -170,7 +203,7 @@ fn term_of(edit rng: Rng, kind: Kind, kinds: Kinds, depth: Int) -> Term {
 
 fn operation_of(edit rng: Rng, kind: Kind, kinds: Kinds, depth: Int) -> Term {
   other = likely_kind(edit rng, kinds)
-  match (kind, rng.below(9)) {
+  match (kind, rng.below(11)) {
     (:flag, 0) => :negated(any_term(edit rng, kinds, depth))
     (:flag, 1..=3) => {
       sign = pick(edit rng, ["and", "or"])
@@ -180,7 +213,7 @@ fn operation_of(edit rng: Rng, kind: Kind, kinds: Kinds, depth: Int) -> Term {
     (:flag, 5) => infix_of(edit rng, other, "in", :list(other), kinds, depth)
     (:flag, 6) => infix_of(edit rng, :text, "in", sized_kind(edit rng, other), kinds, depth)
     (:flag, _) => {
-      ordered = pick(edit rng, [Kind.number, :amount, :text])
+      ordered = if other is :number | :amount | :text { other } else { :amount }
       infix_of(edit rng, ordered, pick(edit rng, ["<", "<=", ">", ">="]), ordered, kinds, depth)
     }
     (:null | :amount, _) => term_of(edit rng, kind, kinds, 0)

@@ -4,7 +4,7 @@ import random
 import stagefill { Remainder, fill, render }
 import ../core/filters { Filter }
 import ../core/operators { Operator }
-import ./model { Bindings, datum_source, model_text, template_of }
+import ./model { Bindings, datum_source, model_text }
 import ./samples { all_names, sample }
 
 fn values_of(bindings: Bindings, names: [Text]) -> Text {
@@ -33,18 +33,17 @@ fn filled_one_by_one(template: Str, bindings: Bindings, names: [Text]) -> Text? 
 test "filling all at once gives the model's text" (seed: u32) {
   var rng = random.new(seed)
   case = sample(edit rng)
-  expect rendered(template_of(case.parts), values_of(case.bindings, all_names))
+  expect rendered(case.template, values_of(case.bindings, all_names))
     == model_text(case.parts, case.bindings)
 }
 
 test "every split into two stages gives the model's text" (seed: u32) {
   var rng = random.new(seed)
   case = sample(edit rng)
-  template = template_of(case.parts)
   expected = model_text(case.parts, case.bindings)
   for split in 0..(1 << all_names.size) {
     early = all_names.filter(name => all_names.find(name) is some(at) and ((split >> at) & 1) == 1)
-    remainder = filled(template, values_of(case.bindings, early)) else {
+    remainder = filled(case.template, values_of(case.bindings, early)) else {
       expect expected is none
       continue
     }
@@ -59,7 +58,7 @@ test "a stage for each name gives the model's text" (seed: u32) {
   var rng = random.new(seed)
   case = sample(edit rng)
   order = rng.sample(all_names, all_names.size)
-  rest = filled_one_by_one(template_of(case.parts), case.bindings, order)
+  rest = filled_one_by_one(case.template, case.bindings, order)
   expect (if rest is some(template) { rendered(template, `{}`) } else { none })
     == model_text(case.parts, case.bindings)
 }
@@ -67,10 +66,9 @@ test "a stage for each name gives the model's text" (seed: u32) {
 test "stages don't change whether a name can be left out" (seed: u32) {
   var rng = random.new(seed)
   case = sample(edit rng)
-  template = template_of(case.parts)
   given = rng.sample(all_names, all_names.size - 1)
-  at_once = filled(template, values_of(case.bindings, given))
-  rest = filled_one_by_one(template, case.bindings, given) else {
+  at_once = filled(case.template, values_of(case.bindings, given))
+  rest = filled_one_by_one(case.template, case.bindings, given) else {
     expect at_once is none
     return
   }
@@ -82,7 +80,7 @@ test "a remainder is valid, is as simple as it gets, and uses just what it needs
   var rng = random.new(seed)
   case = sample(edit rng)
   given = rng.sample(all_names, rng.below(all_names.size))
-  remainder = filled(template_of(case.parts), values_of(case.bindings, given)) else return
+  remainder = filled(case.template, values_of(case.bindings, given)) else return
   expect fill(remainder.template, `{}`) == remainder
   for name in all_names {
     has_effect = filled(remainder.template, values_of(case.bindings, [name])) != remainder
@@ -96,7 +94,7 @@ test "the samples often succeed, fail, put off a mistake and rename a variable" 
     case = sample(edit rng)
     if model_text(case.parts, case.bindings) is none { continue }
     succeeded += 1
-    rest = fill(template_of(case.parts), `{}`).template
+    rest = fill(case.template, `{}`).template
     if rest.contains("fail(") { put_off += 1 }
     if ["_2_2", "_3_2", "a_4", "b_3"].any(name => rest.contains(name)) { renamed += 1 }
   }
@@ -109,14 +107,13 @@ test "the samples leave every filter and operator, null and fractions for a late
   for _ in 0..500 {
     case = sample(edit rng)
     if model_text(case.parts, case.bindings) is none { continue }
-    remainders.push(fill(template_of(case.parts), `{}`).template)
+    remainders.push(fill(case.template, `{}`).template)
   }
 
   filters = Filter.all.map(filter => " | {filter.name}")
   operators = Operator.all.map(operator => " {operator.sign} ")
-  for piece in filters + operators + ["null", "0.50", "2E+0"] {
-    expect remainders.count(remainder => remainder.contains(piece)) >= 5
-  }
+  pieces = filters + operators + ["null", "0.50", "2E+0"]
+  expect pieces.filter(piece => remainders.count(text => text.contains(piece)) < 5) == []
 }
 
 const scraps: List<Text> = [
@@ -154,7 +151,7 @@ const scraps: List<Text> = [
 
 test "a damaged template is refused, or else leaves a valid remainder" (seed: u32) {
   var rng = random.new(seed)
-  template = template_of(sample(edit rng).parts)
+  template = sample(edit rng).template
   for _ in 0..20 {
     at = template.first_bytes(rng.below(template.size + 1)).size
     end = template.first_bytes(at + rng.below(3)).size
