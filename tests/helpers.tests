@@ -1,7 +1,16 @@
-import stagefill { fill, render }
+import stagefill { Remainder, fill, render }
 
 // Returns the template that remains after one stage.
 pub fn left(template: Str, values: Str = `{}`) -> Text { fill(template, values).template }
+
+// These two return none for a mistake in the values, and pass on any other failure.
+pub fn filled(template: Str, values: Str) -> Remainder? {
+  fill(template, values) catch :cant_fill(_) { return none }
+}
+
+pub fn rendered(template: Str, values: Str) -> Text? {
+  render(template, values) catch :cant_fill(_) { return none }
+}
 
 // Returns the message with which rendering fails, or "no failure".
 pub fn complaint(template: Str, values: Str = `{}`) -> Text {

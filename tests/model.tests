@@ -224,7 +224,7 @@ pub fn Token.source(self, before: Str = "", after: Str = "") -> Text {
   }
 }
 
-fn term_source(term: Term) -> Text {
+pub fn term_source(term: Term) -> Text {
   match term {
     :constant(datum) => datum_source(datum)
     :name(name) => name

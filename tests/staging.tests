@@ -1,23 +1,15 @@
 // Tries the rules of NOTES.md on random templates.
 
 import random
-import stagefill { Remainder, fill, render }
+import stagefill { fill }
 import ../core/filters { Filter }
 import ../core/operators { Operator }
+import ./helpers { filled, rendered }
 import ./model { Bindings, datum_source, model_text }
 import ./samples { all_names, sample }
 
 fn values_of(bindings: Bindings, names: [Text]) -> Text {
   datum_source(:record(names.map(name => (name, bindings[name]))))
-}
-
-// These two return none for a mistake in the values, and pass on any other failure.
-fn filled(template: Str, values: Str) -> Remainder? {
-  fill(template, values) catch :cant_fill(_) { return none }
-}
-
-fn rendered(template: Str, values: Str) -> Text? {
-  render(template, values) catch :cant_fill(_) { return none }
 }
 
 // Gives each name in a stage of its own, in this order.

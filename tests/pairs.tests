@@ -1,0 +1,93 @@
+// Tries every kind of expression inside every other, so that none depends on being drawn at random.
+
+import stagefill { fill, render }
+import ../core/filters { Filter }
+import ../core/operators { Operator }
+import ./helpers { blank, filled, left, rendered }
+import ./model { Bindings, Datum, Term, datum_source, model_text, term_source }
+
+// Returns each way to use `inner` in one more operation, whose other operand is the name `other`.
+fn wrappings(inner: Term, other: Str) -> List<Term> {
+  name = Term.name(other)
+  var terms: List<Term> = [
+    :negated(inner),
+    :index(inner, name),
+    :index(name, inner),
+    :list([inner, name]),
+    :record([("p", inner), ("q", name)]),
+  ]
+
+  for filter in Filter.all { terms.push(:piped(inner, filter.name)) }
+  for sign in Operator.all.map(operator => Text(operator.sign)) + ["and", "or"] {
+    terms.push(:infix(inner, sign, name))
+    terms.push(:infix(name, sign, inner))
+  }
+
+  terms
+}
+
+const few_values: List<Datum> = [
+  :null,
+  :flag(false),
+  :flag(true),
+  :number(0),
+  :number(1),
+  :fraction("1.0", 10),
+  :text(""),
+  :text("a B&c"),
+  :list([]),
+  :list([:number(1), :text("")]),
+  :record([("", :number(1))]),
+]
+
+// Fills the term with `a` early, with `b` early and with both late.
+fn check_stages(term: Term, a: Datum, b: Datum) {
+  bindings: Bindings = Map.of_pairs([("a", a), ("b", b)])
+  expected = model_text([:blank(term)], bindings)
+  both = datum_source(:record([("a", a), ("b", b)]))
+  for early in [Datum.record([("a", a)]), :record([("b", b)]), :record([])] {
+    remainder = filled(blank(term_source(term)), datum_source(early)) else {
+      expect expected is none
+      continue
+    }
+
+    expect rendered(remainder.template, both) == expected
+  }
+}
+
+test "each operation gives the model's text, whichever of its values comes late" {
+  for term in wrappings(:name("a"), "b") {
+    for a in few_values {
+      for b in few_values { check_stages(term, a, b) }
+    }
+  }
+}
+
+test "so does each operation inside each other one" {
+  (a, b): (Datum, Datum) = each(
+    (:text("a B&c"), :text("&")),
+    (:number(1), :number(1)),
+    (:number(0), :number(2)),
+    (:list([:number(0)]), :number(0)),
+  )
+
+  for inner in wrappings(:name("a"), "b") {
+    for term in wrappings(inner, "b") { check_stages(term, a, b) }
+  }
+}
+
+test "a late filter or comparison is the one that was written" {
+  expect render(left(`{{ a | url }}`), `{"a": "a b&c"}`) == "a%20b%26c"
+  expect render(left(`{{ a <= b }}`, `{"a": 1}`), `{"b": 1}`) == "true"
+  expect render(left(`{{ a | html | html }}`), `{"a": "&"}`) == "&amp;amp;"
+}
+
+test "no operation on an unknown name is taken to be empty or false" {
+  for term in wrappings(:name("a"), "b") {
+    if term is :list(_) | :record(_) { continue }  // Their sizes are known.
+    source = term_source(term)
+    for template in ["\{% if {source} %}x\{% endif %}", "\{% for x in {source} %}x\{% endfor %}"] {
+      expect fill(template, `{}`).needs.has("a")
+    }
+  }
+}
