@@ -1,5 +1,8 @@
 // What each operator does to known values.
 
+import ./meaning {
+  are_alike, datum_of, field, finds_known_field, known_fields, has_no_mistake, operated,
+}
 import ./value { Value, compare_numbers }
 
 // A sign comes before any other that it starts with, since the parser tries them in order.
@@ -19,6 +22,15 @@ pub table Operator | sign: Str | is_comparison: Bool {
 pub data Misuse { message: Text }
 
 pub fn Operator.apply(self, left: Value, right: Value) -> Value fails Misuse {
+  spec wanted = operated(self, datum_of(left), datum_of(right))
+
+  claim if succeeds { identical(datum_of(result), wanted) } else { wanted is :mistake }
+
+  proof {
+    has_no_mistake(left)
+    has_no_mistake(right)
+  }
+
   match self {
     :equal => :bool(are_equal(left, right))
     :not_equal => :bool(not are_equal(left, right))
@@ -34,16 +46,41 @@ pub fn Operator.apply(self, left: Value, right: Value) -> Value fails Misuse {
 
 // Unlike `==`, this takes 1.0 to equal 1.
 fn are_equal(left: Value, right: Value) -> Bool {
+  claim result == are_alike(datum_of(left), datum_of(right))
+
   match (left, right) {
     (:null, :null) => true
     (:bool(a), :bool(b)) => a == b
     (:number(a), :number(b)) => compare_numbers(a, b) == 0
     (:text(a), :text(b)) => a.value == b.value
     (:list(a), :list(b)) => a.size == b.size and every at, item in a { are_equal(item, b[at]) }
-    (:record(a), :record(b)) => a.size == b.size
-      and a.all((name, field) => b.get(name) is some(other) and are_equal(field, other))
+    (:record(a), :record(b)) => a.size == b.size and has_fields(b, a)
     else => false
   }
+}
+
+fn has_fields(record: Map<Text, Value>, wanted: Map<Text, Value>) -> Bool {
+  spec there = known_fields(record, record.size)
+
+  claim result == every each in known_fields(wanted, wanted.size) {
+    are_alike(each.datum, field(there, each.name))
+  }
+
+  for at in 0..wanted.size {
+    invariant every i in 0..at {
+      are_alike(
+        known_fields(wanted, wanted.size)[i].datum,
+        field(there, known_fields(wanted, wanted.size)[i].name),
+      )
+    }
+
+    proof finds_known_field(record, wanted.key_at(at))
+    prove known_fields(wanted, wanted.size)[at].name == wanted.key_at(at)
+    other = record.get(wanted.key_at(at)) else return false
+    if not are_equal(wanted.value_at(at), other) { return false }
+  }
+
+  true
 }
 
 fn compare(left: Value, right: Value) -> Int {

@@ -84,8 +84,8 @@ pub fn Expr.parts(self) -> List<Expr> {
 pub fn Expr.truth(self) -> Bool? {
   match self {
     :known(value) => value.is_true()
-    // These have a part that isn't known, so they aren't empty.
-    :list(_) | :record(_) => true
+    :list(items) => not items.value.is_empty()
+    :record(fields) => not fields.value.is_empty()
     else => none
   }
 }

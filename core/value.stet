@@ -1,6 +1,7 @@
 // The values that a caller gives, which are JSON's.
 
 import json
+import ./meaning { datum_of, truth }
 
 // How deep values, expressions and blocks may each nest. The code that walks them is recursive, so
 // without a limit, input could overflow the stack.
@@ -58,6 +59,8 @@ fn read_value(node: json.Node) -> Value fails json.Error | TooDeep {
 
 // Whether a condition with this value holds.
 pub fn Value.is_true(self) -> Bool {
+  claim truth(datum_of(self)) == if result { :yes } else { :no }
+
   match self {
     :null => false
     :bool(flag) => flag
