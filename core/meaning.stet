@@ -177,7 +177,7 @@ pub spec fn order(left: Datum, right: Datum) -> Int? {
 pub spec fn is_inside(part: Datum, container: Datum) -> Bool? {
   match (part, container) {
     (_, :list(items)) => any item in items { are_alike(item, part) }
-    (:simple(:text(name)), :record(fields)) => any each in fields { each.name == name.value }
+    (:simple(:text(name)), :record(fields)) => has_field(fields, name.value)
     (:simple(:text(piece)), :simple(:text(text))) => text.contains(piece.value)
     else => none
   }
@@ -221,7 +221,27 @@ pub proof fn has_no_mistake(value: Value) {
   }
 }
 
+pub spec fn has_field(fields: [Field], name: [u8]) -> Bool {
+  any each in fields { each.name == name }
+}
+
+pub proof fn finds_first(first: [Field], second: [Field], name: [u8]) {
+  claim identical(
+    field(first + second, name),
+    if has_field(first, name) { field(first, name) } else { field(second, name) },
+  )
+}
+
+pub proof fn finds_field(fields: Map<Text, Expr>, world: World, name: Text) {
+  claim has_field(field_meanings(fields, fields.size, world), name) == fields.has(name)
+  claim identical(
+    field(field_meanings(fields, fields.size, world), name),
+    if fields.get(name) is some(expr) { meaning(expr, world) } else { :mistake },
+  )
+}
+
 pub proof fn finds_known_field(fields: Map<Text, Value>, name: Text) {
+  claim has_field(known_fields(fields, fields.size), name) == fields.has(name)
   claim identical(
     field(known_fields(fields, fields.size), name),
     if fields.get(name) is some(value) { datum_of(value) } else { :mistake },

@@ -6,18 +6,23 @@
 import json
 import ./filters { Filter }
 import ./logic { connect, negate }
+import ./meaning { World, field_meanings, filtered, meaning, operated, picked }
 import ./operators { Operator }
 import ./scope { Scope }
 import ./tree { Expr, list_of, record_of }
 import ./value { Value }
 
 pub fn simplify(expr: Expr, scope: Scope) -> Expr {
+  // However the unknown names turn out, the result means just what the expression would have.
+  claim every later: World {
+    identical(meaning(result, later), meaning(expr, scope.world(later)))
+  }
+
   match expr {
     :known(_) | :failure(_) => expr
     :name(name) => scope.resolve(name)
-    :list(items) => list_of(items.map(item => simplify(item, scope)))
-    :record(fields) =>
-      record_of(Map.of_pairs(fields.map((name, field) => (name, simplify(field, scope)))))
+    :list(items) => list_of(simplify_items(items, scope))
+    :record(fields) => record_of(simplify_fields(fields, scope))
     :lookup(whole, key) => look_up(simplify(whole, scope), simplify(key, scope))
     :negation(operand) => negate(simplify(operand, scope))
     :junction(connective, left, right) =>
@@ -28,8 +33,49 @@ pub fn simplify(expr: Expr, scope: Scope) -> Expr {
   }
 }
 
+fn simplify_items(items: [Expr], scope: Scope) -> List<Expr> {
+  claim every later: World {
+    identical(
+      result.map(item => meaning(item, later)),
+      items.map(item => meaning(item, scope.world(later))),
+    )
+  }
+
+  items.map(item => simplify(item, scope))
+}
+
+fn simplify_fields(fields: Map<Text, Expr>, scope: Scope) -> Map<Text, Expr> {
+  claim every later: World {
+    identical(
+      field_meanings(result, result.size, later),
+      field_meanings(fields, fields.size, scope.world(later)),
+    )
+  }
+
+  var simplified = Map<Text, Expr>()
+  for at in 0..fields.size {
+    invariant simplified.size == at
+      and every i in 0..at { simplified.key_at(i) == fields.key_at(i) }
+    invariant every later: World {
+      every i in 0..at {
+        identical(
+          meaning(simplified.value_at(i), later),
+          meaning(fields.value_at(i), scope.world(later)),
+        )
+      }
+    }
+
+    simplified[fields.key_at(at)] = simplify(fields.value_at(at), scope)
+  }
+
+  simplified
+}
+
 fn apply_filter(filter: Filter, operand: Expr) -> Expr {
   claim if result is :known(_) { operand is :known(_) | :list(_) | :record(_) }
+  claim every later: World {
+    identical(meaning(result, later), filtered(filter, meaning(operand, later)))
+  }
 
   match operand {
     :known(value) => :known(filter.apply(value) catch misuse { return :failure(misuse.message) })
@@ -43,6 +89,12 @@ fn apply_filter(filter: Filter, operand: Expr) -> Expr {
 fn operate(operator: Operator, left: Expr, right: Expr) -> Expr {
   // Nothing is compared with an unknown value, or added to one, before it's known.
   claim if result is :known(_) { left is :known(_) and right is :known(_) }
+  claim every later: World {
+    identical(
+      meaning(result, later),
+      operated(operator, meaning(left, later), meaning(right, later)),
+    )
+  }
 
   if (left.first_failure() else right.first_failure()) is some(message) { return :failure(message) }
   (:known(a), :known(b)) =
@@ -54,6 +106,10 @@ fn operate(operator: Operator, left: Expr, right: Expr) -> Expr {
 fn look_up(whole: Expr, key: Expr) -> Expr {
   claim if result is :known(_) {
     whole is :known(_) | :list(_) | :record(_) and key is :known(_)
+  }
+
+  claim every later: World {
+    identical(meaning(result, later), picked(meaning(whole, later), meaning(key, later)))
   }
 
   if whole is :failure(_) { return whole }

@@ -1,6 +1,7 @@
 // A template as a tree. A stage turns one such tree into another.
 
 import ./filters { Filter }
+import ./meaning { World, field_meanings, has_mistake, meaning }
 import ./operators { Operator }
 import ./value { Value }
 
@@ -47,8 +48,14 @@ pub fn add_text(edit block: List<Node>, text: Str) {
 }
 
 pub fn list_of(take items: List<Expr>) -> Expr {
+  claim every later: World {
+    identical(meaning(result, later), :list(items.map(item => meaning(item, later))))
+  }
+
   var values = List<Value>()
-  for item in items {
+  for at, item in items {
+    invariant values.size == at and every i in 0..at { identical(items[i], :known(values[i])) }
+
     :known(value) = item else return :list(Frozen.of(items))
     values.push(value)
   }
@@ -57,6 +64,10 @@ pub fn list_of(take items: List<Expr>) -> Expr {
 }
 
 pub fn record_of(take fields: Map<Text, Expr>) -> Expr {
+  claim every later: World {
+    identical(meaning(result, later), :record(field_meanings(fields, fields.size, later)))
+  }
+
   var values = Map<Text, Value>()
   for name, field in fields {
     :known(value) = field else return :record(Frozen.of(fields))
@@ -92,6 +103,12 @@ pub fn Expr.truth(self) -> Bool? {
 
 // Returns the message of a failure that's certain if all of this simplified expression is used.
 pub fn Expr.first_failure(self) -> Text? {
+  claim if result is not none { self is :failure(_) | :list(_) | :record(_) }
+  claim if self is :failure(_) { result is not none }
+  claim if result is not none {
+    every later: World { has_mistake(meaning(self, later)) }
+  }
+
   if self is :failure(message) { return message }
   if self is not :list(_) | :record(_) { return none }
   for part in @parts() {
