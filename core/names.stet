@@ -1,42 +1,75 @@
 // Finds the names that a template takes from outside, and chooses names that don't collide.
 
-import ./tree { Expr, Loop, Node }
+import ./tree { Branch, Expr, Loop, Node }
 
 // Returns the names in the order of their first use.
 pub fn free_names(block: [Node]) -> Set<Text> {
-  var names = Set<Text>()
-  for node in block {
-    match node {
-      :text(_) => {}
-      :blank(blank) => add_names(edit names, blank.expr)
-      :choice(choice) => {
-        for branch in choice.branches {
-          add_names(edit names, branch.condition.expr)
-          names.add_all(free_names(branch.body))
-        }
+  claim every name: Text { result.has(name) == block_uses(block, name) }
 
-        names.add_all(free_names(choice.otherwise))
-      }
-      :for_each(for_each) => {
-        add_names(edit names, for_each.source.expr)
-        names.add_all(outer_names(for_each))
-      }
+  var names = Set<Text>()
+  for at, node in block {
+    invariant every name: Text {
+      names.has(name) == any i in 0..at { node_uses(block[i], name) }
     }
+
+    add_node_names(edit names, node)
   }
 
   names
 }
 
+fn add_node_names(edit names: Set<Text>, node: Node) {
+  claim every name: Text {
+    names.has(name) == ((old names).has(name) or node_uses(node, name))
+  }
+
+  match node {
+    :text(_) => {}
+    :blank(blank) => add_names(edit names, blank.expr)
+    :choice(choice) => {
+      for at, branch in choice.branches {
+        invariant every name: Text {
+          names.has(name)
+            == ((old names).has(name) or any i in 0..at { branch_uses(choice.branches[i], name) })
+        }
+
+        add_names(edit names, branch.condition.expr)
+        names.add_all(free_names(branch.body))
+      }
+
+      names.add_all(free_names(choice.otherwise))
+    }
+    :for_each(for_each) => {
+      add_names(edit names, for_each.source.expr)
+      names.add_all(outer_names(for_each))
+    }
+  }
+}
+
 // Returns the names that a loop's body uses, apart from the loop's own variables.
 pub fn outer_names(for_each: Loop) -> Set<Text> {
+  claim every name: Text { result.has(name) == body_uses(for_each, name) }
+
   free_names(for_each.body).filter(name => name != for_each.item and name != for_each.key)
 }
 
 pub fn add_names(edit names: Set<Text>, expr: Expr) {
+  claim every name: Text {
+    names.has(name) == ((old names).has(name) or mentions(expr, name))
+  }
+
   if expr is :name(name) { names.add(name) }
 
-  // allow(may-not-terminate): each call is on a part of the expression.
-  for part in expr.parts() { add_names(edit names, part) }
+  spec before = names
+  parts = expr.parts()
+  for at, part in parts {
+    invariant every name: Text {
+      names.has(name) == (before.has(name) or any i in 0..at { mentions(parts[i], name) })
+    }
+
+    // allow(may-not-terminate): each call is on a part of the expression.
+    add_names(edit names, part)
+  }
 }
 
 // Returns `wanted` unless it's taken, and otherwise a name such as `wanted_2`.
@@ -51,4 +84,44 @@ pub fn unused_name(wanted: Str, taken: Set<Text>) -> Text {
   }
 
   name
+}
+
+// The claims above are written in terms of these definitions.
+
+pub spec fn mentions(expr: Expr, name: [u8]) -> Bool {
+  match expr {
+    :known(_) | :failure(_) => false
+    :name(used) => used == name
+    :list(items) => any item in items { mentions(item, name) }
+    :record(fields) => any at in 0..fields.size { mentions(fields.entry_list()[at].value, name) }
+    :negation(operand) | :filtered(_, operand) => mentions(operand, name)
+    :lookup(left, right) | :junction(_, left, right) | :operation(_, left, right) =>
+      mentions(left, name) or mentions(right, name)
+  }
+}
+
+pub spec fn block_uses(block: [Node], name: [u8]) -> Bool {
+  any node in block { node_uses(node, name) }
+}
+
+pub spec fn node_uses(node: Node, name: [u8]) -> Bool {
+  match node {
+    :text(_) => false
+    :blank(blank) => mentions(blank.expr, name)
+    :choice(choice) => block_uses(choice.otherwise, name)
+      or any branch in choice.branches { branch_uses(branch, name) }
+    :for_each(for_each) => mentions(for_each.source.expr, name) or body_uses(for_each, name)
+  }
+}
+
+pub spec fn branch_uses(branch: Branch, name: [u8]) -> Bool {
+  mentions(branch.condition.expr, name) or block_uses(branch.body, name)
+}
+
+pub spec fn body_uses(for_each: Loop, name: [u8]) -> Bool {
+  not is_variable(for_each, name) and block_uses(for_each.body, name)
+}
+
+pub spec fn is_variable(for_each: Loop, name: [u8]) -> Bool {
+  for_each.item == name or (for_each.key is some(key) and key == name)
 }
