@@ -10,7 +10,7 @@ import ./value { Value }
 // A mistake can sit in a list or a record without spoiling the rest.
 pub spec type Datum = mistake | simple(Value) | list(List<Datum>) | record(List<Field>)
 
-pub spec data Field { name: List<u8>, datum: Datum }
+pub spec data Field { name: Frozen<Text>, datum: Datum }
 
 // What each name stands for. The first field with a name counts, and using any other is a mistake.
 pub spec data World { fields: List<Field> }
@@ -30,7 +30,7 @@ pub spec fn known_fields(fields: Map<Text, Value>, count: Int) -> [Field] {
   claim if count <= fields.size {
     every at in 0..count {
       identical(result[at], Field {
-        name: fields.entry_list()[at].key,
+        name: Frozen.of(fields.entry_list()[at].key),
         datum: datum_of(fields.entry_list()[at].value),
       })
     }
@@ -38,7 +38,8 @@ pub spec fn known_fields(fields: Map<Text, Value>, count: Int) -> [Field] {
 
   if count <= 0 or count > fields.size { return [] }
   last = fields.entry_list()[count - 1]
-  known_fields(fields, count - 1) + [Field { name: last.key, datum: datum_of(last.value) }]
+  known_fields(fields, count - 1)
+    + [Field { name: Frozen.of(last.key), datum: datum_of(last.value) }]
 }
 
 pub spec fn field_meanings(fields: Map<Text, Expr>, count: Int, world: World) -> [Field] {
@@ -46,7 +47,7 @@ pub spec fn field_meanings(fields: Map<Text, Expr>, count: Int, world: World) ->
   claim if count <= fields.size {
     every at in 0..count {
       identical(result[at], Field {
-        name: fields.entry_list()[at].key,
+        name: Frozen.of(fields.entry_list()[at].key),
         datum: meaning(fields.entry_list()[at].value, world),
       })
     }
@@ -55,7 +56,7 @@ pub spec fn field_meanings(fields: Map<Text, Expr>, count: Int, world: World) ->
   if count <= 0 or count > fields.size { return [] }
   last = fields.entry_list()[count - 1]
   field_meanings(fields, count - 1, world)
-    + [Field { name: last.key, datum: meaning(last.value, world) }]
+    + [Field { name: Frozen.of(last.key), datum: meaning(last.value, world) }]
 }
 
 pub spec fn meaning(expr: Expr, world: World) -> Datum {
@@ -76,7 +77,7 @@ pub spec fn meaning(expr: Expr, world: World) -> Datum {
 }
 
 pub spec fn field(fields: [Field], name: [u8]) -> Datum {
-  at = fields.find_where(each => each.name == name) else return :mistake
+  at = fields.find_where(each => each.name.value == name) else return :mistake
   fields[at].datum
 }
 
@@ -155,7 +156,7 @@ pub spec fn are_alike(left: Datum, right: Datum) -> Bool {
     (:simple(:bool(a)), :simple(:bool(b))) => a == b
     (:list(a), :list(b)) => a.size == b.size and every at in 0..a.size { are_alike(a[at], b[at]) }
     (:record(a), :record(b)) => a.size == b.size
-      and every each in a { are_alike(each.datum, field(b, each.name)) }
+      and every each in a { are_alike(each.datum, field(b, each.name.value)) }
     else => order(left, right) == 0
   }
 }
@@ -222,7 +223,7 @@ pub proof fn has_no_mistake(value: Value) {
 }
 
 pub spec fn has_field(fields: [Field], name: [u8]) -> Bool {
-  any each in fields { each.name == name }
+  any each in fields { each.name.value == name }
 }
 
 pub proof fn finds_first(first: [Field], second: [Field], name: [u8]) {

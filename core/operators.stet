@@ -63,19 +63,19 @@ fn has_fields(record: Map<Text, Value>, wanted: Map<Text, Value>) -> Bool {
   spec there = known_fields(record, record.size)
 
   claim result == every each in known_fields(wanted, wanted.size) {
-    are_alike(each.datum, field(there, each.name))
+    are_alike(each.datum, field(there, each.name.value))
   }
 
   for at in 0..wanted.size {
     invariant every i in 0..at {
       are_alike(
         known_fields(wanted, wanted.size)[i].datum,
-        field(there, known_fields(wanted, wanted.size)[i].name),
+        field(there, known_fields(wanted, wanted.size)[i].name.value),
       )
     }
 
     proof finds_known_field(record, wanted.key_at(at))
-    prove known_fields(wanted, wanted.size)[at].name == wanted.key_at(at)
+    prove known_fields(wanted, wanted.size)[at].name.value == wanted.key_at(at)
     other = record.get(wanted.key_at(at)) else return false
     if not are_equal(wanted.value_at(at), other) { return false }
   }

@@ -1,0 +1,197 @@
+// The text that a template gives when all of its values are given at once. Only claims use this
+// module. Each text is none if filling fails.
+
+import ./meaning { Datum, Field, World, counted, field, meaning, truth }
+import ./names { block_uses, body_uses, branch_uses, is_variable, mentions, node_uses }
+import ./tree { Branch, Expr, Loop, Node }
+import ./value { Value }
+
+pub spec fn output(block: [Node], world: World) -> List<u8>? {
+  together(block.map(node => node_output(node, world)))
+}
+
+pub spec fn node_output(node: Node, world: World) -> List<u8>? {
+  match node {
+    :text(text) => text.bytes
+    :blank(blank) => shown(meaning(blank.expr, world))
+    :choice(choice) =>
+      chosen(choice.branches.map(branch => attempt(branch, world)), output(choice.otherwise, world))
+    :for_each(for_each) => {
+      passes = passes_of(meaning(for_each.source.expr, world)) else return none
+      loop_output(for_each, passes, passes.size, world)
+    }
+  }
+}
+
+pub spec fn together(texts: [List<u8>?]) -> List<u8>? {
+  if texts.size == 0 { return [] }
+  followed(together(texts[..texts.size - 1]), texts[texts.size - 1])
+}
+
+pub spec fn followed(first: List<u8>?, second: List<u8>?) -> List<u8>? {
+  if first is some(a) and second is some(b) { a + b } else { none }
+}
+
+pub spec fn shown(datum: Datum) -> List<u8>? {
+  match datum {
+    :simple(:bool(holds)) => if holds { "true".bytes } else { "false".bytes }
+    :simple(:number(number)) => number.source.bytes
+    :simple(:text(text)) => text.value.bytes
+    else => none
+  }
+}
+
+// What comes of reaching one branch of an `if`.
+pub spec type Attempt = skipped | taken(List<u8>?)
+
+pub spec fn attempt(branch: Branch, world: World) -> Attempt {
+  match truth(meaning(branch.condition.expr, world)) {
+    :yes => :taken(output(branch.body, world))
+    :no => :skipped
+    :mistake => :taken(none)
+  }
+}
+
+// The text of the first branch that isn't skipped.
+pub spec fn chosen(attempts: [Attempt], otherwise: List<u8>?) -> List<u8>? {
+  if attempts.size == 0 { return otherwise }
+  last = attempts[attempts.size - 1]
+  chosen(attempts[..attempts.size - 1], if last is :taken(text) { text } else { otherwise })
+}
+
+pub spec data Pass { key: Datum, item: Datum }
+
+pub spec fn passes_of(source: Datum) -> List<Pass>? {
+  match source {
+    :list(items) => range_list(0, items.size)
+      .map(at => Pass { key: counted(at), item: items.get(at) else :mistake })
+    :record(fields) => fields.map(each => Pass { key: :simple(:text(each.name)), item: each.datum })
+    :mistake | :simple(_) => none
+  }
+}
+
+// The text of a loop's first `count` passes.
+pub spec fn loop_output(for_each: Loop, passes: [Pass], count: Int, world: World) -> List<u8>? {
+  if count <= 0 or count > passes.size { return [] }
+  followed(
+    loop_output(for_each, passes, count - 1, world),
+    output(for_each.body, during(for_each.key, for_each.item, passes[count - 1], world)),
+  )
+}
+
+// The world in a loop's body, where its variables hide any other names that are spelled the same.
+pub spec fn during(key: Text?, item: Text, pass: Pass, world: World) -> World {
+  inner = with_field(item, pass.item, world)
+  if key is some(name) { with_field(name, pass.key, inner) } else { inner }
+}
+
+pub spec fn with_field(name: Text, datum: Datum, world: World) -> World {
+  World { fields: [Field { name: Frozen.of(name), datum }] + world.fields }
+}
+
+pub proof fn finds_variable(key: Text?, item: Text, pass: Pass, world: World) {
+  claim every name: Text {
+    identical(
+      field(during(key, item, pass, world).fields, name),
+      if key == name {
+        pass.key
+      } else if item == name {
+        pass.item
+      } else {
+        field(world.fields, name)
+      },
+    )
+  }
+}
+
+pub spec fn agree(one: World, other: World, name: Text) -> Bool {
+  identical(field(one.fields, name), field(other.fields, name))
+}
+
+// Only the names that an expression mentions affect its meaning.
+pub proof fn same_meaning(expr: Expr, one: World, other: World) {
+  require every name: Text {
+    if mentions(expr, name) { agree(one, other, name) }
+  }
+
+  claim identical(meaning(expr, one), meaning(expr, other))
+
+  if expr is :list(items) {
+    prove every item in items { identical(meaning(item, one), meaning(item, other)) } by {
+      same_meaning(item, one, other)
+    }
+  } else if expr is :record(fields) {
+    prove every at in 0..fields.size {
+      identical(
+        meaning(fields.entry_list()[at].value, one),
+        meaning(fields.entry_list()[at].value, other),
+      )
+    } by {
+      same_meaning(fields.entry_list()[at].value, one, other)
+    }
+  } else if expr is :negation(operand) | :filtered(_, operand) {
+    same_meaning(operand, one, other)
+  } else if expr is :lookup(left, right) | :junction(_, left, right) | :operation(_, left, right) {
+    same_meaning(left, one, other)
+    same_meaning(right, one, other)
+  }
+}
+
+// Only the names that a template uses affect its text.
+pub proof fn same_output(block: [Node], one: World, other: World) {
+  require every name: Text {
+    if block_uses(block, name) { agree(one, other, name) }
+  }
+
+  claim output(block, one) == output(block, other)
+
+  prove every node in block { node_output(node, one) == node_output(node, other) } by {
+    same_node_output(node, one, other)
+  }
+}
+
+proof fn same_node_output(node: Node, one: World, other: World) {
+  require every name: Text {
+    if node_uses(node, name) { agree(one, other, name) }
+  }
+
+  claim node_output(node, one) == node_output(node, other)
+
+  if node is :blank(blank) {
+    same_meaning(blank.expr, one, other)
+  } else if node is :choice(choice) {
+    prove every branch in choice.branches {
+      identical(attempt(branch, one), attempt(branch, other))
+    } by {
+      same_meaning(branch.condition.expr, one, other)
+      same_output(branch.body, one, other)
+    }
+
+    same_output(choice.otherwise, one, other)
+  } else if node is :for_each(for_each) {
+    same_meaning(for_each.source.expr, one, other)
+    if passes_of(meaning(for_each.source.expr, one)) is some(passes) {
+      same_loop_output(for_each, passes, passes.size, one, other)
+    }
+  }
+}
+
+proof fn same_loop_output(for_each: Loop, passes: [Pass], count: Int, one: World, other: World) {
+  require every name: Text {
+    if body_uses(for_each, name) { agree(one, other, name) }
+  }
+
+  claim loop_output(for_each, passes, count, one) == loop_output(for_each, passes, count, other)
+
+  if 0 < count <= passes.size {
+    pass = passes[count - 1]
+    finds_variable(for_each.key, for_each.item, pass, one)
+    finds_variable(for_each.key, for_each.item, pass, other)
+    same_output(
+      for_each.body,
+      during(for_each.key, for_each.item, pass, one),
+      during(for_each.key, for_each.item, pass, other),
+    )
+    same_loop_output(for_each, passes, count - 1, one, other)
+  }
+}
