@@ -4,7 +4,8 @@ import ./meaning {
   World, datum_of, field, field_meanings, finds_field, finds_known_field, finds_first, known_fields,
   meaning,
 }
-import ./names { add_names, outer_names, unused_name }
+import ./output { Pass, agree, during, finds_variable, output, same_meaning, same_output }
+import ./names { add_names, block_uses, body_uses, is_variable, mentions, outer_names, unused_name }
 import ./tree { Expr, Loop }
 import ./value { Value }
 
@@ -25,6 +26,7 @@ pub spec fn Scope.world(self, later: World) -> World {
 
 // A loop's variable hides a value with the same name. An unknown name stands for itself.
 pub fn Scope.resolve(self, name: Str) -> Expr {
+  claim identical(result, @stands_for(name))
   claim if not @variables.has(name) and not @values.has(name) {
     result is :name(same) and same == name
   }
@@ -40,19 +42,48 @@ pub fn Scope.resolve(self, name: Str) -> Expr {
   :name(name)
 }
 
-pub fn Scope.bind(edit self, variable: Str, take expr: Expr) { @variables.set(variable, expr) }
+pub fn Scope.bind(edit self, variable: Str, take expr: Expr) {
+  claim every name: Text {
+    identical(@stands_for(name), if name == variable { expr } else { (old self).stands_for(name) })
+  }
+
+  @variables.set(variable, expr)
+}
 
 // Enters a loop that stays in the remainder, and returns what its key and item are called there.
 // Unrolling an outer loop can put any name into the body, so a variable is renamed if it would hide
 // one of those.
 pub fn Scope.enter_kept_loop(edit self, for_each: Loop) -> (Text?, Text) {
-  var taken = Set<Text>()
-  for name in outer_names(for_each) { add_names(edit taken, @resolve(name)) }
+  claim @is_renaming(old self, for_each, result.0, result.1)
 
+  var taken = @names_in_body(for_each)
   item = @bind_unknown(for_each.item, taken)
   taken.add(item)
   key = for_each.key else return (none, item)
   (@bind_unknown(key, taken), item)
+}
+
+// Returns the remainder's names that come into a loop's body from outside.
+fn Scope.names_in_body(self, for_each: Loop) -> Set<Text> {
+  claim every name: Text {
+    if @is_hidden_by(name, for_each) { result.has(name) }
+  }
+
+  var names = Set<Text>()
+  outer = outer_names(for_each)
+  for name in outer {
+    invariant every done: Text {
+      if outer.has(done) and not _rest.has(done) {
+        every used: Text {
+          if mentions(@stands_for(done), used) { names.has(used) }
+        }
+      }
+    }
+
+    add_names(edit names, @resolve(name))
+  }
+
+  names
 }
 
 fn Scope.bind_unknown(edit self, variable: Str, taken: Set<Text>) -> Text {
@@ -61,17 +92,44 @@ fn Scope.bind_unknown(edit self, variable: Str, taken: Set<Text>) -> Text {
   name
 }
 
-proof fn looks_up(scope: Scope, later: World, name: Text) {
-  claim identical(
-    field(scope.world(later).fields, name),
-    if scope.variables.get(name) is some(expr) {
-      meaning(expr, later)
-    } else if scope.values.get(name) is some(value) {
-      datum_of(value)
-    } else {
-      field(later.fields, name)
-    },
-  )
+// The claims above are written in terms of these definitions.
+
+pub spec fn Scope.stands_for(self, name: Text) -> Expr {
+  if @variables.get(name) is some(expr) { return expr }
+  if @values.get(name) is some(value) { return :known(value) }
+  :name(name)
+}
+
+// Whether the two scopes differ only in the loop's variables.
+pub spec fn Scope.extends(self, outer: Scope, for_each: Loop) -> Bool {
+  every name: Text {
+    is_variable(for_each, name) or identical(@stands_for(name), outer.stands_for(name))
+  }
+}
+
+// Whether a variable with this name would hide one that comes into the loop's body from outside.
+spec fn Scope.is_hidden_by(self, variable: Text, for_each: Loop) -> Bool {
+  any name: Text {
+    body_uses(for_each, name) and mentions(@stands_for(name), variable)
+  }
+}
+
+// Whether `inner` is the scope inside a loop whose variables are safely renamed to these.
+pub spec fn Scope.is_renaming(self, outer: Scope, for_each: Loop, key: Text?, item: Text) -> Bool {
+  @extends(outer, for_each)
+    and not outer.is_hidden_by(item, for_each)
+    and (for_each.key == for_each.item or identical(@stands_for(for_each.item), :name(item)))
+    and match (for_each.key, key) {
+      (some(written), some(renamed)) => renamed != item
+        and not outer.is_hidden_by(renamed, for_each)
+        and identical(@stands_for(written), :name(renamed))
+      (none, none) => true
+      else => false
+    }
+}
+
+pub proof fn looks_up(scope: Scope, later: World, name: Text) {
+  claim identical(field(scope.world(later).fields, name), meaning(scope.stands_for(name), later))
 
   variables = field_meanings(scope.variables, scope.variables.size, later)
   values = known_fields(scope.values, scope.values.size)
@@ -80,4 +138,33 @@ proof fn looks_up(scope: Scope, later: World, name: Text) {
   finds_known_field(scope.values, name)
   finds_first(variables, values + later.fields, name)
   finds_first(values, later.fields, name)
+}
+
+// A loop's body gives the same text after its variables are renamed.
+pub proof fn renaming_is_harmless(
+  inner: Scope,
+  outer: Scope,
+  for_each: Loop,
+  key: Text?,
+  item: Text,
+  pass: Pass,
+  later: World,
+) {
+  require inner.is_renaming(outer, for_each, key, item)
+
+  spec renamed = during(key, item, pass, later)
+  spec written = during(for_each.key, for_each.item, pass, outer.world(later))
+  claim output(for_each.body, inner.world(renamed)) == output(for_each.body, written)
+
+  finds_variable(key, item, pass, later)
+  finds_variable(for_each.key, for_each.item, pass, outer.world(later))
+  prove every name: Text {
+    if block_uses(for_each.body, name) { agree(inner.world(renamed), written, name) }
+  } by {
+    looks_up(inner, renamed, name)
+    looks_up(outer, later, name)
+    if not is_variable(for_each, name) { same_meaning(outer.stands_for(name), renamed, later) }
+  }
+
+  same_output(for_each.body, inner.world(renamed), written)
 }
