@@ -195,3 +195,46 @@ proof fn same_loop_output(for_each: Loop, passes: [Pass], count: Int, one: World
     same_loop_output(for_each, passes, count - 1, one, other)
   }
 }
+
+pub proof fn adds_node(block: [Node], node: Node) {
+  claim every later: World {
+    output(block + [node], later) == followed(output(block, later), node_output(node, later))
+  }
+}
+
+pub proof fn one_more_node(block: [Node], at: Int, world: World) {
+  require 0 <= at < block.size
+  claim output(block[..at + 1], world)
+    == followed(output(block[..at], world), node_output(block[at], world))
+  claim if node_output(block[at], world) is none { output(block, world) is none }
+
+  spoils_all(block.map(node => node_output(node, world)), at)
+}
+
+proof fn spoils_all(texts: [List<u8>?], at: Int) {
+  require 0 <= at < texts.size
+  claim if texts[at] is none { together(texts) is none }
+
+  if at < texts.size - 1 { spoils_all(texts[..texts.size - 1], at) }
+}
+
+pub proof fn spoils_loop(for_each: Loop, passes: [Pass], at: Int, count: Int, world: World) {
+  require 0 <= at < count <= passes.size
+  claim if output(for_each.body, during(for_each.key, for_each.item, passes[at], world)) is none {
+    loop_output(for_each, passes, count, world) is none
+  }
+
+  if at < count - 1 { spoils_loop(for_each, passes, at, count - 1, world) }
+}
+
+pub proof fn chooses_in_order(first: [Attempt], second: [Attempt], otherwise: List<u8>?) {
+  claim chosen(first + second, otherwise) == chosen(first, chosen(second, otherwise))
+
+  if second.last() is some(last) {
+    chooses_in_order(
+      first,
+      second[..second.size - 1],
+      if last is :taken(text) { text } else { otherwise },
+    )
+  }
+}

@@ -42,12 +42,20 @@ pub fn Scope.resolve(self, name: Str) -> Expr {
   :name(name)
 }
 
-pub fn Scope.bind(edit self, variable: Str, take expr: Expr) {
+fn Scope.bind(edit self, variable: Str, take expr: Expr) {
   claim every name: Text {
     identical(@stands_for(name), if name == variable { expr } else { (old self).stands_for(name) })
   }
 
   @variables.set(variable, expr)
+}
+
+// Enters one pass of a loop that's being unrolled.
+pub fn Scope.enter_pass(edit self, for_each: Loop, key: Value, item: Expr) {
+  claim @extends(old self, for_each) and @is_in_pass(for_each, key, item)
+
+  @bind(for_each.item, item)
+  if for_each.key is some(variable) { @bind(variable, :known(key)) }
 }
 
 // Enters a loop that stays in the remainder, and returns what its key and item are called there.
@@ -105,6 +113,11 @@ pub spec fn Scope.extends(self, outer: Scope, for_each: Loop) -> Bool {
   every name: Text {
     is_variable(for_each, name) or identical(@stands_for(name), outer.stands_for(name))
   }
+}
+
+pub spec fn Scope.is_in_pass(self, for_each: Loop, key: Value, item: Expr) -> Bool {
+  (for_each.key == for_each.item or identical(@stands_for(for_each.item), item))
+    and if for_each.key is some(variable) { identical(@stands_for(variable), :known(key)) }
 }
 
 // Whether a variable with this name would hide one that comes into the loop's body from outside.
@@ -167,4 +180,28 @@ pub proof fn renaming_is_harmless(
   }
 
   same_output(for_each.body, inner.world(renamed), written)
+}
+
+// A loop's body gives the same text with one pass's key and item written into it.
+pub proof fn unrolling_is_harmless(
+  inner: Scope,
+  outer: Scope,
+  for_each: Loop,
+  key: Value,
+  item: Expr,
+  later: World,
+) {
+  require inner.extends(outer, for_each) and inner.is_in_pass(for_each, key, item)
+
+  spec pass = Pass { key: datum_of(key), item: meaning(item, later) }
+  spec written = during(for_each.key, for_each.item, pass, outer.world(later))
+  claim output(for_each.body, inner.world(later)) == output(for_each.body, written)
+
+  finds_variable(for_each.key, for_each.item, pass, outer.world(later))
+  prove every name: Text { agree(inner.world(later), written, name) } by {
+    looks_up(inner, later, name)
+    looks_up(outer, later, name)
+  }
+
+  same_output(for_each.body, inner.world(later), written)
 }

@@ -1,7 +1,12 @@
 // Runs one stage: fills what's known into a tree, and returns the tree that remains.
 
 import ./logic { as_condition }
-import ./scope { Scope }
+import ./meaning { World, datum_of, meaning }
+import ./output {
+  Attempt, Pass, adds_node, attempt, chooses_in_order, chosen, followed, loop_output, node_output,
+  one_more_node, output, passes_of, shown, spoils_loop,
+}
+import ./scope { Scope, renaming_is_harmless, unrolling_is_harmless }
 import ./simplify { simplify }
 import ./tree { Branch, Choice, Expr, Located, Loop, Node, add_text }
 import ./value { Value }
@@ -16,33 +21,78 @@ pub fn run(template: [Node], take values: Map<Text, Value>) -> List<Node> fails 
 }
 
 fn fill_block(edit out: List<Node>, block: [Node], scope: Scope) fails Fault {
-  for node in block {
-    match node {
-      :text(text) => add_text(edit out, text)
-      :blank(blank) => fill_blank(edit out, blank, scope)
-      // allow(may-not-terminate): each call is on an inner block, and the parser limits their depth.
-      :choice(choice) => fill_choice(edit out, choice, scope)
-      :for_each(for_each) => fill_loop(edit out, for_each, scope)
-    }
+  claim every later: World {
+    is_added(succeeds, old out, out, output(block, scope.world(later)), later)
   }
+
+  for at, node in block {
+    invariant every later: World {
+      is_added(true, old out, out, output(block[..at], scope.world(later)), later)
+    }
+
+    prove every later: World {
+      output(block[..at + 1], scope.world(later)) == followed(
+        output(block[..at], scope.world(later)),
+        node_output(node, scope.world(later)),
+      )
+        and (node_output(node, scope.world(later)) is not none
+          or output(block, scope.world(later)) is none)
+    } by {
+      one_more_node(block, at, scope.world(later))
+    }
+
+    fill_node(edit out, node, scope)
+  }
+}
+
+fn fill_node(edit out: List<Node>, node: Node, scope: Scope) fails Fault {
+  claim every later: World {
+    is_added(succeeds, old out, out, node_output(node, scope.world(later)), later)
+  }
+
+  match node {
+    :text(text) => add_text(edit out, text)
+    :blank(blank) => fill_blank(edit out, blank, scope)
+    // allow(may-not-terminate): each call is on an inner block, and the parser limits their depth.
+    :choice(choice) => fill_choice(edit out, choice, scope)
+    :for_each(for_each) => fill_loop(edit out, for_each, scope)
+  }
+}
+
+fn add_node(edit out: List<Node>, take node: Node) {
+  claim every later: World {
+    output(out, later) == followed(output(old out, later), node_output(node, later))
+  }
+
+  proof adds_node(out, node)
+  out.push(node)
 }
 
 // Fills a block that an unknown name may yet cause to be skipped. Filling all at once wouldn't fail
 // on a block that's skipped, so a fault is left in the block's place, for a later stage to reach.
 fn fill_uncertain(block: [Node], scope: Scope) -> List<Node> {
+  claim every later: World { output(result, later) == output(block, scope.world(later)) }
+
   var out = List<Node>()
   fill_block(edit out, block, scope) catch fault { return failing_block(fault) }
   out
 }
 
 fn failing_block(fault: Fault) -> List<Node> {
+  claim every later: World { output(result, later) is none }
+
   [:blank(Located { expr: :failure(fault.message), offset: fault.offset })]
 }
 
 fn fill_blank(edit out: List<Node>, blank: Located, scope: Scope) {
+  claim every later: World {
+    is_added(succeeds, old out, out, shown(meaning(blank.expr, scope.world(later))), later)
+  }
+
   expr = simplify(blank.expr, scope)
   if expr.first_failure() is some(message) { fail Fault { offset: blank.offset, message } }
-  :known(value) = expr else return out.push(:blank(Located { expr, offset: blank.offset }))
+  :known(value) =
+    expr else return add_node(edit out, :blank(Located { expr, offset: blank.offset }))
 
   text = value.shown()
     else fail Fault { offset: blank.offset, message: "a blank can't show {value.kind()}" }
@@ -50,8 +100,28 @@ fn fill_blank(edit out: List<Node>, blank: Located, scope: Scope) {
 }
 
 fn fill_choice(edit out: List<Node>, choice: Choice, scope: Scope) {
+  claim every later: World {
+    is_added(succeeds, old out, out, rest_of(choice, 0, scope.world(later)), later)
+  }
+
   var undecided = List<Branch>()
-  for branch in choice.branches {
+  for at, branch in choice.branches {
+    invariant every later: World {
+      chosen(attempts(undecided, later), rest_of(choice, at, scope.world(later)))
+        == rest_of(choice, 0, scope.world(later))
+    }
+
+    prove every later: World {
+      rest_of(choice, at, scope.world(later))
+        == if attempt(branch, scope.world(later)) is :taken(text) {
+          text
+        } else {
+          rest_of(choice, at + 1, scope.world(later))
+        }
+    } by {
+      next_branch(choice, at, scope.world(later))
+    }
+
     expr = as_condition(simplify(branch.condition.expr, scope))
     offset = branch.condition.offset
     if expr is :failure(message) {
@@ -73,23 +143,76 @@ fn fill_choice(edit out: List<Node>, choice: Choice, scope: Scope) {
 
 // `fallback` is the block that's taken if none of the undecided branches is.
 fn end_choice(edit out: List<Node>, take undecided: List<Branch>, fallback: [Node], scope: Scope) {
+  claim every later: World {
+    is_added(
+      succeeds,
+      old out,
+      out,
+      chosen(attempts(undecided, later), output(fallback, scope.world(later))),
+      later,
+    )
+  }
+
   if undecided.is_empty() { return fill_block(edit out, fallback, scope) }
-  out.push(:choice(Choice { branches: undecided, otherwise: fill_uncertain(fallback, scope) }))
+  add_node(edit out, :choice(Choice {
+    branches: undecided,
+    otherwise: fill_uncertain(fallback, scope),
+  }))
 }
 
 fn fill_loop(edit out: List<Node>, for_each: Loop, scope: Scope) {
-  source = Located { expr: simplify(for_each.source.expr, scope), offset: for_each.source.offset }
-  var inner = copy scope
-
-  entries = entries_of(source) else {
-    (key, item) = inner.enter_kept_loop(for_each)
-    body = fill_uncertain(for_each.body, inner)  // The list may turn out to be empty.
-    return out.push(:for_each(Loop { key, item, source, body }))
+  claim every later: World {
+    is_added(succeeds, old out, out, node_output(:for_each(for_each), scope.world(later)), later)
   }
 
-  for (key, item) in take entries {
-    if for_each.key is some(variable) { inner.bind(variable, :known(key)) }
-    inner.bind(for_each.item, item)
+  source = Located { expr: simplify(for_each.source.expr, scope), offset: for_each.source.offset }
+  entries =
+    entries_of(source) else return add_node(edit out, :for_each(kept_loop(for_each, source, scope)))
+  unroll(edit out, for_each, entries, scope)
+}
+
+// Returns the loop that stays in the remainder, given its simplified source.
+fn kept_loop(for_each: Loop, take source: Located, scope: Scope) -> Loop {
+  claim identical(result.source, source)
+  claim every later: World {
+    if passes_of(meaning(source.expr, later)) is some(passes) {
+      loop_output(result, passes, passes.size, later)
+        == loop_output(for_each, passes, passes.size, scope.world(later))
+    }
+  }
+
+  var inner = copy scope
+  (key, item) = inner.enter_kept_loop(for_each)
+  body = fill_uncertain(for_each.body, inner)  // The list may turn out to be empty.
+  kept = Loop { key, item, source, body }
+  prove every later: World {
+    if passes_of(meaning(kept.source.expr, later)) is some(passes) {
+      loop_output(kept, passes, passes.size, later)
+        == loop_output(for_each, passes, passes.size, scope.world(later))
+    }
+  } by {
+    if passes_of(meaning(kept.source.expr, later)) is some(passes) {
+      keeps_passes(kept, for_each, inner, scope, passes, passes.size, later)
+    }
+  }
+
+  kept
+}
+
+fn unroll(edit out: List<Node>, for_each: Loop, entries: [(Value, Expr)], scope: Scope) {
+  claim every later: World {
+    is_added(succeeds, old out, out, unrolled(for_each, entries, entries.size, scope, later), later)
+  }
+
+  var inner = copy scope
+  for at, (key, item) in entries {
+    invariant inner.extends(scope, for_each)
+    invariant every later: World {
+      is_added(true, old out, out, unrolled(for_each, entries, at, scope, later), later)
+    }
+
+    inner.enter_pass(for_each, key, item)
+    proof one_more_pass(for_each, entries, at, inner, scope)
     fill_block(edit out, for_each.body, inner)
   }
 }
@@ -97,6 +220,18 @@ fn fill_loop(edit out: List<Node>, for_each: Loop, scope: Scope) {
 // Returns the key and the item for each pass of a loop, or none if the passes aren't known yet. The
 // items themselves needn't be known.
 fn entries_of(source: Located) -> List<(Value, Expr)>? fails Fault {
+  // A loop is only unrolled, or refused, if no later value could change its passes.
+  claim every later: World {
+    passes = passes_of(meaning(source.expr, later))
+    if fails {
+      passes is none
+    } else if result is some(entries) {
+      passes is some(all) and identical(all, passes_in(entries, later))
+    } else {
+      true
+    }
+  }
+
   offset = source.offset
   match source.expr {
     :known(:list(items)) => numbered(items.map(item => Expr.known(item)))
@@ -111,4 +246,105 @@ fn entries_of(source: Located) -> List<(Value, Expr)>? fails Fault {
 
 fn numbered(items: [Expr]) -> List<(Value, Expr)> {
   List.filled_by(items.size, at => (Value.of_int(at), items[at]))
+}
+
+// Whether a step did its job, which was to add the text `wanted`, or to fail if that's none.
+spec fn is_added(
+  succeeded: Bool,
+  before: [Node],
+  after: [Node],
+  wanted: List<u8>?,
+  later: World,
+) -> Bool {
+  if succeeded {
+    output(after, later) == followed(output(before, later), wanted)
+  } else {
+    wanted is none
+  }
+}
+
+spec fn attempts(branches: [Branch], world: World) -> [Attempt] {
+  branches.map(branch => attempt(branch, world))
+}
+
+// The text of an `if` whose branches before this one were skipped.
+spec fn rest_of(choice: Choice, at: Int, world: World) -> List<u8>? {
+  require 0 <= at <= choice.branches.size
+
+  chosen(attempts(choice.branches[at..], world), output(choice.otherwise, world))
+}
+
+proof fn next_branch(choice: Choice, at: Int, world: World) {
+  require 0 <= at < choice.branches.size
+  claim rest_of(choice, at, world)
+    == if attempt(choice.branches[at], world) is :taken(text) {
+      text
+    } else {
+      rest_of(choice, at + 1, world)
+    }
+
+  chooses_in_order(
+    [attempt(choice.branches[at], world)],
+    attempts(choice.branches[at + 1..], world),
+    output(choice.otherwise, world),
+  )
+}
+
+spec fn passes_in(entries: [(Value, Expr)], later: World) -> [Pass] {
+  entries.map(entry => Pass { key: datum_of(entry.0), item: meaning(entry.1, later) })
+}
+
+// The text of a loop's first `count` passes over these entries.
+spec fn unrolled(
+  for_each: Loop,
+  entries: [(Value, Expr)],
+  count: Int,
+  scope: Scope,
+  later: World,
+) -> List<u8>? {
+  loop_output(for_each, passes_in(entries, later), count, scope.world(later))
+}
+
+proof fn one_more_pass(
+  for_each: Loop,
+  entries: [(Value, Expr)],
+  at: Int,
+  inner: Scope,
+  outer: Scope,
+) {
+  require 0 <= at < entries.size
+  require inner.extends(outer, for_each)
+    and inner.is_in_pass(for_each, entries[at].0, entries[at].1)
+  claim every later: World {
+    text = output(for_each.body, inner.world(later))
+    unrolled(for_each, entries, at + 1, outer, later)
+        == followed(unrolled(for_each, entries, at, outer, later), text)
+      and (text is not none or unrolled(for_each, entries, entries.size, outer, later) is none)
+  } by {
+    unrolling_is_harmless(inner, outer, for_each, entries[at].0, entries[at].1, later)
+    spoils_loop(for_each, passes_in(entries, later), at, entries.size, outer.world(later))
+  }
+}
+
+proof fn keeps_passes(
+  kept: Loop,
+  written: Loop,
+  inner: Scope,
+  outer: Scope,
+  passes: [Pass],
+  count: Int,
+  later: World,
+) {
+  require inner.is_renaming(outer, written, kept.key, kept.item)
+  require every world: World {
+    output(kept.body, world) == output(written.body, inner.world(world))
+  }
+
+  claim loop_output(kept, passes, count, later)
+    == loop_output(written, passes, count, outer.world(later))
+
+  if 0 < count <= passes.size {
+    renaming_is_harmless(inner, outer, written, kept.key, kept.item, passes[count - 1], later)
+    keeps_passes(kept, written, inner, outer, passes, count - 1, later)
+  }
 }

@@ -3,6 +3,7 @@
 import ./filters { Filter }
 import ./meaning { World, field_meanings, has_mistake, meaning }
 import ./operators { Operator }
+import ./output { adds_node, followed, output }
 import ./value { Value }
 
 // The parts are shared, since one expression may be put in many places.
@@ -43,6 +44,13 @@ pub data Loop { key: Text?, item: Text, source: Located, body: List<Node> }
 // Adds text to the end of a block. Two texts are never left side by side, because the printer
 // escapes each one separately.
 pub fn add_text(edit block: List<Node>, text: Str) {
+  claim every later: World {
+    output(block, later) == followed(output(old block, later), text.bytes)
+  } by {
+    if block.last() is some(last) { adds_node(block[..block.size - 1], last) }
+    if (old block).last() is some(last) { adds_node((old block)[..(old block).size - 1], last) }
+  }
+
   if text.is_empty() { return }
   if edit block.last() is some(:text(last)) { last.add(text) } else { block.push(:text(text)) }
 }

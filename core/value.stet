@@ -2,6 +2,7 @@
 
 import json
 import ./meaning { datum_of, truth }
+import ./output
 
 // How deep values, expressions and blocks may each nest. The code that walks them is recursive, so
 // without a limit, input could overflow the stack.
@@ -73,6 +74,8 @@ pub fn Value.is_true(self) -> Bool {
 
 // Returns the text that a blank shows for this value, or none if it has no one obvious text.
 pub fn Value.shown(self) -> Text? {
+  claim result == output.shown(datum_of(self))
+
   match self {
     :bool(flag) => "{flag}"
     :number(number) => number.source
