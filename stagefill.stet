@@ -7,7 +7,9 @@
 pub module
 
 import scan
-import ./core/names { free_names }
+import ./core/meaning { World, given }
+import ./core/names { block_uses, free_names }
+import ./core/output { output }
 import ./core/parse { parse }
 import ./core/print { print }
 import ./core/stage
@@ -52,6 +54,13 @@ Error is Shown {
 // Fills in the values, which are the members of a JSON object. A name that isn't among them is
 // unknown, and whatever depends on it is left for a later stage.
 pub fn fill(template: Str, values: Str) -> Remainder fails Error {
+  // What's returned is the stage's tree, printed, and just the names that the tree uses.
+  claim if succeeds {
+    remaining = run_stage(template, values)
+    result.template == print(remaining)
+      and every name: Text { result.needs.has(name) == block_uses(remaining, name) }
+  }
+
   remaining = run_stage(template, values)
   text = print(remaining) catch TooDeep(_) { fail :remainder_too_deep }
   Remainder { template: text, needs: free_names(remaining).into_list() }
@@ -59,6 +68,17 @@ pub fn fill(template: Str, values: Str) -> Remainder fails Error {
 
 // Fills in the last values, and returns the final text. It fails if `fill` would still need a name.
 pub fn render(template: Str, values: Str) -> Text fails Error {
+  // The text, or the failure, is what it would be whatever the names that weren't given stood for.
+  claim if parse(template) returns tree and read_values(values) returns known {
+    every later: World {
+      if succeeds {
+        output(tree, given(known, later)) == result.bytes
+      } else if fails :cant_fill(_) {
+        output(tree, given(known, later)) is none
+      }
+    }
+  }
+
   remaining = run_stage(template, values)
   match remaining {
     [] => ""
@@ -68,6 +88,12 @@ pub fn render(template: Str, values: Str) -> Text fails Error {
 }
 
 fn run_stage(template: Str, values: Str) -> List<Node> fails Error {
+  claim if parse(template) returns tree and read_values(values) returns known {
+    every later: World {
+      output(tree, given(known, later)) == if succeeds { output(result, later) } else { none }
+    }
+  }
+
   tree = parse(template) catch e {
     fail :bad_template(mistake_at(template, e.offset, e.message))
   }

@@ -15,6 +15,11 @@ pub spec data Field { name: Frozen<Text>, datum: Datum }
 // What each name stands for. The first field with a name counts, and using any other is a mistake.
 pub spec data World { fields: List<Field> }
 
+// The world that has these values, and in which every other name is as it is in `later`.
+pub spec fn given(values: Map<Text, Value>, later: World) -> World {
+  World { fields: known_fields(values, values.size) + later.fields }
+}
+
 pub spec fn datum_of(value: Value) -> Datum {
   match value {
     :list(items) => :list(items.map(item => datum_of(item)))

@@ -1,8 +1,8 @@
 // What each name stands for at one place in a template.
 
 import ./meaning {
-  World, datum_of, field, field_meanings, finds_field, finds_known_field, finds_first, known_fields,
-  meaning,
+  World, datum_of, field, field_meanings, finds_field, finds_known_field, finds_first, given,
+  known_fields, meaning,
 }
 import ./output { Pass, agree, during, finds_variable, output, same_meaning, same_output }
 import ./names { add_names, block_uses, body_uses, is_variable, mentions, outer_names, unused_name }
@@ -12,7 +12,13 @@ import ./value { Value }
 // A variable's expression is written in the remainder's names, so it's never simplified again.
 pub type Scope { values: Frozen<Map<Text, Value>>, variables: Map<Text, Expr> = Map() }
 
-pub fn Scope.new(take values: Map<Text, Value>) -> Scope { Scope { values: Frozen.of(values) } }
+pub fn Scope.new(take values: Map<Text, Value>) -> Scope {
+  claim every later: World { identical(result.world(later), given(values, later)) } by {
+    unfold result.world(later)
+  }
+
+  Scope { values: Frozen.of(values) }
+}
 
 // What the template's names stand for here, if the remainder's names turn out as they are in
 // `later`.

@@ -1,7 +1,7 @@
 // Runs one stage: fills what's known into a tree, and returns the tree that remains.
 
 import ./logic { as_condition }
-import ./meaning { World, datum_of, meaning }
+import ./meaning { World, datum_of, given, meaning }
 import ./output {
   Attempt, Pass, adds_node, attempt, chooses_in_order, chosen, followed, loop_output, node_output,
   one_more_node, output, passes_of, shown, spoils_loop,
@@ -15,6 +15,12 @@ import ./value { Value }
 pub data Fault { offset: Size, message: Text }
 
 pub fn run(template: [Node], take values: Map<Text, Value>) -> List<Node> fails Fault {
+  // However the other names turn out, what remains gives the text that the template would have
+  // given with all the values at once. A stage only fails if that would have failed too.
+  claim every later: World {
+    output(template, given(values, later)) == if succeeds { output(result, later) } else { none }
+  }
+
   var out = List<Node>()
   fill_block(edit out, template, Scope.new(values))
   out
