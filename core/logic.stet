@@ -5,12 +5,15 @@
 // it had no such field.
 
 import ./meaning { World, flag, joined, meaning, opposite, truth }
+import ./progress { is_finished }
 import ./tree { Connective, Expr }
 
 pub fn negate(operand: Expr) -> Expr {
   claim every later: World {
     identical(meaning(result, later), flag(opposite(truth(meaning(operand, later)))))
   }
+
+  claim if is_finished(operand) { is_finished(result) }
 
   if operand.truth() is some(holds) { return :known(:bool(not holds)) }
   if operand is :failure(_) { return operand }
@@ -25,6 +28,8 @@ pub fn connect(connective: Connective, left: Expr, right: Expr) -> Expr {
     )
   }
 
+  claim if is_finished(left) and is_finished(right) { is_finished(result) }
+
   settling = connective.settled_by
   if left.truth() == settling or right.truth() == settling { return :known(:bool(settling)) }
   if left.truth() is not none { return as_bool(right) }
@@ -36,6 +41,7 @@ pub fn connect(connective: Connective, left: Expr, right: Expr) -> Expr {
 // Where only its truth matters, `not not x` is just x.
 pub fn as_condition(expr: Expr) -> Expr {
   claim every later: World { truth(meaning(result, later)) == truth(meaning(expr, later)) }
+  claim if is_finished(expr) { is_finished(result) }
 
   if expr is :negation(:negation(inner)) { inner } else { expr }
 }
@@ -45,6 +51,8 @@ fn as_bool(expr: Expr) -> Expr {
   claim every later: World {
     identical(meaning(result, later), flag(truth(meaning(expr, later))))
   }
+
+  claim if is_finished(expr) { is_finished(result) }
 
   match expr {
     :negation(_) | :junction(_, _, _) => expr

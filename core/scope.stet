@@ -5,8 +5,11 @@ import ./meaning {
   known_fields, meaning,
 }
 import ./output { Pass, agree, during, finds_variable, output, same_meaning, same_output }
-import ./names { add_names, block_uses, body_uses, is_variable, mentions, outer_names, unused_name }
-import ./tree { Expr, Loop }
+import ./names {
+  add_names, block_uses, body_uses, is_variable, mentions, node_uses, outer_names, unused_name,
+}
+import ./progress { is_finished }
+import ./tree { Expr, Loop, Node }
 import ./value { Value }
 
 // A variable's expression is written in the remainder's names, so it's never simplified again.
@@ -16,6 +19,8 @@ pub fn Scope.new(take values: Map<Text, Value>) -> Scope {
   claim every later: World { identical(result.world(later), given(values, later)) } by {
     unfold result.world(later)
   }
+
+  claim every name: Text { result.knows(name) == values.has(name) }
 
   Scope { values: Frozen.of(values) }
 }
@@ -112,6 +117,32 @@ pub spec fn Scope.stands_for(self, name: Text) -> Expr {
   if @variables.get(name) is some(expr) { return expr }
   if @values.get(name) is some(value) { return :known(value) }
   :name(name)
+}
+
+pub spec fn Scope.knows(self, name: Text) -> Bool { is_finished(@stands_for(name)) }
+
+pub spec fn Scope.settles(self, expr: Expr) -> Bool {
+  every name: Text {
+    if mentions(expr, name) { @knows(name) }
+  }
+}
+
+pub spec fn Scope.settles_block(self, block: [Node]) -> Bool {
+  every name: Text {
+    if block_uses(block, name) { @knows(name) }
+  }
+}
+
+pub spec fn Scope.settles_node(self, node: Node) -> Bool {
+  every name: Text {
+    if node_uses(node, name) { @knows(name) }
+  }
+}
+
+pub spec fn Scope.settles_body(self, for_each: Loop) -> Bool {
+  every name: Text {
+    if body_uses(for_each, name) { @knows(name) }
+  }
 }
 
 // Whether the two scopes differ only in the loop's variables.

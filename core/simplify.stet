@@ -8,6 +8,7 @@ import ./filters { Filter }
 import ./logic { connect, negate }
 import ./meaning { World, field_meanings, filtered, meaning, operated, picked }
 import ./operators { Operator }
+import ./progress { is_finished }
 import ./scope { Scope }
 import ./tree { Expr, list_of, record_of }
 import ./value { Value }
@@ -17,6 +18,8 @@ pub fn simplify(expr: Expr, scope: Scope) -> Expr {
   claim every later: World {
     identical(meaning(result, later), meaning(expr, scope.world(later)))
   }
+
+  claim if scope.settles(expr) { is_finished(result) }
 
   match expr {
     :known(_) | :failure(_) => expr
@@ -41,6 +44,10 @@ fn simplify_items(items: [Expr], scope: Scope) -> List<Expr> {
     )
   }
 
+  claim if every item in items { scope.settles(item) } {
+    every item in result { is_finished(item) }
+  }
+
   items.map(item => simplify(item, scope))
 }
 
@@ -50,6 +57,10 @@ fn simplify_fields(fields: Map<Text, Expr>, scope: Scope) -> Map<Text, Expr> {
       field_meanings(result, result.size, later),
       field_meanings(fields, fields.size, scope.world(later)),
     )
+  }
+
+  claim if every at in 0..fields.size { scope.settles(fields.value_at(at)) } {
+    every at in 0..result.size { is_finished(result.value_at(at)) }
   }
 
   var simplified = Map<Text, Expr>()
@@ -65,6 +76,10 @@ fn simplify_fields(fields: Map<Text, Expr>, scope: Scope) -> Map<Text, Expr> {
       }
     }
 
+    invariant every i in 0..at {
+      if scope.settles(fields.value_at(i)) { is_finished(simplified.value_at(i)) }
+    }
+
     simplified[fields.key_at(at)] = simplify(fields.value_at(at), scope)
   }
 
@@ -76,6 +91,8 @@ fn apply_filter(filter: Filter, operand: Expr) -> Expr {
   claim every later: World {
     identical(meaning(result, later), filtered(filter, meaning(operand, later)))
   }
+
+  claim if is_finished(operand) { is_finished(result) }
 
   match operand {
     :known(value) => :known(filter.apply(value) catch misuse { return :failure(misuse.message) })
@@ -96,6 +113,8 @@ fn operate(operator: Operator, left: Expr, right: Expr) -> Expr {
     )
   }
 
+  claim if is_finished(left) and is_finished(right) { is_finished(result) }
+
   if (left.first_failure() else right.first_failure()) is some(message) { return :failure(message) }
   (:known(a), :known(b)) =
     (left, right) else return :operation(operator, Frozen.of(left), Frozen.of(right))
@@ -111,6 +130,8 @@ fn look_up(whole: Expr, key: Expr) -> Expr {
   claim every later: World {
     identical(meaning(result, later), picked(meaning(whole, later), meaning(key, later)))
   }
+
+  claim if is_finished(whole) and is_finished(key) { is_finished(result) }
 
   if whole is :failure(_) { return whole }
   if key.first_failure() is some(message) { return :failure(message) }

@@ -2,10 +2,12 @@
 
 import ./logic { as_condition }
 import ./meaning { World, datum_of, given, meaning }
+import ./names { block_uses }
 import ./output {
   Attempt, Pass, adds_node, attempt, chooses_in_order, chosen, followed, loop_output, node_output,
   one_more_node, output, passes_of, shown, spoils_loop,
 }
+import ./progress { is_finished, is_plain }
 import ./scope { Scope, renaming_is_harmless, unrolling_is_harmless }
 import ./simplify { simplify }
 import ./tree { Branch, Choice, Expr, Located, Loop, Node, add_text }
@@ -21,6 +23,13 @@ pub fn run(template: [Node], take values: Map<Text, Value>) -> List<Node> fails 
     output(template, given(values, later)) == if succeeds { output(result, later) } else { none }
   }
 
+  // Once every name has a value, only the final text remains.
+  claim if succeeds and every name: Text {
+    if block_uses(template, name) { values.has(name) }
+  } {
+    is_plain(result)
+  }
+
   var out = List<Node>()
   fill_block(edit out, template, Scope.new(values))
   out
@@ -31,7 +40,10 @@ fn fill_block(edit out: List<Node>, block: [Node], scope: Scope) fails Fault {
     is_added(succeeds, old out, out, output(block, scope.world(later)), later)
   }
 
+  claim if is_plain(old out) and scope.settles_block(block) { is_plain(out) }
+
   for at, node in block {
+    invariant if is_plain(old out) and scope.settles_block(block) { is_plain(out) }
     invariant every later: World {
       is_added(true, old out, out, output(block[..at], scope.world(later)), later)
     }
@@ -55,6 +67,8 @@ fn fill_node(edit out: List<Node>, node: Node, scope: Scope) fails Fault {
   claim every later: World {
     is_added(succeeds, old out, out, node_output(node, scope.world(later)), later)
   }
+
+  claim if is_plain(old out) and scope.settles_node(node) { is_plain(out) }
 
   match node {
     :text(text) => add_text(edit out, text)
@@ -86,6 +100,7 @@ fn fill_uncertain(block: [Node], scope: Scope) -> List<Node> {
 
 fn failing_block(fault: Fault) -> List<Node> {
   claim every later: World { output(result, later) is none }
+  claim result.size == 1 and result[0] is :blank(blank) and blank.expr is :failure(_)
 
   [:blank(Located { expr: :failure(fault.message), offset: fault.offset })]
 }
@@ -94,6 +109,8 @@ fn fill_blank(edit out: List<Node>, blank: Located, scope: Scope) {
   claim every later: World {
     is_added(succeeds, old out, out, shown(meaning(blank.expr, scope.world(later))), later)
   }
+
+  claim if is_plain(old out) and scope.settles(blank.expr) { is_plain(out) }
 
   expr = simplify(blank.expr, scope)
   if expr.first_failure() is some(message) { fail Fault { offset: blank.offset, message } }
@@ -110,8 +127,11 @@ fn fill_choice(edit out: List<Node>, choice: Choice, scope: Scope) {
     is_added(succeeds, old out, out, rest_of(choice, 0, scope.world(later)), later)
   }
 
+  claim if is_plain(old out) and scope.settles_node(:choice(choice)) { is_plain(out) }
+
   var undecided = List<Branch>()
   for at, branch in choice.branches {
+    invariant if scope.settles_node(:choice(choice)) { undecided.size == 0 }
     invariant every later: World {
       chosen(attempts(undecided, later), rest_of(choice, at, scope.world(later)))
         == rest_of(choice, 0, scope.world(later))
@@ -159,6 +179,10 @@ fn end_choice(edit out: List<Node>, take undecided: List<Branch>, fallback: [Nod
     )
   }
 
+  claim if is_plain(old out) and undecided.size == 0 and scope.settles_block(fallback) {
+    is_plain(out)
+  }
+
   if undecided.is_empty() { return fill_block(edit out, fallback, scope) }
   add_node(edit out, :choice(Choice {
     branches: undecided,
@@ -170,6 +194,8 @@ fn fill_loop(edit out: List<Node>, for_each: Loop, scope: Scope) {
   claim every later: World {
     is_added(succeeds, old out, out, node_output(:for_each(for_each), scope.world(later)), later)
   }
+
+  claim if is_plain(old out) and scope.settles_node(:for_each(for_each)) { is_plain(out) }
 
   source = Located { expr: simplify(for_each.source.expr, scope), offset: for_each.source.offset }
   entries =
@@ -210,9 +236,21 @@ fn unroll(edit out: List<Node>, for_each: Loop, entries: [(Value, Expr)], scope:
     is_added(succeeds, old out, out, unrolled(for_each, entries, entries.size, scope, later), later)
   }
 
+  claim if is_plain(old out)
+      and scope.settles_body(for_each)
+      and every entry in entries { is_finished(entry.1) } {
+    is_plain(out)
+  }
+
   var inner = copy scope
   for at, (key, item) in entries {
     invariant inner.extends(scope, for_each)
+    invariant if is_plain(old out)
+        and scope.settles_body(for_each)
+        and every entry in entries { is_finished(entry.1) } {
+      is_plain(out)
+    }
+
     invariant every later: World {
       is_added(true, old out, out, unrolled(for_each, entries, at, scope, later), later)
     }
@@ -236,6 +274,10 @@ fn entries_of(source: Located) -> List<(Value, Expr)>? fails Fault {
     } else {
       true
     }
+  }
+
+  claim if succeeds and is_finished(source.expr) {
+    result is some(entries) and every entry in entries { is_finished(entry.1) }
   }
 
   offset = source.offset

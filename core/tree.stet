@@ -4,6 +4,7 @@ import ./filters { Filter }
 import ./meaning { World, field_meanings, has_mistake, meaning }
 import ./operators { Operator }
 import ./output { adds_node, followed, output }
+import ./progress { is_finished, is_plain }
 import ./value { Value }
 
 // The parts are shared, since one expression may be put in many places.
@@ -51,6 +52,8 @@ pub fn add_text(edit block: List<Node>, text: Str) {
     if (old block).last() is some(last) { adds_node((old block)[..(old block).size - 1], last) }
   }
 
+  claim if is_plain(old block) { is_plain(block) }
+
   if text.is_empty() { return }
   if edit block.last() is some(:text(last)) { last.add(text) } else { block.push(:text(text)) }
 }
@@ -59,6 +62,8 @@ pub fn list_of(take items: List<Expr>) -> Expr {
   claim every later: World {
     identical(meaning(result, later), :list(items.map(item => meaning(item, later))))
   }
+
+  claim if every item in items { is_finished(item) } { is_finished(result) }
 
   var values = List<Value>()
   for at, item in items {
@@ -75,6 +80,8 @@ pub fn record_of(take fields: Map<Text, Expr>) -> Expr {
   claim every later: World {
     identical(meaning(result, later), :record(field_meanings(fields, fields.size, later)))
   }
+
+  claim if every at in 0..fields.size { is_finished(fields.value_at(at)) } { is_finished(result) }
 
   var values = Map<Text, Value>()
   for name, field in fields {
@@ -116,6 +123,8 @@ pub fn Expr.first_failure(self) -> Text? {
   claim if result is not none {
     every later: World { has_mistake(meaning(self, later)) }
   }
+
+  claim if is_finished(self) and self is not :known(_) { result is not none }
 
   if self is :failure(message) { return message }
   if self is not :list(_) | :record(_) { return none }
