@@ -5,6 +5,7 @@
 // it had no such field.
 
 import ./meaning { World, flag, joined, meaning, opposite, truth }
+import ./names { mentions }
 import ./progress { is_finished }
 import ./tree { Connective, Expr }
 
@@ -14,6 +15,9 @@ pub fn negate(operand: Expr) -> Expr {
   }
 
   claim if is_finished(operand) { is_finished(result) }
+  claim every name: Text {
+    if mentions(result, name) { mentions(operand, name) }
+  }
 
   if operand.truth() is some(holds) { return :known(:bool(not holds)) }
   if operand is :failure(_) { return operand }
@@ -29,6 +33,9 @@ pub fn connect(connective: Connective, left: Expr, right: Expr) -> Expr {
   }
 
   claim if is_finished(left) and is_finished(right) { is_finished(result) }
+  claim every name: Text {
+    if mentions(result, name) { mentions(left, name) or mentions(right, name) }
+  }
 
   settling = connective.settled_by
   if left.truth() == settling or right.truth() == settling { return :known(:bool(settling)) }
@@ -42,6 +49,9 @@ pub fn connect(connective: Connective, left: Expr, right: Expr) -> Expr {
 pub fn as_condition(expr: Expr) -> Expr {
   claim every later: World { truth(meaning(result, later)) == truth(meaning(expr, later)) }
   claim if is_finished(expr) { is_finished(result) }
+  claim every name: Text {
+    if mentions(result, name) { mentions(expr, name) }
+  }
 
   if expr is :negation(:negation(inner)) { inner } else { expr }
 }
@@ -53,6 +63,9 @@ fn as_bool(expr: Expr) -> Expr {
   }
 
   claim if is_finished(expr) { is_finished(result) }
+  claim every name: Text {
+    if mentions(result, name) { mentions(expr, name) }
+  }
 
   match expr {
     :negation(_) | :junction(_, _, _) => expr

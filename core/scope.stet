@@ -21,6 +21,9 @@ pub fn Scope.new(take values: Map<Text, Value>) -> Scope {
   }
 
   claim every name: Text { result.knows(name) == values.has(name) }
+  claim every name: Text {
+    if result.can_give(name) { not values.has(name) }
+  }
 
   Scope { values: Frozen.of(values) }
 }
@@ -142,6 +145,17 @@ pub spec fn Scope.settles_node(self, node: Node) -> Bool {
 pub spec fn Scope.settles_body(self, for_each: Loop) -> Bool {
   every name: Text {
     if body_uses(for_each, name) { @knows(name) }
+  }
+}
+
+// Whether this name can come into the remainder from here. One that has a value can't.
+pub spec fn Scope.can_give(self, name: Text) -> Bool {
+  any written: Text { mentions(@stands_for(written), name) }
+}
+
+pub spec fn Scope.can_give_all(self, expr: Expr) -> Bool {
+  every name: Text {
+    if mentions(expr, name) { @can_give(name) }
   }
 }
 

@@ -7,6 +7,7 @@ import json
 import ./filters { Filter }
 import ./logic { connect, negate }
 import ./meaning { World, field_meanings, filtered, meaning, operated, picked }
+import ./names { mentions }
 import ./operators { Operator }
 import ./progress { is_finished }
 import ./scope { Scope }
@@ -20,6 +21,7 @@ pub fn simplify(expr: Expr, scope: Scope) -> Expr {
   }
 
   claim if scope.settles(expr) { is_finished(result) }
+  claim scope.can_give_all(result)
 
   match expr {
     :known(_) | :failure(_) => expr
@@ -48,6 +50,8 @@ fn simplify_items(items: [Expr], scope: Scope) -> List<Expr> {
     every item in result { is_finished(item) }
   }
 
+  claim every item in result { scope.can_give_all(item) }
+
   items.map(item => simplify(item, scope))
 }
 
@@ -62,6 +66,8 @@ fn simplify_fields(fields: Map<Text, Expr>, scope: Scope) -> Map<Text, Expr> {
   claim if every at in 0..fields.size { scope.settles(fields.value_at(at)) } {
     every at in 0..result.size { is_finished(result.value_at(at)) }
   }
+
+  claim every at in 0..result.size { scope.can_give_all(result.value_at(at)) }
 
   var simplified = Map<Text, Expr>()
   for at in 0..fields.size {
@@ -80,6 +86,8 @@ fn simplify_fields(fields: Map<Text, Expr>, scope: Scope) -> Map<Text, Expr> {
       if scope.settles(fields.value_at(i)) { is_finished(simplified.value_at(i)) }
     }
 
+    invariant every i in 0..at { scope.can_give_all(simplified.value_at(i)) }
+
     simplified[fields.key_at(at)] = simplify(fields.value_at(at), scope)
   }
 
@@ -93,6 +101,9 @@ fn apply_filter(filter: Filter, operand: Expr) -> Expr {
   }
 
   claim if is_finished(operand) { is_finished(result) }
+  claim every name: Text {
+    if mentions(result, name) { mentions(operand, name) }
+  }
 
   match operand {
     :known(value) => :known(filter.apply(value) catch misuse { return :failure(misuse.message) })
@@ -114,6 +125,9 @@ fn operate(operator: Operator, left: Expr, right: Expr) -> Expr {
   }
 
   claim if is_finished(left) and is_finished(right) { is_finished(result) }
+  claim every name: Text {
+    if mentions(result, name) { mentions(left, name) or mentions(right, name) }
+  }
 
   if (left.first_failure() else right.first_failure()) is some(message) { return :failure(message) }
   (:known(a), :known(b)) =
@@ -132,6 +146,9 @@ fn look_up(whole: Expr, key: Expr) -> Expr {
   }
 
   claim if is_finished(whole) and is_finished(key) { is_finished(result) }
+  claim every used: Text {
+    if mentions(result, used) { mentions(whole, used) or mentions(key, used) }
+  }
 
   if whole is :failure(_) { return whole }
   if key.first_failure() is some(message) { return :failure(message) }

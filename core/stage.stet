@@ -2,7 +2,7 @@
 
 import ./logic { as_condition }
 import ./meaning { World, datum_of, given, meaning }
-import ./names { block_uses }
+import ./names { block_uses, body_uses, branch_uses, mentions, node_uses }
 import ./output {
   Attempt, Pass, adds_node, attempt, chooses_in_order, chosen, followed, loop_output, node_output,
   one_more_node, output, passes_of, shown, spoils_loop,
@@ -30,6 +30,13 @@ pub fn run(template: [Node], take values: Map<Text, Value>) -> List<Node> fails 
     is_plain(result)
   }
 
+  // No name that was given is left in what remains.
+  claim if succeeds {
+    every name: Text {
+      if block_uses(result, name) { not values.has(name) }
+    }
+  }
+
   var out = List<Node>()
   fill_block(edit out, template, Scope.new(values))
   out
@@ -41,8 +48,10 @@ fn fill_block(edit out: List<Node>, block: [Node], scope: Scope) fails Fault {
   }
 
   claim if is_plain(old out) and scope.settles_block(block) { is_plain(out) }
+  claim uses_no_more(out, old out, scope)
 
   for at, node in block {
+    invariant uses_no_more(out, old out, scope)
     invariant if is_plain(old out) and scope.settles_block(block) { is_plain(out) }
     invariant every later: World {
       is_added(true, old out, out, output(block[..at], scope.world(later)), later)
@@ -69,6 +78,7 @@ fn fill_node(edit out: List<Node>, node: Node, scope: Scope) fails Fault {
   }
 
   claim if is_plain(old out) and scope.settles_node(node) { is_plain(out) }
+  claim uses_no_more(out, old out, scope)
 
   match node {
     :text(text) => add_text(edit out, text)
@@ -84,6 +94,10 @@ fn add_node(edit out: List<Node>, take node: Node) {
     output(out, later) == followed(output(old out, later), node_output(node, later))
   }
 
+  claim every name: Text {
+    block_uses(out, name) == (block_uses(old out, name) or node_uses(node, name))
+  }
+
   proof adds_node(out, node)
   out.push(node)
 }
@@ -92,6 +106,7 @@ fn add_node(edit out: List<Node>, take node: Node) {
 // on a block that's skipped, so a fault is left in the block's place, for a later stage to reach.
 fn fill_uncertain(block: [Node], scope: Scope) -> List<Node> {
   claim every later: World { output(result, later) == output(block, scope.world(later)) }
+  claim uses_no_more(result, [], scope)
 
   var out = List<Node>()
   fill_block(edit out, block, scope) catch fault { return failing_block(fault) }
@@ -111,6 +126,7 @@ fn fill_blank(edit out: List<Node>, blank: Located, scope: Scope) {
   }
 
   claim if is_plain(old out) and scope.settles(blank.expr) { is_plain(out) }
+  claim uses_no_more(out, old out, scope)
 
   expr = simplify(blank.expr, scope)
   if expr.first_failure() is some(message) { fail Fault { offset: blank.offset, message } }
@@ -128,9 +144,11 @@ fn fill_choice(edit out: List<Node>, choice: Choice, scope: Scope) {
   }
 
   claim if is_plain(old out) and scope.settles_node(:choice(choice)) { is_plain(out) }
+  claim uses_no_more(out, old out, scope)
 
   var undecided = List<Branch>()
   for at, branch in choice.branches {
+    invariant are_from(undecided, scope)
     invariant if scope.settles_node(:choice(choice)) { undecided.size == 0 }
     invariant every later: World {
       chosen(attempts(undecided, later), rest_of(choice, at, scope.world(later)))
@@ -183,6 +201,8 @@ fn end_choice(edit out: List<Node>, take undecided: List<Branch>, fallback: [Nod
     is_plain(out)
   }
 
+  claim if are_from(undecided, scope) { uses_no_more(out, old out, scope) }
+
   if undecided.is_empty() { return fill_block(edit out, fallback, scope) }
   add_node(edit out, :choice(Choice {
     branches: undecided,
@@ -196,6 +216,7 @@ fn fill_loop(edit out: List<Node>, for_each: Loop, scope: Scope) {
   }
 
   claim if is_plain(old out) and scope.settles_node(:for_each(for_each)) { is_plain(out) }
+  claim uses_no_more(out, old out, scope)
 
   source = Located { expr: simplify(for_each.source.expr, scope), offset: for_each.source.offset }
   entries =
@@ -211,6 +232,10 @@ fn kept_loop(for_each: Loop, take source: Located, scope: Scope) -> Loop {
       loop_output(result, passes, passes.size, later)
         == loop_output(for_each, passes, passes.size, scope.world(later))
     }
+  }
+
+  claim every name: Text {
+    if body_uses(result, name) { scope.can_give(name) }
   }
 
   var inner = copy scope
@@ -242,9 +267,17 @@ fn unroll(edit out: List<Node>, for_each: Loop, entries: [(Value, Expr)], scope:
     is_plain(out)
   }
 
+  claim if every entry in entries { scope.can_give_all(entry.1) } {
+    uses_no_more(out, old out, scope)
+  }
+
   var inner = copy scope
   for at, (key, item) in entries {
     invariant inner.extends(scope, for_each)
+    invariant if every entry in entries { scope.can_give_all(entry.1) } {
+      uses_no_more(out, old out, scope)
+    }
+
     invariant if is_plain(old out)
         and scope.settles_body(for_each)
         and every entry in entries { is_finished(entry.1) } {
@@ -280,6 +313,14 @@ fn entries_of(source: Located) -> List<(Value, Expr)>? fails Fault {
     result is some(entries) and every entry in entries { is_finished(entry.1) }
   }
 
+  claim if succeeds and result is some(entries) {
+    every entry in entries {
+      every name: Text {
+        if mentions(entry.1, name) { mentions(source.expr, name) }
+      }
+    }
+  }
+
   offset = source.offset
   match source.expr {
     :known(:list(items)) => numbered(items.map(item => Expr.known(item)))
@@ -308,6 +349,20 @@ spec fn is_added(
     output(after, later) == followed(output(before, later), wanted)
   } else {
     wanted is none
+  }
+}
+
+spec fn uses_no_more(after: [Node], before: [Node], scope: Scope) -> Bool {
+  every name: Text {
+    if block_uses(after, name) { block_uses(before, name) or scope.can_give(name) }
+  }
+}
+
+spec fn are_from(branches: [Branch], scope: Scope) -> Bool {
+  every branch in branches {
+    every name: Text {
+      if branch_uses(branch, name) { scope.can_give(name) }
+    }
   }
 }
 

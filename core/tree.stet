@@ -2,6 +2,7 @@
 
 import ./filters { Filter }
 import ./meaning { World, field_meanings, has_mistake, meaning }
+import ./names { block_uses, mentions }
 import ./operators { Operator }
 import ./output { adds_node, followed, output }
 import ./progress { is_finished, is_plain }
@@ -53,6 +54,9 @@ pub fn add_text(edit block: List<Node>, text: Str) {
   }
 
   claim if is_plain(old block) { is_plain(block) }
+  claim every name: Text {
+    if block_uses(block, name) { block_uses(old block, name) }
+  }
 
   if text.is_empty() { return }
   if edit block.last() is some(:text(last)) { last.add(text) } else { block.push(:text(text)) }
@@ -64,6 +68,11 @@ pub fn list_of(take items: List<Expr>) -> Expr {
   }
 
   claim if every item in items { is_finished(item) } { is_finished(result) }
+  claim every name: Text {
+    if mentions(result, name) {
+      any item in items { mentions(item, name) }
+    }
+  }
 
   var values = List<Value>()
   for at, item in items {
@@ -82,6 +91,7 @@ pub fn record_of(take fields: Map<Text, Expr>) -> Expr {
   }
 
   claim if every at in 0..fields.size { is_finished(fields.value_at(at)) } { is_finished(result) }
+  claim result is :known(_) or (result is :record(same) and identical(same.value, fields))
 
   var values = Map<Text, Value>()
   for name, field in fields {
