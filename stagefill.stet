@@ -8,10 +8,11 @@ pub module
 
 import scan
 import ./core/meaning { World, given }
-import ./core/names { block_uses, free_names }
+import ./core/names { block_uses, free_names, has_all }
 import ./core/output { output }
 import ./core/parse { parse }
 import ./core/print { print }
+import ./core/progress { is_plain }
 import ./core/stage
 import ./core/tree { Node }
 import ./core/value { max_nesting, read_values }
@@ -61,6 +62,11 @@ pub fn fill(template: Str, values: Str) -> Remainder fails Error {
       and every name: Text { result.needs.has(name) == block_uses(remaining, name) }
   }
 
+  // A name that was given is never asked for again.
+  claim if succeeds and read_values(values) returns known {
+    every name in result.needs { not known.has(name) }
+  }
+
   remaining = run_stage(template, values)
   text = print(remaining) catch TooDeep(_) { fail :remainder_too_deep }
   Remainder { template: text, needs: free_names(remaining).into_list() }
@@ -79,6 +85,13 @@ pub fn render(template: Str, values: Str) -> Text fails Error {
     }
   }
 
+  // Giving the names that a template uses is enough to finish it.
+  claim if parse(template) returns tree
+      and read_values(values) returns known
+      and has_all(known, tree) {
+    succeeds or fails :cant_fill(_)
+  }
+
   remaining = run_stage(template, values)
   match remaining {
     [] => ""
@@ -92,6 +105,18 @@ fn run_stage(template: Str, values: Str) -> List<Node> fails Error {
     every later: World {
       output(tree, given(known, later)) == if succeeds { output(result, later) } else { none }
     }
+  }
+
+  claim if succeeds and read_values(values) returns known {
+    every name: Text {
+      if block_uses(result, name) { not known.has(name) }
+    }
+  }
+
+  claim if parse(template) returns tree
+      and read_values(values) returns known
+      and has_all(known, tree) {
+    if succeeds { is_plain(result) } else { fails :cant_fill(_) }
   }
 
   tree = parse(template) catch e {

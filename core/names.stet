@@ -1,6 +1,7 @@
 // Finds the names that a template takes from outside, and chooses names that don't collide.
 
 import ./tree { Branch, Expr, Loop, Node }
+import ./value { Value }
 
 // Returns the names in the order of their first use.
 pub fn free_names(block: [Node]) -> Set<Text> {
@@ -102,6 +103,12 @@ pub spec fn mentions(expr: Expr, name: [u8]) -> Bool {
 
 pub spec fn block_uses(block: [Node], name: [u8]) -> Bool {
   any node in block { node_uses(node, name) }
+}
+
+pub spec fn has_all(values: Map<Text, Value>, block: [Node]) -> Bool {
+  every name: Text {
+    if block_uses(block, name) { values.has(name) }
+  }
 }
 
 pub spec fn node_uses(node: Node, name: [u8]) -> Bool {

@@ -2,7 +2,7 @@
 
 import ./logic { as_condition }
 import ./meaning { World, datum_of, given, meaning }
-import ./names { block_uses, body_uses, branch_uses, mentions, node_uses }
+import ./names { block_uses, body_uses, branch_uses, has_all, mentions, node_uses }
 import ./output {
   Attempt, Pass, adds_node, attempt, chooses_in_order, chosen, followed, loop_output, node_output,
   one_more_node, output, passes_of, shown, spoils_loop,
@@ -24,11 +24,7 @@ pub fn run(template: [Node], take values: Map<Text, Value>) -> List<Node> fails 
   }
 
   // Once every name has a value, only the final text remains.
-  claim if succeeds and every name: Text {
-    if block_uses(template, name) { values.has(name) }
-  } {
-    is_plain(result)
-  }
+  claim if succeeds and has_all(values, template) { is_plain(result) }
 
   // No name that was given is left in what remains.
   claim if succeeds {

@@ -1,0 +1,66 @@
+// The rule that compares filling in stages with filling at once.
+
+import ./core/meaning {
+  World, datum_of, field, finds_first, finds_known_field, given, known_fields,
+}
+import ./core/output { agree, output, same_output }
+import ./core/stage
+import ./core/tree { Node }
+import ./core/value { Value }
+
+// Two stages leave the same text as one with all their values. If both stages give a name, the
+// first one wins. `later` is whatever any further stages give.
+// - This passes a tree from one stage to the next. Printing it and reading it back aren't covered.
+pub proof fn stages_agree(
+  template: List<Node>,
+  early: Map<Text, Value>,
+  late: Map<Text, Value>,
+  all: Map<Text, Value>,
+  later: World,
+) {
+  require every name: Text {
+    identical(all.get(name), early.get(name) else late.get(name))
+  }
+
+  claim if stage.run(template, early) returns first
+      and stage.run(first, late) returns second
+      and stage.run(template, all) returns at_once {
+    output(second, later) == output(at_once, later)
+  }
+
+  // If one way fails, the other can never give a text.
+  claim if stage.run(template, early) fails _ and stage.run(template, all) returns at_once {
+    output(at_once, later) is none
+  }
+
+  claim if stage.run(template, early) returns first
+      and stage.run(first, late) fails _
+      and stage.run(template, all) returns at_once {
+    output(at_once, later) is none
+  }
+
+  claim if stage.run(template, early) returns first
+      and stage.run(first, late) returns second
+      and stage.run(template, all) fails _ {
+    output(second, later) is none
+  }
+
+  rest = given(late, later)
+  prove every name: Text { agree(given(early, rest), given(all, later), name) } by {
+    finds_given(early, rest, name)
+    finds_given(late, later, name)
+    finds_given(all, later, name)
+  }
+
+  same_output(template, given(early, rest), given(all, later))
+}
+
+proof fn finds_given(values: Map<Text, Value>, later: World, name: Text) {
+  claim identical(
+    field(given(values, later).fields, name),
+    if values.get(name) is some(value) { datum_of(value) } else { field(later.fields, name) },
+  )
+
+  finds_known_field(values, name)
+  finds_first(known_fields(values, values.size), later.fields, name)
+}
