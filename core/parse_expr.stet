@@ -1,16 +1,15 @@
 // Reads the expression inside a tag.
 
-import json
 import scan { Scanner }
 import ./filters { Filter }
 import ./operators { Operator }
+import ./strings { eat_string }
 import ./tags { is_at_trimming_end }
 import ./tree { Expr, list_of, record_of }
 import ./value { Value, max_nesting }
 import ./words { is_name, is_word, word_bytes }
 
 const digits = ascii_set("0123456789")
-const string_stops = ascii_set("\"\\")
 
 pub fn parse_expr(edit input: Scanner) -> Expr fails scan.ParseError | TooDeep {
   expr = parse_nested(edit input)
@@ -193,17 +192,7 @@ fn parse_number(edit input: Scanner) -> Value {
     else fail input.error_at(start, "this isn't a valid number")
 }
 
-// Reads a string, which is written as in JSON.
 fn parse_string(edit input: Scanner) -> Text {
-  start = next_offset(edit input)
-  if not input.eat("\"") { fail input.error("expected a string in double quotes") }
-  loop {
-    _ = input.eat_until_one_of(string_stops)
-    if input.eat("\"") { break }
-    if not input.eat("\\") { fail input.error_at(start, "this string is never closed") }
-    _ = input.eat("\"") or input.eat("\\")
-  }
-
-  json.unquote(input.text_since(start))
-    else fail input.error_at(start, "this string has a bad escape or a control character")
+  _ = input.skip_to_token()
+  eat_string(edit input)
 }
