@@ -3,7 +3,7 @@
 import scan { Scanner }
 import ./filters { Filter }
 import ./operators { Operator }
-import ./strings { eat_string }
+import ./strings { Quoted, eat_string, is_at_blank_end, is_at_lone_string, reads_lone_string }
 import ./tags { is_at_trimming_end }
 import ./tree { Expr, list_of, record_of }
 import ./value { Value, max_nesting }
@@ -12,6 +12,8 @@ import ./words { is_name, is_word, word_bytes }
 const digits = ascii_set("0123456789")
 
 pub fn parse_expr(edit input: Scanner) -> Expr fails scan.ParseError | TooDeep {
+  claim if succeeds { reads_lone_string(old input, input, result) }
+
   expr = parse_nested(edit input)
 
   // A chain such as a.b.c makes a deep tree without any recursion here.
@@ -21,13 +23,18 @@ pub fn parse_expr(edit input: Scanner) -> Expr fails scan.ParseError | TooDeep {
 
 fn parse_nested(edit input: Scanner) -> Expr {
   max_depth max_nesting
+  claim if succeeds { reads_lone_string(old input, input, result) }
 
   parse_or(edit input)
 }
 
 fn parse_or(edit input: Scanner) -> Expr {
+  claim if succeeds { reads_lone_string(old input, input, result) }
+
   var left = parse_and(edit input)
-  while input.eat_keyword("or", word_bytes) {
+  while eat_sign(edit input, "or") {
+    invariant reads_lone_string(old input, input, left)
+
     left = :junction(:either, Frozen.of(left), Frozen.of(parse_and(edit input)))
   }
 
@@ -35,8 +42,12 @@ fn parse_or(edit input: Scanner) -> Expr {
 }
 
 fn parse_and(edit input: Scanner) -> Expr {
+  claim if succeeds { reads_lone_string(old input, input, result) }
+
   var left = parse_negation(edit input)
-  while input.eat_keyword("and", word_bytes) {
+  while eat_sign(edit input, "and") {
+    invariant reads_lone_string(old input, input, left)
+
     left = :junction(:both, Frozen.of(left), Frozen.of(parse_negation(edit input)))
   }
 
@@ -44,8 +55,16 @@ fn parse_and(edit input: Scanner) -> Expr {
 }
 
 fn parse_negation(edit input: Scanner) -> Expr {
+  claim if succeeds { reads_lone_string(old input, input, result) }
+
   var count = 0
-  while input.eat_keyword("not", word_bytes) { count += 1 }
+  while input.eat_keyword("not", word_bytes) {
+    invariant every string: Quoted {
+      if is_at_lone_string(old input, string) { count == 0 and identical(input, old input) }
+    }
+
+    count += 1
+  }
 
   var expr = parse_comparison(edit input)
   for _ in 0..count { expr = :negation(Frozen.of(expr)) }
@@ -54,14 +73,20 @@ fn parse_negation(edit input: Scanner) -> Expr {
 
 // Comparisons don't chain, since `a < b < c` wouldn't mean what it seems to.
 fn parse_comparison(edit input: Scanner) -> Expr {
+  claim if succeeds { reads_lone_string(old input, input, result) }
+
   left = parse_sum(edit input)
   operator = eat_operator(edit input, is_comparison: true) else return left
   :operation(operator, Frozen.of(left), Frozen.of(parse_sum(edit input)))
 }
 
 fn parse_sum(edit input: Scanner) -> Expr {
+  claim if succeeds { reads_lone_string(old input, input, result) }
+
   var left = parse_filters(edit input)
   while eat_operator(edit input, is_comparison: false) is some(operator) {
+    invariant reads_lone_string(old input, input, left)
+
     left = :operation(operator, Frozen.of(left), Frozen.of(parse_filters(edit input)))
   }
 
@@ -69,20 +94,44 @@ fn parse_sum(edit input: Scanner) -> Expr {
 }
 
 fn eat_operator(edit input: Scanner, is_comparison: Bool) -> Operator? {
+  claim every string: Quoted {
+    if is_at_blank_end(old input, string.after) {
+      result is none and is_at_blank_end(input, string.after)
+    }
+  }
+
   if is_at_trimming_end(edit input) { return none }
   for operator in Operator.all {
+    invariant every string: Quoted {
+      if is_at_blank_end(old input, string.after) { is_at_blank_end(input, string.after) }
+    }
+
     if operator.is_comparison != is_comparison { continue }
-    sign = operator.sign
-    found = if is_word(sign) { input.eat_keyword(sign, word_bytes) } else { input.eat_token(sign) }
-    if found { return operator }
+    if eat_sign(edit input, operator.sign) { return operator }
   }
 
   none
 }
 
+// Consumes a word or a symbol that continues an expression, if it comes next.
+fn eat_sign(edit input: Scanner, sign: Str) -> Bool {
+  require not sign.is_empty() and sign[0] != '}'
+  claim every string: Quoted {
+    if is_at_blank_end(old input, string.after) {
+      not result and is_at_blank_end(input, string.after)
+    }
+  }
+
+  if is_word(sign) { input.eat_keyword(sign, word_bytes) } else { input.eat_token(sign) }
+}
+
 fn parse_filters(edit input: Scanner) -> Expr {
+  claim if succeeds { reads_lone_string(old input, input, result) }
+
   var expr = parse_lookups(edit input)
-  while input.eat_token("|") {
+  while eat_sign(edit input, "|") {
+    invariant reads_lone_string(old input, input, expr)
+
     start = next_offset(edit input)
     filter = Filter.from_name(input.eat_while(word_bytes)) else fail input.error_at(
       start,
@@ -96,11 +145,15 @@ fn parse_filters(edit input: Scanner) -> Expr {
 }
 
 fn parse_lookups(edit input: Scanner) -> Expr {
+  claim if succeeds { reads_lone_string(old input, input, result) }
+
   var whole = parse_atom(edit input)
   loop {
-    key = if input.eat_token(".") {
+    invariant reads_lone_string(old input, input, whole)
+
+    key = if eat_sign(edit input, ".") {
       Expr.known(Value.of_text(parse_word(edit input, "a field's name", is_word)))
-    } else if input.eat_token("[") {
+    } else if eat_sign(edit input, "[") {
       parse_until(edit input, "]")
     } else {
       return whole
@@ -111,6 +164,8 @@ fn parse_lookups(edit input: Scanner) -> Expr {
 }
 
 fn parse_atom(edit input: Scanner) -> Expr {
+  claim if succeeds { reads_lone_string(old input, input, result) }
+
   if input.eat_token("(") { return parse_until(edit input, ")") }
   if input.eat_token("[") { return parse_list(edit input) }
   if input.eat_token(`{`) { return parse_record(edit input) }
@@ -119,6 +174,10 @@ fn parse_atom(edit input: Scanner) -> Expr {
   if input.eat_keyword("false", word_bytes) { return :known(:bool(false)) }
 
   next = input.skip_to_token()
+  prove every string: Quoted {
+    if is_at_lone_string(old input, string) { identical(input, old input) and next == '"' }
+  }
+
   if next is some('"') { return :known(Value.of_text(parse_string(edit input))) }
   if next is some('-' | '0'..='9') { return :known(parse_number(edit input)) }
 
@@ -193,6 +252,12 @@ fn parse_number(edit input: Scanner) -> Value {
 }
 
 fn parse_string(edit input: Scanner) -> Text {
+  claim every string: Quoted {
+    if is_at_lone_string(old input, string) {
+      succeeds and result.bytes == string.text and is_at_blank_end(input, string.after)
+    }
+  }
+
   _ = input.skip_to_token()
   eat_string(edit input)
 }

@@ -4,6 +4,7 @@
 import json
 import scan { Scanner }
 import json/grammar
+import ./tree { Expr }
 
 const string_stops = ascii_set("\"\\")
 
@@ -64,6 +65,28 @@ pub spec fn is_bare(input: Scanner) -> Bool {
 
 pub spec fn is_at(input: Scanner, rest: [u8]) -> Bool {
   is_bare(input) and input.rest.bytes == rest
+}
+
+// Whether a string comes next that's all of a blank, as in `{{ "text" }}`.
+pub spec fn is_at_lone_string(input: Scanner, string: Quoted) -> Bool {
+  is_at(input, json.quoted(string.text) + string.after) and appears_at(string.after, ` }}`, 0)
+}
+
+// Looking ahead may have skipped the space.
+pub spec fn is_at_blank_end(input: Scanner, after: [u8]) -> Bool {
+  opaque
+  appears_at(after, ` }}`, 0) and (is_at(input, after) or is_at(input, after[1..]))
+}
+
+// Whether such a string, if one came next, has been read as this expression.
+pub spec fn reads_lone_string(before: Scanner, input: Scanner, expr: Expr) -> Bool {
+  every string: Quoted {
+    if is_at_lone_string(before, string) {
+      expr is :known(:text(text))
+        and text.value.bytes == string.text
+        and is_at_blank_end(input, string.after)
+    }
+  }
 }
 
 // Returns the place just past the quote that closes a string, given a place inside it.
