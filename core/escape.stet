@@ -1,5 +1,7 @@
 // Tells text from tags, and writes text so that it can't be taken for one.
 
+import json
+
 // Returns where the first tag opens, with "{{", "{%" or "{#", or the text's size if none does.
 pub fn find_tag(text: [u8]) -> Size {
   claim result == text.size or opens_tag(text, result)
@@ -42,13 +44,13 @@ fn add_quoted(edit out: Text, opener: Str) {
   out.add(`" }}`)
 }
 
-spec fn opens_tag(text: [u8], at: Int) -> Bool {
+pub spec fn opens_tag(text: [u8], at: Int) -> Bool {
   0 <= at < text.size - 1 and text[at] == '{' and text[at + 1] is '{' | '%' | '#'
 }
 
 // What a template shows, if its only tags are blanks such as `{{ "{%" }}` and `{{ "{" }}`. It's
 // none if there's any other tag, or if a last brace could open one with what's put after it.
-spec fn reading(template: [u8]) -> List<u8>? {
+pub spec fn reading(template: [u8]) -> List<u8>? {
   if template.size == 0 { return [] }
   if template == ['{'] { return none }
   if not opens_tag(template, 0) { return [template[0]] + (try reading(template[1..])) }
@@ -58,6 +60,11 @@ spec fn reading(template: [u8]) -> List<u8>? {
   }
 
   none
+}
+
+// The text inside the blank that such a template starts with.
+pub spec fn first_opener(template: [u8]) -> [u8] {
+  if appears_at(template, quoted(['{']), 0) or template.size < 6 { ['{'] } else { template[4..6] }
 }
 
 spec fn quoted(text: [u8]) -> [u8] { `{{ "`.bytes + text + `" }}`.bytes }
@@ -73,6 +80,28 @@ spec fn escaped(text: [u8]) -> [u8] {
   } else {
     [text[0]] + escaped(text[1..])
   }
+}
+
+pub proof fn reads_plain_start(template: [u8], size: Int) {
+  require 0 <= size <= template.size
+  require every at in 0..size { not opens_tag(template, at) }
+  claim if reading(template) is some(shown) {
+    reading(template[size..]) is some(rest) and shown == template[..size] + rest
+  }
+
+  if size > 0 { reads_plain_start(template[1..], size - 1) }
+}
+
+pub proof fn reads_opener(template: [u8]) {
+  require opens_tag(template, 0) and reading(template) is not none
+
+  spec opener = first_opener(template)
+  claim template.size >= opener.size + 8
+  claim template == `{{ `.bytes + json.quoted(opener) + (` }}`.bytes + template[opener.size + 8..])
+  claim reading(template[opener.size + 8..]) is some(rest) and reading(template) == opener + rest
+
+  prove json.quoted(`{`) == `"{"`.bytes and json.quoted(`{{`) == `"{{"`.bytes
+  prove json.quoted(`{%`) == `"{%"`.bytes and json.quoted(`{#`) == `"{#"`.bytes
 }
 
 proof fn plain_start(text: [u8], size: Int) {

@@ -4,10 +4,19 @@
 // here, before any value is inserted, so it never trims a value.
 
 import scan { Scanner }
-import ./escape { find_tag }
+import ./escape { find_tag, opens_tag, reading, reads_plain_start }
+import ./strings { Quoted, is_at, is_at_blank_end, is_bare }
 
 // Consumes everything before the next tag, and returns the part of it that's kept.
 pub fn eat_text(edit input: Scanner) -> Str {
+  claim if is_bare(old input) and reading((old input).rest) is some(shown) {
+    is_bare(input)
+      and (input.rest.is_empty() or opens_tag(input.rest, 0))
+      and reading(input.rest) is some(rest)
+      and shown == result.bytes + rest
+  }
+
+  proof reads_plain_start(input.rest, find_tag(input.rest))
   text = input.rest[..find_tag(input.rest)]
   _ = input.eat(text)
   if trims_before(input.rest) { text.trim_end() } else { text }
@@ -17,6 +26,10 @@ pub fn eat_text(edit input: Scanner) -> Str {
 fn trims_before(tag: Str) -> Bool { tag.get(2) == '-' and tag.get(3) is not some('0'..='9') }
 
 pub fn eat_opening(edit input: Scanner, opening: Str) -> Bool {
+  claim if is_bare(old input) and opening == `{{` and (old input).rest.starts_with(`{{ `) {
+    result and is_at(input, (old input).rest.bytes[2..])
+  }
+
   trims = trims_before(input.rest)
   if not input.eat(opening) { return false }
   if trims { _ = input.eat("-") }
@@ -24,11 +37,29 @@ pub fn eat_opening(edit input: Scanner, opening: Str) -> Bool {
 }
 
 pub fn close_tag(edit input: Scanner, closing: Str) {
-  if input.eat_token("-{closing}") {
-    skip_whitespace(edit input)
-  } else {
-    input.expect_token(closing)
+  claim every string: Quoted {
+    if closing == `}}` and is_at_blank_end(old input, string.after) {
+      succeeds and string.after.size >= 3 and is_at(input, string.after[3..])
+    }
+  } by {
+    unfold is_at_blank_end(old input, string.after)
   }
+
+  prove every string: Quoted {
+    if is_at_blank_end(input, string.after) {
+      is_bare(input) and (input.rest.starts_with(` }}`) or input.rest.starts_with(`}}`))
+    }
+  } by {
+    unfold is_at_blank_end(input, string.after)
+  }
+
+  trims = input.eat_token("-{closing}")
+  prove if is_bare(old input)
+      and ((old input).rest.starts_with(` }}`) or (old input).rest.starts_with(`}}`)) {
+    not trims and is_at(input, (old input).rest.trim_prefix(" "))
+  }
+
+  if trims { skip_whitespace(edit input) } else { input.expect_token(closing) }
 }
 
 // Whether the next token is a dash that belongs to the tag's end, and so isn't a minus sign.
