@@ -1,12 +1,16 @@
-// The rule that compares filling in stages with filling at once.
+// The rules that compare filling in stages with filling at once.
 
+import ./core/escape { reading }
 import ./core/meaning {
   World, datum_of, field, finds_first, finds_known_field, given, known_fields,
 }
+import ./core/names { has_all }
 import ./core/output { agree, output, same_output }
+import ./core/parse { parse }
 import ./core/stage
 import ./core/tree { Node }
-import ./core/value { Value }
+import ./core/value { Value, read_values }
+import ./stagefill { fill, render }
 
 // Two stages leave the same text as one with all their values. If both stages give a name, the
 // first one wins. `later` is whatever any further stages give.
@@ -53,6 +57,35 @@ pub proof fn stages_agree(
   }
 
   same_output(template, given(early, rest), given(all, later))
+}
+
+// Once every value is in, no later value can change the text, whatever tags the first ones spell.
+// This goes through the real printer and parser.
+pub proof fn inserted_values_stay_text(template: Text, values: Text, more: Text) {
+  claim if parse(template) returns tree
+      and read_values(values) returns known
+      and has_all(known, tree)
+      and fill(template, values) returns remainder
+      and render(remainder.template, more) returns staged
+      and render(template, values) returns at_once {
+    staged == at_once
+  }
+
+  empty = World { fields: [] }
+  prove if parse(template) returns tree
+      and read_values(values) returns known
+      and has_all(known, tree)
+      and fill(template, values) returns remainder
+      and render(template, values) returns at_once {
+    output(tree, given(known, empty)) == at_once.bytes
+      and reading(remainder.template) == at_once.bytes
+  }
+
+  prove if fill(template, values) returns remainder
+      and reading(remainder.template) is some(shown)
+      and render(remainder.template, more) returns staged {
+    staged.bytes == shown
+  }
 }
 
 proof fn finds_given(values: Map<Text, Value>, later: World, name: Text) {

@@ -7,6 +7,7 @@
 pub module
 
 import scan
+import ./core/escape { reading }
 import ./core/meaning { World, given }
 import ./core/names { block_uses, free_names, has_all }
 import ./core/output { output }
@@ -67,6 +68,16 @@ pub fn fill(template: Str, values: Str) -> Remainder fails Error {
     every name in result.needs { not known.has(name) }
   }
 
+  // With every value given, the remainder is the final text, escaped.
+  claim if succeeds
+      and parse(template) returns tree
+      and read_values(values) returns known
+      and has_all(known, tree) {
+    reading(result.template) is not none and every later: World {
+      reading(result.template) == output(tree, given(known, later))
+    }
+  }
+
   remaining = run_stage(template, values)
   text = print(remaining) catch TooDeep(_) { fail :remainder_too_deep }
   Remainder { template: text, needs: free_names(remaining).into_list() }
@@ -85,6 +96,9 @@ pub fn render(template: Str, values: Str) -> Text fails Error {
     }
   }
 
+  // Escaped text comes out as that text, whatever the values are.
+  claim if succeeds and reading(template) is some(shown) { result.bytes == shown }
+
   // Giving the names that a template uses is enough to finish it.
   claim if parse(template) returns tree
       and read_values(values) returns known
@@ -93,6 +107,7 @@ pub fn render(template: Str, values: Str) -> Text fails Error {
   }
 
   remaining = run_stage(template, values)
+  prove if reading(template) is some(shown) { output(remaining, World { fields: [] }) == shown }
   match remaining {
     [] => ""
     [:text(text)] => text
@@ -117,6 +132,10 @@ fn run_stage(template: Str, values: Str) -> List<Node> fails Error {
       and read_values(values) returns known
       and has_all(known, tree) {
     if succeeds { is_plain(result) } else { fails :cant_fill(_) }
+  }
+
+  claim if succeeds and reading(template) is some(shown) {
+    every later: World { output(result, later) == shown }
   }
 
   tree = parse(template) catch e {

@@ -1,25 +1,47 @@
 // Writes a tree as a template.
 
-import ./escape { escape }
+import ./escape { escape, reading }
+import ./meaning { World }
+import ./output { output }
 import ./print_expr { add_expr }
+import ./progress { is_plain }
 import ./tree { Choice, Expr, Loop, Node }
 import ./value { max_nesting }
 
 // Fails if the parser would refuse the result, as it may once values are inside its expressions.
 pub fn print(block: [Node]) -> Text fails TooDeep {
+  claim if is_plain(block) {
+    succeeds
+      and reading(result) is not none
+      and every world: World { output(block, world) == reading(result) }
+  }
+
   var out = ""
   add_block(edit out, block)
   out
 }
 
 fn add_block(edit out: Text, block: [Node]) {
-  for node in block {
-    match node {
-      :text(text) => out.add(escape(text))
-      :blank(blank) => add_tag(edit out, `{{`, blank.expr, `}}`)
-      :choice(choice) => add_choice(edit out, choice)
-      :for_each(for_each) => add_loop(edit out, for_each)
-    }
+  claim if block.size == 0 { succeeds and out == old out }
+  claim if block is [:text(text)] { succeeds and is_escaped_onto(old out, out, text) }
+
+  for at, node in block {
+    invariant if at == 0 { out == old out }
+    invariant if at == 1 and block[0] is :text(text) { is_escaped_onto(old out, out, text) }
+
+    add_node(edit out, node)
+  }
+}
+
+fn add_node(edit out: Text, node: Node) {
+  // Text is always escaped, wherever it is in the tree.
+  claim if node is :text(text) { succeeds and is_escaped_onto(old out, out, text) }
+
+  match node {
+    :text(text) => out.add(escape(text))
+    :blank(blank) => add_tag(edit out, `{{`, blank.expr, `}}`)
+    :choice(choice) => add_choice(edit out, choice)
+    :for_each(for_each) => add_loop(edit out, for_each)
   }
 }
 
@@ -46,4 +68,8 @@ fn add_tag(edit out: Text, opening: Str, expr: Expr, closing: Str) {
   out.add("{opening} ")
   add_expr(edit out, expr)
   out.add(" {closing}")
+}
+
+spec fn is_escaped_onto(before: [u8], after: [u8], text: [u8]) -> Bool {
+  before.is_prefix_of(after) and reading(after[before.size..]) is some(shown) and shown == text
 }

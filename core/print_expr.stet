@@ -77,6 +77,9 @@ fn add_key(edit out: Text, key: Expr) {
 }
 
 fn add_value(edit out: Text, value: Value) {
+  // Text goes into a tag as one quoted string, which `eat_string` is proved to read back.
+  claim if value is :text(text) { out.bytes == (old out).bytes + json.quoted(text.value) }
+
   match value {
     :null => out.add("null")
     :bool(flag) => out.add("{flag}")
