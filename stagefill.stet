@@ -15,7 +15,7 @@ import ./core/parse { parse }
 import ./core/print { print }
 import ./core/progress { is_plain }
 import ./core/stage
-import ./core/tree { Node }
+import ./core/tree { Node, is_same_block }
 import ./core/value { max_nesting, read_values }
 
 // What's left after a stage.
@@ -76,6 +76,12 @@ pub fn fill(template: Str, values: Str) -> Remainder fails Error {
     reading(result.template) is not none and every later: World {
       reading(result.template) == output(tree, given(known, later))
     }
+  }
+
+  // Any remainder reads back as the tree that was printed, once a stage with no values has turned
+  // its quoted openers back into text. This is the link between stages that isn't proved.
+  tested claim if succeeds {
+    is_same_block(run_stage(result.template, `{}`), run_stage(template, values))
   }
 
   remaining = run_stage(template, values)

@@ -153,3 +153,27 @@ pub fn Expr.is_within(self, levels: Int) -> Bool {
   // allow(may-not-terminate): `levels` counts down to 0.
   levels > 0 and @parts().all(part => part.is_within(levels - 1))
 }
+
+// Whether two trees differ only in their offsets.
+pub spec fn is_same_block(one: [Node], other: [Node]) -> Bool {
+  one.size == other.size and every at in 0..one.size { is_same_node(one[at], other[at]) }
+}
+
+spec fn is_same_node(one: Node, other: Node) -> Bool {
+  match (one, other) {
+    (:text(a), :text(b)) => a == b
+    (:blank(a), :blank(b)) => identical(a.expr, b.expr)
+    (:choice(a), :choice(b)) => is_same_block(a.otherwise, b.otherwise)
+      and a.branches.size == b.branches.size
+      and every at in 0..a.branches.size { is_same_branch(a.branches[at], b.branches[at]) }
+    (:for_each(a), :for_each(b)) => a.key == b.key
+      and a.item == b.item
+      and identical(a.source.expr, b.source.expr)
+      and is_same_block(a.body, b.body)
+    else => false
+  }
+}
+
+spec fn is_same_branch(one: Branch, other: Branch) -> Bool {
+  identical(one.condition.expr, other.condition.expr) and is_same_block(one.body, other.body)
+}

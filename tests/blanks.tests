@@ -70,6 +70,24 @@ test "any text comes through later stages unchanged" (text: Text) {
   expect render(left(left(`{{ a }}`, one_value("a", text))), `{}`) == text
 }
 
+// Each of these leaves `v` written inside a tag: as an operand, a key, a field's name, an item or
+// part of a message.
+test "a value that's written inside a tag stays text" (pieces: List<Piece>, other: Text) {
+  text = pieces.map(piece => piece.text).join("") + other
+  quoted = json.quote(text)
+  early = "\{\"v\": {quoted}, \"r\": \{{quoted}: {quoted}}}"
+  late = "\{\"at\": 0, \"w\": {quoted}, \"s\": \{{quoted}: {quoted}}}"
+  template = each(
+    `{{ [v][at] }}`,
+    `{{ r[w] }}`,
+    `{{ s[v] }}`,
+    `{% if v == w %}{{ w }}{% endif %}`,
+    `{% for x in [[v]][at] %}{{ x }}{% endfor %}`,
+    `{% if at %}{{ {}[v] }}{% else %}{{ w }}{% endif %}`,
+  )
+  expect render(left(left(template, early)), late) == text
+}
+
 test "a badly written blank is refused, with its place" {
   expect complaint(`{{ }}`) == "line 1, column 4: expected an expression"
   expect complaint(`{{ "a }}`) == "line 1, column 4: this string is never closed"
