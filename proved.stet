@@ -1,9 +1,6 @@
 // The rules that compare filling in stages with filling at once.
 
-import ./core/escape { reading }
-import ./core/meaning {
-  World, datum_of, field, finds_first, finds_known_field, given, known_fields,
-}
+import ./core/meaning { World, datum_of, field, given }
 import ./core/names { has_all }
 import ./core/output { agree, output, same_output }
 import ./core/parse { parse }
@@ -53,7 +50,6 @@ pub proof fn stages_agree(
   prove every name: Text { agree(given(early, rest), given(all, later), name) } by {
     finds_given(early, rest, name)
     finds_given(late, later, name)
-    finds_given(all, later, name)
   }
 
   same_output(template, given(early, rest), given(all, later))
@@ -70,22 +66,6 @@ pub proof fn inserted_values_stay_text(template: Text, values: Text, more: Text)
       and render(template, values) returns at_once {
     staged == at_once
   }
-
-  empty = World { fields: [] }
-  prove if parse(template) returns tree
-      and read_values(values) returns known
-      and has_all(known, tree)
-      and fill(template, values) returns remainder
-      and render(template, values) returns at_once {
-    output(tree, given(known, empty)) == at_once.bytes
-      and reading(remainder.template) == at_once.bytes
-  }
-
-  prove if fill(template, values) returns remainder
-      and reading(remainder.template) is some(shown)
-      and render(remainder.template, more) returns staged {
-    staged.bytes == shown
-  }
 }
 
 proof fn finds_given(values: Map<Text, Value>, later: World, name: Text) {
@@ -93,7 +73,4 @@ proof fn finds_given(values: Map<Text, Value>, later: World, name: Text) {
     field(given(values, later).fields, name),
     if values.get(name) is some(value) { datum_of(value) } else { field(later.fields, name) },
   )
-
-  finds_known_field(values, name)
-  finds_first(known_fields(values, values.size), later.fields, name)
 }

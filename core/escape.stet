@@ -99,9 +99,6 @@ pub proof fn reads_opener(template: [u8]) {
   claim template.size >= opener.size + 8
   claim template == `{{ `.bytes + json.quoted(opener) + (` }}`.bytes + template[opener.size + 8..])
   claim reading(template[opener.size + 8..]) is some(rest) and reading(template) == opener + rest
-
-  prove json.quoted(`{`) == `"{"`.bytes and json.quoted(`{{`) == `"{{"`.bytes
-  prove json.quoted(`{%`) == `"{%"`.bytes and json.quoted(`{#`) == `"{#"`.bytes
 }
 
 proof fn plain_start(text: [u8], size: Int) {

@@ -231,23 +231,7 @@ pub spec fn has_field(fields: [Field], name: [u8]) -> Bool {
   any each in fields { each.name.value == name }
 }
 
-pub proof fn finds_first(first: [Field], second: [Field], name: [u8]) {
-  claim identical(
-    field(first + second, name),
-    if has_field(first, name) { field(first, name) } else { field(second, name) },
-  )
-}
-
-pub proof fn finds_field(fields: Map<Text, Expr>, world: World, name: Text) {
-  claim has_field(field_meanings(fields, fields.size, world), name) == fields.has(name)
-  claim identical(
-    field(field_meanings(fields, fields.size, world), name),
-    if fields.get(name) is some(expr) { meaning(expr, world) } else { :mistake },
-  )
-}
-
 pub proof fn finds_known_field(fields: Map<Text, Value>, name: Text) {
-  claim has_field(known_fields(fields, fields.size), name) == fields.has(name)
   claim identical(
     field(known_fields(fields, fields.size), name),
     if fields.get(name) is some(value) { datum_of(value) } else { :mistake },

@@ -8,13 +8,7 @@ pub fn free_names(block: [Node]) -> Set<Text> {
   claim every name: Text { result.has(name) == block_uses(block, name) }
 
   var names = Set<Text>()
-  for at, node in block {
-    invariant every name: Text {
-      names.has(name) == any i in 0..at { node_uses(block[i], name) }
-    }
-
-    add_node_names(edit names, node)
-  }
+  for node in block { add_node_names(edit names, node) }
 
   names
 }

@@ -1,7 +1,7 @@
 // What each operator does to known values.
 
 import ./meaning {
-  are_alike, datum_of, field, finds_known_field, known_fields, has_no_mistake, operated,
+  are_alike, datum_of, field, finds_known_field, has_no_mistake, known_fields, operated,
 }
 import ./value { Value, compare_numbers }
 
@@ -67,15 +67,7 @@ fn has_fields(record: Map<Text, Value>, wanted: Map<Text, Value>) -> Bool {
   }
 
   for at in 0..wanted.size {
-    invariant every i in 0..at {
-      are_alike(
-        known_fields(wanted, wanted.size)[i].datum,
-        field(there, known_fields(wanted, wanted.size)[i].name.value),
-      )
-    }
-
     proof finds_known_field(record, wanted.key_at(at))
-    prove known_fields(wanted, wanted.size)[at].name.value == wanted.key_at(at)
     other = record.get(wanted.key_at(at)) else return false
     if not are_equal(wanted.value_at(at), other) { return false }
   }

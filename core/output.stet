@@ -2,9 +2,8 @@
 // module. Each text is none if filling fails.
 
 import ./meaning { Datum, Field, World, counted, field, meaning, truth }
-import ./names { block_uses, body_uses, branch_uses, is_variable, mentions, node_uses }
+import ./names { block_uses, body_uses, mentions, node_uses }
 import ./tree { Branch, Expr, Loop, Node }
-import ./value { Value }
 
 pub spec fn output(block: [Node], world: World) -> List<u8>? {
   together(block.map(node => node_output(node, world)))
@@ -185,8 +184,6 @@ proof fn same_loop_output(for_each: Loop, passes: [Pass], count: Int, one: World
 
   if 0 < count <= passes.size {
     pass = passes[count - 1]
-    finds_variable(for_each.key, for_each.item, pass, one)
-    finds_variable(for_each.key, for_each.item, pass, other)
     same_output(
       for_each.body,
       during(for_each.key, for_each.item, pass, one),

@@ -33,8 +33,6 @@ fn parse_or(edit input: Scanner) -> Expr {
 
   var left = parse_and(edit input)
   while eat_sign(edit input, "or") {
-    invariant reads_lone_string(old input, input, left)
-
     left = :junction(:either, Frozen.of(left), Frozen.of(parse_and(edit input)))
   }
 
@@ -46,8 +44,6 @@ fn parse_and(edit input: Scanner) -> Expr {
 
   var left = parse_negation(edit input)
   while eat_sign(edit input, "and") {
-    invariant reads_lone_string(old input, input, left)
-
     left = :junction(:both, Frozen.of(left), Frozen.of(parse_negation(edit input)))
   }
 
@@ -85,8 +81,6 @@ fn parse_sum(edit input: Scanner) -> Expr {
 
   var left = parse_filters(edit input)
   while eat_operator(edit input, is_comparison: false) is some(operator) {
-    invariant reads_lone_string(old input, input, left)
-
     left = :operation(operator, Frozen.of(left), Frozen.of(parse_filters(edit input)))
   }
 
@@ -130,8 +124,6 @@ fn parse_filters(edit input: Scanner) -> Expr {
 
   var expr = parse_lookups(edit input)
   while eat_sign(edit input, "|") {
-    invariant reads_lone_string(old input, input, expr)
-
     start = next_offset(edit input)
     filter = Filter.from_name(input.eat_while(word_bytes)) else fail input.error_at(
       start,
@@ -149,8 +141,6 @@ fn parse_lookups(edit input: Scanner) -> Expr {
 
   var whole = parse_atom(edit input)
   loop {
-    invariant reads_lone_string(old input, input, whole)
-
     key = if eat_sign(edit input, ".") {
       Expr.known(Value.of_text(parse_word(edit input, "a field's name", is_word)))
     } else if eat_sign(edit input, "[") {

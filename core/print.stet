@@ -25,12 +25,7 @@ fn add_block(edit out: Text, block: [Node]) {
   claim if block.size == 0 { succeeds and out == old out }
   claim if block is [:text(text)] { succeeds and is_escaped_onto(old out, out, text) }
 
-  for at, node in block {
-    invariant if at == 0 { out == old out }
-    invariant if at == 1 and block[0] is :text(text) { is_escaped_onto(old out, out, text) }
-
-    add_node(edit out, node)
-  }
+  for node in block { add_node(edit out, node) }
 }
 
 fn add_node(edit out: Text, node: Node) {

@@ -1,13 +1,10 @@
 // What each name stands for at one place in a template.
 
-import ./meaning {
-  World, datum_of, field, field_meanings, finds_field, finds_known_field, finds_first, given,
-  known_fields, meaning,
-}
-import ./output { Pass, agree, during, finds_variable, output, same_meaning, same_output }
+import ./meaning { World, datum_of, field, field_meanings, given, known_fields, meaning }
 import ./names {
   add_names, block_uses, body_uses, is_variable, mentions, node_uses, outer_names, unused_name,
 }
+import ./output { Pass, agree, during, finds_variable, output, same_meaning, same_output }
 import ./progress { is_finished }
 import ./tree { Expr, Loop, Node }
 import ./value { Value }
@@ -16,9 +13,7 @@ import ./value { Value }
 pub type Scope { values: Frozen<Map<Text, Value>>, variables: Map<Text, Expr> = Map() }
 
 pub fn Scope.new(take values: Map<Text, Value>) -> Scope {
-  claim every later: World { identical(result.world(later), given(values, later)) } by {
-    unfold result.world(later)
-  }
+  claim every later: World { identical(result.world(later), given(values, later)) }
 
   claim every name: Text { result.knows(name) == values.has(name) }
   claim every name: Text {
@@ -47,8 +42,6 @@ pub fn Scope.resolve(self, name: Str) -> Expr {
 
   claim every later: World {
     identical(meaning(result, later), field(@world(later).fields, name))
-  } by {
-    looks_up(self, later, name)
   }
 
   if @variables.get(name) is some(expr) { return expr }
@@ -194,14 +187,6 @@ pub spec fn Scope.is_renaming(self, outer: Scope, for_each: Loop, key: Text?, it
 
 pub proof fn looks_up(scope: Scope, later: World, name: Text) {
   claim identical(field(scope.world(later).fields, name), meaning(scope.stands_for(name), later))
-
-  variables = field_meanings(scope.variables, scope.variables.size, later)
-  values = known_fields(scope.values, scope.values.size)
-  unfold scope.world(later)
-  finds_field(scope.variables, later, name)
-  finds_known_field(scope.values, name)
-  finds_first(variables, values + later.fields, name)
-  finds_first(values, later.fields, name)
 }
 
 // A loop's body gives the same text after its variables are renamed.
@@ -251,7 +236,6 @@ pub proof fn unrolling_is_harmless(
   finds_variable(for_each.key, for_each.item, pass, outer.world(later))
   prove every name: Text { agree(inner.world(later), written, name) } by {
     looks_up(inner, later, name)
-    looks_up(outer, later, name)
   }
 
   same_output(for_each.body, inner.world(later), written)

@@ -82,12 +82,6 @@ fn simplify_fields(fields: Map<Text, Expr>, scope: Scope) -> Map<Text, Expr> {
       }
     }
 
-    invariant every i in 0..at {
-      if scope.settles(fields.value_at(i)) { is_finished(simplified.value_at(i)) }
-    }
-
-    invariant every i in 0..at { scope.can_give_all(simplified.value_at(i)) }
-
     simplified[fields.key_at(at)] = simplify(fields.value_at(at), scope)
   }
 

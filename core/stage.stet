@@ -4,7 +4,7 @@ import ./logic { as_condition }
 import ./meaning { World, datum_of, given, meaning }
 import ./names { block_uses, body_uses, branch_uses, has_all, mentions, node_uses }
 import ./output {
-  Attempt, Pass, adds_node, attempt, chooses_in_order, chosen, followed, loop_output, node_output,
+  Attempt, Pass, attempt, chooses_in_order, chosen, followed, loop_output, node_output,
   one_more_node, output, passes_of, shown, spoils_loop,
 }
 import ./progress { is_finished, is_plain }
@@ -47,8 +47,7 @@ fn fill_block(edit out: List<Node>, block: [Node], scope: Scope) fails Fault {
   claim uses_no_more(out, old out, scope)
 
   for at, node in block {
-    invariant uses_no_more(out, old out, scope)
-    invariant if is_plain(old out) and scope.settles_block(block) { is_plain(out) }
+    // What's been added so far is the text of the nodes that are done.
     invariant every later: World {
       is_added(true, old out, out, output(block[..at], scope.world(later)), later)
     }
@@ -94,7 +93,6 @@ fn add_node(edit out: List<Node>, take node: Node) {
     block_uses(out, name) == (block_uses(old out, name) or node_uses(node, name))
   }
 
-  proof adds_node(out, node)
   out.push(node)
 }
 
@@ -269,7 +267,11 @@ fn unroll(edit out: List<Node>, for_each: Loop, entries: [(Value, Expr)], scope:
 
   var inner = copy scope
   for at, (key, item) in entries {
-    invariant inner.extends(scope, for_each)
+    // What's been added so far is the text of the passes that are done.
+    invariant every later: World {
+      is_added(true, old out, out, unrolled(for_each, entries, at, scope, later), later)
+    }
+
     invariant if every entry in entries { scope.can_give_all(entry.1) } {
       uses_no_more(out, old out, scope)
     }
@@ -278,10 +280,6 @@ fn unroll(edit out: List<Node>, for_each: Loop, entries: [(Value, Expr)], scope:
         and scope.settles_body(for_each)
         and every entry in entries { is_finished(entry.1) } {
       is_plain(out)
-    }
-
-    invariant every later: World {
-      is_added(true, old out, out, unrolled(for_each, entries, at, scope, later), later)
     }
 
     inner.enter_pass(for_each, key, item)

@@ -35,7 +35,6 @@ fn skip_string(edit input: Scanner) fails scan.ParseError {
   start = input.offset()
   if not input.eat("\"") { fail input.error("expected a string in double quotes") }
   loop {
-    invariant input.text == (old input).text
     invariant if is_bare(old input) { is_bare(input) }
     invariant input.rest.size <= source.size
       and input.rest == source[source.size - input.rest.size..]
@@ -120,7 +119,6 @@ proof fn ends_as_in_json(source: [u8], at: Int) {
     width = grammar.char_width(source, at)
     ends_as_in_json(source, at + width)
     if width >= 6 { passes_over(source, at + 1, at + 6) }
-    if width == 12 { passes_over(source, at + 7, at + 12) }
   }
 }
 

@@ -41,16 +41,12 @@ pub fn close_tag(edit input: Scanner, closing: Str) {
     if closing == `}}` and is_at_blank_end(old input, string.after) {
       succeeds and string.after.size >= 3 and is_at(input, string.after[3..])
     }
-  } by {
-    unfold is_at_blank_end(old input, string.after)
   }
 
   prove every string: Quoted {
     if is_at_blank_end(input, string.after) {
       is_bare(input) and (input.rest.starts_with(` }}`) or input.rest.starts_with(`}}`))
     }
-  } by {
-    unfold is_at_blank_end(input, string.after)
   }
 
   trims = input.eat_token("-{closing}")

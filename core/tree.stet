@@ -75,9 +75,7 @@ pub fn list_of(take items: List<Expr>) -> Expr {
   }
 
   var values = List<Value>()
-  for at, item in items {
-    invariant values.size == at and every i in 0..at { identical(items[i], :known(values[i])) }
-
+  for item in items {
     :known(value) = item else return :list(Frozen.of(items))
     values.push(value)
   }
