@@ -86,6 +86,10 @@ pub spec fn field(fields: [Field], name: [u8]) -> Datum {
   fields[at].datum
 }
 
+pub spec fn has_field(fields: [Field], name: [u8]) -> Bool {
+  any each in fields { each.name.value == name }
+}
+
 pub spec fn picked(whole: Datum, key: Datum) -> Datum {
   match (whole, key) {
     (:list(items), :simple(:number(number))) if number.int() is some(at) =>
@@ -225,10 +229,6 @@ pub proof fn has_no_mistake(value: Value) {
       has_no_mistake(fields.entry_list()[at].value)
     }
   }
-}
-
-pub spec fn has_field(fields: [Field], name: [u8]) -> Bool {
-  any each in fields { each.name.value == name }
 }
 
 pub proof fn finds_known_field(fields: Map<Text, Value>, name: Text) {

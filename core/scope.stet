@@ -1,5 +1,7 @@
 // What each name stands for at one place in a template.
 
+part proofs/scope
+
 import ./meaning { World, datum_of, field, field_meanings, given, known_fields, meaning }
 import ./names {
   add_names, block_uses, body_uses, is_variable, mentions, node_uses, outer_names, unused_name,
@@ -21,16 +23,6 @@ pub fn Scope.new(take values: Map<Text, Value>) -> Scope {
   }
 
   Scope { values: Frozen.of(values) }
-}
-
-// What the template's names stand for here, if the remainder's names turn out as they are in
-// `later`.
-pub spec fn Scope.world(self, later: World) -> World {
-  opaque
-  World {
-    fields: field_meanings(@variables, @variables.size, later)
-      + (known_fields(@values, @values.size) + later.fields),
-  }
 }
 
 // A loop's variable hides a value with the same name. An unknown name stands for itself.
@@ -115,8 +107,20 @@ pub spec fn Scope.stands_for(self, name: Text) -> Expr {
   :name(name)
 }
 
+// What the template's names stand for here, if the remainder's names turn out as they are in
+// `later`.
+pub spec fn Scope.world(self, later: World) -> World {
+  opaque
+  World {
+    fields: field_meanings(@variables, @variables.size, later)
+      + (known_fields(@values, @values.size) + later.fields),
+  }
+}
+
+// Whether the name has a value, or is a variable whose item has been worked out.
 pub spec fn Scope.knows(self, name: Text) -> Bool { is_finished(@stands_for(name)) }
 
+// These say that every name that their argument uses is known.
 pub spec fn Scope.settles(self, expr: Expr) -> Bool {
   every name: Text {
     if mentions(expr, name) { @knows(name) }
@@ -171,7 +175,7 @@ spec fn Scope.is_hidden_by(self, variable: Text, for_each: Loop) -> Bool {
   }
 }
 
-// Whether `inner` is the scope inside a loop whose variables are safely renamed to these.
+// Whether this is the scope inside a loop whose variables are safely renamed to these.
 pub spec fn Scope.is_renaming(self, outer: Scope, for_each: Loop, key: Text?, item: Text) -> Bool {
   @extends(outer, for_each)
     and not outer.is_hidden_by(item, for_each)
@@ -183,60 +187,4 @@ pub spec fn Scope.is_renaming(self, outer: Scope, for_each: Loop, key: Text?, it
       (none, none) => true
       else => false
     }
-}
-
-pub proof fn looks_up(scope: Scope, later: World, name: Text) {
-  claim identical(field(scope.world(later).fields, name), meaning(scope.stands_for(name), later))
-}
-
-// A loop's body gives the same text after its variables are renamed.
-pub proof fn renaming_is_harmless(
-  inner: Scope,
-  outer: Scope,
-  for_each: Loop,
-  key: Text?,
-  item: Text,
-  pass: Pass,
-  later: World,
-) {
-  require inner.is_renaming(outer, for_each, key, item)
-
-  spec renamed = during(key, item, pass, later)
-  spec written = during(for_each.key, for_each.item, pass, outer.world(later))
-  claim output(for_each.body, inner.world(renamed)) == output(for_each.body, written)
-
-  finds_variable(key, item, pass, later)
-  finds_variable(for_each.key, for_each.item, pass, outer.world(later))
-  prove every name: Text {
-    if block_uses(for_each.body, name) { agree(inner.world(renamed), written, name) }
-  } by {
-    looks_up(inner, renamed, name)
-    looks_up(outer, later, name)
-    if not is_variable(for_each, name) { same_meaning(outer.stands_for(name), renamed, later) }
-  }
-
-  same_output(for_each.body, inner.world(renamed), written)
-}
-
-// A loop's body gives the same text with one pass's key and item written into it.
-pub proof fn unrolling_is_harmless(
-  inner: Scope,
-  outer: Scope,
-  for_each: Loop,
-  key: Value,
-  item: Expr,
-  later: World,
-) {
-  require inner.extends(outer, for_each) and inner.is_in_pass(for_each, key, item)
-
-  spec pass = Pass { key: datum_of(key), item: meaning(item, later) }
-  spec written = during(for_each.key, for_each.item, pass, outer.world(later))
-  claim output(for_each.body, inner.world(later)) == output(for_each.body, written)
-
-  finds_variable(for_each.key, for_each.item, pass, outer.world(later))
-  prove every name: Text { agree(inner.world(later), written, name) } by {
-    looks_up(inner, later, name)
-  }
-
-  same_output(for_each.body, inner.world(later), written)
 }

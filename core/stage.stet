@@ -1,4 +1,9 @@
 // Runs one stage: fills what's known into a tree, and returns the tree that remains.
+//
+// Each step claims the three things that `run` does: it adds the right text, it leaves only
+// text if it has all its values, and it adds no name that has a value.
+
+part proofs/stage
 
 import ./logic { as_condition }
 import ./meaning { World, datum_of, given, meaning }
@@ -52,17 +57,7 @@ fn fill_block(edit out: List<Node>, block: [Node], scope: Scope) fails Fault {
       is_added(true, old out, out, output(block[..at], scope.world(later)), later)
     }
 
-    prove every later: World {
-      output(block[..at + 1], scope.world(later)) == followed(
-        output(block[..at], scope.world(later)),
-        node_output(node, scope.world(later)),
-      )
-        and (node_output(node, scope.world(later)) is not none
-          or output(block, scope.world(later)) is none)
-    } by {
-      one_more_node(block, at, scope.world(later))
-    }
-
+    proof next_node(block, at, scope)
     fill_node(edit out, node, scope)
   }
 }
@@ -149,17 +144,7 @@ fn fill_choice(edit out: List<Node>, choice: Choice, scope: Scope) {
         == rest_of(choice, 0, scope.world(later))
     }
 
-    prove every later: World {
-      rest_of(choice, at, scope.world(later))
-        == if attempt(branch, scope.world(later)) is :taken(text) {
-          text
-        } else {
-          rest_of(choice, at + 1, scope.world(later))
-        }
-    } by {
-      next_branch(choice, at, scope.world(later))
-    }
-
+    proof next_branch(choice, at, scope)
     expr = as_condition(simplify(branch.condition.expr, scope))
     offset = branch.condition.offset
     if expr is :failure(message) {
@@ -236,17 +221,7 @@ fn kept_loop(for_each: Loop, take source: Located, scope: Scope) -> Loop {
   (key, item) = inner.enter_kept_loop(for_each)
   body = fill_uncertain(for_each.body, inner)  // The list may turn out to be empty.
   kept = Loop { key, item, source, body }
-  prove every later: World {
-    if passes_of(meaning(kept.source.expr, later)) is some(passes) {
-      loop_output(kept, passes, passes.size, later)
-        == loop_output(for_each, passes, passes.size, scope.world(later))
-    }
-  } by {
-    if passes_of(meaning(kept.source.expr, later)) is some(passes) {
-      keeps_passes(kept, for_each, inner, scope, passes, passes.size, later)
-    }
-  }
-
+  proof keeps_all_passes(kept, for_each, inner, scope)
   kept
 }
 
@@ -329,119 +304,4 @@ fn entries_of(source: Located) -> List<(Value, Expr)>? fails Fault {
 
 fn numbered(items: [Expr]) -> List<(Value, Expr)> {
   List.filled_by(items.size, at => (Value.of_int(at), items[at]))
-}
-
-// Whether a step did its job, which was to add the text `wanted`, or to fail if that's none.
-spec fn is_added(
-  succeeded: Bool,
-  before: [Node],
-  after: [Node],
-  wanted: List<u8>?,
-  later: World,
-) -> Bool {
-  if succeeded {
-    output(after, later) == followed(output(before, later), wanted)
-  } else {
-    wanted is none
-  }
-}
-
-spec fn uses_no_more(after: [Node], before: [Node], scope: Scope) -> Bool {
-  every name: Text {
-    if block_uses(after, name) { block_uses(before, name) or scope.can_give(name) }
-  }
-}
-
-spec fn are_from(branches: [Branch], scope: Scope) -> Bool {
-  every branch in branches {
-    every name: Text {
-      if branch_uses(branch, name) { scope.can_give(name) }
-    }
-  }
-}
-
-spec fn attempts(branches: [Branch], world: World) -> [Attempt] {
-  branches.map(branch => attempt(branch, world))
-}
-
-// The text of an `if` whose branches before this one were skipped.
-spec fn rest_of(choice: Choice, at: Int, world: World) -> List<u8>? {
-  require 0 <= at <= choice.branches.size
-
-  chosen(attempts(choice.branches[at..], world), output(choice.otherwise, world))
-}
-
-proof fn next_branch(choice: Choice, at: Int, world: World) {
-  require 0 <= at < choice.branches.size
-  claim rest_of(choice, at, world)
-    == if attempt(choice.branches[at], world) is :taken(text) {
-      text
-    } else {
-      rest_of(choice, at + 1, world)
-    }
-
-  chooses_in_order(
-    [attempt(choice.branches[at], world)],
-    attempts(choice.branches[at + 1..], world),
-    output(choice.otherwise, world),
-  )
-}
-
-spec fn passes_in(entries: [(Value, Expr)], later: World) -> [Pass] {
-  entries.map(entry => Pass { key: datum_of(entry.0), item: meaning(entry.1, later) })
-}
-
-// The text of a loop's first `count` passes over these entries.
-spec fn unrolled(
-  for_each: Loop,
-  entries: [(Value, Expr)],
-  count: Int,
-  scope: Scope,
-  later: World,
-) -> List<u8>? {
-  loop_output(for_each, passes_in(entries, later), count, scope.world(later))
-}
-
-proof fn one_more_pass(
-  for_each: Loop,
-  entries: [(Value, Expr)],
-  at: Int,
-  inner: Scope,
-  outer: Scope,
-) {
-  require 0 <= at < entries.size
-  require inner.extends(outer, for_each)
-    and inner.is_in_pass(for_each, entries[at].0, entries[at].1)
-  claim every later: World {
-    text = output(for_each.body, inner.world(later))
-    unrolled(for_each, entries, at + 1, outer, later)
-        == followed(unrolled(for_each, entries, at, outer, later), text)
-      and (text is not none or unrolled(for_each, entries, entries.size, outer, later) is none)
-  } by {
-    unrolling_is_harmless(inner, outer, for_each, entries[at].0, entries[at].1, later)
-    spoils_loop(for_each, passes_in(entries, later), at, entries.size, outer.world(later))
-  }
-}
-
-proof fn keeps_passes(
-  kept: Loop,
-  written: Loop,
-  inner: Scope,
-  outer: Scope,
-  passes: [Pass],
-  count: Int,
-  later: World,
-) {
-  require inner.is_renaming(outer, written, kept.key, kept.item)
-  require every world: World {
-    output(kept.body, world) == output(written.body, inner.world(world))
-  }
-
-  claim loop_output(kept, passes, count, later)
-    == loop_output(written, passes, count, outer.world(later))
-
-  if 0 < count <= passes.size {
-    renaming_is_harmless(inner, outer, written, kept.key, kept.item, passes[count - 1], later)
-    keeps_passes(kept, written, inner, outer, passes, count - 1, later)
-  }
 }
