@@ -91,3 +91,19 @@ test "no operation on an unknown name is taken to be empty or false" {
     }
   }
 }
+
+test "each operation leaves a valid remainder up to the limit on nesting, and none past it" {
+  (opening, closing) = each(("[", "]"), (`{"p": `, `}`))
+  (before, after) =
+    each((`{{ `, ` }}`), (`{% if `, ` %}{% endif %}`), (`{% for x in `, ` %}{% endfor %}`))
+  for term in wrappings(:index(:name("a"), :name("b")), "b") {
+    if term is :list(_) | :record(_) { continue }  // A condition or a loop would leave these out.
+    template = before + term_source(term) + after
+
+    // The number, the lookup and the operation are a level each.
+    deepest = left(template, "\{\"a\": {opening.repeat(97)}1{closing.repeat(97)}}")
+    expect left(deepest) == deepest
+    too_deep = "\{\"a\": {opening.repeat(98)}1{closing.repeat(98)}}"
+    expect fill(template, too_deep) fails :remainder_too_deep
+  }
+}
