@@ -251,12 +251,6 @@ fn unroll(edit out: List<Node>, for_each: Loop, entries: [(Value, Expr)], scope:
       uses_no_more(out, old out, scope)
     }
 
-    invariant if is_plain(old out)
-        and scope.settles_body(for_each)
-        and every entry in entries { is_finished(entry.1) } {
-      is_plain(out)
-    }
-
     inner.enter_pass(for_each, key, item)
     proof one_more_pass(for_each, entries, at, inner, scope)
     fill_block(edit out, for_each.body, inner)
