@@ -31,6 +31,10 @@ test "a dash before a digit is a minus sign" {
   expect render(`a {{-1}} {{-x-}} b`, `{"x": 2}`) == "a -12b"
 }
 
+test "a comment's dash trims, though a digit follows it" {
+  expect render(`a {#-2027 prices-#} b`, `{}`) == "ab"
+}
+
 test "a dash never trims a value, whichever stage gives it" {
   template = `{{ a }} {{- b -}} {{ c }}`
   expect render(left(template, `{"a": "a ", "c": " c"}`), `{"b": "b"}`) == "a b c"
