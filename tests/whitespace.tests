@@ -35,6 +35,35 @@ test "a comment's dash trims, though a digit follows it" {
   expect render(`a {#-2027 prices-#} b`, `{}`) == "ab"
 }
 
+// Returns a comment that starts with each character but the dash, and a blank that starts with each
+// kind of expression but a number with no sign. Each comes with its edges and the text that it
+// shows.
+fn tight_tags() -> List<(Text, Text, Text, Text)> {
+  var tags = List<(Text, Text, Text, Text)>()
+  for byte in 0..256 {
+    if byte != '-' { tags.push((`{#`, "{Char(u8(byte))}", `#}`, "")) }
+  }
+
+  for expr in ["x", "(1)", "[1][0]", `{"a":1}.a`, `"1"`, "x+0"] {
+    tags.push((`{{`, expr, `}}`, "1"))
+  }
+
+  tags.push((`{{`, "-1", `}}`, "-1"))
+  tags
+}
+
+test "a dash trims just its own side, whatever it touches inside the tag" {
+  (before, after) = (each("", "-"), each("", "-"))
+  for (opening, inside, closing, shown) in tight_tags() {
+    expect render("a {opening}{before}{inside}{after}{closing} b", `{"x": 1}`)
+      == "a{gap_beside(before)}{shown}{gap_beside(after)}b"
+  }
+}
+
+fn gap_beside(dash: Str) -> Text {
+  if dash.is_empty() { " " } else { "" }
+}
+
 test "a dash never trims a value, whichever stage gives it" {
   template = `{{ a }} {{- b -}} {{ c }}`
   expect render(left(template, `{"a": "a ", "c": " c"}`), `{"b": "b"}`) == "a b c"
