@@ -22,8 +22,11 @@ pub fn eat_text(edit input: Scanner) -> Str {
   if trims_before(input.rest) { text.trim_end() } else { text }
 }
 
-// The dash in `{{-1}}` is a minus sign.
-fn trims_before(tag: Str) -> Bool { tag.get(2) == '-' and tag.get(3) is not some('0'..='9') }
+fn trims_before(tag: Str) -> Bool {
+  // Only a blank can start with a number, as in `{{-1}}`.
+  is_minus_sign = tag.starts_with(`{{`) and tag.get(3) is some('0'..='9')
+  tag.get(2) == '-' and not is_minus_sign
+}
 
 pub fn eat_opening(edit input: Scanner, opening: Str) -> Bool {
   claim if is_bare(old input) and opening == `{{` and (old input).rest.starts_with(`{{ `) {
