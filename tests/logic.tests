@@ -50,3 +50,9 @@ test "a keyword isn't a name, but may begin one" {
   expect fill(blank(each("and", "a or", "not", "a not b")), `{}`) fails :bad_template(_)
   expect fill(blank("note or order.and"), `{}`).needs == ["note", "order"]
 }
+
+test "a search behind a flag that's off takes no time" {
+  ids = List.filled_by(50_000, at => "{at}").join(",")
+  template = `{% for id in ids %}` + test_of("has_sale and id in ids") + `{% endfor %}`
+  expect render(template, "\{\"has_sale\": false, \"ids\": [{ids}]}") == ""
+}
