@@ -30,8 +30,12 @@ pub fn simplify(expr: Expr, scope: Scope) -> Expr {
     :record(fields) => record_of(simplify_fields(fields, scope))
     :lookup(whole, key) => look_up(simplify(whole, scope), simplify(key, scope))
     :negation(operand) => negate(simplify(operand, scope))
-    :junction(connective, left, right) =>
-      connect(connective, simplify(left, scope), simplify(right, scope))
+    :junction(connective, left, right) => {
+      // The right side may be slow, so it's skipped if the left settles the whole.
+      first = simplify(left, scope)
+      if first.truth() == connective.settled_by { return :known(:bool(connective.settled_by)) }
+      connect(connective, first, simplify(right, scope))
+    }
     :operation(operator, left, right) =>
       operate(operator, simplify(left, scope), simplify(right, scope))
     :filtered(filter, operand) => apply_filter(filter, simplify(operand, scope))
