@@ -7,7 +7,7 @@ import ./helpers { blank, filled, left, rendered }
 import ./model { Bindings, Datum, Term, datum_source, model_text, term_source }
 
 // Returns each way to use `inner` in one more operation, whose other operand is the name `other`.
-fn wrappings(inner: Term, other: Str) -> List<Term> {
+pub fn wrappings(inner: Term, other: Str) -> List<Term> {
   name = Term.name(other)
   var terms: List<Term> = [
     :negated(inner),
