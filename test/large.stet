@@ -13,6 +13,27 @@ fn check(name: Str, template: Str, early: Str, late: Str, expected: Str) {
   Console.print("{name}: {remainder.template.size} bytes remained, {Clock.monotonic() - start}")
 }
 
+// No work is done on a part that an earlier one has ruled out.
+fn check_skipped_parts() {
+  // Here `x` has 2^60 items, so comparing it would never end.
+  (opening, closing) = (`{% for x in [[x, x]] %}`.repeat(60), `{% endfor %}`.repeat(60))
+  for body in [
+    `{% if no %}{{ x == x }}{% endif %}`,
+    `{% if yes %}{% elif x == x %}{% else %}{{ x == x }}{% endif %}`,
+    `{% if later %}{% elif yes %}{% elif x == x %}{% endif %}`,
+    `{% for item in [] %}{{ x == x }}{% endfor %}`,
+    `{{ no and x == x }}`,
+    `{{ yes or x == x }}`,
+    `{{ later and no and x == x }}`,
+    `{{ [later] or x == x }}`,
+  ] {
+    remainder = fill(opening + body + closing, `{"x": 1, "yes": true, "no": false}`)
+    if remainder != fill(body, `{"yes": true, "no": false}`) {
+      panic("{body}: the remainder is wrong")
+    }
+  }
+}
+
 fn one_value<T: json.Json>(name: Str, value: T) -> Text { json.object().put(name, value).finish() }
 
 fn main() {
@@ -39,4 +60,6 @@ fn main() {
   tests = `{% for row in rows %}{% if long %}{{ row }}{% endif %}{% endfor %}`
   values = json.object().put("long", braces).put("rows", numbers).finish()
   check("a long text in a loop", tests, values, `{}`, digits)
+
+  check_skipped_parts()
 }

@@ -56,21 +56,3 @@ test "a search behind a flag that's off takes no time" {
   template = `{% for id in ids %}` + test_of("has_sale and id in ids") + `{% endfor %}`
   expect render(template, "\{\"has_sale\": false, \"ids\": [{ids}]}") == ""
 }
-
-test "no work is done on a part that an earlier one has ruled out" {
-  // Here `x` has 2^60 items, so comparing it would never end.
-  (opening, closing) = (`{% for x in [[x, x]] %}`.repeat(60), `{% endfor %}`.repeat(60))
-  for body in [
-    `{% if no %}{{ x == x }}{% endif %}`,
-    `{% if yes %}{% elif x == x %}{% else %}{{ x == x }}{% endif %}`,
-    `{% if later %}{% elif yes %}{% elif x == x %}{% endif %}`,
-    `{% for item in [] %}{{ x == x }}{% endfor %}`,
-    `{{ no and x == x }}`,
-    `{{ yes or x == x }}`,
-    `{{ later and no and x == x }}`,
-    `{{ [later] or x == x }}`,
-  ] {
-    expect left(opening + body + closing, `{"x": 1, "yes": true, "no": false}`)
-      == left(body, `{"yes": true, "no": false}`)
-  }
-}
