@@ -31,8 +31,8 @@ fn escape_html(text: Str) -> Text {
 fn size_of(value: Value) -> Size? {
   match value {
     :text(text) => text.char_count()
-    :list(items) => items.size
-    :record(fields) => fields.size
+    :list(items, _) => items.size
+    :record(fields, _) => fields.size
     :null | :bool(_) | :number(_) => none
   }
 }

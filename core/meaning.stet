@@ -22,8 +22,8 @@ pub spec fn given(values: Map<Text, Value>, later: World) -> World {
 
 pub spec fn datum_of(value: Value) -> Datum {
   match value {
-    :list(items) => :list(items.map(item => datum_of(item)))
-    :record(fields) => :record(known_fields(fields, fields.size))
+    :list(items, _) => :list(items.map(item => datum_of(item)))
+    :record(fields, _) => :record(known_fields(fields, fields.size))
     :null | :bool(_) | :number(_) | :text(_) => :simple(value)
   }
 }
@@ -218,11 +218,11 @@ pub fn filter_answer(filter: Filter, value: Value) -> Value? {
 pub proof fn has_no_mistake(value: Value) {
   claim not has_mistake(datum_of(value))
 
-  if value is :list(items) {
+  if value is :list(items, _) {
     prove every item in items { not has_mistake(datum_of(item)) } by { has_no_mistake(item) }
   }
 
-  if value is :record(fields) {
+  if value is :record(fields, _) {
     prove every at in 0..fields.size {
       not has_mistake(datum_of(fields.entry_list()[at].value))
     } by {

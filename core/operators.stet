@@ -53,8 +53,9 @@ fn are_equal(left: Value, right: Value) -> Bool {
     (:bool(a), :bool(b)) => a == b
     (:number(a), :number(b)) => compare_numbers(a, b) == 0
     (:text(a), :text(b)) => a.value == b.value
-    (:list(a), :list(b)) => a.size == b.size and every at, item in a { are_equal(item, b[at]) }
-    (:record(a), :record(b)) => a.size == b.size and has_fields(b, a)
+    (:list(a, _), :list(b, _)) => a.size == b.size
+      and every at, item in a { are_equal(item, b[at]) }
+    (:record(a, _), :record(b, _)) => a.size == b.size and has_fields(b, a)
     else => false
   }
 }
@@ -85,8 +86,8 @@ fn compare(left: Value, right: Value) -> Int {
 
 fn contains(whole: Value, part: Value) -> Bool {
   match (whole, part) {
-    (:list(items), _) => items.any(item => are_equal(item, part))
-    (:record(fields), :text(name)) => fields.has(name.value)
+    (:list(items, _), _) => items.any(item => are_equal(item, part))
+    (:record(fields, _), :text(name)) => fields.has(name.value)
     (:text(text), :text(piece)) => text.contains(piece.value)
     else => fail Misuse { message: "can't look for {part.kind()} in {whole.kind()}" }
   }

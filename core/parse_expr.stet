@@ -6,7 +6,7 @@ import ./operators { Operator }
 import ./strings { Quoted, eat_string, is_at_blank_end, is_at_lone_string, reads_lone_string }
 import ./tags { is_at_trimming_end }
 import ./tree { Expr, list_of, record_of }
-import ./value { Value, max_nesting }
+import ./value { Origin, Value, max_nesting }
 import ./words { is_name, is_word, word_bytes }
 
 const digits = ascii_set("0123456789")
@@ -185,16 +185,18 @@ fn parse_until(edit input: Scanner, closing: Str) -> Expr {
 }
 
 fn parse_list(edit input: Scanner) -> Expr {
+  origin = Origin.template(input.offset())
   var items = List<Expr>()
   while not input.eat_token("]") {
     if not items.is_empty() { input.expect_token(",") }
     items.push(parse_nested(edit input))
   }
 
-  list_of(items)
+  list_of(items, origin)
 }
 
 fn parse_record(edit input: Scanner) -> Expr {
+  origin = Origin.template(input.offset())
   var fields = Map<Text, Expr>()
   while not input.eat_token(`}`) {
     if not fields.is_empty() { input.expect_token(",") }
@@ -208,7 +210,7 @@ fn parse_record(edit input: Scanner) -> Expr {
     fields[name] = parse_nested(edit input)
   }
 
-  record_of(fields)
+  record_of(fields, origin)
 }
 
 // Skips whitespace, and returns the offset of what follows it.

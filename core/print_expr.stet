@@ -85,8 +85,9 @@ fn add_value(edit out: Text, value: Value) {
     :bool(flag) => out.add("{flag}")
     :number(number) => out.add(number.source)
     :text(text) => json.quote_into(edit out, text)
-    :list(items) => add_list(edit out, items, (edit to, item) => add_value(edit to, item))
-    :record(fields) => add_record(edit out, fields, (edit to, field) => add_value(edit to, field))
+    :list(items, _) => add_list(edit out, items, (edit to, item) => add_value(edit to, item))
+    :record(fields, _) =>
+      add_record(edit out, fields, (edit to, field) => add_value(edit to, field))
   }
 }
 

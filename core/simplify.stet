@@ -152,12 +152,13 @@ fn look_up(whole: Expr, key: Expr) -> Expr {
   if key.first_failure() is some(message) { return :failure(message) }
 
   match (whole, key) {
-    (:known(:list(items)), :known(wanted)) => pick_item(items.size, wanted, at => :known(items[at]))
+    (:known(:list(items, _)), :known(wanted)) =>
+      pick_item(items.size, wanted, at => :known(items[at]))
     (:list(items), :known(wanted)) => pick_item(items.size, wanted, at => items[at])
-    (:known(:record(fields)), :known(wanted)) =>
+    (:known(:record(fields, _)), :known(wanted)) =>
       pick_field(wanted, name => Expr.known(try fields.get(name)))
     (:record(fields), :known(wanted)) => pick_field(wanted, name => fields.get(name))
-    (:known(:list(_) | :record(_)), _) => :lookup(Frozen.of(whole), Frozen.of(key))
+    (:known(:list(_, _) | :record(_, _)), _) => :lookup(Frozen.of(whole), Frozen.of(key))
     (:known(other), _) => :failure("{other.kind()} has no fields or items")
     else => :lookup(Frozen.of(whole), Frozen.of(key))
   }

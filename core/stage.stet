@@ -286,9 +286,10 @@ fn entries_of(source: Located) -> List<(Value, Expr)>? fails Fault {
 
   offset = source.offset
   match source.expr {
-    :known(:list(items)) => numbered(items.map(item => Expr.known(item)))
+    :known(:list(items, _)) => numbered(items.map(item => Expr.known(item)))
     :list(items) => numbered(items)
-    :known(:record(fields)) => fields.map((name, field) => (Value.of_text(name), Expr.known(field)))
+    :known(:record(fields, _)) =>
+      fields.map((name, field) => (Value.of_text(name), Expr.known(field)))
     :record(fields) => fields.map((name, field) => (Value.of_text(name), field))
     :known(other) => fail Fault { offset, message: "can't loop over {other.kind()}" }
     :failure(message) => fail Fault { offset, message }

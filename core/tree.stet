@@ -6,7 +6,7 @@ import ./names { block_uses, mentions }
 import ./operators { Operator }
 import ./output { adds_node, followed, output }
 import ./progress { is_finished, is_plain }
-import ./value { Value }
+import ./value { Origin, Value }
 
 // The parts are shared, since one expression may be put in many places.
 pub type Expr =
@@ -62,7 +62,7 @@ pub fn add_text(edit block: List<Node>, text: Str) {
   if edit block.last() is some(:text(last)) { last.add(text) } else { block.push(:text(text)) }
 }
 
-pub fn list_of(take items: List<Expr>) -> Expr {
+pub fn list_of(take items: List<Expr>, origin: Origin? = none) -> Expr {
   claim every later: World {
     identical(meaning(result, later), :list(items.map(item => meaning(item, later))))
   }
@@ -80,10 +80,10 @@ pub fn list_of(take items: List<Expr>) -> Expr {
     values.push(value)
   }
 
-  :known(:list(Frozen.of(values)))
+  :known(:list(Frozen.of(values), origin))
 }
 
-pub fn record_of(take fields: Map<Text, Expr>) -> Expr {
+pub fn record_of(take fields: Map<Text, Expr>, origin: Origin? = none) -> Expr {
   claim every later: World {
     identical(meaning(result, later), :record(field_meanings(fields, fields.size, later)))
   }
@@ -97,7 +97,7 @@ pub fn record_of(take fields: Map<Text, Expr>) -> Expr {
     values[name] = value
   }
 
-  :known(:record(Frozen.of(values)))
+  :known(:record(Frozen.of(values), origin))
 }
 
 // Returns the expressions that are directly inside this one, from left to right.
@@ -152,7 +152,7 @@ pub fn Expr.is_within(self, levels: Int) -> Bool {
   levels > 0 and @parts().all(part => part.is_within(levels - 1))
 }
 
-// Whether two trees differ only in their offsets.
+// Whether two trees differ only in their offsets and origins.
 pub spec fn is_same_block(one: [Node], other: [Node]) -> Bool {
   one.size == other.size and every at in 0..one.size { is_same_node(one[at], other[at]) }
 }
@@ -160,18 +160,49 @@ pub spec fn is_same_block(one: [Node], other: [Node]) -> Bool {
 spec fn is_same_node(one: Node, other: Node) -> Bool {
   match (one, other) {
     (:text(a), :text(b)) => a == b
-    (:blank(a), :blank(b)) => identical(a.expr, b.expr)
+    (:blank(a), :blank(b)) => is_same_expr(a.expr, b.expr)
     (:choice(a), :choice(b)) => is_same_block(a.otherwise, b.otherwise)
       and a.branches.size == b.branches.size
       and every at in 0..a.branches.size { is_same_branch(a.branches[at], b.branches[at]) }
     (:for_each(a), :for_each(b)) => a.key == b.key
       and a.item == b.item
-      and identical(a.source.expr, b.source.expr)
+      and is_same_expr(a.source.expr, b.source.expr)
       and is_same_block(a.body, b.body)
     else => false
   }
 }
 
 spec fn is_same_branch(one: Branch, other: Branch) -> Bool {
-  identical(one.condition.expr, other.condition.expr) and is_same_block(one.body, other.body)
+  is_same_expr(one.condition.expr, other.condition.expr) and is_same_block(one.body, other.body)
+}
+
+spec fn is_same_expr(one: Expr, other: Expr) -> Bool {
+  match (one, other) {
+    (:known(a), :known(b)) => is_same_value(a, b)
+    (:list(a), :list(b)) => a.size == b.size
+      and every at in 0..a.size { is_same_expr(a[at], b[at]) }
+    (:record(a), :record(b)) => a.size == b.size and every at in 0..a.size {
+      a.key_at(at) == b.key_at(at) and is_same_expr(a.entry_list()[at].value, b.value_at(at))
+    }
+    (:lookup(a, a_key), :lookup(b, b_key)) => is_same_expr(a, b) and is_same_expr(a_key, b_key)
+    (:negation(a), :negation(b)) => is_same_expr(a, b)
+    (:junction(a, a_left, a_right), :junction(b, b_left, b_right)) =>
+      a == b and is_same_expr(a_left, b_left) and is_same_expr(a_right, b_right)
+    (:operation(a, a_left, a_right), :operation(b, b_left, b_right)) =>
+      a == b and is_same_expr(a_left, b_left) and is_same_expr(a_right, b_right)
+    (:filtered(a, a_operand), :filtered(b, b_operand)) =>
+      a == b and is_same_expr(a_operand, b_operand)
+    else => identical(one, other)
+  }
+}
+
+spec fn is_same_value(one: Value, other: Value) -> Bool {
+  match (one, other) {
+    (:list(a, _), :list(b, _)) => a.size == b.size
+      and every at in 0..a.size { is_same_value(a[at], b[at]) }
+    (:record(a, _), :record(b, _)) => a.size == b.size and every at in 0..a.size {
+      a.key_at(at) == b.key_at(at) and is_same_value(a.entry_list()[at].value, b.value_at(at))
+    }
+    else => identical(one, other)
+  }
 }

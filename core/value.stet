@@ -14,8 +14,17 @@ pub type Value =
   | bool(Bool)
   | number(json.Number)
   | text(Frozen<Text>)
-  | list(Frozen<List<Value>>)
-  | record(Frozen<Map<Text, Value>>)
+  // One that a stage has put together has no origin.
+  | list(Frozen<List<Value>>, Origin?)
+  | record(Frozen<Map<Text, Value>>, Origin?)
+
+// Where a list or a record was read. Within one call, two with the same origin are the same, so a
+// repeat can be recognized without looking inside it.
+pub type Origin =
+  // Its number among the caller's values, counting every value inside them.
+  | values(Int)
+  // The byte offset just after its opening bracket.
+  | template(Size)
 
 pub fn Value.of_text(take text: Text) -> Value { :text(Frozen.of(text)) }
 
@@ -37,23 +46,28 @@ pub fn compare_numbers(a: json.Number, b: json.Number) -> Int {
 // Reads a JSON object, whose members are the names that are known.
 pub fn read_values(source: Str) -> Map<Text, Value> fails json.Error | TooDeep {
   document = json.parse_with(source, json.Options { max_depth: max_nesting })
-  read_fields(document.root().entries())
+  var count = 0
+  read_fields(document.root().entries(), edit count)
 }
 
-fn read_fields(members: json.Members) -> Map<Text, Value> fails json.Error | TooDeep {
-  Map.of_pairs(members.map(member => (copy member.name, read_value(member.value))))
+fn read_fields(members: json.Members, edit count: Int) -> Map<Text, Value>
+    fails json.Error | TooDeep {
+  Map.of_pairs(members.map(member => (copy member.name, read_value(member.value, edit count))))
 }
 
-fn read_value(node: json.Node) -> Value fails json.Error | TooDeep {
+// `count` is how many values have been read so far.
+fn read_value(node: json.Node, edit count: Int) -> Value fails json.Error | TooDeep {
   max_depth max_nesting
 
+  count += 1
+  origin = Origin.values(count)
   match node.value() {
     :null => :null
     :bool(flag) => :bool(flag)
     :number(digits) => Value.of_digits(digits) else fail node.error("has too large an exponent")
     :text(text) => Value.of_text(text)
-    :list(items) => :list(Frozen.of(items.map(item => read_value(item))))
-    :object(members) => :record(Frozen.of(read_fields(members)))
+    :list(items) => :list(Frozen.of(items.map(item => read_value(item, edit count))), origin)
+    :object(members) => :record(Frozen.of(read_fields(members, edit count)), origin)
     :missing | :raw => panic("each node of a document that was parsed in full has a value")
   }
 }
@@ -67,8 +81,8 @@ pub fn Value.is_true(self) -> Bool {
     :bool(flag) => flag
     :number(number) => compare_numbers(number, json.Number.from_int(0)) != 0
     :text(text) => not text.value.is_empty()
-    :list(items) => not items.value.is_empty()
-    :record(fields) => not fields.value.is_empty()
+    :list(items, _) => not items.value.is_empty()
+    :record(fields, _) => not fields.value.is_empty()
   }
 }
 
@@ -80,7 +94,7 @@ pub fn Value.shown(self) -> Text? {
     :bool(flag) => "{flag}"
     :number(number) => number.source
     :text(text) => text.value
-    :null | :list(_) | :record(_) => none
+    :null | :list(_, _) | :record(_, _) => none
   }
 }
 
@@ -91,16 +105,16 @@ pub fn Value.kind(self) -> Str {
     :bool(_) => "true or false"
     :number(_) => "a number"
     :text(_) => "text"
-    :list(_) => "a list"
-    :record(_) => "a record"
+    :list(_, _) => "a list"
+    :record(_, _) => "a record"
   }
 }
 
 // Whether the value has at most this many levels. One with nothing inside it has one.
 pub fn Value.is_within(self, levels: Int) -> Bool {
   levels > 0 and match self {
-    :list(items) => items.all(item => item.is_within(levels - 1))
-    :record(fields) => fields.all((_, field) => field.is_within(levels - 1))
+    :list(items, _) => items.all(item => item.is_within(levels - 1))
+    :record(fields, _) => fields.all((_, field) => field.is_within(levels - 1))
     :null | :bool(_) | :number(_) | :text(_) => true
   }
 }
