@@ -65,7 +65,8 @@ Expressions, from the tightest to the loosest:
 - **Either side can settle `and` or `or`.** `customer.vip and has_sale` is false as soon as `has_sale` is, even if `customer` would have had no `vip`. So `"nick" in user and user.nick` is safe too.
 - **A mistake that may never be reached is put off.** Under an unknown condition or loop, it's left as `fail("…")`, and fails the stage that reaches it.
 - **A loop's variable is renamed if it would hide another name.** `{% for who in [user] %}{% for user in team %}{{ who }}{% endfor %}{% endfor %}` leaves `{% for user_2 in team %}{{ user }}{% endfor %}`.
-- **It can hold your data.** If only `prices` is known, `prices[tier]` leaves the whole table in the remainder, once for each such use. Keep a remainder as private as the values that went into it.
+- **It can hold your data.** If only `prices` is known, `prices[tier]` leaves the whole table in the remainder. Keep a remainder as private as the values that went into it.
+- **A large value that several tags wait for is written once.** The remainder is then wrapped in a loop of one pass, as in `{% for shared in [[…]] %}…{{ shared[0][tier] }}…{% endfor %}`.
 
 ## Limits
 Blocks, expressions and values may each nest 100 deep, and each link of a chain such as `a or b or c` is a level. A number's exponent may have 15 digits. Time and output aren't limited, and nested loops multiply them, so run a stranger's template under `tasks.isolated` with limits.
@@ -82,7 +83,7 @@ The proofs compare the code with a definition of filling all at once, which is i
 - **The needed names are right.** They're just the names that the remaining tree uses, and include none that the call was given. With a value for each name that a template uses, `render` returns the text or fails with `:cant_fill`, and never asks for more.
 
 ### Only tested
-- **That a remainder which still has blanks, conditions or loops is valid, and reads back as the tree that was printed.** That includes its operators, filters, parentheses and names, the values in its tags, and the text in its blocks. It's the one link between stages that isn't proved. A `tested claim` on `fill` checks it on the tests' calls, or on a sample of them in the long tests.
+- **That a remainder which still has blanks, conditions or loops is valid, and reads back as the tree that was printed.** That includes its operators, filters, parentheses and names, the values in its tags, those that are written once and shared, and the text in its blocks. It's the one link between stages that isn't proved. A `tested claim` on `fill` checks it on the tests' calls, or on a sample of them in the long tests.
 - That a template's tags, comments and dashes, and the JSON values, are read as this page says. The proofs start from what was read.
 - What each filter does to text, a number, `true`, `false` or `null`. The definition takes that from the code, so it's only proved to be the same in every stage.
 - That a remainder is as simple as it could be while names are missing, the order of `needs`, the failures' messages and places, and the limits.

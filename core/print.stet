@@ -5,6 +5,7 @@ import ./meaning { World }
 import ./output { output }
 import ./print_expr { add_expr }
 import ./progress { is_plain }
+import ./share { share_repeats }
 import ./tree { Choice, Expr, Loop, Node }
 import ./value { max_nesting }
 
@@ -16,8 +17,20 @@ pub fn print(block: [Node]) -> Text fails TooDeep {
       and every world: World { output(block, world) == reading(result) }
   }
 
+  // Sharing takes up to two more levels, so a block that's at a limit on nesting goes without it.
+  if (print_shared(block) catch TooDeep(_) { none }) is some(text) { return text }
+
   var out = ""
   add_block(edit out, block)
+  out
+}
+
+// Returns none if there's nothing to share.
+fn print_shared(block: [Node]) -> Text? fails TooDeep {
+  claim if succeeds and is_plain(block) { result is none }
+
+  var out = ""
+  add_block(edit out, try share_repeats(block))
   out
 }
 

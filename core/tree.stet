@@ -114,6 +114,23 @@ pub fn Expr.parts(self) -> List<Expr> {
   }
 }
 
+// Returns this expression with each of its parts changed.
+pub fn Expr.map_parts(self, change: fn(Expr) -> Expr) -> Expr {
+  match self {
+    :known(_) | :name(_) | :failure(_) => self
+    :list(items) => :list(Frozen.of(items.map(item => change(item))))
+    :record(fields) =>
+      :record(Frozen.of(Map.of_pairs(fields.map((name, field) => (name, change(field))))))
+    :lookup(whole, key) => :lookup(Frozen.of(change(whole)), Frozen.of(change(key)))
+    :negation(operand) => :negation(Frozen.of(change(operand)))
+    :junction(connective, left, right) =>
+      :junction(connective, Frozen.of(change(left)), Frozen.of(change(right)))
+    :operation(operator, left, right) =>
+      :operation(operator, Frozen.of(change(left)), Frozen.of(change(right)))
+    :filtered(filter, operand) => :filtered(filter, Frozen.of(change(operand)))
+  }
+}
+
 // Returns whether this simplified expression counts as true, or none if it's unknown or a failure.
 pub fn Expr.truth(self) -> Bool? {
   match self {

@@ -48,6 +48,10 @@ fn main() {
   lookups = `{% for key in keys %}{{ prices[key] }}{% endfor %}`
   check("a large table", lookups, one_value("prices", by_key), one_value("keys", keys), digits)
 
+  by_tier = `{% for key in keys %}{{ prices[tier][key] }}{% endfor %}`
+  site = json.object().put("keys", keys).put("prices", [by_key]).finish()
+  check("a large table in each pass", by_tier, site, `{"tier": 0}`, digits)
+
   blanks = keys.map(key => "\{\{ {key} }}").join("")
   check("many names", blanks, `{}`, json.encode(by_key), digits)
 

@@ -1,7 +1,7 @@
 // Tries large values that a remainder needs in many tags.
 
 import json
-import stagefill { render }
+import stagefill { fill, render }
 import ./helpers { blank, filled, left, rendered }
 import ./model { term_source }
 import ./pairs { wrappings }
@@ -67,4 +67,49 @@ test "a large value is written once, wherever it came from and however it's repe
   ] {
     check_written_once(`{% for pass in [1, 2, 3] %}` + body + `{% endfor %}`, value)
   }
+}
+
+fn long_text() -> Text { json.quote("x".repeat(1000)) }
+
+test "only a value that's both large and repeated is moved" {
+  values = "\{\"big\": [{long_text()}], \"small\": [1]}"
+  expect left(`{{ big[at] }}`, values) == blank("[{long_text()}][at]")
+
+  remainder = fill(`{{ big[at] }}{{ small[at] }}`.repeat(2), values)
+  expect remainder.needs == ["at"]
+  expect remainder.template
+    == "\{% for shared in [[[{long_text()}]]] %}"
+      + `{{ shared[0][at] }}{{ [1][at] }}`.repeat(2)
+      + `{% endfor %}`
+  expect fill(remainder.template, `{}`) == remainder
+}
+
+test "large values that are equal, but show differently, aren't mixed up" {
+  records = [`"p": 1, "q": 2`, `"q": 2, "p": 1`, `"p": 1.0, "q": 2`]
+  tables = records.map(fields => "[\{{fields}}, {long_text()}]").join(", ")
+  body = `{% for k, v in table[at] %}{{ k }}{{ v }}{% endfor %} `.repeat(2)
+  template = "\{% for table in {each("tables", "[{tables}]")} %}{body}\{% endfor %}"
+  expect render(left(template, "\{\"tables\": [{tables}]}"), `{"at": 0}`)
+    == "p1q2 p1q2 q2p1 q2p1 p1.0q2 p1.0q2 "
+}
+
+test "the variable for shared values never collides with another name" {
+  use = `{{ big[at] }}`.repeat(2)
+  (template, expected) = each(
+    (use, "77"),
+    (use + `{{ shared }}{{ shared_2 }}`, "7789"),
+    (`{% for shared in xs %}` + use + `{% endfor %}`, "77"),
+    (`{% for shared, shared_2 in xs %}` + use + `{% endfor %}`, "77"),
+  )
+  remainder = left(template, "\{\"big\": [7, {long_text()}]}")
+  expect render(remainder, `{"at": 0, "xs": [0], "shared": 8, "shared_2": 9}`) == expected
+}
+
+test "sharing never takes a remainder past a limit on nesting" {
+  (blocks, lists, links) =
+    each((99, 1, 0), (100, 1, 0), (0, 97, 0), (0, 98, 0), (0, 0, 97), (0, 0, 98))
+  uses = blank("big != b" + " and b".repeat(links)).repeat(2)
+  template = `{% if b %}`.repeat(blocks) + uses + `{% endif %}`.repeat(blocks)
+  values = "\{\"big\": {"[".repeat(lists)}{long_text()}{"]".repeat(lists)}}"
+  expect render(left(template, values), `{"b": 1}`) == "truetrue"
 }

@@ -1,0 +1,161 @@
+// Keeps a large value from being written into a remainder once for each tag that waits for it, as
+// a table would be for each pass of an unrolled loop. Such values go in a loop of one pass around
+// the whole remainder, which the next stage unrolls like any other:
+//
+//     {% for shared in [[{"gold": …}]] %}… {{ shared[0][tier].fig }} …{% endfor %}
+
+import ./names { unused_name }
+import ./progress { is_plain }
+import ./tree { Expr, Located, Loop, Node, list_of }
+import ./value { Origin, Value, max_nesting }
+
+// A value of up to about this many bytes stays where it's used, since that's easier to read.
+const max_repeated_size = 200
+
+// Two values with the same identity are the same.
+type Identity = text(Frozen<Text>) | origin(Origin)
+
+// Returns a block that gives the same text, or none if no large value is repeated. It fails if the
+// block is too near a limit on nesting.
+pub fn share_repeats(block: [Node]) -> List<Node>? fails TooDeep {
+  claim if succeeds and is_plain(block) { result is none }
+
+  if block is [] | [:text(_)] { return none }
+  var survey = Survey {}
+  survey.add_block(block)
+  if survey.repeats.is_empty() { return none }
+
+  sharing = Sharing { variable: unused_name("shared", survey.names), places: survey.places }
+  var body = copy block
+  sharing.rewrite(edit body)
+  source = Located { expr: list_of([list_of(survey.repeats)]), offset: 0 }
+  [:for_each(Loop { key: none, item: sharing.variable, source, body })]
+}
+
+// What's been found in a tree so far.
+type Survey {
+  // These include the variables of loops.
+  names: Set<Text> = Set(),
+  seen: Set<Identity> = Set(),
+  repeats: List<Expr> = [],
+  // Where each value is in `repeats`.
+  places: Map<Identity, Int> = Map(),
+}
+
+fn Survey.add_block(edit self, block: [Node]) fails TooDeep {
+  max_depth max_nesting  // The first call stands for the loop that will go around it all.
+
+  for node in block {
+    match node {
+      :text(_) => {}
+      :blank(blank) => @add_expr(blank.expr)
+      :choice(choice) => {
+        for branch in choice.branches {
+          @add_expr(branch.condition.expr)
+          @add_block(branch.body)
+        }
+
+        @add_block(choice.otherwise)
+      }
+      :for_each(for_each) => {
+        @names.add(for_each.item)
+        if for_each.key is some(key) { @names.add(key) }
+        @add_expr(for_each.source.expr)
+        @add_block(for_each.body)
+      }
+    }
+  }
+}
+
+fn Survey.add_expr(edit self, expr: Expr) fails TooDeep {
+  max_depth max_nesting
+
+  if expr is :name(name) { @names.add(name) }
+  if identity_of(expr) is some(identity) {
+    if @seen.has(identity) and not @places.has(identity) {
+      @places[identity] = @repeats.size
+      @repeats.push(expr)
+    }
+
+    @seen.add(identity)
+  }
+
+  for part in opened(expr).parts() { @add_expr(part) }
+}
+
+// The variable that holds the repeated values, and the index of each in it.
+type Sharing { variable: Text, places: Map<Identity, Int> }
+
+fn Sharing.rewrite(self, edit block: List<Node>) {
+  for edit node in block {
+    match edit node {
+      :text(_) => {}
+      :blank(blank) => blank.expr = @rewritten(blank.expr)
+      :choice(choice) => {
+        for edit branch in choice.branches {
+          branch.condition.expr = @rewritten(branch.condition.expr)
+
+          // allow(may-not-terminate): each call is on an inner block.
+          @rewrite(edit branch.body)
+        }
+
+        @rewrite(edit choice.otherwise)
+      }
+      :for_each(for_each) => {
+        for_each.source.expr = @rewritten(for_each.source.expr)
+        @rewrite(edit for_each.body)
+      }
+    }
+  }
+}
+
+fn Sharing.rewritten(self, expr: Expr) -> Expr {
+  if identity_of(expr) is some(identity) and @places.get(identity) is some(place) {
+    return :lookup(Frozen.of(Expr.name(@variable)), Frozen.of(Expr.known(Value.of_int(place))))
+  }
+
+  // allow(may-not-terminate): each call is on a part of the expression.
+  opened(expr).map_parts(part => @rewritten(part))
+}
+
+// Returns none unless this is a large value that can be recognized.
+fn identity_of(expr: Expr) -> Identity? {
+  :known(value) = expr else return none
+  if room_after(value, max_repeated_size) >= 0 { return none }
+  match value {
+    :text(text) => :text(text)
+    :list(_, origin) | :record(_, origin) => :origin(try origin)
+    :null | :bool(_) | :number(_) => none
+  }
+}
+
+// A list or a record with no origin can't be recognized, so this exposes its parts, which may be.
+fn opened(expr: Expr) -> Expr {
+  match expr {
+    :known(:list(items, none)) => :list(Frozen.of(items.map(item => Expr.known(item))))
+    :known(:record(fields, none)) =>
+      :record(Frozen.of(Map.of_pairs(fields.map((name, field) => (name, Expr.known(field))))))
+    else => expr
+  }
+}
+
+// Returns about how many of `room` bytes are left once the value is written. It stops counting when
+// that's negative, so a large value takes no longer than a small one.
+fn room_after(value: Value, room: Int) -> Int {
+  var left = room - 4  // This is for its quotes or brackets, and a separator.
+  match value {
+    :null | :bool(_) => {}
+    :number(number) => left -= number.source.size
+    :text(text) => left -= text.size
+    :list(items, _) => for item in items {
+      if left < 0 { break }
+      left = room_after(item, left)
+    }
+    :record(fields, _) => for name, field in fields {
+      if left < 0 { break }
+      left = room_after(field, left - name.size)
+    }
+  }
+
+  left
+}
