@@ -77,10 +77,10 @@ A call reads the template into a tree, runs a stage on it, and prints the tree t
 ### Proved
 The proofs compare the code with a definition of filling all at once, which is in core/meaning.stet and core/output.stet.
 - **A stage keeps the final text.** However the unknown names turn out, the tree that remains gives the text that the template would have given with all the values at once, or else both fail. That covers every blank, condition and loop that's filled, dropped, kept or unrolled, and every variable that's renamed. So two stages give the same text as one, if the tree is passed between them (proved.stet). Which mistake is reported isn't covered.
-- **An unknown value is never taken to be empty or false.** If `render` returns a text, or fails with `:cant_fill`, that's the outcome whatever the names that it wasn't given stood for.
+- **An unknown value is never taken to be empty or false.** If `render` returns a text, or fails with `:cant_fill`, that's the outcome whatever the names that it wasn't given stood for. The same goes for a `:cant_fill` from `fill`.
 - **Text stays text.** The printer escapes a text so that its only tags are quoted openers such as `{{ "{{" }}`, and it doesn't end in a brace that could open one. If the real parser accepts a template that's just such text, it reads the same text back. So once `fill` has had every name that a template uses, any text that `render` makes of the remainder is the one that it makes of the template, whatever values come later.
 - **A value can't break out of its quotes.** The printer's writer of values writes a text as one JSON string. The parser's reader of strings gives back exactly that text and stops at its closing quote, whatever follows. That each place in a tag uses those two is only tested.
-- **The needed names are right.** They're just the names that the remaining tree uses, and include none that the call was given. With a value for each name that a template uses, `render` returns the text or fails with `:cant_fill`, and never asks for more.
+- **The needed names are right.** `needs` and `:missing` list just the names that the remaining tree uses, and none that the call was given. If the template and the values can be read, and each name that it uses has a value, either call finishes the template or fails with `:cant_fill`.
 
 ### Only tested
 - **That a remainder which still has blanks, conditions or loops is valid, and reads back as the tree that was printed.** That includes its operators, filters, parentheses and names, the values in its tags, those that are written once and shared, and the text in its blocks. It's the one link between stages that isn't proved. A `tested claim` on `fill` checks it on the tests' calls, or on a sample of them in the long tests.

@@ -78,6 +78,16 @@ pub fn fill(template: Str, values: Str) -> Remainder fails Error {
     }
   }
 
+  // What can be read is only refused if no later value could give it a text, or if an expression
+  // that still needs a name is too deep.
+  claim if fails and parse(template) returns tree and read_values(values) returns known {
+    if fails :cant_fill(_) {
+      every later: World { output(tree, given(known, later)) is none }
+    } else {
+      fails :remainder_too_deep and not has_all(known, tree)
+    }
+  }
+
   // Any remainder reads back as the tree that was printed, once a stage with no values has turned
   // its quoted openers back into text. This is the link between stages that isn't proved.
   tested claim if succeeds {
@@ -100,6 +110,13 @@ pub fn render(template: Str, values: Str) -> Text fails Error {
         output(tree, given(known, later)) is none
       }
     }
+  }
+
+  // The names that are missing are just those that are left, and none of them was given.
+  claim if fails :missing(names) and read_values(values) returns known {
+    remaining = run_stage(template, values)
+    (every name: Text { names.has(name) == block_uses(remaining, name) })
+      and every name in names { not known.has(name) }
   }
 
   // Escaped text comes out as that text, whatever the values are.
