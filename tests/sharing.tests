@@ -1,10 +1,12 @@
 // Tries large values that a remainder needs in many tags.
 
 import json
+import random
 import stagefill { fill, render }
 import ./helpers { blank, filled, left, rendered }
 import ./model { term_source }
 import ./pairs { wrappings }
+import ./samples { sample }
 
 test "a price list isn't repeated for each product while the tier is unknown" {
   products = List.filled_by(300, at => "product_{at}")
@@ -82,6 +84,17 @@ test "only a value that's both large and repeated is moved" {
       + `{{ shared[0][at] }}{{ [1][at] }}`.repeat(2)
       + `{% endfor %}`
   expect fill(remainder.template, `{}`) == remainder
+}
+
+test "sharing a value changes nothing else in a remainder" (seed: u32) {
+  var rng = random.new(seed)
+  template = sample(edit rng).template
+  alone = filled(template, `{}`) else return
+
+  (uses, values) = (`{{ big[at] }}`.repeat(2), "\{\"big\": [{long_text()}]}")
+  start = left(uses, values)
+  expect left(uses + template, values)
+    == start.trim_suffix(`{% endfor %}`) + alone.template + `{% endfor %}`
 }
 
 test "large values that are equal, but show differently, aren't mixed up" {
