@@ -71,6 +71,8 @@ Expressions, from the tightest to the loosest:
 ## Limits
 Blocks, expressions and values may each nest 100 deep, and each link of a chain such as `a or b or c` is a level. A number's exponent may have 15 digits. Time and output aren't limited, and nested loops multiply them, so run a stranger's template under `tasks.isolated` with limits.
 
+`in` searches a list item by item, so in a long loop, look in a record instead. Put the quick side of an `and` or an `or` first, since the right side is skipped if the left settles it.
+
 ## What's proved, and what's tested
 A call reads the template into a tree, runs a stage on it, and prints the tree that remains. The stage is proved. Reading and printing are proved for text, and tested for the rest. All the proofs are about calls that return, and rely on Stet's own libraries.
 
