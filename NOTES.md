@@ -1,23 +1,29 @@
 # Notes
 
 ## Open questions
-- **Can a record arrive in pieces?** The spec speaks of "names that are still needed". Here a name is the unit: `customer` is known or unknown as a whole, and a field that it lacks is a mistake, not an unknown. Values that arrive at different times need different names. `"nick" in customer` is settled as false by a `customer` that has no `nick` yet, with no warning. The alternative is a way to mark a record as unfinished.
-- **Does "smaller" mean fewer bytes?** Unrolling a loop or inserting a long value makes the text longer, so it's read as "less is left to decide".
-- **What if two stages give the same name?** The first one wins, since the name is gone from the remainder, and the second is ignored with no warning. To refuse it, a remainder would have to list the names that were given.
-- **Is it all right that `fill` can refuse what `render` accepts?** The spec has no exception, but rule 1 below has one. It takes an expression that has about 100 levels with its values, such as `a` with 98 lookups and then `and true`. A higher limit would only move it.
-- **Should `fill` report a mistake that it puts off?** A misspelled `shop.nmae` under an unknown condition is left as `fail("…")`, so it's first reported when a message reaches it. The alternative is to return such mistakes beside `needs`.
+None.
 
 ## Rules that must always hold
-1. However I split my values into stages, I get exactly the text that I'd get by giving them all at once. If one way fails because of a value, so does the other.
+1. However I split my values into stages, I get exactly the text that I'd get by giving them all at once, however many large values are shared. If one way fails because of a value, so does the other.
 2. A value that I insert is only ever text. It never becomes a tag later, by itself or together with what's next to it.
 3. A value that I haven't given yet is never taken to be empty or false.
 4. What I get back is always a valid template.
 5. The names that I'm told are needed are just those that the remainder uses. Giving them is enough to finish, and I'm never asked again for one that I gave.
 6. A loop's variable is never mixed up with another name.
+7. If `fill` leaves a `fail("…")` that wasn't in the template that I gave it, it tells me so, and it tells me of no mistake that it didn't leave.
 
 Rule 1 has one exception: `fill` refuses a remainder that would nest too deep to be read back, to keep rule 4, though `render` may fill the same template at once.
 
 ## Other rules
+- A name is known or unknown as a whole, so a record can't arrive in pieces. A field that it lacks is a mistake, and `"nick" in customer` is settled as false by a `customer` that has no `nick`.
+- A remainder is "smaller" in that less is left to decide. Its text may be longer.
+- The first stage to give a name wins. A later value for it is ignored, with no warning.
+- `fill` may refuse a remainder that would nest too deep. That takes an expression of about 100 levels with its values, such as `a` with 98 lookups and then `and true`.
+- `mistakes` has just those that this call found and left as `fail("…")`, for a whole block or inside an expression. One that was dropped isn't listed, and nor is a `fail("…")` that was already in the template.
+- Where one `fail("…")` takes the place of a block, the block's other mistakes aren't listed. That's so even if it was already in the template, and nothing is then listed for the block.
+- A listed mistake has the message of its `fail("…")`, and the place where `:cant_fill` would point: the start of the expression in the tag that uses the bad value.
+- `mistakes` is ordered by line and column, and then by order in the remainder. The same message at the same place is listed once.
+- A template with 100,000 such mistakes is still filled in about a second.
 - Values that the template doesn't use are ignored, but still have to be within the limits.
 - Half a surrogate pair in a string, such as `"\ud83d"`, is read as U+FFFD.
 - A name is ASCII letters, digits and `_`, and doesn't start with a digit. `true`, `false`, `null`, `not`, `and`, `or` and `in` aren't names, but can follow a dot.
