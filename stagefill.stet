@@ -166,7 +166,9 @@ fn run_stage(template: Str, values: Str) -> List<Node> fails Error {
   }
 
   known = read_values(values) catch e { fail :bad_values("{e}") }
-  stage.run(tree, known) catch e { fail :cant_fill(mistake_at(template, e.offset, e.message)) }
+  stage.run(tree, known) catch e {
+    fail :cant_fill(mistake_at(template, e.offset, e.failure.message()))
+  }
 }
 
 fn mistake_at(template: Str, offset: Size, message: Str) -> Mistake {

@@ -175,7 +175,7 @@ fn parse_atom(edit input: Scanner) -> Expr {
   if name != "fail" or not input.eat_token("(") { return :name(name) }
   message = parse_string(edit input)
   input.expect_token(")")
-  :failure(message)
+  :failure(:written(message))
 }
 
 fn parse_until(edit input: Scanner, closing: Str) -> Expr {

@@ -23,7 +23,7 @@ pub fn add_expr(edit out: Text, expr: Expr) {
   match expr {
     :known(value) => add_value(edit out, value)
     :name(name) => out.add(name)
-    :failure(message) => out.add("fail({json.quote(message)})")
+    :failure(failure) => out.add("fail({json.quote(failure.message())})")
     // allow(may-not-terminate): each call is on a part of an expression that `print` has measured.
     :list(items) => add_list(edit out, items, (edit to, item) => add_expr(edit to, item))
     :record(fields) => add_record(edit out, fields, (edit to, field) => add_expr(edit to, field))

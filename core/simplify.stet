@@ -104,10 +104,10 @@ fn apply_filter(filter: Filter, operand: Expr) -> Expr {
   }
 
   match operand {
-    :known(value) => :known(filter.apply(value) catch misuse { return :failure(misuse.message) })
+    :known(value) => :known(filter.apply(value) catch misuse { return mistake(misuse.message) })
     :list(items) if filter == :size => :known(Value.of_int(items.size))
     :record(fields) if filter == :size => :known(Value.of_int(fields.size))
-    _ if operand.first_failure() is some(message) => :failure(message)
+    _ if operand.first_failure() is some(failure) => :failure(failure)
     else => :filtered(filter, Frozen.of(operand))
   }
 }
@@ -127,10 +127,10 @@ fn operate(operator: Operator, left: Expr, right: Expr) -> Expr {
     if mentions(result, name) { mentions(left, name) or mentions(right, name) }
   }
 
-  if (left.first_failure() else right.first_failure()) is some(message) { return :failure(message) }
+  if (left.first_failure() else right.first_failure()) is some(failure) { return :failure(failure) }
   (:known(a), :known(b)) =
     (left, right) else return :operation(operator, Frozen.of(left), Frozen.of(right))
-  :known(operator.apply(a, b) catch misuse { return :failure(misuse.message) })
+  :known(operator.apply(a, b) catch misuse { return mistake(misuse.message) })
 }
 
 // Only the part that's picked matters, so the others may be unknown, or even failures.
@@ -149,7 +149,7 @@ fn look_up(whole: Expr, key: Expr) -> Expr {
   }
 
   if whole is :failure(_) { return whole }
-  if key.first_failure() is some(message) { return :failure(message) }
+  if key.first_failure() is some(failure) { return :failure(failure) }
 
   match (whole, key) {
     (:known(:list(items, _)), :known(wanted)) =>
@@ -159,18 +159,20 @@ fn look_up(whole: Expr, key: Expr) -> Expr {
       pick_field(wanted, name => Expr.known(try fields.get(name)))
     (:record(fields), :known(wanted)) => pick_field(wanted, name => fields.get(name))
     (:known(:list(_, _) | :record(_, _)), _) => :lookup(Frozen.of(whole), Frozen.of(key))
-    (:known(other), _) => :failure("{other.kind()} has no fields or items")
+    (:known(other), _) => mistake("{other.kind()} has no fields or items")
     else => :lookup(Frozen.of(whole), Frozen.of(key))
   }
 }
 
 fn pick_item(count: Size, key: Value, item: fn(Int) -> Expr) -> Expr {
-  :number(number) = key else return :failure("a list's index has to be a number, not {key.kind()}")
+  :number(number) = key else return mistake("a list's index has to be a number, not {key.kind()}")
   if number.int() is some(at) and 0 <= at < count { return item(at) }
-  :failure("the list has no item {number.source}")
+  mistake("the list has no item {number.source}")
 }
 
 fn pick_field(key: Value, field: fn(Str) -> Expr?) -> Expr {
-  :text(name) = key else return :failure("a field's name has to be text, not {key.kind()}")
-  field(name) else :failure("the record has no field {json.quote(name)}")
+  :text(name) = key else return mistake("a field's name has to be text, not {key.kind()}")
+  field(name) else mistake("the record has no field {json.quote(name)}")
 }
+
+fn mistake(take message: Text) -> Expr { :failure(:found(message)) }

@@ -15,11 +15,11 @@ import ./output {
 import ./progress { is_finished, is_plain }
 import ./scope { Scope, renaming_is_harmless, unrolling_is_harmless }
 import ./simplify { simplify }
-import ./tree { Branch, Choice, Expr, Located, Loop, Node, add_text }
+import ./tree { Branch, Choice, Expr, Failure, Located, Loop, Node, add_text }
 import ./value { Value }
 
 // The template can't be filled, whatever the unknown names turn out to be.
-pub data Fault { offset: Size, message: Text }
+pub data Fault { offset: Size, failure: Failure }
 
 pub fn run(template: [Node], take values: Map<Text, Value>) -> List<Node> fails Fault {
   // However the other names turn out, what remains gives the text that the template would have
@@ -106,7 +106,7 @@ fn failing_block(fault: Fault) -> List<Node> {
   claim every later: World { output(result, later) is none }
   claim result.size == 1 and result[0] is :blank(blank) and blank.expr is :failure(_)
 
-  [:blank(Located { expr: :failure(fault.message), offset: fault.offset })]
+  [:blank(Located { expr: :failure(fault.failure), offset: fault.offset })]
 }
 
 fn fill_blank(edit out: List<Node>, blank: Located, scope: Scope) {
@@ -118,12 +118,12 @@ fn fill_blank(edit out: List<Node>, blank: Located, scope: Scope) {
   claim uses_no_more(out, old out, scope)
 
   expr = simplify(blank.expr, scope)
-  if expr.first_failure() is some(message) { fail Fault { offset: blank.offset, message } }
+  if expr.first_failure() is some(failure) { fail Fault { offset: blank.offset, failure } }
   :known(value) =
     expr else return add_node(edit out, :blank(Located { expr, offset: blank.offset }))
 
   text = value.shown()
-    else fail Fault { offset: blank.offset, message: "a blank can't show {value.kind()}" }
+    else fail Fault { offset: blank.offset, failure: :found("a blank can't show {value.kind()}") }
   add_text(edit out, text)
 }
 
@@ -147,8 +147,8 @@ fn fill_choice(edit out: List<Node>, choice: Choice, scope: Scope) {
     proof next_branch(choice, at, scope)
     expr = as_condition(simplify(branch.condition.expr, scope))
     offset = branch.condition.offset
-    if expr is :failure(message) {
-      return end_choice(edit out, undecided, failing_block(Fault { offset, message }), scope)
+    if expr is :failure(failure) {
+      return end_choice(edit out, undecided, failing_block(Fault { offset, failure }), scope)
     }
 
     match expr.truth() {
@@ -291,8 +291,8 @@ fn entries_of(source: Located) -> List<(Value, Expr)>? fails Fault {
     :known(:record(fields, _)) =>
       fields.map((name, field) => (Value.of_text(name), Expr.known(field)))
     :record(fields) => fields.map((name, field) => (Value.of_text(name), field))
-    :known(other) => fail Fault { offset, message: "can't loop over {other.kind()}" }
-    :failure(message) => fail Fault { offset, message }
+    :known(other) => fail Fault { offset, failure: :found("can't loop over {other.kind()}") }
+    :failure(failure) => fail Fault { offset, failure }
     else => none
   }
 }

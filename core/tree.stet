@@ -12,8 +12,8 @@ import ./value { Origin, Value }
 pub type Expr =
   | known(Value)
   | name(Text)
-  // Filling fails with this message if the expression is ever used. It's written `fail("…")`.
-  | failure(Text)
+  // Filling fails if the expression is ever used. It's written `fail("…")`.
+  | failure(Failure)
   // A list or a record with a part that isn't known. `list_of` and `record_of` make these.
   | list(Frozen<List<Expr>>)
   | record(Frozen<Map<Text, Expr>>)
@@ -23,6 +23,19 @@ pub type Expr =
   | junction(Connective, Frozen<Expr>, Frozen<Expr>)
   | operation(Operator, Frozen<Expr>, Frozen<Expr>)
   | filtered(Filter, Frozen<Expr>)
+
+// Each case holds the failure's message.
+pub type Failure =
+  // It was already in the template, whether its author or an earlier stage put it there.
+  | written(Text)
+  // It stands for a mistake that this stage found.
+  | found(Text)
+
+pub fn Failure.message(self) -> Str {
+  match self {
+    :written(message) | :found(message) => message
+  }
+}
 
 // One side with the truth `settled_by` gives the whole that truth.
 pub table Connective | settled_by: Bool {
@@ -141,8 +154,8 @@ pub fn Expr.truth(self) -> Bool? {
   }
 }
 
-// Returns the message of a failure that's certain if all of this simplified expression is used.
-pub fn Expr.first_failure(self) -> Text? {
+// Returns a failure that's certain if all of this simplified expression is used.
+pub fn Expr.first_failure(self) -> Failure? {
   claim if result is not none { self is :failure(_) | :list(_) | :record(_) }
   claim if self is :failure(_) { result is not none }
   claim if result is not none {
@@ -151,11 +164,11 @@ pub fn Expr.first_failure(self) -> Text? {
 
   claim if is_finished(self) and self is not :known(_) { result is not none }
 
-  if self is :failure(message) { return message }
+  if self is :failure(failure) { return failure }
   if self is not :list(_) | :record(_) { return none }
   for part in @parts() {
     // allow(may-not-terminate): each call is on a part of the expression.
-    if part.first_failure() is some(message) { return message }
+    if part.first_failure() is some(failure) { return failure }
   }
 
   none
@@ -169,7 +182,7 @@ pub fn Expr.is_within(self, levels: Int) -> Bool {
   levels > 0 and @parts().all(part => part.is_within(levels - 1))
 }
 
-// Whether two trees differ only in their offsets and origins.
+// Whether two trees differ only in their offsets and origins, and in which failures were found.
 pub spec fn is_same_block(one: [Node], other: [Node]) -> Bool {
   one.size == other.size and every at in 0..one.size { is_same_node(one[at], other[at]) }
 }
@@ -196,6 +209,7 @@ spec fn is_same_branch(one: Branch, other: Branch) -> Bool {
 spec fn is_same_expr(one: Expr, other: Expr) -> Bool {
   match (one, other) {
     (:known(a), :known(b)) => is_same_value(a, b)
+    (:failure(a), :failure(b)) => a.message() == b.message()
     (:list(a), :list(b)) => a.size == b.size
       and every at in 0..a.size { is_same_expr(a[at], b[at]) }
     (:record(a), :record(b)) => a.size == b.size and every at in 0..a.size {
