@@ -9,12 +9,13 @@ pub module
 import scan
 import ./core/escape { reading }
 import ./core/meaning { World, given }
+import ./core/mistakes { found_faults }
 import ./core/names { block_uses, free_names, has_all }
 import ./core/output { output }
 import ./core/parse { parse }
 import ./core/print { print }
 import ./core/progress { is_plain }
-import ./core/stage
+import ./core/stage { Fault }
 import ./core/tree { Node, is_same_block }
 import ./core/value { max_nesting, read_values }
 
@@ -24,6 +25,9 @@ pub data Remainder {
   template: Text,
   // The names that the template still uses, once each, in the order of their first use.
   needs: List<Text>,
+  // The mistakes that this call found and left in the template as `fail("…")`, ordered by their
+  // places. Each will fail the stage that reaches it, and no later `fill` will list it again.
+  mistakes: List<Mistake>,
 }
 
 // What's wrong, and where, in the template that this call was given. Both numbers count from 1.
@@ -96,7 +100,11 @@ pub fn fill(template: Str, values: Str) -> Remainder fails Error {
 
   remaining = run_stage(template, values)
   text = print(remaining) catch TooDeep(_) { fail :remainder_too_deep }
-  Remainder { template: text, needs: free_names(remaining).into_list() }
+  Remainder {
+    template: text,
+    needs: free_names(remaining).into_list(),
+    mistakes: mistakes_of(template, found_faults(remaining)),
+  }
 }
 
 // Fills in the last values, and returns the final text. It fails if `fill` would still need a name.
@@ -169,6 +177,22 @@ fn run_stage(template: Str, values: Str) -> List<Node> fails Error {
   stage.run(tree, known) catch e {
     fail :cant_fill(mistake_at(template, e.offset, e.failure.message()))
   }
+}
+
+// The faults have to be in order. Each place is counted on from the one before, since counting from
+// the start of the template, or even of a long line, would take quadratic time.
+fn mistakes_of(template: Str, faults: [Fault]) -> List<Mistake> {
+  var mistakes = List<Mistake>(), offset = 0, line = 1, column = 1
+  for fault in faults {
+    gap = template[offset..fault.offset]
+    moved = scan.position(gap, gap.size)
+    offset = fault.offset
+    line += moved.line - 1
+    column = if moved.line == 1 { column + moved.column - 1 } else { moved.column }
+    mistakes.push(Mistake { line, column, message: fault.failure.message() })
+  }
+
+  mistakes
 }
 
 fn mistake_at(template: Str, offset: Size, message: Str) -> Mistake {

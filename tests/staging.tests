@@ -1,7 +1,7 @@
 // Tries the rules of NOTES.md on random templates.
 
 import random
-import stagefill { fill }
+import stagefill { Remainder, fill }
 import ../core/filters { Filter }
 import ../core/operators { Operator }
 import ./helpers { filled, rendered }
@@ -73,9 +73,10 @@ test "a remainder is valid, is as simple as it gets, and uses just what it needs
   case = sample(edit rng)
   given = rng.sample(all_names, rng.below(all_names.size))
   remainder = filled(case.template, values_of(case.bindings, given)) else return
-  expect fill(remainder.template, `{}`) == remainder
+  unchanged = Remainder { ..remainder, mistakes: [] }
+  expect fill(remainder.template, `{}`) == unchanged
   for name in all_names {
-    has_effect = filled(remainder.template, values_of(case.bindings, [name])) != remainder
+    has_effect = filled(remainder.template, values_of(case.bindings, [name])) != unchanged
     expect has_effect == remainder.needs.has(name)
   }
 }
@@ -153,6 +154,6 @@ test "a damaged template is refused, or else leaves a valid remainder" (seed: u3
       continue
     }
 
-    expect fill(remainder.template, `{}`) == remainder
+    expect fill(remainder.template, `{}`) == Remainder { ..remainder, mistakes: [] }
   }
 }
