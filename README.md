@@ -27,7 +27,7 @@ demo/main.stet fills a longer template in three stages.
 ## The two calls
 Both take a template, and the known values as a JSON object. A name that isn't in the object is unknown. `null` is a known value.
 
-- `fill(template, values)` returns the remaining `template`, and the names that it `needs`. Call it as often as you like.
+- `fill(template, values)` returns the remaining `template`, the names that it `needs`, and the `mistakes` that it put off. Call it as often as you like.
 - `render(template, values)` returns the final text. Always finish with it: even a remainder that needs nothing is a template, in which `{{` is escaped.
 
 | Failure | When |
@@ -37,6 +37,27 @@ Both take a template, and the known values as a JSON object. A name that isn't i
 | `:cant_fill(mistake)` | The values don't fit the template, as with a field that isn't there, and no later value could change that. |
 | `:missing(names)` | `render` still needs these names. |
 | `:remainder_too_deep` | With the values written into it, an expression would be past the limit on nesting. |
+
+## Stopping a build on a mistake
+A misspelled `shop.nmae` under `{% if vip %}` may never be reached, so `fill` succeeds, and leaves a `fail("…")` in its place. It also lists it in `mistakes`, and you decide whether to go on:
+
+```stet
+import local/stagefill
+
+fn main() -> u8 {
+  page = stagefill.fill(`{% if vip %}{{ shop.nmae }}{% endif %}`, `{"shop": {"name": "Fern"}}`)
+  for mistake in page.mistakes {
+    // line 1, column 16: the record has no field "nmae"
+    Console.print("line {mistake.line}, column {mistake.column}: {mistake.message}")
+  }
+
+  if not page.mistakes.is_empty() { return 1 }
+  Console.print(page.template)
+  0
+}
+```
+
+Look at the list after each `fill`, since a `fail("…")` that's already in a template is never listed. An empty list doesn't mean that no later stage can fail: a misspelled field in `prices[tier].amuont` isn't found until `tier` is known.
 
 ## Templates
 | Write | For |
@@ -63,7 +84,7 @@ Expressions, from the tightest to the loosest:
 
 ## What to expect of a remainder
 - **Either side can settle `and` or `or`.** `customer.vip and has_sale` is false as soon as `has_sale` is, even if `customer` would have had no `vip`. So `"nick" in user and user.nick` is safe too.
-- **A mistake that may never be reached is put off.** Under an unknown condition or loop, it's left as `fail("…")`, and fails the stage that reaches it.
+- **A mistake that may never be reached is put off.** Under an unknown condition or loop, it's left as `fail("…")`, is listed in `mistakes`, and fails the stage that reaches it.
 - **A loop's variable is renamed if it would hide another name.** `{% for who in [user] %}{% for user in team %}{{ who }}{% endfor %}{% endfor %}` leaves `{% for user_2 in team %}{{ user }}{% endfor %}`.
 - **It can hold your data.** If only `prices` is known, `prices[tier]` leaves the whole table in the remainder. Keep a remainder as private as the values that went into it.
 - **A large value that several tags wait for is written once.** The remainder is then wrapped in a loop of one pass, as in `{% for shared in [[…]] %}…{{ shared[0][tier] }}…{% endfor %}`.

@@ -2,7 +2,7 @@
 // hours, and checks the final text.
 
 import json
-import stagefill { fill, render }
+import stagefill { Mistake, fill, render }
 
 const count = 200_000
 
@@ -32,6 +32,31 @@ fn check_skipped_parts() {
       panic("{body}: the remainder is wrong")
     }
   }
+}
+
+// `expected` gives the mistake at each position in the list.
+fn check_mistakes(name: Str, template: Str, values: Str, expected: fn(Int) -> Mistake) {
+  start = Clock.monotonic()
+  mistakes = fill(template, values).mistakes
+  Console.print("{name}: {mistakes.size} were listed, {Clock.monotonic() - start}")
+  if mistakes != List.filled_by(count, at => expected(at)) { panic("{name}: the list is wrong") }
+}
+
+fn check_many_mistakes(keys: List<Text>) {
+  tag = `é{% if vip %}{{ shop.nmae }}{% endif %}`
+  (width, message) = (tag.char_count(), `the record has no field "nmae"`)
+  check_mistakes("mistakes on one line", tag.repeat(count), `{"shop": {}}`, at => {
+    Mistake { line: 1, column: 17 + at * width, message }
+  })
+
+  check_mistakes("a mistake on each line", "{tag}\n".repeat(count), `{"shop": {}}`, at => {
+    Mistake { line: 1 + at, column: 17, message }
+  })
+
+  passes = `{% for key in keys %}{{ vip or {}[key] }}{% endfor %}`
+  check_mistakes("mistakes at one place", passes, one_value("keys", keys + keys), at => {
+    Mistake { line: 1, column: 25, message: "the record has no field \"{keys[at]}\"" }
+  })
 }
 
 fn one_value<T: json.Json>(name: Str, value: T) -> Text { json.object().put(name, value).finish() }
@@ -66,4 +91,5 @@ fn main() {
   check("a long text in a loop", tests, values, `{}`, digits)
 
   check_skipped_parts()
+  check_many_mistakes(keys)
 }
