@@ -1,7 +1,8 @@
 // Tries the rules of NOTES.md on random templates.
 
+import json
 import random
-import stagefill { Remainder, fill }
+import stagefill { Mistake, Remainder, fill }
 import ../core/filters { Filter }
 import ../core/operators { Operator }
 import ./helpers { filled, rendered }
@@ -78,6 +79,59 @@ test "a remainder is valid, is as simple as it gets, and uses just what it needs
   for name in all_names {
     has_effect = filled(remainder.template, values_of(case.bindings, [name])) != unchanged
     expect has_effect == remainder.needs.has(name)
+  }
+}
+
+// The message of each `fail("…")` that the samples write.
+const written_message = "on purpose"
+
+// Returns the message of each `fail("…")` in a remainder. No text in the samples looks like one.
+fn failures_in(template: Str) -> List<Text> {
+  pieces = template.split_text(`fail("`).list()
+  pieces[1..].map(piece => json.decode<Text>("\"{piece.cut_text(`")`).0}\""))
+}
+
+// Gives each name in a stage of its own, and returns how many mistakes were listed in all.
+fn check_listed_mistakes(edit rng: random.Rng) -> Int {
+  case = sample(edit rng)
+  var rest = case.template, count = 0
+  for name in rng.sample(all_names, all_names.size) {
+    remainder = filled(rest, values_of(case.bindings, [name])) else break
+    (before, after) = (failures_in(rest), failures_in(remainder.template))
+    listed = remainder.mistakes.map(mistake => mistake.message)
+    expect after.all(message => before.has(message) or listed.has(message))
+    expect listed.all(message => after.has(message) and message != written_message)
+    rest = remainder.template
+    count += listed.size
+  }
+
+  count
+}
+
+test "each stage lists the new failures that it leaves, and no others" (seed: u32) {
+  var rng = random.new(seed)
+  _ = check_listed_mistakes(edit rng)
+}
+
+test "the samples often have a mistake to list" {
+  var rng = random.new(1), count = 0
+  for _ in 0..300 { count += check_listed_mistakes(edit rng) }
+  expect count >= 30
+}
+
+test "a mistake that's put off is listed as :cant_fill would have reported it" (seed: u32) {
+  var rng = random.new(seed)
+  for _ in 0..10 {
+    case = sample(edit rng)
+    values = values_of(case.bindings, rng.sample(all_names, rng.below(all_names.size + 1)))
+    expected: List<Mistake> = fill(
+      "\n" + case.template,
+      values,
+    ).mistakes catch :cant_fill(mistake) {
+      if mistake.message == written_message { [] } else { [mistake] }
+    }
+
+    expect fill("\{% if vip %}\n{case.template}\{% endif %}", values).mistakes == expected
   }
 }
 
