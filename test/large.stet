@@ -90,6 +90,22 @@ fn main() {
   values = json.object().put("long", braces).put("rows", numbers).finish()
   check("a long text in a loop", tests, values, `{}`, digits)
 
+  // There are more of these than 16 bits can count.
+  padded: List<List<Text>> = keys[..70_000].map(key => [key, "x".repeat(200)])
+  twice = `{% for t in ts %}{{ t[at] }}{{ t[at] }}{% endfor %}`
+  doubled = padded.map(pair => pair[0].repeat(2)).join("")
+  check("many shared values", twice, one_value("ts", padded), `{"at": 0}`, doubled)
+
+  alike = List.filled_by(3000, at => "x".repeat(at) + "y" + "x".repeat(2999 - at))
+  picks = `{% for t in ts %}{{ [t][at] }}{% endfor %}`.repeat(2)
+  check(
+    "texts that are nearly alike",
+    picks,
+    one_value("ts", alike),
+    `{"at": 0}`,
+    alike.join("").repeat(2),
+  )
+
   check_skipped_parts()
   check_many_mistakes(keys)
 }
