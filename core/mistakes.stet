@@ -41,5 +41,7 @@ fn add_node(edit faults: Set<Fault>, node: Node) {
 // `offset` is that of the tag's whole expression.
 fn add_expr(edit faults: Set<Fault>, expr: Expr, offset: Size) {
   if expr is :failure(failure) and failure is :found(_) { faults.add(Fault { offset, failure }) }
+
+  // allow(may-not-terminate): each call is on a part of the expression.
   for part in expr.parts() { add_expr(edit faults, part, offset) }
 }
