@@ -41,6 +41,10 @@ type Survey {
   // Where each value is in `repeats`.
   places: Map<Identity, Int> = Map(),
 }
+  // However many values there are, each one's place holds a value with its identity.
+  claim every identity, place in @places {
+    0 <= place < @repeats.size and identity_of(@repeats[place]) == identity
+  }
 
 fn Survey.add_block(edit self, block: [Node]) fails TooDeep {
   max_depth max_nesting  // The first call stands for the loop that will go around it all.
@@ -126,6 +130,17 @@ fn identity_of(expr: Expr) -> Identity? {
     :text(text) => :text(text)
     :list(_, origin) | :record(_, origin) => :origin(try origin)
     :null | :bool(_) | :number(_) => none
+  }
+}
+
+// Only equal texts have the same identity, or lists and records that were read at the same place.
+pub proof fn identities_differ(one: Value, other: Value) {
+  claim if identity_of(:known(one)) is some(identity) and identity_of(:known(other)) == identity {
+    match (one, other) {
+      (:text(a), :text(b)) => a.value == b.value
+      (:list(_, some(a)) | :record(_, some(a)), :list(_, some(b)) | :record(_, some(b))) => a == b
+      else => false
+    }
   }
 }
 

@@ -52,12 +52,20 @@ pub fn read_values(source: Str) -> Map<Text, Value> fails json.Error | TooDeep {
 
 fn read_fields(members: json.Members, edit count: Int) -> Map<Text, Value>
     fails json.Error | TooDeep {
+  claim if succeeds { count >= old count }
+
   Map.of_pairs(members.map(member => (copy member.name, read_value(member.value, edit count))))
 }
 
 // `count` is how many values have been read so far.
 fn read_value(node: json.Node, edit count: Int) -> Value fails json.Error | TooDeep {
   max_depth max_nesting
+
+  // Each list and record takes a number that's never used again, and that no template's value has.
+  claim if succeeds { count > old count }
+  claim if succeeds and result is :list(_, origin) | :record(_, origin) {
+    origin is some(:values(number)) and number == old count + 1
+  }
 
   count += 1
   origin = Origin.values(count)
