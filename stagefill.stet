@@ -9,7 +9,7 @@ pub module
 import scan
 import ./core/escape { reading }
 import ./core/meaning { World, given }
-import ./core/mistakes { found_faults }
+import ./core/mistakes { block_holds, found_faults }
 import ./core/names { block_uses, free_names, has_all }
 import ./core/output { output }
 import ./core/parse { parse }
@@ -70,6 +70,15 @@ pub fn fill(template: Str, values: Str) -> Remainder fails Error {
   // A name that was given is never asked for again.
   claim if succeeds and read_values(values) returns known {
     every name in result.needs { not known.has(name) }
+  }
+
+  // The messages that are listed are just those of the failures that the stage found and left.
+  claim if succeeds {
+    remaining = run_stage(template, values)
+    every message: Text {
+      (any mistake in result.mistakes { mistake.message == message })
+        == block_holds(remaining, :found(message))
+    }
   }
 
   // With every value given, the remainder is the final text, escaped.
@@ -182,6 +191,9 @@ fn run_stage(template: Str, values: Str) -> List<Node> fails Error {
 // The faults have to be in order. Each place is counted on from the one before, since counting from
 // the start of the template, or even of a long line, would take quadratic time.
 fn mistakes_of(template: Str, faults: [Fault]) -> List<Mistake> {
+  claim result.size == faults.size
+    and every at in 0..faults.size { result[at].message == faults[at].failure.message() }
+
   var mistakes = List<Mistake>(), offset = 0, line = 1, column = 1
   for fault in faults {
     gap = template[offset..fault.offset]

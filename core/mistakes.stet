@@ -3,10 +3,15 @@
 // They're read from the tree that remains, so one that was dropped along the way is never listed.
 
 import ./stage { Fault }
-import ./tree { Expr, Node }
+import ./tree { Branch, Expr, Failure, Node }
 
 // Returns each once, ordered by its offset and then by where it first comes in the tree.
 pub fn found_faults(remaining: [Node]) -> List<Fault> {
+  claim every failure: Failure {
+    (any fault in result { fault.failure == failure })
+      == (failure is :found(_) and block_holds(remaining, failure))
+  }
+
   var faults = Set<Fault>()
   add_block(edit faults, remaining)
 
@@ -16,15 +21,29 @@ pub fn found_faults(remaining: [Node]) -> List<Fault> {
 }
 
 fn add_block(edit faults: Set<Fault>, block: [Node]) {
+  claim every failure: Failure {
+    is_collected(faults, old faults, failure, block_holds(block, failure))
+  }
+
   for node in block { add_node(edit faults, node) }
 }
 
 fn add_node(edit faults: Set<Fault>, node: Node) {
+  claim every failure: Failure {
+    is_collected(faults, old faults, failure, node_holds(node, failure))
+  }
+
   match node {
     :text(_) => {}
     :blank(blank) => add_expr(edit faults, blank.expr, blank.offset)
     :choice(choice) => {
-      for branch in choice.branches {
+      for at, branch in choice.branches {
+        invariant every failure: Failure {
+          is_collected(faults, old faults, failure, any i in 0..at {
+            branch_holds(choice.branches[i], failure)
+          })
+        }
+
         add_expr(edit faults, branch.condition.expr, branch.condition.offset)
         add_block(edit faults, branch.body)
       }
@@ -40,8 +59,68 @@ fn add_node(edit faults: Set<Fault>, node: Node) {
 
 // `offset` is that of the tag's whole expression.
 fn add_expr(edit faults: Set<Fault>, expr: Expr, offset: Size) {
+  claim every failure: Failure {
+    is_collected(faults, old faults, failure, holds(expr, failure))
+  }
+
   if expr is :failure(failure) and failure is :found(_) { faults.add(Fault { offset, failure }) }
 
-  // allow(may-not-terminate): each call is on a part of the expression.
-  for part in expr.parts() { add_expr(edit faults, part, offset) }
+  spec before = faults
+  parts = expr.parts()
+  for at, part in parts {
+    invariant every failure: Failure {
+      is_collected(faults, before, failure, any i in 0..at { holds(parts[i], failure) })
+    }
+
+    // allow(may-not-terminate): each call is on a part of the expression.
+    add_expr(edit faults, part, offset)
+  }
+}
+
+// The claims above are written in terms of these definitions.
+
+// Whether a step did its job for one failure, which was to add it if it's there and was found.
+spec fn is_collected(
+  after: Set<Fault>,
+  before: Set<Fault>,
+  failure: Failure,
+  is_there: Bool,
+) -> Bool {
+  lists(after, failure) == (lists(before, failure) or (is_there and failure is :found(_)))
+}
+
+spec fn lists(faults: Set<Fault>, failure: Failure) -> Bool {
+  any offset: Size { faults.has(Fault { offset, failure }) }
+}
+
+// Whether the failure is anywhere in the expression.
+pub spec fn holds(expr: Expr, failure: Failure) -> Bool {
+  match expr {
+    :known(_) | :name(_) => false
+    :failure(held) => held == failure
+    :list(items) => any item in items { holds(item, failure) }
+    :record(fields) => any at in 0..fields.size { holds(fields.entry_list()[at].value, failure) }
+    :negation(operand) | :filtered(_, operand) => holds(operand, failure)
+    :lookup(left, right) | :junction(_, left, right) | :operation(_, left, right) =>
+      holds(left, failure) or holds(right, failure)
+  }
+}
+
+pub spec fn block_holds(block: [Node], failure: Failure) -> Bool {
+  any node in block { node_holds(node, failure) }
+}
+
+pub spec fn node_holds(node: Node, failure: Failure) -> Bool {
+  match node {
+    :text(_) => false
+    :blank(blank) => holds(blank.expr, failure)
+    :choice(choice) => block_holds(choice.otherwise, failure)
+      or any branch in choice.branches { branch_holds(branch, failure) }
+    :for_each(for_each) =>
+      holds(for_each.source.expr, failure) or block_holds(for_each.body, failure)
+  }
+}
+
+pub spec fn branch_holds(branch: Branch, failure: Failure) -> Bool {
+  holds(branch.condition.expr, failure) or block_holds(branch.body, failure)
 }
