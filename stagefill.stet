@@ -16,7 +16,7 @@ import ./core/parse { parse }
 import ./core/print { print }
 import ./core/progress { is_plain }
 import ./core/stage { Fault }
-import ./core/tree { Node, is_same_block }
+import ./core/tree { Failure, Node, is_same_block }
 import ./core/value { max_nesting, read_values }
 
 // What's left after a stage.
@@ -78,6 +78,16 @@ pub fn fill(template: Str, values: Str) -> Remainder fails Error {
     every message: Text {
       (any mistake in result.mistakes { mistake.message == message })
         == block_holds(remaining, :found(message))
+    }
+  }
+
+  // No failure is left in silence, unless the template already had it.
+  claim if succeeds and parse(template) returns tree {
+    remaining = run_stage(template, values)
+    every failure: Failure {
+      if block_holds(remaining, failure) and not block_holds(tree, failure) {
+        any mistake in result.mistakes { mistake.message == failure.message() }
+      }
     }
   }
 
@@ -176,6 +186,12 @@ fn run_stage(template: Str, values: Str) -> List<Node> fails Error {
 
   claim if succeeds and reading(template) is some(shown) {
     every later: World { output(result, later) == shown }
+  }
+
+  claim if succeeds and parse(template) returns tree {
+    every failure: Failure {
+      if block_holds(result, failure) { failure is :found(_) or block_holds(tree, failure) }
+    }
   }
 
   tree = parse(template) catch e {

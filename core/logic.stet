@@ -5,6 +5,7 @@
 // it had no such field.
 
 import ./meaning { World, flag, joined, meaning, opposite, truth }
+import ./mistakes { hides_nothing }
 import ./names { mentions }
 import ./progress { is_finished }
 import ./tree { Connective, Expr }
@@ -18,6 +19,8 @@ pub fn negate(operand: Expr) -> Expr {
   claim every name: Text {
     if mentions(result, name) { mentions(operand, name) }
   }
+
+  claim hides_nothing(result, [operand])
 
   if operand.truth() is some(holds) { return :known(:bool(not holds)) }
   if operand is :failure(_) { return operand }
@@ -37,6 +40,8 @@ pub fn connect(connective: Connective, left: Expr, right: Expr) -> Expr {
     if mentions(result, name) { mentions(left, name) or mentions(right, name) }
   }
 
+  claim hides_nothing(result, [left, right])
+
   settling = connective.settled_by
   if left.truth() == settling or right.truth() == settling { return :known(:bool(settling)) }
   if left.truth() is not none { return as_bool(right) }
@@ -53,6 +58,8 @@ pub fn as_condition(expr: Expr) -> Expr {
     if mentions(result, name) { mentions(expr, name) }
   }
 
+  claim hides_nothing(result, [expr])
+
   if expr is :negation(:negation(inner)) { inner } else { expr }
 }
 
@@ -66,6 +73,8 @@ fn as_bool(expr: Expr) -> Expr {
   claim every name: Text {
     if mentions(result, name) { mentions(expr, name) }
   }
+
+  claim hides_nothing(result, [expr])
 
   match expr {
     :negation(_) | :junction(_, _, _) => expr

@@ -124,3 +124,12 @@ pub spec fn node_holds(node: Node, failure: Failure) -> Bool {
 pub spec fn branch_holds(branch: Branch, failure: Failure) -> Bool {
   holds(branch.condition.expr, failure) or block_holds(branch.body, failure)
 }
+
+// Whether each failure in the expression came from one of the operands, or else counts as found.
+pub spec fn hides_nothing(expr: Expr, operands: [Expr]) -> Bool {
+  every failure: Failure {
+    if holds(expr, failure) {
+      failure is :found(_) or any operand in operands { holds(operand, failure) }
+    }
+  }
+}

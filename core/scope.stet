@@ -3,12 +3,13 @@
 part proofs/scope
 
 import ./meaning { World, datum_of, field, field_meanings, given, known_fields, meaning }
+import ./mistakes { holds }
 import ./names {
   add_names, block_uses, body_uses, is_variable, mentions, node_uses, outer_names, unused_name,
 }
 import ./output { Pass, agree, during, finds_variable, output, same_meaning, same_output }
 import ./progress { is_finished }
-import ./tree { Expr, Loop, Node }
+import ./tree { Expr, Failure, Loop, Node }
 import ./value { Value }
 
 // A variable's expression is written in the remainder's names, so it's never simplified again.
@@ -21,6 +22,8 @@ pub fn Scope.new(take values: Map<Text, Value>) -> Scope {
   claim every name: Text {
     if result.can_give(name) { not values.has(name) }
   }
+
+  claim every failure: Failure { result.can_add(failure) == (failure is :found(_)) }
 
   Scope { values: Frozen.of(values) }
 }
@@ -153,6 +156,18 @@ pub spec fn Scope.can_give(self, name: Text) -> Bool {
 pub spec fn Scope.can_give_all(self, expr: Expr) -> Bool {
   every name: Text {
     if mentions(expr, name) { @can_give(name) }
+  }
+}
+
+// Whether this failure can come into a tag from here: it counts as found, or a variable holds it.
+pub spec fn Scope.can_add(self, failure: Failure) -> Bool {
+  failure is :found(_) or any name: Text { holds(@stands_for(name), failure) }
+}
+
+// Whether each failure in the simplified expression was in the original, or can come from here.
+pub spec fn Scope.hides_nothing(self, simplified: Expr, original: Expr) -> Bool {
+  every failure: Failure {
+    if holds(simplified, failure) { holds(original, failure) or @can_add(failure) }
   }
 }
 

@@ -7,6 +7,7 @@ import json
 import ./filters { Filter }
 import ./logic { connect, negate }
 import ./meaning { World, field_meanings, filtered, meaning, operated, picked }
+import ./mistakes { hides_nothing }
 import ./names { mentions }
 import ./operators { Operator }
 import ./progress { is_finished }
@@ -22,6 +23,7 @@ pub fn simplify(expr: Expr, scope: Scope) -> Expr {
 
   claim if scope.settles(expr) { is_finished(result) }
   claim scope.can_give_all(result)
+  claim scope.hides_nothing(result, expr)
 
   match expr {
     :known(_) | :failure(_) => expr
@@ -55,6 +57,8 @@ fn simplify_items(items: [Expr], scope: Scope) -> List<Expr> {
   }
 
   claim every item in result { scope.can_give_all(item) }
+  claim result.size == items.size
+    and every at in 0..items.size { scope.hides_nothing(result[at], items[at]) }
 
   items.map(item => simplify(item, scope))
 }
@@ -72,6 +76,9 @@ fn simplify_fields(fields: Map<Text, Expr>, scope: Scope) -> Map<Text, Expr> {
   }
 
   claim every at in 0..result.size { scope.can_give_all(result.value_at(at)) }
+  claim result.size == fields.size and every at in 0..fields.size {
+    scope.hides_nothing(result.value_at(at), fields.value_at(at))
+  }
 
   var simplified = Map<Text, Expr>()
   for at in 0..fields.size {
@@ -103,6 +110,8 @@ fn apply_filter(filter: Filter, operand: Expr) -> Expr {
     if mentions(result, name) { mentions(operand, name) }
   }
 
+  claim hides_nothing(result, [operand])
+
   match operand {
     :known(value) => :known(filter.apply(value) catch misuse { return mistake(misuse.message) })
     :list(items) if filter == :size => :known(Value.of_int(items.size))
@@ -127,6 +136,8 @@ fn operate(operator: Operator, left: Expr, right: Expr) -> Expr {
     if mentions(result, name) { mentions(left, name) or mentions(right, name) }
   }
 
+  claim hides_nothing(result, [left, right])
+
   if (left.first_failure() else right.first_failure()) is some(failure) { return :failure(failure) }
   (:known(a), :known(b)) =
     (left, right) else return :operation(operator, Frozen.of(left), Frozen.of(right))
@@ -147,6 +158,8 @@ fn look_up(whole: Expr, key: Expr) -> Expr {
   claim every used: Text {
     if mentions(result, used) { mentions(whole, used) or mentions(key, used) }
   }
+
+  claim hides_nothing(result, [whole, key])
 
   if whole is :failure(_) { return whole }
   if key.first_failure() is some(failure) { return :failure(failure) }

@@ -7,6 +7,7 @@ part proofs/stage
 
 import ./logic { as_condition }
 import ./meaning { World, datum_of, given, meaning }
+import ./mistakes { block_holds, branch_holds, hides_nothing, holds, node_holds }
 import ./names { block_uses, body_uses, branch_uses, has_all, mentions, node_uses }
 import ./output {
   Attempt, Pass, attempt, chooses_in_order, chosen, followed, loop_output, node_output,
@@ -38,6 +39,13 @@ pub fn run(template: [Node], take values: Map<Text, Value>) -> List<Node> fails 
     }
   }
 
+  // A failure that wasn't in the template always counts as found.
+  claim if succeeds {
+    every failure: Failure {
+      if block_holds(result, failure) { failure is :found(_) or block_holds(template, failure) }
+    }
+  }
+
   var out = List<Node>()
   fill_block(edit out, template, Scope.new(values))
   out
@@ -50,6 +58,11 @@ fn fill_block(edit out: List<Node>, block: [Node], scope: Scope) fails Fault {
 
   claim if is_plain(old out) and scope.settles_block(block) { is_plain(out) }
   claim uses_no_more(out, old out, scope)
+  claim every failure: Failure {
+    if not scope.can_add(failure) and not block_holds(block, failure) {
+      if fails Fault(fault) { fault.failure != failure } else { keeps_out(out, old out, failure) }
+    }
+  }
 
   for at, node in block {
     // What's been added so far is the text of the nodes that are done.
@@ -69,6 +82,11 @@ fn fill_node(edit out: List<Node>, node: Node, scope: Scope) fails Fault {
 
   claim if is_plain(old out) and scope.settles_node(node) { is_plain(out) }
   claim uses_no_more(out, old out, scope)
+  claim every failure: Failure {
+    if not scope.can_add(failure) and not node_holds(node, failure) {
+      if fails Fault(fault) { fault.failure != failure } else { keeps_out(out, old out, failure) }
+    }
+  }
 
   match node {
     :text(text) => add_text(edit out, text)
@@ -88,6 +106,10 @@ fn add_node(edit out: List<Node>, take node: Node) {
     block_uses(out, name) == (block_uses(old out, name) or node_uses(node, name))
   }
 
+  claim every failure: Failure {
+    block_holds(out, failure) == (block_holds(old out, failure) or node_holds(node, failure))
+  }
+
   out.push(node)
 }
 
@@ -96,6 +118,9 @@ fn add_node(edit out: List<Node>, take node: Node) {
 fn fill_uncertain(block: [Node], scope: Scope) -> List<Node> {
   claim every later: World { output(result, later) == output(block, scope.world(later)) }
   claim uses_no_more(result, [], scope)
+  claim every failure: Failure {
+    if block_holds(result, failure) { block_holds(block, failure) or scope.can_add(failure) }
+  }
 
   var out = List<Node>()
   fill_block(edit out, block, scope) catch fault { return failing_block(fault) }
@@ -104,7 +129,10 @@ fn fill_uncertain(block: [Node], scope: Scope) -> List<Node> {
 
 fn failing_block(fault: Fault) -> List<Node> {
   claim every later: World { output(result, later) is none }
-  claim result.size == 1 and result[0] is :blank(blank) and blank.expr is :failure(_)
+  claim result.size == 1
+    and result[0] is :blank(blank)
+    and blank.expr is :failure(failure)
+    and failure == fault.failure
 
   [:blank(Located { expr: :failure(fault.failure), offset: fault.offset })]
 }
@@ -116,6 +144,11 @@ fn fill_blank(edit out: List<Node>, blank: Located, scope: Scope) {
 
   claim if is_plain(old out) and scope.settles(blank.expr) { is_plain(out) }
   claim uses_no_more(out, old out, scope)
+  claim every failure: Failure {
+    if not scope.can_add(failure) and not holds(blank.expr, failure) {
+      if fails Fault(fault) { fault.failure != failure } else { keeps_out(out, old out, failure) }
+    }
+  }
 
   expr = simplify(blank.expr, scope)
   if expr.first_failure() is some(failure) { fail Fault { offset: blank.offset, failure } }
@@ -134,6 +167,11 @@ fn fill_choice(edit out: List<Node>, choice: Choice, scope: Scope) {
 
   claim if is_plain(old out) and scope.settles_node(:choice(choice)) { is_plain(out) }
   claim uses_no_more(out, old out, scope)
+  claim every failure: Failure {
+    if not scope.can_add(failure) and not node_holds(:choice(choice), failure) {
+      if fails Fault(fault) { fault.failure != failure } else { keeps_out(out, old out, failure) }
+    }
+  }
 
   var undecided = List<Branch>()
   for at, branch in choice.branches {
@@ -142,6 +180,12 @@ fn fill_choice(edit out: List<Node>, choice: Choice, scope: Scope) {
     invariant every later: World {
       chosen(attempts(undecided, later), rest_of(choice, at, scope.world(later)))
         == rest_of(choice, 0, scope.world(later))
+    }
+
+    invariant every failure: Failure {
+      if any kept in undecided { branch_holds(kept, failure) } {
+        scope.can_add(failure) or node_holds(:choice(choice), failure)
+      }
     }
 
     proof next_branch(choice, at, scope)
@@ -181,6 +225,13 @@ fn end_choice(edit out: List<Node>, take undecided: List<Branch>, fallback: [Nod
   }
 
   claim if are_from(undecided, scope) { uses_no_more(out, old out, scope) }
+  claim every failure: Failure {
+    if not scope.can_add(failure)
+        and not block_holds(fallback, failure)
+        and not any branch in undecided { branch_holds(branch, failure) } {
+      if fails Fault(fault) { fault.failure != failure } else { keeps_out(out, old out, failure) }
+    }
+  }
 
   if undecided.is_empty() { return fill_block(edit out, fallback, scope) }
   add_node(edit out, :choice(Choice {
@@ -196,6 +247,11 @@ fn fill_loop(edit out: List<Node>, for_each: Loop, scope: Scope) {
 
   claim if is_plain(old out) and scope.settles_node(:for_each(for_each)) { is_plain(out) }
   claim uses_no_more(out, old out, scope)
+  claim every failure: Failure {
+    if not scope.can_add(failure) and not node_holds(:for_each(for_each), failure) {
+      if fails Fault(fault) { fault.failure != failure } else { keeps_out(out, old out, failure) }
+    }
+  }
 
   source = Located { expr: simplify(for_each.source.expr, scope), offset: for_each.source.offset }
   entries =
@@ -215,6 +271,12 @@ fn kept_loop(for_each: Loop, take source: Located, scope: Scope) -> Loop {
 
   claim every name: Text {
     if body_uses(result, name) { scope.can_give(name) }
+  }
+
+  claim every failure: Failure {
+    if block_holds(result.body, failure) {
+      block_holds(for_each.body, failure) or scope.can_add(failure)
+    }
   }
 
   var inner = copy scope
@@ -238,6 +300,14 @@ fn unroll(edit out: List<Node>, for_each: Loop, entries: [(Value, Expr)], scope:
 
   claim if every entry in entries { scope.can_give_all(entry.1) } {
     uses_no_more(out, old out, scope)
+  }
+
+  claim every failure: Failure {
+    if not scope.can_add(failure)
+        and not block_holds(for_each.body, failure)
+        and not any entry in entries { holds(entry.1, failure) } {
+      if fails Fault(fault) { fault.failure != failure } else { keeps_out(out, old out, failure) }
+    }
   }
 
   var inner = copy scope
@@ -282,6 +352,12 @@ fn entries_of(source: Located) -> List<(Value, Expr)>? fails Fault {
         if mentions(entry.1, name) { mentions(source.expr, name) }
       }
     }
+  }
+
+  claim if fails Fault(fault) {
+    fault.failure is :found(_) or holds(source.expr, fault.failure)
+  } else if succeeds and result is some(entries) {
+    every entry in entries { hides_nothing(entry.1, [source.expr]) }
   }
 
   offset = source.offset

@@ -2,6 +2,7 @@
 
 import ./filters { Filter }
 import ./meaning { World, field_meanings, has_mistake, meaning }
+import ./mistakes { block_holds, hides_nothing, holds }
 import ./names { block_uses, mentions }
 import ./operators { Operator }
 import ./output { adds_node, followed, output }
@@ -71,6 +72,10 @@ pub fn add_text(edit block: List<Node>, text: Str) {
     if block_uses(block, name) { block_uses(old block, name) }
   }
 
+  claim every failure: Failure {
+    if block_holds(block, failure) { block_holds(old block, failure) }
+  }
+
   if text.is_empty() { return }
   if edit block.last() is some(:text(last)) { last.add(text) } else { block.push(:text(text)) }
 }
@@ -86,6 +91,8 @@ pub fn list_of(take items: List<Expr>, origin: Origin? = none) -> Expr {
       any item in items { mentions(item, name) }
     }
   }
+
+  claim hides_nothing(result, items)
 
   var values = List<Value>()
   for item in items {
@@ -163,6 +170,7 @@ pub fn Expr.first_failure(self) -> Failure? {
   }
 
   claim if is_finished(self) and self is not :known(_) { result is not none }
+  claim if result is some(failure) { holds(self, failure) }
 
   if self is :failure(failure) { return failure }
   if self is not :list(_) | :record(_) { return none }

@@ -24,6 +24,11 @@ spec fn uses_no_more(after: [Node], before: [Node], scope: Scope) -> Bool {
   }
 }
 
+// Whether the failure wasn't added.
+spec fn keeps_out(after: [Node], before: [Node], failure: Failure) -> Bool {
+  if block_holds(after, failure) { block_holds(before, failure) }
+}
+
 // Whether each name in the branches came from the scope.
 spec fn are_from(branches: [Branch], scope: Scope) -> Bool {
   every branch in branches {
