@@ -1,7 +1,8 @@
 // Runs one stage: fills what's known into a tree, and returns the tree that remains.
 //
-// Each step claims the three things that `run` does: it adds the right text, it leaves only
-// text if it has all its values, and it adds no name that has a value.
+// Each step claims the four things that `run` does: it adds the right text, it leaves only
+// text if it has all its values, it adds no name that has a value, and it marks each new failure as
+// found.
 
 part proofs/stage
 
