@@ -36,6 +36,22 @@ test "a mistake's place is the start of the expression in the tag that uses it" 
   expect listed(template) == [(1, column, no_field("nmae"))]
 }
 
+test "each kind of mistake is listed, with the message of its fail" {
+  (body, column, message) = each(
+    (`{{ shop }}`, 16, "a blank can't show a record"),
+    (`{{ shop.name.p }}`, 16, "text has no fields or items"),
+    (`{{ shop[1] }}`, 16, "a field's name has to be text, not a number"),
+    (`{{ [new][1] }}`, 16, "the list has no item 1"),
+    (`{{ [new].p }}`, 16, "a list's index has to be a number, not text"),
+    (`{{ shop | upper }}`, 16, "`upper` doesn't work on a record"),
+    (`{{ shop < 1 }}`, 16, "can't compare a record with a number"),
+    (`{% for x in 1 %}{% endfor %}`, 25, "can't loop over a number"),
+  )
+  template = `{% if vip %}` + body + `{% endif %}`
+  expect listed(template) == [(1, column, message)]
+  expect fill(template, shop).template.contains("fail({json.quote(message)})")
+}
+
 test "the same message at the same place is listed once" {
   template = `{% for p in ps %}{% if vip %}{{ p.price }}{% endif %}{% endfor %}`
   expect listed(template, `{"ps": [{"price": 1}, {}, {}, {"price": null}]}`)
