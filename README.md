@@ -104,11 +104,14 @@ The proofs compare the code with a definition of filling all at once, which is i
 - **Text stays text.** The printer escapes a text so that its only tags are quoted openers such as `{{ "{{" }}`, and it doesn't end in a brace that could open one. If the real parser accepts a template that's just such text, it reads the same text back. So once `fill` has had every name that a template uses, any text that `render` makes of the remainder is the one that it makes of the template, whatever values come later.
 - **A value can't break out of its quotes.** The printer's writer of values writes a text as one JSON string. The parser's reader of strings gives back exactly that text and stops at its closing quote, whatever follows. That each place in a tag uses those two is only tested.
 - **The needed names are right.** `needs` and `:missing` list just the names that the remaining tree uses, and none that the call was given. If the template and the values can be read, and each name that it uses has a value, either call finishes the template or fails with `:cant_fill`.
+- **No new mistake is left in silence.** If the remaining tree has a `fail("…")` whose message no `fail("…")` in the template had, that message is in `mistakes`. And each message in `mistakes` is that of a `fail("…")` in the remaining tree.
+- **Three steps in sharing keep values apart.** However many values are shared, the place that's recorded for each holds one that was recognized as the same. Only equal texts are recognized as the same, or lists and records with the same origin. Each of the caller's lists and records takes a new number as its origin. That these steps add up to the same final text is only tested.
 
 ### Only tested
 - **That a remainder which still has blanks, conditions or loops is valid, and reads back as the tree that was printed.** That includes its operators, filters, parentheses and names, the values in its tags, those that are written once and shared, and the text in its blocks. It's the one link between stages that isn't proved. A `tested claim` on `fill` checks it on the tests' calls, or on a sample of them in the long tests.
+- The places and the order of `mistakes`, that each place has one entry for each of its messages, and that a `fail("…")` which was already in the template isn't listed.
 - That a template's tags, comments and dashes, and the JSON values, are read as this page says. The proofs start from what was read.
 - What each filter does to text, a number, `true`, `false` or `null`. The definition takes that from the code, so it's only proved to be the same in every stage.
 - That a remainder is as simple as it could be while names are missing, the order of `needs`, the failures' messages and places, and the limits.
 
-The tests compare the two calls with a separate, plain model. They try every kind of expression inside every other, and random templates that use every operator, filter and kind of value, with comments and dashes, split into stages in many ways. test/large.stet runs loops, tables and templates of 200,000 items, each in about a second or less.
+The tests compare the two calls with a separate, plain model. They try every kind of expression inside every other, and random templates that use every operator, filter and kind of value, with comments and dashes, split into stages in many ways. tests/mixups.tests tries to make sharing mix large values up, with hundreds of them, with texts that are nearly alike, and with values from the template and from each stage. test/large.stet runs loops, tables, templates and lists of mistakes of 200,000 items, and 70,000 shared values, each in about a second or less.
