@@ -9,8 +9,9 @@ None.
 3. A value that I haven't given yet is never taken to be empty or false.
 4. What I get back is always a valid template.
 5. The names that I'm told are needed are just those that the remainder uses. Giving them is enough to finish, and I'm never asked again for one that I gave.
-6. A loop's variable is never mixed up with another name.
+6. A loop's or a sum's variable is never mixed up with another name, and I'm never asked for it.
 7. If `fill` leaves a `fail("…")` that wasn't in the template that I gave it, it tells me so, and it tells me of no mistake that it didn't leave.
+8. Every amount is what I'd get on paper, to the last digit. Nothing is rounded unless I write `round`.
 
 Rule 1 has one exception: `fill` refuses a remainder that would nest too deep to be read back, to keep rule 4, though `render` may fill the same template at once.
 
@@ -32,7 +33,14 @@ Rule 1 has one exception: `fill` refuses a remainder that would nest too deep to
 - A name may be asked for though no value could make it fit, as in `{{ a < null }}`. The stage that gives it then fails.
 - A mistake inside a list or a record matters only if that part is used. Looping, indexing, testing and `size` don't use the other parts, but comparing does.
 - If a template has several mistakes, which one is reported can depend on the stages. Its line and column are in the template that the failing call was given.
-- Numbers are shown as they were written, and compared exactly, so `1.0 == 1`. An index, and an operand of `+` or `-`, has to be written without a fraction or an exponent.
+- A number that no arithmetic touches is shown as it was written. Numbers are compared exactly, so `1.0 == 1`. An index has to be written without a fraction or an exponent.
+- The limit of 36 digits counts the `0` before a point, so a number has at most 35 places. A zero with a large exponent, such as `0e99`, is plainly `0`, and fits.
+- The limit applies to each step, so `1e35 * 10 * 0` is a mistake, and so is a sum whose running total passes it. Stages never reorder or regroup arithmetic, and `0 * n` waits for `n`.
+- A filter that takes no arguments has no parentheses, so `a | html()` is a bad template.
+- A filter waits for its operand and all its arguments before it checks any, so `n | round(19)` asks for `n`, and then fails.
+- A sum over a known list, whose terms wait for a name, is left as `sum(term for term in [3.50, 2 * a, 1])`. The known terms before the first that waits are added up, and the rest stay in order. A known term that can't be added, such as text, makes it a mistake at once.
+- A sum's variable is renamed as a loop's is. In `needs` and `mistakes`, a sum's TERM comes before its SOURCE, as it's written.
+- A list's length never makes a remainder too deep, but a sum over a known list takes one level more than it did in the template.
 - Values of different kinds are never equal, and ordering them is a mistake. Text is ordered by code point, and its `size` counts code points.
 - A record is looped over in the order of its fields, but that order doesn't affect `==`.
 - Comparisons don't chain: `a < b < c` is refused.
