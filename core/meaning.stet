@@ -1,7 +1,10 @@
 // What an expression means when all of its values are given at once. Only claims use this module.
-// It takes what a filter does to a simple value from the code, and defines the rest for itself.
+// It takes from the code what a filter does to a simple value, and how an amount is written. It
+// defines the rest for itself.
 
 import json
+import ./amount { Amount }
+import ./exact { added, spelled, subtracted }
 import ./filters { Filter }
 import ./operators { Operator }
 import ./tree { Connective, Expr }
@@ -152,8 +155,9 @@ pub spec fn operated(operator: Operator, left: Datum, right: Datum) -> Datum {
     :at_least if order(left, right) is some(sign) => :simple(:bool(sign >= 0))
     :greater if order(left, right) is some(sign) => :simple(:bool(sign > 0))
     :is_in if is_inside(left, right) is some(found) => :simple(:bool(found))
-    :plus if integer(left) is some(a) and integer(right) is some(b) => counted(a + b)
-    :minus if integer(left) is some(a) and integer(right) is some(b) => counted(a - b)
+    :plus if amount_in(left) is some(a) and amount_in(right) is some(b) => written(added(a, b))
+    :minus if amount_in(left) is some(a) and amount_in(right) is some(b) =>
+      written(subtracted(a, b))
     else => :mistake
   }
 }
@@ -193,8 +197,16 @@ pub spec fn is_inside(part: Datum, container: Datum) -> Bool? {
   }
 }
 
-pub spec fn integer(datum: Datum) -> Int? {
-  if datum is :simple(:number(number)) { number.int() } else { none }
+pub spec fn amount_in(datum: Datum) -> Amount? {
+  if datum is :simple(:number(number)) { spelled(number.source) } else { none }
+}
+
+pub spec fn written(amount: Amount?) -> Datum {
+  if amount is some(fitting) and number_for(fitting) is some(number) {
+    :simple(:number(number))
+  } else {
+    :mistake
+  }
 }
 
 pub spec fn counted(count: Int) -> Datum {
@@ -210,7 +222,9 @@ pub spec fn filtered(filter: Filter, operand: Datum) -> Datum {
   }
 }
 
-// A spec function has to return, and the prover takes this to be none for a call that doesn't.
+// A spec function has to return, and the prover takes these to be none for a call that doesn't.
+pub fn number_for(amount: Amount) -> json.Number? { amount.number() }
+
 pub fn filter_answer(filter: Filter, value: Value) -> Value? {
   filter.apply(value) catch _ { none }
 }

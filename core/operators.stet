@@ -1,5 +1,6 @@
 // What each operator does to known values.
 
+import ./amount { Amount, max_digits }
 import ./meaning {
   are_alike, datum_of, field, finds_known_field, has_no_mistake, known_fields, operated,
 }
@@ -39,8 +40,8 @@ pub fn Operator.apply(self, left: Value, right: Value) -> Value fails Misuse {
     :at_least => :bool(compare(left, right) >= 0)
     :greater => :bool(compare(left, right) > 0)
     :is_in => :bool(contains(right, left))
-    :plus => fitted(whole_number(left).checked_add(whole_number(right)))
-    :minus => fitted(whole_number(left).checked_sub(whole_number(right)))
+    :plus => answer(operand(@sign, left).plus(operand(@sign, right)))
+    :minus => answer(operand(@sign, left).minus(operand(@sign, right)))
   }
 }
 
@@ -93,11 +94,14 @@ fn contains(whole: Value, part: Value) -> Bool {
   }
 }
 
-fn whole_number(value: Value) -> Int {
-  if value is :number(number) and number.int() is some(whole) { return whole }
-  fail Misuse { message: "+ and - only work on whole numbers that fit in 64 bits" }
+// `user` is how the operator or the filter that needs an amount is written, for a message.
+pub fn operand(user: Str, value: Value) -> Amount fails Misuse {
+  :number(number) = value else fail Misuse { message: "`{user}` doesn't work on {value.kind()}" }
+  Amount.read(number)
+    else fail Misuse { message: "`{user}` doesn't work on a number of over {max_digits} digits" }
 }
 
-fn fitted(answer: Int?) -> Value {
-  Value.of_int(answer else fail Misuse { message: "the result doesn't fit in 64 bits" })
+pub fn answer(amount: Amount?) -> Value fails Misuse {
+  fitting = amount else fail Misuse { message: "the result has over {max_digits} digits" }
+  :number(fitting.number())
 }

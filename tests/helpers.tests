@@ -20,3 +20,6 @@ pub fn complaint(template: Str, values: Str = `{}`) -> Text {
 
 // Returns a template that's just one blank.
 pub fn blank(expr: Str) -> Text { `{{ ` + expr + ` }}` }
+
+// Returns what an expression with no names shows.
+pub fn answer(expr: Str) -> Text { render(blank(expr), `{}`) }

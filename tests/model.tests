@@ -2,6 +2,7 @@
 // nothing of the package's.
 
 import json
+import ./paper { Figure }
 
 // :broken is what a mistake gives. It can sit in a list or a record without spoiling the rest.
 pub type Datum =
@@ -9,8 +10,8 @@ pub type Datum =
   | null
   | flag(Bool)
   | number(Int)
-  // A number that's written with a fraction or an exponent: how it's written, and its tenths.
-  | fraction(Text, Int)
+  // A number that isn't written as an Int is.
+  | written(Text)
   | text(Text)
   | list(List<Datum>)
   | record(List<(Text, Datum)>)
@@ -97,8 +98,7 @@ fn infix(left: Datum, sign: Str, right: Datum) -> Datum {
     (_, ">", _) => :flag(is_before(right, left) else return :broken)
     (_, "<=", _) => :flag(not (is_before(right, left) else return :broken))
     (_, ">=", _) => :flag(not (is_before(left, right) else return :broken))
-    (:number(a), "+", :number(b)) => :number(a + b)
-    (:number(a), "-", :number(b)) => :number(a - b)
+    (_, "+" | "-", _) => calculated(left, sign, right) else :broken
     (_, "in", :list(items)) => :flag(items.any(item => are_alike(item, left)))
     (:text(name), "in", :record(fields)) => :flag(fields.any(field => field.0 == name))
     (:text(piece), "in", :text(text)) => :flag(text.contains(piece))
@@ -106,21 +106,44 @@ fn infix(left: Datum, sign: Str, right: Datum) -> Datum {
   }
 }
 
-fn tenths(datum: Datum) -> Int? {
-  match datum {
-    :number(number) => number * 10
-    :fraction(_, count) => count
-    else => none
+fn calculated(left: Datum, sign: Str, right: Datum) -> Datum? {
+  (a, b) = (try operand(left), try operand(right))
+  outcome(if sign == "+" { a.plus(b) } else { a.minus(b) })
+}
+
+fn operand(datum: Datum) -> Figure? {
+  number = try figure(datum)
+  if number.fits() { number } else { none }
+}
+
+fn outcome(number: Figure) -> Datum? {
+  if number.fits() { Datum.of_number(number.plain()) } else { none }
+}
+
+pub fn Datum.of_number(source: Str) -> Datum {
+  if source.to_int() is some(whole) and "{whole}" == source {
+    :number(whole)
+  } else {
+    :written(source)
   }
+}
+
+fn figure(datum: Datum) -> Figure? {
+  if datum is :number(_) | :written(_) { Figure.read(datum_source(datum)) } else { none }
+}
+
+// Returns -1, 0 or 1 if both are numbers.
+fn order(left: Datum, right: Datum) -> Int? {
+  (try figure(left)).minus(try figure(right)).digits.sign()
 }
 
 fn is_before(left: Datum, right: Datum) -> Bool? {
   if (left, right) is (:text(a), :text(b)) { return a < b }
-  (try tenths(left)) < (try tenths(right))
+  (try order(left, right)) < 0
 }
 
 fn are_alike(left: Datum, right: Datum) -> Bool {
-  if tenths(left) is not none { return tenths(left) == tenths(right) }
+  if order(left, right) is some(sign) { return sign == 0 }
   if (left, right) is not (:list(_), :list(_)) | (:record(_), :record(_)) { return left == right }
 
   (these, those) = (entries(left) else [], entries(right) else [])
@@ -169,14 +192,15 @@ fn entries(datum: Datum) -> List<(Datum, Datum)>? {
 
 fn truth(datum: Datum) -> Bool? {
   if datum is :broken { return none }
-  tenths(datum) != 0 and datum is not :null | :flag(false) | :text("") | :list([]) | :record([])
+  order(datum, :number(0)) != 0
+    and datum is not :null | :flag(false) | :text("") | :list([]) | :record([])
 }
 
 fn shown(datum: Datum) -> Text? {
   match datum {
     :flag(flag) => "{flag}"
     :number(number) => "{number}"
-    :text(text) | :fraction(text, _) => text
+    :text(text) | :written(text) => text
     else => none
   }
 }
@@ -244,7 +268,7 @@ pub fn datum_source(datum: Datum) -> Text {
     :null => "null"
     :flag(flag) => "{flag}"
     :number(number) => "{number}"
-    :fraction(source, _) => source
+    :written(source) => source
     :text(text) => json.quote(text)
     :list(items) => "[{items.map(datum_source).join(",")}]"
     :record(fields) => braces(fields.map(((name, field)) => (name, datum_source(field))))

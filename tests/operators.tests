@@ -1,7 +1,5 @@
 import stagefill { fill, render }
-import ./helpers { blank, complaint, left }
-
-fn answer(expr: Str) -> Text { render(blank(expr), `{}`) }
+import ./helpers { answer, blank, complaint, left }
 
 test "whole numbers compare, add and subtract as they do in Stet" (a: i32, b: i32) {
   expect answer("{a} == {b}") == "{a == b}" and answer("{a} != {b}") == "{a != b}"
@@ -58,9 +56,8 @@ test "an operator refuses values that it doesn't work on" {
     "1 in 1",
     `1 in "1"`,
     `"a" + "b"`,
-    "1.5 + 1",
-    "9223372036854775807 + 1",
-    "-9223372036854775808 - 1",
+    `"1" + 1`,
+    "1 - null",
     `[fail("no")] == a`,
     `a + fail("no")`,
   )

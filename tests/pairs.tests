@@ -32,7 +32,7 @@ const few_values: List<Datum> = [
   :flag(true),
   :number(0),
   :number(1),
-  :fraction("1.0", 10),
+  :written("1.0"),
   :text(""),
   :text("a B&c"),
   :list([]),

@@ -19,11 +19,11 @@ const comment_texts: List<Text> = ["", `{{ a }}`, `{% endif %}`, `"`, `{#`, "-"]
 const gaps: List<Text> = ["", " ", "\n\t"]
 
 const fractions: List<Datum> = [
-  :fraction("1.0", 10),
-  :fraction("0.50", 5),
-  :fraction("-0.0", 0),
-  :fraction("2E+0", 20),
-  :fraction("-1e-1", -1),
+  :written("1.0"),
+  :written("0.50"),
+  :written("-0.0"),
+  :written("2E+0"),
+  :written("-1e-1"),
 ]
 
 // :number is a whole number, and :amount is any number.
@@ -209,16 +209,20 @@ fn operation_of(edit rng: Rng, kind: Kind, kinds: Kinds, depth: Int) -> Term {
       sign = pick(edit rng, ["and", "or"])
       :infix(any_term(edit rng, kinds, depth), sign, any_term(edit rng, kinds, depth))
     }
-    (:flag, 4) => infix_of(edit rng, other, pick(edit rng, ["==", "!="]), other, kinds, depth)
+    (:flag, 4) => {
+      right = pick(edit rng, [other, other, :null])
+      infix_of(edit rng, other, pick(edit rng, ["==", "!="]), right, kinds, depth)
+    }
     (:flag, 5) => infix_of(edit rng, other, "in", :list(other), kinds, depth)
     (:flag, 6) => infix_of(edit rng, :text, "in", sized_kind(edit rng, other), kinds, depth)
     (:flag, _) => {
       ordered = if other is :number | :amount | :text { other } else { :amount }
       infix_of(edit rng, ordered, pick(edit rng, ["<", "<=", ">", ">="]), ordered, kinds, depth)
     }
-    (:null | :amount, _) => term_of(edit rng, kind, kinds, 0)
+    (:null, _) | (:amount, 0..=2) => term_of(edit rng, kind, kinds, 0)
     (:number, 0..=2) => :piped(term_of(edit rng, sized_kind(edit rng, other), kinds, depth), "size")
-    (:number, _) => infix_of(edit rng, kind, pick(edit rng, ["+", "-"]), kind, kinds, depth)
+    (:number | :amount, _) =>
+      infix_of(edit rng, kind, pick(edit rng, ["+", "-"]), kind, kinds, depth)
     (:text, _) => {
       filter = pick(edit rng, ["html", "url", "upper", "lower"])
       :piped(term_of(edit rng, simple_kind(edit rng), kinds, depth), filter)

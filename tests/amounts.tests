@@ -1,0 +1,96 @@
+// Tries arithmetic on decimal numbers.
+
+import json
+import random { Rng }
+import stagefill { fill, render }
+import ./helpers { answer, blank, complaint, left, rendered }
+import ./model { Datum, Term, model_text, term_source }
+
+test "a result is exact, has the places of its operands, and is written plainly" {
+  (expr, expected) = each(
+    ("0.1 + 0.2", "0.3"),
+    ("9.90 + 4.5", "14.40"),
+    ("1e2 - 1", "99"),
+    ("1.50e1 + 0", "15.0"),
+    ("5E-3 - 1E+0", "-0.995"),
+    ("-0.50 + 0.5", "0.00"),
+    ("-0 - 0", "0"),
+    ("9223372036854775807 + 1", "9223372036854775808"),
+    ("-9223372036854775808 - 1", "-9223372036854775809"),
+    ("1e2", "1e2"),
+  )
+  expect answer(expr) == expected
+}
+
+test "a number may have 36 digits when it's written plainly" {
+  (zeros, nines) = ("0".repeat(34), "9".repeat(35))
+  expect answer("1e35 + 0") == "10{zeros}"
+  expect answer("1e-35 + 0") == "0.{zeros}1"
+  expect answer("-{nines}8 - 1") == "-{nines}9"
+  expect answer("1e35 - {nines}.9") == "0.1"
+  expect answer("0e999999999999999 + 1") == "1"
+  expect answer("0.{zeros}{zeros}7e69 + 1e{zeros}1") == "17"
+}
+
+test "an operand or a result with more is a mistake" {
+  (zeros, nines) = ("0".repeat(36), "9".repeat(36))
+  expr = each(
+    "1e36 + 0",
+    "1e36 - 1e36",
+    "1e-36 + 0",
+    "0e-36 + 0",
+    "1.{zeros} - 1",
+    "1e999999999999999 + 0",
+    "1e-999999999999999 + 0",
+    "{nines} + 1",
+    "-{nines} - 1",
+    "1e35 + 0.0",
+    "1e35 + 1e-35",
+    "{nines} + 1 - 1",
+  )
+  expect fill(blank(expr), `{}`) fails :cant_fill(_)
+}
+
+test "a mistake says what's wrong" {
+  (expr, message) = each(
+    (`"1" + 1`, "`+` doesn't work on text"),
+    ("0 - 1e36", "`-` doesn't work on a number of over 36 digits"),
+    ("9e35 + 1e35", "the result has over 36 digits"),
+  )
+  expect complaint(blank(expr)) == "line 1, column 4: {message}"
+}
+
+test "a result is an index only if it has no places" {
+  expect answer("[7, 8][1e0 + 0]") == "8"
+  expect fill(blank(each("[7, 8][1e0]", "[7, 8][0.5 + 0.5]")), `{}`) fails :cant_fill(_)
+}
+
+// Runs of nines and zeros make carries, and the sizes crowd around the limit.
+fn any_digits(edit rng: Rng) -> Text {
+  size = 1 + rng.below([3, 19, 37][rng.below(3)])
+  alphabet: Str = ["0123456789", "9", "0", "0459"][rng.below(4)]
+  List.filled_by(size, _ => "{Char(alphabet[rng.below(alphabet.size)])}").join("")
+}
+
+fn any_number(edit rng: Rng) -> Term {
+  var source = if rng.chance(0.3) { "-" } else { "" }
+  source.add(if rng.chance(0.3) { "0" } else { "{1 + rng.below(9)}{any_digits(edit rng)[1..]}" })
+  if rng.chance(0.6) { source.add(".{any_digits(edit rng)}") }
+  if rng.chance(0.3) {
+    source.add("{["e", "E", "e+", "e-"][rng.below(4)]}{rng.below(38)}")
+  }
+
+  :constant(Datum.of_number(source))
+}
+
+fn check_on_paper(term: Term) {
+  expect rendered(blank(term_source(term)), `{}`) == model_text([:blank(term)], Map())
+}
+
+test "numbers of every size give what they would on paper" (seed: u32) {
+  var rng = random.new(seed)
+  for _ in 0..20 {
+    (a, b) = (any_number(edit rng), any_number(edit rng))
+    for sign in ["+", "-"] { check_on_paper(:infix(a, sign, b)) }
+  }
+}

@@ -1,0 +1,35 @@
+// The model's arithmetic, on numbers of any size. It calls nothing of the package's.
+
+import big { Integer }
+
+// The number is `digits` with a point before the last `places` of them.
+pub data Figure { digits: Integer, places: Int }
+
+fn ten_to(power: Int) -> Integer { Integer.from_int(10).pow(power) }
+
+// Reads a JSON number, whose exponent has to be small.
+pub fn Figure.read(source: Str) -> Figure {
+  lowered = source.lower_ascii()
+  (mantissa, exponent) = lowered.cut('e')
+  (whole, fraction) = mantissa.cut('.')
+  digits = Integer.parse_decimal(whole + (fraction else "")) else panic("{source} isn't a number")
+  places = (fraction else "").size - ((exponent else "0").to_int() else panic("a bad exponent"))
+  Figure { digits: digits.mul(ten_to(max(-places, 0))), places: max(places, 0) }
+}
+
+pub fn Figure.plain(self) -> Text {
+  all = @digits.abs().decimal().pad_start(@places + 1, '0')
+  (whole, fraction) = (all[..all.size - @places], all[all.size - @places..])
+  "{if @digits.negative { "-" } else { "" }}{whole}{if @places > 0 { "." } else { "" }}{fraction}"
+}
+
+pub fn Figure.fits(self) -> Bool { @plain().bytes.count(byte => byte.is_digit()) <= 36 }
+
+pub fn Figure.plus(self, other: Figure) -> Figure {
+  if @places < other.places { return other.plus(self) }
+  Figure { digits: @digits.add(other.digits.mul(ten_to(@places - other.places))), places: @places }
+}
+
+pub fn Figure.minus(self, other: Figure) -> Figure {
+  @plus(Figure { digits: other.digits.neg(), places: other.places })
+}
