@@ -78,7 +78,7 @@ Expressions, from the tightest to the loosest:
 | `fail("why")` | A mistake with this message, if it's ever used. |
 | `a.field`, `a[key]` | A record's field, or a list's item. |
 | `a \| html`, `url`, `upper`, `lower`, `size` | Filters. **Nothing is escaped for HTML unless you write `\| html`.** |
-| `+`, `-` | Exact arithmetic on decimal numbers of up to 36 digits. |
+| `*`, then `+` and `-` | Exact arithmetic on decimal numbers of up to 36 digits. |
 | `==`, `!=`, `<`, `<=`, `>`, `>=`, `in` | Comparisons. `in` looks for a list's item, a record's field or a piece of text. |
 | `not`, then `and`, then `or` | Logic. The result is always `true` or `false`, so for a fallback write an `if`. |
 

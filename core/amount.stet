@@ -2,7 +2,7 @@
 // would have too many digits.
 
 import json
-import ./exact { added, spelled, subtracted }
+import ./exact { added, multiplied, spelled, subtracted }
 
 // How many digits a number may have when it's written plainly, counting a 0 before its point.
 pub const max_digits = 36
@@ -44,6 +44,12 @@ pub fn Amount.minus(self, other: Amount) -> Amount? {
   claim result == subtracted(self, other)
 
   @plus(Amount { units: -other.units, places: other.places })
+}
+
+pub fn Amount.times(self, other: Amount) -> Amount? {
+  claim result == multiplied(self, other)
+
+  fitted(try @units.checked_mul(other.units), @places + other.places)
 }
 
 pub fn Amount.read(number: json.Number) -> Amount? {

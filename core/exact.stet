@@ -28,6 +28,10 @@ pub spec fn subtracted(a: Amount, b: Amount) -> Amount? {
   within_limit(padded(a, places) - padded(b, places), places)
 }
 
+pub spec fn multiplied(a: Amount, b: Amount) -> Amount? {
+  within_limit(a.units * b.units, a.places + b.places)
+}
+
 // The amount that a JSON number spells.
 pub spec fn spelled(source: [u8]) -> Amount? {
   end = source.find_where(byte => byte is 'e' | 'E') else source.size

@@ -78,7 +78,7 @@ fn as_bool(expr: Expr) -> Expr {
 
   match expr {
     :negation(_) | :junction(_, _, _) => expr
-    :operation(operator, _, _) if operator.is_comparison => expr
+    :operation(operator, _, _) if operator.level == :comparison => expr
     else => negate(negate(expr))
   }
 }

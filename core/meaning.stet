@@ -4,7 +4,7 @@
 
 import json
 import ./amount { Amount }
-import ./exact { added, spelled, subtracted }
+import ./exact { added, multiplied, spelled, subtracted }
 import ./filters { Filter }
 import ./operators { Operator }
 import ./tree { Connective, Expr }
@@ -158,6 +158,8 @@ pub spec fn operated(operator: Operator, left: Datum, right: Datum) -> Datum {
     :plus if amount_in(left) is some(a) and amount_in(right) is some(b) => written(added(a, b))
     :minus if amount_in(left) is some(a) and amount_in(right) is some(b) =>
       written(subtracted(a, b))
+    :times if amount_in(left) is some(a) and amount_in(right) is some(b) =>
+      written(multiplied(a, b))
     else => :mistake
   }
 }

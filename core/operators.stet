@@ -6,17 +6,21 @@ import ./meaning {
 }
 import ./value { Value, compare_numbers }
 
+// How tightly an expression holds together, from the loosest to the tightest.
+pub type Level = either | both | negation | comparison | addition | product | filter | lookup
+
 // A sign comes before any other that it starts with, since the parser tries them in order.
-pub table Operator | sign: Str | is_comparison: Bool {
-  equal            | "=="      | true
-  not_equal        | "!="      | true
-  at_most          | "<="      | true
-  less             | "<"       | true
-  at_least         | ">="      | true
-  greater          | ">"       | true
-  is_in            | "in"      | true
-  plus             | "+"       | false
-  minus            | "-"       | false
+pub table Operator | sign: Str | level: Level {
+  equal            | "=="      | :comparison
+  not_equal        | "!="      | :comparison
+  at_most          | "<="      | :comparison
+  less             | "<"       | :comparison
+  at_least         | ">="      | :comparison
+  greater          | ">"       | :comparison
+  is_in            | "in"      | :comparison
+  plus             | "+"       | :addition
+  minus            | "-"       | :addition
+  times            | "*"       | :product
 }
 
 // An operation was given a value that it doesn't work on.
@@ -42,6 +46,7 @@ pub fn Operator.apply(self, left: Value, right: Value) -> Value fails Misuse {
     :is_in => :bool(contains(right, left))
     :plus => answer(operand(@sign, left).plus(operand(@sign, right)))
     :minus => answer(operand(@sign, left).minus(operand(@sign, right)))
+    :times => answer(operand(@sign, left).times(operand(@sign, right)))
   }
 }
 

@@ -2,7 +2,7 @@
 
 import scan { Scanner }
 import ./filters { Filter }
-import ./operators { Operator }
+import ./operators { Level, Operator }
 import ./strings { Quoted, eat_string, is_at_blank_end, is_at_lone_string, reads_lone_string }
 import ./tags { is_at_trimming_end }
 import ./tree { Expr, list_of, record_of }
@@ -71,23 +71,34 @@ fn parse_negation(edit input: Scanner) -> Expr {
 fn parse_comparison(edit input: Scanner) -> Expr {
   claim if succeeds { reads_lone_string(old input, input, result) }
 
-  left = parse_sum(edit input)
-  operator = eat_operator(edit input, is_comparison: true) else return left
-  :operation(operator, Frozen.of(left), Frozen.of(parse_sum(edit input)))
+  left = parse_addition(edit input)
+  operator = eat_operator(edit input, :comparison) else return left
+  :operation(operator, Frozen.of(left), Frozen.of(parse_addition(edit input)))
 }
 
-fn parse_sum(edit input: Scanner) -> Expr {
+fn parse_addition(edit input: Scanner) -> Expr {
+  claim if succeeds { reads_lone_string(old input, input, result) }
+
+  var left = parse_product(edit input)
+  while eat_operator(edit input, :addition) is some(operator) {
+    left = :operation(operator, Frozen.of(left), Frozen.of(parse_product(edit input)))
+  }
+
+  left
+}
+
+fn parse_product(edit input: Scanner) -> Expr {
   claim if succeeds { reads_lone_string(old input, input, result) }
 
   var left = parse_filters(edit input)
-  while eat_operator(edit input, is_comparison: false) is some(operator) {
+  while eat_operator(edit input, :product) is some(operator) {
     left = :operation(operator, Frozen.of(left), Frozen.of(parse_filters(edit input)))
   }
 
   left
 }
 
-fn eat_operator(edit input: Scanner, is_comparison: Bool) -> Operator? {
+fn eat_operator(edit input: Scanner, level: Level) -> Operator? {
   claim every string: Quoted {
     if is_at_blank_end(old input, string.after) {
       result is none and is_at_blank_end(input, string.after)
@@ -100,7 +111,7 @@ fn eat_operator(edit input: Scanner, is_comparison: Bool) -> Operator? {
       if is_at_blank_end(old input, string.after) { is_at_blank_end(input, string.after) }
     }
 
-    if operator.is_comparison != is_comparison { continue }
+    if operator.level != level { continue }
     if eat_sign(edit input, operator.sign) { return operator }
   }
 

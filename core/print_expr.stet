@@ -1,19 +1,17 @@
 // Writes an expression so that it reads back as the same tree.
 
 import json
+import ./operators { Level }
 import ./tree { Expr }
 import ./value { Value }
 import ./words { is_word }
-
-// How tightly an expression holds together, from the loosest to the tightest.
-type Level = either | both | negation | comparison | sum | filter | lookup
 
 fn level_of(expr: Expr) -> Level {
   match expr {
     :junction(:either, _, _) => :either
     :junction(:both, _, _) => :both
     :negation(_) => :negation
-    :operation(operator, _, _) => if operator.is_comparison { :comparison } else { :sum }
+    :operation(operator, _, _) => operator.level
     :filtered(_, _) => :filter
     :known(_) | :name(_) | :failure(_) | :list(_) | :record(_) | :lookup(_, _) => :lookup
   }
@@ -37,10 +35,11 @@ pub fn add_expr(edit out: Text, expr: Expr) {
     }
     :junction(:either, left, right) => add_infix(edit out, left, :either, "or", right, :both)
     :junction(:both, left, right) => add_infix(edit out, left, :both, "and", right, :negation)
-    :operation(operator, left, right) if operator.is_comparison =>
-      add_infix(edit out, left, :sum, operator.sign, right, :sum)
-    :operation(operator, left, right) =>
-      add_infix(edit out, left, :sum, operator.sign, right, :filter)
+    :operation(operator, left, right) => match operator.level {
+      :comparison => add_infix(edit out, left, :addition, operator.sign, right, :addition)
+      :addition => add_infix(edit out, left, :addition, operator.sign, right, :product)
+      else => add_infix(edit out, left, :product, operator.sign, right, :filter)
+    }
     :filtered(filter, operand) => {
       add_operand(edit out, operand, :filter)
       out.add(" | {filter.name}")

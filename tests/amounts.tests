@@ -10,6 +10,11 @@ test "a result is exact, has the places of its operands, and is written plainly"
   (expr, expected) = each(
     ("0.1 + 0.2", "0.3"),
     ("9.90 + 4.5", "14.40"),
+    ("2 + 9.90 * 3", "31.70"),
+    ("1.5 * 1.50", "2.250"),
+    ("-1.5 * 0", "0.0"),
+    ("-2*-3-1", "5"),
+    (`2 * "abc" | size`, "6"),
     ("1e2 - 1", "99"),
     ("1.50e1 + 0", "15.0"),
     ("5E-3 - 1E+0", "-0.995"),
@@ -40,6 +45,11 @@ test "an operand or a result with more is a mistake" {
     "1e-36 + 0",
     "0e-36 + 0",
     "1.{zeros} - 1",
+    "1e18 * 1e18",
+    "1e35 * 1e35",
+    "1e-18 * 1e-18",
+    "1e35 * 10 * 0",
+    "1e999999999999999 * 0",
     "1e999999999999999 + 0",
     "1e-999999999999999 + 0",
     "{nines} + 1",
@@ -63,6 +73,23 @@ test "a mistake says what's wrong" {
 test "a result is an index only if it has no places" {
   expect answer("[7, 8][1e0 + 0]") == "8"
   expect fill(blank(each("[7, 8][1e0]", "[7, 8][0.5 + 0.5]")), `{}`) fails :cant_fill(_)
+}
+
+test "a product with 0 still waits for the other operand's places" {
+  first = fill(`{{ 0 * n }}`, `{}`)
+  expect first.needs == ["n"]
+  expect render(first.template, `{"n": 1.50}`) == "0.00"
+}
+
+test "the remainder keeps the order of its arithmetic" {
+  expr =
+    each("a * (b * c)", "(a + b) * c", "a - b * c", "(a * b) | size", "a * b | size", "a * 2 * 3")
+  expect left(blank(expr)) == blank(expr)
+  expect left(blank("(a * b) * c + (d * e)")) == blank("a * b * c + d * e")
+}
+
+test "there's no division, and no power" {
+  expect fill(blank(each("4 / 2", "2 ** 2", "2 *", "* 2")), `{}`) fails :bad_template(_)
 }
 
 // Runs of nines and zeros make carries, and the sizes crowd around the limit.
@@ -91,6 +118,6 @@ test "numbers of every size give what they would on paper" (seed: u32) {
   var rng = random.new(seed)
   for _ in 0..20 {
     (a, b) = (any_number(edit rng), any_number(edit rng))
-    for sign in ["+", "-"] { check_on_paper(:infix(a, sign, b)) }
+    for sign in ["+", "-", "*"] { check_on_paper(:infix(a, sign, b)) }
   }
 }

@@ -98,7 +98,7 @@ fn infix(left: Datum, sign: Str, right: Datum) -> Datum {
     (_, ">", _) => :flag(is_before(right, left) else return :broken)
     (_, "<=", _) => :flag(not (is_before(right, left) else return :broken))
     (_, ">=", _) => :flag(not (is_before(left, right) else return :broken))
-    (_, "+" | "-", _) => calculated(left, sign, right) else :broken
+    (_, "+" | "-" | "*", _) => calculated(left, sign, right) else :broken
     (_, "in", :list(items)) => :flag(items.any(item => are_alike(item, left)))
     (:text(name), "in", :record(fields)) => :flag(fields.any(field => field.0 == name))
     (:text(piece), "in", :text(text)) => :flag(text.contains(piece))
@@ -108,7 +108,7 @@ fn infix(left: Datum, sign: Str, right: Datum) -> Datum {
 
 fn calculated(left: Datum, sign: Str, right: Datum) -> Datum? {
   (a, b) = (try operand(left), try operand(right))
-  outcome(if sign == "+" { a.plus(b) } else { a.minus(b) })
+  outcome(if sign == "+" { a.plus(b) } else if sign == "-" { a.minus(b) } else { a.times(b) })
 }
 
 fn operand(datum: Datum) -> Figure? {

@@ -33,3 +33,7 @@ pub fn Figure.plus(self, other: Figure) -> Figure {
 pub fn Figure.minus(self, other: Figure) -> Figure {
   @plus(Figure { digits: other.digits.neg(), places: other.places })
 }
+
+pub fn Figure.times(self, other: Figure) -> Figure {
+  Figure { digits: @digits.mul(other.digits), places: @places + other.places }
+}

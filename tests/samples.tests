@@ -222,7 +222,7 @@ fn operation_of(edit rng: Rng, kind: Kind, kinds: Kinds, depth: Int) -> Term {
     (:null, _) | (:amount, 0..=2) => term_of(edit rng, kind, kinds, 0)
     (:number, 0..=2) => :piped(term_of(edit rng, sized_kind(edit rng, other), kinds, depth), "size")
     (:number | :amount, _) =>
-      infix_of(edit rng, kind, pick(edit rng, ["+", "-"]), kind, kinds, depth)
+      infix_of(edit rng, kind, pick(edit rng, ["+", "-", "*"]), kind, kinds, depth)
     (:text, _) => {
       filter = pick(edit rng, ["html", "url", "upper", "lower"])
       :piped(term_of(edit rng, simple_kind(edit rng), kinds, depth), filter)
