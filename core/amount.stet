@@ -2,7 +2,7 @@
 // would have too many digits.
 
 import json
-import ./exact { added, multiplied, spelled, subtracted }
+import ./exact { added, multiplied, rounded, spelled, subtracted }
 
 // How many digits a number may have when it's written plainly, counting a 0 before its point.
 pub const max_digits = 36
@@ -50,6 +50,15 @@ pub fn Amount.times(self, other: Amount) -> Amount? {
   claim result == multiplied(self, other)
 
   fitted(try @units.checked_mul(other.units), @places + other.places)
+}
+
+// A tie goes away from zero.
+pub fn Amount.round(self, places: Size) -> Amount? {
+  claim result == rounded(self, places)
+
+  if places >= @places { return fitted(try shifted(@units, places - @places), places) }
+  step = shifted(1, @places - places) else panic("an amount has too few places to overflow")
+  fitted(try @units.div_round(step, :half_up), places)
 }
 
 pub fn Amount.read(number: json.Number) -> Amount? {

@@ -32,6 +32,14 @@ pub spec fn multiplied(a: Amount, b: Amount) -> Amount? {
   within_limit(a.units * b.units, a.places + b.places)
 }
 
+// Digits are dropped after adding half of the last place that's kept, whatever the sign.
+pub spec fn rounded(amount: Amount, places: Int) -> Amount? {
+  if places >= amount.places { return within_limit(padded(amount, places), places) }
+  step = pow10(amount.places - places)
+  size = (2 * max(amount.units, -amount.units) + step) / (2 * step)
+  within_limit(if amount.units < 0 { -size } else { size }, places)
+}
+
 // The amount that a JSON number spells.
 pub spec fn spelled(source: [u8]) -> Amount? {
   end = source.find_where(byte => byte is 'e' | 'E') else source.size

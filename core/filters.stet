@@ -1,18 +1,42 @@
 // What each filter does to a known value.
 
 import unicode
-import ./operators { Misuse }
+import ./operators { Misuse, answer, operand }
 import ./value { Value }
 
-pub type Filter = html | url | upper | lower | size
+const max_rounded_places = 18
 
-pub fn Filter.apply(self, value: Value) -> Value fails Misuse {
+pub table Filter | argument_count: Size {
+  html           | 0
+  url            | 0
+  upper          | 0
+  lower          | 0
+  size           | 0
+  round          | 1
+}
+
+pub fn Filter.apply(self, value: Value, arguments: [Value] = []) -> Value fails Misuse {
+  require arguments.size == @argument_count
+
   match self {
     :html => Value.of_text(escape_html(@text_of(value)))
     :url => Value.of_text(@text_of(value).percent_encode())
     :upper => Value.of_text(unicode.upper(@text_of(value)))
     :lower => Value.of_text(unicode.lower(@text_of(value)))
     :size => Value.of_int(size_of(value) else fail @refusal(value))
+    :round => answer(operand(@name, value).round(places_in(arguments[0])))
+  }
+}
+
+fn places_in(argument: Value) -> Size {
+  if argument is :number(number)
+      and number.int() is some(count)
+      and 0 <= count <= max_rounded_places {
+    return count
+  }
+
+  fail Misuse {
+    message: "`round` takes 0 to {max_rounded_places} places, with no fraction or exponent",
   }
 }
 

@@ -1,10 +1,10 @@
 // What an expression means when all of its values are given at once. Only claims use this module.
-// It takes from the code what a filter does to a simple value, and how an amount is written. It
-// defines the rest for itself.
+// It takes from the code what a filter other than `round` does to a simple value, and how an amount
+// is written. It defines the rest for itself.
 
 import json
 import ./amount { Amount }
-import ./exact { added, multiplied, spelled, subtracted }
+import ./exact { added, multiplied, rounded, spelled, subtracted }
 import ./filters { Filter }
 import ./operators { Operator }
 import ./tree { Connective, Expr }
@@ -80,7 +80,8 @@ pub spec fn meaning(expr: Expr, world: World) -> Datum {
       flag(joined(connective, truth(meaning(left, world)), truth(meaning(right, world))))
     :operation(operator, left, right) =>
       operated(operator, meaning(left, world), meaning(right, world))
-    :filtered(filter, operand) => filtered(filter, meaning(operand, world))
+    :filtered(filter, operand, arguments) =>
+      filtered(filter, meaning(operand, world), arguments.map(argument => meaning(argument, world)))
   }
 }
 
@@ -215,11 +216,14 @@ pub spec fn counted(count: Int) -> Datum {
   if Int.min_value() <= count <= Int.max_value() { :simple(Value.of_int(count)) } else { :mistake }
 }
 
-pub spec fn filtered(filter: Filter, operand: Datum) -> Datum {
-  match operand {
-    :simple(value) if filter_answer(filter, value) is some(answer) => datum_of(answer)
-    :list(items) if filter == :size => counted(items.size)
-    :record(fields) if filter == :size => counted(fields.size)
+pub spec fn filtered(filter: Filter, operand: Datum, arguments: [Datum]) -> Datum {
+  match (filter, operand, arguments) {
+    (_, :simple(value), []) if filter_answer(filter, value) is some(answer) => datum_of(answer)
+    (:size, :list(items), []) => counted(items.size)
+    (:size, :record(fields), []) => counted(fields.size)
+    (:round, _, [:simple(:number(count))])
+      if amount_in(operand) is some(amount) and count.int() is some(places) and 0 <= places <= 18 =>
+        written(rounded(amount, places))
     else => :mistake
   }
 }

@@ -100,7 +100,9 @@ pub spec fn holds(expr: Expr, failure: Failure) -> Bool {
     :failure(held) => held == failure
     :list(items) => any item in items { holds(item, failure) }
     :record(fields) => any at in 0..fields.size { holds(fields.entry_list()[at].value, failure) }
-    :negation(operand) | :filtered(_, operand) => holds(operand, failure)
+    :negation(operand) => holds(operand, failure)
+    :filtered(_, operand, arguments) => holds(operand, failure)
+      or any argument in arguments { holds(argument, failure) }
     :lookup(left, right) | :junction(_, left, right) | :operation(_, left, right) =>
       holds(left, failure) or holds(right, failure)
   }

@@ -89,7 +89,9 @@ pub spec fn mentions(expr: Expr, name: [u8]) -> Bool {
     :name(used) => used == name
     :list(items) => any item in items { mentions(item, name) }
     :record(fields) => any at in 0..fields.size { mentions(fields.entry_list()[at].value, name) }
-    :negation(operand) | :filtered(_, operand) => mentions(operand, name)
+    :negation(operand) => mentions(operand, name)
+    :filtered(_, operand, arguments) => mentions(operand, name)
+      or any argument in arguments { mentions(argument, name) }
     :lookup(left, right) | :junction(_, left, right) | :operation(_, left, right) =>
       mentions(left, name) or mentions(right, name)
   }

@@ -141,10 +141,21 @@ fn parse_filters(edit input: Scanner) -> Expr {
       "expected a filter: {Filter.all.map(each => each.name).join(", ")}",
     )
 
-    expr = :filtered(filter, Frozen.of(expr))
+    expr = :filtered(filter, Frozen.of(expr), Frozen.of(parse_arguments(edit input, filter, start)))
   }
 
   expr
+}
+
+// The filter's name is at `start`. One that takes no arguments has no parentheses either.
+fn parse_arguments(edit input: Scanner, filter: Filter, start: Size) -> List<Expr> {
+  has_parentheses = input.eat_token("(")
+  arguments: List<Expr> = if has_parentheses { parse_items(edit input, ")") } else { [] }
+  count = filter.argument_count
+  if arguments.size == count and has_parentheses == (count > 0) { return arguments }
+
+  wanted = if count == 0 { "no parentheses" } else { count.with_noun("argument", "arguments") }
+  fail input.error_at(start, "`{filter.name}` takes {wanted}")
 }
 
 fn parse_lookups(edit input: Scanner) -> Expr {
@@ -197,13 +208,17 @@ fn parse_until(edit input: Scanner, closing: Str) -> Expr {
 
 fn parse_list(edit input: Scanner) -> Expr {
   origin = Origin.template(input.offset())
+  list_of(parse_items(edit input, "]"), origin)
+}
+
+fn parse_items(edit input: Scanner, closing: Str) -> List<Expr> {
   var items = List<Expr>()
-  while not input.eat_token("]") {
+  while not input.eat_token(closing) {
     if not items.is_empty() { input.expect_token(",") }
     items.push(parse_nested(edit input))
   }
 
-  list_of(items, origin)
+  items
 }
 
 fn parse_record(edit input: Scanner) -> Expr {

@@ -12,7 +12,7 @@ fn level_of(expr: Expr) -> Level {
     :junction(:both, _, _) => :both
     :negation(_) => :negation
     :operation(operator, _, _) => operator.level
-    :filtered(_, _) => :filter
+    :filtered(_, _, _) => :filter
     :known(_) | :name(_) | :failure(_) | :list(_) | :record(_) | :lookup(_, _) => :lookup
   }
 }
@@ -40,9 +40,15 @@ pub fn add_expr(edit out: Text, expr: Expr) {
       :addition => add_infix(edit out, left, :addition, operator.sign, right, :product)
       else => add_infix(edit out, left, :product, operator.sign, right, :filter)
     }
-    :filtered(filter, operand) => {
+    :filtered(filter, operand, arguments) => {
       add_operand(edit out, operand, :filter)
       out.add(" | {filter.name}")
+      for at, argument in arguments {
+        out.add(if at == 0 { "(" } else { ", " })
+        add_expr(edit out, argument)
+      }
+
+      if not arguments.is_empty() { out.add(")") }
     }
   }
 }

@@ -12,7 +12,7 @@ import ./names { mentions }
 import ./operators { Operator }
 import ./progress { is_finished }
 import ./scope { Scope }
-import ./tree { Expr, list_of, record_of }
+import ./tree { Expr, first_failure_in, known_values, list_of, record_of }
 import ./value { Value }
 
 pub fn simplify(expr: Expr, scope: Scope) -> Expr {
@@ -40,7 +40,8 @@ pub fn simplify(expr: Expr, scope: Scope) -> Expr {
     }
     :operation(operator, left, right) =>
       operate(operator, simplify(left, scope), simplify(right, scope))
-    :filtered(filter, operand) => apply_filter(filter, simplify(operand, scope))
+    :filtered(filter, operand, arguments) =>
+      apply_filter(filter, simplify(operand, scope), simplify_items(arguments, scope))
   }
 }
 
@@ -99,25 +100,38 @@ fn simplify_fields(fields: Map<Text, Expr>, scope: Scope) -> Map<Text, Expr> {
   simplified
 }
 
-fn apply_filter(filter: Filter, operand: Expr) -> Expr {
-  claim if result is :known(_) { operand is :known(_) | :list(_) | :record(_) }
+fn apply_filter(filter: Filter, operand: Expr, take arguments: List<Expr>) -> Expr {
+  claim if result is :known(_) {
+    operand is :known(_) | :list(_) | :record(_) and every each in arguments { each is :known(_) }
+  }
+
   claim every later: World {
-    identical(meaning(result, later), filtered(filter, meaning(operand, later)))
+    identical(
+      meaning(result, later),
+      filtered(filter, meaning(operand, later), arguments.map(each => meaning(each, later))),
+    )
   }
 
-  claim if is_finished(operand) { is_finished(result) }
+  claim if is_finished(operand) and every each in arguments { is_finished(each) } {
+    is_finished(result)
+  }
+
   claim every name: Text {
-    if mentions(result, name) { mentions(operand, name) }
+    if mentions(result, name) {
+      mentions(operand, name) or any each in arguments { mentions(each, name) }
+    }
   }
 
-  claim hides_nothing(result, [operand])
+  claim hides_nothing(result, [operand] + arguments)
 
   match operand {
-    :known(value) => :known(filter.apply(value) catch misuse { return mistake(misuse.message) })
-    :list(items) if filter == :size => :known(Value.of_int(items.size))
-    :record(fields) if filter == :size => :known(Value.of_int(fields.size))
-    _ if operand.first_failure() is some(failure) => :failure(failure)
-    else => :filtered(filter, Frozen.of(operand))
+    :known(value) if known_values(arguments) is some(values) =>
+      :known(filter.apply(value, values) catch misuse { return mistake(misuse.message) })
+    :list(items) if filter == :size and arguments.is_empty() => :known(Value.of_int(items.size))
+    :record(fields) if filter == :size and arguments.is_empty() => :known(Value.of_int(fields.size))
+    _ if (operand.first_failure() else first_failure_in(arguments)) is some(failure) =>
+      :failure(failure)
+    else => :filtered(filter, Frozen.of(operand), Frozen.of(arguments))
   }
 }
 

@@ -23,7 +23,8 @@ pub type Expr =
   | negation(Frozen<Expr>)
   | junction(Connective, Frozen<Expr>, Frozen<Expr>)
   | operation(Operator, Frozen<Expr>, Frozen<Expr>)
-  | filtered(Filter, Frozen<Expr>)
+  // The filter's operand, and its arguments.
+  | filtered(Filter, Frozen<Expr>, Frozen<List<Expr>>)
 
 // Each case holds the failure's message.
 pub type Failure =
@@ -94,13 +95,19 @@ pub fn list_of(take items: List<Expr>, origin: Origin? = none) -> Expr {
 
   claim hides_nothing(result, items)
 
+  values = known_values(items) else return :list(Frozen.of(items))
+  :known(:list(Frozen.of(values), origin))
+}
+
+// Returns none unless every item is known.
+pub fn known_values(items: [Expr]) -> List<Value>? {
   var values = List<Value>()
   for item in items {
-    :known(value) = item else return :list(Frozen.of(items))
+    :known(value) = item else return none
     values.push(value)
   }
 
-  :known(:list(Frozen.of(values), origin))
+  values
 }
 
 pub fn record_of(take fields: Map<Text, Expr>, origin: Origin? = none) -> Expr {
@@ -126,7 +133,8 @@ pub fn Expr.parts(self) -> List<Expr> {
     :known(_) | :name(_) | :failure(_) => []
     :list(items) => items.value
     :record(fields) => fields.values()
-    :negation(operand) | :filtered(_, operand) => [operand.value]
+    :negation(operand) => [operand.value]
+    :filtered(_, operand, arguments) => [operand.value] + arguments.value
     :lookup(left, right) | :junction(_, left, right) | :operation(_, left, right) => [
       left.value,
       right.value,
@@ -147,7 +155,8 @@ pub fn Expr.map_parts(self, change: fn(Expr) -> Expr) -> Expr {
       :junction(connective, Frozen.of(change(left)), Frozen.of(change(right)))
     :operation(operator, left, right) =>
       :operation(operator, Frozen.of(change(left)), Frozen.of(change(right)))
-    :filtered(filter, operand) => :filtered(filter, Frozen.of(change(operand)))
+    :filtered(filter, operand, arguments) =>
+      :filtered(filter, Frozen.of(change(operand)), Frozen.of(arguments.map(each => change(each))))
   }
 }
 
@@ -174,7 +183,19 @@ pub fn Expr.first_failure(self) -> Failure? {
 
   if self is :failure(failure) { return failure }
   if self is not :list(_) | :record(_) { return none }
-  for part in @parts() {
+  first_failure_in(@parts())
+}
+
+pub fn first_failure_in(parts: [Expr]) -> Failure? {
+  claim if result is some(failure) {
+    any part in parts {
+      holds(part, failure) and every later: World { has_mistake(meaning(part, later)) }
+    }
+  }
+
+  claim if any part in parts { is_finished(part) and part is not :known(_) } { result is not none }
+
+  for part in parts {
     // allow(may-not-terminate): each call is on a part of the expression.
     if part.first_failure() is some(failure) { return failure }
   }
@@ -229,8 +250,10 @@ spec fn is_same_expr(one: Expr, other: Expr) -> Bool {
       a == b and is_same_expr(a_left, b_left) and is_same_expr(a_right, b_right)
     (:operation(a, a_left, a_right), :operation(b, b_left, b_right)) =>
       a == b and is_same_expr(a_left, b_left) and is_same_expr(a_right, b_right)
-    (:filtered(a, a_operand), :filtered(b, b_operand)) =>
-      a == b and is_same_expr(a_operand, b_operand)
+    (:filtered(a, a_operand, a_arguments), :filtered(b, b_operand, b_arguments)) => a == b
+      and is_same_expr(a_operand, b_operand)
+      and a_arguments.size == b_arguments.size
+      and every at in 0..a_arguments.size { is_same_expr(a_arguments[at], b_arguments[at]) }
     else => identical(one, other)
   }
 }

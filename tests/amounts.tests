@@ -65,6 +65,8 @@ test "a mistake says what's wrong" {
   (expr, message) = each(
     (`"1" + 1`, "`+` doesn't work on text"),
     ("0 - 1e36", "`-` doesn't work on a number of over 36 digits"),
+    ("[] | round(0)", "`round` doesn't work on a list"),
+    ("1 | round(19)", "`round` takes 0 to 18 places, with no fraction or exponent"),
     ("9e35 + 1e35", "the result has over 36 digits"),
   )
   expect complaint(blank(expr)) == "line 1, column 4: {message}"
@@ -90,6 +92,57 @@ test "the remainder keeps the order of its arithmetic" {
 
 test "there's no division, and no power" {
   expect fill(blank(each("4 / 2", "2 ** 2", "2 *", "* 2")), `{}`) fails :bad_template(_)
+}
+
+test "round pads with zeros, and a tie goes away from zero" {
+  (expr, expected) = each(
+    ("1.005 | round(2)", "1.01"),
+    ("1.00499 | round(2)", "1.00"),
+    ("-2.5 | round(0)", "-3"),
+    ("9.9 | round(2)", "9.90"),
+    ("-0.004 | round(2)", "0.00"),
+    ("999.995 | round(2)", "1000.00"),
+    ("9.90 * 2.6 | round(0)", "29.70"),
+    ("(9.90 * 2.6) | round(0)", "26"),
+    ("1e17 | round (20 - 2)", "1{"0".repeat(17)}.{"0".repeat(18)}"),
+    ("9.{"9".repeat(35)} | round(0)", "10"),
+  )
+  expect answer(expr) == expected
+}
+
+test "round refuses an operand, an argument or a result that doesn't fit" {
+  expr = each(
+    "1e35 | round(1)",
+    "1e-36 | round(2)",
+    `"1" | round(2)`,
+    "1 | round(19)",
+    "1 | round(-1)",
+    "1 | round(1.0)",
+    "1 | round(1e0)",
+    `1 | round("1")`,
+    `n | round(fail("no"))`,
+    `fail("no") | round(n)`,
+  )
+  expect fill(blank(expr), `{}`) fails :cant_fill(_)
+}
+
+test "an argument may come in any stage" {
+  template = `{{ n | round(style.places) }}`
+  expect fill(template, `{}`).needs == ["n", "style"]
+  expect left(template, `{"n": 1.25}`) == `{{ 1.25 | round(style.places) }}`
+  expect left(template, `{"style": {"places": 1}}`) == `{{ n | round(1) }}`
+}
+
+test "the wrong count of arguments is a bad template" {
+  (expr, message) = each(
+    ("1 | round", "`round` takes 1 argument"),
+    ("1 | round()", "`round` takes 1 argument"),
+    ("1 | round(1, 2)", "`round` takes 1 argument"),
+    ("1 | html(1)", "`html` takes no parentheses"),
+    ("1 | html()", "`html` takes no parentheses"),
+  )
+  expect fill(blank(expr), `{}`) fails :bad_template(_)
+  expect complaint(blank(expr)) == "line 1, column 8: {message}"
 }
 
 // Runs of nines and zeros make carries, and the sizes crowd around the limit.
@@ -119,5 +172,6 @@ test "numbers of every size give what they would on paper" (seed: u32) {
   for _ in 0..20 {
     (a, b) = (any_number(edit rng), any_number(edit rng))
     for sign in ["+", "-", "*"] { check_on_paper(:infix(a, sign, b)) }
+    check_on_paper(:piped(a, "round", [:constant(:number(rng.below(20)))]))
   }
 }

@@ -24,7 +24,7 @@ pub type Term =
   | index(Term, Term)
   | negated(Term)
   | infix(Term, Text, Term)
-  | piped(Term, Text)
+  | piped(Term, Text, List<Term>)
 
 pub type Part =
   | text(Text)
@@ -78,7 +78,10 @@ fn evaluate(term: Term, bindings: Bindings) -> Datum {
     }
     :negated(operand) => :flag(not (truth(evaluate(operand, bindings)) else return :broken))
     :infix(left, sign, right) => infix(evaluate(left, bindings), sign, evaluate(right, bindings))
-    :piped(operand, filter) => piped(evaluate(operand, bindings), filter) else :broken
+    :piped(operand, filter, arguments) => {
+      given = arguments.map(argument => evaluate(argument, bindings))
+      piped(evaluate(operand, bindings), filter, given) else :broken
+    }
   }
 }
 
@@ -152,7 +155,7 @@ fn are_alike(left: Datum, right: Datum) -> Bool {
 }
 
 // The only letter outside ASCII that the samples use is é.
-fn piped(datum: Datum, filter: Str) -> Datum? {
+fn piped(datum: Datum, filter: Str, arguments: [Datum]) -> Datum? {
   match (filter, datum) {
     ("size", :text(text)) => :number(text.char_count())
     ("size", _) => :number((try entries(datum)).size)
@@ -160,8 +163,13 @@ fn piped(datum: Datum, filter: Str) -> Datum? {
     ("lower", _) => :text((try shown(datum)).lower_ascii().replace("É", "é"))
     ("html", _) => :text((try shown(datum)).char_list().map(char => in_html(char)).join(""))
     ("url", _) => :text((try shown(datum)).bytes.map(byte => in_url(byte)).join(""))
+    ("round", _) => outcome((try operand(datum)).round(try places_in(arguments[0])))
     else => panic("the model has no filter named {filter}")
   }
+}
+
+fn places_in(datum: Datum) -> Int? {
+  if datum is :number(places) and 0 <= places <= 18 { places } else { none }
 }
 
 table in_html(char: Char) -> Text {
@@ -257,7 +265,9 @@ pub fn term_source(term: Term) -> Text {
     :index(whole, key) => "{term_source(whole)}[{term_source(key)}]"
     :negated(operand) => "(not {term_source(operand)})"
     :infix(left, sign, right) => "({term_source(left)} {sign} {term_source(right)})"
-    :piped(operand, filter) => "({term_source(operand)}|{filter})"
+    :piped(operand, filter, []) => "({term_source(operand)}|{filter})"
+    :piped(operand, filter, arguments) =>
+      "({term_source(operand)}|{filter}({arguments.map(term_source).join(",")}))"
   }
 }
 

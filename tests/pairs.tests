@@ -17,7 +17,14 @@ pub fn wrappings(inner: Term, other: Str) -> List<Term> {
     :record([("p", inner), ("q", name)]),
   ]
 
-  for filter in Filter.all { terms.push(:piped(inner, filter.name)) }
+  for filter in Filter.all {
+    others = List.filled(filter.argument_count, name)
+    terms.push(:piped(inner, filter.name, others))
+    for at in 0..others.size {
+      terms.push(:piped(name, filter.name, others[..at] + [inner] + others[at + 1..]))
+    }
+  }
+
   for sign in Operator.all.map(operator => Text(operator.sign)) + ["and", "or"] {
     terms.push(:infix(inner, sign, name))
     terms.push(:infix(name, sign, inner))

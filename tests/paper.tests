@@ -37,3 +37,12 @@ pub fn Figure.minus(self, other: Figure) -> Figure {
 pub fn Figure.times(self, other: Figure) -> Figure {
   Figure { digits: @digits.mul(other.digits), places: @places + other.places }
 }
+
+// Looks at the first digit that's dropped, as one would by hand.
+pub fn Figure.round(self, places: Int) -> Figure {
+  long = @plus(Figure { digits: Integer.from_int(0), places: places + 1 })
+  all = long.digits.abs().decimal().pad_start(long.places + 1, '0')
+  kept = all.size - (long.places - places)
+  size = Figure.read(all[..kept]).digits.add_int(if all[kept] >= '5' { 1 } else { 0 })
+  Figure { digits: if @digits.negative { size.neg() } else { size }, places }
+}

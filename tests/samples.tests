@@ -220,12 +220,15 @@ fn operation_of(edit rng: Rng, kind: Kind, kinds: Kinds, depth: Int) -> Term {
       infix_of(edit rng, ordered, pick(edit rng, ["<", "<=", ">", ">="]), ordered, kinds, depth)
     }
     (:null, _) | (:amount, 0..=2) => term_of(edit rng, kind, kinds, 0)
-    (:number, 0..=2) => :piped(term_of(edit rng, sized_kind(edit rng, other), kinds, depth), "size")
+    (:amount, 3..=5) =>
+      :piped(term_of(edit rng, kind, kinds, depth), "round", [term_of(edit rng, :number, kinds, 0)])
+    (:number, 0..=2) =>
+      :piped(term_of(edit rng, sized_kind(edit rng, other), kinds, depth), "size", [])
     (:number | :amount, _) =>
       infix_of(edit rng, kind, pick(edit rng, ["+", "-", "*"]), kind, kinds, depth)
     (:text, _) => {
       filter = pick(edit rng, ["html", "url", "upper", "lower"])
-      :piped(term_of(edit rng, simple_kind(edit rng), kinds, depth), filter)
+      :piped(term_of(edit rng, simple_kind(edit rng), kinds, depth), filter, [])
     }
     (:list(inner), _) =>
       :list(List.filled_by(rng.below(3), _ => term_of(edit rng, inner, kinds, depth)))

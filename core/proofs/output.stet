@@ -42,8 +42,13 @@ pub proof fn same_meaning(expr: Expr, one: World, other: World) {
     } by {
       same_meaning(fields.entry_list()[at].value, one, other)
     }
-  } else if expr is :negation(operand) | :filtered(_, operand) {
+  } else if expr is :negation(operand) {
     same_meaning(operand, one, other)
+  } else if expr is :filtered(_, operand, arguments) {
+    same_meaning(operand, one, other)
+    prove every each in arguments { identical(meaning(each, one), meaning(each, other)) } by {
+      same_meaning(each, one, other)
+    }
   } else if expr is :lookup(left, right) | :junction(_, left, right) | :operation(_, left, right) {
     same_meaning(left, one, other)
     same_meaning(right, one, other)
