@@ -101,6 +101,20 @@ fn add_digits(edit out: Text, units: i128, places: Int) {
   out.push('0' + u8(units % 10))
 }
 
+// Writes the amount plainly, with `gap` between each three whole digits and `point` for its point.
+pub fn Amount.grouped(self, gap: Str, point: Str) -> Text {
+  plain = @plain()
+  (whole, fraction) = plain.trim_prefix("-").cut('.')
+  var out = if @units < 0 { "-" } else { "" }
+  for at in 0..whole.size {
+    if at > 0 and (whole.size - at) % 3 == 0 { out.add(gap) }
+    out.add(whole[at..at + 1])
+  }
+
+  if fraction is some(digits) { out.add("{point}{digits}") }
+  out
+}
+
 pub fn Amount.number(self) -> json.Number {
   json.Number.of(@plain()) else panic("JSON allows any number that's written plainly")
 }

@@ -13,6 +13,7 @@ pub table Filter | argument_count: Size {
   lower          | 0
   size           | 0
   round          | 1
+  grouped        | 2
 }
 
 pub fn Filter.apply(self, value: Value, arguments: [Value] = []) -> Value fails Misuse {
@@ -25,6 +26,8 @@ pub fn Filter.apply(self, value: Value, arguments: [Value] = []) -> Value fails 
     :lower => Value.of_text(unicode.lower(@text_of(value)))
     :size => Value.of_int(size_of(value) else fail @refusal(value))
     :round => answer(operand(@name, value).round(places_in(arguments[0])))
+    :grouped =>
+      Value.of_text(operand(@name, value).grouped(mark_in(arguments[0]), mark_in(arguments[1])))
   }
 }
 
@@ -38,6 +41,11 @@ fn places_in(argument: Value) -> Size {
   fail Misuse {
     message: "`round` takes 0 to {max_rounded_places} places, with no fraction or exponent",
   }
+}
+
+fn mark_in(argument: Value) -> Frozen<Text> {
+  if argument is :text(text) { return text }
+  fail Misuse { message: "`grouped` takes text for its gap and its point, not {argument.kind()}" }
 }
 
 fn Filter.text_of(self, value: Value) -> Text { value.shown() else fail @refusal(value) }

@@ -224,12 +224,19 @@ pub spec fn filtered(filter: Filter, operand: Datum, arguments: [Datum]) -> Datu
     (:round, _, [:simple(:number(count))])
       if amount_in(operand) is some(amount) and count.int() is some(places) and 0 <= places <= 18 =>
         written(rounded(amount, places))
+    (:grouped, _, [:simple(:text(gap)), :simple(:text(point))])
+      if amount_in(operand) is some(amount) and grouped_text(amount, gap, point) is some(text) =>
+        :simple(text)
     else => :mistake
   }
 }
 
 // A spec function has to return, and the prover takes these to be none for a call that doesn't.
 pub fn number_for(amount: Amount) -> json.Number? { amount.number() }
+
+pub fn grouped_text(amount: Amount, gap: Str, point: Str) -> Value? {
+  Value.of_text(amount.grouped(gap, point))
+}
 
 pub fn filter_answer(filter: Filter, value: Value) -> Value? {
   filter.apply(value) catch _ { none }

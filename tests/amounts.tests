@@ -67,6 +67,7 @@ test "a mistake says what's wrong" {
     ("0 - 1e36", "`-` doesn't work on a number of over 36 digits"),
     ("[] | round(0)", "`round` doesn't work on a list"),
     ("1 | round(19)", "`round` takes 0 to 18 places, with no fraction or exponent"),
+    (`1 | grouped(1, ".")`, "`grouped` takes text for its gap and its point, not a number"),
     ("9e35 + 1e35", "the result has over 36 digits"),
   )
   expect complaint(blank(expr)) == "line 1, column 4: {message}"
@@ -133,11 +134,43 @@ test "an argument may come in any stage" {
   expect left(template, `{"style": {"places": 1}}`) == `{{ n | round(1) }}`
 }
 
+test "grouped writes a number plainly, with the marks that it's given" {
+  (expr, expected) = each(
+    (`-123456.5 | round(2) | grouped(".", ",")`, "-123.456,50"),
+    (`999 | grouped(",", ".")`, "999"),
+    (`1e6 | grouped(",", ".")`, "1,000,000"),
+    (`1234.56789 | grouped("", ",")`, "1234,56789"),
+    (`12345.6789 | grouped("’ ", "")`, "12’ 3456789"),
+    (`-0.0 | grouped(",", ".")`, "0.0"),
+    (`1 | grouped(",", ".") == "1"`, "true"),
+  )
+  expect answer(expr) == expected
+}
+
+test "grouped refuses an operand or an argument that doesn't fit" {
+  expr = each(
+    `"1" | grouped(",", ".")`,
+    `1e36 | grouped(",", ".")`,
+    `1 | grouped(1, ".")`,
+    `1 | grouped(",", null)`,
+    `n | grouped(gap, [fail("no")])`,
+  )
+  expect fill(blank(expr), `{}`) fails :cant_fill(_)
+}
+
+test "a gap and a point stay text, whichever stage gives them" {
+  first = fill(`{{ n | grouped(gap, point) }}`, `{"n": 1234.5, "gap": "{{"}`)
+  expect first.needs == ["point"]
+  expect render(first.template, `{"point": "}}"}`) == `1{{234}}5`
+  expect render(left(first.template, `{"point": "}}"}`), `{}`) == `1{{234}}5`
+}
+
 test "the wrong count of arguments is a bad template" {
   (expr, message) = each(
     ("1 | round", "`round` takes 1 argument"),
     ("1 | round()", "`round` takes 1 argument"),
     ("1 | round(1, 2)", "`round` takes 1 argument"),
+    (`1 | grouped(",")`, "`grouped` takes 2 arguments"),
     ("1 | html(1)", "`html` takes no parentheses"),
     ("1 | html()", "`html` takes no parentheses"),
   )
@@ -173,5 +206,6 @@ test "numbers of every size give what they would on paper" (seed: u32) {
     (a, b) = (any_number(edit rng), any_number(edit rng))
     for sign in ["+", "-", "*"] { check_on_paper(:infix(a, sign, b)) }
     check_on_paper(:piped(a, "round", [:constant(:number(rng.below(20)))]))
+    check_on_paper(:piped(b, "grouped", [:constant(:text(".")), :constant(:text("-"))]))
   }
 }

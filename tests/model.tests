@@ -164,6 +164,10 @@ fn piped(datum: Datum, filter: Str, arguments: [Datum]) -> Datum? {
     ("html", _) => :text((try shown(datum)).char_list().map(char => in_html(char)).join(""))
     ("url", _) => :text((try shown(datum)).bytes.map(byte => in_url(byte)).join(""))
     ("round", _) => outcome((try operand(datum)).round(try places_in(arguments[0])))
+    ("grouped", _) => {
+      [:text(gap), :text(point)] = arguments else return none
+      :text((try operand(datum)).grouped(gap, point))
+    }
     else => panic("the model has no filter named {filter}")
   }
 }

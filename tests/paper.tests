@@ -46,3 +46,19 @@ pub fn Figure.round(self, places: Int) -> Figure {
   size = Figure.read(all[..kept]).digits.add_int(if all[kept] >= '5' { 1 } else { 0 })
   Figure { digits: if @digits.negative { size.neg() } else { size }, places }
 }
+
+pub fn Figure.grouped(self, gap: Str, point: Str) -> Text {
+  if @digits.negative {
+    return "-" + Figure { ..self, digits: @digits.abs() }.grouped(gap, point)
+  }
+
+  plain = @plain()
+  (whole, fraction) = plain.cut('.')
+  var groups = List<Text>(), end = whole.size
+  while end > 0 {
+    groups.insert(0, whole[max(end - 3, 0)..end])
+    end -= 3
+  }
+
+  groups.join(gap) + if fraction is some(digits) { point + digits } else { "" }
+}

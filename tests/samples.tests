@@ -24,6 +24,7 @@ const fractions: List<Datum> = [
   :written("-0.0"),
   :written("2E+0"),
   :written("-1e-1"),
+  :written("-1234.565"),
 ]
 
 // :number is a whole number, and :amount is any number.
@@ -226,6 +227,10 @@ fn operation_of(edit rng: Rng, kind: Kind, kinds: Kinds, depth: Int) -> Term {
       :piped(term_of(edit rng, sized_kind(edit rng, other), kinds, depth), "size", [])
     (:number | :amount, _) =>
       infix_of(edit rng, kind, pick(edit rng, ["+", "-", "*"]), kind, kinds, depth)
+    (:text, 0 | 1) => {
+      marks = List.filled_by(2, _ => term_of(edit rng, :text, kinds, 0))
+      :piped(term_of(edit rng, :amount, kinds, depth), "grouped", marks)
+    }
     (:text, _) => {
       filter = pick(edit rng, ["html", "url", "upper", "lower"])
       :piped(term_of(edit rng, simple_kind(edit rng), kinds, depth), filter, [])
