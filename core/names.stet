@@ -1,6 +1,6 @@
 // Finds the names that a template takes from outside, and chooses names that don't collide.
 
-import ./tree { Branch, Expr, Loop, Node }
+import ./tree { Branch, Expr, Loop, Node, Variables }
 import ./value { Value }
 
 // Returns the names in the order of their first use.
@@ -45,7 +45,7 @@ fn add_node_names(edit names: Set<Text>, node: Node) {
 pub fn outer_names(for_each: Loop) -> Set<Text> {
   claim every name: Text { result.has(name) == body_uses(for_each, name) }
 
-  free_names(for_each.body).filter(name => name != for_each.item and name != for_each.key)
+  free_names(for_each.body).filter(name => not for_each.variables.has(name))
 }
 
 pub fn add_names(edit names: Set<Text>, expr: Expr) {
@@ -122,9 +122,9 @@ pub spec fn branch_uses(branch: Branch, name: [u8]) -> Bool {
 }
 
 pub spec fn body_uses(for_each: Loop, name: [u8]) -> Bool {
-  not is_variable(for_each, name) and block_uses(for_each.body, name)
+  not is_variable(for_each.variables, name) and block_uses(for_each.body, name)
 }
 
-pub spec fn is_variable(for_each: Loop, name: [u8]) -> Bool {
-  for_each.item == name or (for_each.key is some(key) and key == name)
+pub spec fn is_variable(variables: Variables, name: [u8]) -> Bool {
+  variables.item == name or (variables.key is some(key) and key == name)
 }

@@ -5,7 +5,7 @@ part proofs/output
 
 import ./meaning { Datum, Field, World, counted, field, meaning, truth }
 import ./names { block_uses, body_uses, mentions, node_uses }
-import ./tree { Branch, Expr, Loop, Node }
+import ./tree { Branch, Expr, Loop, Node, Variables }
 
 pub spec fn output(block: [Node], world: World) -> List<u8>? {
   together(block.map(node => node_output(node, world)))
@@ -76,14 +76,14 @@ pub spec fn loop_output(for_each: Loop, passes: [Pass], count: Int, world: World
   if count <= 0 or count > passes.size { return [] }
   followed(
     loop_output(for_each, passes, count - 1, world),
-    output(for_each.body, during(for_each.key, for_each.item, passes[count - 1], world)),
+    output(for_each.body, during(for_each.variables, passes[count - 1], world)),
   )
 }
 
 // The world in a loop's body, where its variables hide any other names that are spelled the same.
-pub spec fn during(key: Text?, item: Text, pass: Pass, world: World) -> World {
-  inner = with_field(item, pass.item, world)
-  if key is some(name) { with_field(name, pass.key, inner) } else { inner }
+pub spec fn during(variables: Variables, pass: Pass, world: World) -> World {
+  inner = with_field(variables.item, pass.item, world)
+  if variables.key is some(name) { with_field(name, pass.key, inner) } else { inner }
 }
 
 pub spec fn with_field(name: Text, datum: Datum, world: World) -> World {

@@ -5,12 +5,11 @@ import scan { Scanner }
 import ./escape { first_opener, opens_tag, reading, reads_opener }
 import ./meaning { World }
 import ./output { adds_node, followed, output }
-import ./parse_expr { next_offset, parse_expr, parse_word }
+import ./parse_expr { next_offset, parse_expr, parse_variables, parse_word }
 import ./strings { Quoted, is_at, is_at_lone_string, is_bare }
 import ./tags { close_tag, eat_opening, eat_text, skip_comment }
 import ./tree { Branch, Choice, Located, Loop, Node, add_text }
 import ./value { max_nesting }
-import ./words { is_name, word_bytes }
 
 // What ended a block: a tag, which has been read as far as its keyword, or else the template's end.
 data Ending { keyword: Text?, offset: Size }
@@ -113,15 +112,9 @@ fn parse_choice(edit input: Scanner, start: Size) -> Choice {
 }
 
 fn parse_loop(edit input: Scanner, start: Size) -> Loop {
-  var key: Text? = none, item = parse_word(edit input, "a variable's name", is_name)
-  if input.eat_token(",") {
-    key = item
-    item = parse_word(edit input, "a different name", word => is_name(word) and word != key)
-  }
-
-  if not input.eat_keyword("in", word_bytes) { fail input.error("expected `in`") }
+  variables = parse_variables(edit input)
   source = parse_located(edit input, `%}`)
-  Loop { key, item, source, body: parse_last_block(edit input, start, "endfor") }
+  Loop { variables, source, body: parse_last_block(edit input, start, "endfor") }
 }
 
 // Reads a block that only `closer` can end. Its opening tag is at `start`.

@@ -5,7 +5,7 @@ import ./filters { Filter }
 import ./operators { Level, Operator }
 import ./strings { Quoted, eat_string, is_at_blank_end, is_at_lone_string, reads_lone_string }
 import ./tags { is_at_trimming_end }
-import ./tree { Expr, list_of, record_of }
+import ./tree { Expr, Variables, list_of, record_of }
 import ./value { Origin, Value, max_nesting }
 import ./words { is_name, is_word, word_bytes }
 
@@ -237,6 +237,18 @@ fn parse_record(edit input: Scanner) -> Expr {
   }
 
   record_of(fields, origin)
+}
+
+// Reads what comes between a `for` and its source, as in `key, item in`.
+pub fn parse_variables(edit input: Scanner) -> Variables {
+  var key: Text? = none, item = parse_word(edit input, "a variable's name", is_name)
+  if input.eat_token(",") {
+    key = item
+    item = parse_word(edit input, "a different name", word => is_name(word) and word != key)
+  }
+
+  if not input.eat_keyword("in", word_bytes) { fail input.error("expected `in`") }
+  Variables { key, item }
 }
 
 // Skips whitespace, and returns the offset of what follows it.

@@ -3,7 +3,7 @@
 import ./escape { escape, reading }
 import ./meaning { World }
 import ./output { output }
-import ./print_expr { add_expr }
+import ./print_expr { add_expr, for_clause }
 import ./progress { is_plain }
 import ./share { share_repeats }
 import ./tree { Choice, Expr, Loop, Node }
@@ -65,8 +65,7 @@ fn add_choice(edit out: Text, choice: Choice) {
 }
 
 fn add_loop(edit out: Text, for_each: Loop) {
-  variables = if for_each.key is some(key) { "{key}, {for_each.item}" } else { for_each.item }
-  add_tag(edit out, "\{% for {variables} in", for_each.source.expr, `%}`)
+  add_tag(edit out, "\{% {for_clause(for_each.variables)}", for_each.source.expr, `%}`)
   add_block(edit out, for_each.body)
   out.add(`{% endfor %}`)
 }

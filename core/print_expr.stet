@@ -2,7 +2,7 @@
 
 import json
 import ./operators { Level }
-import ./tree { Expr }
+import ./tree { Expr, Variables }
 import ./value { Value }
 import ./words { is_word }
 
@@ -50,6 +50,14 @@ pub fn add_expr(edit out: Text, expr: Expr) {
 
       if not arguments.is_empty() { out.add(")") }
     }
+  }
+}
+
+pub fn for_clause(variables: Variables) -> Text {
+  if variables.key is some(key) {
+    "for {key}, {variables.item} in"
+  } else {
+    "for {variables.item} in"
   }
 }
 

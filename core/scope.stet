@@ -4,12 +4,10 @@ part proofs/scope
 
 import ./meaning { World, datum_of, field, field_meanings, given, known_fields, meaning }
 import ./mistakes { holds }
-import ./names {
-  add_names, block_uses, body_uses, is_variable, mentions, node_uses, outer_names, unused_name,
-}
-import ./output { Pass, agree, during, finds_variable, output, same_meaning, same_output }
+import ./names { add_names, block_uses, body_uses, is_variable, mentions, node_uses, unused_name }
+import ./output { Pass, agree, during, finds_variable, same_meaning }
 import ./progress { is_finished }
-import ./tree { Expr, Failure, Loop, Node }
+import ./tree { Expr, Failure, Loop, Node, Variables }
 import ./value { Value }
 
 // A variable's expression is written in the remainder's names, so it's never simplified again.
@@ -53,34 +51,33 @@ fn Scope.bind(edit self, variable: Str, take expr: Expr) {
 }
 
 // Enters one pass of a loop that's being unrolled.
-pub fn Scope.enter_pass(edit self, for_each: Loop, key: Value, item: Expr) {
-  claim @extends(old self, for_each) and @is_in_pass(for_each, key, item)
+pub fn Scope.enter_pass(edit self, variables: Variables, key: Value, item: Expr) {
+  claim @extends(old self, variables) and @is_in_pass(variables, key, item)
 
-  @bind(for_each.item, item)
-  if for_each.key is some(variable) { @bind(variable, :known(key)) }
+  @bind(variables.item, item)
+  if variables.key is some(variable) { @bind(variable, :known(key)) }
 }
 
-// Enters a loop that stays in the remainder, and returns what its key and item are called there.
-// Unrolling an outer loop can put any name into the body, so a variable is renamed if it would hide
-// one of those.
-pub fn Scope.enter_kept_loop(edit self, for_each: Loop) -> (Text?, Text) {
-  claim @is_renaming(old self, for_each, result.0, result.1)
+// Enters a body that stays in the remainder, and returns what its variables are called there.
+// `outer` is the other names that it uses. Unrolling an outer loop can put any name in the place of
+// those, so a variable is renamed if it would hide one.
+pub fn Scope.enter_kept_body(edit self, variables: Variables, outer: Set<Text>) -> Variables {
+  claim @is_renaming(old self, variables, result, outer)
 
-  var taken = @names_in_body(for_each)
-  item = @bind_unknown(for_each.item, taken)
+  var taken = @names_behind(outer)
+  item = @bind_unknown(variables.item, taken)
   taken.add(item)
-  key = for_each.key else return (none, item)
-  (@bind_unknown(key, taken), item)
+  key = variables.key else return Variables { key: none, item }
+  Variables { key: @bind_unknown(key, taken), item }
 }
 
-// Returns the remainder's names that come into a loop's body from outside.
-fn Scope.names_in_body(self, for_each: Loop) -> Set<Text> {
+// Returns the remainder's names that these names of the template bring with them.
+fn Scope.names_behind(self, outer: Set<Text>) -> Set<Text> {
   claim every name: Text {
-    if @is_hidden_by(name, for_each) { result.has(name) }
+    if @is_hidden_by(name, outer) { result.has(name) }
   }
 
   var names = Set<Text>()
-  outer = outer_names(for_each)
   for name in outer {
     invariant every done: Text {
       if outer.has(done) and not _rest.has(done) {
@@ -171,34 +168,39 @@ pub spec fn Scope.hides_nothing(self, simplified: Expr, original: Expr) -> Bool 
   }
 }
 
-// Whether the two scopes differ only in the loop's variables.
-pub spec fn Scope.extends(self, outer: Scope, for_each: Loop) -> Bool {
+// Whether the two scopes differ only in these variables.
+pub spec fn Scope.extends(self, outer: Scope, variables: Variables) -> Bool {
   every name: Text {
-    is_variable(for_each, name) or identical(@stands_for(name), outer.stands_for(name))
+    is_variable(variables, name) or identical(@stands_for(name), outer.stands_for(name))
   }
 }
 
-pub spec fn Scope.is_in_pass(self, for_each: Loop, key: Value, item: Expr) -> Bool {
-  (for_each.key == for_each.item or identical(@stands_for(for_each.item), item))
-    and if for_each.key is some(variable) { identical(@stands_for(variable), :known(key)) }
+pub spec fn Scope.is_in_pass(self, variables: Variables, key: Value, item: Expr) -> Bool {
+  (variables.key == variables.item or identical(@stands_for(variables.item), item))
+    and if variables.key is some(variable) { identical(@stands_for(variable), :known(key)) }
 }
 
-// Whether a variable with this name would hide one that comes into the loop's body from outside.
-spec fn Scope.is_hidden_by(self, variable: Text, for_each: Loop) -> Bool {
-  any name: Text {
-    body_uses(for_each, name) and mentions(@stands_for(name), variable)
-  }
+// Whether a variable with this name would hide one that comes into a body with the names it uses.
+spec fn Scope.is_hidden_by(self, variable: Text, used: Set<Text>) -> Bool {
+  any name: Text { used.has(name) and mentions(@stands_for(name), variable) }
 }
 
-// Whether this is the scope inside a loop whose variables are safely renamed to these.
-pub spec fn Scope.is_renaming(self, outer: Scope, for_each: Loop, key: Text?, item: Text) -> Bool {
-  @extends(outer, for_each)
-    and not outer.is_hidden_by(item, for_each)
-    and (for_each.key == for_each.item or identical(@stands_for(for_each.item), :name(item)))
-    and match (for_each.key, key) {
-      (some(written), some(renamed)) => renamed != item
-        and not outer.is_hidden_by(renamed, for_each)
-        and identical(@stands_for(written), :name(renamed))
+// Whether this is the scope inside a body whose variables are safely renamed. `used` is the other
+// names that the body uses.
+pub spec fn Scope.is_renaming(
+  self,
+  outer: Scope,
+  written: Variables,
+  renamed: Variables,
+  used: Set<Text>,
+) -> Bool {
+  @extends(outer, written)
+    and not outer.is_hidden_by(renamed.item, used)
+    and (written.key == written.item or identical(@stands_for(written.item), :name(renamed.item)))
+    and match (written.key, renamed.key) {
+      (some(key), some(new_key)) => new_key != renamed.item
+        and not outer.is_hidden_by(new_key, used)
+        and identical(@stands_for(key), :name(new_key))
       (none, none) => true
       else => false
     }

@@ -6,7 +6,7 @@
 
 import ./names { unused_name }
 import ./progress { is_plain }
-import ./tree { Expr, Located, Loop, Node, list_of }
+import ./tree { Expr, Located, Loop, Node, Variables, list_of }
 import ./value { Origin, Value, max_nesting }
 
 // A value of up to about this many bytes stays where it's used, since that's easier to read.
@@ -29,7 +29,7 @@ pub fn share_repeats(block: [Node]) -> List<Node>? fails TooDeep {
   var body = copy block
   sharing.rewrite(edit body)
   source = Located { expr: list_of([list_of(survey.repeats)]), offset: 0 }
-  [:for_each(Loop { key: none, item: sharing.variable, source, body })]
+  [:for_each(Loop { variables: Variables { key: none, item: sharing.variable }, source, body })]
 }
 
 // What's been found in a tree so far.
@@ -62,13 +62,17 @@ fn Survey.add_block(edit self, block: [Node]) fails TooDeep {
         @add_block(choice.otherwise)
       }
       :for_each(for_each) => {
-        @names.add(for_each.item)
-        if for_each.key is some(key) { @names.add(key) }
+        @add_variables(for_each.variables)
         @add_expr(for_each.source.expr)
         @add_block(for_each.body)
       }
     }
   }
+}
+
+fn Survey.add_variables(edit self, variables: Variables) {
+  @names.add(variables.item)
+  if variables.key is some(key) { @names.add(key) }
 }
 
 fn Survey.add_expr(edit self, expr: Expr) fails TooDeep {

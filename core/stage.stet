@@ -9,11 +9,12 @@ part proofs/stage
 import ./logic { as_condition }
 import ./meaning { World, datum_of, given, meaning }
 import ./mistakes { block_holds, branch_holds, hides_nothing, holds, node_holds }
-import ./names { block_uses, body_uses, branch_uses, has_all, mentions, node_uses }
+import ./names { block_uses, body_uses, branch_uses, has_all, node_uses, outer_names }
 import ./output {
-  Attempt, Pass, attempt, chooses_in_order, chosen, followed, loop_output, node_output,
-  one_more_node, output, passes_of, shown, spoils_loop,
+  Attempt, Pass, attempt, chooses_in_order, chosen, during, followed, loop_output, node_output,
+  one_more_node, output, passes_of, same_output, shown, spoils_loop,
 }
+import ./passes { entries_of, passes_in }
 import ./progress { is_finished, is_plain }
 import ./scope { Scope, renaming_is_harmless, unrolling_is_harmless }
 import ./simplify { simplify }
@@ -255,8 +256,8 @@ fn fill_loop(edit out: List<Node>, for_each: Loop, scope: Scope) {
   }
 
   source = Located { expr: simplify(for_each.source.expr, scope), offset: for_each.source.offset }
-  entries =
-    entries_of(source) else return add_node(edit out, :for_each(kept_loop(for_each, source, scope)))
+  known = entries_of(source.expr) catch failure { fail Fault { offset: source.offset, failure } }
+  entries = known else return add_node(edit out, :for_each(kept_loop(for_each, source, scope)))
   unroll(edit out, for_each, entries, scope)
 }
 
@@ -281,10 +282,11 @@ fn kept_loop(for_each: Loop, take source: Located, scope: Scope) -> Loop {
   }
 
   var inner = copy scope
-  (key, item) = inner.enter_kept_loop(for_each)
+  used = outer_names(for_each)
+  variables = inner.enter_kept_body(for_each.variables, used)
   body = fill_uncertain(for_each.body, inner)  // The list may turn out to be empty.
-  kept = Loop { key, item, source, body }
-  proof keeps_all_passes(kept, for_each, inner, scope)
+  kept = Loop { variables, source, body }
+  proof keeps_all_passes(kept, for_each, inner, scope, used)
   kept
 }
 
@@ -322,58 +324,8 @@ fn unroll(edit out: List<Node>, for_each: Loop, entries: [(Value, Expr)], scope:
       uses_no_more(out, old out, scope)
     }
 
-    inner.enter_pass(for_each, key, item)
+    inner.enter_pass(for_each.variables, key, item)
     proof one_more_pass(for_each, entries, at, inner, scope)
     fill_block(edit out, for_each.body, inner)
   }
-}
-
-// Returns the key and the item for each pass of a loop, or none if the passes aren't known yet. The
-// items themselves needn't be known.
-fn entries_of(source: Located) -> List<(Value, Expr)>? fails Fault {
-  // A loop is only unrolled, or refused, if no later value could change its passes.
-  claim every later: World {
-    passes = passes_of(meaning(source.expr, later))
-    if fails {
-      passes is none
-    } else if result is some(entries) {
-      passes is some(all) and identical(all, passes_in(entries, later))
-    } else {
-      true
-    }
-  }
-
-  claim if succeeds and is_finished(source.expr) {
-    result is some(entries) and every entry in entries { is_finished(entry.1) }
-  }
-
-  claim if succeeds and result is some(entries) {
-    every entry in entries {
-      every name: Text {
-        if mentions(entry.1, name) { mentions(source.expr, name) }
-      }
-    }
-  }
-
-  claim if fails Fault(fault) {
-    fault.failure is :found(_) or holds(source.expr, fault.failure)
-  } else if succeeds and result is some(entries) {
-    every entry in entries { hides_nothing(entry.1, [source.expr]) }
-  }
-
-  offset = source.offset
-  match source.expr {
-    :known(:list(items, _)) => numbered(items.map(item => Expr.known(item)))
-    :list(items) => numbered(items)
-    :known(:record(fields, _)) =>
-      fields.map((name, field) => (Value.of_text(name), Expr.known(field)))
-    :record(fields) => fields.map((name, field) => (Value.of_text(name), field))
-    :known(other) => fail Fault { offset, failure: :found("can't loop over {other.kind()}") }
-    :failure(failure) => fail Fault { offset, failure }
-    else => none
-  }
-}
-
-fn numbered(items: [Expr]) -> List<(Value, Expr)> {
-  List.filled_by(items.size, at => (Value.of_int(at), items[at]))
 }

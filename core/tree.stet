@@ -55,8 +55,12 @@ pub data Choice { branches: List<Branch>, otherwise: List<Node> }
 
 pub data Branch { condition: Located, body: List<Node> }
 
+pub data Loop { variables: Variables, source: Located, body: List<Node> }
+
 // `key` is the variable for each item's index in a list, or for its name in a record.
-pub data Loop { key: Text?, item: Text, source: Located, body: List<Node> }
+pub data Variables { key: Text?, item: Text }
+
+pub fn Variables.has(self, name: Str) -> Bool { @item == name or @key == name }
 
 // Adds text to the end of a block. Two texts are never left side by side, because the printer
 // escapes each one separately.
@@ -223,8 +227,7 @@ spec fn is_same_node(one: Node, other: Node) -> Bool {
     (:choice(a), :choice(b)) => is_same_block(a.otherwise, b.otherwise)
       and a.branches.size == b.branches.size
       and every at in 0..a.branches.size { is_same_branch(a.branches[at], b.branches[at]) }
-    (:for_each(a), :for_each(b)) => a.key == b.key
-      and a.item == b.item
+    (:for_each(a), :for_each(b)) => a.variables == b.variables
       and is_same_expr(a.source.expr, b.source.expr)
       and is_same_block(a.body, b.body)
     else => false

@@ -2,13 +2,13 @@
 
 part of output
 
-pub proof fn finds_variable(key: Text?, item: Text, pass: Pass, world: World) {
+pub proof fn finds_variable(variables: Variables, pass: Pass, world: World) {
   claim every name: Text {
     identical(
-      field(during(key, item, pass, world).fields, name),
-      if key == name {
+      field(during(variables, pass, world).fields, name),
+      if variables.key == name {
         pass.key
-      } else if item == name {
+      } else if variables.item == name {
         pass.item
       } else {
         field(world.fields, name)
@@ -105,8 +105,8 @@ proof fn same_loop_output(for_each: Loop, passes: [Pass], count: Int, one: World
     pass = passes[count - 1]
     same_output(
       for_each.body,
-      during(for_each.key, for_each.item, pass, one),
-      during(for_each.key, for_each.item, pass, other),
+      during(for_each.variables, pass, one),
+      during(for_each.variables, pass, other),
     )
     same_loop_output(for_each, passes, count - 1, one, other)
   }
@@ -136,7 +136,7 @@ proof fn spoils_all(texts: [List<u8>?], at: Int) {
 
 pub proof fn spoils_loop(for_each: Loop, passes: [Pass], at: Int, count: Int, world: World) {
   require 0 <= at < count <= passes.size
-  claim if output(for_each.body, during(for_each.key, for_each.item, passes[at], world)) is none {
+  claim if output(for_each.body, during(for_each.variables, passes[at], world)) is none {
     loop_output(for_each, passes, count, world) is none
   }
 

@@ -77,10 +77,6 @@ proof fn next_branch(choice: Choice, at: Int, scope: Scope) {
   }
 }
 
-spec fn passes_in(entries: [(Value, Expr)], later: World) -> [Pass] {
-  entries.map(entry => Pass { key: datum_of(entry.0), item: meaning(entry.1, later) })
-}
-
 // The text of a loop's first `count` passes over these entries.
 spec fn unrolled(
   for_each: Loop,
@@ -100,15 +96,20 @@ proof fn one_more_pass(
   outer: Scope,
 ) {
   require 0 <= at < entries.size
-  require inner.extends(outer, for_each)
-    and inner.is_in_pass(for_each, entries[at].0, entries[at].1)
+  require inner.extends(outer, for_each.variables)
+    and inner.is_in_pass(for_each.variables, entries[at].0, entries[at].1)
   claim every later: World {
     text = output(for_each.body, inner.world(later))
     unrolled(for_each, entries, at + 1, outer, later)
         == followed(unrolled(for_each, entries, at, outer, later), text)
       and (text is not none or unrolled(for_each, entries, entries.size, outer, later) is none)
   } by {
-    unrolling_is_harmless(inner, outer, for_each, entries[at].0, entries[at].1, later)
+    unrolling_is_harmless(inner, outer, for_each.variables, entries[at].0, entries[at].1, later)
+    same_output(
+      for_each.body,
+      inner.world(later),
+      during(for_each.variables, passes_in(entries, later)[at], outer.world(later)),
+    )
     spoils_loop(for_each, passes_in(entries, later), at, entries.size, outer.world(later))
   }
 }
@@ -118,11 +119,13 @@ proof fn keeps_passes(
   written: Loop,
   inner: Scope,
   outer: Scope,
+  used: Set<Text>,
   passes: [Pass],
   count: Int,
   later: World,
 ) {
-  require inner.is_renaming(outer, written, kept.key, kept.item)
+  require inner.is_renaming(outer, written.variables, kept.variables, used)
+  require every name: Text { used.has(name) == body_uses(written, name) }
   require every world: World {
     output(kept.body, world) == output(written.body, inner.world(world))
   }
@@ -131,13 +134,20 @@ proof fn keeps_passes(
     == loop_output(written, passes, count, outer.world(later))
 
   if 0 < count <= passes.size {
-    renaming_is_harmless(inner, outer, written, kept.key, kept.item, passes[count - 1], later)
-    keeps_passes(kept, written, inner, outer, passes, count - 1, later)
+    pass = passes[count - 1]
+    renaming_is_harmless(inner, outer, written.variables, kept.variables, used, pass, later)
+    same_output(
+      written.body,
+      inner.world(during(kept.variables, pass, later)),
+      during(written.variables, pass, outer.world(later)),
+    )
+    keeps_passes(kept, written, inner, outer, used, passes, count - 1, later)
   }
 }
 
-proof fn keeps_all_passes(kept: Loop, written: Loop, inner: Scope, outer: Scope) {
-  require inner.is_renaming(outer, written, kept.key, kept.item)
+proof fn keeps_all_passes(kept: Loop, written: Loop, inner: Scope, outer: Scope, used: Set<Text>) {
+  require inner.is_renaming(outer, written.variables, kept.variables, used)
+  require every name: Text { used.has(name) == body_uses(written, name) }
   require every world: World {
     output(kept.body, world) == output(written.body, inner.world(world))
   }
@@ -149,7 +159,7 @@ proof fn keeps_all_passes(kept: Loop, written: Loop, inner: Scope, outer: Scope)
     }
   } by {
     if passes_of(meaning(kept.source.expr, later)) is some(passes) {
-      keeps_passes(kept, written, inner, outer, passes, passes.size, later)
+      keeps_passes(kept, written, inner, outer, used, passes, passes.size, later)
     }
   }
 }
