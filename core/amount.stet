@@ -13,6 +13,8 @@ const max_units: i128 = 999_999_999_999_999_999_999_999_999_999_999_999
 pub data Amount { units: i128, places: Int }
   where -max_units <= units <= max_units and 0 <= places < max_digits
 
+pub fn Amount.zero() -> Amount { Amount { units: 0, places: 0 } }
+
 fn fitted(units: i128, places: Int) -> Amount? {
   if -max_units <= units <= max_units and 0 <= places < max_digits {
     Amount { units, places }

@@ -32,6 +32,14 @@ pub spec fn multiplied(a: Amount, b: Amount) -> Amount? {
   within_limit(a.units * b.units, a.places + b.places)
 }
 
+// Starts from 0, and adds each term in order.
+pub spec fn total_of(terms: [Amount?]) -> Amount? {
+  if terms.size == 0 { return within_limit(0, 0) }
+  before = total_of(terms[..terms.size - 1]) else return none
+  last = terms[terms.size - 1] else return none
+  added(before, last)
+}
+
 // Digits are dropped after adding half of the last place that's kept, whatever the sign.
 pub spec fn rounded(amount: Amount, places: Int) -> Amount? {
   if places >= amount.places { return within_limit(padded(amount, places), places) }

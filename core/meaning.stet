@@ -4,10 +4,11 @@
 
 import json
 import ./amount { Amount }
-import ./exact { added, multiplied, rounded, spelled, subtracted }
+import ./exact { added, multiplied, rounded, spelled, subtracted, total_of }
 import ./filters { Filter }
 import ./operators { Operator }
-import ./tree { Connective, Expr }
+import ./output { Pass, during, passes_of }
+import ./tree { Connective, Expr, Sum }
 import ./value { Value }
 
 // A mistake can sit in a list or a record without spoiling the rest.
@@ -82,7 +83,17 @@ pub spec fn meaning(expr: Expr, world: World) -> Datum {
       operated(operator, meaning(left, world), meaning(right, world))
     :filtered(filter, operand, arguments) =>
       filtered(filter, meaning(operand, world), arguments.map(argument => meaning(argument, world)))
+    :sum(sum) => sum_meaning(sum, world)
   }
+}
+
+pub spec fn sum_meaning(sum: Sum, world: World) -> Datum {
+  passes = passes_of(meaning(sum.source, world)) else return :mistake
+  written(total_of(terms_of(sum, passes, world)))
+}
+
+pub spec fn terms_of(sum: Sum, passes: [Pass], world: World) -> [Amount?] {
+  passes.map(pass => amount_in(meaning(sum.term, during(sum.variables, pass, world))))
 }
 
 pub spec fn field(fields: [Field], name: [u8]) -> Datum {

@@ -105,6 +105,7 @@ pub spec fn holds(expr: Expr, failure: Failure) -> Bool {
       or any argument in arguments { holds(argument, failure) }
     :lookup(left, right) | :junction(_, left, right) | :operation(_, left, right) =>
       holds(left, failure) or holds(right, failure)
+    :sum(sum) => holds(sum.term, failure) or holds(sum.source, failure)
   }
 }
 

@@ -1,6 +1,6 @@
 // Finds the names that a template takes from outside, and chooses names that don't collide.
 
-import ./tree { Branch, Expr, Loop, Node, Variables }
+import ./tree { Branch, Expr, Loop, Node, Sum, Variables }
 import ./value { Value }
 
 // Returns the names in the order of their first use.
@@ -48,12 +48,25 @@ pub fn outer_names(for_each: Loop) -> Set<Text> {
   free_names(for_each.body).filter(name => not for_each.variables.has(name))
 }
 
+// Returns the names that a sum's term uses, apart from the sum's own variables.
+pub fn outer_term_names(sum: Sum) -> Set<Text> {
+  claim every name: Text { result.has(name) == term_uses(sum, name) }
+
+  var names = Set<Text>()
+  add_names(edit names, sum.term)
+  names.filter(name => not sum.variables.has(name))
+}
+
 pub fn add_names(edit names: Set<Text>, expr: Expr) {
   claim every name: Text {
     names.has(name) == ((old names).has(name) or mentions(expr, name))
   }
 
   if expr is :name(name) { names.add(name) }
+  if expr is :sum(sum) {
+    names.add_all(outer_term_names(sum))
+    return add_names(edit names, sum.source)
+  }
 
   spec before = names
   parts = expr.parts()
@@ -94,7 +107,12 @@ pub spec fn mentions(expr: Expr, name: [u8]) -> Bool {
       or any argument in arguments { mentions(argument, name) }
     :lookup(left, right) | :junction(_, left, right) | :operation(_, left, right) =>
       mentions(left, name) or mentions(right, name)
+    :sum(sum) => term_uses(sum, name) or mentions(sum.source, name)
   }
+}
+
+pub spec fn term_uses(sum: Sum, name: [u8]) -> Bool {
+  not is_variable(sum.variables, name) and mentions(sum.term, name)
 }
 
 pub spec fn block_uses(block: [Node], name: [u8]) -> Bool {

@@ -106,7 +106,8 @@ pub fn operand(user: Str, value: Value) -> Amount fails Misuse {
     else fail Misuse { message: "`{user}` doesn't work on a number of over {max_digits} digits" }
 }
 
-pub fn answer(amount: Amount?) -> Value fails Misuse {
-  fitting = amount else fail Misuse { message: "the result has over {max_digits} digits" }
-  :number(fitting.number())
+pub fn fitting(amount: Amount?) -> Amount fails Misuse {
+  amount else fail Misuse { message: "the result has over {max_digits} digits" }
 }
+
+pub fn answer(amount: Amount?) -> Value fails Misuse { :number(fitting(amount).number()) }

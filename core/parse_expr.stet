@@ -5,7 +5,7 @@ import ./filters { Filter }
 import ./operators { Level, Operator }
 import ./strings { Quoted, eat_string, is_at_blank_end, is_at_lone_string, reads_lone_string }
 import ./tags { is_at_trimming_end }
-import ./tree { Expr, Variables, list_of, record_of }
+import ./tree { Expr, Sum, Variables, list_of, record_of }
 import ./value { Origin, Value, max_nesting }
 import ./words { is_name, is_word, word_bytes }
 
@@ -194,10 +194,19 @@ fn parse_atom(edit input: Scanner) -> Expr {
   if next is some('-' | '0'..='9') { return :known(parse_number(edit input)) }
 
   name = parse_word(edit input, "an expression", is_name)
-  if name != "fail" or not input.eat_token("(") { return :name(name) }
+  if name is not "fail" | "sum" or not input.eat_token("(") { return :name(name) }
+  if name == "sum" { return :sum(Frozen.of(parse_sum(edit input))) }
   message = parse_string(edit input)
   input.expect_token(")")
   :failure(:written(message))
+}
+
+// Reads what follows `sum(`.
+fn parse_sum(edit input: Scanner) -> Sum {
+  term = parse_nested(edit input)
+  if not input.eat_keyword("for", word_bytes) { fail input.error("expected `for`") }
+  variables = parse_variables(edit input)
+  Sum { term, variables, source: parse_until(edit input, ")") }
 }
 
 fn parse_until(edit input: Scanner, closing: Str) -> Expr {

@@ -13,7 +13,7 @@ fn level_of(expr: Expr) -> Level {
     :negation(_) => :negation
     :operation(operator, _, _) => operator.level
     :filtered(_, _, _) => :filter
-    :known(_) | :name(_) | :failure(_) | :list(_) | :record(_) | :lookup(_, _) => :lookup
+    :known(_) | :name(_) | :failure(_) | :list(_) | :record(_) | :lookup(_, _) | :sum(_) => :lookup
   }
 }
 
@@ -49,6 +49,13 @@ pub fn add_expr(edit out: Text, expr: Expr) {
       }
 
       if not arguments.is_empty() { out.add(")") }
+    }
+    :sum(sum) => {
+      out.add("sum(")
+      add_expr(edit out, sum.term)
+      out.add(" {for_clause(sum.variables)} ")
+      add_expr(edit out, sum.source)
+      out.add(")")
     }
   }
 }

@@ -34,7 +34,7 @@ pub fn share_repeats(block: [Node]) -> List<Node>? fails TooDeep {
 
 // What's been found in a tree so far.
 type Survey {
-  // These include the variables of loops.
+  // These include the variables of loops and sums.
   names: Set<Text> = Set(),
   seen: Set<Identity> = Set(),
   repeats: List<Expr> = [],
@@ -79,6 +79,7 @@ fn Survey.add_expr(edit self, expr: Expr) fails TooDeep {
   max_depth max_nesting
 
   if expr is :name(name) { @names.add(name) }
+  if expr is :sum(sum) { @add_variables(sum.variables) }
   if identity_of(expr) is some(identity) {
     if @seen.has(identity) and not @places.has(identity) {
       @places[identity] = @repeats.size

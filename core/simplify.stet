@@ -12,6 +12,7 @@ import ./names { mentions }
 import ./operators { Operator }
 import ./progress { is_finished }
 import ./scope { Scope }
+import ./sums { simplify_sum }
 import ./tree { Expr, first_failure_in, known_values, list_of, record_of }
 import ./value { Value }
 
@@ -42,6 +43,7 @@ pub fn simplify(expr: Expr, scope: Scope) -> Expr {
       operate(operator, simplify(left, scope), simplify(right, scope))
     :filtered(filter, operand, arguments) =>
       apply_filter(filter, simplify(operand, scope), simplify_items(arguments, scope))
+    :sum(sum) => simplify_sum(sum, scope)
   }
 }
 

@@ -25,6 +25,10 @@ pub type Expr =
   | operation(Operator, Frozen<Expr>, Frozen<Expr>)
   // The filter's operand, and its arguments.
   | filtered(Filter, Frozen<Expr>, Frozen<List<Expr>>)
+  | sum(Frozen<Sum>)
+
+// `sum(term for key, item in source)`. Only the term sees the variables.
+pub data Sum { term: Expr, variables: Variables, source: Expr }
 
 // Each case holds the failure's message.
 pub type Failure =
@@ -139,6 +143,7 @@ pub fn Expr.parts(self) -> List<Expr> {
     :record(fields) => fields.values()
     :negation(operand) => [operand.value]
     :filtered(_, operand, arguments) => [operand.value] + arguments.value
+    :sum(sum) => [sum.term, sum.source]
     :lookup(left, right) | :junction(_, left, right) | :operation(_, left, right) => [
       left.value,
       right.value,
@@ -161,6 +166,11 @@ pub fn Expr.map_parts(self, change: fn(Expr) -> Expr) -> Expr {
       :operation(operator, Frozen.of(change(left)), Frozen.of(change(right)))
     :filtered(filter, operand, arguments) =>
       :filtered(filter, Frozen.of(change(operand)), Frozen.of(arguments.map(each => change(each))))
+    :sum(sum) => :sum(Frozen.of(Sum {
+      term: change(sum.term),
+      variables: sum.variables,
+      source: change(sum.source),
+    }))
   }
 }
 
@@ -257,6 +267,9 @@ spec fn is_same_expr(one: Expr, other: Expr) -> Bool {
       and is_same_expr(a_operand, b_operand)
       and a_arguments.size == b_arguments.size
       and every at in 0..a_arguments.size { is_same_expr(a_arguments[at], b_arguments[at]) }
+    (:sum(a), :sum(b)) => a.variables == b.variables
+      and is_same_expr(a.term, b.term)
+      and is_same_expr(a.source, b.source)
     else => identical(one, other)
   }
 }

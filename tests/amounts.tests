@@ -1,6 +1,5 @@
 // Tries arithmetic on decimal numbers.
 
-import json
 import random { Rng }
 import stagefill { fill, render }
 import ./helpers { answer, blank, complaint, left, rendered }

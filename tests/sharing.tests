@@ -112,6 +112,8 @@ test "the variable for shared values never collides with another name" {
     (use, "77"),
     (use + `{{ shared }}{{ shared_2 }}`, "7789"),
     (`{% for shared in xs %}` + use + `{% endfor %}`, "77"),
+    (`{{ sum(big[at] for shared in xs) }}`.repeat(2), "77"),
+    (`{{ sum(big[at] for shared, shared_2 in xs) }}`.repeat(2), "77"),
     (`{% for shared, shared_2 in xs %}` + use + `{% endfor %}`, "77"),
   )
   remainder = left(template, "\{\"big\": [7, {long_text()}]}")
