@@ -25,6 +25,8 @@ pub type Term =
   | negated(Term)
   | infix(Term, Text, Term)
   | piped(Term, Text, List<Term>)
+  // The term, the key, the item and the source.
+  | total(Term, Text?, Text, Term)
 
 pub type Part =
   | text(Text)
@@ -81,6 +83,17 @@ fn evaluate(term: Term, bindings: Bindings) -> Datum {
     :piped(operand, filter, arguments) => {
       given = arguments.map(argument => evaluate(argument, bindings))
       piped(evaluate(operand, bindings), filter, given) else :broken
+    }
+    :total(addend, key, item, source) => {
+      var total = Datum.number(0), inner = copy bindings
+      passes = entries(evaluate(source, bindings)) else return :broken
+      for (label, datum) in passes {
+        if key is some(name) { inner[name] = label }
+        inner[item] = datum
+        total = infix(total, "+", evaluate(addend, inner))
+      }
+
+      total
     }
   }
 }
@@ -272,6 +285,10 @@ pub fn term_source(term: Term) -> Text {
     :piped(operand, filter, []) => "({term_source(operand)}|{filter})"
     :piped(operand, filter, arguments) =>
       "({term_source(operand)}|{filter}({arguments.map(term_source).join(",")}))"
+    :total(addend, key, item, source) => {
+      variables = if key is some(name) { "{name},{item}" } else { item }
+      "sum({term_source(addend)} for {variables} in {term_source(source)})"
+    }
   }
 }
 

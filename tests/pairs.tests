@@ -15,6 +15,9 @@ pub fn wrappings(inner: Term, other: Str) -> List<Term> {
     :index(name, inner),
     :list([inner, name]),
     :record([("p", inner), ("q", name)]),
+    :total(inner, none, "x", name),
+    :total(inner, "i", other, name),
+    :total(name, none, "x", inner),
   ]
 
   for filter in Filter.all {
@@ -33,6 +36,15 @@ pub fn wrappings(inner: Term, other: Str) -> List<Term> {
   terms
 }
 
+// Adds sums that take their operands apart when they're unrolled, which no other operation does.
+fn all_wrappings(inner: Term, other: Str) -> List<Term> {
+  name = Term.name(other)
+  wrappings(inner, other) + [
+    Term.total(inner, none, other, :list([name, :constant(:number(1))])),
+    Term.total(:infix(:name("x"), "*", name), none, "x", inner),
+  ]
+}
+
 const few_values: List<Datum> = [
   :null,
   :flag(false),
@@ -44,6 +56,7 @@ const few_values: List<Datum> = [
   :text("a B&c"),
   :list([]),
   :list([:number(1), :text("")]),
+  :list([:written("0.50"), :number(2)]),
   :record([("", :number(1))]),
 ]
 
@@ -63,7 +76,7 @@ fn check_stages(term: Term, a: Datum, b: Datum) {
 }
 
 test "each operation gives the model's text, whichever of its values comes late" {
-  for term in wrappings(:name("a"), "b") {
+  for term in all_wrappings(:name("a"), "b") {
     for a in few_values {
       for b in few_values { check_stages(term, a, b) }
     }
@@ -78,8 +91,8 @@ test "so does each operation inside each other one" {
     (:list([:number(0)]), :number(0)),
   )
 
-  for inner in wrappings(:name("a"), "b") {
-    for term in wrappings(inner, "b") { check_stages(term, a, b) }
+  for inner in all_wrappings(:name("a"), "b") {
+    for term in all_wrappings(inner, "b") { check_stages(term, a, b) }
   }
 }
 

@@ -141,8 +141,24 @@ fn alias_loop(edit rng: Rng, kinds: Kinds, depth: Int) -> Part {
 }
 
 fn any_loop(edit rng: Rng, kinds: Kinds, depth: Int) -> Part {
+  Heading { key, item, source, inner } = any_heading(edit rng, kinds, 2)
+  :repeat(key, item, source, any_parts(edit rng, inner, depth - 1))
+}
+
+// The term often has the item in it, beside a name from outside that the item may collide with.
+fn any_sum(edit rng: Rng, kind: Kind, kinds: Kinds, depth: Int) -> Term {
+  Heading { key, item, source, inner } = any_heading(edit rng, kinds, depth)
+  var term = term_of(edit rng, kind, inner, depth + rng.below(2))
+  if inner[item] == :number or inner[item] == kind { term = :infix(term, "*", :name(item)) }
+  :total(term, key, item, source)
+}
+
+// The start of a loop or a sum. `inner` is the kind of each name inside it.
+data Heading { key: Text?, item: Text, source: Term, inner: Kinds }
+
+fn any_heading(edit rng: Rng, kinds: Kinds, depth: Int) -> Heading {
   variables = rng.sample(all_names, 2)
-  (source, kind) = any_collection(edit rng, kinds)
+  (source, kind) = any_collection(edit rng, kinds, depth)
   :list(item_kind) | :record(item_kind) = kind else panic("a collection is a list or a record")
   key: Text? = if rng.chance(0.4) { variables[1] } else { none }
 
@@ -152,17 +168,17 @@ fn any_loop(edit rng: Rng, kinds: Kinds, depth: Int) -> Part {
     inner[name] = if kind is :list(_) { :number } else { :text }
   }
 
-  :repeat(key, variables[0], source, any_parts(edit rng, inner, depth - 1))
+  Heading { key, item: variables[0], source, inner }
 }
 
 // Prefers a name, since a loop only stays in a remainder if its source is unknown.
-fn any_collection(edit rng: Rng, kinds: Kinds) -> (Term, Kind) {
+fn any_collection(edit rng: Rng, kinds: Kinds, depth: Int) -> (Term, Kind) {
   names = all_names.filter(name => kinds[name] is :list(_) | :record(_))
   if rng.choice(names) is some(name) and rng.chance(0.6) { return (:name(name), kinds[name]) }
 
   item_kind = likely_kind(edit rng, kinds)
   kind: Kind = if rng.chance(0.8) { :list(item_kind) } else { :record(item_kind) }
-  (term_of(edit rng, kind, kinds, 2), kind)
+  (term_of(edit rng, kind, kinds, depth), kind)
 }
 
 // Returns the kind of some name, or of what's in it, so that terms often use names.
@@ -225,6 +241,7 @@ fn operation_of(edit rng: Rng, kind: Kind, kinds: Kinds, depth: Int) -> Term {
       :piped(term_of(edit rng, kind, kinds, depth), "round", [term_of(edit rng, :number, kinds, 0)])
     (:number, 0..=2) =>
       :piped(term_of(edit rng, sized_kind(edit rng, other), kinds, depth), "size", [])
+    (:number | :amount, 6 | 7) => any_sum(edit rng, kind, kinds, depth)
     (:number | :amount, _) =>
       infix_of(edit rng, kind, pick(edit rng, ["+", "-", "*"]), kind, kinds, depth)
     (:text, 0 | 1) => {

@@ -149,7 +149,7 @@ test "the samples often succeed, fail, put off a mistake and rename a variable" 
   expect 250 <= succeeded <= 450 and put_off >= 25 and renamed >= 10
 }
 
-test "the samples leave every filter and operator, null and fractions for a later stage" {
+test "the samples leave every filter and operator, sums, null and fractions for a later stage" {
   var rng = random.new(1), remainders = List<Text>()
   for _ in 0..500 {
     case = sample(edit rng)
@@ -159,7 +159,7 @@ test "the samples leave every filter and operator, null and fractions for a late
 
   filters = Filter.all.map(filter => " | {filter.name}")
   operators = Operator.all.map(operator => " {operator.sign} ")
-  pieces = filters + operators + ["null", "0.50", "2E+0"]
+  pieces = filters + operators + ["null", "0.50", "2E+0", "sum(a", "sum(term"]
   expect pieces.filter(piece => remainders.count(text => text.contains(piece)) < 5) == []
 }
 
@@ -193,6 +193,10 @@ const scraps: List<Text> = [
   "|size",
   "==",
   "fail",
+  "*",
+  "|round(",
+  "sum(",
+  " for ",
   "null",
 ]
 

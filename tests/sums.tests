@@ -1,5 +1,7 @@
+import random { Rng }
 import stagefill { Mistake, fill, render }
-import ./helpers { answer, blank, complaint, left }
+import ./helpers { answer, blank, complaint, filled, left }
+import ./model { Bindings, Term, datum_source, model_text, term_source }
 
 test "a sum adds a term for each pass that a loop would make" {
   (expr, expected) = each(
@@ -145,4 +147,40 @@ test "a mistake in the term is put off and listed while the source is unknown" {
   expect first.mistakes == [Mistake { line: 1, column: 4, message }]
   expect render(first.template, `{"xs": []}`) == "0"
   expect render(first.template, `{"xs": [1]}`) fails :cant_fill(_)
+}
+
+const few_names: List<Text> = ["x", "x_2", "term"]
+
+// Makes nested sums that use so few names that they keep colliding. Outside any sum, each is a
+// number, and so is each item of `xs` and `ys`.
+fn tangled(edit rng: Rng, depth: Int) -> Term {
+  names = rng.sample(few_names, 2)
+  if depth == 0 { return :name(names[0]) }
+  (a, b) = (tangled(edit rng, depth - 1), tangled(edit rng, rng.below(depth)))
+  key: Text? = if rng.chance(0.3) { names[1] } else { none }
+  match rng.below(4) {
+    0 => :infix(a, ["-", "*"][rng.below(2)], b)
+    1 => :total(a, key, names[0], :list([b, :name(names[1])]))
+    else => :total(:infix(a, "-", b), key, names[0], :name(["xs", "ys"][rng.below(2)]))
+  }
+}
+
+test "nested sums never mix up their names, in any order of stages" (seed: u32) {
+  var rng = random.new(seed)
+  bindings: Bindings = Map.of_pairs([
+    ("x", :number(3)),
+    ("x_2", :written("0.7")),
+    ("term", :number(-11)),
+    ("xs", :list([:number(13), :written("1.9")])),
+    ("ys", :list([:number(23)])),
+  ])
+
+  term = tangled(edit rng, 3)
+  var rest: Text? = blank(term_source(term))
+  for name in rng.sample(bindings.keys(), bindings.size) {
+    template = rest else break
+    rest = filled(template, datum_source(:record([(name, bindings[name])])))?.template
+  }
+
+  expect rest == model_text([:blank(term)], bindings)
 }
