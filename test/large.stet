@@ -59,6 +59,22 @@ fn check_many_mistakes(keys: List<Text>) {
   })
 }
 
+fn check_long_sums(numbers: List<Int>, keys: List<Text>, by_key: Map<Text, Int>) {
+  total = "{numbers.sum()}"
+  rows = one_value("rows", numbers)
+  scaled = `{{ sum(row * rate + fee for row in rows) }}`
+  check("a long sum", scaled, rows, `{"rate": 1, "fee": 0}`, total)
+  waiting = fill(scaled, rows).template
+  check("its second stage", waiting, `{"rate": 1.0}`, `{"fee": 0}`, "{total}.0")
+
+  by_tier = `{{ sum(prices[tier][key] for key in keys) }}`
+  site = json.object().put("keys", keys).put("prices", [by_key]).finish()
+  check("a large table in each term", by_tier, site, `{"tier": 0}`, total)
+
+  nested = `{{ sum(sum(row * x for x in xs) for row in rows) }}`
+  check("a sum in each term", nested, rows, `{"xs": [3, -2]}`, total)
+}
+
 fn one_value<T: json.Json>(name: Str, value: T) -> Text { json.object().put(name, value).finish() }
 
 fn main() {
@@ -106,6 +122,7 @@ fn main() {
     alike.join("").repeat(2),
   )
 
+  check_long_sums(numbers, keys, by_key)
   check_skipped_parts()
   check_many_mistakes(keys)
 }
