@@ -57,27 +57,38 @@ pub fn outer_term_names(sum: Sum) -> Set<Text> {
   names.filter(name => not sum.variables.has(name))
 }
 
+// A part of an expression, and the variables of the sums whose terms it's in.
+data Nested { expr: Expr, variables: Frozen<Set<Text>> }
+
+// This doesn't recurse, since unrolling sums can make an expression about as deep as the template
+// is long, and `render` still has to say which names it's missing.
 pub fn add_names(edit names: Set<Text>, expr: Expr) {
   claim every name: Text {
     names.has(name) == ((old names).has(name) or mentions(expr, name))
   }
 
-  if expr is :name(name) { names.add(name) }
-  if expr is :sum(sum) {
-    names.add_all(outer_term_names(sum))
-    return add_names(edit names, sum.source)
+  var pending: List<Nested> = [Nested { expr, variables: Frozen.of(Set<Text>()) }]
+  while pending.pop() is some(next) {
+    if next.expr is :name(name) and not next.variables.has(name) { names.add(name) }
+    next.push_parts(edit pending)
   }
+}
 
-  spec before = names
-  parts = expr.parts()
-  for at, part in parts {
-    invariant every name: Text {
-      names.has(name) == (before.has(name) or any i in 0..at { mentions(parts[i], name) })
-    }
-
-    // allow(may-not-terminate): each call is on a part of the expression.
-    add_names(edit names, part)
+// The first part goes on last, so that it comes off first.
+fn Nested.push_parts(self, edit pending: List<Nested>) {
+  if @expr is :sum(sum) {
+    var inner = copy @variables.value
+    add_variables(edit inner, sum.variables)
+    pending.push(Nested { expr: sum.source, variables: @variables })
+    pending.push(Nested { expr: sum.term, variables: Frozen.of(inner) })
+  } else {
+    for part in reverse @expr.parts() { pending.push(Nested { expr: part, variables: @variables }) }
   }
+}
+
+pub fn add_variables(edit names: Set<Text>, variables: Variables) {
+  names.add(variables.item)
+  if variables.key is some(key) { names.add(key) }
 }
 
 // Returns `wanted` unless it's taken, and otherwise a name such as `wanted_2`.

@@ -4,7 +4,7 @@
 //
 //     {% for shared in [[{"gold": …}]] %}… {{ shared[0][tier].fig }} …{% endfor %}
 
-import ./names { unused_name }
+import ./names { add_variables, unused_name }
 import ./progress { is_plain }
 import ./tree { Expr, Located, Loop, Node, Variables, list_of }
 import ./value { Origin, Value, max_nesting }
@@ -62,7 +62,7 @@ fn Survey.add_block(edit self, block: [Node]) fails TooDeep {
         @add_block(choice.otherwise)
       }
       :for_each(for_each) => {
-        @add_variables(for_each.variables)
+        add_variables(edit @names, for_each.variables)
         @add_expr(for_each.source.expr)
         @add_block(for_each.body)
       }
@@ -70,16 +70,11 @@ fn Survey.add_block(edit self, block: [Node]) fails TooDeep {
   }
 }
 
-fn Survey.add_variables(edit self, variables: Variables) {
-  @names.add(variables.item)
-  if variables.key is some(key) { @names.add(key) }
-}
-
 fn Survey.add_expr(edit self, expr: Expr) fails TooDeep {
   max_depth max_nesting
 
   if expr is :name(name) { @names.add(name) }
-  if expr is :sum(sum) { @add_variables(sum.variables) }
+  if expr is :sum(sum) { add_variables(edit @names, sum.variables) }
   if identity_of(expr) is some(identity) {
     if @seen.has(identity) and not @places.has(identity) {
       @places[identity] = @repeats.size

@@ -75,6 +75,19 @@ fn check_long_sums(numbers: List<Int>, keys: List<Text>, by_key: Map<Text, Int>)
   check("a sum in each term", nested, rows, `{"xs": [3, -2]}`, total)
 }
 
+// Each sum gives its variable the expression that it wraps, so unrolling them all makes one that's
+// about a million levels deep.
+fn check_deep_sums() {
+  var expr = "x" + " + 1".repeat(60)
+  for _ in 0..14 { expr = "sum({expr} for x in [{expr}])" }
+  template = "\{\{ {expr} }}"
+  if render(template, `{"x": 0}`) != "{60 << 14}" { panic("deep sums: the final text is wrong") }
+
+  missing = render(template, `{}`) catch :missing(names) { names.join(", ") }
+  refusal = fill(template, `{}`).template catch :remainder_too_deep { "too deep" }
+  if missing != "x" or refusal != "too deep" { panic("deep sums: the failure is wrong") }
+}
+
 fn one_value<T: json.Json>(name: Str, value: T) -> Text { json.object().put(name, value).finish() }
 
 fn main() {
@@ -123,6 +136,7 @@ fn main() {
   )
 
   check_long_sums(numbers, keys, by_key)
+  check_deep_sums()
   check_skipped_parts()
   check_many_mistakes(keys)
 }
