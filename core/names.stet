@@ -57,8 +57,8 @@ pub fn outer_term_names(sum: Sum) -> Set<Text> {
   names.filter(name => not sum.variables.has(name))
 }
 
-// A part of an expression, and the variables of the sums whose terms it's in.
-data Nested { expr: Expr, variables: Frozen<Set<Text>> }
+// A part of an expression, and the variables of the sums whose terms it's in, if any.
+data Nested { expr: Expr, variables: Frozen<Set<Text>>? }
 
 // This doesn't recurse, since unrolling sums can make an expression about as deep as the template
 // is long, and `render` still has to say which names it's missing.
@@ -67,22 +67,26 @@ pub fn add_names(edit names: Set<Text>, expr: Expr) {
     names.has(name) == ((old names).has(name) or mentions(expr, name))
   }
 
-  var pending: List<Nested> = [Nested { expr, variables: Frozen.of(Set<Text>()) }]
-  while pending.pop() is some(next) {
-    if next.expr is :name(name) and not next.variables.has(name) { names.add(name) }
-    next.push_parts(edit pending)
-  }
+  var pending = List<Nested>()
+  visit(edit names, edit pending, Nested { expr, variables: none })
+  while pending.pop() is some(next) { visit(edit names, edit pending, next) }
 }
 
-// The first part goes on last, so that it comes off first.
-fn Nested.push_parts(self, edit pending: List<Nested>) {
-  if @expr is :sum(sum) {
-    var inner = copy @variables.value
-    add_variables(edit inner, sum.variables)
-    pending.push(Nested { expr: sum.source, variables: @variables })
-    pending.push(Nested { expr: sum.term, variables: Frozen.of(inner) })
-  } else {
-    for part in reverse @expr.parts() { pending.push(Nested { expr: part, variables: @variables }) }
+// Adds a name, or leaves the parts for later. The first goes on last, so that it comes off first.
+fn visit(edit names: Set<Text>, edit pending: List<Nested>, nested: Nested) {
+  variables = nested.variables
+  match nested.expr {
+    :name(name) => if not (variables is some(set) and set.has(name)) { names.add(name) }
+    :sum(sum) => {
+      var inner = if variables is some(set) { copy set.value } else { Set<Text>() }
+      add_variables(edit inner, sum.variables)
+      pending.push(Nested { expr: sum.source, variables })
+      pending.push(Nested { expr: sum.term, variables: Frozen.of(inner) })
+    }
+    else => {
+      var parts = nested.expr.parts()
+      while parts.pop() is some(part) { pending.push(Nested { expr: part, variables }) }
+    }
   }
 }
 

@@ -127,6 +127,7 @@ fn eat_sign(edit input: Scanner, sign: Str) -> Bool {
     }
   }
 
+  if input.skip_to_token() != sign[0] { return false }  // This only saves time.
   if is_word(sign) { input.eat_keyword(sign, word_bytes) } else { input.eat_token(sign) }
 }
 

@@ -142,7 +142,11 @@ pub fn Expr.parts(self) -> List<Expr> {
     :list(items) => items.value
     :record(fields) => fields.values()
     :negation(operand) => [operand.value]
-    :filtered(_, operand, arguments) => [operand.value] + arguments.value
+    :filtered(_, operand, arguments) => List.filled_by(1 + arguments.size, at => if at == 0 {
+      operand.value
+    } else {
+      arguments[at - 1]
+    })
     :sum(sum) => [sum.term, sum.source]
     :lookup(left, right) | :junction(_, left, right) | :operation(_, left, right) => [
       left.value,
