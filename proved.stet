@@ -1,5 +1,7 @@
-// The rules that compare filling in stages with filling at once.
+// The rules that compare several calls, such as filling in stages with filling at once.
 
+import ./core/amount { Amount }
+import ./core/exact { padded }
 import ./core/meaning { World, datum_of, field, given }
 import ./core/names { has_all }
 import ./core/output { agree, output, same_output }
@@ -65,6 +67,13 @@ pub proof fn inserted_values_stay_text(template: Text, values: Text, more: Text)
       and render(remainder.template, more) returns staged
       and render(template, values) returns at_once {
     staged == at_once
+  }
+}
+
+// No digit is lost in adding: taking the same amount away again leaves just what there was.
+pub proof fn nothing_is_lost(balance: Amount, payment: Amount) {
+  claim if balance.plus(payment) is some(total) and total.minus(payment) is some(rest) {
+    rest.places >= balance.places and rest.units == padded(balance, rest.places)
   }
 }
 

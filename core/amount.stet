@@ -1,8 +1,10 @@
 // Exact decimal arithmetic. Each function that returns an optional returns none for a number that
 // would have too many digits.
 
+part proofs/amount
+
 import json
-import ./exact { added, multiplied, rounded, spelled, subtracted }
+import ./exact { added, digits_in, multiplied, padded, rounded, spelled, subtracted, within_limit }
 
 // How many digits a number may have when it's written plainly, counting a 0 before its point.
 pub const max_digits = 36
@@ -16,6 +18,8 @@ pub data Amount { units: i128, places: Int }
 pub fn Amount.zero() -> Amount { Amount { units: 0, places: 0 } }
 
 fn fitted(units: i128, places: Int) -> Amount? {
+  claim result == within_limit(units, places)
+
   if -max_units <= units <= max_units and 0 <= places < max_digits {
     Amount { units, places }
   } else {
@@ -27,9 +31,23 @@ fn fitted(units: i128, places: Int) -> Amount? {
 // has room for over 100 times `max_units`, so adding an amount couldn't bring that within the
 // limit.
 fn shifted(units: i128, count: Int) -> i128? {
+  spec exact = units * pow10(count)
+
+  claim if result is some(product) {
+    product == exact
+  } else {
+    not i128.min_value() <= exact <= i128.max_value()
+  }
+
   if units == 0 { return 0 }  // Any other number overflows within 39 passes.
   var product = units
-  for _ in 0..count { product = try product.checked_mul(10) }
+  for done in 0..count {
+    invariant product == units * pow10(done)
+
+    proof zeros_add_size(units, done + 1, count)
+    product = try product.checked_mul(10)
+  }
+
   product
 }
 
@@ -58,6 +76,13 @@ pub fn Amount.times(self, other: Amount) -> Amount? {
 pub fn Amount.round(self, places: Size) -> Amount? {
   claim result == rounded(self, places)
 
+  // Nobody gains or loses more than half of the last place, and padding changes nothing.
+  claim if result is some(near) {
+    common = max(places, @places)
+    step = pow10(common - places)
+    near.places == places and -step <= 2 * (padded(near, common) - padded(self, common)) <= step
+  }
+
   if places >= @places { return fitted(try shifted(@units, places - @places), places) }
   step = shifted(1, @places - places) else panic("an amount has too few places to overflow")
   fitted(try @units.div_round(step, :half_up), places)
@@ -68,9 +93,14 @@ pub fn Amount.read(number: json.Number) -> Amount? {
 
   source = number.source.bytes
   end = source.find_where(byte => byte is 'e' | 'E') else source.size
-  exponent = if end == source.size { 0 } else { try source[end + 1..].to_int() }
+  exponent = if end == source.size {
+    0
+  } else {
+    source[end + 1..].to_int() else panic("Value.of_digits refuses so large an exponent")
+  }
+
   decimals = max(end - source[..end].find_or_end('.') - 1, 0)
-  places = try decimals.checked_sub(exponent)
+  places = decimals - exponent
 
   size = try read_digits(source[..end])
   units = if source.first() == '-' { -size } else { size }
@@ -79,8 +109,17 @@ pub fn Amount.read(number: json.Number) -> Amount? {
 
 // Reads the digits as one whole number, and skips a sign or a point.
 fn read_digits(bytes: [u8]) -> i128? {
+  claim if result is some(units) {
+    units == digits_in(bytes) and units <= max_units
+  } else {
+    digits_in(bytes) > max_units
+  }
+
   var units: i128 = 0
-  for byte in bytes {
+  for at, byte in bytes {
+    invariant units == digits_in(bytes[..at]) and units <= max_units
+
+    proof digits_add_size(bytes, at + 1)
     if byte.is_digit() { units = units * 10 + i128(byte - '0') }
     if units > max_units { return none }
   }
@@ -90,13 +129,29 @@ fn read_digits(bytes: [u8]) -> i128? {
 
 // Writes the amount with all its places, no exponent and no minus sign on zero.
 pub fn Amount.plain(self) -> Text {
+  claim spelled(result) == self
+  claim (result[0] == '-') == (@units < 0)
+  claim every byte in result.bytes { byte is '-' | '.' | '0'..='9' }
+
   var out = if @units < 0 { "-" } else { "" }
   add_digits(edit out, @units.abs(), @places)
   out
 }
 
 // `places` is how many of the last digits come after a point.
-fn add_digits(edit out: Text, units: i128, places: Int) {
+fn add_digits(edit out: Text, units: i128, places: Size) {
+  require units >= 0
+
+  spec before = (old out).bytes
+
+  claim before.is_prefix_of(out.bytes) and out.size > before.size
+  claim every at in before.size..out.size {
+    if places > 0 and at == out.size - 1 - places { out[at] == '.' } else { '0' <= out[at] <= '9' }
+  }
+
+  claim out.size - 1 - places > before.size or places == 0
+  claim if digits_in(before) == 0 { digits_in(out.bytes) == units }
+
   // allow(may-not-terminate): each call is for one digit fewer.
   if units >= 10 or places > 0 { add_digits(edit out, units / 10, max(places - 1, 0)) }
   if places == 1 { out.push('.') }
@@ -118,5 +173,7 @@ pub fn Amount.grouped(self, gap: Str, point: Str) -> Text {
 }
 
 pub fn Amount.number(self) -> json.Number {
+  claim spelled(result.source) == self
+
   json.Number.of(@plain()) else panic("JSON allows any number that's written plainly")
 }

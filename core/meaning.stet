@@ -89,11 +89,21 @@ pub spec fn meaning(expr: Expr, world: World) -> Datum {
 
 pub spec fn sum_meaning(sum: Sum, world: World) -> Datum {
   passes = passes_of(meaning(sum.source, world)) else return :mistake
-  written(total_of(terms_of(sum, passes, world)))
+  written(total_of(terms_of(sum, passes, passes.size, world)))
 }
 
-pub spec fn terms_of(sum: Sum, passes: [Pass], world: World) -> [Amount?] {
-  passes.map(pass => amount_in(meaning(sum.term, during(sum.variables, pass, world))))
+// The terms of a sum's first `count` passes.
+pub spec fn terms_of(sum: Sum, passes: [Pass], count: Int, world: World) -> [Amount?] {
+  claim if 0 <= count <= passes.size { result.size == count }
+  claim if count <= passes.size {
+    every at in 0..count {
+      result[at] == amount_in(meaning(sum.term, during(sum.variables, passes[at], world)))
+    }
+  }
+
+  if count <= 0 or count > passes.size { return [] }
+  terms_of(sum, passes, count - 1, world)
+    + [amount_in(meaning(sum.term, during(sum.variables, passes[count - 1], world)))]
 }
 
 pub spec fn field(fields: [Field], name: [u8]) -> Datum {
@@ -229,7 +239,9 @@ pub spec fn counted(count: Int) -> Datum {
 
 pub spec fn filtered(filter: Filter, operand: Datum, arguments: [Datum]) -> Datum {
   match (filter, operand, arguments) {
-    (_, :simple(value), []) if filter_answer(filter, value) is some(answer) => datum_of(answer)
+    (_, :simple(value), [])
+      if filter.argument_count == 0 and filter_answer(filter, value) is some(answer) =>
+        datum_of(answer)
     (:size, :list(items), []) => counted(items.size)
     (:size, :record(fields), []) => counted(fields.size)
     (:round, _, [:simple(:number(count))])

@@ -69,11 +69,23 @@ pub fn add_names(edit names: Set<Text>, expr: Expr) {
 
   var pending = List<Nested>()
   visit(edit names, edit pending, Nested { expr, variables: none })
-  while pending.pop() is some(next) { visit(edit names, edit pending, next) }
+  while pending.pop() is some(next) {
+    invariant every name: Text {
+      (names.has(name) or any_uses(pending, name))
+        == ((old names).has(name) or mentions(expr, name))
+    }
+
+    visit(edit names, edit pending, next)
+  }
 }
 
 // Adds a name, or leaves the parts for later. The first goes on last, so that it comes off first.
 fn visit(edit names: Set<Text>, edit pending: List<Nested>, nested: Nested) {
+  claim every name: Text {
+    (names.has(name) or any_uses(pending, name))
+      == ((old names).has(name) or any_uses(old pending, name) or nested.uses(name))
+  }
+
   variables = nested.variables
   match nested.expr {
     :name(name) => if not (variables is some(set) and set.has(name)) { names.add(name) }
@@ -85,7 +97,15 @@ fn visit(edit names: Set<Text>, edit pending: List<Nested>, nested: Nested) {
     }
     else => {
       var parts = nested.expr.parts()
-      while parts.pop() is some(part) { pending.push(Nested { expr: part, variables }) }
+      while parts.pop() is some(part) {
+        invariant every name: Text {
+          (any_uses(pending, name)
+              or any each in parts { Nested { expr: each, variables }.uses(name) })
+            == (any_uses(old pending, name) or nested.uses(name))
+        }
+
+        pending.push(Nested { expr: part, variables })
+      }
     }
   }
 }
@@ -124,6 +144,14 @@ pub spec fn mentions(expr: Expr, name: [u8]) -> Bool {
       mentions(left, name) or mentions(right, name)
     :sum(sum) => term_uses(sum, name) or mentions(sum.source, name)
   }
+}
+
+spec fn Nested.uses(self, name: Text) -> Bool {
+  mentions(@expr, name) and not (@variables is some(set) and set.has(name))
+}
+
+spec fn any_uses(pending: [Nested], name: Text) -> Bool {
+  any nested in pending { nested.uses(name) }
 }
 
 pub spec fn term_uses(sum: Sum, name: [u8]) -> Bool {

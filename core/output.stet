@@ -80,12 +80,10 @@ pub spec fn loop_output(for_each: Loop, passes: [Pass], count: Int, world: World
   )
 }
 
-// The world in a loop's body, where its variables hide any other names that are spelled the same.
+// The world in a loop's body or a sum's term, where its variables hide any other names that are
+// spelled the same.
 pub spec fn during(variables: Variables, pass: Pass, world: World) -> World {
-  inner = with_field(variables.item, pass.item, world)
-  if variables.key is some(name) { with_field(name, pass.key, inner) } else { inner }
-}
-
-pub spec fn with_field(name: Text, datum: Datum, world: World) -> World {
-  World { fields: [Field { name: Frozen.of(name), datum }] + world.fields }
+  item = Field { name: Frozen.of(variables.item), datum: pass.item }
+  key = variables.key else return World { fields: [item] + world.fields }
+  World { fields: [Field { name: Frozen.of(key), datum: pass.key }] + ([item] + world.fields) }
 }

@@ -4,10 +4,12 @@ part proofs/scope
 
 import ./meaning { World, datum_of, field, field_meanings, given, known_fields, meaning }
 import ./mistakes { holds }
-import ./names { add_names, block_uses, body_uses, is_variable, mentions, node_uses, unused_name }
+import ./names {
+  add_names, block_uses, body_uses, is_variable, mentions, node_uses, term_uses, unused_name,
+}
 import ./output { Pass, agree, during, finds_variable, same_meaning }
 import ./progress { is_finished }
-import ./tree { Expr, Failure, Loop, Node, Variables }
+import ./tree { Expr, Failure, Loop, Node, Sum, Variables }
 import ./value { Value }
 
 // A variable's expression is written in the remainder's names, so it's never simplified again.
@@ -142,6 +144,12 @@ pub spec fn Scope.settles_node(self, node: Node) -> Bool {
 pub spec fn Scope.settles_body(self, for_each: Loop) -> Bool {
   every name: Text {
     if body_uses(for_each, name) { @knows(name) }
+  }
+}
+
+pub spec fn Scope.settles_term(self, sum: Sum) -> Bool {
+  every name: Text {
+    if term_uses(sum, name) { @knows(name) }
   }
 }
 

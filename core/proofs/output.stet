@@ -52,6 +52,20 @@ pub proof fn same_meaning(expr: Expr, one: World, other: World) {
   } else if expr is :lookup(left, right) | :junction(_, left, right) | :operation(_, left, right) {
     same_meaning(left, one, other)
     same_meaning(right, one, other)
+  } else if expr is :sum(sum) {
+    same_meaning(sum.source, one, other)
+    if passes_of(meaning(sum.source, one)) is some(passes) {
+      prove every pass in passes {
+        identical(
+          meaning(sum.term, during(sum.variables, pass, one)),
+          meaning(sum.term, during(sum.variables, pass, other)),
+        )
+      } by {
+        finds_variable(sum.variables, pass, one)
+        finds_variable(sum.variables, pass, other)
+        same_meaning(sum.term, during(sum.variables, pass, one), during(sum.variables, pass, other))
+      }
+    }
   }
 }
 
