@@ -119,7 +119,6 @@ fn read_digits(bytes: [u8]) -> i128? {
   for at, byte in bytes {
     invariant units == digits_in(bytes[..at]) and units <= max_units
 
-    proof digits_add_size(bytes, at + 1)
     if byte.is_digit() { units = units * 10 + i128(byte - '0') }
     if units > max_units { return none }
   }

@@ -182,7 +182,10 @@ fn waiting_sum(terms: [Expr], added_count: Size, total: Amount) -> Expr {
     prove total_of(amounts_of(start, later)) == total
     prove amounts_of(start + terms[added_count..], later)
       == amounts_of(start, later) + amounts[added_count..]
-    same_start(amounts_of(start, later), amounts[..added_count], amounts[added_count..])
+    prove amounts[..added_count] + amounts[added_count..] == amounts
+    prove total_of(amounts_of(start, later) + amounts[added_count..]) == total_of(amounts) by {
+      same_start(amounts_of(start, later), amounts[..added_count], amounts[added_count..])
+    }
   }
 
   sum_of_items(start + terms[added_count..])

@@ -1,4 +1,4 @@
-// Facts about powers of ten, and about the digits of a number that's written plainly.
+// The lemma that `shifted` is proved with.
 
 part of amount
 
@@ -10,13 +10,4 @@ proof fn zeros_add_size(units: Int, fewer: Int, more: Int) {
   } else {
     units * pow10(more) <= units * pow10(fewer)
   }
-
-  pow10_grows(fewer, more)
-}
-
-proof fn digits_add_size(bytes: [u8], count: Int) {
-  require 0 <= count <= bytes.size
-  claim digits_in(bytes[..count]) <= digits_in(bytes)
-
-  if count < bytes.size { digits_add_size(bytes[..bytes.size - 1], count) }
 }

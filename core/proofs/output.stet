@@ -62,7 +62,6 @@ pub proof fn same_meaning(expr: Expr, one: World, other: World) {
         )
       } by {
         finds_variable(sum.variables, pass, one)
-        finds_variable(sum.variables, pass, other)
         same_meaning(sum.term, during(sum.variables, pass, one), during(sum.variables, pass, other))
       }
     }

@@ -23,8 +23,6 @@ pub proof fn renaming_is_harmless(
   claim every name: Text {
     if is_variable(written, name) or used.has(name) { agree(inner.world(after), before, name) }
   } by {
-    finds_variable(renamed, pass, later)
-    finds_variable(written, pass, outer.world(later))
     looks_up(inner, after, name)
     looks_up(outer, later, name)
     if used.has(name) and not is_variable(written, name) {

@@ -6,13 +6,6 @@ spec fn amounts_of(terms: [Expr], later: World) -> [Amount?] {
   terms.map(term => amount_in(meaning(term, later)))
 }
 
-proof fn spoils_total(terms: [Amount?], count: Int) {
-  require 0 <= count <= terms.size
-  claim if total_of(terms[..count]) is none { total_of(terms) is none }
-
-  if count < terms.size { spoils_total(terms[..terms.size - 1], count) }
-}
-
 // Terms with the same total can take each other's place at the start of a sum.
 proof fn same_start(one: [Amount?], other: [Amount?], rest: [Amount?]) {
   claim if total_of(one) == total_of(other) { total_of(one + rest) == total_of(other + rest) }
@@ -31,8 +24,6 @@ proof fn one_more_term(terms: [Expr], at: Int) {
     }
 
     total_of(amounts[..at + 1]) == next and (next is not none or total_of(amounts) is none)
-  } by {
-    spoils_total(amounts_of(terms, later), at + 1)
   }
 }
 
