@@ -38,7 +38,9 @@ Rule 1 has one exception: `fill` refuses a remainder that would nest too deep to
 - The limit applies to each step, so `1e35 * 10 * 0` is a mistake, and so is a sum whose running total passes it. Stages never reorder or regroup arithmetic, and `0 * n` waits for `n`.
 - A filter that takes no arguments has no parentheses, so `a | html()` is a bad template.
 - A filter waits for its operand and all its arguments before it checks any, so `n | round(19)` asks for `n`, and then fails.
-- A sum over a known list, whose terms wait for a name, is left as `sum(term for term in [3.50, 2 * a, 1])`. The known terms before the first that waits are added up, and the rest stay in order. A known term that can't be added, such as text, makes it a mistake at once.
+- A sum over a known list, whose terms wait for a name, is left as `sum(term for term in [3.50, 2 * a, 1])`. The known terms before the first that waits are added up, and the rest stay in order.
+- A sum's known term that can't be added, such as text, is a mistake even while other terms wait. If the list is unknown, it's put off and listed.
+- A sum over an unknown list stays, and the list is needed, even if its term is `0`.
 - A sum's variable is renamed as a loop's is. In `needs` and `mistakes`, a sum's TERM comes before its SOURCE, as it's written.
 - A list's length never makes a remainder too deep, but a sum over a known list takes one level more than it did in the template.
 - Values of different kinds are never equal, and ordering them is a mistake. Text is ordered by code point, and its `size` counts code points.

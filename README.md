@@ -38,6 +38,31 @@ Both take a template, and the known values as a JSON object. A name that isn't i
 | `:missing(names)` | `render` still needs these names. |
 | `:remainder_too_deep` | With the values written into it, an expression would be past the limit on nesting. |
 
+## An order's total
+Amounts are exact decimals, and nothing is rounded unless you write `round`. Here the site, the customer and the order each give their own values:
+
+```stet
+import local/stagefill
+
+fn main() {
+  template = `{{ (sum(l.qty * prices[l.sku] for l in lines) * (1 - discount) * (1 + vat))`
+    + ` | round(2) | grouped(style.gap, style.point) }}`
+
+  site = stagefill.fill(template, `{"prices": {"fern": 9.9, "palm": 249.50}, "vat": 0.19}`)
+  Console.print(site.needs.join(", "))  // lines, discount, style
+
+  customer = stagefill.fill(site.template, `{"discount": 0.1, "style": {"gap": ".", "point": ","}}`)
+  Console.print(customer.needs.join(", "))  // lines
+
+  order = `{"lines": [{"sku": "fern", "qty": 3}, {"sku": "palm", "qty": 5}]}`
+  Console.print(stagefill.render(customer.template, order))  // 1.367,88
+}
+```
+
+**`a * b | round(2)` rounds only `b`,** since a filter binds more tightly than `*`. To round the product, write `(a * b) | round(2)`.
+
+A number's places are the digits after its point, less its exponent, and at least 0. `+` and `-` keep the greater of their operands' places, and `*` adds them, so `9.90 + 4.5` is `14.40` and `1.5 * 1.50` is `2.250`. A result is written plainly: with all its places, no exponent, and no minus sign on zero. There's no division.
+
 ## Stopping a build on a mistake
 A misspelled `shop.nmae` under `{% if vip %}` may never be reached, so `fill` succeeds, and leaves a `fail("…")` in its place. It also lists it in `mistakes`, and you decide whether to go on:
 
@@ -76,21 +101,25 @@ Expressions, from the tightest to the loosest:
 |-|-|
 | `name`, `"text"`, `9.90`, `true`, `null`, `[a, 1]`, `{"x": a}`, `(…)` | Names, and values as in JSON. |
 | `fail("why")` | A mistake with this message, if it's ever used. |
+| `sum(l.qty for l in lines)`, `sum(… for key, item in items)` | A total, from `0`, of a term for each pass that a loop would make. Only the term sees the variables. |
 | `a.field`, `a[key]` | A record's field, or a list's item. |
 | `a \| html`, `url`, `upper`, `lower`, `size` | Filters. **Nothing is escaped for HTML unless you write `\| html`.** |
-| `*`, then `+` and `-` | Exact arithmetic on decimal numbers of up to 36 digits. |
+| `n \| round(places)` | A filter that gives a number with exactly that many places, from 0 to 18. A tie goes away from zero. |
+| `n \| grouped(gap, point)` | A filter that gives text: the number written plainly, with the text `gap` between each three whole digits, and `point` for its point. |
+| `*`, then `+` and `-` | Exact arithmetic on decimal numbers. |
 | `==`, `!=`, `<`, `<=`, `>`, `>=`, `in` | Comparisons. `in` looks for a list's item, a record's field or a piece of text. |
 | `not`, then `and`, then `or` | Logic. The result is always `true` or `false`, so for a fallback write an `if`. |
 
 ## What to expect of a remainder
 - **Either side can settle `and` or `or`.** `customer.vip and has_sale` is false as soon as `has_sale` is, even if `customer` would have had no `vip`. So `"nick" in user and user.nick` is safe too.
-- **A mistake that may never be reached is put off.** Under an unknown condition or loop, it's left as `fail("…")`, is listed in `mistakes`, and fails the stage that reaches it.
-- **A loop's variable is renamed if it would hide another name.** `{% for who in [user] %}{% for user in team %}{{ who }}{% endfor %}{% endfor %}` leaves `{% for user_2 in team %}{{ user }}{% endfor %}`.
+- **A mistake that may never be reached is put off.** Under an unknown condition or loop, or in a sum over an unknown list, it's left as `fail("…")`, is listed in `mistakes`, and fails the stage that reaches it.
+- **A loop's or a sum's variable is renamed if it would hide another name.** `{% for who in [user] %}{% for user in team %}{{ who }}{% endfor %}{% endfor %}` leaves `{% for user_2 in team %}{{ user }}{% endfor %}`.
+- **A sum over a known list keeps just its terms.** Once `ps` is known, `sum(p.price * qty[p.sku] for p in ps)` leaves `sum(term for term in [2.50 * qty.a, 1 * qty.b])`, which is no deeper for a longer list.
 - **It can hold your data.** If only `prices` is known, `prices[tier]` leaves the whole table in the remainder. Keep a remainder as private as the values that went into it.
 - **A large value that several tags wait for is written once.** The remainder is then wrapped in a loop of one pass, as in `{% for shared in [[…]] %}…{{ shared[0][tier] }}…{% endfor %}`.
 
 ## Limits
-Blocks, expressions and values may each nest 100 deep, and each link of a chain such as `a or b or c` is a level. A number's exponent may have 15 digits. Time and output aren't limited, and nested loops multiply them, so run a stranger's template under `tasks.isolated` with limits.
+Blocks, expressions and values may each nest 100 deep, and each link of a chain such as `a or b or c` is a level. A number's exponent may have 15 digits. In arithmetic, `round` and `grouped`, an operand or a result is a mistake if it has more than 36 digits when it's written plainly. Time and output aren't limited, and nested loops and sums multiply them, so run a stranger's template under `tasks.isolated` with limits.
 
 `in` searches a list item by item, so in a long loop, look in a record instead. Put the quick side of an `and` or an `or` first, since the right side is skipped if the left settles it.
 
@@ -98,20 +127,22 @@ Blocks, expressions and values may each nest 100 deep, and each link of a chain 
 A call reads the template into a tree, runs a stage on it, and prints the tree that remains. The stage is proved. Reading and printing are proved for text, and tested for the rest. All the proofs are about calls that return, and rely on Stet's own libraries.
 
 ### Proved
-The proofs compare the code with a definition of filling all at once, which is in core/meaning.stet and core/output.stet.
-- **A stage keeps the final text.** However the unknown names turn out, the tree that remains gives the text that the template would have given with all the values at once, or else both fail. That covers every blank, condition and loop that's filled, dropped, kept or unrolled, and every variable that's renamed. So two stages give the same text as one, if the tree is passed between them (proved.stet). Which mistake is reported isn't covered.
+The proofs compare the code with a definition of filling all at once, which is in core/meaning.stet, core/output.stet and core/exact.stet.
+- **A stage keeps the final text.** However the unknown names turn out, the tree that remains gives the text that the template would have given with all the values at once, or else both fail. That covers every blank, condition, loop and sum that's filled, dropped, kept or unrolled, and every variable that's renamed. So two stages give the same text as one, if the tree is passed between them (proved.stet). Which mistake is reported isn't covered.
+- **Amounts are exact.** `+`, `-`, `*` and `sum` give the value and the places that they would on paper, and on numbers they're a mistake just when an operand, a result or a running total is past 36 digits. `round` gives the nearest number with that many places, and a tie goes away from zero. That's from the digits of each operand to those of the result, which has no exponent and no minus sign on zero.
 - **An unknown value is never taken to be empty or false.** If `render` returns a text, or fails with `:cant_fill`, that's the outcome whatever the names that it wasn't given stood for. The same goes for a `:cant_fill` from `fill`.
 - **Text stays text.** The printer escapes a text so that its only tags are quoted openers such as `{{ "{{" }}`, and it doesn't end in a brace that could open one. If the real parser accepts a template that's just such text, it reads the same text back. So once `fill` has had every name that a template uses, any text that `render` makes of the remainder is the one that it makes of the template, whatever values come later.
 - **A value can't break out of its quotes.** The printer's writer of values writes a text as one JSON string. The parser's reader of strings gives back exactly that text and stops at its closing quote, whatever follows. That each place in a tag uses those two is only tested.
-- **The needed names are right.** `needs` and `:missing` list just the names that the remaining tree uses, and none that the call was given. If the template and the values can be read, and each name that it uses has a value, either call finishes the template or fails with `:cant_fill`.
+- **The needed names are right.** `needs` and `:missing` list just the names that the remaining tree uses, which leaves out the variables of its loops and sums, and none that the call was given. If the template and the values can be read, and each name that it uses has a value, either call finishes the template or fails with `:cant_fill`.
 - **No new mistake is left in silence.** If the remaining tree has a `fail("…")` whose message no `fail("…")` in the template had, that message is in `mistakes`. And each message in `mistakes` is that of a `fail("…")` in the remaining tree.
 - **Three steps in sharing keep values apart.** However many values are shared, the place that's recorded for each holds one that was recognized as the same. Only equal texts are recognized as the same, or lists and records with the same origin. Each of the caller's lists and records takes a new number as its origin. That these steps add up to the same final text is only tested.
 
 ### Only tested
-- **That a remainder which still has blanks, conditions or loops is valid, and reads back as the tree that was printed.** That includes its operators, filters, parentheses and names, the values in its tags, those that are written once and shared, and the text in its blocks. It's the one link between stages that isn't proved. A `tested claim` on `fill` checks it on the tests' calls, or on a sample of them in the long tests.
+- **That a remainder which still has blanks, conditions or loops is valid, and reads back as the tree that was printed.** That includes its operators, filters, sums, parentheses and names, the values in its tags, those that are written once and shared, and the text in its blocks. It's the one link between stages that isn't proved. A `tested claim` on `fill` checks it on the tests' calls, or on a sample of them in the long tests.
 - The places and the order of `mistakes`, that each place has one entry for each of its messages, and that a `fail("…")` which was already in the template isn't listed.
-- That a template's tags, comments and dashes, and the JSON values, are read as this page says. The proofs start from what was read.
-- What each filter does to text, a number, `true`, `false` or `null`. The definition takes that from the code, so it's only proved to be the same in every stage.
+- That a template's tags, comments and dashes, the precedence of its operators, and the JSON values, are read as this page says. The proofs start from what was read.
+- That a result has one digit before its point if it's under 1, and otherwise no leading zero.
+- What each filter but `round` does to text, a number, `true`, `false` or `null`. The definition takes that from the code, so it's only proved to be the same in every stage.
 - That a remainder is as simple as it could be while names are missing, the order of `needs`, the failures' messages and places, and the limits.
 
-The tests compare the two calls with a separate, plain model. They try every kind of expression inside every other, and random templates that use every operator, filter and kind of value, with comments and dashes, split into stages in many ways. tests/mixups.tests tries to make sharing mix large values up, with hundreds of them, with texts that are nearly alike, and with values from the template and from each stage. test/large.stet runs loops, tables, templates and lists of mistakes of 200,000 items, and 70,000 shared values, each in about a second or less.
+The tests compare the two calls with a separate, plain model. They try every kind of expression inside every other, and random templates that use every operator, filter and kind of value, with comments and dashes, split into stages in many ways. The model does its arithmetic in integers of any size, and tests/amounts.tests compares it on numbers around the limit. tests/mixups.tests tries to make sharing mix large values up, with hundreds of them, with texts that are nearly alike, and with values from the template and from each stage. test/large.stet runs loops, sums, tables, templates and lists of mistakes of 200,000 items, and 70,000 shared values, each in about a second or less. It also unrolls nested sums into an expression that's a million levels deep.
