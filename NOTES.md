@@ -1,7 +1,7 @@
 # Notes
 
 ## Open questions
-None.
+- Should `render` use the fallback for a name that it wasn't given? The ticket for `default` says that "a name that has no value" isn't there, but rule 3 says that a value which hasn't been given is never taken to be empty, and the rule was kept. So `nick | default("friend")` waits for `nick` in `fill`, and is `:missing` in `render`. To get the fallback, give the name as `null`. `fill` has to wait either way, or rule 1 would break too.
 
 ## Rules that must always hold
 1. However I split my values into stages, I get exactly the text that I'd get by giving them all at once, however many large values are shared. If one way fails because of a value, so does the other.
@@ -12,11 +12,13 @@ None.
 6. A loop's or a sum's variable is never mixed up with another name, and I'm never asked for it.
 7. If `fill` leaves a `fail("…")` that wasn't in the template that I gave it, it tells me so, and it tells me of no mistake that it didn't leave.
 8. Every amount is what I'd get on paper, to the last digit. Nothing is rounded unless I write `round`.
+9. A value that's there, and isn't null, is never replaced by its fallback.
+10. `default` hides no mistake except that something isn't there.
 
 Rule 1 has one exception: `fill` refuses a remainder that would nest too deep to be read back, to keep rule 4, though `render` may fill the same template at once.
 
 ## Other rules
-- A name is known or unknown as a whole, so a record can't arrive in pieces. A field that it lacks is a mistake, and `"nick" in customer` is settled as false by a `customer` that has no `nick`.
+- A name is known or unknown as a whole, so a record can't arrive in pieces. A field that it lacks is a mistake unless a `default` makes it good, and `"nick" in customer` is settled as false by a `customer` that has no `nick`.
 - A remainder is "smaller" in that less is left to decide. Its text may be longer.
 - The first stage to give a name wins. A later value for it is ignored, with no warning.
 - `fill` may refuse a remainder that would nest too deep. That takes an expression of about 100 levels with its values, such as `a` with 98 lookups and then `and true`.
@@ -37,7 +39,11 @@ Rule 1 has one exception: `fill` refuses a remainder that would nest too deep to
 - The limit of 36 digits counts the `0` before a point, so a number has at most 35 places. A zero with a large exponent, such as `0e99`, is plainly `0`, and fits.
 - The limit applies to each step, so `1e35 * 10 * 0` is a mistake, and so is a sum whose running total passes it. Stages never reorder or regroup arithmetic, and `0 * n` waits for `n`.
 - A filter that takes no arguments has no parentheses, so `a | html()` is a bad template.
-- A filter waits for its operand and all its arguments before it checks any, so `n | round(19)` asks for `n`, and then fails.
+- A filter other than `default` waits for its operand and all its arguments before it checks any, so `n | round(19)` asks for `n`, and then fails.
+- While `default` waits for its operand, the fallback's names are needed too, and a mistake in the fallback is put off and listed.
+- Putting something that isn't there in a list or a record, in a loop's or a sum's variable, or in a fallback doesn't use it. So `{% for p in [c.home, c.work] %}{{ p | default("-") }}{% endfor %}` works if `c` has neither.
+- A key has to be text, or an index with no fraction or exponent, even on something that's null or isn't there. So `c.tags[0.5] | default(1)` is always a mistake, and `c.tags[i] | default(1)` waits for `i` even if `c` has no `tags`. An index may be of any size.
+- A missing field or item that a `default` may yet make good is left as a lookup that finds nothing, such as `{}.nick` or `[][2]`, and isn't listed in `mistakes`. That goes for one anywhere in the operand of a `default` that waits, or in the list of a waiting loop or sum that has a `default` anywhere inside it, unless it's used there.
 - A sum over a known list, whose terms wait for a name, is left as `sum(term for term in [3.50, 2 * a, 1])`. The known terms before the first that waits are added up, and the rest stay in order.
 - A sum's known term that can't be added, such as text, is a mistake even while other terms wait. If the list is unknown, it's put off and listed.
 - A sum over an unknown list stays, and the list is needed, even if its term is `0`.
