@@ -4,6 +4,7 @@
 // first, as in most languages, `customer.vip and false` would have to wait for `customer`, in case
 // it had no such field.
 
+import ./gaps { close_gaps }
 import ./meaning { World, flag, joined, meaning, opposite, truth }
 import ./mistakes { hides_nothing }
 import ./names { mentions }
@@ -23,8 +24,8 @@ pub fn negate(operand: Expr) -> Expr {
   claim hides_nothing(result, [operand])
 
   if operand.truth() is some(holds) { return :known(:bool(not holds)) }
-  if operand is :failure(_) { return operand }
-  :negation(Frozen.of(as_condition(operand)))
+  condition = as_condition(operand)
+  if condition is :failure(_) { condition } else { :negation(Frozen.of(condition)) }
 }
 
 pub fn connect(connective: Connective, left: Expr, right: Expr) -> Expr {
@@ -46,11 +47,14 @@ pub fn connect(connective: Connective, left: Expr, right: Expr) -> Expr {
   if left.truth() == settling or right.truth() == settling { return :known(:bool(settling)) }
   if left.truth() is not none { return as_bool(right) }
   if right.truth() is not none { return as_bool(left) }
-  if left is :failure(_) and right is :failure(_) { return left }
-  :junction(connective, Frozen.of(as_condition(left)), Frozen.of(as_condition(right)))
+
+  (first, second) = (as_condition(left), as_condition(right))
+  if first is :failure(_) and second is :failure(_) { return first }
+  :junction(connective, Frozen.of(first), Frozen.of(second))
 }
 
-// Where only its truth matters, `not not x` is just x.
+// Where only its truth matters, `not not x` is just x, and a list's or a record's parts aren't
+// used.
 pub fn as_condition(expr: Expr) -> Expr {
   claim every later: World { truth(meaning(result, later)) == truth(meaning(expr, later)) }
   claim if is_finished(expr) { is_finished(result) }
@@ -60,7 +64,11 @@ pub fn as_condition(expr: Expr) -> Expr {
 
   claim hides_nothing(result, [expr])
 
-  if expr is :negation(:negation(inner)) { inner } else { expr }
+  match expr {
+    :negation(:negation(inner)) => inner
+    :known(_) | :list(_) | :record(_) => expr
+    else => close_gaps(expr)
+  }
 }
 
 // `x and true` is true or false whatever x holds, so it can't be replaced by a plain x.

@@ -3,8 +3,8 @@
 // Nothing here fails. A mistake becomes a :failure, which is passed along like a value, because
 // whether it matters may depend on a name that's still unknown.
 
-import json
 import ./filters { Filter }
+import ./gaps { close_gaps, gap_failure, missing_field, missing_item }
 import ./logic { connect, negate }
 import ./meaning { World, field_meanings, filtered, meaning, operated, picked }
 import ./mistakes { hides_nothing }
@@ -133,7 +133,11 @@ fn apply_filter(filter: Filter, operand: Expr, take arguments: List<Expr>) -> Ex
     :record(fields) if filter == :size and arguments.is_empty() => :known(Value.of_int(fields.size))
     _ if (operand.first_failure() else first_failure_in(arguments)) is some(failure) =>
       :failure(failure)
-    else => :filtered(filter, Frozen.of(operand), Frozen.of(arguments))
+    else => :filtered(
+      filter,
+      Frozen.of(close_gaps(operand)),
+      Frozen.of(arguments.map(each => close_gaps(each))),
+    )
   }
 }
 
@@ -155,8 +159,9 @@ fn operate(operator: Operator, left: Expr, right: Expr) -> Expr {
   claim hides_nothing(result, [left, right])
 
   if (left.first_failure() else right.first_failure()) is some(failure) { return :failure(failure) }
-  (:known(a), :known(b)) =
-    (left, right) else return :operation(operator, Frozen.of(left), Frozen.of(right))
+  (:known(a), :known(b)) = (left, right)
+    else return :operation(operator, Frozen.of(close_gaps(left)), Frozen.of(close_gaps(right)))
+
   :known(operator.apply(a, b) catch misuse { return mistake(misuse.message) })
 }
 
@@ -178,7 +183,11 @@ fn look_up(whole: Expr, key: Expr) -> Expr {
   claim hides_nothing(result, [whole, key])
 
   if whole is :failure(_) { return whole }
-  if key.first_failure() is some(failure) { return :failure(failure) }
+
+  // If a gap is used, its own mistake is reported, so it stays whatever its key is.
+  if key.first_failure() is some(failure) and gap_failure(whole) is none {
+    return :failure(failure)
+  }
 
   match (whole, key) {
     (:known(:list(items, _)), :known(wanted)) =>
@@ -187,21 +196,21 @@ fn look_up(whole: Expr, key: Expr) -> Expr {
     (:known(:record(fields, _)), :known(wanted)) =>
       pick_field(wanted, name => Expr.known(try fields.get(name)))
     (:record(fields), :known(wanted)) => pick_field(wanted, name => fields.get(name))
-    (:known(:list(_, _) | :record(_, _)), _) => :lookup(Frozen.of(whole), Frozen.of(key))
-    (:known(other), _) => mistake("{other.kind()} has no fields or items")
-    else => :lookup(Frozen.of(whole), Frozen.of(key))
+    (:known(other), _) if other is :bool(_) | :number(_) | :text(_) =>
+      mistake("{other.kind()} has no fields or items")
+    else => :lookup(Frozen.of(whole), Frozen.of(close_gaps(key)))
   }
 }
 
 fn pick_item(count: Size, key: Value, item: fn(Int) -> Expr) -> Expr {
   :number(number) = key else return mistake("a list's index has to be a number, not {key.kind()}")
   if number.int() is some(at) and 0 <= at < count { return item(at) }
-  mistake("the list has no item {number.source}")
+  missing_item(key)
 }
 
 fn pick_field(key: Value, field: fn(Str) -> Expr?) -> Expr {
   :text(name) = key else return mistake("a field's name has to be text, not {key.kind()}")
-  field(name) else mistake("the record has no field {json.quote(name)}")
+  field(name) else missing_field(key)
 }
 
 fn mistake(take message: Text) -> Expr { :failure(:found(message)) }

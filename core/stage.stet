@@ -6,6 +6,7 @@
 
 part proofs/stage
 
+import ./gaps { close_gaps, close_outer_gap }
 import ./logic { as_condition }
 import ./meaning { World, datum_of, given, meaning }
 import ./mistakes { block_holds, branch_holds, hides_nothing, holds, node_holds }
@@ -154,8 +155,8 @@ fn fill_blank(edit out: List<Node>, blank: Located, scope: Scope) {
 
   expr = simplify(blank.expr, scope)
   if expr.first_failure() is some(failure) { fail Fault { offset: blank.offset, failure } }
-  :known(value) =
-    expr else return add_node(edit out, :blank(Located { expr, offset: blank.offset }))
+  :known(value) = expr
+    else return add_node(edit out, :blank(Located { expr: close_gaps(expr), offset: blank.offset }))
 
   text = value.shown()
     else fail Fault { offset: blank.offset, failure: :found("a blank can't show {value.kind()}") }
@@ -255,9 +256,16 @@ fn fill_loop(edit out: List<Node>, for_each: Loop, scope: Scope) {
     }
   }
 
-  source = Located { expr: simplify(for_each.source.expr, scope), offset: for_each.source.offset }
+  source = Located {
+    expr: close_outer_gap(simplify(for_each.source.expr, scope)),
+    offset: for_each.source.offset,
+  }
+
   known = entries_of(source.expr) catch failure { fail Fault { offset: source.offset, failure } }
-  entries = known else return add_node(edit out, :for_each(kept_loop(for_each, source, scope)))
+  entries = known else return add_node(
+    edit out,
+    :for_each(with_closed_source(kept_loop(for_each, source, scope))),
+  )
   unroll(edit out, for_each, entries, scope)
 }
 
@@ -288,6 +296,10 @@ fn kept_loop(for_each: Loop, take source: Located, scope: Scope) -> Loop {
   kept = Loop { variables, source, body }
   proof keeps_all_passes(kept, for_each, inner, scope, used)
   kept
+}
+
+fn with_closed_source(take kept: Loop) -> Loop {
+  Loop { ..kept, source: Located { ..kept.source, expr: close_gaps(kept.source.expr) } }
 }
 
 fn unroll(edit out: List<Node>, for_each: Loop, entries: [(Value, Expr)], scope: Scope) {

@@ -5,6 +5,7 @@ part proofs/sums
 
 import ./amount { Amount }
 import ./exact { added, total_of }
+import ./gaps { close_gaps, close_outer_gap }
 import ./meaning { World, amount_in, datum_of, meaning, sum_meaning, terms_of, written }
 import ./mistakes { hides_nothing, holds }
 import ./names { mentions, outer_term_names, term_uses }
@@ -30,9 +31,9 @@ pub fn simplify_sum(sum: Sum, scope: Scope) -> Expr {
     }
   }
 
-  source = simplify(sum.source, scope)
+  source = close_outer_gap(simplify(sum.source, scope))
   known = entries_of(source) catch failure { return :failure(failure) }
-  entries = known else return :sum(Frozen.of(kept_sum(sum, source, scope)))
+  entries = known else return :sum(Frozen.of(with_closed_source(kept_sum(sum, source, scope))))
   add_up(unrolled_terms(sum, entries, scope))
 }
 
@@ -59,6 +60,8 @@ fn kept_sum(sum: Sum, take source: Expr, scope: Scope) -> Sum {
   proof keeps_terms(kept, sum, inner, scope, used)
   kept
 }
+
+fn with_closed_source(take kept: Sum) -> Sum { Sum { ..kept, source: close_gaps(kept.source) } }
 
 fn unrolled_terms(sum: Sum, entries: [(Value, Expr)], scope: Scope) -> List<Expr> {
   claim every later: World {
@@ -118,7 +121,7 @@ fn as_term(take term: Expr) -> Expr {
     _ = operand("sum", value) catch misuse { return mistake(misuse) }
   }
 
-  term
+  close_gaps(term)
 }
 
 // Only the terms before the first one that waits are added now. Adding a later one early could

@@ -1,6 +1,7 @@
 // A template as a tree. A stage turns one such tree into another.
 
 import ./filters { Filter }
+import ./gaps { gap_failure }
 import ./meaning { World, field_meanings, has_mistake, meaning }
 import ./mistakes { block_holds, hides_nothing, holds }
 import ./names { block_uses, mentions }
@@ -200,6 +201,7 @@ pub fn Expr.first_failure(self) -> Failure? {
   claim if result is some(failure) { holds(self, failure) }
 
   if self is :failure(failure) { return failure }
+  if self is :lookup(_, _) { return gap_failure(self) }
   if self is not :list(_) | :record(_) { return none }
   first_failure_in(@parts())
 }

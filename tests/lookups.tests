@@ -45,6 +45,32 @@ test "a part that isn't there is a mistake, and isn't left empty" {
   expect fill(blank(expr), shop) fails :cant_fill(_)
 }
 
+test "a part that isn't there is left as a fail, whatever waits to use it" {
+  (before, after) = each(
+    (`{{ `, ` }}`),
+    (`{{ a[`, `] }}`),
+    (`{{ not `, ` }}`),
+    (`{{ a or `, ` }}`),
+    (`{{ a + `, ` }}`),
+    (`{{ `, ` | size }}`),
+    (`{{ a | round(`, `) }}`),
+    (`{{ sum(`, ` for x in a) }}`),
+    (`{{ sum(x for x in `, `) }}`),
+    (`{% if `, ` %}{% endif %}`),
+    (`{% for x in `, ` %}{% endfor %}`),
+  )
+  (missing, message) = each(
+    ("shop.nmae", `the record has no field "nmae"`),
+    ("shop.tags[2][key].p", "the list has no item 2"),
+    ("null[key]", "null has no fields or items"),
+    (`shop.nmae[fail("no")]`, `the record has no field "nmae"`),
+  )
+
+  remainder = fill("{before}[\{\"p\": {missing}}][at].p{after}", shop)
+  expect remainder.template == "{before}[\{\"p\": fail({json.quote(message)})}][at].p{after}"
+  expect remainder.mistakes.map(mistake => mistake.message) == [message]
+}
+
 test "fail is only special before a parenthesis" {
   expect complaint(`{{ fail("no stock") }}`) == "line 1, column 4: no stock"
   expect render(`{{ fail }} {{ nullable }}`, `{"fail": 1, "nullable": -2.5e+3}`) == "1 -2.5e+3"
