@@ -14,6 +14,7 @@ pub table Filter | argument_count: Size {
   size           | 0
   round          | 1
   grouped        | 2
+  default        | 1
 }
 
 pub fn Filter.apply(self, value: Value, arguments: [Value] = []) -> Value fails Misuse {
@@ -28,6 +29,7 @@ pub fn Filter.apply(self, value: Value, arguments: [Value] = []) -> Value fails 
     :round => answer(operand(@name, value).round(places_in(arguments[0])))
     :grouped =>
       Value.of_text(operand(@name, value).grouped(mark_in(arguments[0]), mark_in(arguments[1])))
+    :default => panic("`default` doesn't wait for its argument, so `simplify` works it out")
   }
 }
 

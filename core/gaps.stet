@@ -1,10 +1,18 @@
 // A gap is a lookup that's known to find nothing: `{}.nick`, `[][2]`, a lookup in `null`, or a
-// lookup in another gap. It isn't a mistake until it's used, so `simplify` leaves it as a lookup.
-// Whatever uses an expression closes its gaps, which turns them into failures.
+// lookup in another gap. A `default` may yet make it good, so `simplify` leaves it as a lookup,
+// which a later stage can read back. Anything else that uses an expression closes its gaps, which
+// turns them into failures.
 
 import json
-import ./tree { Expr, Failure }
+import ./tree { Expr, Failure, Located, Loop, Node, Sum }
 import ./value { Value }
+
+// Whether it's written as an index has to be. It needn't fit in an Int.
+pub fn is_index(number: json.Number) -> Bool {
+  not number.source.bytes.any(byte => byte is '.' | 'e' | 'E')
+}
+
+pub fn no_item(index: json.Number) -> Failure { :found("the list has no item {index.source}") }
 
 // These two keep the key, for the message, and nothing of the list or the record that lacked it.
 pub fn missing_item(index: Value) -> Expr { gap(:list(Frozen.of(List<Value>()), none), index) }
@@ -27,8 +35,7 @@ pub fn gap_failure(expr: Expr) -> Failure? {
 fn lack_of(whole: Expr, key: Expr) -> Failure? {
   match (whole, key) {
     (:known(:null), _) => :found("null has no fields or items")
-    (:known(:list(items, _)), :known(:number(index))) if items.is_empty() =>
-      :found("the list has no item {index.source}")
+    (:known(:list(items, _)), :known(:number(index))) if items.is_empty() => no_item(index)
     (:known(:record(fields, _)), :known(:text(name))) if fields.is_empty() =>
       :found("the record has no field {json.quote(name)}")
     else => none
@@ -37,6 +44,10 @@ fn lack_of(whole: Expr, key: Expr) -> Failure? {
 
 // Closes a gap that's the whole of this simplified expression, and leaves those in its parts.
 pub fn close_outer_gap(take expr: Expr) -> Expr {
+  if expr is :filtered(:default, operand, [fallback]) {
+    return waiting_default(operand, close_outer_gap(fallback))
+  }
+
   if gap_failure(expr) is some(failure) { :failure(failure) } else { expr }
 }
 
@@ -45,12 +56,14 @@ pub fn close_gaps(take expr: Expr) -> Expr {
   if has_gap(expr) { without_gaps(expr) } else { expr }
 }
 
-// This doesn't look in keys or operands, since their gaps were closed when they were used.
+// This doesn't look in keys or operands. Their gaps were closed when they were used, or else are
+// waiting for a `default`.
 fn has_gap(expr: Expr) -> Bool {
   match expr {
     :list(items) => items.any(item => has_gap(item))
     :record(fields) => fields.any((_, field) => has_gap(field))
     :lookup(whole, key) => lack_of(whole, key) is not none or has_gap(whole)
+    :filtered(:default, _, [fallback]) => has_gap(fallback)
     else => false
   }
 }
@@ -63,6 +76,46 @@ fn without_gaps(expr: Expr) -> Expr {
       closed = without_gaps(whole)
       if closed is :failure(_) { closed } else { :lookup(Frozen.of(closed), key) }
     }
+    :filtered(:default, operand, [fallback]) => waiting_default(operand, without_gaps(fallback))
     else => expr
   }
+}
+
+pub fn waiting_default(take operand: Expr, take fallback: Expr) -> Expr {
+  :filtered(:default, Frozen.of(operand), Frozen.of([fallback]))
+}
+
+// A loop or a sum that stays hands its source's parts on, so their gaps are left open if a
+// `default` inside it could get them.
+pub fn close_loop_gaps(take kept: Loop) -> Loop {
+  if not has_gap(kept.source.expr) or block_has_default(kept.body) { return kept }
+  Loop { ..kept, source: Located { ..kept.source, expr: without_gaps(kept.source.expr) } }
+}
+
+pub fn close_sum_gaps(take kept: Sum) -> Sum {
+  if not has_gap(kept.source) or has_default(kept.term) { return kept }
+  Sum { ..kept, source: without_gaps(kept.source) }
+}
+
+fn block_has_default(block: [Node]) -> Bool {
+  block.any(node => match node {
+    :text(_) => false
+    :blank(blank) => has_default(blank.expr)
+    :choice(choice) => block_has_default(choice.otherwise)
+      or choice.branches.any(
+        each => has_default(each.condition.expr) or block_has_default(each.body)
+      )
+    :for_each(for_each) => has_default(for_each.source.expr) or block_has_default(for_each.body)
+  })
+}
+
+// This doesn't recurse, since unrolling sums can make an expression very deep.
+fn has_default(expr: Expr) -> Bool {
+  var pending: List<Expr> = [expr]
+  while pending.pop() is some(next) {
+    if next is :filtered(:default, _, _) { return true }
+    pending.append(next.parts())
+  }
+
+  false
 }

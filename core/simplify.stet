@@ -3,8 +3,9 @@
 // Nothing here fails. A mistake becomes a :failure, which is passed along like a value, because
 // whether it matters may depend on a name that's still unknown.
 
+import ./defaults { simplify_default }
 import ./filters { Filter }
-import ./gaps { close_gaps, gap_failure, missing_field, missing_item }
+import ./gaps { close_gaps, gap_failure, is_index, missing_field, missing_item, no_item }
 import ./logic { connect, negate }
 import ./meaning { World, field_meanings, filtered, meaning, operated, picked }
 import ./mistakes { hides_nothing }
@@ -41,6 +42,7 @@ pub fn simplify(expr: Expr, scope: Scope) -> Expr {
     }
     :operation(operator, left, right) =>
       operate(operator, simplify(left, scope), simplify(right, scope))
+    :filtered(:default, operand, [fallback]) => simplify_default(operand, fallback, scope)
     :filtered(filter, operand, arguments) =>
       apply_filter(filter, simplify(operand, scope), simplify_items(arguments, scope))
     :sum(sum) => simplify_sum(sum, scope)
@@ -205,7 +207,7 @@ fn look_up(whole: Expr, key: Expr) -> Expr {
 fn pick_item(count: Size, key: Value, item: fn(Int) -> Expr) -> Expr {
   :number(number) = key else return mistake("a list's index has to be a number, not {key.kind()}")
   if number.int() is some(at) and 0 <= at < count { return item(at) }
-  missing_item(key)
+  if is_index(number) { missing_item(key) } else { :failure(no_item(number)) }
 }
 
 fn pick_field(key: Value, field: fn(Str) -> Expr?) -> Expr {

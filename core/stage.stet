@@ -6,7 +6,7 @@
 
 part proofs/stage
 
-import ./gaps { close_gaps, close_outer_gap }
+import ./gaps { close_gaps, close_loop_gaps, close_outer_gap }
 import ./logic { as_condition }
 import ./meaning { World, datum_of, given, meaning }
 import ./mistakes { block_holds, branch_holds, hides_nothing, holds, node_holds }
@@ -262,10 +262,8 @@ fn fill_loop(edit out: List<Node>, for_each: Loop, scope: Scope) {
   }
 
   known = entries_of(source.expr) catch failure { fail Fault { offset: source.offset, failure } }
-  entries = known else return add_node(
-    edit out,
-    :for_each(with_closed_source(kept_loop(for_each, source, scope))),
-  )
+  entries = known
+    else return add_node(edit out, :for_each(close_loop_gaps(kept_loop(for_each, source, scope))))
   unroll(edit out, for_each, entries, scope)
 }
 
@@ -296,10 +294,6 @@ fn kept_loop(for_each: Loop, take source: Located, scope: Scope) -> Loop {
   kept = Loop { variables, source, body }
   proof keeps_all_passes(kept, for_each, inner, scope, used)
   kept
-}
-
-fn with_closed_source(take kept: Loop) -> Loop {
-  Loop { ..kept, source: Located { ..kept.source, expr: close_gaps(kept.source.expr) } }
 }
 
 fn unroll(edit out: List<Node>, for_each: Loop, entries: [(Value, Expr)], scope: Scope) {

@@ -5,7 +5,7 @@ part proofs/sums
 
 import ./amount { Amount }
 import ./exact { added, total_of }
-import ./gaps { close_gaps, close_outer_gap }
+import ./gaps { close_gaps, close_outer_gap, close_sum_gaps }
 import ./meaning { World, amount_in, datum_of, meaning, sum_meaning, terms_of, written }
 import ./mistakes { hides_nothing, holds }
 import ./names { mentions, outer_term_names, term_uses }
@@ -33,7 +33,7 @@ pub fn simplify_sum(sum: Sum, scope: Scope) -> Expr {
 
   source = close_outer_gap(simplify(sum.source, scope))
   known = entries_of(source) catch failure { return :failure(failure) }
-  entries = known else return :sum(Frozen.of(with_closed_source(kept_sum(sum, source, scope))))
+  entries = known else return :sum(Frozen.of(close_sum_gaps(kept_sum(sum, source, scope))))
   add_up(unrolled_terms(sum, entries, scope))
 }
 
@@ -60,8 +60,6 @@ fn kept_sum(sum: Sum, take source: Expr, scope: Scope) -> Sum {
   proof keeps_terms(kept, sum, inner, scope, used)
   kept
 }
-
-fn with_closed_source(take kept: Sum) -> Sum { Sum { ..kept, source: close_gaps(kept.source) } }
 
 fn unrolled_terms(sum: Sum, entries: [(Value, Expr)], scope: Scope) -> List<Expr> {
   claim every later: World {

@@ -39,5 +39,5 @@ test "a filter refuses values that it doesn't work on" {
 
 test "a filter that doesn't exist is refused, even where it isn't reached" {
   expect complaint(`{% if false %}{{ a | htm }}{% endif %}`)
-    == "line 1, column 22: expected a filter: html, url, upper, lower, size, round, grouped"
+    == "line 1, column 22: expected a filter: html, url, upper, lower, size, round, grouped, default"
 }

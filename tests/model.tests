@@ -4,9 +4,11 @@
 import json
 import ./paper { Figure }
 
-// :broken is what a mistake gives. It can sit in a list or a record without spoiling the rest.
+// :absent is a field or an item that isn't there, and :broken is what any other mistake gives.
+// Either can sit in a list or a record without spoiling the rest.
 pub type Datum =
   | broken
+  | absent
   | null
   | flag(Bool)
   | number(Int)
@@ -73,11 +75,7 @@ fn evaluate(term: Term, bindings: Bindings) -> Datum {
     :name(name) => bindings[name]
     :list(items) => :list(items.map(item => evaluate(item, bindings)))
     :record(fields) => :record(fields.map(((name, field)) => (name, evaluate(field, bindings))))
-    :index(whole, key) => {
-      wanted = evaluate(key, bindings)
-      all = entries(evaluate(whole, bindings)) else return :broken
-      all.first_where(entry => entry.0 == wanted)?.1 else :broken
-    }
+    :index(whole, key) => part_of(evaluate(whole, bindings), evaluate(key, bindings))
     :negated(operand) => :flag(not (truth(evaluate(operand, bindings)) else return :broken))
     :infix(left, sign, right) => infix(evaluate(left, bindings), sign, evaluate(right, bindings))
     :piped(operand, filter, arguments) => {
@@ -95,6 +93,16 @@ fn evaluate(term: Term, bindings: Bindings) -> Datum {
 
       total
     }
+  }
+}
+
+// The samples have no index that's too large for an Int.
+fn part_of(whole: Datum, key: Datum) -> Datum {
+  match (whole, key) {
+    (:list(items), :number(at)) => items.get(at) else :absent
+    (:record(fields), :text(name)) => fields.first_where(field => field.0 == name)?.1 else :absent
+    (:null | :absent, :number(_) | :text(_)) => :absent
+    else => :broken
   }
 }
 
@@ -170,6 +178,8 @@ fn are_alike(left: Datum, right: Datum) -> Bool {
 // The only letter outside ASCII that the samples use is é.
 fn piped(datum: Datum, filter: Str, arguments: [Datum]) -> Datum? {
   match (filter, datum) {
+    ("default", :null | :absent) => arguments[0]
+    ("default", _) => datum
     ("size", :text(text)) => :number(text.char_count())
     ("size", _) => :number((try entries(datum)).size)
     ("upper", _) => :text((try shown(datum)).upper_ascii().replace("é", "É"))
@@ -204,7 +214,8 @@ fn in_url(byte: u8) -> Text {
 }
 
 fn is_broken(datum: Datum) -> Bool {
-  datum is :broken or (entries(datum) is some(all) and all.any(entry => is_broken(entry.1)))
+  datum is :broken | :absent
+    or (entries(datum) is some(all) and all.any(entry => is_broken(entry.1)))
 }
 
 fn entries(datum: Datum) -> List<(Datum, Datum)>? {
@@ -216,7 +227,7 @@ fn entries(datum: Datum) -> List<(Datum, Datum)>? {
 }
 
 fn truth(datum: Datum) -> Bool? {
-  if datum is :broken { return none }
+  if datum is :broken | :absent { return none }
   order(datum, :number(0)) != 0
     and datum is not :null | :flag(false) | :text("") | :list([]) | :record([])
 }
@@ -292,10 +303,11 @@ pub fn term_source(term: Term) -> Text {
   }
 }
 
-// This is JSON too, unless something in it is broken.
+// This is JSON too, unless something in it is broken or absent.
 pub fn datum_source(datum: Datum) -> Text {
   match datum {
     :broken => `fail("on purpose")`
+    :absent => `{}.absent`
     :null => "null"
     :flag(flag) => "{flag}"
     :number(number) => "{number}"

@@ -208,13 +208,39 @@ fn term_of(edit rng: Rng, kind: Kind, kinds: Kinds, depth: Int) -> Term {
   if depth == 0 { return :constant(any_datum(edit rng, kind)) }
 
   part = depth - 1
-  match rng.below(16) {
+  match rng.below(18) {
     0 => :index(term_of(edit rng, :list(kind), kinds, part), term_of(edit rng, :number, kinds, 0))
     1 => :index(
       term_of(edit rng, :record(kind), kinds, part),
       :constant(:text(pick(edit rng, field_names))),
     )
+    2 | 3 => :piped(lacking_term(edit rng, kind, kinds, part), "default", [
+      term_of(edit rng, kind, kinds, part),
+    ])
     else => operation_of(edit rng, kind, kinds, part)
+  }
+}
+
+// Returns a term that's often null or isn't there, and is otherwise of this kind.
+fn lacking_term(edit rng: Rng, kind: Kind, kinds: Kinds, depth: Int) -> Term {
+  match rng.below(if depth > 0 { 8 } else { 5 }) {
+    0 => term_of(edit rng, :null, kinds, 0)
+    1 => term_of(edit rng, kind, kinds, depth)
+    2 => :index(term_of(edit rng, :list(kind), kinds, depth), term_of(edit rng, :number, kinds, 0))
+    3 | 4 =>
+      :index(term_of(edit rng, :record(kind), kinds, depth), term_of(edit rng, :text, kinds, 0))
+    5 => :index(
+      lacking_term(edit rng, :record(kind), kinds, depth - 1),
+      term_of(edit rng, :text, kinds, 0),
+    )
+    6 => {
+      items = List.filled_by(2, _ => lacking_term(edit rng, kind, kinds, depth - 1))
+      :index(:list(items), term_of(edit rng, :number, kinds, 0))
+    }
+    else => {
+      fallback = lacking_term(edit rng, kind, kinds, depth - 1)
+      :piped(lacking_term(edit rng, kind, kinds, depth - 1), "default", [fallback])
+    }
   }
 }
 

@@ -1,0 +1,172 @@
+import stagefill { Remainder, fill, render }
+import ./helpers { answer, blank, complaint, filled, left, rendered }
+
+// Returns the final text, or none for :cant_fill, and checks that an earlier stage changes nothing.
+fn outcome(template: Str, values: Str) -> Text? {
+  at_once = rendered(template, values)
+  staged = if filled(template, `{}`) is some(rest) { rendered(rest.template, values) } else { none }
+  expect staged == at_once
+  at_once
+}
+
+test "a field that's null or isn't there gives the fallback" {
+  template = `Hi {{ c.nick | default("friend") }}`
+  expect outcome(template, `{"c": {"nick": "Ada"}}`) == "Hi Ada"
+  expect outcome(template, each(`{"c": {}}`, `{"c": {"nick": null}}`, `{"c": null}`)) == "Hi friend"
+  expect outcome(template, `{"c": "Ada"}`) is none
+}
+
+test "zero, false and empty values are kept" {
+  template = `{{ c.n | default(1) }} {{ c.ok | default(true) }} <{{ c.s | default("x") }}> `
+    + `{{ c.xs | default([1]) | size }}`
+  expect outcome(template, `{"c": {"n": 0.0, "ok": false, "s": "", "xs": []}}`) == "0.0 false <> 0"
+}
+
+test "a field of something that's null or isn't there gives the fallback" {
+  template = `{% for c in cs %}{{ c.address.city | default("your town") }};{% endfor %}`
+  values = `{"cs": [{"address": {"city": "Ulm"}}, {"address": {}}, {"address": null}, {}, null]}`
+  expect outcome(template, values) == "Ulm;your town;your town;your town;your town;"
+}
+
+test "an item that the list lacks gives the fallback, whatever the size of its index" {
+  template = `{% for i, x in xs %}{{ xs[i - 1] | default("^") }}{{ x }}`
+    + `{{ xs[i + 1] | default("$") }} {% endfor %}`
+  expect outcome(template, `{"xs": ["a", "b"]}`) == "^ab ab$ "
+
+  index = each("1", "-1", "9".repeat(50), "-" + "9".repeat(50))
+  expect answer("{each("[7]", "[]", "null", "[][0]")}[{index}] | default(1)") == "1"
+}
+
+test "default binds as a filter, takes any fallback, and is still a name" {
+  values = `{"c": {"name": "<Bo>"}, "default": 7}`
+  template = `{{ c.nick | default(c.name) | html }} `
+    + `{{ c.a | default(c.b) | default(default) }} `
+    + `{{ 9.90 * (1 - c.discount | default(0)) }} `
+    + `{{ sum(l.qty | default(1) for l in [{"qty": 3}, {}]) }}`
+  expect outcome(template, values) == "&lt;Bo&gt; 7 9.90 4"
+  expect outcome(`{% for tag in c.tags | default([]) %}{{ tag }}{% endfor %}.`, values) == "."
+  expect outcome(`{{ c.a | default(c.b | default(default + 1)) }}`, values) == "8"
+}
+
+test "any other mistake stays a mistake" {
+  bad_key = "a key has to be text, or an index with no fraction or exponent"
+  (expr, message) = each(
+    (`fail("no") | default(1)`, "no"),
+    ("c.name.first | default(1)", "text has no fields or items"),
+    ("[1][0.0] | default(1)", "the list has no item 0.0"),
+    (`[1]["a"] | default(1)`, "a list's index has to be a number, not text"),
+    (`{"gold": 1}[c.tier] | default(1)`, `the record has no field "tier"`),
+    ("(c.age + 1) | default(1)", `the record has no field "age"`),
+    ("c.nick | upper | default(1)", `the record has no field "nick"`),
+    ("(1e35 * 10) | default(1)", "the result has over 36 digits"),
+    ("c.nick | default(c.alias)", `the record has no field "alias"`),
+    ("c.nick | default(null)", "a blank can't show null"),
+    ("(not c.nick) | default(1)", `the record has no field "nick"`),
+    ("(c.nick and true) | default(1)", `the record has no field "nick"`),
+    ("sum(x for x in c.xs) | default(1)", `the record has no field "xs"`),
+    ("sum(c.qty for x in [1]) | default(1)", `the record has no field "qty"`),
+    ("c[0] | default(1)", "a field's name has to be text, not a number"),
+    (`c.prices[fail("no")].p | default(1)`, "no"),
+    ("c.prices[c.tier] | default(1)", `the record has no field "tier"`),
+    ("null[c.tier] | default(1)", `the record has no field "tier"`),
+    ("c.tags[1e0] | default(1)", bad_key),
+    ("null[null].p | default(1)", bad_key),
+  )
+  values = `{"c": {"name": "Bo"}}`
+  expect outcome(blank(expr), values) is none
+  expect complaint(blank(expr), values) == "line 1, column 4: {message}"
+}
+
+test "default takes one argument" {
+  expr = each("c | default", "c | default()", "c | default(1, 2)")
+  expect fill(blank(expr), `{"c": {"name": "Bo"}}`) fails :bad_template(_)
+}
+
+test "a fallback's names are needed only if it may be used" {
+  template = `{{ c.nick | default(shop.greeting) }}`
+  expect fill(template, `{}`) == Remainder { template, needs: ["c", "shop"], mistakes: [] }
+  expect fill(template, `{"c": {"nick": "Ada"}}`)
+    == Remainder { template: "Ada", needs: [], mistakes: [] }
+
+  rest = fill(template, `{"c": {}}`)
+  expect rest.needs == ["shop"] and rest.mistakes.is_empty()
+  expect render(rest.template, `{"shop": {"greeting": "friend"}}`) == "friend"
+}
+
+test "a fallback's mistakes matter only if it's used" {
+  template = `{{ c.nick | default(fail("no nick")) }}`
+  expect fill(template, `{"c": {"nick": "Ada"}}`)
+    == Remainder { template: "Ada", needs: [], mistakes: [] }
+  expect fill(template, `{"c": {}}`) fails :cant_fill(_)
+  expect complaint(template, `{"c": {}}`) == "line 1, column 4: no nick"
+}
+
+test "a mistake in a fallback that may yet be used is put off and listed" {
+  rest = fill(`{{ c.nick | default(shop.nmae) }}`, `{"shop": {}}`)
+  expect rest.template == `{{ c.nick | default(fail("the record has no field \"nmae\"")) }}`
+  expect rest.mistakes.map(mistake => mistake.message) == [`the record has no field "nmae"`]
+}
+
+test "a name that hasn't been given is waited for, and never taken to be missing" {
+  template = blank(each(`nick | default("friend")`, `nick.short | default("friend")`))
+  expect fill(template, `{}`) == Remainder { template, needs: ["nick"], mistakes: [] }
+  expect render(template, `{}`) fails :missing(["nick"])
+  expect render(template, `{"nick": null}`) == "friend"
+}
+
+test "what isn't there is carried to a later stage's default, and isn't listed" {
+  (expr, remainder) = each(
+    ("[c.nick, 5][at] | default(1)", `[{}.nick, 5][at] | default(1)`),
+    ("[c.xs[2].p][at] | default(1)", "[[][2].p][at] | default(1)"),
+    ("c.tags[at] | default(1)", `{}.tags[at] | default(1)`),
+    ("c.gone[at] | default(1)", "null[at] | default(1)"),
+    ("a | default(c.nick) | default(1)", `a | default({}.nick) | default(1)`),
+    ("(a | default([c.nick]))[0] | default(1)", `(a | default([{}.nick]))[0] | default(1)`),
+  )
+  rest = fill(blank(expr), `{"c": {"xs": [7], "gone": null}}`)
+  expect rest.template == blank(remainder) and rest.mistakes.is_empty()
+  expect render(rest.template, `{"at": 0, "a": null}`) == "1"
+}
+
+test "a key is waited for even if nothing is there, since it may be a mistake" {
+  rest = left(`{{ c.tags[order.at] | default(1) }}`, `{"c": {}}`)
+  expect render(rest, `{"order": {"at": 0}}`) == "1"
+  expect render(rest, each(`{"order": {}}`, `{"order": {"at": 0.5}}`)) fails :cant_fill(_)
+}
+
+test "a variable can stand for something that isn't there" {
+  template = `{% for p in [c.home, c.work] %}{{ p | default("-") }}{% endfor %}`
+  expect outcome(template, `{"c": {"work": 5}}`) == "-5"
+  expect outcome(`{{ sum(n | default(1) for n in [c.a, c.b]) }}`, `{"c": {"b": 5}}`) == "6"
+}
+
+test "so can the variable of a loop or a sum that waits" {
+  template = each(
+    `{% for p in [[c.a]][at] %}{{ p | default(1) }}{% endfor %}`,
+    `{% for p in [[c.a]][at] %}{% if p | default(true) %}1{% endif %}{% endfor %}`,
+    `{% for p in [[c.a]][at] %}{% if at %}{% else %}{{ p | default(1) }}{% endif %}{% endfor %}`,
+    `{% for p in [[c.a]][at] %}{% if not at %}{{ p | default(1) }}{% endif %}{% endfor %}`,
+    `{% for p in [[c.a]][at] %}{% for q in p | default([1]) %}{{ q }}{% endfor %}{% endfor %}`,
+    `{% for p in [[[c.a]]][at] %}{% for q in p %}{{ q | default(1) }}{% endfor %}{% endfor %}`,
+    `{% for p in [[[c.a]]][at] %}{{ sum(q | default(1) for q in p) }}{% endfor %}`,
+    `{{ sum(1 * p | default(1) for p in [[c.a]][at]) }}`,
+    `{{ sum(p | default(1) for p in null | default(a | default([c.a]))) }}`,
+  )
+  rest = fill(template, `{"c": {}}`)
+  expect rest.mistakes.is_empty()
+  expect render(rest.template, `{"at": 0, "a": null}`) == "1"
+}
+
+test "a default that can't reach a missing field doesn't keep it from being listed" {
+  template = each(
+    `{{ a | default(1) }}{{ [c.nmae][at] }}`,
+    `{{ [c.nmae + 1][at] | default(1) }}`,
+    `{{ (a + [c.nmae][at]) | default(1) }}`,
+    `{{ a[[c.nmae][at]] | default(1) }}`,
+    `{% for x in a | default(c.nmae) %}{{ x | default(1) }}{% endfor %}`,
+    `{{ sum(x | default(1) for x in a | default(c.nmae)) }}`,
+    `{% for x in [[c.nmae]][at] %}{{ c.nick | default(x) }}{% endfor %}`,
+  )
+  expect fill(template, `{"c": {}}`).mistakes.map(mistake => mistake.message)
+    == [`the record has no field "nmae"`]
+}
