@@ -96,6 +96,20 @@ test "so does each operation inside each other one" {
   }
 }
 
+test "something that isn't there reaches a default through just the operations that pass it on" {
+  (a, b): (Datum, Datum) = (each(Datum.record([]), :null), each(Datum.number(0), :text("p"), :null))
+  missing = Term.index(:name("a"), :constant(:text("p")))
+  for inner in all_wrappings(missing, "b") {
+    for term in all_wrappings(inner, "b") {
+      check_stages(:piped(term, "default", [:constant(:number(7))]), a, b)
+    }
+
+    // This sum waits for `b`, and its variable stands for `inner`.
+    source = Term.index(:list([:list([inner])]), :name("b"))
+    check_stages(:total(:piped(:name("x"), "default", [:name("b")]), none, "x", source), a, b)
+  }
+}
+
 test "a late filter or comparison is the one that was written" {
   expect render(left(`{{ a | url }}`), `{"a": "a b&c"}`) == "a%20b%26c"
   expect render(left(`{{ a <= b }}`, `{"a": 1}`), `{"b": 1}`) == "true"
