@@ -26,6 +26,7 @@ fn check_skipped_parts() {
     `{{ yes or x == x }}`,
     `{{ later and no and x == x }}`,
     `{{ [later] or x == x }}`,
+    `{{ no | default(x == x) }}`,
   ] {
     remainder = fill(opening + body + closing, `{"x": 1, "yes": true, "no": false}`)
     if remainder != fill(body, `{"yes": true, "no": false}`) {
@@ -88,6 +89,32 @@ fn check_deep_sums() {
   if missing != "x" or refusal != "too deep" { panic("deep sums: the failure is wrong") }
 }
 
+fn check_many_fallbacks(keys: List<Text>, by_key: Map<Text, Int>, digits: Str) {
+  site = json.object().put("keys", keys).put("prices", by_key).finish()
+  chained =
+    `{% for key in keys %}{{ c[key] | default(prices.no) | default(prices[key]) }}{% endfor %}`
+  check("a fallback in each pass", chained, site, `{"c": {}}`, digits)
+
+  missing = keys.map(key => "c.{key}").join(", ")
+  waiting = "\{% for x in [[{missing}]][at] %}" + `{{ x | default(7) }}{% endfor %}`
+  check("many missing fields", waiting, `{"c": {}}`, `{"at": 0}`, "7".repeat(count))
+}
+
+// Each loop and each sum adds to a chain of lookups, which ends up some 14,000 levels deep.
+fn check_deep_lookups() {
+  links = ".p".repeat(97)
+  (opening, closing) = ("\{% for x in [x{links}] %}".repeat(100), `{% endfor %}`.repeat(100))
+  var expr = "x | default(7)"
+  for level in 2..98 { expr = "sum({expr} for x in [x{links[..2 * level]}])" }
+  template = "{opening}\{\{ {expr} }}{closing}"
+  if render(template, `{"x": {}}`) != "7" { panic("deep lookups: the final text is wrong") }
+
+  for each in [template, template.replace("x | default(7)", "x + 1")] {
+    missing = render(each, `{}`) catch :missing(names) { names.join(", ") }
+    if missing != "x" { panic("deep lookups: the failure is wrong") }
+  }
+}
+
 fn one_value<T: json.Json>(name: Str, value: T) -> Text { json.object().put(name, value).finish() }
 
 fn main() {
@@ -137,6 +164,8 @@ fn main() {
 
   check_long_sums(numbers, keys, by_key)
   check_deep_sums()
+  check_many_fallbacks(keys, by_key, digits)
+  check_deep_lookups()
   check_skipped_parts()
   check_many_mistakes(keys)
 }
