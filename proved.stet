@@ -2,12 +2,14 @@
 
 import ./core/amount { Amount }
 import ./core/exact { padded }
-import ./core/meaning { World, datum_of, field, given }
+import ./core/meaning { World, datum_of, field, finds_known_field, given, meaning, picked }
 import ./core/names { has_all }
 import ./core/output { agree, output, same_output }
 import ./core/parse { parse }
+import ./core/scope { Scope }
+import ./core/simplify { simplify }
 import ./core/stage
-import ./core/tree { Node }
+import ./core/tree { Expr, Node }
 import ./core/value { Value, read_values }
 import ./stagefill { fill, render }
 
@@ -75,6 +77,45 @@ pub proof fn nothing_is_lost(balance: Amount, payment: Amount) {
   claim if balance.plus(payment) is some(total) and total.minus(payment) is some(rest) {
     rest.places >= balance.places and rest.units == padded(balance, rest.places)
   }
+}
+
+// Whatever a stage makes of `operand | default(fallback)`, and however the unknown names turn out,
+// the fallback takes the place of null and of what isn't there, and of no other value or mistake.
+pub proof fn only_what_is_lacking_is_replaced(
+  operand: Expr,
+  fallback: Expr,
+  scope: Scope,
+  later: World,
+) {
+  spec expr = Expr.filtered(:default, Frozen.of(operand), Frozen.of([fallback]))
+  spec datum = meaning(operand, scope.world(later))
+  claim if simplify(expr, scope) returns remaining {
+    identical(
+      meaning(remaining, later),
+      if datum is :absent | :simple(:null) { meaning(fallback, scope.world(later)) } else { datum },
+    )
+  }
+}
+
+// A `default` has nothing to hide in a `fail("…")`, an operator, a sum or another filter, whatever
+// their operands lacked, nor in a lookup in a simple value, in a mistake, or by a bad key.
+pub proof fn no_mistake_is_taken_for_lacking(expr: Expr, world: World) {
+  claim if meaning(expr, world) is :absent {
+    expr is :name(_) | :lookup(_, _) | :filtered(:default, _, _)
+  }
+
+  claim if expr is :lookup(whole, key) and meaning(expr, world) is :absent {
+    meaning(whole, world) is :list(_) | :record(_) | :simple(:null) | :absent
+      and meaning(key, world) is :simple(:text(_) | :number(_))
+  }
+}
+
+// A field that the caller gave is never taken not to be there.
+pub proof fn given_fields_are_there(fields: Map<Text, Value>, name: Frozen<Text>) {
+  claim (picked(datum_of(:record(Frozen.of(fields), none)), :simple(:text(name))) is :absent)
+    == not fields.has(name.value)
+
+  finds_known_field(fields, name.value)
 }
 
 proof fn finds_given(values: Map<Text, Value>, later: World, name: Text) {

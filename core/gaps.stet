@@ -4,11 +4,19 @@
 // turns them into failures.
 
 import json
+import ./likeness { block_uses_default, is_like, like_loops, like_picks, like_sums, uses_default }
+import ./meaning { World, is_whole, meaning, sum_meaning }
+import ./mistakes { hides_nothing }
+import ./names { mentions }
+import ./output { node_output, passes_of }
+import ./progress { is_finished }
 import ./tree { Expr, Failure, Located, Loop, Node, Sum }
 import ./value { Value }
 
 // Whether it's written as an index has to be. It needn't fit in an Int.
 pub fn is_index(number: json.Number) -> Bool {
+  claim result == is_whole(number.source)
+
   not number.source.bytes.any(byte => byte is '.' | 'e' | 'E')
 }
 
@@ -27,6 +35,11 @@ fn gap(empty: Value, key: Value) -> Expr {
 
 // Returns the mistake that it would be to use this expression, if it's a gap.
 pub fn gap_failure(expr: Expr) -> Failure? {
+  claim (result is not none) == is_gap(expr)
+  claim if result is some(failure) {
+    failure is :found(_) and every later: World { meaning(expr, later) is :absent | :mistake }
+  }
+
   :lookup(whole, key) = expr else return none
   lack_of(whole, key) else gap_failure(whole)
 }
@@ -44,6 +57,18 @@ fn lack_of(whole: Expr, key: Expr) -> Failure? {
 
 // Closes a gap that's the whole of this simplified expression, and leaves those in its parts.
 pub fn close_outer_gap(take expr: Expr) -> Expr {
+  claim every later: World {
+    identical(meaning(result, later), meaning(expr, later))
+      or (meaning(expr, later) is :absent and meaning(result, later) is :mistake)
+  }
+
+  claim if is_finished(expr) { is_finished(result) and result is not :lookup(_, _) }
+  claim every name: Text {
+    if mentions(result, name) { mentions(expr, name) }
+  }
+
+  claim hides_nothing(result, [expr])
+
   if expr is :filtered(:default, operand, [fallback]) {
     return waiting_default(operand, close_outer_gap(fallback))
   }
@@ -53,12 +78,22 @@ pub fn close_outer_gap(take expr: Expr) -> Expr {
 
 // Closes each gap that this simplified expression may turn out to be, or to have as a part.
 pub fn close_gaps(take expr: Expr) -> Expr {
+  claim every later: World { is_like(meaning(result, later), meaning(expr, later)) }
+  claim if is_finished(expr) { is_finished(result) and result is not :lookup(_, _) }
+  claim every name: Text {
+    if mentions(result, name) { mentions(expr, name) }
+  }
+
+  claim hides_nothing(result, [expr])
+
   if has_gap(expr) { without_gaps(expr) } else { expr }
 }
 
 // This doesn't look in keys or operands. Their gaps were closed when they were used, or else are
 // waiting for a `default`.
 fn has_gap(expr: Expr) -> Bool {
+  claim if is_gap(expr) { result }
+
   match expr {
     :list(items) => items.any(item => has_gap(item))
     :record(fields) => fields.any((_, field) => has_gap(field))
@@ -69,8 +104,24 @@ fn has_gap(expr: Expr) -> Bool {
 }
 
 fn without_gaps(expr: Expr) -> Expr {
+  claim every later: World { is_like(meaning(result, later), meaning(expr, later)) }
+  claim (result is :known(_)) == (expr is :known(_))
+  claim if is_gap(expr) { result is :failure(_) }
+  claim if is_finished(expr) { is_finished(result) and result is not :lookup(_, _) }
+  claim every name: Text {
+    if mentions(result, name) { mentions(expr, name) }
+  }
+
+  claim hides_nothing(result, [expr])
+
   match expr {
-    :list(_) | :record(_) => expr.map_parts(part => without_gaps(part))
+    // allow(may-not-terminate): each call is on a part of the expression.
+    :list(items) => :list(Frozen.of(items.map(item => without_gaps(item))))
+    :record(fields) => {
+      var closed = copy fields.value
+      for _, edit field in closed { field = without_gaps(field) }
+      :record(Frozen.of(closed))
+    }
     :lookup(whole, key) => {
       if lack_of(whole, key) is some(failure) { return :failure(failure) }
       closed = without_gaps(whole)
@@ -88,16 +139,44 @@ pub fn waiting_default(take operand: Expr, take fallback: Expr) -> Expr {
 // A loop or a sum that stays hands its source's parts on, so their gaps are left open if a
 // `default` inside it could get them.
 pub fn close_loop_gaps(take kept: Loop) -> Loop {
+  claim every later: World {
+    node_output(:for_each(result), later) == node_output(:for_each(kept), later)
+  } by {
+    if not identical(result, kept) { like_loops(result, kept, later, later) }
+  }
+
+  claim identical(result.body, kept.body) and result.variables == kept.variables
+  claim every name: Text {
+    if mentions(result.source.expr, name) { mentions(kept.source.expr, name) }
+  }
+
+  claim hides_nothing(result.source.expr, [kept.source.expr])
+
   if not has_gap(kept.source.expr) or block_has_default(kept.body) { return kept }
   Loop { ..kept, source: Located { ..kept.source, expr: without_gaps(kept.source.expr) } }
 }
 
 pub fn close_sum_gaps(take kept: Sum) -> Sum {
+  claim every later: World {
+    identical(sum_meaning(result, later), sum_meaning(kept, later))
+  } by {
+    if not identical(result, kept) { like_sums(result, kept, later, later) }
+  }
+
+  claim identical(result.term, kept.term) and result.variables == kept.variables
+  claim every name: Text {
+    if mentions(result.source, name) { mentions(kept.source, name) }
+  }
+
+  claim hides_nothing(result.source, [kept.source])
+
   if not has_gap(kept.source) or has_default(kept.term) { return kept }
   Sum { ..kept, source: without_gaps(kept.source) }
 }
 
 fn block_has_default(block: [Node]) -> Bool {
+  claim result == block_uses_default(block)
+
   block.any(node => match node {
     :text(_) => false
     :blank(blank) => has_default(blank.expr)
@@ -111,11 +190,25 @@ fn block_has_default(block: [Node]) -> Bool {
 
 // This doesn't recurse, since unrolling sums can make an expression very deep.
 fn has_default(expr: Expr) -> Bool {
+  claim result == uses_default(expr)
+
   var pending: List<Expr> = [expr]
   while pending.pop() is some(next) {
+    invariant uses_default(expr) == any each in pending { uses_default(each) }
+
     if next is :filtered(:default, _, _) { return true }
     pending.append(next.parts())
   }
 
   false
+}
+
+pub spec fn is_gap(expr: Expr) -> Bool {
+  :lookup(whole, key) = expr else return false
+  match (whole.value, key.value) {
+    (:known(:null), _) => true
+    (:known(:list(items, _)), :known(:number(_))) => items.size == 0
+    (:known(:record(fields, _)), :known(:text(_))) => fields.size == 0
+    else => is_gap(whole)
+  }
 }

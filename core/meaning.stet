@@ -11,8 +11,9 @@ import ./output { Pass, during, passes_of }
 import ./tree { Connective, Expr, Sum }
 import ./value { Value }
 
-// A mistake can sit in a list or a record without spoiling the rest.
-pub spec type Datum = mistake | simple(Value) | list(List<Datum>) | record(List<Field>)
+// :absent is a field or an item that isn't there, which is a mistake to anything but `default`.
+// Either can sit in a list or a record without spoiling the rest.
+pub spec type Datum = mistake | absent | simple(Value) | list(List<Datum>) | record(List<Field>)
 
 pub spec data Field { name: Frozen<Text>, datum: Datum }
 
@@ -117,18 +118,27 @@ pub spec fn has_field(fields: [Field], name: [u8]) -> Bool {
 
 pub spec fn picked(whole: Datum, key: Datum) -> Datum {
   match (whole, key) {
-    (:list(items), :simple(:number(number))) if number.int() is some(at) =>
-      items.get(at) else :mistake
-    (:record(fields), :simple(:text(name))) => field(fields, name.value)
+    (:list(items), :simple(:number(number))) if number.int() is some(at) and 0 <= at < items.size =>
+      items[at]
+    (:record(fields), :simple(:text(name))) if has_field(fields, name.value) =>
+      field(fields, name.value)
+    (:list(_) | :simple(:null) | :absent, :simple(:number(number))) if is_whole(number.source) =>
+      :absent
+    (:record(_) | :simple(:null) | :absent, :simple(:text(_))) => :absent
     else => :mistake
   }
+}
+
+// Whether a JSON number is written without a fraction or an exponent.
+pub spec fn is_whole(source: [u8]) -> Bool {
+  not source.has('.') and not source.has('e') and not source.has('E')
 }
 
 pub type Verdict = yes | no | mistake
 
 pub spec fn truth(datum: Datum) -> Verdict {
   match datum {
-    :mistake => :mistake
+    :mistake | :absent => :mistake
     :simple(:null | :bool(false)) => :no
     :simple(:number(number)) if number.compare(json.Number.from_int(0)) == 0 => :no
     :simple(:text(text)) if text.value.size == 0 => :no
@@ -160,7 +170,7 @@ pub spec fn joined(connective: Connective, left: Verdict, right: Verdict) -> Ver
 
 pub spec fn has_mistake(datum: Datum) -> Bool {
   match datum {
-    :mistake => true
+    :mistake | :absent => true
     :simple(_) => false
     :list(items) => any item in items { has_mistake(item) }
     :record(fields) => any each in fields { has_mistake(each.datum) }
@@ -239,6 +249,8 @@ pub spec fn counted(count: Int) -> Datum {
 
 pub spec fn filtered(filter: Filter, operand: Datum, arguments: [Datum]) -> Datum {
   match (filter, operand, arguments) {
+    (:default, :absent | :simple(:null), [fallback]) => fallback
+    (:default, _, [_]) => operand
     (_, :simple(value), [])
       if filter.argument_count == 0 and filter_answer(filter, value) is some(answer) =>
         datum_of(answer)

@@ -67,7 +67,7 @@ pub spec fn passes_of(source: Datum) -> List<Pass>? {
     :list(items) => range_list(0, items.size)
       .map(at => Pass { key: counted(at), item: items.get(at) else :mistake })
     :record(fields) => fields.map(each => Pass { key: :simple(:text(each.name)), item: each.datum })
-    :mistake | :simple(_) => none
+    :mistake | :absent | :simple(_) => none
   }
 }
 

@@ -23,7 +23,7 @@ pub fn entries_of(source: Expr) -> List<(Value, Expr)>? fails Failure {
     }
   }
 
-  claim if succeeds and is_finished(source) {
+  claim if succeeds and is_finished(source) and source is not :lookup(_, _) {
     result is some(entries) and every entry in entries { is_finished(entry.1) }
   }
 

@@ -105,6 +105,7 @@ fn simplify_fields(fields: Map<Text, Expr>, scope: Scope) -> Map<Text, Expr> {
 }
 
 fn apply_filter(filter: Filter, operand: Expr, take arguments: List<Expr>) -> Expr {
+  require filter != :default
   claim if result is :known(_) {
     operand is :known(_) | :list(_) | :record(_) and every each in arguments { each is :known(_) }
   }

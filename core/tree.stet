@@ -191,14 +191,14 @@ pub fn Expr.truth(self) -> Bool? {
 
 // Returns a failure that's certain if all of this simplified expression is used.
 pub fn Expr.first_failure(self) -> Failure? {
-  claim if result is not none { self is :failure(_) | :list(_) | :record(_) }
+  claim if result is not none { self is :failure(_) | :list(_) | :record(_) | :lookup(_, _) }
   claim if self is :failure(_) { result is not none }
   claim if result is not none {
     every later: World { has_mistake(meaning(self, later)) }
   }
 
   claim if is_finished(self) and self is not :known(_) { result is not none }
-  claim if result is some(failure) { holds(self, failure) }
+  claim if result is some(failure) { failure is :found(_) or holds(self, failure) }
 
   if self is :failure(failure) { return failure }
   if self is :lookup(_, _) { return gap_failure(self) }
@@ -209,7 +209,8 @@ pub fn Expr.first_failure(self) -> Failure? {
 pub fn first_failure_in(parts: [Expr]) -> Failure? {
   claim if result is some(failure) {
     any part in parts {
-      holds(part, failure) and every later: World { has_mistake(meaning(part, later)) }
+      (failure is :found(_) or holds(part, failure))
+        and every later: World { has_mistake(meaning(part, later)) }
     }
   }
 
