@@ -98,7 +98,8 @@ pub proof fn only_what_is_lacking_is_replaced(
 }
 
 // A `default` has nothing to hide in a `fail("…")`, an operator, a sum or another filter, whatever
-// their operands lacked, nor in a lookup in a simple value, in a mistake, or by a bad key.
+// their operands lacked, nor in a lookup in text, a number, a flag or a mistake, nor in one whose
+// key isn't text or a number.
 pub proof fn no_mistake_is_taken_for_lacking(expr: Expr, world: World) {
   claim if meaning(expr, world) is :absent {
     expr is :name(_) | :lookup(_, _) | :filtered(:default, _, _)
@@ -114,8 +115,6 @@ pub proof fn no_mistake_is_taken_for_lacking(expr: Expr, world: World) {
 pub proof fn given_fields_are_there(fields: Map<Text, Value>, name: Frozen<Text>) {
   claim (picked(datum_of(:record(Frozen.of(fields), none)), :simple(:text(name))) is :absent)
     == not fields.has(name.value)
-
-  finds_known_field(fields, name.value)
 }
 
 proof fn finds_given(values: Map<Text, Value>, later: World, name: Text) {

@@ -84,9 +84,6 @@ proof fn like_passes(one: Datum, other: Datum) {
 proof fn like_pass(variables: Variables, a: Pass, b: Pass, one: World, other: World) {
   require identical(a.key, b.key) and is_like(a.item, b.item) and are_like_worlds(one, other)
   claim are_like_worlds(during(variables, a, one), during(variables, b, other))
-
-  finds_variable(variables, a, one)
-  finds_variable(variables, b, other)
 }
 
 proof fn like_meaning(expr: Expr, one: World, other: World) {
@@ -143,8 +140,6 @@ pub proof fn like_sums(a: Sum, b: Sum, one: World, other: World) {
         during(a.variables, those[at], other),
       )
     }
-
-    prove terms_of(a, these, these.size, one) == terms_of(b, those, those.size, other)
   }
 }
 
@@ -167,13 +162,9 @@ proof fn like_node_output(node: Node, one: World, other: World) {
     prove every branch in choice.branches {
       identical(attempt(branch, one), attempt(branch, other))
     } by {
-      like_meaning(branch.condition.expr, one, other)
       like_output(branch.body, one, other)
     }
-
-    like_output(choice.otherwise, one, other)
   } else if node is :for_each(for_each) {
-    like_meaning(for_each.source.expr, one, other)
     like_loops(for_each, for_each, one, other)
   }
 }
@@ -187,7 +178,6 @@ pub proof fn like_loops(a: Loop, b: Loop, one: World, other: World) {
   require are_like_worlds(one, other)
   claim node_output(:for_each(a), one) == node_output(:for_each(b), other)
 
-  like_passes(meaning(a.source.expr, one), meaning(b.source.expr, other))
   if passes_of(meaning(a.source.expr, one)) is some(these)
       and passes_of(meaning(b.source.expr, other)) is some(those) {
     like_loop_output(a, b, these, those, these.size, one, other)
@@ -211,7 +201,6 @@ proof fn like_loop_output(
 
   if 0 < count <= these.size {
     (this, that) = (these[count - 1], those[count - 1])
-    like_pass(a.variables, this, that, one, other)
     like_output(a.body, during(a.variables, this, one), during(a.variables, that, other))
     like_loop_output(a, b, these, those, count - 1, one, other)
   }
