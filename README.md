@@ -34,7 +34,7 @@ Both take a template, and the known values as a JSON object. A name that isn't i
 |-|-|
 | `:bad_template(mistake)` | The template isn't written correctly. A mistake has a line, a column and a message. |
 | `:bad_values(reason)` | The values aren't a JSON object, or are past a limit. |
-| `:cant_fill(mistake)` | The values don't fit the template, as with a field that isn't there, and no later value could change that. |
+| `:cant_fill(mistake)` | The values don't fit the template, as with a field that isn't there and has no `default`, and no later value could change that. |
 | `:missing(names)` | `render` still needs these names. |
 | `:remainder_too_deep` | With the values written into it, an expression would be past the limit on nesting. |
 
@@ -62,6 +62,27 @@ fn main() {
 **`a * b | round(2)` rounds only `b`,** since a filter binds more tightly than `*`. To round the product, write `(a * b) | round(2)`.
 
 A number's places are the digits after its point, less its exponent, and at least 0. `+` and `-` keep the greater of their operands' places, and `*` adds them, so `9.90 + 4.5` is `14.40` and `1.5 * 1.50` is `2.250`. A result is written plainly: with all its places, no exponent, and no minus sign on zero. There's no division.
+
+## A greeting with a fallback
+`x | default(fallback)` gives the fallback if `x` is null or isn't there. Otherwise it gives `x` as it is, so `0`, `false`, `""` and `[]` are kept.
+
+```stet
+import local/stagefill
+
+fn main() {
+  template = `Hi {{ c.nick | default("friend") }} from {{ c.address.city | default("your town") }}`
+
+  ada = `{"c": {"nick": "Ada", "address": {"city": "Ulm"}}}`
+  Console.print(stagefill.render(template, ada))  // Hi Ada from Ulm
+  Console.print(stagefill.render(template, `{"c": {"nick": null}}`))  // Hi friend from your town
+}
+```
+
+**`default` also hides a misspelled field.** `c.nikc | default("friend")` greets everyone as a friend, and nothing is listed in `mistakes`.
+
+What isn't there is a field that the record lacks, an item that the list lacks, or a field or an item of something that's null or isn't there. Any other mistake stays a mistake, such as a field of a text, or a missing field that's used before `default` gets it, as in `c.nick | upper | default("x")`. A fallback that isn't used needs no names, and its mistakes don't matter.
+
+**A name that you haven't given is still unknown, and doesn't get the fallback.** For `nick | default("friend")`, `fill` waits for `nick`, and `render` fails with `:missing`. If there's no value for it, give it as `null`.
 
 ## Stopping a build on a mistake
 A misspelled `shop.nmae` under `{% if vip %}` may never be reached, so `fill` succeeds, and leaves a `fail("…")` in its place. It also lists it in `mistakes`, and you decide whether to go on:
@@ -106,13 +127,15 @@ Expressions, from the tightest to the loosest:
 | `a \| html`, `url`, `upper`, `lower`, `size` | Filters. **Nothing is escaped for HTML unless you write `\| html`.** |
 | `n \| round(places)` | A filter that gives a number with exactly that many places, from 0 to 18. A tie goes away from zero. |
 | `n \| grouped(gap, point)` | A filter that gives text: the number written plainly, with the text `gap` between each three whole digits, and `point` for its point. |
+| `x \| default(fallback)` | A filter that gives the fallback if `x` is null or isn't there, and otherwise `x`. |
 | `*`, then `+` and `-` | Exact arithmetic on decimal numbers. |
 | `==`, `!=`, `<`, `<=`, `>`, `>=`, `in` | Comparisons. `in` looks for a list's item, a record's field or a piece of text. |
-| `not`, then `and`, then `or` | Logic. The result is always `true` or `false`, so for a fallback write an `if`. |
+| `not`, then `and`, then `or` | Logic. The result is always `true` or `false`, so for a fallback write `default`. |
 
 ## What to expect of a remainder
 - **Either side can settle `and` or `or`.** `customer.vip and has_sale` is false as soon as `has_sale` is, even if `customer` would have had no `vip`. So `"nick" in user and user.nick` is safe too.
 - **A mistake that may never be reached is put off.** Under an unknown condition or loop, or in a sum over an unknown list, it's left as `fail("…")`, is listed in `mistakes`, and fails the stage that reaches it.
+- **What a `default` may yet make good is left as a lookup that finds nothing,** and isn't listed. If `c` is `{}`, `order.note | default(c.note) | default("")` leaves `order.note | default({}.note) | default("")`.
 - **A loop's or a sum's variable is renamed if it would hide another name.** `{% for who in [user] %}{% for user in team %}{{ who }}{% endfor %}{% endfor %}` leaves `{% for user_2 in team %}{{ user }}{% endfor %}`.
 - **A sum over a known list keeps just its terms.** Once `ps` is known, `sum(p.price * qty[p.sku] for p in ps)` leaves `sum(term for term in [2.50 * qty.a, 1 * qty.b])`, which is no deeper for a longer list.
 - **It can hold your data.** If only `prices` is known, `prices[tier]` leaves the whole table in the remainder. Keep a remainder as private as the values that went into it.
@@ -130,6 +153,7 @@ A call reads the template into a tree, runs a stage on it, and prints the tree t
 The proofs compare the code with a definition of filling all at once, which is in core/meaning.stet, core/output.stet and core/exact.stet.
 - **A stage keeps the final text.** However the unknown names turn out, the tree that remains gives the text that the template would have given with all the values at once, or else both fail. That covers every blank, condition, loop and sum that's filled, dropped, kept or unrolled, and every variable that's renamed. So two stages give the same text as one, if the tree is passed between them (proved.stet). Which mistake is reported isn't covered.
 - **Amounts are exact.** `+`, `-`, `*` and `sum` give the value and the places that they would on paper, and on numbers they're a mistake just when an operand, a result or a running total is past 36 digits. `round` gives the nearest number with that many places, and a tie goes away from zero. That's from the digits of each operand to those of the result, which has no exponent and no minus sign on zero.
+- **A fallback replaces just what's null or isn't there.** In any stage, and however the unknown names turn out, `x | default(fallback)` is the fallback if `x` is null or isn't there, and is otherwise just what `x` is, whether that's a value or a mistake. A `fail("…")`, an operator, a sum or another filter never counts as not there, and nor does a lookup in a text, or one whose key is a mistake or is itself not there.
 - **An unknown value is never taken to be empty or false.** If `render` returns a text, or fails with `:cant_fill`, that's the outcome whatever the names that it wasn't given stood for. The same goes for a `:cant_fill` from `fill`.
 - **Text stays text.** The printer escapes a text so that its only tags are quoted openers such as `{{ "{{" }}`, and it doesn't end in a brace that could open one. If the real parser accepts a template that's just such text, it reads the same text back. So once `fill` has had every name that a template uses, any text that `render` makes of the remainder is the one that it makes of the template, whatever values come later.
 - **A value can't break out of its quotes.** The printer's writer of values writes a text as one JSON string. The parser's reader of strings gives back exactly that text and stops at its closing quote, whatever follows. That each place in a tag uses those two is only tested.
@@ -138,11 +162,12 @@ The proofs compare the code with a definition of filling all at once, which is i
 - **Three steps in sharing keep values apart.** However many values are shared, the place that's recorded for each holds one that was recognized as the same. Only equal texts are recognized as the same, or lists and records with the same origin. Each of the caller's lists and records takes a new number as its origin. That these steps add up to the same final text is only tested.
 
 ### Only tested
-- **That a remainder which still has blanks, conditions or loops is valid, and reads back as the tree that was printed.** That includes its operators, filters, sums, parentheses and names, the values in its tags, those that are written once and shared, and the text in its blocks. It's the one link between stages that isn't proved. A `tested claim` on `fill` checks it on the tests' calls, or on a sample of them in the long tests.
+- **That a remainder which still has blanks, conditions or loops is valid, and reads back as the tree that was printed.** That includes its operators, filters, sums, parentheses and names, the values in its tags, those that are written once and shared, the lookups that are left for a `default`, and the text in its blocks. It's the one link between stages that isn't proved. A `tested claim` on `fill` checks it on the tests' calls, or on a sample of them in the long tests.
 - The places and the order of `mistakes`, that each place has one entry for each of its messages, and that a `fail("…")` which was already in the template isn't listed.
+- Which missing fields and items are listed, and which are left for a `default`. That the choice never changes the final text is proved.
 - That a template's tags, comments and dashes, the precedence of its operators, and the JSON values, are read as this page says. The proofs start from what was read.
 - That a result has one digit before its point if it's under 1, and otherwise no leading zero.
-- What each filter but `round` does to text, a number, `true`, `false` or `null`. The definition takes that from the code, so it's only proved to be the same in every stage.
-- That a remainder is as simple as it could be while names are missing, the order of `needs`, the failures' messages and places, and the limits.
+- What each filter but `round` and `default` does to text, a number, `true`, `false` or `null`. The definition takes that from the code, so it's only proved to be the same in every stage.
+- That a remainder is as simple as it could be while names are missing, that a fallback which isn't used needs no names, the order of `needs`, the failures' messages and places, and the limits.
 
-The tests compare the two calls with a separate, plain model. They try every kind of expression inside every other, and random templates that use every operator, filter and kind of value, with comments and dashes, split into stages in many ways. The model does its arithmetic in integers of any size, and tests/amounts.tests compares it on numbers around the limit. tests/mixups.tests tries to make sharing mix large values up, with hundreds of them, with texts that are nearly alike, and with values from the template and from each stage. test/large.stet runs loops, sums, tables, templates and lists of mistakes of 200,000 items, and 70,000 shared values, each in about a second or less. It also unrolls nested sums into an expression that's a million levels deep.
+The tests compare the two calls with a separate, plain model. They try every kind of expression inside every other, and random templates that use every operator, filter and kind of value, with comments and dashes, split into stages in many ways. The model does its arithmetic in integers of any size, and tests/amounts.tests compares it on numbers around the limit. tests/mixups.tests tries to make sharing mix large values up, with hundreds of them, with texts that are nearly alike, and with values from the template and from each stage. test/large.stet runs loops, sums, fallbacks, tables, templates and lists of mistakes of 200,000 items, and 70,000 shared values, each in about a second or less. It also unrolls nested sums into an expression that's a million levels deep.

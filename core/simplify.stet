@@ -1,7 +1,8 @@
 // Works out as much of an expression as the known values allow.
 //
 // Nothing here fails. A mistake becomes a :failure, which is passed along like a value, because
-// whether it matters may depend on a name that's still unknown.
+// whether it matters may depend on a name that's still unknown. A missing field or item stays a
+// lookup until it's used, as gaps.stet explains.
 
 import ./defaults { simplify_default }
 import ./filters { Filter }
