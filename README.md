@@ -147,27 +147,29 @@ Blocks, expressions and values may each nest 100 deep, and each link of a chain 
 `in` searches a list item by item, so in a long loop, look in a record instead. Put the quick side of an `and` or an `or` first, since the right side is skipped if the left settles it.
 
 ## What's proved, and what's tested
-A call reads the template into a tree, runs a stage on it, and prints the tree that remains. The stage is proved. Reading and printing are proved for text, and tested for the rest. All the proofs are about calls that return, and rely on Stet's own libraries.
+A call reads the template, fills in what it can, and writes out the remainder. The filling is proved. Reading and writing are mostly only tested, so **the proofs about a remainder are about what's left before it's written out.** That the next stage reads back the same thing is only tested, unless nothing but text is left.
+
+The proofs are about calls that return, so they say nothing of time, memory or panics. They rely on Stet's own libraries.
 
 ### Proved
 The proofs compare the code with a definition of filling all at once, which is in core/meaning.stet, core/output.stet and core/exact.stet.
-- **A stage keeps the final text.** However the unknown names turn out, the tree that remains gives the text that the template would have given with all the values at once, or else both fail. That covers every blank, condition, loop and sum that's filled, dropped, kept or unrolled, and every variable that's renamed. So two stages give the same text as one, if the tree is passed between them (proved.stet). Which mistake is reported isn't covered.
-- **Amounts are exact.** `+`, `-`, `*` and `sum` give the value and the places that they would on paper, and on numbers they're a mistake just when an operand, a result or a running total is past 36 digits. `round` gives the nearest number with that many places, and a tie goes away from zero. That's from the digits of each operand to those of the result, which has no exponent and no minus sign on zero.
-- **A fallback replaces just what's null or isn't there.** In any stage, and however the unknown names turn out, `x | default(fallback)` is the fallback if `x` is null or isn't there, and is otherwise just what `x` is, whether that's a value or a mistake. A `fail("…")`, an operator, a sum or another filter never counts as not there, and nor does a lookup in a text, or one whose key is a mistake or is itself not there.
-- **An unknown value is never taken to be empty or false.** If `render` returns a text, or fails with `:cant_fill`, that's the outcome whatever the names that it wasn't given stood for. The same goes for a `:cant_fill` from `fill`.
-- **Text stays text.** The printer escapes a text so that its only tags are quoted openers such as `{{ "{{" }}`, and it doesn't end in a brace that could open one. If the real parser accepts a template that's just such text, it reads the same text back. So once `fill` has had every name that a template uses, any text that `render` makes of the remainder is the one that it makes of the template, whatever values come later.
-- **A value can't break out of its quotes.** The printer's writer of values writes a text as one JSON string. The parser's reader of strings gives back exactly that text and stops at its closing quote, whatever follows. That each place in a tag uses those two is only tested.
-- **The needed names are right.** `needs` and `:missing` list just the names that the remaining tree uses, which leaves out the variables of its loops and sums, and none that the call was given. If the template and the values can be read, and each name that it uses has a value, either call finishes the template or fails with `:cant_fill`.
-- **No new mistake is left in silence.** If the remaining tree has a `fail("…")` whose message no `fail("…")` in the template had, that message is in `mistakes`. And each message in `mistakes` is that of a `fail("…")` in the remaining tree.
-- **Three steps in sharing keep values apart.** However many values are shared, the place that's recorded for each holds one that was recognized as the same. Only equal texts are recognized as the same, or lists and records with the same origin. Each of the caller's lists and records takes a new number as its origin. That these steps add up to the same final text is only tested.
+- **Stages don't change the final text.** However the unknown names turn out, what's left gives the same text as filling all at once, or else both fail. That covers every blank, condition, loop and sum, and every variable that's renamed.
+- **Amounts are exact.** `+`, `-`, `*` and `sum` give the value and the places that they would on paper. On numbers, they fail just when an operand, a result or a running total is past 36 digits. `round` gives the nearest number with that many places, and a tie goes away from zero. What `grouped` then shows is only tested.
+- **A fallback replaces just what's null or isn't there.** In any stage, `x | default(fallback)` keeps every other value, and hides no other mistake, such as a `fail("…")`, a field of a text, or a missing field that was used before `default` got it.
+- **An unknown value is never taken to be empty or false.** If `render` returns a text, or either call fails with `:cant_fill`, no value for the names that you haven't given could have changed that.
+- **An inserted value stays text.** This is proved once `fill` has had every name that the template uses: any text that `render` makes of the remainder is the one that it makes of the template, whatever tags the values spell. While tags remain, it's only proved that each piece of text is escaped, and that a text in quotes reads back as itself and can't end its quotes early.
+- **You're asked for just the names that the remainder uses,** and never for one that you gave in that call. If you give every name that a valid template uses, in values that can be read, the call finishes the template or fails with `:cant_fill`.
+- **Each new `fail("…")` in a remainder has its message in `mistakes`,** unless the template already had a `fail("…")` with that message. Each listed message is that of a `fail("…")` in the remainder. This doesn't mean that every mistake is listed: a missing field that's left for a `default` isn't, for one.
+- **Large values that are written once are told apart.** Two count as the same only if they're equal texts, or lists or records that were read at the same place. That each tag then gets the right one is only tested.
 
 ### Only tested
-- **That a remainder which still has blanks, conditions or loops is valid, and reads back as the tree that was printed.** That includes its operators, filters, sums, parentheses and names, the values in its tags, those that are written once and shared, the lookups that are left for a `default`, and the text in its blocks. It's the one link between stages that isn't proved. A `tested claim` on `fill` checks it on the tests' calls, or on a sample of them in the long tests.
-- The places and the order of `mistakes`, that each place has one entry for each of its messages, and that a `fail("…")` which was already in the template isn't listed.
-- Which missing fields and items are listed, and which are left for a `default`. That the choice never changes the final text is proved.
-- That a template's tags, comments and dashes, the precedence of its operators, and the JSON values, are read as this page says. The proofs start from what was read.
-- That a result has one digit before its point if it's under 1, and otherwise no leading zero.
-- What each filter but `round` and `default` does to text, a number, `true`, `false` or `null`. The definition takes that from the code, so it's only proved to be the same in every stage.
-- That a remainder is as simple as it could be while names are missing, that a fallback which isn't used needs no names, the order of `needs`, the failures' messages and places, and the limits.
+- **That a remainder which still has tags is a valid template, and that the next stage reads it as it was meant.** Most of the rules above rely on this from one stage to the next. A `tested claim` on `fill` checks it on the tests' calls, or on a sample of them in the long tests.
+- That templates and JSON values are read as this page says, including comments, dashes and the precedence of operators.
+- What `grouped`, `html`, `url`, `upper` and `lower` give, and the `size` of a text. It's only proved that they give the same in every stage.
+- That an amount is shown with no exponent, no minus sign on zero and no extra leading zero.
+- Which mistakes are found early, and which missing fields and items are left for a `default`. Neither choice can change the final text, and that much is proved.
+- Which mistake a failing call reports, the wording and places of messages, and the order of `needs` and `mistakes`. Also that a message is listed once for each place, and not at all for a `fail("…")` that was already in the template.
+- That a remainder is as simple as it could be, and that a fallback which isn't used needs no names.
+- The limits, apart from the one on digits, and that `fill` fails with `:remainder_too_deep` only when the remainder is too deep.
 
 The tests compare the two calls with a separate, plain model. They try every kind of expression inside every other, and random templates that use every operator, filter and kind of value, with comments and dashes, split into stages in many ways. The model does its arithmetic in integers of any size, and tests/amounts.tests compares it on numbers around the limit. tests/mixups.tests tries to make sharing mix large values up, with hundreds of them, with texts that are nearly alike, and with values from the template and from each stage. test/large.stet runs loops, sums, fallbacks, tables, templates and lists of mistakes of 200,000 items, and 70,000 shared values, each in about a second or less. It also unrolls nested sums into an expression that's a million levels deep.
