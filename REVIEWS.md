@@ -43,3 +43,25 @@ These work as README.md or NOTES.md says, or neither rules them out, but each co
 - **`:remainder_too_deep` doesn't take a deep expression in the template.** `{% for b in [(b * 1.01 + 5) | round(2)] %}` 36 times around `{{ b }}` renders as `358.48` with `b` as `100`, but `fill` refuses it while `b` is unknown.
 - **`{{-discount}}` shows the amount with no minus sign.** `Total: {{-discount}}` gives `Total:5`, since the dash trims. But `{{-5}}` gives `-5`, and `{{ -discount }}` is a bad template.
 - **Floats from a caller can pass the limit of 36 digits.** `(x * y * z) | round(2)` fails on `0.30000000000000004`, `1.1900000000000002` and `19.990000000000002`, so only some orders would fail.
+
+## 2027-01-09, second review, of 6fd97ca
+I found no new bug. The code hasn't changed since the review above, so its two bugs are still open.
+
+### What I tried
+I looked where that review didn't, through a separate program that added the package with `stet add`.
+- What a new user does: the four examples in README.md, their own tests around `fill`, `stet prove deps`, and values that `json.encode` made from Decimals, optionals and floats.
+- 300,000 random templates, to check the rules about a remainder. Giving just its `needs` gave the same text as filling at once, `render` missed the same names, and filling it again with `{}` changed nothing and listed nothing. Two stages needed the same names as one with both sets of values.
+- The deepest expressions that unrolling can build, in 16 tasks at once and under `tasks.isolated`. Its limits stopped a template that never ends, and one that fills memory.
+- The package's tests as JavaScript, and the limits on nesting as JavaScript and Wasm.
+- The text filters on NUL, a byte-order mark, line separators and special letter cases, in one stage and two. Huge and zero-padded exponents in arithmetic, comparisons, indexes and `round`.
+- Times for a 1 MB text that 20,000 tags share, 100,000 texts that are nearly alike, 100,000 `elif`s, worst cases for `in` on text, and 2,000,000 records.
+
+### For the owner to decide
+These work as README.md or NOTES.md says, or neither rules them out, but each could hurt a user.
+- **CSS can open a comment, which drops text and blanks with no warning.** `<style>@media print{#nav{display:none}}</style>Total: {{ total }} {# in euros #}Thanks` gives `<style>@media printThanks`. `fill` needs nothing and lists no mistake. Comments don't nest either, so `{# old {# note #} price: {{ cost }} #}` shows the cost.
+- **Picking one customer at a later stage writes out every customer's page.** Take `{% for c in cs %}{% if c.id == me %}{% for p in ps %}{{ p.name }}: {{ p.price * c.rate }};{% endfor %}{% endif %}{% endfor %}`, with 16,000 customers and 8,000 products first, and `me` last. `fill` takes 42 s and leaves 1 GB, against 0.01 s at once for a text of 64 KB. README.md does warn that nested loops multiply, though here only one inner loop ever runs.
+- **A large text that's shown under a waiting condition isn't shared.** `{% for s in stores %}{% if s.id == store %}{{ s.name }}: {{ terms }}{% endif %}{% endfor %}`, with 5,000 stores and 50 KB of terms, leaves 250 MB. It's the `if` that waits and not the blank, so "written once" doesn't cover it.
+- **An optional that's `none` isn't given as `null`.** README.md makes its values with `json.encode`, which leaves such a field out. So with a record that has `nick: Text?`, `{{ nick | default("friend") }}` is `:missing` for just the customers that the fallback is for. This bears on the open question in NOTES.md.
+- **As JavaScript or Wasm, a template within the limits can overflow the stack.** `{% for x in [x.p.p…] %}` with 97 lookups, 70 times around `{{ x | default(7) }}`, panics with `x` as `{}`, and 50 times is enough in Wasm. Natively it gives `7`. One of the package's own tests, at tests/loops.tests:93, fails that way under `stet test --js`. Only a hostile template would be like this, and README.md names no targets.
+- **`:bad_values` may not say which value is bad.** `{"order": {"q": 1, "q": 2}}` gives only `has a duplicate key in an object`, and a 16-digit exponent in `order.lines[0].qty` gives `"*.*[0].*": has too large an exponent`.
+- **`url` keeps `..`,** so `/users/{{ u | url }}/delete` can give `/users/../delete`.
