@@ -1,7 +1,9 @@
 // Tries comments, and text that looks like one.
 
-import stagefill { fill, render }
+import random
+import stagefill { Mistake, fill, render }
 import ./helpers { complaint, left }
+import ./samples { sample }
 
 const values = `{"total": 5, "cost": 3}`
 
@@ -21,4 +23,27 @@ test "an opener that's split or quoted is text" {
 
   quoted = `print{{ "{#" }}nav{}}{# a #}{# b #}`
   expect render(each(Text(quoted), left(quoted)), values) == `print{#nav{}}`
+}
+
+test "a stray opener never swallows the passage after it" (seed: u32) {
+  var rng = random.new(seed)
+  template = `a{#nav{}} ` + sample(edit rng).template + `{# last #}`
+  expect fill(template, `{}`) fails :bad_template(Mistake { line: 1, column: 2, .. })
+}
+
+// Returns each text of up to `size` of the characters that a comment's edges are made of.
+fn passages(size: Int) -> List<Text> {
+  if size == 0 { return [""] }
+  [""] + passages(size - 1).flat_map(rest => [`{`, "#", `}`, "-", " "].map(first => first + rest))
+}
+
+test "a passage that's commented out is dropped whole, unless it opens a comment of its own" {
+  for passage in passages(5).filter(each => not each.contains(`#}`)) {
+    template = `a{#` + passage + `#}b`
+    if passage.contains(`{#`) {
+      expect render(template, `{}`) fails :bad_template(Mistake { line: 1, column: 2, .. })
+    } else {
+      expect render(template, `{}`) == "ab"
+    }
+  }
 }
