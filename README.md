@@ -112,9 +112,9 @@ Look at the list after each `fill`, since a `fail("…")` that's already in a te
 | `{% if a %}…{% elif b %}…{% else %}…{% endif %}` | A condition. `false`, `null`, zero, `""`, `[]` and `{}` count as false. |
 | `{% for item in items %}…{% endfor %}` | A loop over a list or a record. |
 | `{% for key, item in items %}…{% endfor %}` | The same, with each item's index, from 0, or its field's name. |
-| `{# … #}` | A comment. |
+| `{# … #}` | A comment. It's a bad template if there's another `{#` inside it. |
 | `{%- … -%}`, `{{- … -}}`, `{#- … -#}` | Trimming the template's whitespace on the side that has a dash. |
-| `{{ "{{" }}` | Text that would otherwise open a tag. |
+| `{{ "{{" }}`, `{{ "{%" }}`, `{{ "{#" }}` | Text that would otherwise open a tag. In CSS, write `print{#nav` as `print{{ "{#" }}nav` or `print{ #nav`. |
 
 Expressions, from the tightest to the loosest:
 

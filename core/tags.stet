@@ -67,10 +67,19 @@ pub fn is_at_trimming_end(edit input: Scanner) -> Bool {
   input.rest.starts_with(`-}}`) or input.rest.starts_with(`-%}`)
 }
 
+// A second opener is refused, since it shows that the first was meant as text, as in CSS, or that
+// the comment would end sooner than its author thinks.
 pub fn skip_comment(edit input: Scanner) {
   start = input.offset()
   _ = eat_opening(edit input, `{#`)
   comment = input.eat_until_text(`#}`)
+  if comment.contains(`{#`) {
+    fail input.error_at(
+      start,
+      `this comment has another {# inside it; to write {# as text, use {{ "{#" }}`,
+    )
+  }
+
   if not input.eat(`#}`) { fail input.error_at(start, "this comment is never closed") }
   if comment.ends_with("-") { skip_whitespace(edit input) }
 }

@@ -15,7 +15,7 @@ const value_texts: List<Text> = ["", " ", "p", `{`, `{ a }}`, `{{ a }}`, "%", "#
 const filter_texts: List<Text> = ["a b&c", "<É>", "é's"]
 const template_texts: List<Text> = ["x", " ", `{ `, `}`, "%", "#", "-", "\n"]
 
-const comment_texts: List<Text> = ["", `{{ a }}`, `{% endif %}`, `"`, `{#`, "-"]
+const comment_texts: List<Text> = ["", `{{ a }}`, `{% endif %}`, `"`, `{ #`, "-"]
 const gaps: List<Text> = ["", " ", "\n\t"]
 
 const fractions: List<Datum> = [

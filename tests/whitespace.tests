@@ -1,7 +1,7 @@
 import stagefill { fill, render }
 import ./helpers { complaint, left }
 
-test "a comment is dropped, whatever is in it" {
+test "a comment is dropped, whatever other tags are in it" {
   expect left(`a{# {{ b }} {% if "é #}c{##}`) == "ac"
   expect complaint(`a{# b }`) == "line 1, column 2: this comment is never closed"
 }
