@@ -53,6 +53,5 @@ Rule 1 has one exception: `fill` refuses a remainder that would nest too deep to
 - A record is looped over in the order of its fields, but that order doesn't affect `==`.
 - Comparisons don't chain: `a < b < c` is refused.
 - A comment ends at its first `#}`, even if a `{` comes just before that, so `{# a {#}` has no `{#` inside it.
-- The dash in `{{-1}}` is a minus sign, and trims nothing.
 - A remainder has no comments or trimming dashes, and its tags are spaced in one standard way.
 - A text, list or record of up to about 200 bytes is repeated in each tag that waits for it. So is a larger one if the remainder is within two levels of a limit on nesting, since sharing takes those.

@@ -113,7 +113,7 @@ Look at the list after each `fill`, since a `fail("…")` that's already in a te
 | `{% for item in items %}…{% endfor %}` | A loop over a list or a record. |
 | `{% for key, item in items %}…{% endfor %}` | The same, with each item's index, from 0, or its field's name. |
 | `{# … #}` | A comment. It's a bad template if there's another `{#` inside it. |
-| `{%- … -%}`, `{{- … -}}`, `{#- … -#}` | Trimming the template's whitespace on the side that has a dash. |
+| `{%- … -%}`, `{{- … -}}`, `{#- … -#}` | Trimming the template's whitespace on the side that has a dash. `{{-` needs whitespace after it: `{{-5}}` is a negative number, and `{{-x}}` is a bad template. To negate `x`, write `{{ 0 - x }}`. |
 | `{{ "{{" }}`, `{{ "{%" }}`, `{{ "{#" }}` | Text that would otherwise open a tag. In CSS, write `print{#nav` as `print{{ "{#" }}nav` or `print{ #nav`. |
 
 Expressions, from the tightest to the loosest:

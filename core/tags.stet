@@ -30,12 +30,19 @@ fn trims_before(tag: Str) -> Bool {
 
 pub fn eat_opening(edit input: Scanner, opening: Str) -> Bool {
   claim if is_bare(old input) and opening == `{{` and (old input).rest.starts_with(`{{ `) {
-    result and is_at(input, (old input).rest.bytes[2..])
+    succeeds and result and is_at(input, (old input).rest.bytes[2..])
   }
 
   trims = trims_before(input.rest)
   if not input.eat(opening) { return false }
-  if trims { _ = input.eat("-") }
+  if not trims { return true }
+
+  // In `{{-x}}` the dash may have been meant as a minus sign, which trimming would lose.
+  if opening == `{{` and not (input.rest.get(1) is some(next) and next.is_space()) {
+    fail input.error(`this dash is unclear: write {{- x }} to trim, or {{ 0 - x }} to negate`)
+  }
+
+  _ = input.eat("-")
   true
 }
 

@@ -28,7 +28,7 @@ test "dashes work on every tag of a block" {
 }
 
 test "a dash before a digit is a minus sign" {
-  expect render(`a {{-1}} {{-x-}} b`, `{"x": 2}`) == "a -12b"
+  expect render(`a {{-1}} {{- x-}} b`, `{"x": 2}`) == "a -12b"
 }
 
 test "a comment's dash trims, though a digit follows it" {
@@ -55,7 +55,9 @@ fn tight_tags() -> List<(Text, Text, Text, Text)> {
 test "a dash trims just its own side, whatever it touches inside the tag" {
   (before, after) = (each("", "-"), each("", "-"))
   for (opening, inside, closing, shown) in tight_tags() {
-    expect render("a {opening}{before}{inside}{after}{closing} b", `{"x": 1}`)
+    // A blank's first dash is the only one that needs a space.
+    space = if opening == `{{` { " ".repeat(before.size) } else { "" }
+    expect render("a {opening}{before}{space}{inside}{after}{closing} b", `{"x": 1}`)
       == "a{gap_beside(before)}{shown}{gap_beside(after)}b"
   }
 }
