@@ -1,8 +1,5 @@
 # Notes
 
-## Open questions
-- Should `render` use the fallback for a name that it wasn't given? The ticket for `default` says that "a name that has no value" isn't there, but rule 3 says that a value which hasn't been given is never taken to be empty, and the rule was kept. So `nick | default("friend")` waits for `nick` in `fill`, and is `:missing` in `render`. To get the fallback, give the name as `null`. `fill` has to wait either way, or rule 1 would break too.
-
 ## Rules that must always hold
 1. However I split my values into stages, I get exactly the text that I'd get by giving them all at once, however many large values are shared. If one way fails because of a value, so does the other.
 2. A value that I insert is only ever text. It never becomes a tag later, by itself or together with what's next to it.
@@ -43,7 +40,7 @@ Rule 1 has one exception: `fill` refuses a remainder that would nest too deep to
 - While `default` waits for its operand, the fallback's names are needed too, and a mistake in the fallback is put off and listed.
 - Putting something that isn't there in a list or a record, in a loop's or a sum's variable, or in a fallback doesn't use it. So `{% for p in [c.home, c.work] %}{{ p | default("-") }}{% endfor %}` works if `c` has neither.
 - A key has to be text, or an index with no fraction or exponent, even on something that's null or isn't there. So `c.tags[0.5] | default(1)` is always a mistake, and `c.tags[i] | default(1)` waits for `i` even if `c` has no `tags`. An index may be of any size.
-- A missing field or item that a `default` may yet make good is left as a lookup that finds nothing, such as `{}.nick` or `[][2]`, and isn't listed in `mistakes`. That goes for one anywhere in the operand of a `default` that waits, or in the list of a waiting loop or sum that has a `default` anywhere inside it, unless it's used there.
+- A missing field or item that a `default` may yet make good is left as a lookup that finds nothing, such as `{}.nick` or `[][2]`, and isn't listed in `mistakes`. That goes for one anywhere in the operand of a `default` that waits, or in the list of a waiting loop or sum whose variable reaches a `default`'s operand, unless it's used there. A key counts as a variable too, and so does either variable of an inner loop or sum whose list uses one.
 - A sum over a known list, whose terms wait for a name, is left as `sum(term for term in [3.50, 2 * a, 1])`. The known terms before the first that waits are added up, and the rest stay in order.
 - A sum's known term that can't be added, such as text, is a mistake even while other terms wait. If the list is unknown, it's put off and listed.
 - A sum over an unknown list stays, and the list is needed, even if its term is `0`.

@@ -82,7 +82,7 @@ fn main() {
 
 What isn't there is a field that the record lacks, an item that the list lacks, or a field or an item of something that's null or isn't there. Any other mistake stays a mistake, such as a field of a text, or a missing field that's used before `default` gets it, as in `c.nick | upper | default("x")`. A fallback that isn't used needs no names, and its mistakes don't matter.
 
-**A name that you haven't given is still unknown, and doesn't get the fallback.** For `nick | default("friend")`, `fill` waits for `nick`, and `render` fails with `:missing`. If there's no value for it, give it as `null`.
+**A name that you haven't given is still unknown, and doesn't get the fallback.** For `nick | default("friend")`, `fill` waits for `nick`, and `render` fails with `:missing`. A fallback there would hide a value that you forgot. If there's no value for it, give it as `null`. **An encoder may leave out an optional field that's empty,** as `json.encode` does with `none`, so check that yours writes `null` for such a name.
 
 ## Stopping a build on a mistake
 A misspelled `shop.nmae` under `{% if vip %}` may never be reached, so `fill` succeeds, and leaves a `fail("…")` in its place. It also lists it in `mistakes`, and you decide whether to go on:
@@ -104,6 +104,8 @@ fn main() -> u8 {
 ```
 
 Look at the list after each `fill`, since a `fail("…")` that's already in a template is never listed. An empty list doesn't mean that no later stage can fail: a misspelled field in `prices[tier].amuont` isn't found until `tier` is known.
+
+A `default` inside a waiting loop or sum holds back what's missing from its list only if the `default`'s operand uses that loop's or sum's variable, directly or through inner variables. So `{% for p in {"a": [shop.nmae]}[tier] %}` lists the misspelling if its body has `q | default(1)`, but not if it has `p | default(1)`.
 
 ## Templates
 | Write | For |

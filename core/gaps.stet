@@ -4,12 +4,15 @@
 // turns them into failures.
 
 import json
-import ./likeness { block_uses_default, is_like, like_loops, like_picks, like_sums, uses_default }
+import ./likeness { is_like, like_loops, like_picks, like_sums }
 import ./meaning { World, is_whole, meaning, sum_meaning }
 import ./mistakes { hides_nothing }
 import ./names { mentions }
 import ./output { node_output, passes_of }
 import ./progress { is_finished }
+import ./reach {
+  block_reaching_names, is_reaching, loop_variable_reaches, reaching_names, sum_variable_reaches,
+}
 import ./tree { Expr, Failure, Located, Loop, Node, Sum }
 import ./value { Value }
 
@@ -136,8 +139,8 @@ pub fn waiting_default(take operand: Expr, take fallback: Expr) -> Expr {
   :filtered(:default, Frozen.of(operand), Frozen.of([fallback]))
 }
 
-// A loop or a sum that stays hands its source's parts on, so their gaps are left open if a
-// `default` inside it could get them.
+// A loop or a sum that stays hands its source's parts on, so their gaps are left open if its
+// variable reaches a `default`.
 pub fn close_loop_gaps(take kept: Loop) -> Loop {
   claim every later: World {
     node_output(:for_each(result), later) == node_output(:for_each(kept), later)
@@ -152,7 +155,11 @@ pub fn close_loop_gaps(take kept: Loop) -> Loop {
 
   claim hides_nothing(result.source.expr, [kept.source.expr])
 
-  if not has_gap(kept.source.expr) or block_has_default(kept.body) { return kept }
+  // Nothing else keeps a gap from being listed.
+  claim loop_variable_reaches(kept) or identical(result.source.expr, close_gaps(kept.source.expr))
+
+  if not has_gap(kept.source.expr) { return kept }
+  if is_reaching(kept.variables, block_reaching_names(kept.body)) { return kept }
   Loop { ..kept, source: Located { ..kept.source, expr: without_gaps(kept.source.expr) } }
 }
 
@@ -169,38 +176,11 @@ pub fn close_sum_gaps(take kept: Sum) -> Sum {
   }
 
   claim hides_nothing(result.source, [kept.source])
+  claim sum_variable_reaches(kept) or identical(result.source, close_gaps(kept.source))
 
-  if not has_gap(kept.source) or has_default(kept.term) { return kept }
+  if not has_gap(kept.source) { return kept }
+  if is_reaching(kept.variables, reaching_names(kept.term)) { return kept }
   Sum { ..kept, source: without_gaps(kept.source) }
-}
-
-fn block_has_default(block: [Node]) -> Bool {
-  claim result == block_uses_default(block)
-
-  block.any(node => match node {
-    :text(_) => false
-    :blank(blank) => has_default(blank.expr)
-    :choice(choice) => block_has_default(choice.otherwise)
-      or choice.branches.any(
-        each => has_default(each.condition.expr) or block_has_default(each.body)
-      )
-    :for_each(for_each) => has_default(for_each.source.expr) or block_has_default(for_each.body)
-  })
-}
-
-// This doesn't recurse, since unrolling sums can make an expression very deep.
-fn has_default(expr: Expr) -> Bool {
-  claim result == uses_default(expr)
-
-  var pending: List<Expr> = [expr]
-  while pending.pop() is some(next) {
-    invariant uses_default(expr) == any each in pending { uses_default(each) }
-
-    if next is :filtered(:default, _, _) { return true }
-    pending.append(next.parts())
-  }
-
-  false
 }
 
 pub spec fn is_gap(expr: Expr) -> Bool {

@@ -5,8 +5,11 @@ import ./meaning {
   Datum, World, amount_in, field, has_mistake, meaning, picked, sum_meaning, terms_of,
 }
 import ./output {
-  Pass, attempt, during, finds_variable, loop_output, node_output, output, passes_of,
+  Pass, agree, attempt, during, finds_variable, loop_output, node_output, output, passes_of,
+  same_meaning,
 }
+import ./names { is_variable, mentions }
+import ./reach { block_reaches, loop_variable_reaches, node_reaches, reaches, sum_variable_reaches }
 import ./tree { Expr, Loop, Node, Sum, Variables }
 
 // Whether the two are the same, except that either may have a mistake where the other is absent.
@@ -37,36 +40,6 @@ spec fn are_like_passes(one: [Pass], other: [Pass]) -> Bool {
   }
 }
 
-pub spec fn uses_default(expr: Expr) -> Bool {
-  match expr {
-    :known(_) | :name(_) | :failure(_) => false
-    :list(items) => any item in items { uses_default(item) }
-    :record(fields) => any at in 0..fields.size { uses_default(fields.entry_list()[at].value) }
-    :negation(operand) => uses_default(operand)
-    :filtered(filter, operand, arguments) => filter == :default
-      or uses_default(operand)
-      or any argument in arguments { uses_default(argument) }
-    :lookup(left, right) | :junction(_, left, right) | :operation(_, left, right) =>
-      uses_default(left) or uses_default(right)
-    :sum(sum) => uses_default(sum.term) or uses_default(sum.source)
-  }
-}
-
-pub spec fn block_uses_default(block: [Node]) -> Bool {
-  any node in block { node_uses_default(node) }
-}
-
-pub spec fn node_uses_default(node: Node) -> Bool {
-  match node {
-    :text(_) => false
-    :blank(blank) => uses_default(blank.expr)
-    :choice(choice) => block_uses_default(choice.otherwise) or any branch in choice.branches {
-      uses_default(branch.condition.expr) or block_uses_default(branch.body)
-    }
-    :for_each(for_each) => uses_default(for_each.source.expr) or block_uses_default(for_each.body)
-  }
-}
-
 pub proof fn like_picks(whole: Datum, other_whole: Datum, key: Datum, other_key: Datum) {
   require is_like(whole, other_whole) and is_like(key, other_key)
   claim is_like(picked(whole, key), picked(other_whole, other_key))
@@ -87,7 +60,11 @@ proof fn like_pass(variables: Variables, a: Pass, b: Pass, one: World, other: Wo
 }
 
 proof fn like_meaning(expr: Expr, one: World, other: World) {
-  require not uses_default(expr) and are_like_worlds(one, other)
+  require are_like_worlds(one, other)
+  require every name: Text {
+    if reaches(expr, name) { agree(one, other, name) }
+  }
+
   claim is_like(meaning(expr, one), meaning(expr, other))
 
   if expr is :list(items) {
@@ -105,8 +82,13 @@ proof fn like_meaning(expr: Expr, one: World, other: World) {
     }
   } else if expr is :negation(operand) {
     like_meaning(operand, one, other)
-  } else if expr is :filtered(_, operand, arguments) {
-    like_meaning(operand, one, other)
+  } else if expr is :filtered(filter, operand, arguments) {
+    if filter == :default {
+      same_meaning(operand, one, other)
+    } else {
+      like_meaning(operand, one, other)
+    }
+
     prove every each in arguments { is_like(meaning(each, one), meaning(each, other)) } by {
       like_meaning(each, one, other)
     }
@@ -116,13 +98,19 @@ proof fn like_meaning(expr: Expr, one: World, other: World) {
     like_picks(meaning(left, one), meaning(left, other), meaning(right, one), meaning(right, other))
   } else if expr is :sum(sum) {
     like_meaning(sum.source, one, other)
+    if sum_variable_reaches(sum) { same_meaning(sum.source, one, other) }
     like_sums(sum, sum, one, other)
   }
 }
 
 // The two sums differ only in their sources.
 pub proof fn like_sums(a: Sum, b: Sum, one: World, other: World) {
-  require identical(a.term, b.term) and a.variables == b.variables and not uses_default(a.term)
+  require identical(a.term, b.term) and a.variables == b.variables
+  require if sum_variable_reaches(a) { identical(meaning(a.source, one), meaning(b.source, other)) }
+  require every name: Text {
+    if reaches(a.term, name) and not is_variable(a.variables, name) { agree(one, other, name) }
+  }
+
   require is_like(meaning(a.source, one), meaning(b.source, other)) and are_like_worlds(one, other)
   claim identical(sum_meaning(a, one), sum_meaning(b, other))
 
@@ -134,6 +122,8 @@ pub proof fn like_sums(a: Sum, b: Sum, one: World, other: World) {
         == amount_in(meaning(a.term, during(a.variables, those[at], other)))
     } by {
       like_pass(a.variables, these[at], those[at], one, other)
+      finds_variable(a.variables, these[at], one)
+      finds_variable(a.variables, those[at], other)
       like_meaning(
         a.term,
         during(a.variables, these[at], one),
@@ -144,7 +134,11 @@ pub proof fn like_sums(a: Sum, b: Sum, one: World, other: World) {
 }
 
 proof fn like_output(block: [Node], one: World, other: World) {
-  require not block_uses_default(block) and are_like_worlds(one, other)
+  require are_like_worlds(one, other)
+  require every name: Text {
+    if block_reaches(block, name) { agree(one, other, name) }
+  }
+
   claim output(block, one) == output(block, other)
 
   prove every node in block { node_output(node, one) == node_output(node, other) } by {
@@ -153,7 +147,11 @@ proof fn like_output(block: [Node], one: World, other: World) {
 }
 
 proof fn like_node_output(node: Node, one: World, other: World) {
-  require not node_uses_default(node) and are_like_worlds(one, other)
+  require are_like_worlds(one, other)
+  require every name: Text {
+    if node_reaches(node, name) { agree(one, other, name) }
+  }
+
   claim node_output(node, one) == node_output(node, other)
 
   if node is :blank(blank) {
@@ -165,15 +163,28 @@ proof fn like_node_output(node: Node, one: World, other: World) {
       like_output(branch.body, one, other)
     }
   } else if node is :for_each(for_each) {
+    like_meaning(for_each.source.expr, one, other)
+    if loop_variable_reaches(for_each) { same_meaning(for_each.source.expr, one, other) }
     like_loops(for_each, for_each, one, other)
+  }
+}
+
+// Whether the worlds agree on each name from outside the loop that reaches a `default` in its body.
+spec fn agree_outside(for_each: Loop, one: World, other: World) -> Bool {
+  every name: Text {
+    if block_reaches(for_each.body, name) and not is_variable(for_each.variables, name) {
+      agree(one, other, name)
+    }
   }
 }
 
 // The two loops differ only in their sources.
 pub proof fn like_loops(a: Loop, b: Loop, one: World, other: World) {
-  require identical(a.body, b.body)
-    and a.variables == b.variables
-    and not block_uses_default(a.body)
+  require identical(a.body, b.body) and a.variables == b.variables and agree_outside(a, one, other)
+  require if loop_variable_reaches(a) {
+    identical(meaning(a.source.expr, one), meaning(b.source.expr, other))
+  }
+
   require is_like(meaning(a.source.expr, one), meaning(b.source.expr, other))
   require are_like_worlds(one, other)
   claim node_output(:for_each(a), one) == node_output(:for_each(b), other)
@@ -193,14 +204,15 @@ proof fn like_loop_output(
   one: World,
   other: World,
 ) {
-  require identical(a.body, b.body)
-    and a.variables == b.variables
-    and not block_uses_default(a.body)
+  require identical(a.body, b.body) and a.variables == b.variables and agree_outside(a, one, other)
+  require if loop_variable_reaches(a) { identical(these, those) }
   require are_like_passes(these, those) and are_like_worlds(one, other)
   claim loop_output(a, these, count, one) == loop_output(b, those, count, other)
 
   if 0 < count <= these.size {
     (this, that) = (these[count - 1], those[count - 1])
+    finds_variable(a.variables, this, one)
+    finds_variable(a.variables, that, other)
     like_output(a.body, during(a.variables, this, one), during(a.variables, that, other))
     like_loop_output(a, b, these, those, count - 1, one, other)
   }
