@@ -27,8 +27,11 @@ test "an opener that's split or quoted is text" {
 
 test "a stray opener never swallows the passage after it" (seed: u32) {
   var rng = random.new(seed)
-  template = `a{#nav{}} ` + sample(edit rng).template + `{# last #}`
-  expect fill(template, `{}`) fails :bad_template(Mistake { line: 1, column: 2, .. })
+  passage = sample(edit rng).template + `{# last #}`
+
+  // If the passage's text spells a closer first, the opener just starts an ordinary comment.
+  if not passage.cut_text(`#}`).0.contains(`{#`) { return }
+  expect fill(`a{#nav{}} ` + passage, `{}`) fails :bad_template(Mistake { line: 1, column: 2, .. })
 }
 
 // Returns each text of up to `size` of the characters that a comment's edges are made of.
