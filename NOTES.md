@@ -11,8 +11,9 @@
 8. Every amount is what I'd get on paper, to the last digit. Nothing is rounded unless I write `round`.
 9. A value that's there, and isn't null, is never replaced by its fallback.
 10. `default` hides no mistake except that something isn't there.
+11. Naming a total or a table never multiplies the remainder's size, or a later stage's time, by the number of its uses.
 
-Rule 1 has one exception: `fill` refuses a remainder that would nest too deep to be read back, to keep rule 4, though `render` may fill the same template at once.
+Rule 1 has one exception: `fill` refuses a remainder that would nest too deep to be read back, to keep rule 4, though `render` may fill the same template at once. So has rule 11: if writing something once would take the remainder past a limit on nesting, and copying it wouldn't, it's copied.
 
 ## Other rules
 - A name is known or unknown as a whole, so a record can't arrive in pieces. A field that it lacks is a mistake unless a `default` makes it good, and `"nick" in customer` is settled as false by a `customer` that has no `nick`.
@@ -51,4 +52,6 @@ Rule 1 has one exception: `fill` refuses a remainder that would nest too deep to
 - Comparisons don't chain: `a < b < c` is refused.
 - A comment ends at its first `#}`, even if a `{` comes just before that, so `{# a {#}` has no `{#` inside it.
 - A remainder has no comments or trimming dashes, and its tags are spaced in one standard way.
+- A waiting expression that a variable stands for is copied to each use only if it takes up to about 60 bytes, and has nothing but names, values, lookups, lists, records and `not`. Any other is written at its use if there's just one, outside any waiting loop or sum, unless that would nest too deep. Otherwise it's kept in a loop or a sum of one pass, whose variable is renamed if need be.
+- A named expression with a missing field in it may be written up to three times: as it is for a `default`, and with `fail("…")`s for its other uses. Its mistakes are listed at each tag that uses it.
 - A text, list or record of up to about 200 bytes is repeated in each tag that waits for it. So is a larger one if the remainder is within two levels of a limit on nesting, since sharing takes those.

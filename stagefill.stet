@@ -16,7 +16,7 @@ import ./core/parse { parse }
 import ./core/print { print }
 import ./core/progress { is_plain }
 import ./core/stage { Fault }
-import ./core/tree { Failure, Node, is_same_block }
+import ./core/tree { Failure, Node, flattened, is_same_block }
 import ./core/value { max_nesting, read_values }
 
 // What's left after a stage.
@@ -114,7 +114,10 @@ pub fn fill(template: Str, values: Str) -> Remainder fails Error {
   // Any remainder reads back as the tree that was printed, once a stage with no values has turned
   // its quoted openers back into text. This is the link between stages that isn't proved.
   tested claim if succeeds {
-    is_same_block(run_stage(result.template, `{}`), run_stage(template, values))
+    is_same_block(
+      flattened(run_stage(result.template, `{}`)),
+      flattened(run_stage(template, values)),
+    )
   }
 
   remaining = run_stage(template, values)

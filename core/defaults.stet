@@ -52,7 +52,7 @@ fn presence_of(operand: Expr) -> Presence fails Failure {
   claim if succeeds and is_finished(operand) { result != :unknown }
   claim if fails Failure(failure) { failure is :found(_) or holds(operand, failure) }
 
-  match operand {
+  match operand.bare() {
     :failure(failure) => fail failure
     :known(:null) => :lacking
     :known(_) | :list(_) | :record(_) => :there
@@ -77,7 +77,7 @@ fn has_known_keys(gap: Expr) -> Bool fails Failure {
   claim if succeeds and is_finished(gap) { result }
   claim if fails Failure(failure) { failure is :found(_) or holds(gap, failure) }
 
-  :lookup(whole, key) = gap else return true
+  :lookup(whole, key) = gap.bare() else return true
   are_others_known = has_known_keys(whole)
   if key.first_failure() is some(failure) { fail failure }
   :known(value) = key.value else return false

@@ -43,7 +43,7 @@ pub fn gap_failure(expr: Expr) -> Failure? {
     failure is :found(_) and every later: World { meaning(expr, later) is :absent | :mistake }
   }
 
-  :lookup(whole, key) = expr else return none
+  :lookup(whole, key) = expr.bare() else return none
   lack_of(whole, key) else gap_failure(whole)
 }
 
@@ -72,11 +72,20 @@ pub fn close_outer_gap(take expr: Expr) -> Expr {
 
   claim hides_nothing(result, [expr])
 
+  if expr is :named(named) { return named.outer_closed else expr }
   if expr is :filtered(:default, operand, [fallback]) {
     return waiting_default(operand, close_outer_gap(fallback))
   }
 
   if gap_failure(expr) is some(failure) { :failure(failure) } else { expr }
+}
+
+pub fn has_outer_gap(expr: Expr) -> Bool {
+  match expr {
+    :named(named) => named.outer_closed is not none
+    :filtered(:default, _, [fallback]) => has_outer_gap(fallback)
+    else => gap_failure(expr) is not none
+  }
 }
 
 // Closes each gap that this simplified expression may turn out to be, or to have as a part.
@@ -94,7 +103,7 @@ pub fn close_gaps(take expr: Expr) -> Expr {
 
 // This doesn't look in keys or operands. Their gaps were closed when they were used, or else are
 // waiting for a `default`.
-fn has_gap(expr: Expr) -> Bool {
+pub fn has_gap(expr: Expr) -> Bool {
   claim if is_gap(expr) { result }
 
   match expr {
@@ -102,6 +111,7 @@ fn has_gap(expr: Expr) -> Bool {
     :record(fields) => fields.any((_, field) => has_gap(field))
     :lookup(whole, key) => lack_of(whole, key) is not none or has_gap(whole)
     :filtered(:default, _, [fallback]) => has_gap(fallback)
+    :named(named) => named.closed is not none
     else => false
   }
 }
@@ -131,6 +141,7 @@ fn without_gaps(expr: Expr) -> Expr {
       if closed is :failure(_) { closed } else { :lookup(Frozen.of(closed), key) }
     }
     :filtered(:default, operand, [fallback]) => waiting_default(operand, without_gaps(fallback))
+    :named(named) => named.closed else expr
     else => expr
   }
 }
@@ -184,6 +195,7 @@ pub fn close_sum_gaps(take kept: Sum) -> Sum {
 }
 
 pub spec fn is_gap(expr: Expr) -> Bool {
+  if expr is :named(named) { return is_gap(named.expr) }
   :lookup(whole, key) = expr else return false
   match (whole.value, key.value) {
     (:known(:null), _) => true

@@ -84,7 +84,7 @@ fn as_bool(expr: Expr) -> Expr {
 
   claim hides_nothing(result, [expr])
 
-  match expr {
+  match expr.bare() {
     :negation(_) | :junction(_, _, _) => expr
     :operation(operator, _, _) if operator.level == :comparison => expr
     else => negate(negate(expr))

@@ -20,6 +20,13 @@ pub fn found_faults(remaining: [Node]) -> List<Fault> {
   list
 }
 
+// Returns the failures in an expression that this stage found, once each and in order.
+pub fn found_failures(expr: Expr) -> List<Failure> {
+  var faults = Set<Fault>()
+  add_expr(edit faults, expr, 0)
+  faults.into_list().map(fault => fault.failure)
+}
+
 fn add_block(edit faults: Set<Fault>, block: [Node]) {
   claim every failure: Failure {
     is_collected(faults, old faults, failure, block_holds(block, failure))
@@ -54,6 +61,7 @@ fn add_node(edit faults: Set<Fault>, node: Node) {
       add_expr(edit faults, for_each.source.expr, for_each.source.offset)
       add_block(edit faults, for_each.body)
     }
+    :naming(naming) => add_block(edit faults, naming.body)
   }
 }
 
@@ -64,6 +72,10 @@ fn add_expr(edit faults: Set<Fault>, expr: Expr, offset: Size) {
   }
 
   if expr is :failure(failure) and failure is :found(_) { faults.add(Fault { offset, failure }) }
+  if expr is :named(named) {
+    for failure in named.found_failures { faults.add(Fault { offset, failure }) }
+    return
+  }
 
   spec before = faults
   parts = expr.parts()
@@ -106,6 +118,7 @@ pub spec fn holds(expr: Expr, failure: Failure) -> Bool {
     :lookup(left, right) | :junction(_, left, right) | :operation(_, left, right) =>
       holds(left, failure) or holds(right, failure)
     :sum(sum) => holds(sum.term, failure) or holds(sum.source, failure)
+    :named(named) => holds(named.expr, failure)
   }
 }
 
@@ -121,6 +134,7 @@ pub spec fn node_holds(node: Node, failure: Failure) -> Bool {
       or any branch in choice.branches { branch_holds(branch, failure) }
     :for_each(for_each) =>
       holds(for_each.source.expr, failure) or block_holds(for_each.body, failure)
+    :naming(naming) => block_holds(naming.body, failure)
   }
 }
 

@@ -38,6 +38,7 @@ fn add_node_names(edit names: Set<Text>, node: Node) {
       add_names(edit names, for_each.source.expr)
       names.add_all(outer_names(for_each))
     }
+    :naming(naming) => names.add_all(free_names(naming.body))
   }
 }
 
@@ -53,60 +54,25 @@ pub fn outer_term_names(sum: Sum) -> Set<Text> {
   claim every name: Text { result.has(name) == term_uses(sum, name) }
 
   var names = Set<Text>()
+
+  // allow(may-not-terminate): each call is on a part of the expression.
   add_names(edit names, sum.term)
   names.filter(name => not sum.variables.has(name))
 }
 
-// A part of an expression, and the variables of the sums whose terms it's in, if any.
-data Nested { expr: Expr, variables: Frozen<Set<Text>>? }
-
-// This doesn't recurse, since unrolling sums can make an expression about as deep as the template
-// is long, and `render` still has to say which names it's missing.
 pub fn add_names(edit names: Set<Text>, expr: Expr) {
   claim every name: Text {
     names.has(name) == ((old names).has(name) or mentions(expr, name))
   }
 
-  var pending = List<Nested>()
-  visit(edit names, edit pending, Nested { expr, variables: none })
-  while pending.pop() is some(next) {
-    invariant every name: Text {
-      (names.has(name) or any_uses(pending, name))
-        == ((old names).has(name) or mentions(expr, name))
-    }
-
-    visit(edit names, edit pending, next)
-  }
-}
-
-// Adds a name, or leaves the parts for later. The first goes on last, so that it comes off first.
-fn visit(edit names: Set<Text>, edit pending: List<Nested>, nested: Nested) {
-  claim every name: Text {
-    (names.has(name) or any_uses(pending, name))
-      == ((old names).has(name) or any_uses(old pending, name) or nested.uses(name))
-  }
-
-  variables = nested.variables
-  match nested.expr {
-    :name(name) => if not (variables is some(set) and set.has(name)) { names.add(name) }
+  match expr {
+    :name(name) => names.add(name)
+    :named(named) => names.add_all(named.names)
     :sum(sum) => {
-      var inner = if variables is some(set) { copy set.value } else { Set<Text>() }
-      add_variables(edit inner, sum.variables)
-      pending.push(Nested { expr: sum.source, variables })
-      pending.push(Nested { expr: sum.term, variables: Frozen.of(inner) })
+      names.add_all(outer_term_names(sum))
+      add_names(edit names, sum.source)
     }
-    else => {
-      var parts = nested.expr.parts()
-      while parts.pop() is some(part) {
-        invariant every name: Text {
-          (any_uses(pending, name)
-              or any each in parts { Nested { expr: each, variables }.uses(name) })
-            == (any_uses(old pending, name) or nested.uses(name))
-        }
-
-        pending.push(Nested { expr: part, variables })
-      }
-    }
+    else => for part in expr.parts() { add_names(edit names, part) }
   }
 }
 
@@ -143,15 +109,8 @@ pub spec fn mentions(expr: Expr, name: [u8]) -> Bool {
     :lookup(left, right) | :junction(_, left, right) | :operation(_, left, right) =>
       mentions(left, name) or mentions(right, name)
     :sum(sum) => term_uses(sum, name) or mentions(sum.source, name)
+    :named(named) => mentions(named.expr, name)
   }
-}
-
-spec fn Nested.uses(self, name: Text) -> Bool {
-  mentions(@expr, name) and not (@variables is some(set) and set.has(name))
-}
-
-spec fn any_uses(pending: [Nested], name: Text) -> Bool {
-  any nested in pending { nested.uses(name) }
 }
 
 pub spec fn term_uses(sum: Sum, name: [u8]) -> Bool {
@@ -175,6 +134,7 @@ pub spec fn node_uses(node: Node, name: [u8]) -> Bool {
     :choice(choice) => block_uses(choice.otherwise, name)
       or any branch in choice.branches { branch_uses(branch, name) }
     :for_each(for_each) => mentions(for_each.source.expr, name) or body_uses(for_each, name)
+    :naming(naming) => block_uses(naming.body, name)
   }
 }
 

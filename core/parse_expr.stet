@@ -251,6 +251,7 @@ fn parse_record(edit input: Scanner) -> Expr {
 
 // Reads what comes between a `for` and its source, as in `key, item in`.
 pub fn parse_variables(edit input: Scanner) -> Variables {
+  offset = input.offset()
   var key: Text? = none, item = parse_word(edit input, "a variable's name", is_name)
   if input.eat_token(",") {
     key = item
@@ -258,7 +259,7 @@ pub fn parse_variables(edit input: Scanner) -> Variables {
   }
 
   if not input.eat_keyword("in", word_bytes) { fail input.error("expected `in`") }
-  Variables { key, item }
+  Variables { key, item, offset }
 }
 
 // Skips whitespace, and returns the offset of what follows it.

@@ -41,7 +41,7 @@ pub fn entries_of(source: Expr) -> List<(Value, Expr)>? fails Failure {
     every entry in entries { hides_nothing(entry.1, [source]) }
   }
 
-  match source {
+  match source.bare() {
     :known(:list(items, _)) => numbered(items.map(item => Expr.known(item)))
     :list(items) => numbered(items)
     :known(:record(fields, _)) =>

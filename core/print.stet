@@ -1,12 +1,13 @@
 // Writes a tree as a template.
 
+import ./bindings { Binding, has_namings }
 import ./escape { escape, reading }
 import ./meaning { World }
 import ./output { output }
 import ./print_expr { add_expr, for_clause }
 import ./progress { is_plain }
 import ./share { share_repeats }
-import ./tree { Choice, Expr, Loop, Node }
+import ./tree { Choice, Expr, Loop, Node, is_block_within }
 import ./value { max_nesting }
 
 // Fails if the parser would refuse the result, as it may once values are inside its expressions.
@@ -17,20 +18,33 @@ pub fn print(block: [Node]) -> Text fails TooDeep {
       and every world: World { output(block, world) == reading(result) }
   }
 
-  // Sharing takes up to two more levels, so a block that's at a limit on nesting goes without it.
-  if (print_shared(block) catch TooDeep(_) { none }) is some(text) { return text }
+  // Binding and sharing each take levels, so a block that's near a limit on nesting goes without.
+  if has_namings(block) {
+    for shares in [true, false] {
+      for binding in Binding.all {
+        if (print_bound(block, binding, shares) catch TooDeep(_) { none }) is some(text) {
+          return text
+        }
+      }
+    }
+  }
 
-  var out = ""
-  add_block(edit out, block)
-  out
+  written(block, true) catch TooDeep(_) { written(block, false) }
 }
 
-// Returns none if there's nothing to share.
-fn print_shared(block: [Node]) -> Text? fails TooDeep {
-  claim if succeeds and is_plain(block) { result is none }
+fn print_bound(block: [Node], binding: Binding, shares: Bool) -> Text? fails TooDeep {
+  bound = binding.of_block(block)
+  if is_block_within(bound, max_nesting) { written(bound, shares) } else { none }
+}
 
+fn written(block: [Node], shares: Bool) -> Text fails TooDeep {
   var out = ""
-  add_block(edit out, try share_repeats(block))
+  if shares and share_repeats(block) is some(shared) {
+    add_block(edit out, shared)
+  } else {
+    add_block(edit out, block)
+  }
+
   out
 }
 
@@ -50,6 +64,7 @@ fn add_node(edit out: Text, node: Node) {
     :blank(blank) => add_tag(edit out, `{{`, blank.expr, `}}`)
     :choice(choice) => add_choice(edit out, choice)
     :for_each(for_each) => add_loop(edit out, for_each)
+    :naming(naming) => add_block(edit out, naming.body)
   }
 }
 

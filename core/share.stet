@@ -4,9 +4,10 @@
 //
 //     {% for shared in [[{"gold": …}]] %}… {{ shared[0][tier].fig }} …{% endfor %}
 
+import ./bindings { item_of, loop_of_one }
 import ./names { add_variables, unused_name }
 import ./progress { is_plain }
-import ./tree { Expr, Located, Loop, Node, Variables, list_of }
+import ./tree { Expr, Node, list_of, map_exprs }
 import ./value { Origin, Value, max_nesting }
 
 // A value of up to about this many bytes stays where it's used, since that's easier to read.
@@ -27,9 +28,8 @@ pub fn share_repeats(block: [Node]) -> List<Node>? fails TooDeep {
 
   sharing = Sharing { variable: unused_name("shared", survey.names), places: survey.places }
   var body = copy block
-  sharing.rewrite(edit body)
-  source = Located { expr: list_of([list_of(survey.repeats)]), offset: 0 }
-  [:for_each(Loop { variables: Variables { key: none, item: sharing.variable }, source, body })]
+  map_exprs(edit body, expr => sharing.rewritten(expr))
+  [loop_of_one(sharing.variable, list_of(survey.repeats), body)]
 }
 
 // What's been found in a tree so far.
@@ -66,6 +66,7 @@ fn Survey.add_block(edit self, block: [Node]) fails TooDeep {
         @add_expr(for_each.source.expr)
         @add_block(for_each.body)
       }
+      :naming(naming) => @add_block(naming.body)
     }
   }
 }
@@ -73,8 +74,8 @@ fn Survey.add_block(edit self, block: [Node]) fails TooDeep {
 fn Survey.add_expr(edit self, expr: Expr) fails TooDeep {
   max_depth max_nesting
 
-  if expr is :name(name) { @names.add(name) }
-  if expr is :sum(sum) { add_variables(edit @names, sum.variables) }
+  if expr.bare() is :name(name) { @names.add(name) }
+  if expr.bare() is :sum(sum) { add_variables(edit @names, sum.variables) }
   if identity_of(expr) is some(identity) {
     if @seen.has(identity) and not @places.has(identity) {
       @places[identity] = @repeats.size
@@ -90,32 +91,9 @@ fn Survey.add_expr(edit self, expr: Expr) fails TooDeep {
 // The variable that holds the repeated values, and the index of each in it.
 type Sharing { variable: Text, places: Map<Identity, Int> }
 
-fn Sharing.rewrite(self, edit block: List<Node>) {
-  for edit node in block {
-    match edit node {
-      :text(_) => {}
-      :blank(blank) => blank.expr = @rewritten(blank.expr)
-      :choice(choice) => {
-        for edit branch in choice.branches {
-          branch.condition.expr = @rewritten(branch.condition.expr)
-
-          // allow(may-not-terminate): each call is on an inner block.
-          @rewrite(edit branch.body)
-        }
-
-        @rewrite(edit choice.otherwise)
-      }
-      :for_each(for_each) => {
-        for_each.source.expr = @rewritten(for_each.source.expr)
-        @rewrite(edit for_each.body)
-      }
-    }
-  }
-}
-
 fn Sharing.rewritten(self, expr: Expr) -> Expr {
   if identity_of(expr) is some(identity) and @places.get(identity) is some(place) {
-    return :lookup(Frozen.of(Expr.name(@variable)), Frozen.of(Expr.known(Value.of_int(place))))
+    return item_of(@variable, place)
   }
 
   // allow(may-not-terminate): each call is on a part of the expression.
@@ -125,7 +103,7 @@ fn Sharing.rewritten(self, expr: Expr) -> Expr {
 // Returns none unless this is a large value that can be recognized.
 fn identity_of(expr: Expr) -> Identity? {
   :known(value) = expr else return none
-  if room_after(value, max_repeated_size) >= 0 { return none }
+  if value.room_after(max_repeated_size) >= 0 { return none }
   match value {
     :text(text) => :text(text)
     :list(_, origin) | :record(_, origin) => :origin(try origin)
@@ -150,27 +128,6 @@ fn opened(expr: Expr) -> Expr {
     :known(:list(items, none)) => :list(Frozen.of(items.map(item => Expr.known(item))))
     :known(:record(fields, none)) =>
       :record(Frozen.of(Map.of_pairs(fields.map((name, field) => (name, Expr.known(field))))))
-    else => expr
+    else => expr.bare()
   }
-}
-
-// Returns about how many of `room` bytes are left once the value is written. It stops counting when
-// that's negative, so a large value takes no longer than a small one.
-fn room_after(value: Value, room: Int) -> Int {
-  var left = room - 4  // This is for its quotes or brackets, and a separator.
-  match value {
-    :null | :bool(_) => {}
-    :number(number) => left -= number.source.size
-    :text(text) => left -= text.size
-    :list(items, _) => for item in items {
-      if left < 0 { break }
-      left = room_after(item, left)
-    }
-    :record(fields, _) => for name, field in fields {
-      if left < 0 { break }
-      left = room_after(field, left - name.size)
-    }
-  }
-
-  left
 }

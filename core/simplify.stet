@@ -47,6 +47,7 @@ pub fn simplify(expr: Expr, scope: Scope) -> Expr {
     :filtered(filter, operand, arguments) =>
       apply_filter(filter, simplify(operand, scope), simplify_items(arguments, scope))
     :sum(sum) => simplify_sum(sum, scope)
+    :named(named) => simplify(named.expr, scope)
   }
 }
 
@@ -130,7 +131,7 @@ fn apply_filter(filter: Filter, operand: Expr, take arguments: List<Expr>) -> Ex
 
   claim hides_nothing(result, [operand] + arguments)
 
-  match operand {
+  match operand.bare() {
     :known(value) if known_values(arguments) is some(values) =>
       :known(filter.apply(value, values) catch misuse { return mistake(misuse.message) })
     :list(items) if filter == :size and arguments.is_empty() => :known(Value.of_int(items.size))
@@ -193,7 +194,7 @@ fn look_up(whole: Expr, key: Expr) -> Expr {
     return :failure(failure)
   }
 
-  match (whole, key) {
+  match (whole.bare(), key) {
     (:known(:list(items, _)), :known(wanted)) =>
       pick_item(items.size, wanted, at => :known(items[at]))
     (:list(items), :known(wanted)) => pick_item(items.size, wanted, at => items[at])

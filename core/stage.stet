@@ -10,6 +10,7 @@ import ./gaps { close_gaps, close_loop_gaps, close_outer_gap }
 import ./logic { as_condition }
 import ./meaning { World, datum_of, given, meaning }
 import ./mistakes { block_holds, branch_holds, hides_nothing, holds, node_holds }
+import ./named { has_long_item, with_named_items }
 import ./names { block_uses, body_uses, branch_uses, has_all, node_uses, outer_names }
 import ./output {
   Attempt, Pass, attempt, chooses_in_order, chosen, during, followed, loop_output, node_output,
@@ -19,7 +20,7 @@ import ./passes { entries_of, passes_in }
 import ./progress { is_finished, is_plain }
 import ./scope { Scope, renaming_is_harmless, unrolling_is_harmless }
 import ./simplify { simplify }
-import ./tree { Branch, Choice, Expr, Failure, Located, Loop, Node, add_text }
+import ./tree { Branch, Choice, Expr, Failure, Located, Loop, Naming, Node, add_text }
 import ./value { Value }
 
 // The template can't be filled, whatever the unknown names turn out to be.
@@ -97,6 +98,7 @@ fn fill_node(edit out: List<Node>, node: Node, scope: Scope) fails Fault {
     // allow(may-not-terminate): each call is on an inner block, and the parser limits their depth.
     :choice(choice) => fill_choice(edit out, choice, scope)
     :for_each(for_each) => fill_loop(edit out, for_each, scope)
+    :naming(naming) => fill_block(edit out, naming.body, scope)
   }
 }
 
@@ -264,7 +266,8 @@ fn fill_loop(edit out: List<Node>, for_each: Loop, scope: Scope) {
   known = entries_of(source.expr) catch failure { fail Fault { offset: source.offset, failure } }
   entries = known
     else return add_node(edit out, :for_each(close_loop_gaps(kept_loop(for_each, source, scope))))
-  unroll(edit out, for_each, entries, scope)
+  if not has_long_item(entries) { return unroll(edit out, for_each, entries, false, scope) }
+  unroll(edit out, for_each, with_named_items(entries, for_each.variables), true, scope)
 }
 
 // Returns the loop that stays in the remainder, given its simplified source.
@@ -296,7 +299,13 @@ fn kept_loop(for_each: Loop, take source: Located, scope: Scope) -> Loop {
   kept
 }
 
-fn unroll(edit out: List<Node>, for_each: Loop, entries: [(Value, Expr)], scope: Scope) {
+fn unroll(
+  edit out: List<Node>,
+  for_each: Loop,
+  entries: [(Value, Expr)],
+  is_naming: Bool,
+  scope: Scope,
+) {
   claim every later: World {
     is_added(succeeds, old out, out, unrolled(for_each, entries, entries.size, scope, later), later)
   }
@@ -332,6 +341,21 @@ fn unroll(edit out: List<Node>, for_each: Loop, entries: [(Value, Expr)], scope:
 
     inner.enter_pass(for_each.variables, key, item)
     proof one_more_pass(for_each, entries, at, inner, scope)
-    fill_block(edit out, for_each.body, inner)
+    if is_naming {
+      fill_naming(edit out, for_each, inner)
+    } else {
+      fill_block(edit out, for_each.body, inner)
+    }
+  }
+}
+
+// Keeps a pass together, so that what it named can be written once, around it.
+fn fill_naming(edit out: List<Node>, for_each: Loop, scope: Scope) {
+  var body = List<Node>()
+  fill_block(edit body, for_each.body, scope)
+  match body {
+    [] => {}
+    [:text(text)] => add_text(edit out, text)
+    else => add_node(edit out, :naming(Naming { variables: for_each.variables, body }))
   }
 }

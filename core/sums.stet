@@ -8,6 +8,7 @@ import ./exact { added, total_of }
 import ./gaps { close_gaps, close_outer_gap, close_sum_gaps }
 import ./meaning { World, amount_in, datum_of, meaning, sum_meaning, terms_of, written }
 import ./mistakes { hides_nothing, holds }
+import ./named { has_long_item, with_named_items }
 import ./names { mentions, outer_term_names, term_uses }
 import ./operators { Misuse, fitting, operand }
 import ./output { Pass, during, passes_of, same_meaning }
@@ -34,7 +35,13 @@ pub fn simplify_sum(sum: Sum, scope: Scope) -> Expr {
   source = close_outer_gap(simplify(sum.source, scope))
   known = entries_of(source) catch failure { return :failure(failure) }
   entries = known else return :sum(Frozen.of(close_sum_gaps(kept_sum(sum, source, scope))))
-  add_up(unrolled_terms(sum, entries, scope))
+
+  // A term that's just a name uses its item no more than once, as in a sum that a stage has left.
+  if sum.term is :name(_) or not has_long_item(entries) {
+    return add_up(unrolled_terms(sum, entries, scope), none)
+  }
+
+  add_up(unrolled_terms(sum, with_named_items(entries, sum.variables), scope), sum.variables)
 }
 
 // The source may turn out to be empty, so a mistake in the term stays there.
@@ -124,7 +131,7 @@ fn as_term(take term: Expr) -> Expr {
 
 // Only the terms before the first one that waits are added now. Adding a later one early could
 // change whether the running total passes the limit.
-fn add_up(terms: [Expr]) -> Expr {
+fn add_up(terms: [Expr], naming: Variables?) -> Expr {
   claim every later: World {
     identical(meaning(result, later), written(total_of(amounts_of(terms, later))))
   }
@@ -148,7 +155,7 @@ fn add_up(terms: [Expr]) -> Expr {
     invariant every later: World { total_of(amounts_of(terms, later)[..at]) == total }
 
     proof one_more_term(terms, at)
-    :known(value) = term else return waiting_sum(terms, at, total)
+    :known(value) = term else return waiting_sum(terms, at, total, naming)
     total = fitting(total.plus(operand("sum", value))) catch misuse { return mistake(misuse) }
   }
 
@@ -156,7 +163,7 @@ fn add_up(terms: [Expr]) -> Expr {
 }
 
 // The terms go side by side in a list, since a chain of `+` would be as deep as it's long.
-fn waiting_sum(terms: [Expr], added_count: Size, total: Amount) -> Expr {
+fn waiting_sum(terms: [Expr], added_count: Size, total: Amount, naming: Variables?) -> Expr {
   require added_count <= terms.size
   claim every later: World {
     if total_of(amounts_of(terms, later)[..added_count]) == total {
@@ -189,11 +196,11 @@ fn waiting_sum(terms: [Expr], added_count: Size, total: Amount) -> Expr {
     }
   }
 
-  sum_of_items(start + terms[added_count..])
+  sum_of_items(start + terms[added_count..], naming)
 }
 
 // Only the sum's own term sees its variable, so that can't hide a name in the items.
-fn sum_of_items(take items: List<Expr>) -> Expr {
+fn sum_of_items(take items: List<Expr>, naming: Variables?) -> Expr {
   claim every later: World {
     identical(meaning(result, later), written(total_of(amounts_of(items, later))))
   }
@@ -210,6 +217,7 @@ fn sum_of_items(take items: List<Expr>) -> Expr {
     term: :name("term"),
     variables: Variables { key: none, item: "term" },
     source: :list(Frozen.of(items)),
+    naming,
   }))
 }
 

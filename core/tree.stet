@@ -4,6 +4,7 @@ import ./filters { Filter }
 import ./gaps { gap_failure }
 import ./meaning { World, field_meanings, has_mistake, meaning }
 import ./mistakes { block_holds, hides_nothing, holds }
+import ./named { Named }
 import ./names { block_uses, mentions }
 import ./operators { Operator }
 import ./output { adds_node, followed, output }
@@ -27,9 +28,17 @@ pub type Expr =
   // The filter's operand, and its arguments.
   | filtered(Filter, Frozen<Expr>, Frozen<List<Expr>>)
   | sum(Frozen<Sum>)
+  // What a variable stood for, if that was too long or slow to copy. It means what's inside it.
+  | named(Frozen<Named>)
 
 // `sum(term for key, item in source)`. Only the term sees the variables.
-pub data Sum { term: Expr, variables: Variables, source: Expr }
+pub data Sum {
+  term: Expr,
+  variables: Variables,
+  source: Expr,
+  // If the source is the terms of an unrolled sum whose items were named, that sum's variables.
+  naming: Variables? = none,
+}
 
 // Each case holds the failure's message.
 pub type Failure =
@@ -53,7 +62,7 @@ pub table Connective | settled_by: Bool {
 // An expression, and the byte offset in the template at which a message should point.
 pub data Located { expr: Expr, offset: Size }
 
-pub type Node = text(Text) | blank(Located) | choice(Choice) | for_each(Loop)
+pub type Node = text(Text) | blank(Located) | choice(Choice) | for_each(Loop) | naming(Naming)
 
 // An `if` and its `elif`s, of which there's at least one in all, and the body of its `else`.
 pub data Choice { branches: List<Branch>, otherwise: List<Node> }
@@ -62,8 +71,12 @@ pub data Branch { condition: Located, body: List<Node> }
 
 pub data Loop { variables: Variables, source: Located, body: List<Node> }
 
-// `key` is the variable for each item's index in a list, or for its name in a record.
-pub data Variables { key: Text?, item: Text }
+// What's left of one pass of an unrolled loop whose items were named. It gives its body's text.
+pub data Naming { variables: Variables, body: List<Node> }
+
+// `key` is the variable for each item's index in a list, or for its name in a record. `offset` is
+// where they are in the template, which tells one loop or sum from another.
+pub data Variables { key: Text?, item: Text, offset: Size = 0 }
 
 pub fn Variables.has(self, name: Str) -> Bool { @item == name or @key == name }
 
@@ -136,6 +149,11 @@ pub fn record_of(take fields: Map<Text, Expr>, origin: Origin? = none) -> Expr {
   :known(:record(Frozen.of(values), origin))
 }
 
+// Returns what's inside a named expression, and any other as it is.
+pub fn Expr.bare(self) -> Expr {
+  if self is :named(named) { named.expr } else { self }
+}
+
 // Returns the expressions that are directly inside this one, from left to right.
 pub fn Expr.parts(self) -> List<Expr> {
   match self {
@@ -149,6 +167,7 @@ pub fn Expr.parts(self) -> List<Expr> {
       arguments[at - 1]
     })
     :sum(sum) => [sum.term, sum.source]
+    :named(named) => [named.expr]
     :lookup(left, right) | :junction(_, left, right) | :operation(_, left, right) => [
       left.value,
       right.value,
@@ -156,8 +175,8 @@ pub fn Expr.parts(self) -> List<Expr> {
   }
 }
 
-// Returns this expression with each of its parts changed.
-pub fn Expr.map_parts(self, change: fn(Expr) -> Expr) -> Expr {
+// Returns this expression with each of its parts changed. A named one loses its name.
+pub fn Expr.map_parts<E>(self, change: fn(Expr) -> Expr fails E) -> Expr fails E {
   match self {
     :known(_) | :name(_) | :failure(_) => self
     :list(items) => :list(Frozen.of(items.map(item => change(item))))
@@ -176,12 +195,38 @@ pub fn Expr.map_parts(self, change: fn(Expr) -> Expr) -> Expr {
       variables: sum.variables,
       source: change(sum.source),
     }))
+    :named(named) => change(named.expr)
+  }
+}
+
+// Changes the whole expression in each tag.
+pub fn map_exprs(edit block: List<Node>, change: fn(Expr) -> Expr) {
+  for edit node in block {
+    match edit node {
+      :text(_) => {}
+      :blank(blank) => blank.expr = change(blank.expr)
+      :choice(choice) => {
+        for edit branch in choice.branches {
+          branch.condition.expr = change(branch.condition.expr)
+
+          // allow(may-not-terminate): each call is on an inner block.
+          map_exprs(edit branch.body, change)
+        }
+
+        map_exprs(edit choice.otherwise, change)
+      }
+      :for_each(for_each) => {
+        for_each.source.expr = change(for_each.source.expr)
+        map_exprs(edit for_each.body, change)
+      }
+      :naming(naming) => map_exprs(edit naming.body, change)
+    }
   }
 }
 
 // Returns whether this simplified expression counts as true, or none if it's unknown or a failure.
 pub fn Expr.truth(self) -> Bool? {
-  match self {
+  match @bare() {
     :known(value) => value.is_true()
     :list(items) => not items.value.is_empty()
     :record(fields) => not fields.value.is_empty()
@@ -191,7 +236,10 @@ pub fn Expr.truth(self) -> Bool? {
 
 // Returns a failure that's certain if all of this simplified expression is used.
 pub fn Expr.first_failure(self) -> Failure? {
-  claim if result is not none { self is :failure(_) | :list(_) | :record(_) | :lookup(_, _) }
+  claim if result is not none {
+    self is :failure(_) | :list(_) | :record(_) | :lookup(_, _) | :named(_)
+  }
+
   claim if self is :failure(_) { result is not none }
   claim if result is not none {
     every later: World { has_mistake(meaning(self, later)) }
@@ -201,6 +249,7 @@ pub fn Expr.first_failure(self) -> Failure? {
   claim if result is some(failure) { failure is :found(_) or holds(self, failure) }
 
   if self is :failure(failure) { return failure }
+  if self is :named(named) { return named.first_failure }
   if self is :lookup(_, _) { return gap_failure(self) }
   if self is not :list(_) | :record(_) { return none }
   first_failure_in(@parts())
@@ -229,10 +278,45 @@ pub fn Expr.is_within(self, levels: Int) -> Bool {
   if self is :known(value) { return value.is_within(levels) }
 
   // allow(may-not-terminate): `levels` counts down to 0.
-  levels > 0 and @parts().all(part => part.is_within(levels - 1))
+  levels > 0 and @bare().parts().all(part => part.is_within(levels - 1))
 }
 
-// Whether two trees differ only in their offsets and origins, and in which failures were found.
+// Whether the blocks in this one nest at most this deep.
+pub fn is_block_within(block: [Node], levels: Int) -> Bool {
+  levels >= 0 and block.all(node => match node {
+    :text(_) | :blank(_) => true
+    :choice(choice) => is_block_within(choice.otherwise, levels - 1)
+      and choice.branches.all(branch => is_block_within(branch.body, levels - 1))
+    :for_each(for_each) => is_block_within(for_each.body, levels - 1)
+    :naming(naming) => is_block_within(naming.body, levels)
+  })
+}
+
+// Returns the block with each naming's body in its place. Only a claim uses this.
+pub fn flattened(block: [Node]) -> List<Node> {
+  var out = List<Node>()
+  for node in block {
+    match node {
+      :text(text) => add_text(edit out, text)
+      :blank(_) => out.push(node)
+      :choice(choice) => out.push(:choice(Choice {
+        // allow(may-not-terminate): each call is on an inner block.
+        branches: choice.branches.map(branch => Branch { ..branch, body: flattened(branch.body) }),
+        otherwise: flattened(choice.otherwise),
+      }))
+      :for_each(for_each) =>
+        out.push(:for_each(Loop { ..for_each, body: flattened(for_each.body) }))
+      :naming(naming) => for inner in flattened(naming.body) {
+        if inner is :text(text) { add_text(edit out, text) } else { out.push(inner) }
+      }
+    }
+  }
+
+  out
+}
+
+// Whether two flattened trees differ only in their offsets, origins and labels, and in which
+// failures were found. `one` may also have a sum of one term where `other` adds just that term.
 pub spec fn is_same_block(one: [Node], other: [Node]) -> Bool {
   one.size == other.size and every at in 0..one.size { is_same_node(one[at], other[at]) }
 }
@@ -244,7 +328,7 @@ spec fn is_same_node(one: Node, other: Node) -> Bool {
     (:choice(a), :choice(b)) => is_same_block(a.otherwise, b.otherwise)
       and a.branches.size == b.branches.size
       and every at in 0..a.branches.size { is_same_branch(a.branches[at], b.branches[at]) }
-    (:for_each(a), :for_each(b)) => a.variables == b.variables
+    (:for_each(a), :for_each(b)) => are_same_variables(a.variables, b.variables)
       and is_same_expr(a.source.expr, b.source.expr)
       and is_same_block(a.body, b.body)
     else => false
@@ -255,8 +339,13 @@ spec fn is_same_branch(one: Branch, other: Branch) -> Bool {
   is_same_expr(one.condition.expr, other.condition.expr) and is_same_block(one.body, other.body)
 }
 
+spec fn are_same_variables(one: Variables, other: Variables) -> Bool {
+  one.key == other.key and one.item == other.item
+}
+
 spec fn is_same_expr(one: Expr, other: Expr) -> Bool {
-  match (one, other) {
+  match (one, other.bare()) {
+    (:named(a), _) => is_same_expr(a.expr, other)
     (:known(a), :known(b)) => is_same_value(a, b)
     (:failure(a), :failure(b)) => a.message() == b.message()
     (:list(a), :list(b)) => a.size == b.size
@@ -274,11 +363,21 @@ spec fn is_same_expr(one: Expr, other: Expr) -> Bool {
       and is_same_expr(a_operand, b_operand)
       and a_arguments.size == b_arguments.size
       and every at in 0..a_arguments.size { is_same_expr(a_arguments[at], b_arguments[at]) }
-    (:sum(a), :sum(b)) => a.variables == b.variables
+    (:sum(a), :sum(b)) => are_same_variables(a.variables, b.variables)
       and is_same_expr(a.term, b.term)
-      and is_same_expr(a.source, b.source)
-    else => identical(one, other)
+      and if a.source is :list(these) and b.source is :list(those) {
+        these.size == those.size
+          and every at in 0..these.size { is_same_term(these[at], those[at]) }
+      } else {
+        is_same_expr(a.source, b.source)
+      }
+    else => identical(one, other.bare())
   }
+}
+
+spec fn is_same_term(one: Expr, other: Expr) -> Bool {
+  is_same_expr(one, other)
+    or (one is :sum(sum) and sum.source is :list([term]) and is_same_term(term, other))
 }
 
 spec fn is_same_value(one: Value, other: Value) -> Bool {

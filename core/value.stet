@@ -126,3 +126,24 @@ pub fn Value.is_within(self, levels: Int) -> Bool {
     :null | :bool(_) | :number(_) | :text(_) => true
   }
 }
+
+// Returns about how many of `room` bytes are left once the value is written. It stops counting when
+// that's negative, so a large value takes no longer than a small one.
+pub fn Value.room_after(self, room: Int) -> Int {
+  var left = room - 4  // This is for its quotes or brackets, and a separator.
+  match self {
+    :null | :bool(_) => {}
+    :number(number) => left -= number.source.size
+    :text(text) => left -= text.size
+    :list(items, _) => for item in items {
+      if left < 0 { break }
+      left = item.room_after(left)
+    }
+    :record(fields, _) => for name, field in fields {
+      if left < 0 { break }
+      left = field.room_after(left - name.size)
+    }
+  }
+
+  left
+}

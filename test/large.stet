@@ -76,8 +76,8 @@ fn check_long_sums(numbers: List<Int>, keys: List<Text>, by_key: Map<Text, Int>)
   check("a sum in each term", nested, rows, `{"xs": [3, -2]}`, total)
 }
 
-// Each sum gives its variable the expression that it wraps, so unrolling them all makes one that's
-// about a million levels deep.
+// Each sum gives its variable the expression that it wraps, so copying those to their uses would
+// make one that's about a million levels deep.
 fn check_deep_sums() {
   var expr = "x" + " + 1".repeat(60)
   for _ in 0..14 { expr = "sum({expr} for x in [{expr}])" }
@@ -85,8 +85,45 @@ fn check_deep_sums() {
   if render(template, `{"x": 0}`) != "{60 << 14}" { panic("deep sums: the final text is wrong") }
 
   missing = render(template, `{}`) catch :missing(names) { names.join(", ") }
-  refusal = fill(template, `{}`).template catch :remainder_too_deep { "too deep" }
-  if missing != "x" or refusal != "too deep" { panic("deep sums: the failure is wrong") }
+  if missing != "x" { panic("deep sums: the failure is wrong") }
+  check("deep sums", template, `{}`, `{"x": 0}`, "{60 << 14}")
+}
+
+fn check_named_totals(numbers: List<Int>) {
+  lines = "\"lines\": [{List.filled(count, `{"qty": 1}`).join(", ")}]"
+  shares = `{{ shop }}{% for total in [sum(l.qty for l in lines)] %}`
+    + `{% for l in lines %}{{ l.qty }} of {{ total }};{% endfor %}{% endfor %}`
+  expected = "Fern" + "1 of {count};".repeat(count)
+  check("a named total", shares, `{"shop": "Fern"}`, "\{{lines}}", expected)
+
+  scaled = shares.replace("sum(l.qty", "sum(l.qty * rate")
+  check("its lines first", scaled, "\{\"shop\": \"Fern\", {lines}}", `{"rate": 1}`, expected)
+
+  squared = `{{ sum(sum(l.qty * total for l in lines) for total in [sum(l.qty for l in lines)]) }}`
+  check("a total in a sum", squared, `{}`, "\{{lines}}", "{count * count}")
+
+  search =
+    `{% for ok in [me in xs] %}{% for x in xs %}{% if ok %}.{% endif %}{% endfor %}{% endfor %}`
+  check("a named search", search, `{}`, json.object().put("me", -1).put("xs", numbers).finish(), "")
+
+  in_each = `{% for row in rows %}{% for t in [row * rate] %}{{ t - t }}{% endfor %}{% endfor %}`
+  check(
+    "a total in each pass",
+    in_each,
+    one_value("rows", numbers),
+    `{"rate": 2}`,
+    "0".repeat(count),
+  )
+}
+
+// Each total uses the one before it three times, as deep as blocks or sums may nest.
+fn check_chained_totals() {
+  loops = `{% for b in [b + b - b + 1] %}`.repeat(100) + `{{ b }}` + `{% endfor %}`.repeat(100)
+  check("totals in 100 loops", fill(loops, `{}`).template, `{}`, `{"b": 0}`, "100")
+
+  var sums = "b"
+  for _ in 0..48 { sums = "sum(b + b - b + 1 for b in [{sums}])" }
+  check("totals in 48 sums", fill("\{\{ {sums} }}", `{}`).template, `{}`, `{"b": 0}`, "48")
 }
 
 fn check_many_fallbacks(keys: List<Text>, by_key: Map<Text, Int>, digits: Str) {
@@ -164,6 +201,8 @@ fn main() {
 
   check_long_sums(numbers, keys, by_key)
   check_deep_sums()
+  check_named_totals(numbers)
+  check_chained_totals()
   check_many_fallbacks(keys, by_key, digits)
   check_deep_lookups()
   check_skipped_parts()

@@ -149,6 +149,16 @@ test "the samples often succeed, fail, put off a mistake and rename a variable" 
   expect 250 <= succeeded <= 450 and put_off >= 25 and renamed >= 10
 }
 
+test "the samples often leave a total in a loop of one pass" {
+  var rng = random.new(1), count = 0
+  for _ in 0..500 {
+    rest = filled(sample(edit rng).template, `{}`)?.template else continue
+    if all_names.any(name => rest.contains("% for {name} in [")) { count += 1 }
+  }
+
+  expect count >= 25
+}
+
 test "the samples leave every filter and operator, sums, null and fractions for a later stage" {
   var rng = random.new(1), remainders = List<Text>()
   for _ in 0..500 {

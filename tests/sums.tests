@@ -125,7 +125,7 @@ test "a variable that would hide an unrolled item is renamed" {
     == `{{ sum(term for term in [sum(x * x_2 for x_2, v in xs)]) }}`
   expect left(
     `{% for t in [sum(v * x for v in vs)] %}{% for x in xs %}{{ t }}{% endfor %}{% endfor %}`
-  ) == `{% for x_2 in xs %}{{ sum(v * x for v in vs) }}{% endfor %}`
+  ) == `{% for t in [sum(v * x for v in vs)] %}{% for x_2 in xs %}{{ t }}{% endfor %}{% endfor %}`
 }
 
 test "sum, for, round and grouped are still names" {

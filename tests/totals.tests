@@ -1,7 +1,7 @@
 // Tries waiting expressions that a loop's or a sum's variable stands for.
 
 import stagefill { Remainder, fill, render }
-import ./helpers { left }
+import ./helpers { blank, left }
 
 fn lines(count: Int) -> Text { "\"lines\": [{List.filled(count, `{"qty": 1}`).join(", ")}]" }
 
@@ -57,4 +57,70 @@ test "a mistake in a named total matters only if it's used" {
   expect render(rest, each(`{"show": false}`, `{"show": false, "lines": 7}`)) == "Fern"
   expect render(rest, `{"show": true, "lines": 7}`) fails :cant_fill(_)
   expect render(rest, `{"show": true, "lines": [{"qty": 2}, {"qty": 3}]}`) == "Fern5 5"
+}
+
+test "something short is copied, and something that's used once is written where it's used" {
+  expect left(`{% for u in [user.id] %}{{ u }}{{ u }}{% endfor %}`) == `{{ user.id }}{{ user.id }}`
+  expect left(`{% for t in [a + 1, b * 2] %}{% if c %}{{ t }}{% endif %}{% endfor %}`)
+    == `{% if c %}{{ a + 1 }}{% endif %}{% if c %}{{ b * 2 }}{% endif %}`
+}
+
+test "only the parts that are used are kept, and only their names are needed" {
+  rest =
+    fill(`{% for t in [[a + 1, b + 1, c + 1]] %}{{ t[2] * t[0] * t[0] * t[2] }}{% endfor %}`, `{}`)
+  expect rest.template
+    == `{% for t in [[a + 1, c + 1]] %}{{ t[1] * t[0] * t[0] * t[1] }}{% endfor %}`
+  expect rest.needs == ["c", "a"]
+}
+
+test "a total is never moved out of the condition that it was named in" {
+  template = `{% if a %}{% for t in [b + 1] %}{{ t * t }}{% endfor %}{% endif %}`
+  expect left(template) == template
+}
+
+test "a total's variable never hides a name, and is never hidden" {
+  (body, expected) = each(
+    (`{{ t }}{{ t }}{{ u }}`, "335"),
+    (`{% for x in [t] %}{% for t in xs %}{{ x }}{{ t }}{% endfor %}{% endfor %}`, "37"),
+    (`{% for x in [t] %}{{ sum(x * t for t in xs) }}{% endfor %}`, "21"),
+    (`{% for x in [t] %}{% for t in [a * 5] %}{{ x * t * x * t }}{% endfor %}{% endfor %}`, "900"),
+  )
+  template = `{% for u in [t * 1] %}{% for t in [a + 1] %}` + body + `{% endfor %}{% endfor %}`
+  expect render(left(template), `{"a": 2, "t": 5, "xs": [7]}`) == expected
+}
+
+test "a mistake in a named total is listed at each tag that uses it" {
+  total = each("a or shop.nmae", "[shop.nmae, a + 1][a]", "a | default(shop.nmae)")
+  template = "\{% for t in [{total}] %}\n" + `{{ t }} {{ t }}{% endfor %}`
+  rest = fill(template, `{"shop": {}}`)
+  expect rest.mistakes.map(mistake => (mistake.line, mistake.column)) == [(2, 4), (2, 12)]
+  expect rest.template.count("nmae") == 1
+}
+
+test "what a named total lacks is listed where it's used, and still left for a default" {
+  template = `{% for t in [a | default(shop.nmae)] %}`
+    + "\n"
+    + `{{ t | default(1) }}{{ t | default(2) }}{% if b %}{{ t }}{{ t }}{% endif %}`
+    + "\n"
+    + `{% if b %}{% for x in t %}{{ x | default(3) }}{% endfor %}{% endif %}{% endfor %}`
+  rest = fill(template, `{"shop": {}}`)
+  expect rest.mistakes.map(mistake => (mistake.line, mistake.column)) == [(2, 54), (2, 61), (3, 23)]
+  expect render(rest.template, `{"a": null, "b": false}`) == "\n12\n"
+  expect render(rest.template, `{"a": null, "b": true}`) fails :cant_fill(_)
+}
+
+test "as many totals can be chained in stages as at once" {
+  loops = `{% for b in [b + 1] %}`.repeat(100) + `{{ b }}` + `{% endfor %}`.repeat(100)
+  expect render(left(left(loops)), `{"b": 0}`) == "100"
+
+  var sums = "b"
+  for _ in 0..45 { sums = "sum(b + 1 for b in [{sums}])" }
+  expect render(left(left(blank(sums))), `{"b": 0}`) == "45"
+}
+
+test "a total is still copied if there's no level left to bind it" {
+  var sums = "b"
+  for _ in 0..2 { sums = "sum(b * b for b in [0, {sums} + 1])" }
+  template = blank(sums + " + 1".repeat(each(86..92)))
+  expect render(left(template), `{"b": 1}`) == render(template, `{"b": 1}`)
 }

@@ -1,0 +1,229 @@
+// Writes each named expression once. One that's used again and again gets a loop or a sum of one
+// pass, where the pass that named it was:
+//
+//     {% for total in [sum(…)] %}… {{ total }} … {{ total }} …{% endfor %}
+//
+// That's no further out than in the template, so it's only worked out where it would be at once.
+
+import ./named { Label }
+import ./names { add_variables, free_names, unused_name }
+import ./tree { Branch, Choice, Expr, Located, Loop, Node, Sum, Variables, add_text, map_exprs }
+import ./value { Value, max_nesting }
+
+// Which named expressions are bound to a variable. The others are written where they're used.
+// That's easier to read, but it nests deeper.
+pub type Binding = repeated | used
+
+// Whether any pass of a loop or a sum has named something.
+pub fn has_namings(block: [Node]) -> Bool {
+  block.any(node => match node {
+    :text(_) => false
+    :blank(blank) => has_naming(blank.expr)
+    :choice(choice) => has_namings(choice.otherwise)
+      or choice.branches.any(each => has_naming(each.condition.expr) or has_namings(each.body))
+    :for_each(for_each) => has_naming(for_each.source.expr) or has_namings(for_each.body)
+    :naming(_) => true
+  })
+}
+
+fn has_naming(expr: Expr) -> Bool {
+  // allow(may-not-terminate): each call is on a part of the expression.
+  (expr is :sum(sum) and sum.naming is not none) or expr.parts().any(part => has_naming(part))
+}
+
+// Returns a block that gives the same text, and has no namings. Inner ones are bound first.
+pub fn Binding.of_block(self, block: [Node]) -> List<Node> fails TooDeep {
+  var out = List<Node>()
+  for node in block {
+    match node {
+      :text(text) => add_text(edit out, text)
+      :blank(blank) => out.push(:blank(@of_located(blank)))
+      :choice(choice) => {
+        branches = choice.branches.map(
+          // allow(may-not-terminate): each call is on an inner block.
+          each => Branch { condition: @of_located(each.condition), body: @of_block(each.body) }
+        )
+        out.push(:choice(Choice { branches, otherwise: @of_block(choice.otherwise) }))
+      }
+      :for_each(for_each) => out.push(:for_each(Loop {
+        variables: for_each.variables,
+        source: @of_located(for_each.source),
+        body: @of_block(for_each.body),
+      }))
+      :naming(naming) => for bound in take @bind(naming.variables, @of_block(naming.body)) {
+        if bound is :text(text) { add_text(edit out, text) } else { out.push(bound) }
+      }
+    }
+  }
+
+  out
+}
+
+fn Binding.of_located(self, located: Located) -> Located fails TooDeep {
+  Located { expr: @of_expr(located.expr), offset: located.offset }
+}
+
+// What an outer pass has named is left for that pass to bind.
+fn Binding.of_expr(self, expr: Expr) -> Expr fails TooDeep {
+  if expr is :named(_) { return expr }
+  if expr is :sum(sum) and sum.naming is some(variables) and sum.source is :list(terms) {
+    // allow(may-not-terminate): each call is on a part of the expression, or on what it names.
+    passes =
+      terms.map(term => @bind(variables, [:blank(Located { expr: @of_expr(term), offset: 0 })]))
+    if passes is [[:for_each(_)]] { return as_term(passes[0]) }
+    source = Expr.list(Frozen.of(passes.map(pass => as_term(pass))))
+    return :sum(Frozen.of(Sum { term: sum.term, variables: sum.variables, source }))
+  }
+
+  expr.map_parts(part => @of_expr(part))
+}
+
+// A term is bound as if it were a blank. This turns the loops around that into sums.
+fn as_term(block: [Node]) -> Expr {
+  match block {
+    [:blank(blank)] => blank.expr
+    [:for_each(for_each)] => :sum(Frozen.of(Sum {
+      term: as_term(for_each.body),
+      variables: for_each.variables,
+      source: for_each.source.expr,
+    }))
+    else => panic("binding only puts loops around a blank")
+  }
+}
+
+// Binds what one pass named. A list or a record goes before its parts, since it uses them too.
+fn Binding.bind(self, variables: Variables, take pass: List<Node>) -> List<Node> fails TooDeep {
+  var body = pass, uses = Uses.in_block(body, variables)
+  wanted = if self == :used { Set.of(uses.named.keys()) } else { Set<Label>() }
+  while not uses.named.is_empty() {
+    group = uses.next_group()
+    bound = group.filter(label => uses.repeated.has(label) or wanted.has(label))
+    written = Map.of(group, label => (label, @of_expr(uses.named[label])))
+    if bound.is_empty() {
+      body = replaced(body, written)
+    } else {
+      var taken = free_names(body)
+      taken.add_all(uses.variables)
+      body = one_pass(unused_name(variables.item, taken), bound, written, body)
+    }
+
+    uses = Uses.in_block(body, variables)
+  }
+
+  body
+}
+
+// Returns a loop around the body, whose variable holds the expressions with the `bound` labels.
+fn one_pass(
+  variable: Str,
+  bound: [Label],
+  take written: Map<Label, Expr>,
+  body: [Node],
+) -> List<Node> {
+  var exprs = written
+  definitions = bound.map(label => exprs[label])
+  is_whole_item = bound is [only] and only.path.is_empty()
+  for at, label in bound {
+    exprs[label] = if is_whole_item { :name(variable) } else { item_of(variable, at) }
+  }
+
+  item = if is_whole_item { definitions[0] } else { Expr.list(Frozen.of(definitions)) }
+  [loop_of_one(variable, item, replaced(body, exprs))]
+}
+
+pub fn loop_of_one(variable: Str, take item: Expr, take body: List<Node>) -> Node {
+  source = Located { expr: :list(Frozen.of([item])), offset: 0 }
+  :for_each(Loop { variables: Variables { key: none, item: variable }, source, body })
+}
+
+pub fn item_of(variable: Str, at: Int) -> Expr {
+  :lookup(Frozen.of(Expr.name(variable)), Frozen.of(Expr.known(Value.of_int(at))))
+}
+
+fn replaced(block: [Node], exprs: Map<Label, Expr>) -> List<Node> {
+  var changed = copy block
+  map_exprs(edit changed, expr => replaced_expr(expr, exprs))
+  changed
+}
+
+fn replaced_expr(expr: Expr, exprs: Map<Label, Expr>) -> Expr {
+  if expr is :named(named) { return exprs.get(named.label) else expr }
+
+  // allow(may-not-terminate): each call is on a part of the expression.
+  expr.map_parts(part => replaced_expr(part, exprs))
+}
+
+// How a block uses what one pass named. This doesn't look inside named expressions.
+type Uses {
+  site: Size,
+  named: Map<Label, Expr> = Map(),
+  // Those that are used twice, or in a loop or a sum that may have many passes.
+  repeated: Set<Label> = Set(),
+  // The variables of the loops and sums that have a use inside them.
+  variables: Set<Text> = Set(),
+  count: Int = 0,
+}
+
+fn Uses.in_block(block: [Node], variables: Variables) -> Uses fails TooDeep {
+  var uses = Uses { site: variables.offset }
+  uses.add_block(block, false)
+  uses
+}
+
+// Returns the outermost lists and records, or all the rest if there are none, in the item's order.
+// Nothing in one group uses another.
+fn Uses.next_group(self) -> List<Label> {
+  tables = @named.keys().filter(label => @named[label] is :list(_) | :record(_))
+  group = if tables.map(label => label.path.size).min() is some(depth) {
+    tables.filter(label => label.path.size == depth)
+  } else {
+    @named.keys()
+  }
+
+  group.sorted_by(label => (label.path[..], Int(label.form)))
+}
+
+fn Uses.add_block(edit self, block: [Node], repeats: Bool) fails TooDeep {
+  max_depth max_nesting + 1
+
+  for node in block {
+    match node {
+      :text(_) => {}
+      :blank(blank) => @add_expr(blank.expr, repeats)
+      :choice(choice) => {
+        for branch in choice.branches {
+          @add_expr(branch.condition.expr, repeats)
+          @add_block(branch.body, repeats)
+        }
+
+        @add_block(choice.otherwise, repeats)
+      }
+      :for_each(for_each) => {
+        @add_expr(for_each.source.expr, repeats)
+        before = @count
+        @add_block(for_each.body, repeats or for_each.source.expr is not :list([_]))
+        if @count > before { add_variables(edit @variables, for_each.variables) }
+      }
+      :naming(_) => panic("inner passes are bound first")
+    }
+  }
+}
+
+fn Uses.add_expr(edit self, expr: Expr, repeats: Bool) fails TooDeep {
+  max_depth max_nesting
+
+  match expr {
+    :named(named) => if named.label.site == @site {
+      if repeats or @named.has(named.label) { @repeated.add(named.label) }
+      @named[named.label] = named.expr
+      @count += 1
+    }
+    :sum(sum) => {
+      @add_expr(sum.source, repeats)
+      before = @count
+      @add_expr(sum.term, repeats or sum.source is not :list([_]))
+      if @count > before { add_variables(edit @variables, sum.variables) }
+    }
+    else => for part in expr.parts() { @add_expr(part, repeats) }
+  }
+}

@@ -1,0 +1,124 @@
+// A variable can be used any number of times, so what it stands for mustn't be copied to each use
+// unless it's short and quick. Anything else is named: it's wrapped with a label, from which
+// bindings.stet writes it once. A name changes nothing about what an expression means.
+
+import ./gaps { close_gaps, close_outer_gap, has_gap, has_outer_gap }
+import ./mistakes { found_failures }
+import ./names { add_names }
+import ./reach { reaching_names }
+import ./tree { Expr, Failure, Variables, list_of, record_of }
+import ./value { Value }
+
+// A waiting expression of up to about this many bytes is short.
+const max_copied_size = 60
+
+// Within one pass of a loop or a sum, two expressions with the same label are the same.
+pub data Label {
+  // The offset of the variables of the loop or the sum.
+  site: Size,
+  // The positions that lead to it through the lists and records of the pass's item.
+  path: List<Size> = [],
+  form: Form = :open,
+}
+
+// Which of an expression's gaps have been closed. That depends on where it's used.
+pub type Form = open | outer_closed | closed
+
+// The other fields hold all that a stage asks about `expr`, so that a use never has to look through
+// it. One named expression can use another twice, so that could take exponential time.
+pub type Named {
+  pub readonly label: Label,
+  pub readonly expr: Expr,
+  pub readonly names: Set<Text>,
+  pub readonly reaching_names: Set<Text>,
+  pub readonly found_failures: List<Failure>,
+  pub readonly first_failure: Failure?,
+  // Each of these is none if there's no such gap to close.
+  pub readonly closed: Expr?,
+  pub readonly outer_closed: Expr?,
+}
+
+pub fn has_long_item(entries: [(Value, Expr)]) -> Bool { entries.any(entry => needs_name(entry.1)) }
+
+pub fn with_named_items(entries: [(Value, Expr)], variables: Variables) -> List<(Value, Expr)> {
+  entries.map(entry => (entry.0, with_names(entry.1, Label { site: variables.offset })))
+}
+
+// Each part of a list or a record can be picked out by itself, so each gets its own name.
+fn with_names(expr: Expr, label: Label) -> Expr {
+  if not needs_name(expr) { return expr }
+  match expr {
+    // The `not` stays outside, where another one can cancel it.
+    // allow(may-not-terminate): each call is on a part of the expression.
+    :negation(operand) => :negation(Frozen.of(with_names(operand, label)))
+    :list(items) => named(list_of(named_items(items, label)), label)
+    :record(fields) => named(record_of(named_fields(fields, label)), label)
+    else => named(expr, label)
+  }
+}
+
+fn named_items(items: [Expr], label: Label) -> List<Expr> {
+  List.filled_by(items.size, at => with_names(items[at], label.of_part(at)))
+}
+
+fn named_fields(fields: Map<Text, Expr>, label: Label) -> Map<Text, Expr> {
+  var changed = copy fields
+  for at in 0..fields.size {
+    changed[fields.key_at(at)] = with_names(fields.value_at(at), label.of_part(at))
+  }
+
+  changed
+}
+
+fn Label.of_part(self, at: Size) -> Label { Label { ..self, path: @path + [at] } }
+
+fn Label.in_form(self, form: Form) -> Label { Label { ..self, form } }
+
+fn named(take expr: Expr, label: Label) -> Expr {
+  if not needs_name(expr) { return expr }
+
+  var names = Set<Text>()
+  add_names(edit names, expr)
+  :named(Frozen.of(Named {
+    label,
+    names,
+    reaching_names: reaching_names(expr),
+    found_failures: found_failures(expr),
+    first_failure: expr.first_failure(),
+    // allow(may-not-terminate): each call has fewer gaps to close.
+    closed: if has_gap(expr) { named(close_gaps(expr), label.in_form(:closed)) } else { none },
+    outer_closed: if has_outer_gap(expr) {
+      named(close_outer_gap(expr), label.in_form(:outer_closed))
+    } else {
+      none
+    },
+    expr,
+  }))
+}
+
+fn needs_name(expr: Expr) -> Bool {
+  expr is not :known(_) | :failure(_) | :named(_) and not is_short(expr)
+}
+
+// Whether it's short, and is quick however the unknown names turn out.
+fn is_short(expr: Expr) -> Bool { room_after(expr, max_copied_size) >= 0 }
+
+// Like `Value.room_after`, but anything that may be slow takes all the room.
+fn room_after(expr: Expr, room: Int) -> Int {
+  var left = room - 4
+  match expr {
+    :known(value) => return value.room_after(room)
+    :name(name) => left -= name.size
+    :failure(failure) => left -= failure.message().size
+    :named(_) => {}
+    :list(_) | :record(_) | :lookup(_, _) | :negation(_) => for part in expr.parts() {
+      if left < 0 { break }
+
+      // allow(may-not-terminate): each call has less room.
+      left = room_after(part, left)
+    }
+    :junction(_, _, _) | :operation(_, _, _) | :filtered(_, _, _) | :sum(_) => return -1
+  }
+
+  left
+}
