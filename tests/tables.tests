@@ -1,0 +1,25 @@
+// Tries large tables that are written in the template, with an entry that comes from a value.
+
+import stagefill { fill, render }
+import ./helpers { left }
+
+const table_source: Text =
+  "\{{List.filled_by(200, at => "\"k{at}\": {at}").join(", ")}, \"other\": shop.rate}"
+
+const passes: Text = "\"ps\": [{"0, ".repeat(49)}0]"
+
+test "a named table is written once, whenever its entry is given" {
+  template =
+    "\{% for t in [{table_source}] %}" + `{% for p in ps %}{{ t[zone] }}{% endfor %}{% endfor %}`
+  (early, needs) = each((`"shop": {"rate": 1}, `, "zone"), ("", "shop zone"))
+  rest = fill(template, "\{{early}{passes}}")
+  expect rest.template.count("k199") == 1 and rest.needs.join(" ") == needs
+  expect render(rest.template, `{"shop": {"rate": 1}, "zone": "k1"}`) == "1".repeat(50)
+}
+
+test "so is a table that's written inside the loop" {
+  template = "\{% for p in ps %}\{\{ {table_source}[zone] }}\{% endfor %}"
+  rest = left(template, "\{{each(`"shop": {"rate": 1}, `, "")}{passes}}")
+  expect rest.count("k199") == 1
+  expect render(rest, `{"shop": {"rate": 1}, "zone": "k1"}`) == "1".repeat(50)
+}
