@@ -36,17 +36,17 @@ const other_values: List<Text> = [
   `"xs": [1, 2, 3]`,
   `"zero": 0`,
   `"key": "a"`,
-  `"shop": {"rate": 2}`,
+  "\"shop\": \{\"rate\": 2, \"terms\": [\"{"x".repeat(300)}\"]}",
   `"nothing": null`,
 ]
 
 fn pick<T: Copy>(edit rng: Rng, choices: [T]) -> T { choices[rng.below(choices.size)] }
 
-// Each use comes between the names `enter` and `leave`.
-fn naming(edit rng: Rng, it: Str) -> Text {
-  (shape, access) = pick(edit rng, items)
-  heading = "for t in [{shape.replace("IT", "({it})")}]"
-  use = "(enter + [{access}][zero] | upper | size + leave)"
+// Returns a template that names `it`, and uses it repeatedly with `lookup` after it. Each use comes
+// between the names `enter` and `leave`.
+fn naming(edit rng: Rng, item: (Text, Text), it: Str, lookup: Str = "") -> Text {
+  heading = "for t in [{item.0.replace("IT", "({it})")}]"
+  use = "(enter + [{item.1}][zero]{lookup} | upper | size + leave)"
   term = pick(edit rng, repeated_terms).replace("USE", use)
   inner = match rng.below(4) {
     0 => return blank("sum({term} {heading})")
@@ -57,21 +57,20 @@ fn naming(edit rng: Rng, it: Str) -> Text {
   "\{% {heading} %}{inner}\{% endfor %}"
 }
 
-// `it` has the word "marker" in it once. After each stage, that has to be in the remainder once,
-// and outside every use, since it would otherwise be worked out again for each.
-fn check_named_once(edit rng: Rng, it: Str) {
-  template = naming(edit rng, it)
+// Returns the remainder after each stage, and checks that it gives the right text. The template has
+// the word "marker" in it once, and so must each remainder.
+fn stages_of(edit rng: Rng, template: Str) -> List<Text> {
   last = `"marker": [5, 6], "hundred": 100, "enter": 0, "leave": 0`
   all = "\{{other_values.join(", ")}, {last}}"
-  var rest = template
+  var rest: Text = template, remainders = List<Text>()
   for values in rng.sample(other_values, other_values.size) + [""] {
     rest = left(rest, "\{{values}}")
     expect rest.count("marker") == 1
-    expect not rest.split_text("enter")
-      .list()[1..]
-      .any(use => use.cut_text("leave").0.contains("marker"))
     expect render(rest, all) == render(template, all)
+    remainders.push(rest)
   }
+
+  remainders
 }
 
 test "a waiting expression is written once and worked out once, however it's named" (seed: u32) {
@@ -85,6 +84,45 @@ test "a waiting expression is written once and worked out once, however it's nam
     "marker[0] * shop.rate",
     "[{"1, ".repeat(100)}marker[0]][hundred]",
   ] {
-    check_named_once(edit rng, it)
+    for rest in stages_of(edit rng, naming(edit rng, pick(edit rng, items), it)) {
+      // Inside a use, it would be worked out again each time.
+      uses = rest.split_text("enter").list()[1..].map(after => after.cut_text("leave").0)
+      expect not uses.any(use => use.contains("marker"))
+    }
+  }
+}
+
+// Returns a large table that has this entry, and the lookup that picks a number from it.
+fn any_table(edit rng: Rng, entry: Str) -> (Text, Text) {
+  numbers = "7, ".repeat(101)
+  pick(edit rng, [
+    ("[{numbers}\"marker\", {entry}]", "[hundred]"),
+    ("[{numbers}\"marker\", [\{\"p\": {entry}}]]", "[hundred]"),
+    ("\{\"marker\": {entry}, \"p\": [{numbers}7]}", "[[\"p\"][hundred - 100]][0]"),
+    ("[[{numbers}{entry}], [{numbers}\"marker\", {entry}]]", "[hundred - 100][0]"),
+  ])
+}
+
+const plain_entries: List<Text> = ["zero", "shop.rate", "shop.terms", "shop.nmae", `fail("no")`]
+
+test "a named table is written once, wherever its entries come from" (seed: u32) {
+  var rng = random.new(seed)
+  for entry in plain_entries + ["shop.rate * zero", "sum(n for n in xs)"] {
+    (it, lookup) = any_table(edit rng, entry)
+    item = pick(edit rng, items.filter(each => each.0 != "not IT"))
+    _ = stages_of(edit rng, naming(edit rng, item, it, lookup))
+  }
+}
+
+test "so is one that's written inside a loop or a sum" (seed: u32) {
+  var rng = random.new(seed)
+  for entry in plain_entries {
+    (it, lookup) = any_table(edit rng, entry)
+    template = pick(edit rng, [
+      `{% for x in xs %}{{ USE }}{% endfor %}`,
+      `{% for x in xs %}{% if enter %}{{ USE + x }}{% endif %}{% endfor %}`,
+      `{{ sum(USE for x in xs) }}`,
+    ])
+    _ = stages_of(edit rng, template.replace("USE", it + lookup))
   }
 }
