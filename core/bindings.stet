@@ -5,7 +5,7 @@
 //
 // That's no further out than in the template, so it's only worked out where it would be at once.
 
-import ./named { Label }
+import ./named { Label, label_of }
 import ./names { add_variables, free_names, unused_name }
 import ./tree { Branch, Choice, Expr, Located, Loop, Node, Sum, Variables, add_text, map_exprs }
 import ./value { Value, max_nesting }
@@ -147,10 +147,10 @@ fn replaced(block: [Node], exprs: Map<Label, Expr>) -> List<Node> {
 }
 
 fn replaced_expr(expr: Expr, exprs: Map<Label, Expr>) -> Expr {
-  if expr is :named(named) { return exprs.get(named.label) else expr }
+  if label_of(expr) is some(label) { return exprs.get(label) else expr }
 
   // allow(may-not-terminate): each call is on a part of the expression.
-  expr.map_parts(part => replaced_expr(part, exprs))
+  expr.opened().map_parts(part => replaced_expr(part, exprs))
 }
 
 // How a block uses what one pass named. This doesn't look inside named expressions.
@@ -212,18 +212,17 @@ fn Uses.add_block(edit self, block: [Node], repeats: Bool) fails TooDeep {
 fn Uses.add_expr(edit self, expr: Expr, repeats: Bool) fails TooDeep {
   max_depth max_nesting
 
-  match expr {
-    :named(named) => if named.label.site == @site {
-      if repeats or @named.has(named.label) { @repeated.add(named.label) }
-      @named[named.label] = named.expr
-      @count += 1
-    }
-    :sum(sum) => {
-      @add_expr(sum.source, repeats)
-      before = @count
-      @add_expr(sum.term, repeats or sum.source is not :list([_]))
-      if @count > before { add_variables(edit @variables, sum.variables) }
-    }
-    else => for part in expr.parts() { @add_expr(part, repeats) }
+  if label_of(expr) is some(label) {
+    if label.site != @site { return }
+    if repeats or @named.has(label) { @repeated.add(label) }
+    _ = @named.get_or_insert_by(label, () => expr.opened())
+    @count += 1
+  } else if expr is :sum(sum) {
+    @add_expr(sum.source, repeats)
+    before = @count
+    @add_expr(sum.term, repeats or sum.source is not :list([_]))
+    if @count > before { add_variables(edit @variables, sum.variables) }
+  } else {
+    for part in expr.opened().parts() { @add_expr(part, repeats) }
   }
 }

@@ -1,13 +1,14 @@
 // A variable can be used any number of times, so what it stands for mustn't be copied to each use
 // unless it's short and quick. Anything else is named: it's wrapped with a label, from which
-// bindings.stet writes it once. A name changes nothing about what an expression means.
+// bindings.stet writes it once. A known list or record keeps its label in its origin instead. A
+// name changes nothing about what an expression means.
 
 import ./gaps { close_gaps, close_outer_gap, has_gap, has_outer_gap }
 import ./mistakes { found_failures }
 import ./names { add_names }
 import ./reach { reaching_names }
 import ./tree { Expr, Failure, Variables, list_of, record_of }
-import ./value { Value }
+import ./value { Origin, Value }
 
 // A waiting expression of up to about this many bytes is short.
 const max_copied_size = 60
@@ -38,6 +39,14 @@ pub type Named {
   pub readonly outer_closed: Expr?,
 }
 
+pub fn label_of(expr: Expr) -> Label? {
+  match expr {
+    :named(named) => named.label
+    :known(:list(_, :named(label)) | :record(_, :named(label))) => label.value
+    else => none
+  }
+}
+
 pub fn has_long_item(entries: [(Value, Expr)]) -> Bool { entries.any(entry => needs_name(entry.1)) }
 
 pub fn with_named_items(entries: [(Value, Expr)], variables: Variables) -> List<(Value, Expr)> {
@@ -47,12 +56,12 @@ pub fn with_named_items(entries: [(Value, Expr)], variables: Variables) -> List<
 // Each part of a list or a record can be picked out by itself, so each gets its own name.
 fn with_names(expr: Expr, label: Label) -> Expr {
   if not needs_name(expr) { return expr }
-  match expr {
+  match expr.opened() {
     // The `not` stays outside, where another one can cancel it.
     // allow(may-not-terminate): each call is on a part of the expression.
     :negation(operand) => :negation(Frozen.of(with_names(operand, label)))
-    :list(items) => named(list_of(named_items(items, label)), label)
-    :record(fields) => named(record_of(named_fields(fields, label)), label)
+    :list(items) => named(list_of(named_items(items, label), label.origin()), label)
+    :record(fields) => named(record_of(named_fields(fields, label), label.origin()), label)
     else => named(expr, label)
   }
 }
@@ -72,10 +81,12 @@ fn named_fields(fields: Map<Text, Expr>, label: Label) -> Map<Text, Expr> {
 
 fn Label.of_part(self, at: Size) -> Label { Label { ..self, path: @path + [at] } }
 
+fn Label.origin(self) -> Origin { :named(Frozen.of(self)) }
+
 fn Label.in_form(self, form: Form) -> Label { Label { ..self, form } }
 
 fn named(take expr: Expr, label: Label) -> Expr {
-  if not needs_name(expr) { return expr }
+  if expr is :known(_) or not needs_name(expr) { return expr }
 
   var names = Set<Text>()
   add_names(edit names, expr)
@@ -97,7 +108,12 @@ fn named(take expr: Expr, label: Label) -> Expr {
 }
 
 fn needs_name(expr: Expr) -> Bool {
-  expr is not :known(_) | :failure(_) | :named(_) and not is_short(expr)
+  match expr {
+    // Any other large value is recognized by share.stet.
+    :known(value) => value is :list(_, none) | :record(_, none) and value.is_large()
+    :failure(_) | :named(_) => false
+    else => not is_short(expr)
+  }
 }
 
 // Whether it's short, and is quick however the unknown names turn out.

@@ -10,9 +10,6 @@ import ./progress { is_plain }
 import ./tree { Expr, Node, list_of, map_exprs }
 import ./value { Origin, Value, max_nesting }
 
-// A value of up to about this many bytes stays where it's used, since that's easier to read.
-const max_repeated_size = 200
-
 // Two values with the same identity are the same.
 type Identity = text(Frozen<Text>) | origin(Origin)
 
@@ -85,7 +82,7 @@ fn Survey.add_expr(edit self, expr: Expr) fails TooDeep {
     @seen.add(identity)
   }
 
-  for part in opened(expr).parts() { @add_expr(part) }
+  for part in expr.opened().parts() { @add_expr(part) }
 }
 
 // The variable that holds the repeated values, and the index of each in it.
@@ -97,15 +94,16 @@ fn Sharing.rewritten(self, expr: Expr) -> Expr {
   }
 
   // allow(may-not-terminate): each call is on a part of the expression.
-  opened(expr).map_parts(part => @rewritten(part))
+  expr.opened().map_parts(part => @rewritten(part))
 }
 
 // Returns none unless this is a large value that can be recognized.
 fn identity_of(expr: Expr) -> Identity? {
   :known(value) = expr else return none
-  if value.room_after(max_repeated_size) >= 0 { return none }
+  if not value.is_large() { return none }
   match value {
     :text(text) => :text(text)
+    :list(_, :named(_)) | :record(_, :named(_)) => none
     :list(_, origin) | :record(_, origin) => :origin(try origin)
     :null | :bool(_) | :number(_) => none
   }
@@ -119,15 +117,5 @@ pub proof fn identities_differ(one: Value, other: Value) {
       (:list(_, some(a)) | :record(_, some(a)), :list(_, some(b)) | :record(_, some(b))) => a == b
       else => false
     }
-  }
-}
-
-// A list or a record with no origin can't be recognized, so this exposes its parts, which may be.
-fn opened(expr: Expr) -> Expr {
-  match expr {
-    :known(:list(items, none)) => :list(Frozen.of(items.map(item => Expr.known(item))))
-    :known(:record(fields, none)) =>
-      :record(Frozen.of(Map.of_pairs(fields.map((name, field) => (name, Expr.known(field))))))
-    else => expr.bare()
   }
 }

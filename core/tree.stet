@@ -154,6 +154,16 @@ pub fn Expr.bare(self) -> Expr {
   if self is :named(named) { named.expr } else { self }
 }
 
+// Like `bare`, but this also exposes the parts of a known list or record that a stage put together.
+pub fn Expr.opened(self) -> Expr {
+  match self {
+    :known(:list(items, none | :named(_))) => :list(Frozen.of(items.map(item => Expr.known(item))))
+    :known(:record(fields, none | :named(_))) =>
+      :record(Frozen.of(Map.of_pairs(fields.map((name, field) => (name, Expr.known(field))))))
+    else => @bare()
+  }
+}
+
 // Returns the expressions that are directly inside this one, from left to right.
 pub fn Expr.parts(self) -> List<Expr> {
   match self {

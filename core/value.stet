@@ -2,11 +2,15 @@
 
 import json
 import ./meaning { datum_of, truth }
+import ./named { Label }
 import ./output
 
 // How deep values, expressions and blocks may each nest. The code that walks them is recursive, so
 // without a limit, input could overflow the stack.
 pub const max_nesting = 100
+
+// A value of up to about this many bytes stays where it's used, since that's easier to read.
+pub const max_repeated_size = 200
 
 // The large cases are shared, since a value is passed around each time that a template names it.
 pub type Value =
@@ -14,17 +18,19 @@ pub type Value =
   | bool(Bool)
   | number(json.Number)
   | text(Frozen<Text>)
-  // One that a stage has put together has no origin.
+  // One that a stage has put together has no origin, until a variable stands for it.
   | list(Frozen<List<Value>>, Origin?)
   | record(Frozen<Map<Text, Value>>, Origin?)
 
-// Where a list or a record was read. Within one call, two with the same origin are the same, so a
-// repeat can be recognized without looking inside it.
+// Where a list or a record came from, so that a repeat can be recognized without looking inside it.
+// Within one call, two that were read at the same place are the same.
 pub type Origin =
   // Its number among the caller's values, counting every value inside them.
   | values(Int)
   // The byte offset just after its opening bracket.
   | template(Size)
+  // A stage put it together, and it's too large to copy to each use of a variable.
+  | named(Frozen<Label>)
 
 pub fn Value.of_text(take text: Text) -> Value { :text(Frozen.of(text)) }
 
@@ -126,6 +132,8 @@ pub fn Value.is_within(self, levels: Int) -> Bool {
     :null | :bool(_) | :number(_) | :text(_) => true
   }
 }
+
+pub fn Value.is_large(self) -> Bool { @room_after(max_repeated_size) < 0 }
 
 // Returns about how many of `room` bytes are left once the value is written. It stops counting when
 // that's negative, so a large value takes no longer than a small one.

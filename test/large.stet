@@ -116,6 +116,25 @@ fn check_named_totals(numbers: List<Int>) {
   )
 }
 
+fn check_named_tables(numbers: List<Int>, keys: List<Text>) {
+  entries = numbers.map(number => "\"{keys[number]}\": {number}").join(", ")
+  template = "\{% for t in [\{{entries}, \"other\": shop.rate}] %}"
+    + `{% for p in ps %}{{ t[zone] }}{% endfor %}{% endfor %}`
+  (shop, passes) = (`"shop": {"rate": 1}`, "\"ps\": [{"0, ".repeat(count - 1)}0]")
+  ones = "1".repeat(count)
+  check("a named table", template, "\{{shop}, {passes}}", `{"zone": "k1"}`, ones)
+  check("its entry last", template, "\{{passes}}", "\{{shop}, \"zone\": \"k1\"}", ones)
+  check("its passes last", template, `{}`, "\{{shop}, {passes}, \"zone\": \"k1\"}", ones)
+  check("its entry missing", template, "\{\"shop\": \{}, {passes}}", `{"zone": "k1"}`, ones)
+
+  // Here `x` has 2^90 items, whether or not they're known.
+  picks = `{{ x` + "[at]".repeat(90) + ` }}`
+  doubled = `{% for x in [[x, x]] %}`.repeat(90) + picks + `{% endfor %}`.repeat(90)
+  for early in [`{"x": 7}`[..], `{}`] {
+    check("tables of tables", doubled, early, `{"x": 7, "at": 1}`, "7")
+  }
+}
+
 // Each total uses the one before it three times, as deep as blocks or sums may nest.
 fn check_chained_totals() {
   loops = `{% for b in [b + b - b + 1] %}`.repeat(100) + `{{ b }}` + `{% endfor %}`.repeat(100)
@@ -202,6 +221,7 @@ fn main() {
   check_long_sums(numbers, keys, by_key)
   check_deep_sums()
   check_named_totals(numbers)
+  check_named_tables(numbers, keys)
   check_chained_totals()
   check_many_fallbacks(keys, by_key, digits)
   check_deep_lookups()
