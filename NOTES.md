@@ -55,3 +55,4 @@ Rule 1 has one exception: `fill` refuses a remainder that would nest too deep to
 - A waiting expression that a variable stands for is copied to each use only if it takes up to about 60 bytes, and has nothing but names, values, lookups, lists, records and `not`. Any other is written at its use if there's just one, outside any waiting loop or sum, unless that would nest too deep. Otherwise it's kept in a loop or a sum of one pass, whose variable is renamed if need be.
 - A named expression with a missing field in it may be written up to three times: as it is for a `default`, and with `fail("…")`s for its other uses. Its mistakes are listed at each tag that uses it.
 - A text, list or record of up to about 200 bytes is repeated in each tag that waits for it. So is a larger one if the remainder is within two levels of a limit on nesting, since sharing takes those.
+- A table that's written inside a loop, and that no variable stands for, is repeated for each pass while one of its entries waits for a variable, or for anything slower than a lookup.

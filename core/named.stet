@@ -120,7 +120,7 @@ fn needs_name(expr: Expr) -> Bool {
 fn is_short(expr: Expr) -> Bool { room_after(expr, max_copied_size) >= 0 }
 
 // Like `Value.room_after`, but anything that may be slow takes all the room.
-fn room_after(expr: Expr, room: Int) -> Int {
+pub fn room_after(expr: Expr, room: Int) -> Int {
   var left = room - 4
   match expr {
     :known(value) => return value.room_after(room)

@@ -5,43 +5,65 @@
 //     {% for shared in [[{"gold": …}]] %}… {{ shared[0][tier].fig }} …{% endfor %}
 
 import ./bindings { item_of, loop_of_one }
-import ./names { add_variables, unused_name }
+import ./named { room_after }
+import ./names { add_names, add_variables, unused_name }
+import ./print_expr { add_expr }
 import ./progress { is_plain }
-import ./tree { Expr, Node, list_of, map_exprs }
-import ./value { Origin, Value, max_nesting }
+import ./tree { Expr, Node, is_block_within, list_of, map_exprs }
+import ./value { Origin, max_nesting, max_repeated_size }
 
-// Two values with the same identity are the same.
-type Identity = text(Frozen<Text>) | origin(Origin)
+// Two expressions with the same identity are the same. A table that's put together anew in each
+// pass has no origin, so it goes by how it's written.
+type Identity = text(Frozen<Text>) | origin(Origin) | spelling(Text)
 
 // Returns a block that gives the same text, or none if no large value is repeated. It fails if the
-// block is too near a limit on nesting.
-pub fn share_repeats(block: [Node]) -> List<Node>? fails TooDeep {
+// block is too near a limit on nesting. `levels` is how deep the result's blocks may nest.
+pub fn share_repeats(block: [Node], levels: Int = max_nesting) -> List<Node>? fails TooDeep {
   claim if succeeds and is_plain(block) { result is none }
 
   if block is [] | [:text(_)] { return none }
   var survey = Survey {}
   survey.add_block(block)
-  if survey.repeats.is_empty() { return none }
+  repeats = survey.movable_repeats()
+  if repeats.is_empty() { return none }
 
-  sharing = Sharing { variable: unused_name("shared", survey.names), places: survey.places }
+  var taken = copy survey.names
+  taken.add_all(survey.variables)
+  variable = unused_name("shared", taken)
   var body = copy block
-  map_exprs(edit body, expr => sharing.rewritten(expr))
-  [loop_of_one(sharing.variable, list_of(survey.repeats), body)]
+  map_exprs(edit body, expr => rewritten(expr, variable, repeats))
+
+  // Once its large parts are shared, a table can be recognized too.
+  if survey.has_nested_tables and is_block_within(body, levels - 2) {
+    // allow(may-not-terminate): `levels` counts down to 0.
+    if share_repeats(body, levels - 1) is some(shared) { body = shared }
+  }
+
+  [loop_of_one(variable, list_of(repeats.values()), body)]
 }
 
 // What's been found in a tree so far.
 type Survey {
-  // These include the variables of loops and sums.
   names: Set<Text> = Set(),
+  // Those of loops and sums.
+  variables: Set<Text> = Set(),
   seen: Set<Identity> = Set(),
-  repeats: List<Expr> = [],
-  // Where each value is in `repeats`.
-  places: Map<Identity, Int> = Map(),
+  repeats: Map<Identity, Expr> = Map(),
+  has_nested_tables: Bool = false,
 }
-  // However many values there are, each one's place holds a value with its identity.
-  claim every identity, place in @places {
-    0 <= place < @repeats.size and identity_of(@repeats[place]) == identity
-  }
+  // However many values there are, each is kept under its own identity.
+  claim every identity, expr in @repeats { identity_of(expr) == identity }
+
+// A table that may use a variable has to stay inside that variable's loop or sum.
+fn Survey.movable_repeats(self) -> Map<Identity, Expr> {
+  claim every identity, expr in result { identity_of(expr) == identity }
+
+  @repeats.filter((_, expr) => {
+    var names = Set<Text>()
+    add_names(edit names, expr)
+    not names.any(name => @variables.has(name))
+  })
+}
 
 fn Survey.add_block(edit self, block: [Node]) fails TooDeep {
   max_depth max_nesting  // The first call stands for the loop that will go around it all.
@@ -59,7 +81,7 @@ fn Survey.add_block(edit self, block: [Node]) fails TooDeep {
         @add_block(choice.otherwise)
       }
       :for_each(for_each) => {
-        add_variables(edit @names, for_each.variables)
+        add_variables(edit @variables, for_each.variables)
         @add_expr(for_each.source.expr)
         @add_block(for_each.body)
       }
@@ -72,50 +94,65 @@ fn Survey.add_expr(edit self, expr: Expr) fails TooDeep {
   max_depth max_nesting
 
   if expr.bare() is :name(name) { @names.add(name) }
-  if expr.bare() is :sum(sum) { add_variables(edit @names, sum.variables) }
+  if expr.bare() is :sum(sum) { add_variables(edit @variables, sum.variables) }
+  opened = expr.opened()
   if identity_of(expr) is some(identity) {
-    if @seen.has(identity) and not @places.has(identity) {
-      @places[identity] = @repeats.size
-      @repeats.push(expr)
-    }
-
+    if @seen.has(identity) and not @repeats.has(identity) { @repeats[identity] = expr }
     @seen.add(identity)
+  } else if is_large_table(opened) {
+    @has_nested_tables = true
   }
 
-  for part in expr.opened().parts() { @add_expr(part) }
+  for part in opened.parts() { @add_expr(part) }
 }
 
-// The variable that holds the repeated values, and the index of each in it.
-type Sharing { variable: Text, places: Map<Identity, Int> }
-
-fn Sharing.rewritten(self, expr: Expr) -> Expr {
-  if identity_of(expr) is some(identity) and @places.get(identity) is some(place) {
-    return item_of(@variable, place)
+// `variable` holds the repeats, in order.
+fn rewritten(expr: Expr, variable: Str, repeats: Map<Identity, Expr>) -> Expr {
+  if identity_of(expr) is some(identity) and repeats.position(identity) is some(place) {
+    return item_of(variable, place)
   }
 
   // allow(may-not-terminate): each call is on a part of the expression.
-  expr.opened().map_parts(part => @rewritten(part))
+  expr.opened().map_parts(part => rewritten(part, variable, repeats))
 }
 
-// Returns none unless this is a large value that can be recognized.
+// Returns none unless this is a large value or table that can be recognized.
 fn identity_of(expr: Expr) -> Identity? {
-  :known(value) = expr else return none
-  if not value.is_large() { return none }
-  match value {
-    :text(text) => :text(text)
-    :list(_, :named(_)) | :record(_, :named(_)) => none
-    :list(_, origin) | :record(_, origin) => :origin(try origin)
-    :null | :bool(_) | :number(_) => none
+  if expr is :known(value) and not value.is_large() { return none }
+  match expr {
+    :known(:text(text)) => :text(text)
+    :known(:list(_, some(origin)) | :record(_, some(origin))) if origin is not :named(_) =>
+      :origin(origin)
+    else => if is_flat_table(expr.opened()) { :spelling(spelling_of(expr)) } else { none }
   }
 }
 
-// Only equal texts have the same identity, or lists and records that were read at the same place.
-pub proof fn identities_differ(one: Value, other: Value) {
-  claim if identity_of(:known(one)) is some(identity) and identity_of(:known(other)) == identity {
+fn is_large_table(expr: Expr) -> Bool { expr is :list(_) | :record(_) and not is_small(expr) }
+
+// Its entries have to be quick, since it will be worked out even if no tag comes to use it.
+fn is_flat_table(expr: Expr) -> Bool {
+  is_large_table(expr) and expr.parts().all(part => is_small(part)) and expr.is_within(max_nesting)
+}
+
+fn is_small(expr: Expr) -> Bool { room_after(expr, max_repeated_size) >= 0 }
+
+fn spelling_of(expr: Expr) -> Text {
+  var text = ""
+  add_expr(edit text, expr)
+  text
+}
+
+// Only equal texts have the same identity, or lists and records that were read at the same place or
+// are written alike.
+pub proof fn identities_differ(one: Expr, other: Expr) {
+  claim if identity_of(one) is some(identity) and identity_of(other) == identity {
     match (one, other) {
-      (:text(a), :text(b)) => a.value == b.value
-      (:list(_, some(a)) | :record(_, some(a)), :list(_, some(b)) | :record(_, some(b))) => a == b
-      else => false
+      (:known(:text(a)), :known(:text(b))) => a.value == b.value
+      (
+        :known(:list(_, some(a)) | :record(_, some(a))),
+        :known(:list(_, some(b)) | :record(_, some(b))),
+      ) if a is not :named(_) => a == b
+      else => spelling_of(one) == spelling_of(other)
     }
   }
 }

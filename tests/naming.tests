@@ -94,11 +94,12 @@ test "a waiting expression is written once and worked out once, however it's nam
 
 // Returns a large table that has this entry, and the lookup that picks a number from it.
 fn any_table(edit rng: Rng, entry: Str) -> (Text, Text) {
-  numbers = "7, ".repeat(101)
+  (numbers, fields) = ("7, ".repeat(101), List.filled_by(50, at => "\"p{at}\": 7"))
   pick(edit rng, [
     ("[{numbers}\"marker\", {entry}]", "[hundred]"),
     ("[{numbers}\"marker\", [\{\"p\": {entry}}]]", "[hundred]"),
-    ("\{\"marker\": {entry}, \"p\": [{numbers}7]}", "[[\"p\"][hundred - 100]][0]"),
+    ("\{\"marker\": {entry}, {fields.join(", ")}}", "[[\"p0\"][hundred - 100]]"),
+    ("\{\"q\": {entry}, \"p\": [{numbers}\"marker\"]}", "[[\"p\"][hundred - 100]][0]"),
     ("[[{numbers}{entry}], [{numbers}\"marker\", {entry}]]", "[hundred - 100][0]"),
   ])
 }

@@ -23,3 +23,21 @@ test "so is a table that's written inside the loop" {
   expect rest.count("k199") == 1
   expect render(rest, `{"shop": {"rate": 1}, "zone": "k1"}`) == "1".repeat(50)
 }
+
+test "tables that are put together in a loop are the same only if they're written alike" {
+  template =
+    "\{% for p in ps %}\{\{ {table_source.replace("shop.rate", "p")}[zone] }};\{% endfor %}"
+  rest = left(template, `{"ps": [1, 1.0, "1", 1, 1.0]}`)
+  expect rest.count("k199") == 3
+  expect render(rest, `{"zone": "other"}`) == "1;1.0;1;1;1.0;"
+}
+
+test "a table that uses a variable stays where that variable is" {
+  use = "\{\{ {table_source}[zone] }}"
+  template = each(
+    "{use}{use}\{% for shop in shops %}{use}{use}\{% endfor %}",
+    "{use}{use}\{\{ sum({table_source}[zone] * 11 for shop in shops) }}",
+  )
+  expect render(left(template), `{"shop": {"rate": 1}, "shops": [{"rate": 2}], "zone": "other"}`)
+    == "1122"
+}
