@@ -26,9 +26,20 @@ pub fn has_namings(block: [Node]) -> Bool {
   })
 }
 
+// Every remainder is searched, so this doesn't make a list of each expression's parts.
 fn has_naming(expr: Expr) -> Bool {
-  // allow(may-not-terminate): each call is on a part of the expression.
-  (expr is :sum(sum) and sum.naming is not none) or expr.parts().any(part => has_naming(part))
+  match expr {
+    :known(_) | :name(_) | :failure(_) => false
+    :list(items) => items.any(item => has_naming(item))
+    :record(fields) => fields.any((_, field) => has_naming(field))
+    :negation(operand) => has_naming(operand)
+    :filtered(_, operand, arguments) =>
+      has_naming(operand) or arguments.any(each => has_naming(each))
+    :lookup(left, right) | :junction(_, left, right) | :operation(_, left, right) =>
+      has_naming(left) or has_naming(right)
+    :sum(sum) => sum.naming is not none or has_naming(sum.term) or has_naming(sum.source)
+    :named(_) => true
+  }
 }
 
 // Returns a block that gives the same text, and has no namings. Inner ones are bound first.

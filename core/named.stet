@@ -127,12 +127,16 @@ pub fn room_after(expr: Expr, room: Int) -> Int {
     :name(name) => left -= name.size
     :failure(failure) => left -= failure.message().size
     :named(_) => {}
-    :list(_) | :record(_) | :lookup(_, _) | :negation(_) => for part in expr.parts() {
+    :list(items) => for item in items {
       if left < 0 { break }
-
-      // allow(may-not-terminate): each call has less room.
-      left = room_after(part, left)
+      left = room_after(item, left)
     }
+    :record(fields) => for name, field in fields {
+      if left < 0 { break }
+      left = room_after(field, left - name.size)
+    }
+    :lookup(whole, key) => if left >= 0 { left = room_after(key, room_after(whole, left)) }
+    :negation(operand) => left = room_after(operand, left)
     :junction(_, _, _) | :operation(_, _, _) | :filtered(_, _, _) | :sum(_) => return -1
   }
 

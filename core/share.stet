@@ -93,17 +93,29 @@ fn Survey.add_block(edit self, block: [Node]) fails TooDeep {
 fn Survey.add_expr(edit self, expr: Expr) fails TooDeep {
   max_depth max_nesting
 
-  if expr.bare() is :name(name) { @names.add(name) }
   if expr.bare() is :sum(sum) { add_variables(edit @variables, sum.variables) }
-  opened = expr.opened()
+  match expr.bare() {
+    :name(name) => @names.add(name)
+    :known(_) | :list(_) | :record(_) => {
+      @add_value(expr)
+      for part in expr.opened().parts() { @add_expr(part) }
+    }
+    // An unrolled sum's terms aren't a table, and would take long to spell.
+    :sum(sum) if sum.source is :list(terms) => {
+      @add_expr(sum.term)
+      for term in terms { @add_expr(term) }
+    }
+    else => for part in expr.bare().parts() { @add_expr(part) }
+  }
+}
+
+fn Survey.add_value(edit self, expr: Expr) {
   if identity_of(expr) is some(identity) {
     if @seen.has(identity) and not @repeats.has(identity) { @repeats[identity] = expr }
     @seen.add(identity)
-  } else if is_large_table(opened) {
+  } else if not is_small(expr.bare()) {
     @has_nested_tables = true
   }
-
-  for part in opened.parts() { @add_expr(part) }
 }
 
 // `variable` holds the repeats, in order.
@@ -118,20 +130,27 @@ fn rewritten(expr: Expr, variable: Str, repeats: Map<Identity, Expr>) -> Expr {
 
 // Returns none unless this is a large value or table that can be recognized.
 fn identity_of(expr: Expr) -> Identity? {
-  if expr is :known(value) and not value.is_large() { return none }
-  match expr {
+  match expr.bare() {
+    :known(value) if not value.is_large() => none
     :known(:text(text)) => :text(text)
     :known(:list(_, some(origin)) | :record(_, some(origin))) if origin is not :named(_) =>
       :origin(origin)
-    else => if is_flat_table(expr.opened()) { :spelling(spelling_of(expr)) } else { none }
+    :known(_) | :list(_) | :record(_) if is_flat_table(expr.opened()) =>
+      :spelling(spelling_of(expr))
+    else => none
   }
 }
 
-fn is_large_table(expr: Expr) -> Bool { expr is :list(_) | :record(_) and not is_small(expr) }
-
-// Its entries have to be quick, since it will be worked out even if no tag comes to use it.
+// Whether it's large only because it has many entries. They have to be quick too, since a shared
+// table is worked out even if no tag comes to use it.
 fn is_flat_table(expr: Expr) -> Bool {
-  is_large_table(expr) and expr.parts().all(part => is_small(part)) and expr.is_within(max_nesting)
+  are_entries_small = match expr {
+    :list(items) => items.all(item => is_small(item))
+    :record(fields) => fields.all((_, field) => is_small(field))
+    else => false
+  }
+
+  are_entries_small and not is_small(expr) and expr.is_within(max_nesting)
 }
 
 fn is_small(expr: Expr) -> Bool { room_after(expr, max_repeated_size) >= 0 }

@@ -150,7 +150,7 @@ pub fn record_of(take fields: Map<Text, Expr>, origin: Origin? = none) -> Expr {
 }
 
 // Returns what's inside a named expression, and any other as it is.
-pub fn Expr.bare(self) -> Expr {
+pub fn Expr.bare(self) -> read Expr {
   if self is :named(named) { named.expr } else { self }
 }
 
