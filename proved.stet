@@ -1,6 +1,7 @@
 // The rules that compare several calls, such as filling in stages with filling at once.
 
 import ./core/amount { Amount }
+import ./core/escape { reading }
 import ./core/exact { padded }
 import ./core/meaning { World, datum_of, field, finds_known_field, given, meaning, picked }
 import ./core/names { has_all }
@@ -69,6 +70,15 @@ pub proof fn inserted_values_stay_text(template: Text, values: Text, more: Text)
       and render(remainder.template, more) returns staged
       and render(template, values) returns at_once {
     staged == at_once
+  } by {
+    if parse(template) returns tree and read_values(values) returns known and has_all(known, tree) {
+      spec text = output(tree, given(known, World { fields: [] }))
+      prove if fill(template, values) returns remainder {
+        text is not none and reading(remainder.template) == text
+      }
+
+      prove if render(template, values) returns at_once { text == at_once.bytes }
+    }
   }
 }
 
@@ -102,7 +112,7 @@ pub proof fn only_what_is_lacking_is_replaced(
 // key isn't text or a number.
 pub proof fn no_mistake_is_taken_for_lacking(expr: Expr, world: World) {
   claim if meaning(expr, world) is :absent {
-    expr is :name(_) | :lookup(_, _) | :filtered(:default, _, _)
+    expr.bare() is :name(_) | :lookup(_, _) | :filtered(:default, _, _)
   }
 
   claim if expr is :lookup(whole, key) and meaning(expr, world) is :absent {

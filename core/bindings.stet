@@ -7,6 +7,7 @@
 
 import ./named { Label, label_of }
 import ./names { add_variables, free_names, unused_name }
+import ./progress { is_plain }
 import ./tree { Branch, Choice, Expr, Located, Loop, Node, Sum, Variables, add_text, map_exprs }
 import ./value { Value, max_nesting }
 
@@ -16,6 +17,8 @@ pub type Binding = repeated | used
 
 // Whether any pass of a loop or a sum has named something.
 pub fn has_namings(block: [Node]) -> Bool {
+  claim if is_plain(block) { not result }
+
   block.any(node => match node {
     :text(_) => false
     :blank(blank) => has_naming(blank.expr)
@@ -86,6 +89,7 @@ fn Binding.of_expr(self, expr: Expr) -> Expr fails TooDeep {
     return :sum(Frozen.of(Sum { term: sum.term, variables: sum.variables, source }))
   }
 
+  // allow(may-not-terminate): each call is on a part of the expression.
   expr.map_parts(part => @of_expr(part))
 }
 

@@ -73,7 +73,7 @@ fn has_known_keys(gap: Expr) -> Bool fails Failure {
     }
   }
 
-  claim if gap is not :lookup(_, _) { succeeds and result }
+  claim if gap.bare() is not :lookup(_, _) { succeeds and result }
   claim if succeeds and is_finished(gap) { result }
   claim if fails Failure(failure) { failure is :found(_) or holds(gap, failure) }
 

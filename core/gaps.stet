@@ -60,12 +60,14 @@ fn lack_of(whole: Expr, key: Expr) -> Failure? {
 
 // Closes a gap that's the whole of this simplified expression, and leaves those in its parts.
 pub fn close_outer_gap(take expr: Expr) -> Expr {
+  claim (result is :known(_)) == (expr is :known(_))
+  claim if is_gap(expr) { result is :failure(_) }
   claim every later: World {
     identical(meaning(result, later), meaning(expr, later))
       or (meaning(expr, later) is :absent and meaning(result, later) is :mistake)
   }
 
-  claim if is_finished(expr) { is_finished(result) and result is not :lookup(_, _) }
+  claim if is_finished(expr) { is_finished(result) and not is_gap(result) }
   claim every name: Text {
     if mentions(result, name) { mentions(expr, name) }
   }
@@ -81,6 +83,8 @@ pub fn close_outer_gap(take expr: Expr) -> Expr {
 }
 
 pub fn has_outer_gap(expr: Expr) -> Bool {
+  claim if is_gap(expr) { result }
+
   match expr {
     :named(named) => named.outer_closed is not none
     :filtered(:default, _, [fallback]) => has_outer_gap(fallback)
@@ -90,8 +94,10 @@ pub fn has_outer_gap(expr: Expr) -> Bool {
 
 // Closes each gap that this simplified expression may turn out to be, or to have as a part.
 pub fn close_gaps(take expr: Expr) -> Expr {
+  claim (result is :known(_)) == (expr is :known(_))
+  claim if is_gap(expr) { result is :failure(_) }
   claim every later: World { is_like(meaning(result, later), meaning(expr, later)) }
-  claim if is_finished(expr) { is_finished(result) and result is not :lookup(_, _) }
+  claim if is_finished(expr) { is_finished(result) and not is_gap(result) }
   claim every name: Text {
     if mentions(result, name) { mentions(expr, name) }
   }
@@ -120,7 +126,7 @@ fn without_gaps(expr: Expr) -> Expr {
   claim every later: World { is_like(meaning(result, later), meaning(expr, later)) }
   claim (result is :known(_)) == (expr is :known(_))
   claim if is_gap(expr) { result is :failure(_) }
-  claim if is_finished(expr) { is_finished(result) and result is not :lookup(_, _) }
+  claim if is_finished(expr) { is_finished(result) and not is_gap(result) }
   claim every name: Text {
     if mentions(result, name) { mentions(expr, name) }
   }

@@ -80,6 +80,8 @@ proof fn like_meaning(expr: Expr, one: World, other: World) {
     } by {
       like_meaning(fields.entry_list()[at].value, one, other)
     }
+  } else if expr is :named(named) {
+    like_meaning(named.expr, one, other)
   } else if expr is :negation(operand) {
     like_meaning(operand, one, other)
   } else if expr is :filtered(filter, operand, arguments) {
@@ -162,6 +164,8 @@ proof fn like_node_output(node: Node, one: World, other: World) {
     } by {
       like_output(branch.body, one, other)
     }
+  } else if node is :naming(naming) {
+    like_output(naming.body, one, other)
   } else if node is :for_each(for_each) {
     like_meaning(for_each.source.expr, one, other)
     if loop_variable_reaches(for_each) { same_meaning(for_each.source.expr, one, other) }

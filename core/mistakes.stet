@@ -22,6 +22,10 @@ pub fn found_faults(remaining: [Node]) -> List<Fault> {
 
 // Returns the failures in an expression that this stage found, once each and in order.
 pub fn found_failures(expr: Expr) -> List<Failure> {
+  claim every failure: Failure {
+    result.has(failure) == (failure is :found(_) and holds(expr, failure))
+  }
+
   var faults = Set<Fault>()
   add_expr(edit faults, expr, 0)
   faults.into_list().map(fault => fault.failure)
@@ -73,7 +77,14 @@ fn add_expr(edit faults: Set<Fault>, expr: Expr, offset: Size) {
 
   if expr is :failure(failure) and failure is :found(_) { faults.add(Fault { offset, failure }) }
   if expr is :named(named) {
-    for failure in named.found_failures { faults.add(Fault { offset, failure }) }
+    for at, found in named.found_failures {
+      invariant every failure: Failure {
+        is_collected(faults, old faults, failure, named.found_failures[..at].has(failure))
+      }
+
+      faults.add(Fault { offset, failure: found })
+    }
+
     return
   }
 

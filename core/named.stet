@@ -3,10 +3,14 @@
 // bindings.stet writes it once. A known list or record keeps its label in its origin instead. A
 // name changes nothing about what an expression means.
 
-import ./gaps { close_gaps, close_outer_gap, has_gap, has_outer_gap }
-import ./mistakes { found_failures }
-import ./names { add_names }
-import ./reach { reaching_names }
+import ./gaps { close_gaps, close_outer_gap, has_gap, has_outer_gap, is_gap }
+import ./likeness { is_like }
+import ./meaning { World, field_meanings, has_mistake, meaning }
+import ./mistakes { found_failures, hides_nothing, holds }
+import ./names { add_names, mentions }
+import ./passes { passes_in }
+import ./progress { is_finished }
+import ./reach { reaches, reaching_names }
 import ./tree { Expr, Failure, Variables, list_of, record_of }
 import ./value { Origin, Value }
 
@@ -38,6 +42,36 @@ pub type Named {
   pub readonly closed: Expr?,
   pub readonly outer_closed: Expr?,
 }
+  claim @expr is not :known(_) | :failure(_) | :named(_)
+  claim every name: Text { @names.has(name) == mentions(@expr, name) }
+  claim every name: Text { @reaching_names.has(name) == reaches(@expr, name) }
+  claim every failure: Failure {
+    @found_failures.has(failure) == (failure is :found(_) and holds(@expr, failure))
+  }
+
+  claim if @first_failure is some(failure) {
+    (failure is :found(_) or holds(@expr, failure))
+      and (@expr is :list(_) | :record(_) or is_gap(@expr))
+      and every later: World { has_mistake(meaning(@expr, later)) }
+  } else {
+    not is_finished(@expr)
+  }
+
+  claim if @closed is some(closed) {
+    closes(closed, @expr)
+      and every later: World { is_like(meaning(closed, later), meaning(@expr, later)) }
+  } else {
+    not is_gap(@expr)
+  }
+
+  claim if @outer_closed is some(closed) {
+    closes(closed, @expr) and every later: World {
+      identical(meaning(closed, later), meaning(@expr, later))
+        or (meaning(@expr, later) is :absent and meaning(closed, later) is :mistake)
+    }
+  } else {
+    not is_gap(@expr)
+  }
 
 pub fn label_of(expr: Expr) -> Label? {
   match expr {
@@ -50,33 +84,54 @@ pub fn label_of(expr: Expr) -> Label? {
 pub fn has_long_item(entries: [(Value, Expr)]) -> Bool { entries.any(entry => needs_name(entry.1)) }
 
 pub fn with_named_items(entries: [(Value, Expr)], variables: Variables) -> List<(Value, Expr)> {
+  claim every later: World {
+    identical(passes_in(result, later), passes_in(entries, later))
+  }
+
+  claim result.size == entries.size
+    and every at in 0..entries.size { stands_in(result[at].1, entries[at].1) }
+
   entries.map(entry => (entry.0, with_names(entry.1, Label { site: variables.offset })))
 }
 
 // Each part of a list or a record can be picked out by itself, so each gets its own name.
 fn with_names(expr: Expr, label: Label) -> Expr {
+  claim stands_in(result, expr)
+
   if not needs_name(expr) { return expr }
   match expr.opened() {
     // The `not` stays outside, where another one can cancel it.
     // allow(may-not-terminate): each call is on a part of the expression.
     :negation(operand) => :negation(Frozen.of(with_names(operand, label)))
-    :list(items) => named(list_of(named_items(items, label), label.origin()), label)
-    :record(fields) => named(record_of(named_fields(fields, label), label.origin()), label)
+    :list(items) => named(list_with_names(items, label), label)
+    :record(fields) => named(record_with_names(fields, label), label)
     else => named(expr, label)
   }
 }
 
-fn named_items(items: [Expr], label: Label) -> List<Expr> {
-  List.filled_by(items.size, at => with_names(items[at], label.of_part(at)))
+fn list_with_names(items: Frozen<List<Expr>>, label: Label) -> Expr {
+  claim stands_in(result, :list(items))
+  claim if every item in items { is_finished(item) } { is_finished(result) }
+
+  parts = List.filled_by(items.size, at => with_names(items[at], label.of_part(at)))
+  prove every at in 0..items.size { stands_in(parts[at], items[at]) }
+  list_of(parts, label.origin())
 }
 
-fn named_fields(fields: Map<Text, Expr>, label: Label) -> Map<Text, Expr> {
-  var changed = copy fields
+fn record_with_names(fields: Frozen<Map<Text, Expr>>, label: Label) -> Expr {
+  claim stands_in(result, :record(fields))
+  claim if every at in 0..fields.size { is_finished(fields.value_at(at)) } { is_finished(result) }
+
+  var parts = copy fields.value
   for at in 0..fields.size {
-    changed[fields.key_at(at)] = with_names(fields.value_at(at), label.of_part(at))
+    parts[fields.key_at(at)] = with_names(fields.value_at(at), label.of_part(at))
   }
 
-  changed
+  prove parts.size == fields.size and every at in 0..fields.size {
+    parts.key_at(at) == fields.key_at(at) and stands_in(parts.value_at(at), fields.value_at(at))
+  }
+
+  record_of(parts, label.origin())
 }
 
 fn Label.of_part(self, at: Size) -> Label { Label { ..self, path: @path + [at] } }
@@ -86,6 +141,8 @@ fn Label.origin(self) -> Origin { :named(Frozen.of(self)) }
 fn Label.in_form(self, form: Form) -> Label { Label { ..self, form } }
 
 fn named(take expr: Expr, label: Label) -> Expr {
+  claim identical(result, expr) or (result is :named(named) and identical(named.expr, expr))
+
   if expr is :known(_) or not needs_name(expr) { return expr }
 
   var names = Set<Text>()
@@ -141,4 +198,27 @@ pub fn room_after(expr: Expr, room: Int) -> Int {
   }
 
   left
+}
+
+// The claims above are written in terms of these definitions.
+
+// Whether the first can take the place of the second: it means the same, has no new name or
+// failure, and leaves no more to work out.
+pub spec fn stands_in(new: Expr, original: Expr) -> Bool {
+  (every later: World { identical(meaning(new, later), meaning(original, later)) })
+    and adds_nothing(new, original)
+    and (not is_finished(original) or is_finished(new))
+}
+
+spec fn closes(closed: Expr, original: Expr) -> Bool {
+  adds_nothing(closed, original)
+    and closed is not :known(_)
+    and (not is_gap(original) or closed is :failure(_))
+    and (not is_finished(original) or (is_finished(closed) and not is_gap(closed)))
+}
+
+spec fn adds_nothing(new: Expr, original: Expr) -> Bool {
+  hides_nothing(new, [original]) and every name: Text {
+    if mentions(new, name) { mentions(original, name) }
+  }
 }

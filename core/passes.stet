@@ -1,5 +1,6 @@
 // Works out which passes are made over a source that has been simplified.
 
+import ./gaps { is_gap }
 import ./meaning { World, datum_of, meaning }
 import ./mistakes { hides_nothing, holds }
 import ./names { mentions }
@@ -23,7 +24,7 @@ pub fn entries_of(source: Expr) -> List<(Value, Expr)>? fails Failure {
     }
   }
 
-  claim if succeeds and is_finished(source) and source is not :lookup(_, _) {
+  claim if succeeds and is_finished(source) and not is_gap(source) {
     result is some(entries) and every entry in entries { is_finished(entry.1) }
   }
 

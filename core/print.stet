@@ -38,6 +38,12 @@ fn print_bound(block: [Node], binding: Binding, shares: Bool) -> Text? fails Too
 }
 
 fn written(block: [Node], shares: Bool) -> Text fails TooDeep {
+  claim if is_plain(block) {
+    succeeds
+      and reading(result) is not none
+      and every world: World { output(block, world) == reading(result) }
+  }
+
   var out = ""
   if shares and share_repeats(block) is some(shared) {
     add_block(edit out, shared)

@@ -109,7 +109,8 @@ fn simplify_fields(fields: Map<Text, Expr>, scope: Scope) -> Map<Text, Expr> {
 fn apply_filter(filter: Filter, operand: Expr, take arguments: List<Expr>) -> Expr {
   require filter != :default
   claim if result is :known(_) {
-    operand is :known(_) | :list(_) | :record(_) and every each in arguments { each is :known(_) }
+    operand.bare() is :known(_) | :list(_) | :record(_)
+      and every each in arguments { each is :known(_) }
   }
 
   claim every later: World {
@@ -138,12 +139,25 @@ fn apply_filter(filter: Filter, operand: Expr, take arguments: List<Expr>) -> Ex
     :record(fields) if filter == :size and arguments.is_empty() => :known(Value.of_int(fields.size))
     _ if (operand.first_failure() else first_failure_in(arguments)) is some(failure) =>
       :failure(failure)
-    else => :filtered(
-      filter,
-      Frozen.of(close_gaps(operand)),
-      Frozen.of(arguments.map(each => close_gaps(each))),
+    else => waiting_filter(filter, operand, arguments)
+  }
+}
+
+fn waiting_filter(filter: Filter, operand: Expr, arguments: [Expr]) -> Expr {
+  require filter != :default
+  claim result is :filtered(_, _, _)
+  claim every later: World {
+    identical(
+      meaning(result, later),
+      filtered(filter, meaning(operand, later), arguments.map(each => meaning(each, later))),
     )
   }
+
+  :filtered(
+    filter,
+    Frozen.of(close_gaps(operand)),
+    Frozen.of(arguments.map(each => close_gaps(each))),
+  )
 }
 
 fn operate(operator: Operator, left: Expr, right: Expr) -> Expr {
@@ -173,7 +187,7 @@ fn operate(operator: Operator, left: Expr, right: Expr) -> Expr {
 // Only the part that's picked matters, so the others may be unknown, or even failures.
 fn look_up(whole: Expr, key: Expr) -> Expr {
   claim if result is :known(_) {
-    whole is :known(_) | :list(_) | :record(_) and key is :known(_)
+    whole.bare() is :known(_) | :list(_) | :record(_) and key is :known(_)
   }
 
   claim every later: World {

@@ -351,6 +351,18 @@ fn unroll(
 
 // Keeps a pass together, so that what it named can be written once, around it.
 fn fill_naming(edit out: List<Node>, for_each: Loop, scope: Scope) {
+  claim every later: World {
+    is_added(succeeds, old out, out, output(for_each.body, scope.world(later)), later)
+  }
+
+  claim if is_plain(old out) and scope.settles_block(for_each.body) { is_plain(out) }
+  claim uses_no_more(out, old out, scope)
+  claim every failure: Failure {
+    if not scope.can_add(failure) and not block_holds(for_each.body, failure) {
+      if fails Fault(fault) { fault.failure != failure } else { keeps_out(out, old out, failure) }
+    }
+  }
+
   var body = List<Node>()
   fill_block(edit body, for_each.body, scope)
   match body {

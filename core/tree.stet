@@ -1,7 +1,7 @@
 // A template as a tree. A stage turns one such tree into another.
 
 import ./filters { Filter }
-import ./gaps { gap_failure }
+import ./gaps { gap_failure, is_gap }
 import ./meaning { World, field_meanings, has_mistake, meaning }
 import ./mistakes { block_holds, hides_nothing, holds }
 import ./named { Named }
@@ -156,12 +156,38 @@ pub fn Expr.bare(self) -> read Expr {
 
 // Like `bare`, but this also exposes the parts of a known list or record that a stage put together.
 pub fn Expr.opened(self) -> Expr {
+  claim every later: World { identical(meaning(result, later), meaning(self, later)) }
+  claim every name: Text { mentions(result, name) == mentions(self, name) }
+  claim every failure: Failure { holds(result, failure) == holds(self, failure) }
+
   match self {
     :known(:list(items, none | :named(_))) => :list(Frozen.of(items.map(item => Expr.known(item))))
-    :known(:record(fields, none | :named(_))) =>
-      :record(Frozen.of(Map.of_pairs(fields.map((name, field) => (name, Expr.known(field))))))
+    :known(:record(fields, none | :named(_))) => :record(Frozen.of(known_exprs(fields)))
     else => @bare()
   }
+}
+
+fn known_exprs(fields: Map<Text, Value>) -> Map<Text, Expr> {
+  claim result.size == fields.size and every at in 0..fields.size {
+    result.key_at(at) == fields.key_at(at)
+      and identical(result.value_at(at), :known(fields.value_at(at)))
+  }
+
+  var exprs = Map<Text, Expr>()
+  for at in 0..fields.size {
+    invariant exprs.size == at and every i in 0..at { exprs.key_at(i) == fields.key_at(i) }
+    invariant every i in 0..at { identical(exprs.value_at(i), :known(fields.value_at(i))) }
+
+    prove every i in 0..at { fields.key_at(i) != fields.key_at(at) } by {
+      map_row(fields, i)
+      map_row(fields, at)
+    }
+
+    prove not exprs.has(fields.key_at(at))
+    exprs[fields.key_at(at)] = :known(fields.value_at(at))
+  }
+
+  exprs
 }
 
 // Returns the expressions that are directly inside this one, from left to right.
@@ -247,7 +273,7 @@ pub fn Expr.truth(self) -> Bool? {
 // Returns a failure that's certain if all of this simplified expression is used.
 pub fn Expr.first_failure(self) -> Failure? {
   claim if result is not none {
-    self is :failure(_) | :list(_) | :record(_) | :lookup(_, _) | :named(_)
+    @bare() is :failure(_) | :list(_) | :record(_) or is_gap(self)
   }
 
   claim if self is :failure(_) { result is not none }
