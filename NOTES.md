@@ -45,8 +45,8 @@ Rule 1 has one exception: `fill` refuses a remainder that would nest too deep to
 - A sum over a known list, whose terms wait for a name, is left as `sum(term for term in [3.50, 2 * a, 1])`. The known terms before the first that waits are added up, and the rest stay in order.
 - A sum's known term that can't be added, such as text, is a mistake even while other terms wait. If the list is unknown, it's put off and listed.
 - A sum over an unknown list stays, and the list is needed, even if its term is `0`.
-- A sum's variable is renamed as a loop's is. In `needs` and `mistakes`, a sum's TERM comes before its SOURCE, as it's written.
-- A list's length never makes a remainder too deep, but a sum over a known list takes one level more than it did in the template.
+- A sum's variable is renamed as a loop's is. In `needs` and `mistakes`, a sum's TERM comes before its SOURCE, as it's written. What a loop or a sum of one pass holds counts as written where it's used.
+- A list's length never makes a remainder too deep, but a sum over a known list takes one level more than it did in the template, or more if it names something.
 - Values of different kinds are never equal, and ordering them is a mistake. Text is ordered by code point, and its `size` counts code points.
 - A record is looped over in the order of its fields, but that order doesn't affect `==`.
 - Comparisons don't chain: `a < b < c` is refused.

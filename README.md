@@ -141,15 +141,18 @@ Expressions, from the tightest to the loosest:
 - **A loop's or a sum's variable is renamed if it would hide another name.** `{% for who in [user] %}{% for user in team %}{{ who }}{% endfor %}{% endfor %}` leaves `{% for user_2 in team %}{{ user }}{% endfor %}`.
 - **A sum over a known list keeps just its terms.** Once `ps` is known, `sum(p.price * qty[p.sku] for p in ps)` leaves `sum(term for term in [2.50 * qty.a, 1 * qty.b])`, which is no deeper for a longer list.
 - **It can hold your data.** If only `prices` is known, `prices[tier]` leaves the whole table in the remainder. Keep a remainder as private as the values that went into it.
-- **A large value that several tags wait for is written once.** The remainder is then wrapped in a loop of one pass, as in `{% for shared in [[…]] %}…{{ shared[0][tier] }}…{% endfor %}`.
+- **A large value that several tags wait for is written once.** The remainder is then wrapped in a loop of one pass, as in `{% for shared in [[…]] %}…{{ shared[0][tier] }}…{% endfor %}`. That goes for a table in your template too, wherever its entries came from.
+- **What a variable stands for is written once and worked out once.** If `total` waits, and is used twice or inside a waiting loop, `{% for total in [sum(l.qty for l in lines)] %}` stays in the remainder as a loop of one pass, and a sum that names something stays as a sum of one. What's known is still filled in, and a mistake in it matters only if it's used. Something short and quick, such as `user.id`, is copied instead.
 
 ## Limits
 Blocks, expressions and values may each nest 100 deep, and each link of a chain such as `a or b or c` is a level. A number's exponent may have 15 digits. In arithmetic, `round` and `grouped`, an operand or a result is a mistake if it has more than 36 digits when it's written plainly. Time and output aren't limited, and nested loops and sums multiply them, so run a stranger's template under `tasks.isolated` with limits.
 
+Writing something once takes up to a few more levels, so it's copied if the remainder has none to spare. Each use of a named total or table also costs `fill` a step for each different name that it waits for, which only shows if it has thousands of them.
+
 `in` searches a list item by item, so in a long loop, look in a record instead. Put the quick side of an `and` or an `or` first, since the right side is skipped if the left settles it.
 
 ## What's proved, and what's tested
-A call reads the template, fills in what it can, and writes out the remainder. The filling is proved. Reading and writing are mostly only tested, so **the proofs about a remainder are about what's left before it's written out.** That the next stage reads back the same thing is only tested, unless nothing but text is left.
+A call reads the template, fills in what it can, and writes out the remainder. The filling is proved. Reading and writing are mostly only tested, so **the proofs about a remainder are about what's left before it's written out,** which is also before its totals and large values are put in loops of one pass. That the next stage reads back the same thing is only tested, unless nothing but text is left.
 
 The proofs are about calls that return, so they say nothing of time, memory or panics. They rely on Stet's own libraries.
 
@@ -162,11 +165,12 @@ The proofs compare the code with a definition of filling all at once, which is i
 - **An inserted value stays text.** This is proved once `fill` has had every name that the template uses: any text that `render` makes of the remainder is the one that it makes of the template, whatever tags the values spell. While tags remain, it's only proved that each piece of text is escaped, and that a text in quotes reads back as itself and can't end its quotes early.
 - **You're asked for just the names that the remainder uses,** and never for one that you gave in that call. If you give every name that a valid template uses, in values that can be read, the call finishes the template or fails with `:cant_fill`.
 - **Each new `fail("…")` in a remainder has its message in `mistakes`,** unless the template already had a `fail("…")` with that message. Each listed message is that of a `fail("…")` in the remainder. This doesn't mean that every mistake is listed: a missing field that's left for a `default` isn't, for one.
-- **Large values that are written once are told apart.** Two count as the same only if they're equal texts, or lists or records that were read at the same place. That each tag then gets the right one is only tested.
+- **Large values that are written once are told apart.** Two count as the same only if they're equal texts, or lists or records that were read at the same place or are written alike. That each tag then gets the right one is only tested.
 
 ### Only tested
 - **That a remainder which still has tags is a valid template, and that the next stage reads it as it was meant.** Most of the rules above rely on this from one stage to the next. A `tested claim` on `fill` checks it on the tests' calls, or on a sample of them in the long tests.
 - That templates and JSON values are read as this page says, including comments, dashes and the precedence of operators.
+- That a named total or table is written once and worked out once, and that each of its uses then gets the right one.
 - What `grouped`, `html`, `url`, `upper` and `lower` give, and the `size` of a text. It's only proved that they give the same in every stage.
 - That an amount is shown with no exponent, no minus sign on zero and no extra leading zero.
 - Which mistakes are found early, and which missing fields and items are left for a `default`. Neither choice can change the final text, and that much is proved.
@@ -174,4 +178,4 @@ The proofs compare the code with a definition of filling all at once, which is i
 - That a remainder is as simple as it could be, and that a fallback which isn't used needs no names.
 - The limits, apart from the one on digits, and that `fill` fails with `:remainder_too_deep` only when the remainder is too deep.
 
-The tests compare the two calls with a separate, plain model. They try every kind of expression inside every other, and random templates that use every operator, filter and kind of value, with comments and dashes, split into stages in many ways. The model does its arithmetic in integers of any size, and tests/amounts.tests compares it on numbers around the limit. tests/mixups.tests tries to make sharing mix large values up, with hundreds of them, with texts that are nearly alike, and with values from the template and from each stage. test/large.stet runs loops, sums, fallbacks, tables, templates and lists of mistakes of 200,000 items, and 70,000 shared values, each in about a second or less. It also unrolls nested sums into an expression that's a million levels deep.
+The tests compare the two calls with a separate, plain model. They try every kind of expression inside every other, and random templates that use every operator, filter and kind of value, with comments and dashes, split into stages in many ways. The model does its arithmetic in integers of any size, and tests/amounts.tests compares it on numbers around the limit. tests/naming.tests names totals and tables in many ways, and counts their copies after each stage. tests/mixups.tests tries to make sharing mix large values up, with hundreds of them, with texts that are nearly alike, and with values from the template and from each stage. test/large.stet runs loops, sums, named totals, fallbacks, tables, templates and lists of mistakes of 200,000 items, and 70,000 shared values, each in about a second or less. It also chains totals through 100 loops, and unrolls nested sums into a million operations.

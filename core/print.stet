@@ -19,6 +19,7 @@ pub fn print(block: [Node]) -> Text fails TooDeep {
   }
 
   // Binding and sharing each take levels, so a block that's near a limit on nesting goes without.
+  // Binding comes first, since copies of named expressions can multiply with each level.
   if has_namings(block) {
     for shares in [true, false] {
       for binding in Binding.all {

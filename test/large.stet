@@ -13,6 +13,10 @@ fn check(name: Str, template: Str, early: Str, late: Str, expected: Str) {
   Console.print("{name}: {remainder.template.size} bytes remained, {Clock.monotonic() - start}")
 }
 
+fn check_size(name: Str, template: Str, values: Str, most: Size) {
+  if fill(template, values).template.size > most { panic("{name}: the remainder is too large") }
+}
+
 // No work is done on a part that an earlier one has ruled out.
 fn check_skipped_parts() {
   // Here `x` has 2^60 items, so comparing it would never end.
@@ -98,6 +102,8 @@ fn check_named_totals(numbers: List<Int>) {
 
   scaled = shares.replace("sum(l.qty", "sum(l.qty * rate")
   check("its lines first", scaled, "\{\"shop\": \"Fern\", {lines}}", `{"rate": 1}`, expected)
+  few_lines = "\{\"shop\": \"Fern\", \"lines\": [{List.filled(5000, `{"qty": 1}`).join(", ")}]}"
+  check_size("5,000 lines", scaled, few_lines, 1_000_000)
 
   squared = `{{ sum(sum(l.qty * total for l in lines) for total in [sum(l.qty for l in lines)]) }}`
   check("a total in a sum", squared, `{}`, "\{{lines}}", "{count * count}")
@@ -126,6 +132,11 @@ fn check_named_tables(numbers: List<Int>, keys: List<Text>) {
   check("its entry last", template, "\{{passes}}", "\{{shop}, \"zone\": \"k1\"}", ones)
   check("its passes last", template, `{}`, "\{{shop}, {passes}, \"zone\": \"k1\"}", ones)
   check("its entry missing", template, "\{\"shop\": \{}, {passes}}", `{"zone": "k1"}`, ones)
+
+  // The table and the passes each take some 15 bytes for each item.
+  for early in ["\{{shop}, {passes}}", "\{{passes}}"] {
+    check_size("a named table", template, early, 40 * count)
+  }
 
   // Here `x` has 2^90 items, whether or not they're known.
   picks = `{{ x` + "[at]".repeat(90) + ` }}`
