@@ -13,7 +13,7 @@
 10. `default` hides no mistake except that something isn't there.
 11. Naming a total or a table never multiplies the remainder's size, or a later stage's time, by the number of its uses.
 
-Rule 1 has one exception: `fill` refuses a remainder that would nest too deep to be read back, to keep rule 4, though `render` may fill the same template at once. So has rule 11: if writing something once would take the remainder past a limit on nesting, and copying it wouldn't, it's copied.
+Rule 1 has one exception: `fill` refuses a remainder that would nest too deep to be read back, to keep rule 4, though `render` may fill the same template at once. So has rule 11: if writing something once would take the remainder past a limit on nesting, and copying it wouldn't, it's copied. And each use still costs `fill` a step for each different name that it waits for.
 
 ## Other rules
 - A name is known or unknown as a whole, so a record can't arrive in pieces. A field that it lacks is a mistake unless a `default` makes it good, and `"nick" in customer` is settled as false by a `customer` that has no `nick`.

@@ -124,8 +124,6 @@ pub proof fn like_sums(a: Sum, b: Sum, one: World, other: World) {
         == amount_in(meaning(a.term, during(a.variables, those[at], other)))
     } by {
       like_pass(a.variables, these[at], those[at], one, other)
-      finds_variable(a.variables, these[at], one)
-      finds_variable(a.variables, those[at], other)
       like_meaning(
         a.term,
         during(a.variables, these[at], one),
@@ -164,10 +162,7 @@ proof fn like_node_output(node: Node, one: World, other: World) {
     } by {
       like_output(branch.body, one, other)
     }
-  } else if node is :naming(naming) {
-    like_output(naming.body, one, other)
   } else if node is :for_each(for_each) {
-    like_meaning(for_each.source.expr, one, other)
     if loop_variable_reaches(for_each) { same_meaning(for_each.source.expr, one, other) }
     like_loops(for_each, for_each, one, other)
   }
@@ -215,8 +210,6 @@ proof fn like_loop_output(
 
   if 0 < count <= these.size {
     (this, that) = (these[count - 1], those[count - 1])
-    finds_variable(a.variables, this, one)
-    finds_variable(a.variables, that, other)
     like_output(a.body, during(a.variables, this, one), during(a.variables, that, other))
     like_loop_output(a, b, these, those, count - 1, one, other)
   }
