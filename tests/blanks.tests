@@ -9,6 +9,10 @@ test "known blanks are filled, and the others are left for later" {
   expect render(first.template, `{"name": "Zoë", "code": 7}`) == "Fern: Zoë, 7, Zoë"
 }
 
+test "the first stage to give a name wins" {
+  expect render(left(`{{ a }}{{ b }}`, `{"a": 1}`), `{"a": 2, "b": 3}`) == "13"
+}
+
 test "an empty template needs nothing" {
   expect fill("", `{}`).needs.is_empty()
   expect render("", `{}`) == ""
@@ -22,6 +26,10 @@ test "render names what's missing, and doesn't leave it empty" {
 test "numbers are shown as they were written" {
   values = `{"a": 9.90, "b": 123456789012345678901234567890, "c": false}`
   expect render(`{{ a }} {{ b }} {{ c }}`, values) == "9.90 123456789012345678901234567890 false"
+}
+
+test "half a surrogate pair is read as one replacement character" {
+  expect render(`{{ v }} {{ v | size }}`, `{"v": "a\ud83db"}`) == "a\u{fffd}b 3"
 }
 
 test "null, a list or a record in a blank is a mistake" {

@@ -114,6 +114,11 @@ test "a name that hasn't been given is waited for, and never taken to be missing
   expect render(template, `{"nick": null}`) == "friend"
 }
 
+test "a field that arrives in a later copy of the record doesn't replace the fallback" {
+  rest = left(`{{ c.nick | default("friend") }}`, `{"c": {"id": 1}}`)
+  expect render(rest, `{"c": {"id": 1, "nick": "Ada"}}`) == "friend"
+}
+
 test "what isn't there is carried to a later stage's default, and isn't listed" {
   (expr, remainder) = each(
     ("[c.nick, 5][at] | default(1)", `[{}.nick, 5][at] | default(1)`),

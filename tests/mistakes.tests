@@ -137,6 +137,13 @@ test "a written fail doesn't hide a mistake with the same message" {
     == [(1, 4, no_field("nmae"))]
 }
 
+test "a name that no value could fit is still needed, and nothing is listed" {
+  (template, name, value) = each((`{{ n | round(19) }}`, "n", "1"), (`{{ a < null }}`, "a", "null"))
+  rest = fill(template, `{}`)
+  expect rest.needs.join(" ") == name and rest.mistakes.is_empty()
+  expect render(rest.template, "\{\"{name}\": {value}}") fails :cant_fill(_)
+}
+
 test "only the stage that finds a mistake reports it" {
   template =
     `{% if vip %}{{ shop.nmae }}{% endif %}` + "\n" + `{% if vip %}{{ customer.emial }}{% endif %}`

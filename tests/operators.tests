@@ -49,6 +49,11 @@ test "these don't hold" {
   expect answer(expr) == "false"
 }
 
+test "text is ordered and measured by code points" {
+  rest = left(`{{ "\uffff" < v }} {{ w | size }}`)
+  expect render(rest, `{"v": "😀", "w": "e\u0301😀"}`) == "true 3"
+}
+
 test "an operator refuses values that it doesn't work on" {
   expect complaint(blank(`1 < "2"`)) == "line 1, column 4: can't compare a number with text"
   expr = each(

@@ -86,6 +86,14 @@ test "only a value that's both large and repeated is moved" {
   expect fill(remainder.template, `{}`) == remainder
 }
 
+test "a text of up to 196 bytes is repeated, and a longer one is shared" {
+  template = `{{ a == t }}{{ b == t }}`
+  (short, long) = (json.quote("x".repeat(196)), json.quote("x".repeat(197)))
+  expect left(template, "\{\"t\": {short}}") == blank("a == {short}") + blank("b == {short}")
+  expect left(template, "\{\"t\": {long}}")
+    == "\{% for shared in [[{long}]] %}" + `{{ a == shared[0] }}{{ b == shared[0] }}{% endfor %}`
+}
+
 test "sharing a value changes nothing else in a remainder" (seed: u32) {
   var rng = random.new(seed)
   template = sample(edit rng).template

@@ -41,3 +41,10 @@ test "a table that uses a variable stays where that variable is" {
   expect render(left(template), `{"shop": {"rate": 1}, "shops": [{"rate": 2}], "zone": "other"}`)
     == "1122"
 }
+
+test "so does one whose variable isn't also a name outside the loop" {
+  use = "\{\{ [{"0, ".repeat(60)}s.rate][at] }}"
+  rest = fill("\{% for s in shops %}{use}{use}\{% endfor %}", `{}`)
+  expect rest.needs == ["shops", "at"]
+  expect render(rest.template, `{"at": 60, "shops": [{"rate": 2}, {"rate": 3}]}`) == "2233"
+}

@@ -124,3 +124,24 @@ test "a total is still copied if there's no level left to bind it" {
   template = blank(sums + " + 1".repeat(each(86..92)))
   expect render(left(template), `{"b": 1}`) == render(template, `{"b": 1}`)
 }
+
+test "each part of a variable's item keeps its own place, however many there are" {
+  numbers = List.filled_by(each(6, 300), at => at + 1)
+  template = "\{% for t in [[{numbers.map(number => "a + {number}").join(", ")}]] %}"
+    + `{% for x in t %}{{ x }},{{ x }};{% endfor %}{% endfor %}`
+  rest = fill(template, `{}`)
+  expect rest.needs == ["a"] and rest.template.count("a +") == numbers.size
+  expect render(rest.template, `{"a": 0}`) == numbers.map(number => "{number},{number};").join("")
+}
+
+test "a name of up to 56 letters is copied, and a longer one is written once" {
+  template = `{% for t in [NAME] %}{{ t }}{{ t }}{% endfor %}`
+  (short, long) = ("n".repeat(56), "n".repeat(57))
+  expect left(template.replace("NAME", short)) == blank(short).repeat(2)
+  expect left(template.replace("NAME", long)) == template.replace("NAME", long)
+}
+
+test "a total's names are needed in the place where it's used" {
+  template = `{% for ok in [me in xs] %}{{ z }}{% for x in xs %}{{ ok }}{% endfor %}{% endfor %}`
+  expect fill(template, `{}`) == Remainder { template, needs: ["z", "xs", "me"], mistakes: [] }
+}
