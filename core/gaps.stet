@@ -74,7 +74,7 @@ pub fn close_outer_gap(take expr: Expr) -> Expr {
 
   claim hides_nothing(result, [expr])
 
-  if expr is :named(named) { return named.outer_closed else expr }
+  if expr is :labeled(labeled) { return labeled.outer_closed else expr }
   if expr is :filtered(:default, operand, [fallback]) {
     return waiting_default(operand, close_outer_gap(fallback))
   }
@@ -86,7 +86,7 @@ pub fn has_outer_gap(expr: Expr) -> Bool {
   claim if is_gap(expr) { result }
 
   match expr {
-    :named(named) => named.outer_closed is not none
+    :labeled(labeled) => labeled.outer_closed is not none
     :filtered(:default, _, [fallback]) => has_outer_gap(fallback)
     else => gap_failure(expr) is not none
   }
@@ -117,7 +117,7 @@ pub fn has_gap(expr: Expr) -> Bool {
     :record(fields) => fields.any((_, field) => has_gap(field))
     :lookup(whole, key) => lack_of(whole, key) is not none or has_gap(whole)
     :filtered(:default, _, [fallback]) => has_gap(fallback)
-    :named(named) => named.closed is not none
+    :labeled(labeled) => labeled.closed is not none
     else => false
   }
 }
@@ -147,7 +147,7 @@ fn without_gaps(expr: Expr) -> Expr {
       if closed is :failure(_) { closed } else { :lookup(Frozen.of(closed), key) }
     }
     :filtered(:default, operand, [fallback]) => waiting_default(operand, without_gaps(fallback))
-    :named(named) => named.closed else expr
+    :labeled(labeled) => labeled.closed else expr
     else => expr
   }
 }
@@ -201,7 +201,7 @@ pub fn close_sum_gaps(take kept: Sum) -> Sum {
 }
 
 pub spec fn is_gap(expr: Expr) -> Bool {
-  if expr is :named(named) { return is_gap(named.expr) }
+  if expr is :labeled(labeled) { return is_gap(labeled.expr) }
   :lookup(whole, key) = expr else return false
   match (whole.value, key.value) {
     (:known(:null), _) => true

@@ -80,8 +80,8 @@ proof fn like_meaning(expr: Expr, one: World, other: World) {
     } by {
       like_meaning(fields.entry_list()[at].value, one, other)
     }
-  } else if expr is :named(named) {
-    like_meaning(named.expr, one, other)
+  } else if expr is :labeled(labeled) {
+    like_meaning(labeled.expr, one, other)
   } else if expr is :negation(operand) {
     like_meaning(operand, one, other)
   } else if expr is :filtered(filter, operand, arguments) {

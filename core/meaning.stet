@@ -85,7 +85,7 @@ pub spec fn meaning(expr: Expr, world: World) -> Datum {
     :filtered(filter, operand, arguments) =>
       filtered(filter, meaning(operand, world), arguments.map(argument => meaning(argument, world)))
     :sum(sum) => sum_meaning(sum, world)
-    :named(named) => meaning(named.expr, world)
+    :labeled(labeled) => meaning(labeled.expr, world)
   }
 }
 

@@ -65,7 +65,7 @@ fn add_node(edit faults: Set<Fault>, node: Node) {
       add_expr(edit faults, for_each.source.expr, for_each.source.offset)
       add_block(edit faults, for_each.body)
     }
-    :naming(naming) => add_block(edit faults, naming.body)
+    :labeled_pass(pass) => add_block(edit faults, pass.body)
   }
 }
 
@@ -76,10 +76,10 @@ fn add_expr(edit faults: Set<Fault>, expr: Expr, offset: Size) {
   }
 
   if expr is :failure(failure) and failure is :found(_) { faults.add(Fault { offset, failure }) }
-  if expr is :named(named) {
-    for at, found in named.found_failures {
+  if expr is :labeled(labeled) {
+    for at, found in labeled.found_failures {
       invariant every failure: Failure {
-        is_collected(faults, old faults, failure, named.found_failures[..at].has(failure))
+        is_collected(faults, old faults, failure, labeled.found_failures[..at].has(failure))
       }
 
       faults.add(Fault { offset, failure: found })
@@ -129,7 +129,7 @@ pub spec fn holds(expr: Expr, failure: Failure) -> Bool {
     :lookup(left, right) | :junction(_, left, right) | :operation(_, left, right) =>
       holds(left, failure) or holds(right, failure)
     :sum(sum) => holds(sum.term, failure) or holds(sum.source, failure)
-    :named(named) => holds(named.expr, failure)
+    :labeled(labeled) => holds(labeled.expr, failure)
   }
 }
 
@@ -145,7 +145,7 @@ pub spec fn node_holds(node: Node, failure: Failure) -> Bool {
       or any branch in choice.branches { branch_holds(branch, failure) }
     :for_each(for_each) =>
       holds(for_each.source.expr, failure) or block_holds(for_each.body, failure)
-    :naming(naming) => block_holds(naming.body, failure)
+    :labeled_pass(pass) => block_holds(pass.body, failure)
   }
 }
 

@@ -38,7 +38,7 @@ fn add_node_names(edit names: Set<Text>, node: Node) {
       add_names(edit names, for_each.source.expr)
       names.add_all(outer_names(for_each))
     }
-    :naming(naming) => names.add_all(free_names(naming.body))
+    :labeled_pass(pass) => names.add_all(free_names(pass.body))
   }
 }
 
@@ -67,7 +67,7 @@ pub fn add_names(edit names: Set<Text>, expr: Expr) {
 
   match expr {
     :name(name) => names.add(name)
-    :named(named) => names.add_all(named.names)
+    :labeled(labeled) => names.add_all(labeled.names)
     :sum(sum) => {
       names.add_all(outer_term_names(sum))
       add_names(edit names, sum.source)
@@ -109,7 +109,7 @@ pub spec fn mentions(expr: Expr, name: [u8]) -> Bool {
     :lookup(left, right) | :junction(_, left, right) | :operation(_, left, right) =>
       mentions(left, name) or mentions(right, name)
     :sum(sum) => term_uses(sum, name) or mentions(sum.source, name)
-    :named(named) => mentions(named.expr, name)
+    :labeled(labeled) => mentions(labeled.expr, name)
   }
 }
 
@@ -134,7 +134,7 @@ pub spec fn node_uses(node: Node, name: [u8]) -> Bool {
     :choice(choice) => block_uses(choice.otherwise, name)
       or any branch in choice.branches { branch_uses(branch, name) }
     :for_each(for_each) => mentions(for_each.source.expr, name) or body_uses(for_each, name)
-    :naming(naming) => block_uses(naming.body, name)
+    :labeled_pass(pass) => block_uses(pass.body, name)
   }
 }
 

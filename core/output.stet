@@ -21,7 +21,7 @@ pub spec fn node_output(node: Node, world: World) -> List<u8>? {
       passes = passes_of(meaning(for_each.source.expr, world)) else return none
       loop_output(for_each, passes, passes.size, world)
     }
-    :naming(naming) => output(naming.body, world)
+    :labeled_pass(pass) => output(pass.body, world)
   }
 }
 

@@ -1,12 +1,12 @@
 // Writes a tree as a template.
 
-import ./bindings { Binding, has_namings }
+import ./once/bindings { Binding, has_labels }
 import ./escape { escape, reading }
 import ./meaning { World }
 import ./output { output }
 import ./print_expr { add_expr, for_clause }
 import ./progress { is_plain }
-import ./share { share_repeats }
+import ./once/share { share_repeats }
 import ./tree { Choice, Expr, Loop, Node, is_block_within }
 import ./value { max_nesting }
 
@@ -19,8 +19,8 @@ pub fn print(block: [Node]) -> Text fails TooDeep {
   }
 
   // Binding and sharing each take levels, so a block that's near a limit on nesting goes without.
-  // Binding comes first, since copies of named expressions can multiply with each level.
-  if has_namings(block) {
+  // Binding comes first, since copies of labeled expressions can multiply with each level.
+  if has_labels(block) {
     for shares in [true, false] {
       for binding in Binding.all {
         if (print_bound(block, binding, shares) catch TooDeep(_) { none }) is some(text) {
@@ -71,7 +71,7 @@ fn add_node(edit out: Text, node: Node) {
     :blank(blank) => add_tag(edit out, `{{`, blank.expr, `}}`)
     :choice(choice) => add_choice(edit out, choice)
     :for_each(for_each) => add_loop(edit out, for_each)
-    :naming(naming) => add_block(edit out, naming.body)
+    :labeled_pass(pass) => add_block(edit out, pass.body)
   }
 }
 

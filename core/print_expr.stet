@@ -13,7 +13,7 @@ fn level_of(expr: Expr) -> Level {
     :negation(_) => :negation
     :operation(operator, _, _) => operator.level
     :filtered(_, _, _) => :filter
-    :named(named) => level_of(named.expr)
+    :labeled(labeled) => level_of(labeled.expr)
     :known(_) | :name(_) | :failure(_) | :list(_) | :record(_) | :lookup(_, _) | :sum(_) => :lookup
   }
 }
@@ -58,7 +58,7 @@ pub fn add_expr(edit out: Text, expr: Expr) {
       add_expr(edit out, sum.source)
       out.add(")")
     }
-    :named(named) => add_expr(edit out, named.expr)
+    :labeled(labeled) => add_expr(edit out, labeled.expr)
   }
 }
 

@@ -13,7 +13,7 @@ pub spec fn is_finished(expr: Expr) -> Bool {
     :record(fields) => (every at in 0..fields.size { is_finished(fields.entry_list()[at].value) })
       and any at in 0..fields.size { fields.entry_list()[at].value is not :known(_) }
     :lookup(whole, key) => is_gap(expr) and is_finished(whole) and is_finished(key)
-    :named(named) => is_finished(named.expr)
+    :labeled(labeled) => is_finished(labeled.expr)
     else => false
   }
 }

@@ -30,7 +30,7 @@ fn add_reaching(edit names: Set<Text>, expr: Expr) {
       add_all_reaching(edit names, arguments)
     }
     :sum(sum) => add_passed_on(edit names, sum.variables, sum.source, reaching_names(sum.term))
-    :named(named) => names.add_all(named.reaching_names)
+    :labeled(labeled) => names.add_all(labeled.reaching_names)
     else => add_all_reaching(edit names, expr.parts())
   }
 }
@@ -93,7 +93,7 @@ fn add_node_reaching(edit names: Set<Text>, node: Node) {
       inner = block_reaching_names(for_each.body)
       add_passed_on(edit names, for_each.variables, for_each.source.expr, inner)
     }
-    :naming(naming) => names.add_all(block_reaching_names(naming.body))
+    :labeled_pass(pass) => names.add_all(block_reaching_names(pass.body))
   }
 }
 
@@ -115,7 +115,7 @@ pub spec fn reaches(expr: Expr, name: [u8]) -> Bool {
     :sum(sum) => reaches(sum.source, name)
       or (sum_variable_reaches(sum) and mentions(sum.source, name))
       or (reaches(sum.term, name) and not is_variable(sum.variables, name))
-    :named(named) => reaches(named.expr, name)
+    :labeled(labeled) => reaches(labeled.expr, name)
   }
 }
 
@@ -137,7 +137,7 @@ pub spec fn node_reaches(node: Node, name: [u8]) -> Bool {
     :for_each(for_each) => reaches(for_each.source.expr, name)
       or (loop_variable_reaches(for_each) and mentions(for_each.source.expr, name))
       or (block_reaches(for_each.body, name) and not is_variable(for_each.variables, name))
-    :naming(naming) => block_reaches(naming.body, name)
+    :labeled_pass(pass) => block_reaches(pass.body, name)
   }
 }
 

@@ -44,7 +44,7 @@ pub fn Scope.resolve(self, name: Str) -> Expr {
   :name(name)
 }
 
-fn Scope.bind(edit self, variable: Str, take expr: Expr) {
+fn Scope.set_variable(edit self, variable: Str, take expr: Expr) {
   claim every name: Text {
     identical(@stands_for(name), if name == variable { expr } else { (old self).stands_for(name) })
   }
@@ -56,8 +56,8 @@ fn Scope.bind(edit self, variable: Str, take expr: Expr) {
 pub fn Scope.enter_pass(edit self, variables: Variables, key: Value, item: Expr) {
   claim @extends(old self, variables) and @is_in_pass(variables, key, item)
 
-  @bind(variables.item, item)
-  if variables.key is some(variable) { @bind(variable, :known(key)) }
+  @set_variable(variables.item, item)
+  if variables.key is some(variable) { @set_variable(variable, :known(key)) }
 }
 
 // Enters a body that stays in the remainder, and returns what its variables are called there.
@@ -67,10 +67,10 @@ pub fn Scope.enter_kept_body(edit self, variables: Variables, outer: Set<Text>) 
   claim @is_renaming(old self, variables, result, outer)
 
   var taken = @names_behind(outer)
-  item = @bind_unknown(variables.item, taken)
+  item = @keep_variable(variables.item, taken)
   taken.add(item)
   key = variables.key else return Variables { key: none, item }
-  Variables { key: @bind_unknown(key, taken), item }
+  Variables { key: @keep_variable(key, taken), item }
 }
 
 // Returns the remainder's names that these names of the template bring with them.
@@ -95,9 +95,9 @@ fn Scope.names_behind(self, outer: Set<Text>) -> Set<Text> {
   names
 }
 
-fn Scope.bind_unknown(edit self, variable: Str, taken: Set<Text>) -> Text {
+fn Scope.keep_variable(edit self, variable: Str, taken: Set<Text>) -> Text {
   name = unused_name(variable, taken)
-  @bind(variable, :name(name))
+  @set_variable(variable, :name(name))
   name
 }
 

@@ -47,7 +47,7 @@ pub fn simplify(expr: Expr, scope: Scope) -> Expr {
     :filtered(filter, operand, arguments) =>
       apply_filter(filter, simplify(operand, scope), simplify_items(arguments, scope))
     :sum(sum) => simplify_sum(sum, scope)
-    :named(named) => simplify(named.expr, scope)
+    :labeled(labeled) => simplify(labeled.expr, scope)
   }
 }
 

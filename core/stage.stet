@@ -10,7 +10,7 @@ import ./gaps { close_gaps, close_loop_gaps, close_outer_gap }
 import ./logic { as_condition }
 import ./meaning { World, datum_of, given, meaning }
 import ./mistakes { block_holds, branch_holds, hides_nothing, holds, node_holds }
-import ./named { has_long_item, with_named_items }
+import ./once/labels { has_item_to_label, with_labeled_items }
 import ./names { block_uses, body_uses, branch_uses, has_all, node_uses, outer_names }
 import ./output {
   Attempt, Pass, attempt, chooses_in_order, chosen, during, followed, loop_output, node_output,
@@ -20,7 +20,7 @@ import ./passes { entries_of, passes_in }
 import ./progress { is_finished, is_plain }
 import ./scope { Scope, renaming_is_harmless, unrolling_is_harmless }
 import ./simplify { simplify }
-import ./tree { Branch, Choice, Expr, Failure, Located, Loop, Naming, Node, add_text }
+import ./tree { Branch, Choice, Expr, Failure, Located, Loop, LabeledPass, Node, add_text }
 import ./value { Value }
 
 // The template can't be filled, whatever the unknown names turn out to be.
@@ -98,7 +98,7 @@ fn fill_node(edit out: List<Node>, node: Node, scope: Scope) fails Fault {
     // allow(may-not-terminate): each call is on an inner block, and the parser limits their depth.
     :choice(choice) => fill_choice(edit out, choice, scope)
     :for_each(for_each) => fill_loop(edit out, for_each, scope)
-    :naming(naming) => fill_block(edit out, naming.body, scope)
+    :labeled_pass(pass) => fill_block(edit out, pass.body, scope)
   }
 }
 
@@ -266,8 +266,8 @@ fn fill_loop(edit out: List<Node>, for_each: Loop, scope: Scope) {
   known = entries_of(source.expr) catch failure { fail Fault { offset: source.offset, failure } }
   entries = known
     else return add_node(edit out, :for_each(close_loop_gaps(kept_loop(for_each, source, scope))))
-  if not has_long_item(entries) { return unroll(edit out, for_each, entries, false, scope) }
-  unroll(edit out, for_each, with_named_items(entries, for_each.variables), true, scope)
+  if not has_item_to_label(entries) { return unroll(edit out, for_each, entries, false, scope) }
+  unroll(edit out, for_each, with_labeled_items(entries, for_each.variables), true, scope)
 }
 
 // Returns the loop that stays in the remainder, given its simplified source.
@@ -303,7 +303,7 @@ fn unroll(
   edit out: List<Node>,
   for_each: Loop,
   entries: [(Value, Expr)],
-  is_naming: Bool,
+  has_labels: Bool,
   scope: Scope,
 ) {
   claim every later: World {
@@ -341,16 +341,16 @@ fn unroll(
 
     inner.enter_pass(for_each.variables, key, item)
     proof one_more_pass(for_each, entries, at, inner, scope)
-    if is_naming {
-      fill_naming(edit out, for_each, inner)
+    if has_labels {
+      fill_labeled_pass(edit out, for_each, inner)
     } else {
       fill_block(edit out, for_each.body, inner)
     }
   }
 }
 
-// Keeps a pass together, so that what it named can be written once, around it.
-fn fill_naming(edit out: List<Node>, for_each: Loop, scope: Scope) {
+// Keeps a pass together, so that what it labeled can be written once, around it.
+fn fill_labeled_pass(edit out: List<Node>, for_each: Loop, scope: Scope) {
   claim every later: World {
     is_added(succeeds, old out, out, output(for_each.body, scope.world(later)), later)
   }
@@ -368,6 +368,6 @@ fn fill_naming(edit out: List<Node>, for_each: Loop, scope: Scope) {
   match body {
     [] => {}
     [:text(text)] => add_text(edit out, text)
-    else => add_node(edit out, :naming(Naming { variables: for_each.variables, body }))
+    else => add_node(edit out, :labeled_pass(LabeledPass { owner: for_each.variables, body }))
   }
 }

@@ -8,7 +8,7 @@ import ./exact { added, total_of }
 import ./gaps { close_gaps, close_outer_gap, close_sum_gaps }
 import ./meaning { World, amount_in, datum_of, meaning, sum_meaning, terms_of, written }
 import ./mistakes { hides_nothing, holds }
-import ./named { has_long_item, with_named_items }
+import ./once/labels { has_item_to_label, with_labeled_items }
 import ./names { mentions, outer_term_names, term_uses }
 import ./operators { Misuse, fitting, operand }
 import ./output { Pass, during, passes_of, same_meaning }
@@ -37,11 +37,11 @@ pub fn simplify_sum(sum: Sum, scope: Scope) -> Expr {
   entries = known else return :sum(Frozen.of(close_sum_gaps(kept_sum(sum, source, scope))))
 
   // A term that's just a name uses its item no more than once, as in a sum that a stage has left.
-  if sum.term is :name(_) or not has_long_item(entries) {
+  if sum.term is :name(_) or not has_item_to_label(entries) {
     return add_up(unrolled_terms(sum, entries, scope), none)
   }
 
-  add_up(unrolled_terms(sum, with_named_items(entries, sum.variables), scope), sum.variables)
+  add_up(unrolled_terms(sum, with_labeled_items(entries, sum.variables), scope), sum.variables)
 }
 
 // The source may turn out to be empty, so a mistake in the term stays there.
@@ -131,7 +131,7 @@ fn as_term(take term: Expr) -> Expr {
 
 // Only the terms before the first one that waits are added now. Adding a later one early could
 // change whether the running total passes the limit.
-fn add_up(terms: [Expr], naming: Variables?) -> Expr {
+fn add_up(terms: [Expr], label_owner: Variables?) -> Expr {
   claim every later: World {
     identical(meaning(result, later), written(total_of(amounts_of(terms, later))))
   }
@@ -155,7 +155,7 @@ fn add_up(terms: [Expr], naming: Variables?) -> Expr {
     invariant every later: World { total_of(amounts_of(terms, later)[..at]) == total }
 
     proof one_more_term(terms, at)
-    :known(value) = term else return waiting_sum(terms, at, total, naming)
+    :known(value) = term else return waiting_sum(terms, at, total, label_owner)
     total = fitting(total.plus(operand("sum", value))) catch misuse { return mistake(misuse) }
   }
 
@@ -163,7 +163,7 @@ fn add_up(terms: [Expr], naming: Variables?) -> Expr {
 }
 
 // The terms go side by side in a list, since a chain of `+` would be as deep as it's long.
-fn waiting_sum(terms: [Expr], added_count: Size, total: Amount, naming: Variables?) -> Expr {
+fn waiting_sum(terms: [Expr], added_count: Size, total: Amount, label_owner: Variables?) -> Expr {
   require added_count <= terms.size
   claim every later: World {
     if total_of(amounts_of(terms, later)[..added_count]) == total {
@@ -196,11 +196,11 @@ fn waiting_sum(terms: [Expr], added_count: Size, total: Amount, naming: Variable
     }
   }
 
-  sum_of_items(start + terms[added_count..], naming)
+  sum_of_items(start + terms[added_count..], label_owner)
 }
 
 // Only the sum's own term sees its variable, so that can't hide a name in the items.
-fn sum_of_items(take items: List<Expr>, naming: Variables?) -> Expr {
+fn sum_of_items(take items: List<Expr>, label_owner: Variables?) -> Expr {
   claim every later: World {
     identical(meaning(result, later), written(total_of(amounts_of(items, later))))
   }
@@ -217,7 +217,7 @@ fn sum_of_items(take items: List<Expr>, naming: Variables?) -> Expr {
     term: :name("term"),
     variables: Variables { key: none, item: "term" },
     source: :list(Frozen.of(items)),
-    naming,
+    label_owner,
   }))
 }
 

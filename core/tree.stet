@@ -4,7 +4,7 @@ import ./filters { Filter }
 import ./gaps { gap_failure, is_gap }
 import ./meaning { World, field_meanings, has_mistake, meaning }
 import ./mistakes { block_holds, hides_nothing, holds }
-import ./named { Named }
+import ./once/labels { Labeled }
 import ./names { block_uses, mentions }
 import ./operators { Operator }
 import ./output { adds_node, followed, output }
@@ -29,15 +29,15 @@ pub type Expr =
   | filtered(Filter, Frozen<Expr>, Frozen<List<Expr>>)
   | sum(Frozen<Sum>)
   // What a variable stood for, if that was too long or slow to copy. It means what's inside it.
-  | named(Frozen<Named>)
+  | labeled(Frozen<Labeled>)
 
 // `sum(term for key, item in source)`. Only the term sees the variables.
 pub data Sum {
   term: Expr,
   variables: Variables,
   source: Expr,
-  // If the source is the terms of an unrolled sum whose items were named, that sum's variables.
-  naming: Variables? = none,
+  // If the source is the terms of an unrolled sum whose items were labeled, that sum's variables.
+  label_owner: Variables? = none,
 }
 
 // Each case holds the failure's message.
@@ -62,7 +62,12 @@ pub table Connective | settled_by: Bool {
 // An expression, and the byte offset in the template at which a message should point.
 pub data Located { expr: Expr, offset: Size }
 
-pub type Node = text(Text) | blank(Located) | choice(Choice) | for_each(Loop) | naming(Naming)
+pub type Node =
+  | text(Text)
+  | blank(Located)
+  | choice(Choice)
+  | for_each(Loop)
+  | labeled_pass(LabeledPass)
 
 // An `if` and its `elif`s, of which there's at least one in all, and the body of its `else`.
 pub data Choice { branches: List<Branch>, otherwise: List<Node> }
@@ -71,8 +76,9 @@ pub data Branch { condition: Located, body: List<Node> }
 
 pub data Loop { variables: Variables, source: Located, body: List<Node> }
 
-// What's left of one pass of an unrolled loop whose items were named. It gives its body's text.
-pub data Naming { variables: Variables, body: List<Node> }
+// What's left of one pass of an unrolled loop whose items were labeled. It gives its body's text.
+// `owner` is that loop's variables.
+pub data LabeledPass { owner: Variables, body: List<Node> }
 
 // `key` is the variable for each item's index in a list, or for its name in a record. `offset` is
 // where they are in the template, which tells one loop or sum from another.
@@ -149,9 +155,9 @@ pub fn record_of(take fields: Map<Text, Expr>, origin: Origin? = none) -> Expr {
   :known(:record(Frozen.of(values), origin))
 }
 
-// Returns what's inside a named expression, and any other as it is.
+// Returns what's inside a labeled expression, and any other as it is.
 pub fn Expr.bare(self) -> read Expr {
-  if self is :named(named) { named.expr } else { self }
+  if self is :labeled(labeled) { labeled.expr } else { self }
 }
 
 // Like `bare`, but this also exposes the parts of a known list or record that a stage put together.
@@ -161,8 +167,9 @@ pub fn Expr.opened(self) -> Expr {
   claim every failure: Failure { holds(result, failure) == holds(self, failure) }
 
   match self {
-    :known(:list(items, none | :named(_))) => :list(Frozen.of(items.map(item => Expr.known(item))))
-    :known(:record(fields, none | :named(_))) => :record(Frozen.of(known_exprs(fields)))
+    :known(:list(items, none | :labeled(_))) =>
+      :list(Frozen.of(items.map(item => Expr.known(item))))
+    :known(:record(fields, none | :labeled(_))) => :record(Frozen.of(known_exprs(fields)))
     else => @bare()
   }
 }
@@ -203,7 +210,7 @@ pub fn Expr.parts(self) -> List<Expr> {
       arguments[at - 1]
     })
     :sum(sum) => [sum.term, sum.source]
-    :named(named) => [named.expr]
+    :labeled(labeled) => [labeled.expr]
     :lookup(left, right) | :junction(_, left, right) | :operation(_, left, right) => [
       left.value,
       right.value,
@@ -211,7 +218,7 @@ pub fn Expr.parts(self) -> List<Expr> {
   }
 }
 
-// Returns this expression with each of its parts changed. A named one loses its name.
+// Returns this expression with each of its parts changed. A labeled one loses its label.
 pub fn Expr.map_parts<E>(self, change: fn(Expr) -> Expr fails E) -> Expr fails E {
   match self {
     :known(_) | :name(_) | :failure(_) => self
@@ -231,7 +238,7 @@ pub fn Expr.map_parts<E>(self, change: fn(Expr) -> Expr fails E) -> Expr fails E
       variables: sum.variables,
       source: change(sum.source),
     }))
-    :named(named) => change(named.expr)
+    :labeled(labeled) => change(labeled.expr)
   }
 }
 
@@ -255,7 +262,7 @@ pub fn map_exprs(edit block: List<Node>, change: fn(Expr) -> Expr) {
         for_each.source.expr = change(for_each.source.expr)
         map_exprs(edit for_each.body, change)
       }
-      :naming(naming) => map_exprs(edit naming.body, change)
+      :labeled_pass(pass) => map_exprs(edit pass.body, change)
     }
   }
 }
@@ -285,7 +292,7 @@ pub fn Expr.first_failure(self) -> Failure? {
   claim if result is some(failure) { failure is :found(_) or holds(self, failure) }
 
   if self is :failure(failure) { return failure }
-  if self is :named(named) { return named.first_failure }
+  if self is :labeled(labeled) { return labeled.first_failure }
   if self is :lookup(_, _) { return gap_failure(self) }
   if self is not :list(_) | :record(_) { return none }
   first_failure_in(@parts())
@@ -324,11 +331,11 @@ pub fn is_block_within(block: [Node], levels: Int) -> Bool {
     :choice(choice) => is_block_within(choice.otherwise, levels - 1)
       and choice.branches.all(branch => is_block_within(branch.body, levels - 1))
     :for_each(for_each) => is_block_within(for_each.body, levels - 1)
-    :naming(naming) => is_block_within(naming.body, levels)
+    :labeled_pass(pass) => is_block_within(pass.body, levels)
   })
 }
 
-// Returns the block with each naming's body in its place. Only a claim uses this.
+// Returns the block with each labeled pass's body in its place. Only a claim uses this.
 pub fn flattened(block: [Node]) -> List<Node> {
   var out = List<Node>()
   for node in block {
@@ -342,7 +349,7 @@ pub fn flattened(block: [Node]) -> List<Node> {
       }))
       :for_each(for_each) =>
         out.push(:for_each(Loop { ..for_each, body: flattened(for_each.body) }))
-      :naming(naming) => for inner in flattened(naming.body) {
+      :labeled_pass(pass) => for inner in flattened(pass.body) {
         if inner is :text(text) { add_text(edit out, text) } else { out.push(inner) }
       }
     }
@@ -381,7 +388,7 @@ spec fn are_same_variables(one: Variables, other: Variables) -> Bool {
 
 spec fn is_same_expr(one: Expr, other: Expr) -> Bool {
   match (one, other.bare()) {
-    (:named(a), _) => is_same_expr(a.expr, other)
+    (:labeled(a), _) => is_same_expr(a.expr, other)
     (:known(a), :known(b)) => is_same_value(a, b)
     (:failure(a), :failure(b)) => a.message() == b.message()
     (:list(a), :list(b)) => a.size == b.size

@@ -2,7 +2,7 @@
 
 import json
 import ./meaning { datum_of, truth }
-import ./named { Label }
+import ./once/labels { Label }
 import ./output
 
 // How deep values, expressions and blocks may each nest. The code that walks them is recursive, so
@@ -30,7 +30,7 @@ pub type Origin =
   // The byte offset just after its opening bracket.
   | template(Size)
   // A stage put it together, and it's too large to copy to each use of a variable.
-  | named(Frozen<Label>)
+  | labeled(Frozen<Label>)
 
 pub fn Value.of_text(take text: Text) -> Value { :text(Frozen.of(text)) }
 

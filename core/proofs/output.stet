@@ -42,8 +42,8 @@ pub proof fn same_meaning(expr: Expr, one: World, other: World) {
     } by {
       same_meaning(fields.entry_list()[at].value, one, other)
     }
-  } else if expr is :named(named) {
-    same_meaning(named.expr, one, other)
+  } else if expr is :labeled(labeled) {
+    same_meaning(labeled.expr, one, other)
   } else if expr is :negation(operand) {
     same_meaning(operand, one, other)
   } else if expr is :filtered(_, operand, arguments) {
@@ -101,8 +101,8 @@ proof fn same_node_output(node: Node, one: World, other: World) {
     }
 
     same_output(choice.otherwise, one, other)
-  } else if node is :naming(naming) {
-    same_output(naming.body, one, other)
+  } else if node is :labeled_pass(pass) {
+    same_output(pass.body, one, other)
   } else if node is :for_each(for_each) {
     same_meaning(for_each.source.expr, one, other)
     if passes_of(meaning(for_each.source.expr, one)) is some(passes) {

@@ -5,12 +5,12 @@
 //     {% for shared in [[{"gold": …}]] %}… {{ shared[0][tier].fig }} …{% endfor %}
 
 import ./bindings { item_of, loop_of_one }
-import ./named { room_after }
-import ./names { add_names, add_variables, unused_name }
-import ./print_expr { add_expr }
-import ./progress { is_plain }
-import ./tree { Expr, Node, is_block_within, list_of, map_exprs }
-import ./value { Origin, max_nesting, max_repeated_size }
+import ./labels { room_after }
+import ../names { add_names, add_variables, unused_name }
+import ../print_expr { add_expr }
+import ../progress { is_plain }
+import ../tree { Expr, Node, is_block_within, list_of, map_exprs }
+import ../value { Origin, max_nesting, max_repeated_size }
 
 // Two expressions with the same identity are the same. A table that's put together anew in each
 // pass has no origin, so it goes by how it's written.
@@ -85,7 +85,7 @@ fn Survey.add_block(edit self, block: [Node]) fails TooDeep {
         @add_expr(for_each.source.expr)
         @add_block(for_each.body)
       }
-      :naming(naming) => @add_block(naming.body)
+      :labeled_pass(pass) => @add_block(pass.body)
     }
   }
 }
@@ -133,7 +133,7 @@ fn identity_of(expr: Expr) -> Identity? {
   match expr.bare() {
     :known(value) if not value.is_large() => none
     :known(:text(text)) => :text(text)
-    :known(:list(_, some(origin)) | :record(_, some(origin))) if origin is not :named(_) =>
+    :known(:list(_, some(origin)) | :record(_, some(origin))) if origin is not :labeled(_) =>
       :origin(origin)
     :known(_) | :list(_) | :record(_) if is_flat_table(expr.opened()) =>
       :spelling(spelling_of(expr))
@@ -170,7 +170,7 @@ pub proof fn identities_differ(one: Expr, other: Expr) {
       (
         :known(:list(_, some(a)) | :record(_, some(a))),
         :known(:list(_, some(b)) | :record(_, some(b))),
-      ) if a is not :named(_) => a == b
+      ) if a is not :labeled(_) => a == b
       else => spelling_of(one) == spelling_of(other)
     }
   }

@@ -1,51 +1,50 @@
-// Writes each named expression once. One that's used again and again gets a loop or a sum of one
-// pass, where the pass that named it was:
+// Writes each labeled expression once. One that's used again and again gets a loop or a sum of one
+// pass, where the pass that labeled it was:
 //
 //     {% for total in [sum(…)] %}… {{ total }} … {{ total }} …{% endfor %}
 //
 // That's no further out than in the template, so it's only worked out where it would be at once.
 
-import ./named { Label, label_of }
-import ./names { add_variables, free_names, unused_name }
-import ./progress { is_plain }
-import ./tree { Branch, Choice, Expr, Located, Loop, Node, Sum, Variables, add_text, map_exprs }
-import ./value { Value, max_nesting }
+import ./labels { Label, label_of }
+import ../names { add_variables, free_names, unused_name }
+import ../progress { is_plain }
+import ../tree { Branch, Choice, Expr, Located, Loop, Node, Sum, Variables, add_text, map_exprs }
+import ../value { Value, max_nesting }
 
-// Which named expressions are bound to a variable. The others are written where they're used.
+// Which labeled expressions are bound to a variable. The others are written where they're used.
 // That's easier to read, but it nests deeper.
 pub type Binding = repeated | used
 
-// Whether any pass of a loop or a sum has named something.
-pub fn has_namings(block: [Node]) -> Bool {
+// Whether any pass of a loop or a sum has labeled something.
+pub fn has_labels(block: [Node]) -> Bool {
   claim if is_plain(block) { not result }
 
   block.any(node => match node {
     :text(_) => false
-    :blank(blank) => has_naming(blank.expr)
-    :choice(choice) => has_namings(choice.otherwise)
-      or choice.branches.any(each => has_naming(each.condition.expr) or has_namings(each.body))
-    :for_each(for_each) => has_naming(for_each.source.expr) or has_namings(for_each.body)
-    :naming(_) => true
+    :blank(blank) => has_label(blank.expr)
+    :choice(choice) => has_labels(choice.otherwise)
+      or choice.branches.any(each => has_label(each.condition.expr) or has_labels(each.body))
+    :for_each(for_each) => has_label(for_each.source.expr) or has_labels(for_each.body)
+    :labeled_pass(_) => true
   })
 }
 
 // Every remainder is searched, so this doesn't make a list of each expression's parts.
-fn has_naming(expr: Expr) -> Bool {
+fn has_label(expr: Expr) -> Bool {
   match expr {
     :known(_) | :name(_) | :failure(_) => false
-    :list(items) => items.any(item => has_naming(item))
-    :record(fields) => fields.any((_, field) => has_naming(field))
-    :negation(operand) => has_naming(operand)
-    :filtered(_, operand, arguments) =>
-      has_naming(operand) or arguments.any(each => has_naming(each))
+    :list(items) => items.any(item => has_label(item))
+    :record(fields) => fields.any((_, field) => has_label(field))
+    :negation(operand) => has_label(operand)
+    :filtered(_, operand, arguments) => has_label(operand) or arguments.any(each => has_label(each))
     :lookup(left, right) | :junction(_, left, right) | :operation(_, left, right) =>
-      has_naming(left) or has_naming(right)
-    :sum(sum) => sum.naming is not none or has_naming(sum.term) or has_naming(sum.source)
-    :named(_) => true
+      has_label(left) or has_label(right)
+    :sum(sum) => sum.label_owner is not none or has_label(sum.term) or has_label(sum.source)
+    :labeled(_) => true
   }
 }
 
-// Returns a block that gives the same text, and has no namings. Inner ones are bound first.
+// Returns a block that gives the same text, and has no labels. Inner ones are bound first.
 pub fn Binding.of_block(self, block: [Node]) -> List<Node> fails TooDeep {
   var out = List<Node>()
   for node in block {
@@ -64,7 +63,7 @@ pub fn Binding.of_block(self, block: [Node]) -> List<Node> fails TooDeep {
         source: @of_located(for_each.source),
         body: @of_block(for_each.body),
       }))
-      :naming(naming) => for bound in take @bind(naming.variables, @of_block(naming.body)) {
+      :labeled_pass(pass) => for bound in take @bind(pass.owner, @of_block(pass.body)) {
         if bound is :text(text) { add_text(edit out, text) } else { out.push(bound) }
       }
     }
@@ -77,11 +76,11 @@ fn Binding.of_located(self, located: Located) -> Located fails TooDeep {
   Located { expr: @of_expr(located.expr), offset: located.offset }
 }
 
-// What an outer pass has named is left for that pass to bind.
+// What an outer pass has labeled is left for that pass to bind.
 fn Binding.of_expr(self, expr: Expr) -> Expr fails TooDeep {
-  if expr is :named(_) { return expr }
-  if expr is :sum(sum) and sum.naming is some(variables) and sum.source is :list(terms) {
-    // allow(may-not-terminate): each call is on a part of the expression, or on what it names.
+  if expr is :labeled(_) { return expr }
+  if expr is :sum(sum) and sum.label_owner is some(variables) and sum.source is :list(terms) {
+    // allow(may-not-terminate): each call is on a part of the expression, or on what it labels.
     passes =
       terms.map(term => @bind(variables, [:blank(Located { expr: @of_expr(term), offset: 0 })]))
     if passes is [[:for_each(_)]] { return as_term(passes[0]) }
@@ -106,14 +105,14 @@ fn as_term(block: [Node]) -> Expr {
   }
 }
 
-// Binds what one pass named. A list or a record goes before its parts, since it uses them too.
+// Binds what one pass labeled. A list or a record goes before its parts, since it uses them too.
 fn Binding.bind(self, variables: Variables, take pass: List<Node>) -> List<Node> fails TooDeep {
   var body = pass, uses = Uses.in_block(body, variables)
-  wanted = if self == :used { Set.of(uses.named.keys()) } else { Set<Label>() }
-  while not uses.named.is_empty() {
+  wanted = if self == :used { Set.of(uses.labeled.keys()) } else { Set<Label>() }
+  while not uses.labeled.is_empty() {
     group = uses.next_group()
     bound = group.filter(label => uses.repeated.has(label) or wanted.has(label))
-    written = Map.of(group, label => (label, @of_expr(uses.named[label])))
+    written = Map.of(group, label => (label, @of_expr(uses.labeled[label])))
     if bound.is_empty() {
       body = replaced(body, written)
     } else {
@@ -168,10 +167,10 @@ fn replaced_expr(expr: Expr, exprs: Map<Label, Expr>) -> Expr {
   expr.opened().map_parts(part => replaced_expr(part, exprs))
 }
 
-// How a block uses what one pass named. This doesn't look inside named expressions.
+// How a block uses what one pass labeled. This doesn't look inside labeled expressions.
 type Uses {
   site: Size,
-  named: Map<Label, Expr> = Map(),
+  labeled: Map<Label, Expr> = Map(),
   // Those that are used twice, or in a loop or a sum that may have many passes.
   repeated: Set<Label> = Set(),
   // The variables of the loops and sums that have a use inside them.
@@ -188,11 +187,11 @@ fn Uses.in_block(block: [Node], variables: Variables) -> Uses fails TooDeep {
 // Returns the outermost lists and records, or all the rest if there are none, in the item's order.
 // Nothing in one group uses another.
 fn Uses.next_group(self) -> List<Label> {
-  tables = @named.keys().filter(label => @named[label] is :list(_) | :record(_))
+  tables = @labeled.keys().filter(label => @labeled[label] is :list(_) | :record(_))
   group = if tables.map(label => label.path.size).min() is some(depth) {
     tables.filter(label => label.path.size == depth)
   } else {
-    @named.keys()
+    @labeled.keys()
   }
 
   group.sorted_by(label => (label.path[..], Int(label.form)))
@@ -219,7 +218,7 @@ fn Uses.add_block(edit self, block: [Node], repeats: Bool) fails TooDeep {
         @add_block(for_each.body, repeats or for_each.source.expr is not :list([_]))
         if @count > before { add_variables(edit @variables, for_each.variables) }
       }
-      :naming(_) => panic("inner passes are bound first")
+      :labeled_pass(_) => panic("inner passes are bound first")
     }
   }
 }
@@ -229,8 +228,8 @@ fn Uses.add_expr(edit self, expr: Expr, repeats: Bool) fails TooDeep {
 
   if label_of(expr) is some(label) {
     if label.site != @site { return }
-    if repeats or @named.has(label) { @repeated.add(label) }
-    _ = @named.get_or_insert_by(label, () => expr.opened())
+    if repeats or @labeled.has(label) { @repeated.add(label) }
+    _ = @labeled.get_or_insert_by(label, () => expr.opened())
     @count += 1
   } else if expr is :sum(sum) {
     @add_expr(sum.source, repeats)

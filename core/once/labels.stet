@@ -1,18 +1,18 @@
 // A variable can be used any number of times, so what it stands for mustn't be copied to each use
-// unless it's short and quick. Anything else is named: it's wrapped with a label, from which
-// bindings.stet writes it once. A known list or record keeps its label in its origin instead. A
-// name changes nothing about what an expression means.
+// unless it's short and quick. Anything else is given a label, from which bindings.stet writes it
+// once. A known list or record keeps its label in its origin instead. A label changes nothing about
+// what an expression means.
 
-import ./gaps { close_gaps, close_outer_gap, has_gap, has_outer_gap, is_gap }
-import ./likeness { is_like }
-import ./meaning { World, field_meanings, has_mistake, meaning }
-import ./mistakes { found_failures, hides_nothing, holds }
-import ./names { add_names, mentions }
-import ./passes { passes_in }
-import ./progress { is_finished }
-import ./reach { reaches, reaching_names }
-import ./tree { Expr, Failure, Variables, list_of, record_of }
-import ./value { Origin, Value }
+import ../gaps { close_gaps, close_outer_gap, has_gap, has_outer_gap, is_gap }
+import ../likeness { is_like }
+import ../meaning { World, field_meanings, has_mistake, meaning }
+import ../mistakes { found_failures, hides_nothing, holds }
+import ../names { add_names, mentions }
+import ../passes { passes_in }
+import ../progress { is_finished }
+import ../reach { reaches, reaching_names }
+import ../tree { Expr, Failure, Variables, list_of, record_of }
+import ../value { Origin, Value }
 
 // A waiting expression of up to about this many bytes is short.
 const max_copied_size = 60
@@ -30,8 +30,8 @@ pub data Label {
 pub type Form = open | outer_closed | closed
 
 // The other fields hold all that a stage asks about `expr`, so that a use never has to look through
-// it. One named expression can use another twice, so that could take exponential time.
-pub type Named {
+// it. One labeled expression can use another twice, so that could take exponential time.
+pub type Labeled {
   pub readonly label: Label,
   pub readonly expr: Expr,
   pub readonly names: Set<Text>,
@@ -42,7 +42,7 @@ pub type Named {
   pub readonly closed: Expr?,
   pub readonly outer_closed: Expr?,
 }
-  claim @expr is not :known(_) | :failure(_) | :named(_)
+  claim @expr is not :known(_) | :failure(_) | :labeled(_)
   claim every name: Text { @names.has(name) == mentions(@expr, name) }
   claim every name: Text { @reaching_names.has(name) == reaches(@expr, name) }
   claim every failure: Failure {
@@ -75,15 +75,17 @@ pub type Named {
 
 pub fn label_of(expr: Expr) -> Label? {
   match expr {
-    :named(named) => named.label
-    :known(:list(_, :named(label)) | :record(_, :named(label))) => label.value
+    :labeled(labeled) => labeled.label
+    :known(:list(_, :labeled(label)) | :record(_, :labeled(label))) => label.value
     else => none
   }
 }
 
-pub fn has_long_item(entries: [(Value, Expr)]) -> Bool { entries.any(entry => needs_name(entry.1)) }
+pub fn has_item_to_label(entries: [(Value, Expr)]) -> Bool {
+  entries.any(entry => needs_label(entry.1))
+}
 
-pub fn with_named_items(entries: [(Value, Expr)], variables: Variables) -> List<(Value, Expr)> {
+pub fn with_labeled_items(entries: [(Value, Expr)], variables: Variables) -> List<(Value, Expr)> {
   claim every later: World {
     identical(passes_in(result, later), passes_in(entries, later))
   }
@@ -91,40 +93,40 @@ pub fn with_named_items(entries: [(Value, Expr)], variables: Variables) -> List<
   claim result.size == entries.size
     and every at in 0..entries.size { stands_in(result[at].1, entries[at].1) }
 
-  entries.map(entry => (entry.0, with_names(entry.1, Label { site: variables.offset })))
+  entries.map(entry => (entry.0, with_labels(entry.1, Label { site: variables.offset })))
 }
 
-// Each part of a list or a record can be picked out by itself, so each gets its own name.
-fn with_names(expr: Expr, label: Label) -> Expr {
+// Each part of a list or a record can be picked out by itself, so each gets its own label.
+fn with_labels(expr: Expr, label: Label) -> Expr {
   claim stands_in(result, expr)
 
-  if not needs_name(expr) { return expr }
+  if not needs_label(expr) { return expr }
   match expr.opened() {
     // The `not` stays outside, where another one can cancel it.
     // allow(may-not-terminate): each call is on a part of the expression.
-    :negation(operand) => :negation(Frozen.of(with_names(operand, label)))
-    :list(items) => named(list_with_names(items, label), label)
-    :record(fields) => named(record_with_names(fields, label), label)
-    else => named(expr, label)
+    :negation(operand) => :negation(Frozen.of(with_labels(operand, label)))
+    :list(items) => labeled(list_with_labels(items, label), label)
+    :record(fields) => labeled(record_with_labels(fields, label), label)
+    else => labeled(expr, label)
   }
 }
 
-fn list_with_names(items: Frozen<List<Expr>>, label: Label) -> Expr {
+fn list_with_labels(items: Frozen<List<Expr>>, label: Label) -> Expr {
   claim stands_in(result, :list(items))
   claim if every item in items { is_finished(item) } { is_finished(result) }
 
-  parts = List.filled_by(items.size, at => with_names(items[at], label.of_part(at)))
+  parts = List.filled_by(items.size, at => with_labels(items[at], label.of_part(at)))
   prove every at in 0..items.size { stands_in(parts[at], items[at]) }
   list_of(parts, label.origin())
 }
 
-fn record_with_names(fields: Frozen<Map<Text, Expr>>, label: Label) -> Expr {
+fn record_with_labels(fields: Frozen<Map<Text, Expr>>, label: Label) -> Expr {
   claim stands_in(result, :record(fields))
   claim if every at in 0..fields.size { is_finished(fields.value_at(at)) } { is_finished(result) }
 
   var parts = copy fields.value
   for at in 0..fields.size {
-    parts[fields.key_at(at)] = with_names(fields.value_at(at), label.of_part(at))
+    parts[fields.key_at(at)] = with_labels(fields.value_at(at), label.of_part(at))
   }
 
   prove parts.size == fields.size and every at in 0..fields.size {
@@ -136,27 +138,27 @@ fn record_with_names(fields: Frozen<Map<Text, Expr>>, label: Label) -> Expr {
 
 fn Label.of_part(self, at: Size) -> Label { Label { ..self, path: @path + [at] } }
 
-fn Label.origin(self) -> Origin { :named(Frozen.of(self)) }
+fn Label.origin(self) -> Origin { :labeled(Frozen.of(self)) }
 
 fn Label.in_form(self, form: Form) -> Label { Label { ..self, form } }
 
-fn named(take expr: Expr, label: Label) -> Expr {
-  claim identical(result, expr) or (result is :named(named) and identical(named.expr, expr))
+fn labeled(take expr: Expr, label: Label) -> Expr {
+  claim identical(result, expr) or (result is :labeled(labeled) and identical(labeled.expr, expr))
 
-  if expr is :known(_) or not needs_name(expr) { return expr }
+  if expr is :known(_) or not needs_label(expr) { return expr }
 
   var names = Set<Text>()
   add_names(edit names, expr)
-  :named(Frozen.of(Named {
+  :labeled(Frozen.of(Labeled {
     label,
     names,
     reaching_names: reaching_names(expr),
     found_failures: found_failures(expr),
     first_failure: expr.first_failure(),
     // allow(may-not-terminate): each call has fewer gaps to close.
-    closed: if has_gap(expr) { named(close_gaps(expr), label.in_form(:closed)) } else { none },
+    closed: if has_gap(expr) { labeled(close_gaps(expr), label.in_form(:closed)) } else { none },
     outer_closed: if has_outer_gap(expr) {
-      named(close_outer_gap(expr), label.in_form(:outer_closed))
+      labeled(close_outer_gap(expr), label.in_form(:outer_closed))
     } else {
       none
     },
@@ -164,11 +166,11 @@ fn named(take expr: Expr, label: Label) -> Expr {
   }))
 }
 
-fn needs_name(expr: Expr) -> Bool {
+fn needs_label(expr: Expr) -> Bool {
   match expr {
     // Any other large value is recognized by share.stet.
     :known(value) => value is :list(_, none) | :record(_, none) and value.is_large()
-    :failure(_) | :named(_) => false
+    :failure(_) | :labeled(_) => false
     else => not is_short(expr)
   }
 }
@@ -183,7 +185,7 @@ pub fn room_after(expr: Expr, room: Int) -> Int {
     :known(value) => return value.room_after(room)
     :name(name) => left -= name.size
     :failure(failure) => left -= failure.message().size
-    :named(_) => {}
+    :labeled(_) => {}
     :list(items) => for item in items {
       if left < 0 { break }
       left = room_after(item, left)
