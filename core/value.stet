@@ -9,9 +9,6 @@ import ./output
 // without a limit, input could overflow the stack.
 pub const max_nesting = 100
 
-// A value of up to about this many bytes stays where it's used, since that's easier to read.
-pub const max_repeated_size = 200
-
 // The large cases are shared, since a value is passed around each time that a template names it.
 pub type Value =
   | null
@@ -131,27 +128,4 @@ pub fn Value.is_within(self, levels: Int) -> Bool {
     :record(fields, _) => fields.all((_, field) => field.is_within(levels - 1))
     :null | :bool(_) | :number(_) | :text(_) => true
   }
-}
-
-pub fn Value.is_large(self) -> Bool { @room_after(max_repeated_size) < 0 }
-
-// Returns about how many of `room` bytes are left once the value is written. It stops counting when
-// that's negative, so a large value takes no longer than a small one.
-pub fn Value.room_after(self, room: Int) -> Int {
-  var left = room - 4  // This is for its quotes or brackets, and a separator.
-  match self {
-    :null | :bool(_) => {}
-    :number(number) => left -= number.source.size
-    :text(text) => left -= text.size
-    :list(items, _) => for item in items {
-      if left < 0 { break }
-      left = item.room_after(left)
-    }
-    :record(fields, _) => for name, field in fields {
-      if left < 0 { break }
-      left = field.room_after(left - name.size)
-    }
-  }
-
-  left
 }

@@ -13,9 +13,7 @@ import ../progress { is_finished }
 import ../reach { reaches, reaching_names }
 import ../tree { Expr, Failure, Variables, list_of, record_of }
 import ../value { Origin, Value }
-
-// A waiting expression of up to about this many bytes is short.
-const max_copied_size = 60
+import ./sizes { is_copyable, is_small }
 
 // Within one pass of a loop or a sum, two expressions with the same label are the same.
 pub data Label {
@@ -169,37 +167,10 @@ fn labeled(take expr: Expr, label: Label) -> Expr {
 fn needs_label(expr: Expr) -> Bool {
   match expr {
     // Any other large value is recognized by share.stet.
-    :known(value) => value is :list(_, none) | :record(_, none) and value.is_large()
+    :known(value) => value is :list(_, none) | :record(_, none) and not is_small(expr)
     :failure(_) | :labeled(_) => false
-    else => not is_short(expr)
+    else => not is_copyable(expr)
   }
-}
-
-// Whether it's short, and is quick however the unknown names turn out.
-fn is_short(expr: Expr) -> Bool { room_after(expr, max_copied_size) >= 0 }
-
-// Like `Value.room_after`, but anything that may be slow takes all the room.
-pub fn room_after(expr: Expr, room: Int) -> Int {
-  var left = room - 4
-  match expr {
-    :known(value) => return value.room_after(room)
-    :name(name) => left -= name.size
-    :failure(failure) => left -= failure.message().size
-    :labeled(_) => {}
-    :list(items) => for item in items {
-      if left < 0 { break }
-      left = room_after(item, left)
-    }
-    :record(fields) => for name, field in fields {
-      if left < 0 { break }
-      left = room_after(field, left - name.size)
-    }
-    :lookup(whole, key) => if left >= 0 { left = room_after(key, room_after(whole, left)) }
-    :negation(operand) => left = room_after(operand, left)
-    :junction(_, _, _) | :operation(_, _, _) | :filtered(_, _, _) | :sum(_) => return -1
-  }
-
-  left
 }
 
 // The claims above are written in terms of these definitions.

@@ -5,12 +5,12 @@
 //     {% for shared in [[{"gold": …}]] %}… {{ shared[0][tier].fig }} …{% endfor %}
 
 import ./bindings { item_of, loop_of_one }
-import ./labels { room_after }
+import ./sizes { is_small }
 import ../names { add_names, add_variables, unused_name }
 import ../print_expr { add_expr }
 import ../progress { is_plain }
 import ../tree { Expr, Node, is_block_within, list_of, map_exprs }
-import ../value { Origin, max_nesting, max_repeated_size }
+import ../value { Origin, max_nesting }
 
 // Two expressions with the same identity are the same. A table that's put together anew in each
 // pass has no origin, so it goes by how it's written.
@@ -131,7 +131,7 @@ fn rewritten(expr: Expr, variable: Str, repeats: Map<Identity, Expr>) -> Expr {
 // Returns none unless this is a large value or table that can be recognized.
 fn identity_of(expr: Expr) -> Identity? {
   match expr.bare() {
-    :known(value) if not value.is_large() => none
+    :known(_) if is_small(expr) => none
     :known(:text(text)) => :text(text)
     :known(:list(_, some(origin)) | :record(_, some(origin))) if origin is not :labeled(_) =>
       :origin(origin)
@@ -152,8 +152,6 @@ fn is_flat_table(expr: Expr) -> Bool {
 
   are_entries_small and not is_small(expr) and expr.is_within(max_nesting)
 }
-
-fn is_small(expr: Expr) -> Bool { room_after(expr, max_repeated_size) >= 0 }
 
 fn spelling_of(expr: Expr) -> Text {
   var text = ""
