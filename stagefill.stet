@@ -15,8 +15,9 @@ import ./core/output { output }
 import ./core/parse { parse }
 import ./core/print { print }
 import ./core/progress { is_plain }
+import ./core/read_back { flattened, is_same_block }
 import ./core/stage { Fault }
-import ./core/tree { Failure, Node, flattened, is_same_block }
+import ./core/tree { Failure, Node }
 import ./core/value { max_nesting, read_values }
 
 // What's left after a stage.
