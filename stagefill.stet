@@ -7,6 +7,7 @@
 pub module
 
 import scan
+import ./core/depth { max_nesting }
 import ./core/escape { reading }
 import ./core/meaning { World, given }
 import ./core/mistakes { block_holds, found_faults }
@@ -18,7 +19,7 @@ import ./core/progress { is_plain }
 import ./core/read_back { flattened, is_same_block }
 import ./core/stage { Fault }
 import ./core/tree { Failure, Node }
-import ./core/value { max_nesting, read_values }
+import ./core/value { read_values }
 
 // What's left after a stage.
 pub data Remainder {

@@ -1,5 +1,6 @@
 // Works out as much of `operand | default(fallback)` as the known values allow.
 
+import ./failures { first_failure }
 import ./gaps { gap_failure, is_gap, is_index, waiting_default }
 import ./meaning { World, filtered, meaning }
 import ./mistakes { holds }
@@ -79,7 +80,7 @@ fn has_known_keys(gap: Expr) -> Bool fails Failure {
 
   :lookup(whole, key) = gap.bare() else return true
   are_others_known = has_known_keys(whole)
-  if key.first_failure() is some(failure) { fail failure }
+  if first_failure(key) is some(failure) { fail failure }
   :known(value) = key.value else return false
   if value is :text(_) or (value is :number(number) and is_index(number)) {
     return are_others_known

@@ -4,6 +4,7 @@
 
 import ./stage { Fault }
 import ./tree { Branch, Expr, Failure, Node }
+import ./walks { parts_of }
 
 // Returns each once, ordered by its offset and then by where it first comes in the tree.
 pub fn found_faults(remaining: [Node]) -> List<Fault> {
@@ -89,7 +90,7 @@ fn add_expr(edit faults: Set<Fault>, expr: Expr, offset: Size) {
   }
 
   spec before = faults
-  parts = expr.parts()
+  parts = parts_of(expr)
   for at, part in parts {
     invariant every failure: Failure {
       is_collected(faults, before, failure, any i in 0..at { holds(parts[i], failure) })

@@ -2,6 +2,7 @@
 
 import ./tree { Branch, Expr, Loop, Node, Sum, Variables }
 import ./value { Value }
+import ./walks { parts_of }
 
 // Returns the names in the order of their first use.
 pub fn free_names(block: [Node]) -> Set<Text> {
@@ -72,7 +73,7 @@ pub fn add_names(edit names: Set<Text>, expr: Expr) {
       names.add_all(outer_term_names(sum))
       add_names(edit names, sum.source)
     }
-    else => for part in expr.parts() { add_names(edit names, part) }
+    else => for part in parts_of(expr) { add_names(edit names, part) }
   }
 }
 

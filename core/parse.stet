@@ -2,6 +2,7 @@
 
 import json
 import scan { Scanner }
+import ./depth { max_nesting }
 import ./escape { first_opener, opens_tag, reading, reads_opener }
 import ./meaning { World }
 import ./output { adds_node, followed, output }
@@ -9,7 +10,6 @@ import ./parse_expr { next_offset, parse_expr, parse_variables, parse_word }
 import ./strings { Quoted, is_at, is_at_lone_string, is_bare }
 import ./tags { close_tag, eat_opening, eat_text, skip_comment }
 import ./tree { Branch, Choice, Located, Loop, Node, add_text }
-import ./value { max_nesting }
 
 // What ended a block: a tag, which has been read as far as its keyword, or else the template's end.
 data Ending { keyword: Text?, offset: Size }

@@ -1,12 +1,13 @@
 // Reads the expression inside a tag.
 
 import scan { Scanner }
+import ./depth { is_within, max_nesting }
 import ./filters { Filter }
 import ./operators { Level, Operator }
 import ./strings { Quoted, eat_string, is_at_blank_end, is_at_lone_string, reads_lone_string }
 import ./tags { is_at_trimming_end }
 import ./tree { Expr, Sum, Variables, list_of, record_of }
-import ./value { Origin, Value, max_nesting }
+import ./value { Origin, Value }
 import ./words { is_name, is_word, word_bytes }
 
 const digits = ascii_set("0123456789")
@@ -17,7 +18,7 @@ pub fn parse_expr(edit input: Scanner) -> Expr fails scan.ParseError | TooDeep {
   expr = parse_nested(edit input)
 
   // A chain such as a.b.c makes a deep tree without any recursion here.
-  if not expr.is_within(max_nesting) { fail TooDeep {} }
+  if not is_within(expr, max_nesting) { fail TooDeep {} }
   expr
 }
 

@@ -1,14 +1,14 @@
 // Writes a tree as a template.
 
-import ./once/bindings { Binding, has_labels }
+import ./depth { is_block_within, is_within, max_nesting }
 import ./escape { escape, reading }
 import ./meaning { World }
+import ./once/bindings { Binding, has_labels }
+import ./once/share { share_repeats }
 import ./output { output }
 import ./print_expr { add_expr, for_clause }
 import ./progress { is_plain }
-import ./once/share { share_repeats }
-import ./tree { Choice, Expr, Loop, Node, is_block_within }
-import ./value { max_nesting }
+import ./tree { Choice, Expr, Loop, Node }
 
 // Fails if the parser would refuse the result, as it may once values are inside its expressions.
 pub fn print(block: [Node]) -> Text fails TooDeep {
@@ -93,7 +93,7 @@ fn add_loop(edit out: Text, for_each: Loop) {
 }
 
 fn add_tag(edit out: Text, opening: Str, expr: Expr, closing: Str) {
-  if not expr.is_within(max_nesting) { fail TooDeep {} }
+  if not is_within(expr, max_nesting) { fail TooDeep {} }
   out.add("{opening} ")
   add_expr(edit out, expr)
   out.add(" {closing}")

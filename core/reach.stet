@@ -3,6 +3,7 @@
 
 import ./names { add_names, is_variable, mentions }
 import ./tree { Branch, Expr, Loop, Node, Sum, Variables }
+import ./walks { parts_of }
 
 // Whether either variable is among the names that reach a `default`.
 pub fn is_reaching(variables: Variables, names: Set<Text>) -> Bool {
@@ -31,7 +32,7 @@ fn add_reaching(edit names: Set<Text>, expr: Expr) {
     }
     :sum(sum) => add_passed_on(edit names, sum.variables, sum.source, reaching_names(sum.term))
     :labeled(labeled) => names.add_all(labeled.reaching_names)
-    else => add_all_reaching(edit names, expr.parts())
+    else => add_all_reaching(edit names, parts_of(expr))
   }
 }
 

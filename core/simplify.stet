@@ -5,6 +5,7 @@
 // lookup until it's used, as gaps.stet explains.
 
 import ./defaults { simplify_default }
+import ./failures { first_failure, first_failure_in }
 import ./filters { Filter }
 import ./gaps { close_gaps, gap_failure, is_index, missing_field, missing_item, no_item }
 import ./logic { connect, negate }
@@ -15,7 +16,7 @@ import ./operators { Operator }
 import ./progress { is_finished }
 import ./scope { Scope }
 import ./sums { simplify_sum }
-import ./tree { Expr, first_failure_in, known_values, list_of, record_of }
+import ./tree { Expr, known_values, list_of, record_of }
 import ./value { Value }
 
 pub fn simplify(expr: Expr, scope: Scope) -> Expr {
@@ -137,7 +138,7 @@ fn apply_filter(filter: Filter, operand: Expr, take arguments: List<Expr>) -> Ex
       :known(filter.apply(value, values) catch misuse { return mistake(misuse.message) })
     :list(items) if filter == :size and arguments.is_empty() => :known(Value.of_int(items.size))
     :record(fields) if filter == :size and arguments.is_empty() => :known(Value.of_int(fields.size))
-    _ if (operand.first_failure() else first_failure_in(arguments)) is some(failure) =>
+    _ if (first_failure(operand) else first_failure_in(arguments)) is some(failure) =>
       :failure(failure)
     else => waiting_filter(filter, operand, arguments)
   }
@@ -177,7 +178,7 @@ fn operate(operator: Operator, left: Expr, right: Expr) -> Expr {
 
   claim hides_nothing(result, [left, right])
 
-  if (left.first_failure() else right.first_failure()) is some(failure) { return :failure(failure) }
+  if (first_failure(left) else first_failure(right)) is some(failure) { return :failure(failure) }
   (:known(a), :known(b)) = (left, right)
     else return :operation(operator, Frozen.of(close_gaps(left)), Frozen.of(close_gaps(right)))
 
@@ -204,9 +205,7 @@ fn look_up(whole: Expr, key: Expr) -> Expr {
   if whole is :failure(_) { return whole }
 
   // If a gap is used, its own mistake is reported, so it stays whatever its key is.
-  if key.first_failure() is some(failure) and gap_failure(whole) is none {
-    return :failure(failure)
-  }
+  if first_failure(key) is some(failure) and gap_failure(whole) is none { return :failure(failure) }
 
   match (whole.bare(), key) {
     (:known(:list(items, _)), :known(wanted)) =>

@@ -6,12 +6,13 @@
 
 part proofs/stage
 
+import ./failures { first_failure }
 import ./gaps { close_gaps, close_loop_gaps, close_outer_gap }
 import ./logic { as_condition }
-import ./meaning { World, datum_of, given, meaning }
-import ./mistakes { block_holds, branch_holds, hides_nothing, holds, node_holds }
-import ./once/labels { has_item_to_label, with_labeled_items }
+import ./meaning { World, given, meaning }
+import ./mistakes { block_holds, branch_holds, holds, node_holds }
 import ./names { block_uses, body_uses, branch_uses, has_all, node_uses, outer_names }
+import ./once/labels { has_item_to_label, with_labeled_items }
 import ./output {
   Attempt, Pass, attempt, chooses_in_order, chosen, during, followed, loop_output, node_output,
   one_more_node, output, passes_of, same_output, shown, spoils_loop,
@@ -20,7 +21,7 @@ import ./passes { entries_of, passes_in }
 import ./progress { is_finished, is_plain }
 import ./scope { Scope, renaming_is_harmless, unrolling_is_harmless }
 import ./simplify { simplify }
-import ./tree { Branch, Choice, Expr, Failure, Located, Loop, LabeledPass, Node, add_text }
+import ./tree { Branch, Choice, Expr, Failure, LabeledPass, Located, Loop, Node, add_text }
 import ./value { Value }
 
 // The template can't be filled, whatever the unknown names turn out to be.
@@ -156,7 +157,7 @@ fn fill_blank(edit out: List<Node>, blank: Located, scope: Scope) {
   }
 
   expr = simplify(blank.expr, scope)
-  if expr.first_failure() is some(failure) { fail Fault { offset: blank.offset, failure } }
+  if first_failure(expr) is some(failure) { fail Fault { offset: blank.offset, failure } }
   :known(value) = expr
     else return add_node(edit out, :blank(Located { expr: close_gaps(expr), offset: blank.offset }))
 

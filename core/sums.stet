@@ -5,11 +5,12 @@ part proofs/sums
 
 import ./amount { Amount }
 import ./exact { added, total_of }
+import ./failures { first_failure }
 import ./gaps { close_gaps, close_outer_gap, close_sum_gaps }
 import ./meaning { World, amount_in, datum_of, meaning, sum_meaning, terms_of, written }
 import ./mistakes { hides_nothing, holds }
-import ./once/labels { has_item_to_label, with_labeled_items }
 import ./names { mentions, outer_term_names, term_uses }
+import ./once/labels { has_item_to_label, with_labeled_items }
 import ./operators { Misuse, fitting, operand }
 import ./output { Pass, during, passes_of, same_meaning }
 import ./passes { entries_of, passes_in }
@@ -121,7 +122,7 @@ fn as_term(take term: Expr) -> Expr {
 
   claim hides_nothing(result, [term])
 
-  if term.first_failure() is some(failure) { return :failure(failure) }
+  if first_failure(term) is some(failure) { return :failure(failure) }
   if term is :known(value) {
     _ = operand("sum", value) catch misuse { return mistake(misuse) }
   }

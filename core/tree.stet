@@ -1,11 +1,10 @@
 // A template as a tree. A stage turns one such tree into another.
 
 import ./filters { Filter }
-import ./gaps { gap_failure, is_gap }
-import ./meaning { World, field_meanings, has_mistake, meaning }
+import ./meaning { World, field_meanings, meaning }
 import ./mistakes { block_holds, hides_nothing, holds }
-import ./once/labels { Labeled }
 import ./names { block_uses, mentions }
+import ./once/labels { Labeled }
 import ./operators { Operator }
 import ./output { adds_node, followed, output }
 import ./progress { is_finished, is_plain }
@@ -197,76 +196,6 @@ fn known_exprs(fields: Map<Text, Value>) -> Map<Text, Expr> {
   exprs
 }
 
-// Returns the expressions that are directly inside this one, from left to right.
-pub fn Expr.parts(self) -> List<Expr> {
-  match self {
-    :known(_) | :name(_) | :failure(_) => []
-    :list(items) => items.value
-    :record(fields) => fields.values()
-    :negation(operand) => [operand.value]
-    :filtered(_, operand, arguments) => List.filled_by(1 + arguments.size, at => if at == 0 {
-      operand.value
-    } else {
-      arguments[at - 1]
-    })
-    :sum(sum) => [sum.term, sum.source]
-    :labeled(labeled) => [labeled.expr]
-    :lookup(left, right) | :junction(_, left, right) | :operation(_, left, right) => [
-      left.value,
-      right.value,
-    ]
-  }
-}
-
-// Returns this expression with each of its parts changed. A labeled one loses its label.
-pub fn Expr.map_parts<E>(self, change: fn(Expr) -> Expr fails E) -> Expr fails E {
-  match self {
-    :known(_) | :name(_) | :failure(_) => self
-    :list(items) => :list(Frozen.of(items.map(item => change(item))))
-    :record(fields) =>
-      :record(Frozen.of(Map.of_pairs(fields.map((name, field) => (name, change(field))))))
-    :lookup(whole, key) => :lookup(Frozen.of(change(whole)), Frozen.of(change(key)))
-    :negation(operand) => :negation(Frozen.of(change(operand)))
-    :junction(connective, left, right) =>
-      :junction(connective, Frozen.of(change(left)), Frozen.of(change(right)))
-    :operation(operator, left, right) =>
-      :operation(operator, Frozen.of(change(left)), Frozen.of(change(right)))
-    :filtered(filter, operand, arguments) =>
-      :filtered(filter, Frozen.of(change(operand)), Frozen.of(arguments.map(each => change(each))))
-    :sum(sum) => :sum(Frozen.of(Sum {
-      term: change(sum.term),
-      variables: sum.variables,
-      source: change(sum.source),
-    }))
-    :labeled(labeled) => change(labeled.expr)
-  }
-}
-
-// Changes the whole expression in each tag.
-pub fn map_exprs(edit block: List<Node>, change: fn(Expr) -> Expr) {
-  for edit node in block {
-    match edit node {
-      :text(_) => {}
-      :blank(blank) => blank.expr = change(blank.expr)
-      :choice(choice) => {
-        for edit branch in choice.branches {
-          branch.condition.expr = change(branch.condition.expr)
-
-          // allow(may-not-terminate): each call is on an inner block.
-          map_exprs(edit branch.body, change)
-        }
-
-        map_exprs(edit choice.otherwise, change)
-      }
-      :for_each(for_each) => {
-        for_each.source.expr = change(for_each.source.expr)
-        map_exprs(edit for_each.body, change)
-      }
-      :labeled_pass(pass) => map_exprs(edit pass.body, change)
-    }
-  }
-}
-
 // Returns whether this simplified expression counts as true, or none if it's unknown or a failure.
 pub fn Expr.truth(self) -> Bool? {
   match @bare() {
@@ -275,62 +204,4 @@ pub fn Expr.truth(self) -> Bool? {
     :record(fields) => not fields.value.is_empty()
     else => none
   }
-}
-
-// Returns a failure that's certain if all of this simplified expression is used.
-pub fn Expr.first_failure(self) -> Failure? {
-  claim if result is not none {
-    @bare() is :failure(_) | :list(_) | :record(_) or is_gap(self)
-  }
-
-  claim if self is :failure(_) { result is not none }
-  claim if result is not none {
-    every later: World { has_mistake(meaning(self, later)) }
-  }
-
-  claim if is_finished(self) and self is not :known(_) { result is not none }
-  claim if result is some(failure) { failure is :found(_) or holds(self, failure) }
-
-  if self is :failure(failure) { return failure }
-  if self is :labeled(labeled) { return labeled.first_failure }
-  if self is :lookup(_, _) { return gap_failure(self) }
-  if self is not :list(_) | :record(_) { return none }
-  first_failure_in(@parts())
-}
-
-pub fn first_failure_in(parts: [Expr]) -> Failure? {
-  claim if result is some(failure) {
-    any part in parts {
-      (failure is :found(_) or holds(part, failure))
-        and every later: World { has_mistake(meaning(part, later)) }
-    }
-  }
-
-  claim if any part in parts { is_finished(part) and part is not :known(_) } { result is not none }
-
-  for part in parts {
-    // allow(may-not-terminate): each call is on a part of the expression.
-    if part.first_failure() is some(failure) { return failure }
-  }
-
-  none
-}
-
-// Whether the expression has at most this many levels, counting those of the values in it.
-pub fn Expr.is_within(self, levels: Int) -> Bool {
-  if self is :known(value) { return value.is_within(levels) }
-
-  // allow(may-not-terminate): `levels` counts down to 0.
-  levels > 0 and @bare().parts().all(part => part.is_within(levels - 1))
-}
-
-// Whether the blocks in this one nest at most this deep.
-pub fn is_block_within(block: [Node], levels: Int) -> Bool {
-  levels >= 0 and block.all(node => match node {
-    :text(_) | :blank(_) => true
-    :choice(choice) => is_block_within(choice.otherwise, levels - 1)
-      and choice.branches.all(branch => is_block_within(branch.body, levels - 1))
-    :for_each(for_each) => is_block_within(for_each.body, levels - 1)
-    :labeled_pass(pass) => is_block_within(pass.body, levels)
-  })
 }

@@ -1,13 +1,10 @@
 // The values that a caller gives, which are JSON's.
 
 import json
+import ./depth { max_nesting }
 import ./meaning { datum_of, truth }
 import ./once/labels { Label }
 import ./output
-
-// How deep values, expressions and blocks may each nest. The code that walks them is recursive, so
-// without a limit, input could overflow the stack.
-pub const max_nesting = 100
 
 // The large cases are shared, since a value is passed around each time that a template names it.
 pub type Value =
@@ -118,14 +115,5 @@ pub fn Value.kind(self) -> Str {
     :text(_) => "text"
     :list(_, _) => "a list"
     :record(_, _) => "a record"
-  }
-}
-
-// Whether the value has at most this many levels. One with nothing inside it has one.
-pub fn Value.is_within(self, levels: Int) -> Bool {
-  levels > 0 and match self {
-    :list(items, _) => items.all(item => item.is_within(levels - 1))
-    :record(fields, _) => fields.all((_, field) => field.is_within(levels - 1))
-    :null | :bool(_) | :number(_) | :text(_) => true
   }
 }

@@ -5,11 +5,13 @@
 //
 // That's no further out than in the template, so it's only worked out where it would be at once.
 
-import ./labels { Label, label_of }
+import ../depth { max_nesting }
 import ../names { add_variables, free_names, unused_name }
 import ../progress { is_plain }
-import ../tree { Branch, Choice, Expr, Located, Loop, Node, Sum, Variables, add_text, map_exprs }
-import ../value { Value, max_nesting }
+import ../tree { Branch, Choice, Expr, Located, Loop, Node, Sum, Variables, add_text }
+import ../value { Value }
+import ../walks { map_exprs, map_parts, parts_of }
+import ./labels { Label, label_of }
 
 // Which labeled expressions are bound to a variable. The others are written where they're used.
 // That's easier to read, but it nests deeper.
@@ -89,7 +91,7 @@ fn Binding.of_expr(self, expr: Expr) -> Expr fails TooDeep {
   }
 
   // allow(may-not-terminate): each call is on a part of the expression.
-  expr.map_parts(part => @of_expr(part))
+  map_parts(expr, part => @of_expr(part))
 }
 
 // A term is bound as if it were a blank. This turns the loops around that into sums.
@@ -164,7 +166,7 @@ fn replaced_expr(expr: Expr, exprs: Map<Label, Expr>) -> Expr {
   if label_of(expr) is some(label) { return exprs.get(label) else expr }
 
   // allow(may-not-terminate): each call is on a part of the expression.
-  expr.opened().map_parts(part => replaced_expr(part, exprs))
+  map_parts(expr.opened(), part => replaced_expr(part, exprs))
 }
 
 // How a block uses what one pass labeled. This doesn't look inside labeled expressions.
@@ -237,6 +239,6 @@ fn Uses.add_expr(edit self, expr: Expr, repeats: Bool) fails TooDeep {
     @add_expr(sum.term, repeats or sum.source is not :list([_]))
     if @count > before { add_variables(edit @variables, sum.variables) }
   } else {
-    for part in expr.opened().parts() { @add_expr(part, repeats) }
+    for part in parts_of(expr.opened()) { @add_expr(part, repeats) }
   }
 }

@@ -3,9 +3,10 @@
 // once. A known list or record keeps its label in its origin instead. A label changes nothing about
 // what an expression means.
 
+import ../failures { first_failure }
 import ../gaps { close_gaps, close_outer_gap, has_gap, has_outer_gap, is_gap }
 import ../likeness { is_like }
-import ../meaning { World, field_meanings, has_mistake, meaning }
+import ../meaning { World, has_mistake, meaning }
 import ../mistakes { found_failures, hides_nothing, holds }
 import ../names { add_names, mentions }
 import ../passes { passes_in }
@@ -152,7 +153,7 @@ fn labeled(take expr: Expr, label: Label) -> Expr {
     names,
     reaching_names: reaching_names(expr),
     found_failures: found_failures(expr),
-    first_failure: expr.first_failure(),
+    first_failure: first_failure(expr),
     // allow(may-not-terminate): each call has fewer gaps to close.
     closed: if has_gap(expr) { labeled(close_gaps(expr), label.in_form(:closed)) } else { none },
     outer_closed: if has_outer_gap(expr) {

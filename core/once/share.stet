@@ -4,13 +4,15 @@
 //
 //     {% for shared in [[{"gold": …}]] %}… {{ shared[0][tier].fig }} …{% endfor %}
 
-import ./bindings { item_of, loop_of_one }
-import ./sizes { is_small }
+import ../depth { is_block_within, is_within, max_nesting }
 import ../names { add_names, add_variables, unused_name }
 import ../print_expr { add_expr }
 import ../progress { is_plain }
-import ../tree { Expr, Node, is_block_within, list_of, map_exprs }
-import ../value { Origin, max_nesting }
+import ../tree { Expr, Node, list_of }
+import ../value { Origin }
+import ../walks { map_exprs, map_parts, parts_of }
+import ./bindings { item_of, loop_of_one }
+import ./sizes { is_small }
 
 // Two expressions with the same identity are the same. A table that's put together anew in each
 // pass has no origin, so it goes by how it's written.
@@ -98,14 +100,14 @@ fn Survey.add_expr(edit self, expr: Expr) fails TooDeep {
     :name(name) => @names.add(name)
     :known(_) | :list(_) | :record(_) => {
       @add_value(expr)
-      for part in expr.opened().parts() { @add_expr(part) }
+      for part in parts_of(expr.opened()) { @add_expr(part) }
     }
     // An unrolled sum's terms aren't a table, and would take long to spell.
     :sum(sum) if sum.source is :list(terms) => {
       @add_expr(sum.term)
       for term in terms { @add_expr(term) }
     }
-    else => for part in expr.bare().parts() { @add_expr(part) }
+    else => for part in parts_of(expr.bare()) { @add_expr(part) }
   }
 }
 
@@ -125,7 +127,7 @@ fn rewritten(expr: Expr, variable: Str, repeats: Map<Identity, Expr>) -> Expr {
   }
 
   // allow(may-not-terminate): each call is on a part of the expression.
-  expr.opened().map_parts(part => rewritten(part, variable, repeats))
+  map_parts(expr.opened(), part => rewritten(part, variable, repeats))
 }
 
 // Returns none unless this is a large value or table that can be recognized.
@@ -150,7 +152,7 @@ fn is_flat_table(expr: Expr) -> Bool {
     else => false
   }
 
-  are_entries_small and not is_small(expr) and expr.is_within(max_nesting)
+  are_entries_small and not is_small(expr) and is_within(expr, max_nesting)
 }
 
 fn spelling_of(expr: Expr) -> Text {
