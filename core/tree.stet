@@ -2,7 +2,7 @@
 
 import ./filters { Filter }
 import ./meaning { World, field_meanings, meaning }
-import ./mistakes { block_holds, hides_nothing, holds }
+import ./mistakes { block_holds, hides_nothing }
 import ./names { block_uses, mentions }
 import ./once/labels { Labeled }
 import ./operators { Operator }
@@ -154,46 +154,10 @@ pub fn record_of(take fields: Map<Text, Expr>, origin: Origin? = none) -> Expr {
   :known(:record(Frozen.of(values), origin))
 }
 
-// Returns what's inside a labeled expression, and any other as it is.
+// Returns what's inside a labeled expression, and any other as it is. Outside once/, this is all
+// that's needed to see past a label.
 pub fn Expr.bare(self) -> read Expr {
   if self is :labeled(labeled) { labeled.expr } else { self }
-}
-
-// Like `bare`, but this also exposes the parts of a known list or record that a stage put together.
-pub fn Expr.opened(self) -> Expr {
-  claim every later: World { identical(meaning(result, later), meaning(self, later)) }
-  claim every name: Text { mentions(result, name) == mentions(self, name) }
-  claim every failure: Failure { holds(result, failure) == holds(self, failure) }
-
-  match self {
-    :known(:list(items, none | :labeled(_))) =>
-      :list(Frozen.of(items.map(item => Expr.known(item))))
-    :known(:record(fields, none | :labeled(_))) => :record(Frozen.of(known_exprs(fields)))
-    else => @bare()
-  }
-}
-
-fn known_exprs(fields: Map<Text, Value>) -> Map<Text, Expr> {
-  claim result.size == fields.size and every at in 0..fields.size {
-    result.key_at(at) == fields.key_at(at)
-      and identical(result.value_at(at), :known(fields.value_at(at)))
-  }
-
-  var exprs = Map<Text, Expr>()
-  for at in 0..fields.size {
-    invariant exprs.size == at and every i in 0..at { exprs.key_at(i) == fields.key_at(i) }
-    invariant every i in 0..at { identical(exprs.value_at(i), :known(fields.value_at(i))) }
-
-    prove every i in 0..at { fields.key_at(i) != fields.key_at(at) } by {
-      map_row(fields, i)
-      map_row(fields, at)
-    }
-
-    prove not exprs.has(fields.key_at(at))
-    exprs[fields.key_at(at)] = :known(fields.value_at(at))
-  }
-
-  exprs
 }
 
 // Returns whether this simplified expression counts as true, or none if it's unknown or a failure.

@@ -6,12 +6,13 @@
 // That's no further out than in the template, so it's only worked out where it would be at once.
 
 import ../depth { max_nesting }
-import ../names { add_variables, free_names, unused_name }
+import ../names { free_names, unused_name }
 import ../progress { is_plain }
 import ../tree { Branch, Choice, Expr, Located, Loop, Node, Sum, Variables, add_text }
-import ../value { Value }
-import ../walks { map_exprs, map_parts, parts_of }
-import ./labels { Label, label_of }
+import ../walks { map_parts }
+import ./labels { Label, label_of, opened }
+import ./rewrite { OnePass, replace_in_block }
+import ./survey { Step, Survey }
 
 // Which labeled expressions are bound to a variable. The others are written where they're used.
 // That's easier to read, but it nests deeper.
@@ -116,7 +117,7 @@ fn Binding.bind(self, variables: Variables, take pass: List<Node>) -> List<Node>
     bound = group.filter(label => uses.repeated.has(label) or wanted.has(label))
     written = Map.of(group, label => (label, @of_expr(uses.labeled[label])))
     if bound.is_empty() {
-      body = replaced(body, written)
+      body = with_exprs(body, written)
     } else {
       var taken = free_names(body)
       taken.add_all(uses.variables)
@@ -137,36 +138,20 @@ fn one_pass(
   body: [Node],
 ) -> List<Node> {
   var exprs = written
-  definitions = bound.map(label => exprs[label])
   is_whole_item = bound is [only] and only.path.is_empty()
+  items = bound.map(label => exprs[label])
+  pass = if is_whole_item { OnePass(variable, items[0]) } else { OnePass.of_list(variable, items) }
   for at, label in bound {
-    exprs[label] = if is_whole_item { :name(variable) } else { item_of(variable, at) }
+    exprs[label] = if is_whole_item { pass.item() } else { pass.item_at(at) }
   }
 
-  item = if is_whole_item { definitions[0] } else { Expr.list(Frozen.of(definitions)) }
-  [loop_of_one(variable, item, replaced(body, exprs))]
+  pass.loop_around(with_exprs(body, exprs))
 }
 
-pub fn loop_of_one(variable: Str, take item: Expr, take body: List<Node>) -> Node {
-  source = Located { expr: :list(Frozen.of([item])), offset: 0 }
-  :for_each(Loop { variables: Variables { key: none, item: variable }, source, body })
-}
-
-pub fn item_of(variable: Str, at: Int) -> Expr {
-  :lookup(Frozen.of(Expr.name(variable)), Frozen.of(Expr.known(Value.of_int(at))))
-}
-
-fn replaced(block: [Node], exprs: Map<Label, Expr>) -> List<Node> {
-  var changed = copy block
-  map_exprs(edit changed, expr => replaced_expr(expr, exprs))
+fn with_exprs(take block: List<Node>, exprs: Map<Label, Expr>) -> List<Node> {
+  var changed = block
+  replace_in_block(edit changed, expr => exprs.get(try label_of(expr)) else expr)
   changed
-}
-
-fn replaced_expr(expr: Expr, exprs: Map<Label, Expr>) -> Expr {
-  if label_of(expr) is some(label) { return exprs.get(label) else expr }
-
-  // allow(may-not-terminate): each call is on a part of the expression.
-  map_parts(expr.opened(), part => replaced_expr(part, exprs))
 }
 
 // How a block uses what one pass labeled. This doesn't look inside labeled expressions.
@@ -177,12 +162,12 @@ type Uses {
   repeated: Set<Label> = Set(),
   // The variables of the loops and sums that have a use inside them.
   variables: Set<Text> = Set(),
-  count: Int = 0,
 }
 
 fn Uses.in_block(block: [Node], variables: Variables) -> Uses fails TooDeep {
-  var uses = Uses { site: variables.offset }
-  uses.add_block(block, false)
+  var uses = Uses { site: variables.offset }, survey = Survey()
+  survey.add_block(block, max_nesting, (expr, is_in_loop) => uses.look_at(expr, is_in_loop))
+  uses.variables = survey.variables_around_uses
   uses
 }
 
@@ -199,46 +184,10 @@ fn Uses.next_group(self) -> List<Label> {
   group.sorted_by(label => (label.path[..], Int(label.form)))
 }
 
-fn Uses.add_block(edit self, block: [Node], repeats: Bool) fails TooDeep {
-  max_depth max_nesting + 1
-
-  for node in block {
-    match node {
-      :text(_) => {}
-      :blank(blank) => @add_expr(blank.expr, repeats)
-      :choice(choice) => {
-        for branch in choice.branches {
-          @add_expr(branch.condition.expr, repeats)
-          @add_block(branch.body, repeats)
-        }
-
-        @add_block(choice.otherwise, repeats)
-      }
-      :for_each(for_each) => {
-        @add_expr(for_each.source.expr, repeats)
-        before = @count
-        @add_block(for_each.body, repeats or for_each.source.expr is not :list([_]))
-        if @count > before { add_variables(edit @variables, for_each.variables) }
-      }
-      :labeled_pass(_) => panic("inner passes are bound first")
-    }
-  }
-}
-
-fn Uses.add_expr(edit self, expr: Expr, repeats: Bool) fails TooDeep {
-  max_depth max_nesting
-
-  if label_of(expr) is some(label) {
-    if label.site != @site { return }
-    if repeats or @labeled.has(label) { @repeated.add(label) }
-    _ = @labeled.get_or_insert_by(label, () => expr.opened())
-    @count += 1
-  } else if expr is :sum(sum) {
-    @add_expr(sum.source, repeats)
-    before = @count
-    @add_expr(sum.term, repeats or sum.source is not :list([_]))
-    if @count > before { add_variables(edit @variables, sum.variables) }
-  } else {
-    for part in parts_of(expr.opened()) { @add_expr(part, repeats) }
-  }
+fn Uses.look_at(edit self, expr: Expr, is_in_loop: Bool) -> Step {
+  label = label_of(expr) else return :enter
+  if label.site != @site { return :skip }
+  if is_in_loop or @labeled.has(label) { @repeated.add(label) }
+  _ = @labeled.get_or_insert_by(label, () => opened(expr))
+  :found
 }

@@ -1,7 +1,10 @@
 // A variable can be used any number of times, so what it stands for mustn't be copied to each use
 // unless it's short and quick. Anything else is given a label, from which bindings.stet writes it
-// once. A known list or record keeps its label in its origin instead. A label changes nothing about
-// what an expression means.
+// once. A label changes nothing about what an expression means.
+//
+// A waiting expression is wrapped in an `Expr.labeled`. A known list or record has to stay a value,
+// for the stage to work with, so its label goes in its `Origin`. `label_of` and `opened` hide that
+// difference from the rest of this folder.
 
 import ../failures { first_failure }
 import ../gaps { close_gaps, close_outer_gap, has_gap, has_outer_gap, is_gap }
@@ -72,12 +75,52 @@ pub type Labeled {
     not is_gap(@expr)
   }
 
-pub fn label_of(expr: Expr) -> Label? {
+// Reads the label, wherever it's kept.
+internal fn label_of(expr: Expr) -> Label? {
   match expr {
     :labeled(labeled) => labeled.label
     :known(:list(_, :labeled(label)) | :record(_, :labeled(label))) => label.value
     else => none
   }
+}
+
+// Takes the label off, wherever it's kept. A known list or record that a stage put together comes
+// back with its parts as expressions, since each may have a label or an origin of its own. That's
+// no longer a simplified expression, so a stage has to use `bare` instead.
+internal fn opened(expr: Expr) -> Expr {
+  claim every later: World { identical(meaning(result, later), meaning(expr, later)) }
+  claim every name: Text { mentions(result, name) == mentions(expr, name) }
+  claim every failure: Failure { holds(result, failure) == holds(expr, failure) }
+
+  match expr {
+    :known(:list(items, none | :labeled(_))) =>
+      :list(Frozen.of(items.map(item => Expr.known(item))))
+    :known(:record(fields, none | :labeled(_))) => :record(Frozen.of(known_exprs(fields)))
+    else => expr.bare()
+  }
+}
+
+fn known_exprs(fields: Map<Text, Value>) -> Map<Text, Expr> {
+  claim result.size == fields.size and every at in 0..fields.size {
+    result.key_at(at) == fields.key_at(at)
+      and identical(result.value_at(at), :known(fields.value_at(at)))
+  }
+
+  var exprs = Map<Text, Expr>()
+  for at in 0..fields.size {
+    invariant exprs.size == at and every i in 0..at { exprs.key_at(i) == fields.key_at(i) }
+    invariant every i in 0..at { identical(exprs.value_at(i), :known(fields.value_at(i))) }
+
+    prove every i in 0..at { fields.key_at(i) != fields.key_at(at) } by {
+      map_row(fields, i)
+      map_row(fields, at)
+    }
+
+    prove not exprs.has(fields.key_at(at))
+    exprs[fields.key_at(at)] = :known(fields.value_at(at))
+  }
+
+  exprs
 }
 
 pub fn has_item_to_label(entries: [(Value, Expr)]) -> Bool {
@@ -100,7 +143,7 @@ fn with_labels(expr: Expr, label: Label) -> Expr {
   claim stands_in(result, expr)
 
   if not needs_label(expr) { return expr }
-  match expr.opened() {
+  match opened(expr) {
     // The `not` stays outside, where another one can cancel it.
     // allow(may-not-terminate): each call is on a part of the expression.
     :negation(operand) => :negation(Frozen.of(with_labels(operand, label)))

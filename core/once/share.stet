@@ -5,14 +5,15 @@
 //     {% for shared in [[{"gold": …}]] %}… {{ shared[0][tier].fig }} …{% endfor %}
 
 import ../depth { is_block_within, is_within, max_nesting }
-import ../names { add_names, add_variables, unused_name }
+import ../names { add_names, unused_name }
 import ../print_expr { add_expr }
 import ../progress { is_plain }
-import ../tree { Expr, Node, list_of }
+import ../tree { Expr, Node }
 import ../value { Origin }
-import ../walks { map_exprs, map_parts, parts_of }
-import ./bindings { item_of, loop_of_one }
+import ./labels { opened }
+import ./rewrite { OnePass, replace_in_block }
 import ./sizes { is_small }
+import ./survey { Step, Survey }
 
 // Two expressions with the same identity are the same. A table that's put together anew in each
 // pass has no origin, so it goes by how it's written.
@@ -24,31 +25,30 @@ pub fn share_repeats(block: [Node], levels: Int = max_nesting) -> List<Node>? fa
   claim if succeeds and is_plain(block) { result is none }
 
   if block is [] | [:text(_)] { return none }
-  var survey = Survey {}
-  survey.add_block(block)
-  repeats = survey.movable_repeats()
+  var survey = Survey(), tally = Tally {}
+
+  // One level is for the loop that will go around it all.
+  survey.add_block(block, max_nesting - 1, (expr, _) => tally.look_at(expr))
+  repeats = tally.movable_repeats(survey.variables)
   if repeats.is_empty() { return none }
 
-  var taken = copy survey.names
-  taken.add_all(survey.variables)
-  variable = unused_name("shared", taken)
+  pass =
+    OnePass.of_list(unused_name("shared", tally.names.union(survey.variables)), repeats.values())
   var body = copy block
-  map_exprs(edit body, expr => rewritten(expr, variable, repeats))
+  replace_in_block(edit body, expr => pass.item_at(try repeats.position(try identity_of(expr))))
 
   // Once its large parts are shared, a table can be recognized too.
-  if survey.has_nested_tables and is_block_within(body, levels - 2) {
+  if tally.has_nested_tables and is_block_within(body, levels - 2) {
     // allow(may-not-terminate): `levels` counts down to 0.
     if share_repeats(body, levels - 1) is some(shared) { body = shared }
   }
 
-  [loop_of_one(variable, list_of(repeats.values()), body)]
+  pass.loop_around(body)
 }
 
 // What's been found in a tree so far.
-type Survey {
+type Tally {
   names: Set<Text> = Set(),
-  // Those of loops and sums.
-  variables: Set<Text> = Set(),
   seen: Set<Identity> = Set(),
   repeats: Map<Identity, Expr> = Map(),
   has_nested_tables: Bool = false,
@@ -57,77 +57,34 @@ type Survey {
   claim every identity, expr in @repeats { identity_of(expr) == identity }
 
 // A table that may use a variable has to stay inside that variable's loop or sum.
-fn Survey.movable_repeats(self) -> Map<Identity, Expr> {
+fn Tally.movable_repeats(self, variables: Set<Text>) -> Map<Identity, Expr> {
   claim every identity, expr in result { identity_of(expr) == identity }
 
   @repeats.filter((_, expr) => {
     var names = Set<Text>()
     add_names(edit names, expr)
-    not names.any(name => @variables.has(name))
+    not names.any(name => variables.has(name))
   })
 }
 
-fn Survey.add_block(edit self, block: [Node]) fails TooDeep {
-  max_depth max_nesting  // The first call stands for the loop that will go around it all.
-
-  for node in block {
-    match node {
-      :text(_) => {}
-      :blank(blank) => @add_expr(blank.expr)
-      :choice(choice) => {
-        for branch in choice.branches {
-          @add_expr(branch.condition.expr)
-          @add_block(branch.body)
-        }
-
-        @add_block(choice.otherwise)
-      }
-      :for_each(for_each) => {
-        add_variables(edit @variables, for_each.variables)
-        @add_expr(for_each.source.expr)
-        @add_block(for_each.body)
-      }
-      :labeled_pass(pass) => @add_block(pass.body)
-    }
-  }
-}
-
-fn Survey.add_expr(edit self, expr: Expr) fails TooDeep {
-  max_depth max_nesting
-
-  if expr.bare() is :sum(sum) { add_variables(edit @variables, sum.variables) }
+fn Tally.look_at(edit self, expr: Expr) -> Step {
   match expr.bare() {
     :name(name) => @names.add(name)
-    :known(_) | :list(_) | :record(_) => {
-      @add_value(expr)
-      for part in parts_of(expr.opened()) { @add_expr(part) }
-    }
-    // An unrolled sum's terms aren't a table, and would take long to spell.
-    :sum(sum) if sum.source is :list(terms) => {
-      @add_expr(sum.term)
-      for term in terms { @add_expr(term) }
-    }
-    else => for part in parts_of(expr.bare()) { @add_expr(part) }
+    :known(_) | :list(_) | :record(_) => @add_value(expr)
+    else => {}
   }
+
+  // An unrolled sum's terms aren't a table, and would take long to spell.
+  :enter_terms
 }
 
-fn Survey.add_value(edit self, expr: Expr) {
+fn Tally.add_value(edit self, expr: Expr) {
   if identity_of(expr) is some(identity) {
     if @seen.has(identity) and not @repeats.has(identity) { @repeats[identity] = expr }
     @seen.add(identity)
   } else if not is_small(expr.bare()) {
     @has_nested_tables = true
   }
-}
-
-// `variable` holds the repeats, in order.
-fn rewritten(expr: Expr, variable: Str, repeats: Map<Identity, Expr>) -> Expr {
-  if identity_of(expr) is some(identity) and repeats.position(identity) is some(place) {
-    return item_of(variable, place)
-  }
-
-  // allow(may-not-terminate): each call is on a part of the expression.
-  map_parts(expr.opened(), part => rewritten(part, variable, repeats))
 }
 
 // Returns none unless this is a large value or table that can be recognized.
@@ -137,8 +94,7 @@ fn identity_of(expr: Expr) -> Identity? {
     :known(:text(text)) => :text(text)
     :known(:list(_, some(origin)) | :record(_, some(origin))) if origin is not :labeled(_) =>
       :origin(origin)
-    :known(_) | :list(_) | :record(_) if is_flat_table(expr.opened()) =>
-      :spelling(spelling_of(expr))
+    :known(_) | :list(_) | :record(_) if is_flat_table(opened(expr)) => :spelling(spelling_of(expr))
     else => none
   }
 }
