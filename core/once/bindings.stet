@@ -6,12 +6,12 @@
 // That's no further out than in the template, so it's only worked out where it would be at once.
 
 import ../depth { max_nesting }
-import ../names { free_names, unused_name }
+import ../names { add_names, free_names, unused_name }
 import ../progress { is_plain }
 import ../tree { Branch, Choice, Expr, Located, Loop, Node, Sum, Variables, add_text }
 import ../walks { map_parts }
 import ./labels { Label, label_of, opened }
-import ./rewrite { OnePass, replace_in_block }
+import ./rewrite { OnePass, replace_in_block, replaced }
 import ./survey { Step, Survey }
 
 // Which labeled expressions are bound to a variable. The others are written where they're used.
@@ -66,8 +66,11 @@ pub fn Binding.of_block(self, block: [Node]) -> List<Node> fails TooDeep {
         source: @of_located(for_each.source),
         body: @of_block(for_each.body),
       }))
-      :labeled_pass(pass) => for bound in take @bind(pass.owner, @of_block(pass.body)) {
-        if bound is :text(text) { add_text(edit out, text) } else { out.push(bound) }
+      :labeled_pass(pass) => {
+        bound = @bind(pass.owner, Block { nodes: @of_block(pass.body) })
+        for inner in take in_loops(bound) {
+          if inner is :text(text) { add_text(edit out, text) } else { out.push(inner) }
+        }
       }
     }
   }
@@ -82,12 +85,13 @@ fn Binding.of_located(self, located: Located) -> Located fails TooDeep {
 // What an outer pass has labeled is left for that pass to bind.
 fn Binding.of_expr(self, expr: Expr) -> Expr fails TooDeep {
   if expr is :labeled(_) { return expr }
-  if expr is :sum(sum) and sum.label_owner is some(variables) and sum.source is :list(terms) {
+  if expr is :sum(sum) and sum.label_owner is some(owner) and sum.source is :list(terms) {
     // allow(may-not-terminate): each call is on a part of the expression, or on what it labels.
-    passes =
-      terms.map(term => @bind(variables, [:blank(Located { expr: @of_expr(term), offset: 0 })]))
-    if passes is [[:for_each(_)]] { return as_term(passes[0]) }
-    source = Expr.list(Frozen.of(passes.map(pass => as_term(pass))))
+    bound = terms.map(term => @bind(owner, @of_expr(term)))
+
+    // A sum of one pass can take the place of a sum of one term.
+    if bound is [only] and not only.passes.is_empty() { return in_sums(only) }
+    source = Expr.list(Frozen.of(bound.map(term => in_sums(term))))
     return :sum(Frozen.of(Sum { term: sum.term, variables: sum.variables, source }))
   }
 
@@ -95,63 +99,122 @@ fn Binding.of_expr(self, expr: Expr) -> Expr fails TooDeep {
   map_parts(expr, part => @of_expr(part))
 }
 
-// A term is bound as if it were a blank. This turns the loops around that into sums.
-fn as_term(block: [Node]) -> Expr {
-  match block {
-    [:blank(blank)] => blank.expr
-    [:for_each(for_each)] => :sum(Frozen.of(Sum {
-      term: as_term(for_each.body),
-      variables: for_each.variables,
-      source: for_each.source.expr,
-    }))
-    else => panic("binding only puts loops around a blank")
-  }
-}
-
 // Binds what one pass labeled. A list or a record goes before its parts, since it uses them too.
-fn Binding.bind(self, variables: Variables, take pass: List<Node>) -> List<Node> fails TooDeep {
-  var body = pass, uses = Uses.in_block(body, variables)
+fn Binding.bind<B: Body>(self, owner: Variables, take body: B) -> Bound<B> fails TooDeep {
+  var bound = Bound { body }, uses = bound.uses_of(owner)
   wanted = if self == :used { Set.of(uses.labeled.keys()) } else { Set<Label>() }
   while not uses.labeled.is_empty() {
     group = uses.next_group()
-    bound = group.filter(label => uses.repeated.has(label) or wanted.has(label))
-    written = Map.of(group, label => (label, @of_expr(uses.labeled[label])))
-    if bound.is_empty() {
-      body = with_exprs(body, written)
+    held = group.filter(label => uses.repeated.has(label) or wanted.has(label))
+    exprs = Map.of(group, label => (label, @of_expr(uses.labeled[label])))
+    if held.is_empty() {
+      bound.replace(exprs)
     } else {
-      var taken = free_names(body)
-      taken.add_all(uses.variables)
-      body = one_pass(unused_name(variables.item, taken), bound, written, body)
+      bound.add_pass(unused_name(owner.item, bound.free_names().union(uses.variables)), held, exprs)
     }
 
-    uses = Uses.in_block(body, variables)
+    uses = bound.uses_of(owner)
   }
 
-  body
+  bound
 }
 
-// Returns a loop around the body, whose variable holds the expressions with the `bound` labels.
-fn one_pass(
-  variable: Str,
-  bound: [Label],
-  take written: Map<Label, Expr>,
-  body: [Node],
-) -> List<Node> {
+// A loop's body or a sum's term, and what's to go around it, from the inside out.
+type Bound<B: Body> { body: B, passes: List<OnePass> = [] }
+
+fn in_loops(take bound: Bound<Block>) -> List<Node> {
+  var block = take bound.body.nodes
+  for pass in bound.passes { block = pass.loop_around(block) }
+  block
+}
+
+fn in_sums(bound: Bound<Expr>) -> Expr {
+  var term = bound.body
+  for pass in bound.passes { term = pass.sum_around(term) }
+  term
+}
+
+// The new variable holds the expressions with the `held` labels. The others are written in place.
+fn Bound.add_pass(edit self, variable: Str, held: [Label], take written: Map<Label, Expr>) {
   var exprs = written
-  is_whole_item = bound is [only] and only.path.is_empty()
-  items = bound.map(label => exprs[label])
+  is_whole_item = held is [only] and only.path.is_empty()
+  items = held.map(label => exprs[label])
   pass = if is_whole_item { OnePass(variable, items[0]) } else { OnePass.of_list(variable, items) }
-  for at, label in bound {
+  for at, label in held {
     exprs[label] = if is_whole_item { pass.item() } else { pass.item_at(at) }
   }
 
-  pass.loop_around(with_exprs(body, exprs))
+  @replace(exprs)
+  @passes.push(pass)
 }
 
-fn with_exprs(take block: List<Node>, exprs: Map<Label, Expr>) -> List<Node> {
-  var changed = block
-  replace_in_block(edit changed, expr => exprs.get(try label_of(expr)) else expr)
-  changed
+fn Bound.replace(edit self, exprs: Map<Label, Expr>) {
+  @body.replace_labeled(exprs)
+  for edit pass in @passes { pass.source.replace_labeled(exprs) }
+}
+
+fn Bound.free_names(self) -> Set<Text> {
+  var names = @body.free_names()
+  for pass in @passes {
+    _ = names.swap_remove(pass.variables.item)
+    add_names(edit names, pass.source)
+  }
+
+  names
+}
+
+fn Bound.uses_of(self, owner: Variables) -> Uses fails TooDeep {
+  var uses = Uses { site: owner.offset }, survey = Survey()
+  @body.add_uses(edit uses, edit survey)
+  for pass in @passes {
+    if survey.use_count > 0 { uses.variables.add(pass.variables.item) }
+    pass.source.add_uses(edit uses, edit survey)
+  }
+
+  uses.variables.add_all(survey.variables_around_uses)
+  uses
+}
+
+// What's left of one pass: a block if it was a loop's, and an expression if it was a sum's.
+trait Body: Owned {
+  add_uses(self, edit uses: Uses, edit survey: Survey) fails TooDeep
+  replace_labeled(edit self, exprs: Map<Label, Expr>)
+  free_names(self) -> Set<Text>
+}
+
+data Block { nodes: List<Node> }
+
+Block is Body {
+  fn add_uses(self, edit uses: Uses, edit survey: Survey) fails TooDeep {
+    survey.add_block(@nodes, max_nesting, (expr, is_in_loop) => uses.look_at(expr, is_in_loop))
+  }
+
+  fn replace_labeled(edit self, exprs: Map<Label, Expr>) {
+    replace_in_block(edit @nodes, expr => replacement(expr, exprs))
+  }
+
+  fn free_names(self) -> Set<Text> { free_names(@nodes) }
+}
+
+Expr is Body {
+  fn add_uses(self, edit uses: Uses, edit survey: Survey) fails TooDeep {
+    survey.add_expr(self, (expr, is_in_loop) => uses.look_at(expr, is_in_loop))
+  }
+
+  fn replace_labeled(edit self, exprs: Map<Label, Expr>) {
+    self = replaced(self, expr => replacement(expr, exprs))
+  }
+
+  fn free_names(self) -> Set<Text> {
+    var names = Set<Text>()
+    add_names(edit names, self)
+    names
+  }
+}
+
+// Any other labeled expression takes its own place, so that it keeps its label for later.
+fn replacement(expr: Expr, exprs: Map<Label, Expr>) -> Expr? {
+  exprs.get(try label_of(expr)) else expr
 }
 
 // How a block uses what one pass labeled. This doesn't look inside labeled expressions.
@@ -162,13 +225,6 @@ type Uses {
   repeated: Set<Label> = Set(),
   // The variables of the loops and sums that have a use inside them.
   variables: Set<Text> = Set(),
-}
-
-fn Uses.in_block(block: [Node], variables: Variables) -> Uses fails TooDeep {
-  var uses = Uses { site: variables.offset }, survey = Survey()
-  survey.add_block(block, max_nesting, (expr, is_in_loop) => uses.look_at(expr, is_in_loop))
-  uses.variables = survey.variables_around_uses
-  uses
 }
 
 // Returns the outermost lists and records, or all the rest if there are none, in the item's order.

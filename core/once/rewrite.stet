@@ -27,6 +27,10 @@ internal fn OnePass.loop_around(self, take body: List<Node>) -> List<Node> {
   [:for_each(Loop { variables: @variables, source: Located { expr: @source, offset: 0 }, body })]
 }
 
+internal fn OnePass.sum_around(self, take term: Expr) -> Expr {
+  :sum(Frozen.of(Sum { term, variables: @variables, source: @source }))
+}
+
 internal fn replace_in_block(edit block: List<Node>, replacement: fn(Expr) -> Expr?) {
   map_exprs(edit block, expr => replaced(expr, replacement))
 }
