@@ -1,10 +1,9 @@
 // Writes a tree as a template.
 
-import ./depth { is_block_within, is_within, max_nesting }
+import ./depth { is_within, max_nesting }
 import ./escape { escape, reading }
 import ./meaning { World }
-import ./once/bindings { Binding, has_labels }
-import ./once/share { share_repeats }
+import ./once/layouts { Layout, layouts_for }
 import ./output { output }
 import ./print_expr { add_expr, for_clause }
 import ./progress { is_plain }
@@ -18,36 +17,23 @@ pub fn print(block: [Node]) -> Text fails TooDeep {
       and every world: World { output(block, world) == reading(result) }
   }
 
-  // Binding and sharing each take levels, so a block that's near a limit on nesting goes without.
-  // Binding comes first, since copies of labeled expressions can multiply with each level.
-  if has_labels(block) {
-    for shares in [true, false] {
-      for binding in Binding.all {
-        if (print_bound(block, binding, shares) catch TooDeep(_) { none }) is some(text) {
-          return text
-        }
-      }
-    }
+  for layout in layouts_for(block) {
+    return written(block, layout) catch TooDeep(_) { continue }
   }
 
-  written(block, true) catch TooDeep(_) { written(block, false) }
+  fail TooDeep {}
 }
 
-fn print_bound(block: [Node], binding: Binding, shares: Bool) -> Text? fails TooDeep {
-  bound = binding.of_block(block)
-  if is_block_within(bound, max_nesting) { written(bound, shares) } else { none }
-}
-
-fn written(block: [Node], shares: Bool) -> Text fails TooDeep {
-  claim if is_plain(block) {
+fn written(block: [Node], layout: Layout) -> Text fails TooDeep {
+  claim if is_plain(block) and layout.binding is none {
     succeeds
       and reading(result) is not none
       and every world: World { output(block, world) == reading(result) }
   }
 
   var out = ""
-  if shares and share_repeats(block) is some(shared) {
-    add_block(edit out, shared)
+  if layout.apply(block) is some(changed) {
+    add_block(edit out, changed)
   } else {
     add_block(edit out, block)
   }

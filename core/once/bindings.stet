@@ -19,7 +19,7 @@ import ./survey { Step, Survey }
 pub type Binding = repeated | used
 
 // Whether any pass of a loop or a sum has labeled something.
-pub fn has_labels(block: [Node]) -> Bool {
+internal fn has_labels(block: [Node]) -> Bool {
   claim if is_plain(block) { not result }
 
   block.any(node => match node {
@@ -48,7 +48,7 @@ fn has_label(expr: Expr) -> Bool {
 }
 
 // Returns a block that gives the same text, and has no labels. Inner ones are bound first.
-pub fn Binding.of_block(self, block: [Node]) -> List<Node> fails TooDeep {
+internal fn Binding.of_block(self, block: [Node]) -> List<Node> fails TooDeep {
   var out = List<Node>()
   for node in block {
     match node {
