@@ -12,7 +12,7 @@ import ./logic { as_condition }
 import ./meaning { World, given, meaning }
 import ./mistakes { block_holds, branch_holds, holds, node_holds }
 import ./names { block_uses, body_uses, branch_uses, has_all, node_uses, outer_names }
-import ./once/labels { has_item_to_label, with_labeled_items }
+import ./once/labels { with_labeled_items }
 import ./output {
   Attempt, Pass, attempt, chooses_in_order, chosen, during, followed, loop_output, node_output,
   one_more_node, output, passes_of, same_output, shown, spoils_loop,
@@ -21,7 +21,9 @@ import ./passes { entries_of, passes_in }
 import ./progress { is_finished, is_plain }
 import ./scope { Scope, renaming_is_harmless, unrolling_is_harmless }
 import ./simplify { simplify }
-import ./tree { Branch, Choice, Expr, Failure, LabeledPass, Located, Loop, Node, add_text }
+import ./tree {
+  Branch, Choice, Expr, Failure, LabeledPass, Located, Loop, Node, Variables, add_text,
+}
 import ./value { Value }
 
 // The template can't be filled, whatever the unknown names turn out to be.
@@ -267,8 +269,8 @@ fn fill_loop(edit out: List<Node>, for_each: Loop, scope: Scope) {
   known = entries_of(source.expr) catch failure { fail Fault { offset: source.offset, failure } }
   entries = known
     else return add_node(edit out, :for_each(close_loop_gaps(kept_loop(for_each, source, scope))))
-  if not has_item_to_label(entries) { return unroll(edit out, for_each, entries, false, scope) }
-  unroll(edit out, for_each, with_labeled_items(entries, for_each.variables), true, scope)
+  (items, label_owner) = with_labeled_items(entries, for_each.variables)
+  unroll(edit out, for_each, items, label_owner, scope)
 }
 
 // Returns the loop that stays in the remainder, given its simplified source.
@@ -304,7 +306,7 @@ fn unroll(
   edit out: List<Node>,
   for_each: Loop,
   entries: [(Value, Expr)],
-  has_labels: Bool,
+  label_owner: Variables?,
   scope: Scope,
 ) {
   claim every later: World {
@@ -342,8 +344,8 @@ fn unroll(
 
     inner.enter_pass(for_each.variables, key, item)
     proof one_more_pass(for_each, entries, at, inner, scope)
-    if has_labels {
-      fill_labeled_pass(edit out, for_each, inner)
+    if label_owner is some(owner) {
+      fill_labeled_pass(edit out, for_each.body, owner, inner)
     } else {
       fill_block(edit out, for_each.body, inner)
     }
@@ -351,24 +353,24 @@ fn unroll(
 }
 
 // Keeps a pass together, so that what it labeled can be written once, around it.
-fn fill_labeled_pass(edit out: List<Node>, for_each: Loop, scope: Scope) {
+fn fill_labeled_pass(edit out: List<Node>, block: [Node], owner: Variables, scope: Scope) {
   claim every later: World {
-    is_added(succeeds, old out, out, output(for_each.body, scope.world(later)), later)
+    is_added(succeeds, old out, out, output(block, scope.world(later)), later)
   }
 
-  claim if is_plain(old out) and scope.settles_block(for_each.body) { is_plain(out) }
+  claim if is_plain(old out) and scope.settles_block(block) { is_plain(out) }
   claim uses_no_more(out, old out, scope)
   claim every failure: Failure {
-    if not scope.can_add(failure) and not block_holds(for_each.body, failure) {
+    if not scope.can_add(failure) and not block_holds(block, failure) {
       if fails Fault(fault) { fault.failure != failure } else { keeps_out(out, old out, failure) }
     }
   }
 
   var body = List<Node>()
-  fill_block(edit body, for_each.body, scope)
+  fill_block(edit body, block, scope)
   match body {
     [] => {}
     [:text(text)] => add_text(edit out, text)
-    else => add_node(edit out, :labeled_pass(LabeledPass { owner: for_each.variables, body }))
+    else => add_node(edit out, :labeled_pass(LabeledPass { owner, body }))
   }
 }

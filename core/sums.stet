@@ -10,7 +10,7 @@ import ./gaps { close_gaps, close_outer_gap, close_sum_gaps }
 import ./meaning { World, amount_in, datum_of, meaning, sum_meaning, terms_of, written }
 import ./mistakes { hides_nothing, holds }
 import ./names { mentions, outer_term_names, term_uses }
-import ./once/labels { has_item_to_label, with_labeled_items }
+import ./once/labels { with_labeled_items }
 import ./operators { Misuse, fitting, operand }
 import ./output { Pass, during, passes_of, same_meaning }
 import ./passes { entries_of, passes_in }
@@ -38,11 +38,9 @@ pub fn simplify_sum(sum: Sum, scope: Scope) -> Expr {
   entries = known else return :sum(Frozen.of(close_sum_gaps(kept_sum(sum, source, scope))))
 
   // A term that's just a name uses its item no more than once, as in a sum that a stage has left.
-  if sum.term is :name(_) or not has_item_to_label(entries) {
-    return add_up(unrolled_terms(sum, entries, scope), none)
-  }
-
-  add_up(unrolled_terms(sum, with_labeled_items(entries, sum.variables), scope), sum.variables)
+  if sum.term is :name(_) { return add_up(unrolled_terms(sum, entries, scope), none) }
+  (items, label_owner) = with_labeled_items(entries, sum.variables)
+  add_up(unrolled_terms(sum, items, scope), label_owner)
 }
 
 // The source may turn out to be empty, so a mistake in the term stays there.

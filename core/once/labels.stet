@@ -123,19 +123,22 @@ fn known_exprs(fields: Map<Text, Value>) -> Map<Text, Expr> {
   exprs
 }
 
-pub fn has_item_to_label(entries: [(Value, Expr)]) -> Bool {
-  entries.any(entry => needs_label(entry.1))
-}
-
-pub fn with_labeled_items(entries: [(Value, Expr)], variables: Variables) -> List<(Value, Expr)> {
+// Labels the items of a loop or a sum that's about to be unrolled. If any needed a label, this also
+// returns the variables as the labels' owner, which has to be kept with what's left of each pass.
+pub fn with_labeled_items(
+  take entries: List<(Value, Expr)>,
+  variables: Variables,
+) -> (List<(Value, Expr)>, Variables?) {
   claim every later: World {
-    identical(passes_in(result, later), passes_in(entries, later))
+    identical(passes_in(result.0, later), passes_in(entries, later))
   }
 
-  claim result.size == entries.size
-    and every at in 0..entries.size { stands_in(result[at].1, entries[at].1) }
+  claim result.0.size == entries.size
+    and every at in 0..entries.size { stands_in(result.0[at].1, entries[at].1) }
 
-  entries.map(entry => (entry.0, with_labels(entry.1, Label { site: variables.offset })))
+  if not entries.any(entry => needs_label(entry.1)) { return (entries, none) }
+  label = Label { site: variables.offset }
+  (entries.map(entry => (entry.0, with_labels(entry.1, label))), variables)
 }
 
 // Each part of a list or a record can be picked out by itself, so each gets its own label.
