@@ -22,7 +22,7 @@ type Identity = text(Frozen<Text>) | origin(Origin) | spelling(Text)
 // Returns a block that gives the same text, or none if no large value is repeated. It fails if the
 // block is too near a limit on nesting. `levels` is how deep the result's blocks may nest.
 internal fn share_repeats(block: [Node], levels: Int = max_nesting) -> List<Node>? fails TooDeep {
-  claim if succeeds and is_plain(block) { result is none }
+  claim if is_plain(block) { succeeds and result is none }
 
   if block is [] | [:text(_)] { return none }
   var survey = Survey(), tally = Tally {}

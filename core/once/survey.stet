@@ -65,29 +65,32 @@ internal fn Survey.add_block(
   }
 }
 
+// This counts its own `levels`. With a `max_depth` around `look_at`, no claim could call `print`.
 internal fn Survey.add_expr(
   edit self,
   expr: Expr,
   look_at: fn(Expr, Bool) -> Step,
   is_in_loop: Bool = false,
+  levels: Int = max_nesting,
 ) fails TooDeep {
-  max_depth max_nesting
-
+  if levels <= 0 { fail TooDeep {} }
   step = look_at(expr, is_in_loop)
   if step == :found { @use_count += 1 }
   if step is :found | :skip { return }
 
   if expr.bare() is :sum(sum) {
     before = @use_count
-    @add_expr(sum.term, look_at, is_in_loop or may_repeat(sum.source))
+
+    // allow(may-not-terminate): `levels` counts down to 0.
+    @add_expr(sum.term, look_at, is_in_loop or may_repeat(sum.source), levels - 1)
     @leave_body(sum.variables, before)
     if step == :enter_terms and sum.source is :list(terms) {
-      for term in terms { @add_expr(term, look_at, is_in_loop) }
+      for term in terms { @add_expr(term, look_at, is_in_loop, levels - 1) }
     } else {
-      @add_expr(sum.source, look_at, is_in_loop)
+      @add_expr(sum.source, look_at, is_in_loop, levels - 1)
     }
   } else {
-    for part in parts_of(opened(expr)) { @add_expr(part, look_at, is_in_loop) }
+    for part in parts_of(opened(expr)) { @add_expr(part, look_at, is_in_loop, levels - 1) }
   }
 }
 
