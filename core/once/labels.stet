@@ -17,6 +17,7 @@ import ../progress { is_finished }
 import ../reach { reaches, reaching_names }
 import ../tree { Expr, Failure, Variables, list_of, record_of }
 import ../value { Origin, Value }
+import ../walks { parts_of }
 import ./sizes { is_copyable, is_small }
 
 // Within one pass of a loop or a sum, two expressions with the same label are the same.
@@ -97,6 +98,15 @@ internal fn opened(expr: Expr) -> Expr {
       :list(Frozen.of(items.map(item => Expr.known(item))))
     :known(:record(fields, none | :labeled(_))) => :record(Frozen.of(known_exprs(fields)))
     else => expr.bare()
+  }
+}
+
+// Returns the parts of `opened(expr)`, without first copying an expression that needs no opening.
+internal fn opened_parts(expr: Expr) -> List<Expr> {
+  if expr is :known(:list(_, _) | :record(_, _)) {
+    parts_of(opened(expr))
+  } else {
+    parts_of(expr.bare())
   }
 }
 

@@ -69,7 +69,10 @@ fn Tally.movable_repeats(self, variables: Set<Text>) -> Map<Identity, Expr> {
 
 fn Tally.look_at(edit self, expr: Expr) -> Step {
   match expr.bare() {
-    :name(name) => @names.add(name)
+    :name(name) => {
+      @names.add(name)
+      return :skip
+    }
     :known(_) | :list(_) | :record(_) => @add_value(expr)
     else => {}
   }

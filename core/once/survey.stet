@@ -4,8 +4,7 @@
 import ../depth { max_nesting }
 import ../names { add_variables }
 import ../tree { Expr, Node, Variables }
-import ../walks { parts_of }
-import ./labels { opened }
+import ./labels { opened_parts }
 
 internal type Step =
   // The expression is a use of what's being looked for. Its parts are skipped.
@@ -90,7 +89,7 @@ internal fn Survey.add_expr(
       @add_expr(sum.source, look_at, is_in_loop, levels - 1)
     }
   } else {
-    for part in parts_of(opened(expr)) { @add_expr(part, look_at, is_in_loop, levels - 1) }
+    for part in opened_parts(expr) { @add_expr(part, look_at, is_in_loop, levels - 1) }
   }
 }
 
