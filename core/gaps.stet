@@ -94,17 +94,10 @@ pub fn has_outer_gap(expr: Expr) -> Bool {
 
 // Closes each gap that this simplified expression may turn out to be, or to have as a part.
 pub fn close_gaps(take expr: Expr) -> Expr {
-  claim (result is :known(_)) == (expr is :known(_))
-  claim if is_gap(expr) { result is :failure(_) }
-  claim every later: World { is_like(meaning(result, later), meaning(expr, later)) }
-  claim if is_finished(expr) { is_finished(result) and not is_gap(result) }
-  claim every name: Text {
-    if mentions(result, name) { mentions(expr, name) }
-  }
+  claim has_closed_gaps(result, expr)
 
-  claim hides_nothing(result, [expr])
-
-  if has_gap(expr) { without_gaps(expr) } else { expr }
+  // Few expressions have a gap, and the others are kept without being rebuilt.
+  if has_gap(expr) { rebuilt_without_gaps(expr) } else { expr }
 }
 
 // This doesn't look in keys or operands. Their gaps were closed when they were used, or else are
@@ -122,31 +115,26 @@ pub fn has_gap(expr: Expr) -> Bool {
   }
 }
 
-fn without_gaps(expr: Expr) -> Expr {
-  claim every later: World { is_like(meaning(result, later), meaning(expr, later)) }
-  claim (result is :known(_)) == (expr is :known(_))
-  claim if is_gap(expr) { result is :failure(_) }
-  claim if is_finished(expr) { is_finished(result) and not is_gap(result) }
-  claim every name: Text {
-    if mentions(result, name) { mentions(expr, name) }
-  }
-
-  claim hides_nothing(result, [expr])
+// The recursive half of `close_gaps`. It doesn't ask `has_gap` again for each part, since that
+// would take time that's quadratic in the depth.
+fn rebuilt_without_gaps(expr: Expr) -> Expr {
+  claim has_closed_gaps(result, expr)
 
   match expr {
     // allow(may-not-terminate): each call is on a part of the expression.
-    :list(items) => :list(Frozen.of(items.map(item => without_gaps(item))))
+    :list(items) => :list(Frozen.of(items.map(item => rebuilt_without_gaps(item))))
     :record(fields) => {
       var closed = copy fields.value
-      for _, edit field in closed { field = without_gaps(field) }
+      for _, edit field in closed { field = rebuilt_without_gaps(field) }
       :record(Frozen.of(closed))
     }
     :lookup(whole, key) => {
       if lack_of(whole, key) is some(failure) { return :failure(failure) }
-      closed = without_gaps(whole)
+      closed = rebuilt_without_gaps(whole)
       if closed is :failure(_) { closed } else { :lookup(Frozen.of(closed), key) }
     }
-    :filtered(:default, operand, [fallback]) => waiting_default(operand, without_gaps(fallback))
+    :filtered(:default, operand, [fallback]) =>
+      waiting_default(operand, rebuilt_without_gaps(fallback))
     :labeled(labeled) => labeled.closed else expr
     else => expr
   }
@@ -177,7 +165,7 @@ pub fn close_loop_gaps(take kept: Loop) -> Loop {
 
   if not has_gap(kept.source.expr) { return kept }
   if is_reaching(kept.variables, block_reaching_names(kept.body)) { return kept }
-  Loop { ..kept, source: Located { ..kept.source, expr: without_gaps(kept.source.expr) } }
+  Loop { ..kept, source: Located { ..kept.source, expr: rebuilt_without_gaps(kept.source.expr) } }
 }
 
 pub fn close_sum_gaps(take kept: Sum) -> Sum {
@@ -197,7 +185,22 @@ pub fn close_sum_gaps(take kept: Sum) -> Sum {
 
   if not has_gap(kept.source) { return kept }
   if is_reaching(kept.variables, reaching_names(kept.term)) { return kept }
-  Sum { ..kept, source: without_gaps(kept.source) }
+  Sum { ..kept, source: rebuilt_without_gaps(kept.source) }
+}
+
+// The claims above are written in terms of these definitions.
+
+// Whether only a `default` could tell the two apart, and `closed` isn't a gap, has no new name and
+// leaves no more to work out.
+pub spec fn has_closed_gaps(closed: Expr, original: Expr) -> Bool {
+  (closed is :known(_)) == (original is :known(_))
+    and (not is_gap(original) or closed is :failure(_))
+    and (every later: World { is_like(meaning(closed, later), meaning(original, later)) })
+    and (not is_finished(original) or (is_finished(closed) and not is_gap(closed)))
+    and hides_nothing(closed, [original])
+    and every name: Text {
+      if mentions(closed, name) { mentions(original, name) }
+    }
 }
 
 pub spec fn is_gap(expr: Expr) -> Bool {
