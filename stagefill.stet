@@ -25,7 +25,8 @@ import ./core/value { read_values }
 pub data Remainder {
   // This is a template even if it needs nothing more, so get the final text from `render`.
   template: Text,
-  // The names that the template still uses, once each, in the order of their first use.
+  // The names that the template still uses, once each, in the order in which they come. Those in
+  // the list of a loop or a sum of one pass count as coming where its variable is used.
   needs: List<Text>,
   // The mistakes that this call found and left in the template as `fail("…")`, ordered by their
   // places. Each will fail the stage that reaches it, and no later `fill` will list it again.

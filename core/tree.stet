@@ -16,7 +16,8 @@ pub type Expr =
   | name(Text)
   // Filling fails if the expression is ever used. It's written `fail("…")`.
   | failure(Failure)
-  // A list or a record with a part that isn't known. `list_of` and `record_of` make these.
+  // A list or a record of expressions. One from the parser or a stage has a part that isn't known,
+  // since `list_of` and `record_of` make any other a value. In once/, every part may be known.
   | list(Frozen<List<Expr>>)
   | record(Frozen<Map<Text, Expr>>)
   // Both `whole[key]` and `whole.key`.

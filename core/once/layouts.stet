@@ -6,9 +6,9 @@
 // - Binding, in bindings.stet, is for what a variable stood for, such as a total. It may be slow,
 //   and may use the variables around it, so it has to stay where its pass was. Comparing such
 //   expressions could take exponential time, so the stage labels them as it unrolls (labels.stet).
-// - Sharing, in share.stet, is for any large value or table that's still repeated after that. It
-//   needs no variable and no label, since it's known by its text, its origin or its spelling. It's
-//   quick to work out, so one loop around the whole remainder holds them all.
+// - Sharing, in share.stet, is for any large value or table that's still repeated after that. It's
+//   known by its text, its origin or its spelling, so it needs no label. It's quick to work out and
+//   uses no variable, so one loop around the whole remainder holds them all.
 //
 // Both judge size by sizes.stet, look for repeats with survey.stet, and change the tree with
 // rewrite.stet. This file says how the printer combines them.
