@@ -2,7 +2,7 @@
 
 import random { Rng }
 import stagefill { fill, render }
-import ./helpers { answer, blank, complaint, left, rendered }
+import ./helpers { answer, blank, complaint, left, pick, rendered }
 import ./model { Datum, Term, model_text, term_source }
 
 test "a result is exact, has the places of its operands, and is written plainly" {
@@ -179,9 +179,10 @@ test "the wrong count of arguments is a bad template" {
 
 // Runs of nines and zeros make carries, and the sizes crowd around the limit.
 fn any_digits(edit rng: Rng) -> Text {
-  size = 1 + rng.below([3, 19, 37][rng.below(3)])
-  alphabet: Str = ["0123456789", "9", "0", "0459"][rng.below(4)]
-  List.filled_by(size, _ => "{Char(alphabet[rng.below(alphabet.size)])}").join("")
+  most = pick(edit rng, [3, 19, 37])
+  size = 1 + rng.below(most)
+  alphabet = pick(edit rng, ["0123456789", "9", "0", "0459"])
+  List.filled_by(size, _ => "{Char(pick(edit rng, alphabet.bytes))}").join("")
 }
 
 fn any_number(edit rng: Rng) -> Term {
@@ -189,7 +190,7 @@ fn any_number(edit rng: Rng) -> Term {
   source.add(if rng.chance(0.3) { "0" } else { "{1 + rng.below(9)}{any_digits(edit rng)[1..]}" })
   if rng.chance(0.6) { source.add(".{any_digits(edit rng)}") }
   if rng.chance(0.3) {
-    source.add("{["e", "E", "e+", "e-"][rng.below(4)]}{rng.below(38)}")
+    source.add("{pick(edit rng, ["e", "E", "e+", "e-"])}{rng.below(38)}")
   }
 
   :constant(Datum.of_number(source))

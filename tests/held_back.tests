@@ -2,7 +2,7 @@
 
 import random { Rng }
 import stagefill { Mistake, fill, render }
-import ./helpers { blank }
+import ./helpers { blank, pick }
 
 const shop = `{"shop": {}}`
 
@@ -59,7 +59,7 @@ fn any_term(edit rng: Rng, reached: [Text], depth: Int) -> Inside {
 
 // Returns the start of an inner loop or sum, and the names that are reached inside it.
 fn any_heading(edit rng: Rng, reached: [Text]) -> (Inside, List<Text>) {
-  (variables, list) = (rng.sample(few_names, 1 + rng.below(2)), few_names[rng.below(3)])
+  (variables, list) = (rng.sample(few_names, 1 + rng.below(2)), pick(edit rng, few_names))
   filter = if rng.chance(0.2) { " | default([])" } else { "" }
   heading = Inside {
     source: "for {variables.join(", ")} in {list}{filter}",
@@ -83,7 +83,7 @@ fn any_body(edit rng: Rng, reached: [Text], depth: Int) -> Inside {
   }
 
   body = any_body(edit rng, reached, rng.below(depth))
-  before = ["", `{% elif z %}`, `{% else %}`][rng.below(3)]
+  before = pick(edit rng, ["", `{% elif z %}`, `{% else %}`])
   Inside {
     source: "\{% if {term.source} %}{before}{body.source}\{% endif %}",
     holds_back: term.holds_back or body.holds_back,
@@ -95,12 +95,12 @@ test "a misspelling is listed unless a default uses the variable, wherever it is
   for _ in 0..10 {
     variables = rng.sample(few_names, 1 + rng.below(2))
     heading = "for {variables.join(", ")} in \{\"a\": [shop.nmae]}[tier]"
-    (opening, closing) = [
+    (opening, closing) = pick(edit rng, [
       ("", ""),
       (`{% if z %}`, `{% endif %}`),
       (`{% for p in zs %}{{ p | default(1) }}`, `{% endfor %}`),
       (`{% for z in [z, z] %}`, `{% endfor %}`),
-    ][rng.below(4)]
+    ])
 
     before = "x".repeat(rng.below(1 << rng.below(14))) + opening
     body = any_body(edit rng, variables, rng.below(4))

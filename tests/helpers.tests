@@ -1,3 +1,4 @@
+import random { Rng }
 import stagefill { Remainder, fill, render }
 
 // Returns the template that remains after one stage.
@@ -23,3 +24,5 @@ pub fn blank(expr: Str) -> Text { `{{ ` + expr + ` }}` }
 
 // Returns what an expression with no names shows.
 pub fn answer(expr: Str) -> Text { render(blank(expr), `{}`) }
+
+pub fn pick<T: Copy>(edit rng: Rng, choices: [T]) -> T { choices[rng.below(choices.size)] }

@@ -2,7 +2,7 @@
 
 import random { Rng }
 import stagefill { render }
-import ./helpers { blank, left }
+import ./helpers { blank, left, pick }
 
 // In these, `IT` is what's named, and `USE` is one use of it. Each item comes with the way to get
 // `IT` back out of the variable `t`.
@@ -39,8 +39,6 @@ const other_values: List<Text> = [
   "\"shop\": \{\"rate\": 2, \"terms\": [\"{"x".repeat(300)}\"]}",
   `"nothing": null`,
 ]
-
-fn pick<T: Copy>(edit rng: Rng, choices: [T]) -> T { choices[rng.below(choices.size)] }
 
 // Returns a template that names `it`, and uses it repeatedly with `lookup` after it. Each use comes
 // between the names `enter` and `leave`.

@@ -3,6 +3,7 @@
 // Terms are mostly of the kind that their place needs, or else nearly every template would fail.
 
 import random { Rng }
+import ./helpers { pick }
 import ./model { Bindings, Datum, Part, Term, Token, tokens_of }
 
 // Loops take their variables from these too, and some are what a variable would be renamed to.
@@ -70,8 +71,6 @@ fn with_dashes(edit rng: Rng, tokens: [Token]) -> Text {
 
   out
 }
-
-fn pick<T: Copy>(edit rng: Rng, items: [T]) -> T { items[rng.below(items.size)] }
 
 fn simple_kind(edit rng: Rng) -> Kind {
   pick(edit rng, [Kind.flag, :number, :amount, :text, :text])

@@ -5,7 +5,7 @@ import random
 import stagefill { Mistake, Remainder, fill }
 import ../core/filters { Filter }
 import ../core/operators { Operator }
-import ./helpers { filled, rendered }
+import ./helpers { filled, pick, rendered }
 import ./model { Bindings, datum_source, model_text }
 import ./samples { all_names, sample }
 
@@ -216,7 +216,7 @@ test "a damaged template is refused, or else leaves a valid remainder" (seed: u3
   for _ in 0..20 {
     at = template.first_bytes(rng.below(template.size + 1)).size
     end = template.first_bytes(at + rng.below(3)).size
-    damaged = template[..at] + scraps[rng.below(scraps.size)] + template[end..]
+    damaged = template[..at] + pick(edit rng, scraps) + template[end..]
     remainder = fill(damaged, `{}`) catch e {
       expect e is :bad_template(_) | :cant_fill(_)
       continue

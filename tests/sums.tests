@@ -1,6 +1,6 @@
 import random { Rng }
 import stagefill { Mistake, fill, render }
-import ./helpers { answer, blank, complaint, filled, left }
+import ./helpers { answer, blank, complaint, filled, left, pick }
 import ./model { Bindings, Term, datum_source, model_text, term_source }
 
 test "a sum adds a term for each pass that a loop would make" {
@@ -159,9 +159,9 @@ fn tangled(edit rng: Rng, depth: Int) -> Term {
   (a, b) = (tangled(edit rng, depth - 1), tangled(edit rng, rng.below(depth)))
   key: Text? = if rng.chance(0.3) { names[1] } else { none }
   match rng.below(4) {
-    0 => :infix(a, ["-", "*"][rng.below(2)], b)
+    0 => :infix(a, pick(edit rng, ["-", "*"]), b)
     1 => :total(a, key, names[0], :list([b, :name(names[1])]))
-    else => :total(:infix(a, "-", b), key, names[0], :name(["xs", "ys"][rng.below(2)]))
+    else => :total(:infix(a, "-", b), key, names[0], :name(pick(edit rng, ["xs", "ys"])))
   }
 }
 
