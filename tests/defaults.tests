@@ -1,11 +1,10 @@
 import stagefill { Remainder, fill, render }
-import ./helpers { answer, blank, complaint, filled, left, rendered }
+import ./helpers { answer, blank, check_stages, complaint, left, rendered }
 
 // Returns the final text, or none for :cant_fill, and checks that an earlier stage changes nothing.
 fn outcome(template: Str, values: Str) -> Text? {
   at_once = rendered(template, values)
-  staged = if filled(template, `{}`) is some(rest) { rendered(rest.template, values) } else { none }
-  expect staged == at_once
+  _ = check_stages(template, [`{}`], values, at_once)
   at_once
 }
 

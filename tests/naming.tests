@@ -2,7 +2,7 @@
 
 import random { Rng }
 import stagefill { render }
-import ./helpers { blank, left, pick }
+import ./helpers { blank, check_stages, pick }
 
 // In these, `IT` is what's named, and `USE` is one use of it. Each item comes with the way to get
 // `IT` back out of the variable `t`.
@@ -60,14 +60,9 @@ fn naming(edit rng: Rng, item: (Text, Text), it: Str, lookup: Str = "") -> Text 
 fn stages_of(edit rng: Rng, template: Str) -> List<Text> {
   last = `"marker": [5, 6], "hundred": 100, "enter": 0, "leave": 0`
   all = "\{{other_values.join(", ")}, {last}}"
-  var rest: Text = template, remainders = List<Text>()
-  for values in rng.sample(other_values, other_values.size) + [""] {
-    rest = left(rest, "\{{values}}")
-    expect rest.count("marker") == 1
-    expect render(rest, all) == render(template, all)
-    remainders.push(rest)
-  }
-
+  stages = (rng.sample(other_values, other_values.size) + [""]).map(values => "\{{values}}")
+  remainders = check_stages(template, stages, all, render(template, all))
+  expect remainders.all(rest => rest.count("marker") == 1)
   remainders
 }
 

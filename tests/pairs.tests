@@ -3,7 +3,7 @@
 import stagefill { fill, render }
 import ../core/filters { Filter }
 import ../core/operators { Operator }
-import ./helpers { blank, filled, left, rendered }
+import ./helpers { blank, check_stages, left }
 import ./model { Bindings, Datum, Term, datum_source, model_text, term_source }
 
 // Returns each way to use `inner` in one more operation, whose other operand is the name `other`.
@@ -61,24 +61,19 @@ const few_values: List<Datum> = [
 ]
 
 // Fills the term with `a` early, with `b` early and with both late.
-fn check_stages(term: Term, a: Datum, b: Datum) {
+fn check_splits(term: Term, a: Datum, b: Datum) {
   bindings: Bindings = Map.of_pairs([("a", a), ("b", b)])
   expected = model_text([:blank(term)], bindings)
   both = datum_source(:record([("a", a), ("b", b)]))
   for early in [Datum.record([("a", a)]), :record([("b", b)]), :record([])] {
-    remainder = filled(blank(term_source(term)), datum_source(early)) else {
-      expect expected is none
-      continue
-    }
-
-    expect rendered(remainder.template, both) == expected
+    _ = check_stages(blank(term_source(term)), [datum_source(early)], both, expected)
   }
 }
 
 test "each operation gives the model's text, whichever of its values comes late" {
   for term in all_wrappings(:name("a"), "b") {
     for a in few_values {
-      for b in few_values { check_stages(term, a, b) }
+      for b in few_values { check_splits(term, a, b) }
     }
   }
 }
@@ -92,7 +87,7 @@ test "so does each operation inside each other one" {
   )
 
   for inner in all_wrappings(:name("a"), "b") {
-    for term in all_wrappings(inner, "b") { check_stages(term, a, b) }
+    for term in all_wrappings(inner, "b") { check_splits(term, a, b) }
   }
 }
 
@@ -101,12 +96,12 @@ test "something that isn't there reaches a default through just the operations t
   missing = Term.index(:name("a"), :constant(:text("p")))
   for inner in all_wrappings(missing, "b") {
     for term in all_wrappings(inner, "b") {
-      check_stages(:piped(term, "default", [:constant(:number(7))]), a, b)
+      check_splits(:piped(term, "default", [:constant(:number(7))]), a, b)
     }
 
     // This sum waits for `b`, and its variable stands for `inner`.
     source = Term.index(:list([:list([inner])]), :name("b"))
-    check_stages(:total(:piped(:name("x"), "default", [:name("b")]), none, "x", source), a, b)
+    check_splits(:total(:piped(:name("x"), "default", [:name("b")]), none, "x", source), a, b)
   }
 }
 

@@ -3,7 +3,7 @@
 import json
 import random
 import stagefill { fill, render }
-import ./helpers { blank, filled, left, rendered }
+import ./helpers { blank, check_stages, filled, left, rendered }
 import ./model { term_source }
 import ./pairs { wrappings }
 import ./samples { sample }
@@ -36,16 +36,9 @@ fn check_written_once(template: Str, value: Str) {
   early = "\"a\": {value}, \"site\": \{\"a\": {value}}"
   late = `"b": 0, "bs": [0, 0]`
   at_once = rendered(template, "\{{early}, {late}}")
-  var rest: Text = template
-  for values in ["\{{early}}", `{}`] {
-    rest = filled(rest, values)?.template else {
-      expect at_once is none
-      return
-    }
-
+  for rest in check_stages(template, ["\{{early}}", `{}`], "\{{late}}", at_once) {
     // A template may have written the value out several times itself.
     expect rest.count("marker") <= max(1, template.count("marker"))
-    expect rendered(rest, "\{{late}}") == at_once
   }
 }
 

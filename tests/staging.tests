@@ -5,7 +5,7 @@ import random
 import stagefill { Mistake, Remainder, fill }
 import ../core/filters { Filter }
 import ../core/operators { Operator }
-import ./helpers { filled, pick, rendered }
+import ./helpers { filled, left_after, pick, rendered }
 import ./model { Bindings, datum_source, model_text }
 import ./samples { all_names, sample }
 
@@ -15,12 +15,7 @@ fn values_of(bindings: Bindings, names: [Text]) -> Text {
 
 // Gives each name in a stage of its own, in this order.
 fn filled_one_by_one(template: Str, bindings: Bindings, names: [Text]) -> Text? {
-  var rest: Text = template
-  for name in names {
-    rest = (try filled(rest, values_of(bindings, [name]))).template
-  }
-
-  rest
+  left_after(template, names.map(name => values_of(bindings, [name])))
 }
 
 test "filling all at once gives the model's text" (seed: u32) {

@@ -1,6 +1,6 @@
 import random { Rng }
 import stagefill { Mistake, fill, render }
-import ./helpers { answer, blank, complaint, filled, left, pick }
+import ./helpers { answer, blank, complaint, left, left_after, pick }
 import ./model { Bindings, Term, datum_source, model_text, term_source }
 
 test "a sum adds a term for each pass that a loop would make" {
@@ -176,11 +176,7 @@ test "nested sums never mix up their names, in any order of stages" (seed: u32) 
   ])
 
   term = tangled(edit rng, 3)
-  var rest: Text? = blank(term_source(term))
-  for name in rng.sample(bindings.keys(), bindings.size) {
-    template = rest else break
-    rest = filled(template, datum_source(:record([(name, bindings[name])])))?.template
-  }
-
-  expect rest == model_text([:blank(term)], bindings)
+  order = rng.sample(bindings.keys(), bindings.size)
+  stages = order.map(name => datum_source(:record([(name, bindings[name])])))
+  expect left_after(blank(term_source(term)), stages) == model_text([:blank(term)], bindings)
 }
