@@ -1,7 +1,10 @@
-// Tries waiting expressions that a loop's or a sum's variable stands for.
+// Tries writing once what a loop's or a sum's variable stands for. Here that's called naming it, as
+// it is in README.md.
 
+import random { Rng }
 import stagefill { Remainder, fill, render }
-import ./helpers { blank, left }
+import ../helpers { blank, left, pick }
+import ./fixtures { any_table, check_marker_once, passes, plain_entries, table_source }
 
 fn lines(count: Int) -> Text { "\"lines\": [{List.filled(count, `{"qty": 1}`).join(", ")}]" }
 
@@ -144,4 +147,86 @@ test "a name of up to 56 letters is copied, and a longer one is written once" {
 test "a total's names are needed in the place where it's used" {
   template = `{% for ok in [me in xs] %}{{ z }}{% for x in xs %}{{ ok }}{% endfor %}{% endfor %}`
   expect fill(template, `{}`) == Remainder { template, needs: ["z", "xs", "me"], mistakes: [] }
+}
+
+test "a named table is written once, whenever its entry is given" {
+  template =
+    "\{% for t in [{table_source}] %}" + `{% for p in ps %}{{ t[zone] }}{% endfor %}{% endfor %}`
+  (early, needs) = each((`"shop": {"rate": 1}, `, "zone"), ("", "shop zone"))
+  rest = fill(template, "\{{early}{passes}}")
+  expect rest.template.count("k199") == 1 and rest.needs.join(" ") == needs
+  expect render(rest.template, `{"shop": {"rate": 1}, "zone": "k1"}`) == "1".repeat(50)
+}
+
+// The rest try each way to name something and then use it many times, in random orders of stages.
+
+// In these, `IT` is what's named, and `USE` is one use of it. Each item comes with the way to get
+// `IT` back out of the variable `t`.
+const items: List<(Text, Text)> = [
+  ("IT", "t"),
+  ("not IT", "t"),
+  ("nothing | default(IT)", "t"),
+  ("[1, IT]", "t[1]"),
+  ("[IT]", "t[zero]"),
+  (`{"a": [IT], "b": zero}`, "t.a[0]"),
+  (`{"a": IT, "b": shop.nmae}`, "t[key]"),
+  (`{"a": IT, "b": shop.nmae}`, "t[key] | default(1)"),
+  ("\{\"a\": [IT], \"b\": [{"1, ".repeat(100)}1]}", "[t[key][0], t.a[0]][zero]"),
+]
+
+const repeated_terms: List<Text> = [
+  "USE + USE",
+  "sum(USE for x in xs)",
+  "sum(USE for x in [1, 2])",
+  "sum(sum(USE * u for x in xs) for u in [zero + 1])",
+]
+
+const repeated_blocks: List<Text> = [
+  `{% for x in xs %}{{ USE }}{% endfor %}`,
+  `{% if USE %}{{ USE }}{% endif %}`,
+  `{% if zero %}{% elif USE %}{% for u in [USE] %}{{ u }}{% endfor %}{% endif %}`,
+  `{% for x in xs %}{% for u in [[USE]][zero] %}{{ u }}{% endfor %}{% endfor %}`,
+]
+
+// Returns a template that names `it`, and uses it repeatedly with `lookup` after it. Each use comes
+// between the names `enter` and `leave`.
+fn template_naming(edit rng: Rng, item: (Text, Text), it: Str, lookup: Str = "") -> Text {
+  heading = "for t in [{item.0.replace("IT", "({it})")}]"
+  use = "(enter + [{item.1}][zero]{lookup} | upper | size + leave)"
+  term = pick(edit rng, repeated_terms).replace("USE", use)
+  inner = match rng.below(4) {
+    0 => return blank("sum({term} {heading})")
+    1 => blank(term)
+    else => pick(edit rng, repeated_blocks).replace("USE", use)
+  }
+
+  "\{% {heading} %}{inner}\{% endfor %}"
+}
+
+test "a waiting expression is written once and worked out once, however it's named" (seed: u32) {
+  var rng = random.new(seed)
+  for it in [
+    "sum(n for n in marker)",
+    "sum(n * marker[0] for n in [shop.rate])",
+    "zero in marker",
+    "marker == xs",
+    "marker | size",
+    "marker[0] * shop.rate",
+    "[{"1, ".repeat(100)}marker[0]][hundred]",
+  ] {
+    for rest in check_marker_once(edit rng, template_naming(edit rng, pick(edit rng, items), it)) {
+      // Inside a use, it would be worked out again each time.
+      uses = rest.split_text("enter").list()[1..].map(after => after.cut_text("leave").0)
+      expect not uses.any(use => use.contains("marker"))
+    }
+  }
+}
+
+test "a named table is written once, wherever its entries come from" (seed: u32) {
+  var rng = random.new(seed)
+  for entry in plain_entries + ["shop.rate * zero", "sum(n for n in xs)"] {
+    (it, lookup) = any_table(edit rng, entry)
+    item = pick(edit rng, items.filter(each => each.0 != "not IT"))
+    _ = check_marker_once(edit rng, template_naming(edit rng, item, it, lookup))
+  }
 }
