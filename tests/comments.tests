@@ -7,6 +7,11 @@ import ./samples { sample }
 
 const values = `{"total": 5, "cost": 3}`
 
+test "a comment is dropped, whatever other tags are in it" {
+  expect left(`a{# {{ b }} {% if "é #}c{##}`) == "ac"
+  expect complaint(`a{# b }`) == "line 1, column 2: this comment is never closed"
+}
+
 test "a comment with another opener inside it is refused at its start" {
   (template, column) = each(
     (`<style>@media print{#nav{display:none}}</style>Total: {{ total }} {# in euros #}Thanks`, 20),
