@@ -17,6 +17,51 @@ fn check_size(name: Str, template: Str, values: Str, most: Size) {
   if fill(template, values).template.size > most { panic("{name}: the remainder is too large") }
 }
 
+fn check_long_templates(numbers: List<Int>, keys: List<Text>, by_key: Map<Text, Int>, digits: Str) {
+  rows = `{% for row in rows %}{% if vip %}{{ row + bonus }}{% else %}-{% endif %}{% endfor %}`
+  check("a long loop", rows, one_value("rows", numbers), `{"vip": true, "bonus": 0}`, digits)
+
+  lookups = `{% for key in keys %}{{ prices[key] }}{% endfor %}`
+  check("a large table", lookups, one_value("prices", by_key), one_value("keys", keys), digits)
+
+  blanks = keys.map(key => "\{\{ {key} }}").join("")
+  check("many names", blanks, `{}`, json.encode(by_key), digits)
+
+  loops = `{% for x in xs %}{{ x }}{% endfor %}`.repeat(count)
+  check("many loops", loops, json.encode(by_key), `{"xs": [7]}`, "7".repeat(count))
+}
+
+fn check_long_texts(numbers: List<Int>, digits: Str) {
+  braces = `{`.repeat(10 * count + 1)
+  check("nothing but braces", `{{ v }}`, one_value("v", braces), `{}`, braces)
+
+  tests = `{% for row in rows %}{% if long %}{{ row }}{% endif %}{% endfor %}`
+  values = json.object().put("long", braces).put("rows", numbers).finish()
+  check("a long text in a loop", tests, values, `{}`, digits)
+}
+
+fn check_shared_values(keys: List<Text>, by_key: Map<Text, Int>, digits: Str) {
+  by_tier = `{% for key in keys %}{{ prices[tier][key] }}{% endfor %}`
+  site = json.object().put("keys", keys).put("prices", [by_key]).finish()
+  check("a large table in each pass", by_tier, site, `{"tier": 0}`, digits)
+
+  // There are more of these than 16 bits can count.
+  padded: List<List<Text>> = keys[..70_000].map(key => [key, "x".repeat(200)])
+  twice = `{% for t in ts %}{{ t[at] }}{{ t[at] }}{% endfor %}`
+  doubled = padded.map(pair => pair[0].repeat(2)).join("")
+  check("many shared values", twice, one_value("ts", padded), `{"at": 0}`, doubled)
+
+  alike = List.filled_by(3000, at => "x".repeat(at) + "y" + "x".repeat(2999 - at))
+  picks = `{% for t in ts %}{{ [t][at] }}{% endfor %}`.repeat(2)
+  check(
+    "texts that are nearly alike",
+    picks,
+    one_value("ts", alike),
+    `{"at": 0}`,
+    alike.join("").repeat(2),
+  )
+}
+
 // No work is done on a part that an earlier one has ruled out.
 fn check_skipped_parts() {
   // Here `x` has 2^60 items, so comparing it would never end.
@@ -190,45 +235,9 @@ fn main() {
   by_key = Map.of(numbers, number => (keys[number], number))
   digits = numbers.map(number => "{number}").join("")
 
-  rows = `{% for row in rows %}{% if vip %}{{ row + bonus }}{% else %}-{% endif %}{% endfor %}`
-  check("a long loop", rows, one_value("rows", numbers), `{"vip": true, "bonus": 0}`, digits)
-
-  lookups = `{% for key in keys %}{{ prices[key] }}{% endfor %}`
-  check("a large table", lookups, one_value("prices", by_key), one_value("keys", keys), digits)
-
-  by_tier = `{% for key in keys %}{{ prices[tier][key] }}{% endfor %}`
-  site = json.object().put("keys", keys).put("prices", [by_key]).finish()
-  check("a large table in each pass", by_tier, site, `{"tier": 0}`, digits)
-
-  blanks = keys.map(key => "\{\{ {key} }}").join("")
-  check("many names", blanks, `{}`, json.encode(by_key), digits)
-
-  loops = `{% for x in xs %}{{ x }}{% endfor %}`.repeat(count)
-  check("many loops", loops, json.encode(by_key), `{"xs": [7]}`, "7".repeat(count))
-
-  braces = `{`.repeat(10 * count + 1)
-  check("nothing but braces", `{{ v }}`, one_value("v", braces), `{}`, braces)
-
-  tests = `{% for row in rows %}{% if long %}{{ row }}{% endif %}{% endfor %}`
-  values = json.object().put("long", braces).put("rows", numbers).finish()
-  check("a long text in a loop", tests, values, `{}`, digits)
-
-  // There are more of these than 16 bits can count.
-  padded: List<List<Text>> = keys[..70_000].map(key => [key, "x".repeat(200)])
-  twice = `{% for t in ts %}{{ t[at] }}{{ t[at] }}{% endfor %}`
-  doubled = padded.map(pair => pair[0].repeat(2)).join("")
-  check("many shared values", twice, one_value("ts", padded), `{"at": 0}`, doubled)
-
-  alike = List.filled_by(3000, at => "x".repeat(at) + "y" + "x".repeat(2999 - at))
-  picks = `{% for t in ts %}{{ [t][at] }}{% endfor %}`.repeat(2)
-  check(
-    "texts that are nearly alike",
-    picks,
-    one_value("ts", alike),
-    `{"at": 0}`,
-    alike.join("").repeat(2),
-  )
-
+  check_long_templates(numbers, keys, by_key, digits)
+  check_long_texts(numbers, digits)
+  check_shared_values(keys, by_key, digits)
   check_long_sums(numbers, keys, by_key)
   check_deep_sums()
   check_named_totals(numbers)
