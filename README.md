@@ -144,6 +144,13 @@ Expressions, from the tightest to the loosest:
 - **A large value that several tags wait for is written once.** The remainder is then wrapped in a loop of one pass, as in `{% for shared in [[…]] %}…{{ shared[0][tier] }}…{% endfor %}`. That goes for a table in your template too, wherever its entries came from.
 - **What a variable stands for is written once and worked out once.** If `total` waits, and is used twice or inside a waiting loop, `{% for total in [sum(l.qty for l in lines)] %}` stays in the remainder as a loop of one pass, and a sum that names something stays as a sum of one. What's known is still filled in, and a mistake in it matters only if it's used. Something short and quick, such as `user.id`, is copied instead.
 
+## What to watch for
+- **The first stage to give a name wins,** and a later value for it is ignored. So `default` hides a field that arrives in a later copy of the record.
+- **Every pass under a waiting condition is written out,** with any large text that it shows. So give the name that picks one customer no later than the list of customers.
+- **A product of long floats can pass 36 digits,** as three like `0.30000000000000004` do. Round floats before you give them.
+- **`url` leaves `..` as it is,** so `/users/{{ u | url }}/delete` can give `/users/../delete`.
+- **As JavaScript or Wasm, a hostile template within the limits can overflow the stack.**
+
 ## Limits
 Blocks, expressions and values may each nest 100 deep, and each link of a chain such as `a or b or c` is a level. A number's exponent may have 15 digits. In arithmetic, `round` and `grouped`, an operand or a result is a mistake if it has more than 36 digits when it's written plainly. Time and output aren't limited, and nested loops and sums multiply them, so run a stranger's template under `tasks.isolated` with limits.
 
