@@ -1,5 +1,5 @@
 // Tries writing once what a loop's or a sum's variable stands for. Here that's called naming it, as
-// it is in README.md.
+// it is in NOTES.md.
 
 import random { Rng }
 import stagefill { Remainder, fill, render }
